@@ -1,0 +1,28 @@
+# Notes
+
+## Open questions
+Each has the answer that the app goes by today.
+- **How far does a chaperone have to "catch up"?** Until fewer than six of the mentor's messages are unreviewed, and none of those is a week old. She needn't reach the end.
+- **Do a student's messages count toward the limits?** No. The chaperone reviews them too, but only the mentor's can stop the conversation.
+- **Which is closer to stopping, four messages or five days?** Whichever has used up more of its limit. Five days of seven is more than four messages of six.
+- **Does a new chaperone see what a student wrote privately to the last one?** No. It stays between the two of them, and the coordinator can't read it either. A fund whose safeguarding policy needs a second reader has to change this, and tell its students.
+- **Does every student have an email address, and read English?** The app assumes so. It needs the address for her invitation, and has no Kiswahili yet.
+
+## Rules that always hold
+Who may see and do what:
+- A **student** reads and writes in her own conversations, and privately with her chaperone.
+- A **mentor** reads and writes in their own conversations, within the limits below.
+- A **chaperone** reads, reviews and writes in the conversations that she has been given, and privately with their students.
+- A **coordinator** invites people, pairs them, changes a chaperone and ends a pairing. She sees how far behind each conversation is, but no messages, unless she's its chaperone.
+- Nobody else sees anything, and nobody joins without an invitation.
+
+The rules:
+1. Every conversation has one student, one mentor and one chaperone, who is on the staff. The other two can see who she is, and how far she has got.
+2. A mentor never has more than six unreviewed messages in a conversation, however many are sent at once.
+3. A mentor can't send while one of their unreviewed messages is a week old.
+4. A student can always write, in her conversation and privately to its chaperone.
+5. Only a conversation's chaperone reviews it. A review covers only the messages that were on her screen, skips none, and is never undone.
+6. A chaperone sees the conversations that are closest to stopping first.
+7. A mentor never sees a private message, or any sign that one exists.
+8. Nobody writes in someone else's name, and no message is ever edited or deleted.
+9. Nobody's role ever changes, so a mentor can't become a chaperone.
