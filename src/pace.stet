@@ -1,0 +1,34 @@
+// Whether a chaperone is keeping up, and how close a conversation is to stopping. The claims spell
+// out the brief's numbers, so that they don't share a slip in limits.stet.
+import ../share/limits { max_unreviewed, max_wait }
+
+// The mentor's unreviewed messages in one conversation, and when the earliest of them was sent.
+pub data Backlog { count: Size = 0, since: Moment? = none }
+
+pub type Pause = too_many | too_old
+
+pub fn Backlog.of(sent_times: [Moment]) -> Backlog {
+  claim result.count == sent_times.size
+  claim (result.since is none) == sent_times.is_empty()
+  claim if result.since is some(since) {
+    sent_times.has(since) and every sent in sent_times { since <= sent }
+  }
+
+  Backlog { count: sent_times.size, since: sent_times.min() }
+}
+
+// Returns why the mentor can't send now, or none if they can.
+pub fn Backlog.pause(self, now: Moment) -> Pause? {
+  claim (result is none) == (@count < 6 and not (@since is some(since) and now - since >= 24h * 7))
+
+  if @count >= max_unreviewed { return :too_many }
+  if @waited(now) >= max_wait { return :too_old }
+  none
+}
+
+// When the conversation stops if nothing is reviewed, even if the mentor sends no more.
+pub fn Backlog.deadline(self) -> Moment? { @since.map(since => since + max_wait) }
+
+fn Backlog.waited(self, now: Moment) -> Duration {
+  if @since is some(since) { now - since } else { 0s }
+}
