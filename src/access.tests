@@ -3,6 +3,7 @@ import server/scenarios { anonymous }
 import server/two_worlds
 import ./account { signed_in }
 import ./main { play }
+import ./pairs { paired }
 import ./people { invited }
 
 // This fails if someone can see or change what's another's, or use what's only for coordinators. It
@@ -29,13 +30,14 @@ test "only a coordinator can tell what someone's email address is" with scenario
 
 // This is called for each of two customers, on one server.
 fn set_up_users(name: Str) -> Customer {
-  (office, student) = (signed_in("admin"), invited("student-{name}", :student))
+  (office, trio) =
+    (signed_in("admin"), paired("student-{name}", "mentor-{name}", "chaperone-{name}"))
   (signed_out, leaver) = (invited("old-{name}", :student), invited("left-{name}", :coordinator))
   expect signed_out.client.post("/_calls/sign_out", "").status() == 204
   Customer {
-    people: [student.client],
+    people: [trio.chaperone.client, trio.student.client, trio.mentor.client],
     staff: [copy office],
-    staff_only: ["/_calls/people/*"],
+    staff_only: ["/_calls/people/*", "/_calls/pairs/*"],
     refused: [(signed_out.client, "/_calls/account/me")],
     leavers: [(leaver.client, office.new_call(Server.people.set_disabled(leaver.id, true)))],
   }

@@ -72,6 +72,10 @@ Invitation is backend.Change {
 
 // Removes someone who hasn't accepted, which ends their link and frees their address.
 export mutation withdraw(staff: Staff, edit db: State, edit tx: Tx, id: Text) {
+  if db.has_conversations(id) {
+    fail calls.invalid("They're already in a conversation, so disable their account instead.")
+  }
+
   members.withdraw_invitation(edit tx, id, members.as_staff(staff), database)
   db.people.remove(id)
 }

@@ -9,11 +9,12 @@ pub State is saved_state.Stored {
 
   fn rules(before: State, after: State, edit tx: saved_state.Tx) {
     // A new table won't compile until it's listed here.
-    State { people } = after
+    State { people, conversations } = after
     is_coordinator = tx.role >= coordinator_rank
 
     only_coordinators = people.all_changes(before.people, (_, _, _) => is_coordinator)
-    tx.guard_rule("only a coordinator adds or changes people", only_coordinators)
+      and conversations.all_changes(before.conversations, (_, _, _) => is_coordinator)
+    tx.guard_rule("only a coordinator changes people or pairs", only_coordinators)
 
     roles_stay = people.all_changes(before.people, (_, old_person, new_person) => {
       old_person is none or new_person is none or old_person?.role == new_person?.role
@@ -21,5 +22,33 @@ pub State is saved_state.Stored {
 
     kept_roles = tx.keeps_rule("nobody's role ever changes", roles_stay)
     proved require kept_roles
+
+    pairs_stay = conversations.all_changes(before.conversations, (_, old_row, new_row) => {
+      earlier = old_row else return true
+      new_row?.student_id == earlier.student_id and new_row?.mentor_id == earlier.mentor_id
+    })
+
+    kept_pairs = tx.keeps_rule("a conversation keeps its student and its mentor", pairs_stay)
+    proved require kept_pairs
+  }
+
+  // These are also tested on the rows that a new release starts with.
+  fn invariants(before: State, after: State, edit checks: saved_state.Checks) {
+    State { people, conversations, .. } = after
+
+    seats_fit = conversations.all_new_values(
+      before.conversations,
+      it => (it.student_id, it.mentor_id, it.chaperone_id),
+      ((student, mentor, chaperone)) => people.get(student)?.role == :student
+        and people.get(mentor)?.role == :mentor
+        and people.get(chaperone)?.role.may_chaperone() == true,
+    )
+    checks.guard_rule("a conversation has a student, a mentor and a chaperone", seats_fit)
+
+    nobody_lost = people.all_changes(before.people, (id, _, person) => {
+      person is not none or not after.has_conversations(id)
+    })
+
+    checks.guard_rule("nobody in a conversation is removed", nobody_lost)
   }
 }

@@ -14,8 +14,25 @@ pub type Name = Text
 // Only coordinators see an email address, so nobody can be reached away from the chaperone.
 pub data Person { name: Name, role: Role, is_disabled: Bool = false }
 
+pub data Conversation { student_id: Text, mentor_id: Text, chaperone_id: Text }
+
+pub data ConversationIndexes { person: store.Index<Text>, pair: store.Index<(Text, Text)> }
+
+pub ConversationIndexes is store.Indexes<Text, Conversation> {
+  fn add_keys(edit self, _id: Text, conversation: Conversation) {
+    @person.add(conversation.student_id)
+    @person.add(conversation.mentor_id)
+    @person.add(conversation.chaperone_id)
+
+    // A second conversation with the same student would double the mentor's limit.
+    @pair.add_unique((conversation.student_id, conversation.mentor_id))
+  }
+}
+
 pub type State {
   pub people: store.Table<Text, Person> = store.Table(),  // by account id
+  pub conversations: store.Table<Text, Conversation, store.InMemory, ConversationIndexes> =
+    store.Table(),
 }
 
 pub State is store.Tables
@@ -33,4 +50,8 @@ pub const store_options: saved_state.Options = saved_state.Options {
 
 pub fn State.name_of(self, person_id: Str) -> Text {
   @people.get(person_id)?.name else panic("nobody who is referred to is ever removed")
+}
+
+pub fn State.has_conversations(self, person_id: Text) -> Bool {
+  @conversations.count_by(it => it.person, person_id) > 0
 }

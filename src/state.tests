@@ -1,12 +1,16 @@
 // These tests break each rule in rules.stet on purpose. The mutations never do, so nothing else
 // would notice if a rule were weakened or removed.
 
+const trio = Conversation { student_id: "amina", mentor_id: "grace", chaperone_id: "rehema" }
+
 fn sample_state() -> State {
   var sample = State {}
   sample.people.insert("amina", Person { name: "Amina", role: :student })
   sample.people.insert("grace", Person { name: "Grace", role: :mentor })
   sample.people.insert("rehema", Person { name: "Rehema", role: :chaperone })
   sample.people.insert("office", Person { name: "Office", role: :coordinator })
+  sample.people.insert("neema", Person { name: "Neema", role: :student })
+  sample.conversations.insert("c", trio)
   sample
 }
 
@@ -24,13 +28,38 @@ fn is_allowed(
   tx.broken_rule is none
 }
 
-test "only a coordinator adds or changes people" {
+test "only a coordinator changes people or pairs" {
   renamed = Person { name: "Rehema", role: :mentor }
   expect is_allowed("office", db => db.people.put("grace", renamed))
   expect not is_allowed(each("grace", "rehema"), db => db.people.put("grace", renamed))
+
+  another = Conversation { ..trio, student_id: "neema" }
+  expect is_allowed("office", db => db.conversations.put("d", another))
+  expect not is_allowed(each("grace", "rehema"), db => db.conversations.put("d", another))
 }
 
 test "nobody's role ever changes" {
   promoted = Person { name: "Grace", role: :chaperone }
   expect not is_allowed("office", db => db.people.put("grace", promoted))
+}
+
+test "a conversation keeps its student and its mentor" {
+  moved = Conversation { ..trio, student_id: "neema" }
+  expect not is_allowed("office", db => db.conversations.put("c", moved))
+  expect not is_allowed("office", db => db.conversations.remove("c"))
+}
+
+test "a conversation has a student, a mentor and a chaperone" {
+  unfit = each(
+    Conversation { student_id: "rehema", mentor_id: "grace", chaperone_id: "office" },
+    Conversation { student_id: "neema", mentor_id: "amina", chaperone_id: "rehema" },
+    Conversation { student_id: "neema", mentor_id: "grace", chaperone_id: "grace" },
+    Conversation { student_id: "neema", mentor_id: "grace", chaperone_id: "nobody" },
+  )
+  expect not is_allowed("office", db => db.conversations.put("d", unfit))
+}
+
+test "nobody in a conversation is removed" {
+  expect is_allowed("office", db => db.people.remove("neema"))
+  expect not is_allowed("office", db => db.people.remove(each("amina", "grace", "rehema")))
 }

@@ -3,6 +3,7 @@ import calls { CallError }
 import ./layout { Brand, Layout }
 import ./account_screen
 import ./home_screen
+import ./pairs_screen
 import ./people_screen
 import ./reset_screens
 import ./sign_in { Welcome }

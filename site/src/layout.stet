@@ -51,6 +51,10 @@ view CoordinatorNav() {
   live section = router.segments().first() else ""
 
   <nav>
+    <a href="/pairs" aria-current={if @section == "pairs" { "page" }}>
+      <Icon name={icons.handshake}/>
+      "Pairs"
+    </a>
     <a href="/people" aria-current={if @section == "people" { "page" }}>
       <Icon name={icons.users}/>
       "People"

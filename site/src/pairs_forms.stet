@@ -1,0 +1,51 @@
+// The dialogs in which a coordinator chooses the people in a conversation.
+import text_search
+import widgets/combobox { Option, SearchableSelect }
+import widgets/dialog { Dialog }
+import widgets/toasts
+import ../../src/pairs { Candidate, Candidates }
+
+pub view PairDialog(candidates: Candidates, on.close) {
+  <Dialog aria-label="New pair" on.close={on.close()}>
+    <h2>"New pair"</h2>
+    <form
+      on.submit={
+        _ = await Server.pairs.add(form)
+        toasts.show("They're paired, and can start writing.", kind: :success)
+        on.close()
+      }
+    >
+      <PersonField label="Student" name="student_id" people={candidates.students}/>
+      <PersonField label="Mentor" name="mentor_id" people={candidates.mentors}/>
+      <PersonField label="Chaperone" name="chaperone_id" people={candidates.chaperones}/>
+      <footer>
+        <button type="button" on.click={on.close()}>"Cancel"</button>
+        <button class="primary">"Pair them"</button>
+      </footer>
+    </form>
+  </Dialog>
+}
+
+view PersonField(label: Str, name: HtmlName, people: [Candidate]) {
+  var search = ""
+  live matches = people.filter(person => text_search.contains(person.name, @search))
+
+  <div>
+    <label>
+      {label}
+      <SearchableSelect
+        name={name}
+        options={@matches.map(option_for)}
+        no_options="Nobody matches. Invite them under People first."
+        placeholder="Type a name"
+        required
+        on.search={@search = value}
+      />
+    </label>
+  </div>
+}
+
+fn option_for(person: Candidate) -> Option {
+  load = person.conversations.with_noun("conversation", "conversations")
+  Option { value: person.id, label: "{person.name} ({load})" }
+}
