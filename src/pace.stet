@@ -7,6 +7,10 @@ pub data Backlog { count: Size = 0, since: Moment? = none }
 
 pub type Pause = too_many | too_old
 
+// What the screens show of a backlog. It has no time of day in it, since a result that changed
+// whenever it was worked out would tell a mentor when anyone saves anything.
+pub data Standing { waiting: Size, deadline: Moment?, pause: Pause? }
+
 pub fn Backlog.of(sent_times: [Moment]) -> Backlog {
   claim result.count == sent_times.size
   claim (result.since is none) == sent_times.is_empty()
@@ -28,6 +32,10 @@ pub fn Backlog.pause(self, now: Moment) -> Pause? {
 
 // When the conversation stops if nothing is reviewed, even if the mentor sends no more.
 pub fn Backlog.deadline(self) -> Moment? { @since.map(since => since + max_wait) }
+
+pub fn Backlog.standing(self, now: Moment) -> Standing {
+  Standing { waiting: @count, deadline: @deadline(), pause: @pause(now) }
+}
 
 fn Backlog.waited(self, now: Moment) -> Duration {
   if @since is some(since) { now - since } else { 0s }

@@ -9,7 +9,7 @@ pub State is saved_state.Stored {
 
   fn rules(before: State, after: State, edit tx: saved_state.Tx) {
     // A new table won't compile until it's listed here.
-    State { people, conversations } = after
+    State { people, conversations, messages } = after
     is_coordinator = tx.role >= coordinator_rank
 
     only_coordinators = people.all_changes(before.people, (_, _, _) => is_coordinator)
@@ -30,6 +30,41 @@ pub State is saved_state.Stored {
 
     kept_pairs = tx.keeps_rule("a conversation keeps its student and its mentor", pairs_stay)
     proved require kept_pairs
+
+    messages_stay = messages.all_old_rows(before.messages, _ => false)
+    kept_messages = tx.keeps_rule("a message is never edited or deleted", messages_stay)
+    proved require kept_messages
+
+    are_signed = messages.all_changes(before.messages, ((id, _), old_row, new_row) => {
+      (none, some(message)) = (old_row, new_row) else return true
+      message.author_id == tx.user_id
+        and message.sent_at == tx.now
+        and conversations.get(id)?.voice_of(tx.user_id) == message.voice
+    })
+
+    kept_signed =
+      tx.keeps_rule("nobody writes as someone else, or in another's conversation", are_signed)
+    proved require kept_signed
+
+    // The count is taken afterward, so a change that adds several messages can't get past it.
+    within_count = messages.all_changes(before.messages, ((id, _), old_row, new_row) => {
+      not is_sent_by_mentor(old_row, new_row)
+        or messages.count_by(it => it.waiting, id) <= max_unreviewed
+    })
+
+    kept_count = tx.keeps_rule("a mentor never has more than six unreviewed messages", within_count)
+    proved require kept_count
+
+    within_week = messages.all_changes(before.messages, ((id, _), old_row, new_row) => {
+      not is_sent_by_mentor(old_row, new_row)
+        or before.messages
+          .all_with_key(it => it.waiting, id)
+          .values()
+          .all(waiting => tx.now - waiting.sent_at < max_wait)
+    })
+
+    kept_week = tx.keeps_rule("a mentor can't send once a message has waited a week", within_week)
+    proved require kept_week
   }
 
   // These are also tested on the rows that a new release starts with.
@@ -51,4 +86,8 @@ pub State is saved_state.Stored {
 
     checks.guard_rule("nobody in a conversation is removed", nobody_lost)
   }
+}
+
+fn is_sent_by_mentor(old_row: Message?, new_row: Message?) -> Bool {
+  old_row is none and new_row?.voice == :mentor
 }

@@ -5,16 +5,37 @@ part rules
 import server/members
 import server/saved_state
 import server/store
+import ../share/limits { max_unreviewed, max_wait }
+import ./pace { Backlog }
 import ./roles { Role, coordinator_rank }
 
 // A form shows the message that follows each `where`.
 pub type Name = Text
   where not it.is_blank() and it.char_count() <= 60, "Enter a name of up to 60 characters."
 
+pub type MessageText = Text
+  where not it.is_blank() and it.char_count() <= 2_000, "Write a message of up to 2,000 characters."
+
 // Only coordinators see an email address, so nobody can be reached away from the chaperone.
 pub data Person { name: Name, role: Role, is_disabled: Bool = false }
 
 pub data Conversation { student_id: Text, mentor_id: Text, chaperone_id: Text }
+
+// The part that someone has in a conversation.
+pub type Voice = student | mentor | chaperone
+
+pub fn Conversation.voice_of(self, person_id: Str) -> Voice? {
+  // The rules and the access checks both call this, so only its claims would notice a slip.
+  claim (result == :mentor) == (person_id == @mentor_id)
+  claim if result == :student { person_id == @student_id }
+  claim if result == :chaperone { person_id == @chaperone_id }
+  claim if person_id == @student_id or person_id == @chaperone_id { result is not none }
+
+  if person_id == @mentor_id { return :mentor }
+  if person_id == @student_id { return :student }
+  if person_id == @chaperone_id { return :chaperone }
+  none
+}
 
 pub data ConversationIndexes { person: store.Index<Text>, pair: store.Index<(Text, Text)> }
 
@@ -29,10 +50,25 @@ pub ConversationIndexes is store.Indexes<Text, Conversation> {
   }
 }
 
+pub data Message { author_id: Text, voice: Voice, text: MessageText, sent_at: Moment }
+
+// A conversation's id, and the message's number in it, from 1.
+pub type MessageKey = (Text, Int)
+
+// `waiting` has the mentor's unreviewed messages, by conversation.
+pub data MessageIndexes { waiting: store.Index<Text> }
+
+pub MessageIndexes is store.Indexes<MessageKey, Message> {
+  fn add_keys(edit self, key: MessageKey, message: Message) {
+    if message.voice is :mentor { @waiting.add(key.0) }
+  }
+}
+
 pub type State {
   pub people: store.Table<Text, Person> = store.Table(),  // by account id
   pub conversations: store.Table<Text, Conversation, store.InMemory, ConversationIndexes> =
     store.Table(),
+  pub messages: store.Table<MessageKey, Message, store.InMemory, MessageIndexes> = store.Table(),
 }
 
 pub State is store.Tables
@@ -54,4 +90,10 @@ pub fn State.name_of(self, person_id: Str) -> Text {
 
 pub fn State.has_conversations(self, person_id: Text) -> Bool {
   @conversations.count_by(it => it.person, person_id) > 0
+}
+
+// This is worked out from the messages themselves, so there's no count to fall out of step.
+pub fn State.backlog(self, conversation_id: Text) -> Backlog {
+  waiting = @messages.all_with_key(it => it.waiting, conversation_id).values()
+  Backlog.of(waiting.map(message => message.sent_at))
 }

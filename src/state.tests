@@ -63,3 +63,54 @@ test "nobody in a conversation is removed" {
   expect is_allowed("office", db => db.people.remove("neema"))
   expect not is_allowed("office", db => db.people.remove(each("amina", "grace", "rehema")))
 }
+
+fn message_from(author_id: Str, voice: Voice, sent_at: Moment = Moment.epoch()) -> Message {
+  Message { author_id, voice, text: "Habari", sent_at }
+}
+
+// The sample, once Grace has sent this many messages.
+fn with_waiting(count: Int) -> State {
+  var sample = sample_state()
+  for number in 1..=count {
+    sample.messages.insert(("c", number), message_from("grace", :mentor))
+  }
+
+  sample
+}
+
+test "a message is never edited or deleted" {
+  edited = Message { ..message_from("grace", :mentor), text: "Nothing" }
+  user = each("grace", "rehema", "office")
+  expect not is_allowed(user, with_waiting(1), db => db.messages.put(("c", 1), edited))
+  expect not is_allowed(user, with_waiting(1), db => db.messages.remove(("c", 1)))
+}
+
+test "nobody writes as someone else, or in another's conversation" {
+  expect is_allowed("amina", db => db.messages.put(("c", 1), message_from("amina", :student)))
+  (user, forged) = each(
+    ("grace", message_from("amina", :mentor)),
+    ("grace", message_from("grace", :student)),
+    ("grace", message_from("grace", :mentor, Moment.epoch() + 1h)),
+    ("neema", message_from("neema", :student)),
+  )
+  expect not is_allowed(user, db => db.messages.put(("c", 1), forged))
+}
+
+test "a mentor never has more than six unreviewed messages, even from one change" {
+  (earlier, added) = (each(0..=6), each(1..=7))
+  is_saved = is_allowed("grace", with_waiting(earlier), db => {
+    for i in 1..=added {
+      db.messages.insert(("c", earlier + i), message_from("grace", :mentor))
+    }
+  })
+
+  expect is_saved == (earlier + added <= 6)
+}
+
+test "a mentor can't send once a message has waited a week" {
+  (wait, expected) = each((168h - 1ms, true), (168h, false))
+  now = Moment.epoch() + wait
+  next = message_from("grace", :mentor, now)
+  expect is_allowed("grace", with_waiting(1), now, db => db.messages.put(("c", 2), next))
+    == expected
+}

@@ -8,6 +8,7 @@ import ../../src/pairs { Candidate, Candidates }
 pub view PairDialog(candidates: Candidates, on.close) {
   <Dialog aria-label="New pair" on.close={on.close()}>
     <h2>"New pair"</h2>
+    // allow(unchecked-edit): The form adds a pair, and its fields start blank.
     <form
       on.submit={
         _ = await Server.pairs.add(form)

@@ -1,0 +1,86 @@
+// Reading and writing in a conversation, for its three people.
+import calls
+import server/backend { Now, Tx, User }
+import ./access { Seat }
+import ./pace { Pause, Standing }
+import ./state { Message, State }
+
+pub type MessageText = state.MessageText
+pub type Voice = state.Voice
+
+pub data Entry {
+  key number: Int,
+  author: Text,
+  voice: Voice,
+  is_mine: Bool,
+  text: Text,
+  sent_at: Moment,
+}
+
+// `earlier` and `later` are what to pass as `start` for the pages on either side.
+pub data Transcript {
+  my_voice: Voice,
+  student: Text,
+  mentor: Text,
+  chaperone: Text,
+  standing: Standing,
+  entries: List<Entry>,
+  earlier: Int?,
+  later: Int?,
+}
+
+const page_size = 50
+
+// Gives a page of messages from number `start`, or else the latest ones.
+export query open(user: User, db: State, now: Now, id: Text, start: Int?) -> Transcript {
+  seat = access.seat(db, user, id)
+  count = db.messages.count_under(id)
+  first = (start else count - page_size + 1).clamp(1, max(1, count))
+  rows = db.messages.all().under(id).from((id, first)).limit(page_size).to_list()
+  Transcript {
+    my_voice: seat.voice,
+    student: db.name_of(seat.conversation.student_id),
+    mentor: db.name_of(seat.conversation.mentor_id),
+    chaperone: db.name_of(seat.conversation.chaperone_id),
+    standing: db.backlog(id).standing(now),
+    entries: rows.map((((_, number), message)) => entry(db, user, number, message)),
+    earlier: if first > 1 { max(1, first - page_size) } else { none },
+    later: if first + page_size <= count { first + page_size } else { none },
+  }
+}
+
+fn entry(db: State, user: User, number: Int, message: Message) -> Entry {
+  Entry {
+    number,
+    author: db.name_of(message.author_id),
+    voice: message.voice,
+    is_mine: message.author_id == user.id,
+    text: message.text,
+    sent_at: message.sent_at,
+  }
+}
+
+// Changes take effect one at a time, so messages that are sent at once are each counted in turn.
+export mutation send(user: User, edit db: State, edit tx: Tx, id: Text, text: MessageText) {
+  seat = access.seat(db, user, id)
+  check_may_send(db, seat, tx.now)
+  message = Message { author_id: user.id, voice: seat.voice, text, sent_at: tx.now }
+  db.messages.insert((id, db.messages.count_under(id) + 1), message)
+}
+
+fn check_may_send(db: State, seat: Seat, now: Moment) {
+  // The rules would all hold if every message were refused, so this says exactly when one is.
+  claim fails == (seat.voice is :mentor and db.backlog(seat.id).pause(now) is not none)
+
+  if seat.voice is :mentor and db.backlog(seat.id).pause(now) is some(pause) {
+    chaperone = db.name_of(seat.conversation.chaperone_id)
+    fail calls.invalid(
+      "Not sent: {reason(pause)}. You can write again when {chaperone} catches up."
+    )
+  }
+}
+
+table reason(pause: Pause) -> Str {
+  :too_many => "six of your messages are waiting to be reviewed"
+  :too_old  => "one of your messages has waited a week to be reviewed"
+}

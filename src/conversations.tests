@@ -1,0 +1,124 @@
+import tasks
+import server/scenarios { anonymous, kill, start, wait }
+import ./main { play }
+import ./pairs { Trio, pair_up, paired }
+import ./people { Someone, invited }
+
+with scenarios
+
+pub fn say(who: Someone, trio: Trio, text: MessageText) {
+  who.client.send(Server.conversations.send(trio.id, text))
+}
+
+// Has someone send "1", "2" and so on.
+pub fn say_many(who: Someone, trio: Trio, count: Int) {
+  for number in 1..=count { say(who, trio, "{number}") }
+}
+
+pub fn transcript(who: Someone, trio: Trio, start: Int? = none) -> Transcript {
+  who.client.send(Server.conversations.open(trio.id, start))
+}
+
+test "all three see every message, and who wrote it" {
+  play(() => {
+    trio = paired()
+    say(trio.mentor, trio, "Habari?")
+    say(trio.student, trio, "Nzuri")
+    say(trio.chaperone, trio, "Karibuni")
+    for reader in [trio.student, trio.mentor, trio.chaperone] {
+      seen = transcript(reader, trio)
+      expect seen.chaperone == "Rehema" and seen.entries.count(it => it.is_mine) == 1
+      expect seen.entries.map(it => "{it.author}: {it.text}")
+        == ["Grace: Habari?", "Amina: Nzuri", "Rehema: Karibuni"]
+    }
+  })
+}
+
+test "the seventh message is refused, but the student and the chaperone still write" {
+  play(() => {
+    trio = paired()
+    say_many(trio.student, trio, 8)
+    say_many(trio.mentor, trio, 6)
+    expect say(trio.mentor, trio, "7") fails e
+      and e.message
+        == "Not sent: six of your messages are waiting to be reviewed. You can write again when Rehema catches up."
+    say(trio.student, trio, "Are you there?")
+    say(trio.chaperone, trio, "I'll read these tonight")
+    expect say(trio.mentor, trio, "7") fails _
+  })
+}
+
+test "a week stops the mentor, counted from their oldest message and through a restart" {
+  play(() => {
+    trio = paired()
+    say(trio.student, trio, "The student's wait doesn't count")
+    wait(48h)
+    say(trio.mentor, trio, "Monday")
+    wait(167h)
+    say(trio.mentor, trio, "An hour to spare")
+    kill()
+    start([])
+    wait(1h)
+    expect say(trio.mentor, trio, "Late") fails e and e.message.contains("has waited a week")
+    say(trio.student, trio, "I can still write")
+  })
+}
+
+test "of ten messages that are sent at once, only those within the limit are saved" {
+  play(() => {
+    trio = paired()
+    say_many(trio.mentor, trio, 2)
+    simulate(only: [], () => {
+      replies = tasks.map_index(10, i => {
+        trio.mentor.client.post_call(Server.conversations.send(trio.id, "At once {i}"))
+      })
+
+      expect replies.count(reply => reply.status() == 200) == 4
+      expect replies.count(reply => reply.contains("six of your messages")) == 6
+      expect transcript(trio.student, trio).entries.size == 6
+    })
+  })
+}
+
+test "a message is saved once, even if the server crashes or its disk fails" {
+  play(() => {
+    trio = paired()
+    same_call = trio.mentor.client.with_header("idempotency-key", "first-message")
+    _ = simulate(() => same_call.post_call(Server.conversations.send(trio.id, "Habari?")))
+    same_call.send(Server.conversations.send(trio.id, "Habari?"))
+    expect transcript(trio.student, trio).standing.waiting == 1
+  })
+}
+
+test "each of a mentor's conversations has its own limit" {
+  play(() => {
+    first = paired()
+    second = pair_up(invited("Neema", :student), first.mentor, first.chaperone)
+    say_many(first.mentor, first, 6)
+    say(first.mentor, second, "Habari, Neema?")
+    expect transcript(first.mentor, second).entries.size == 1
+  })
+}
+
+test "nobody else reads or writes in a conversation, not even a coordinator" {
+  play(() => {
+    trio = paired()
+    stranger = invited("Mal", each(:student, :mentor, :chaperone, :coordinator))
+    expect transcript(stranger, trio) fails e and e.kind is :not_found
+    expect say(stranger, trio, "Hello") fails e and e.kind is :not_found
+    expect anonymous().send(Server.conversations.open(trio.id, none)) fails e
+      and e.kind is :signed_out
+  })
+}
+
+test "a long conversation comes in pages, which leave nothing out" {
+  play(() => {
+    trio = paired()
+    say_many(trio.student, trio, 51)
+    latest = transcript(trio.mentor, trio)
+    expect latest.entries.map(it => it.text) == List.filled_by(50, i => "{i + 2}")
+    expect latest.earlier == 1 and latest.later is none
+    oldest = transcript(trio.mentor, trio, each(1, 0, -1_000_000))
+    expect oldest.entries[0].text == "1" and oldest.earlier is none and oldest.later == 51
+  })
+}
