@@ -1,7 +1,10 @@
-// How far a chaperone may fall behind before the mentor has to wait for her.
+// The limits that both the server and the page go by.
 
 // The mentor can't send while this many of their messages are unreviewed.
 pub const max_unreviewed = 6
 
 // Nor while one has been unreviewed for this long, which is a week.
 pub const max_wait = 168h
+
+// How many messages are shown at once, and so how many one review can cover.
+pub const page_size = 50

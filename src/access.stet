@@ -2,7 +2,7 @@
 // test the user themselves.
 import calls
 import server/backend { User }
-import ./state { Conversation, Person, State, Voice }
+import ./state { Conversation, Message, Person, State, Voice }
 
 pub fn own_person(db: State, user: User) -> Person {
   db.people.get(user.id) else panic("every account is added with a person")
@@ -23,4 +23,20 @@ pub fn seat(db: State, user: User, id: Str) -> Seat {
   }
 
   fail calls.not_found("That conversation isn't one of yours.")
+}
+
+pub fn chaperones_seat(db: State, user: User, id: Str) -> Seat {
+  found = seat(db, user, id)
+  if found.voice is not :chaperone {
+    fail calls.forbidden("Only the chaperone can mark messages as reviewed.")
+  }
+
+  found
+}
+
+// Only the chaperone is sent receipts. Each starts with a counter, which a mentor mustn't see.
+pub fn Seat.receipt_for(self, message: Message) -> Text? {
+  claim (result is not none) == (@voice is :chaperone and message.needs_review())
+
+  if @voice is :chaperone and message.needs_review() { message.receipt } else { none }
 }

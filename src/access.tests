@@ -5,7 +5,8 @@ import ./account { signed_in }
 import ./main { play }
 import ./pairs { paired }
 import ./people { invited }
-import ./conversations
+import ./reviews { catch_up }
+import ./conversations { say }
 
 // This fails if someone can see or change what's another's, or use what's only for coordinators. It
 // finds each export by itself.
@@ -34,7 +35,9 @@ fn set_up_users(name: Str) -> Customer {
   (office, trio) =
     (signed_in("admin"), paired("student-{name}", "mentor-{name}", "chaperone-{name}"))
   (signed_out, leaver) = (invited("old-{name}", :student), invited("left-{name}", :coordinator))
-  trio.mentor.client.send(Server.conversations.send(trio.id, "Hello from {name}"))
+  say(trio.mentor, trio, "Hello from {name}")
+  catch_up(trio)
+  say(trio.student, trio, "Hello to {name}")
   expect signed_out.client.post("/_calls/sign_out", "").status() == 204
   Customer {
     people: [trio.chaperone.client, trio.student.client, trio.mentor.client],

@@ -1,8 +1,10 @@
 // Reading and writing in a conversation, for its three people.
 import calls
 import server/backend { Now, Tx, User }
+import ../share/limits { page_size }
 import ./access { Seat }
 import ./pace { Pause, Standing }
+import ./reviews { Progress }
 import ./state { Message, State }
 
 pub type MessageText = state.MessageText
@@ -15,6 +17,7 @@ pub data Entry {
   is_mine: Bool,
   text: Text,
   sent_at: Moment,
+  receipt: Text?,
 }
 
 // `earlier` and `later` are what to pass as `start` for the pages on either side.
@@ -24,18 +27,20 @@ pub data Transcript {
   mentor: Text,
   chaperone: Text,
   standing: Standing,
+  progress: Progress,
   entries: List<Entry>,
   earlier: Int?,
   later: Int?,
 }
 
-const page_size = 50
+// How many reviewed messages a chaperone is shown above the first that she has yet to review.
+const context_size = 5
 
-// Gives a page of messages from number `start`, or else the latest ones.
+// Gives a page of messages from number `start`, or else from where the user would want to begin.
 export query open(user: User, db: State, now: Now, id: Text, start: Int?) -> Transcript {
   seat = access.seat(db, user, id)
   count = db.messages.count_under(id)
-  first = (start else count - page_size + 1).clamp(1, max(1, count))
+  first = (start else usual_start(db, seat)).clamp(1, max(1, count))
   rows = db.messages.all().under(id).from((id, first)).limit(page_size).to_list()
   Transcript {
     my_voice: seat.voice,
@@ -43,13 +48,24 @@ export query open(user: User, db: State, now: Now, id: Text, start: Int?) -> Tra
     mentor: db.name_of(seat.conversation.mentor_id),
     chaperone: db.name_of(seat.conversation.chaperone_id),
     standing: db.backlog(id).standing(now),
-    entries: rows.map((((_, number), message)) => entry(db, user, number, message)),
+    progress: reviews.progress(db, seat),
+    entries: rows.map((((_, number), message)) => entry(db, user, seat, number, message)),
     earlier: if first > 1 { max(1, first - page_size) } else { none },
     later: if first + page_size <= count { first + page_size } else { none },
   }
 }
 
-fn entry(db: State, user: User, number: Int, message: Message) -> Entry {
+// That's the latest page, unless a chaperone has more than that to review.
+fn usual_start(db: State, seat: Seat) -> Int {
+  latest = db.messages.count_under(seat.id) - page_size + 1
+  if seat.voice is :chaperone and db.first_unreviewed(seat.id) is some(first) {
+    return min(latest, first - context_size)
+  }
+
+  latest
+}
+
+fn entry(db: State, user: User, seat: Seat, number: Int, message: Message) -> Entry {
   Entry {
     number,
     author: db.name_of(message.author_id),
@@ -57,6 +73,7 @@ fn entry(db: State, user: User, number: Int, message: Message) -> Entry {
     is_mine: message.author_id == user.id,
     text: message.text,
     sent_at: message.sent_at,
+    receipt: seat.receipt_for(message),
   }
 }
 
@@ -64,7 +81,14 @@ fn entry(db: State, user: User, number: Int, message: Message) -> Entry {
 export mutation send(user: User, edit db: State, edit tx: Tx, id: Text, text: MessageText) {
   seat = access.seat(db, user, id)
   check_may_send(db, seat, tx.now)
-  message = Message { author_id: user.id, voice: seat.voice, text, sent_at: tx.now }
+  message = Message {
+    author_id: user.id,
+    voice: seat.voice,
+    text,
+    sent_at: tx.now,
+    receipt: tx.new_id(),
+  }
+
   db.messages.insert((id, db.messages.count_under(id) + 1), message)
 }
 

@@ -31,8 +31,13 @@ pub State is saved_state.Stored {
     kept_pairs = tx.keeps_rule("a conversation keeps its student and its mentor", pairs_stay)
     proved require kept_pairs
 
-    messages_stay = messages.all_old_rows(before.messages, _ => false)
-    kept_messages = tx.keeps_rule("a message is never edited or deleted", messages_stay)
+    messages_stay = messages.all_changes(before.messages, (_, old_row, new_row) => {
+      earlier = old_row else return true
+      later = new_row else return false
+      earlier == Message { ..later, review: none }
+    })
+
+    kept_messages = tx.keeps_rule("a message only ever changes by being reviewed", messages_stay)
     proved require kept_messages
 
     are_signed = messages.all_changes(before.messages, ((id, _), old_row, new_row) => {
@@ -65,6 +70,21 @@ pub State is saved_state.Stored {
 
     kept_week = tx.keeps_rule("a mentor can't send once a message has waited a week", within_week)
     proved require kept_week
+
+    by_chaperone = messages.all_changes(before.messages, ((id, _), _, new_row) => {
+      review = new_row?.review else return true
+      review == Review { chaperone_id: tx.user_id, at: tx.now }
+        and conversations.get(id)?.voice_of(tx.user_id) == :chaperone
+    })
+
+    kept_reviews = tx.keeps_rule("only a conversation's chaperone reviews it", by_chaperone)
+    proved require kept_reviews
+
+    in_order = messages.all_changes(before.messages, ((id, number), _, new_row) => {
+      new_row?.review is none or not (after.first_unreviewed(id) is some(first) and first < number)
+    })
+
+    tx.guard_rule("a review skips no message", in_order)
   }
 
   // These are also tested on the rows that a new release starts with.

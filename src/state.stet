@@ -50,16 +50,36 @@ pub ConversationIndexes is store.Indexes<Text, Conversation> {
   }
 }
 
-pub data Message { author_id: Text, voice: Voice, text: MessageText, sent_at: Moment }
+pub data Review { chaperone_id: Text, at: Moment }
+
+pub data Message {
+  author_id: Text,
+  voice: Voice,
+  text: MessageText,
+  sent_at: Moment,
+
+  // A review names a message by this. It can't be guessed, and only goes to the chaperone along
+  // with the text, so she can't review a message that never reached her screen.
+  receipt: Text,
+  review: Review? = none,
+}
+
+pub fn Message.needs_review(self) -> Bool {
+  claim if @voice is :mentor | :student { result == (@review is none) }
+
+  @voice is :student | :mentor and @review is none
+}
 
 // A conversation's id, and the message's number in it, from 1.
 pub type MessageKey = (Text, Int)
 
-// `waiting` has the mentor's unreviewed messages, by conversation.
-pub data MessageIndexes { waiting: store.Index<Text> }
+// Both go by conversation. `waiting` has just the mentor's share of `unreviewed`.
+pub data MessageIndexes { unreviewed: store.Index<Text>, waiting: store.Index<Text> }
 
 pub MessageIndexes is store.Indexes<MessageKey, Message> {
   fn add_keys(edit self, key: MessageKey, message: Message) {
+    if not message.needs_review() { return }
+    @unreviewed.add(key.0)
     if message.voice is :mentor { @waiting.add(key.0) }
   }
 }
@@ -96,4 +116,9 @@ pub fn State.has_conversations(self, person_id: Text) -> Bool {
 pub fn State.backlog(self, conversation_id: Text) -> Backlog {
   waiting = @messages.all_with_key(it => it.waiting, conversation_id).values()
   Backlog.of(waiting.map(message => message.sent_at))
+}
+
+// The number of the first message that the chaperone has yet to review.
+pub fn State.first_unreviewed(self, conversation_id: Text) -> Int? {
+  @messages.all_with_key(it => it.unreviewed, conversation_id).limit(1).keys().first()?.1
 }

@@ -65,7 +65,7 @@ test "nobody in a conversation is removed" {
 }
 
 fn message_from(author_id: Str, voice: Voice, sent_at: Moment = Moment.epoch()) -> Message {
-  Message { author_id, voice, text: "Habari", sent_at }
+  Message { author_id, voice, text: "Habari", sent_at, receipt: "r" }
 }
 
 // The sample, once Grace has sent this many messages.
@@ -78,7 +78,7 @@ fn with_waiting(count: Int) -> State {
   sample
 }
 
-test "a message is never edited or deleted" {
+test "a message only ever changes by being reviewed" {
   edited = Message { ..message_from("grace", :mentor), text: "Nothing" }
   user = each("grace", "rehema", "office")
   expect not is_allowed(user, with_waiting(1), db => db.messages.put(("c", 1), edited))
@@ -113,4 +113,30 @@ test "a mentor can't send once a message has waited a week" {
   next = message_from("grace", :mentor, now)
   expect is_allowed("grace", with_waiting(1), now, db => db.messages.put(("c", 2), next))
     == expected
+}
+
+fn review(edit db: State, number: Int, chaperone_id: Str) {
+  _ = db.messages.update(("c", number), message => {
+    message.review = Review { chaperone_id, at: Moment.epoch() }
+  })
+}
+
+test "only a conversation's chaperone reviews it" {
+  expect is_allowed("rehema", with_waiting(1), db => review(edit db, 1, "rehema"))
+  other = each("grace", "amina", "office")
+  expect not is_allowed(other, with_waiting(1), db => review(edit db, 1, other))
+  expect not is_allowed(other, with_waiting(1), db => review(edit db, 1, "rehema"))
+  expect not is_allowed("grace", db => {
+    db.messages.insert(("c", 1), message_from("grace", :mentor))
+    review(edit db, 1, "grace")
+  })
+}
+
+test "a review skips no message, and isn't undone" {
+  expect not is_allowed("rehema", with_waiting(2), db => review(edit db, 2, "rehema"))
+
+  var reviewed = with_waiting(1)
+  review(edit reviewed, 1, "rehema")
+  unreviewed = message_from("grace", :mentor)
+  expect not is_allowed("rehema", reviewed, db => db.messages.put(("c", 1), unreviewed))
 }

@@ -1,0 +1,119 @@
+import tasks
+import server/scenarios { wait }
+import ./conversations { say, say_many, transcript }
+import ./main { play }
+import ./pairs { Trio, pair_up, paired }
+import ./people { invited }
+
+with scenarios
+
+// The receipts that the chaperone's screen would have.
+fn on_screen(trio: Trio, start: Int? = none) -> List<Text> {
+  transcript(trio.chaperone, trio, start).entries.filter_map(entry => entry.receipt)
+}
+
+fn review(trio: Trio, receipts: Receipts) {
+  trio.chaperone.client.send(Server.reviews.mark(trio.id, receipts))
+}
+
+pub fn catch_up(trio: Trio) { review(trio, on_screen(trio)) }
+
+fn waiting(trio: Trio) -> Int { transcript(trio.mentor, trio).standing.waiting }
+
+test "reviewing two of six messages makes room for just two more" {
+  play(() => {
+    trio = paired()
+    say_many(trio.mentor, trio, 6)
+    review(trio, on_screen(trio)[..2])
+    say_many(trio.mentor, trio, 2)
+    expect say(trio.mentor, trio, "One too many") fails _
+  })
+}
+
+test "a mentor stays stopped until every week-old message has been reviewed" {
+  play(() => {
+    trio = paired()
+    say_many(trio.mentor, trio, 2)
+    wait(100h)
+    say(trio.mentor, trio, "A newer one")
+    wait(68h)
+    review(trio, on_screen(trio)[..1])
+    expect say(trio.mentor, trio, "Hello?") fails _
+    review(trio, on_screen(trio)[..1])
+    say(trio.mentor, trio, "Hello again")
+  })
+}
+
+test "a review doesn't cover what came after her screen was drawn, even if it's sent twice" {
+  play(() => {
+    trio = paired()
+    say_many(trio.mentor, trio, 2)
+    seen = on_screen(trio)
+    say(trio.mentor, trio, "Slipped in")
+    say(trio.student, trio, "And this")
+    review(trio, seen)
+    review(trio, seen)
+    shown = transcript(trio.student, trio).progress
+    expect waiting(trio) == 1 and shown.unreviewed == 2 and shown.first_unreviewed == 3
+    expect shown.last_review?.chaperone == "Rehema"
+  })
+}
+
+test "a review can't skip a message, or name one that she wasn't sent" {
+  play(() => {
+    trio = paired()
+    other = pair_up(invited("Neema", :student), trio.mentor, trio.chaperone)
+    say_many(trio.mentor, trio, 3)
+    say_many(trio.mentor, other, 3)
+    seen = on_screen(trio)
+    expect review(trio, [seen[0], seen[2]]) fails e and e.message.contains("earlier messages")
+    review(trio, ["1", "2", ""])
+    review(trio, on_screen(other))
+    expect waiting(trio) == 3 and waiting(other) == 3
+  })
+}
+
+test "a chaperone who is over a page behind starts where she left off" {
+  play(() => {
+    trio = paired()
+    say(trio.mentor, trio, "Buried")
+    say_many(trio.student, trio, 59)
+    expect transcript(trio.chaperone, trio).entries[0].text == "Buried"
+    expect review(trio, on_screen(trio, start: 11)) fails _
+    catch_up(trio)
+    expect transcript(trio.chaperone, trio).progress.unreviewed == 10
+    catch_up(trio)
+    expect transcript(trio.chaperone, trio).progress.first_unreviewed is none
+  })
+}
+
+test "only the chaperone is sent receipts, and nobody else can use one" {
+  play(() => {
+    trio = paired()
+    say(trio.mentor, trio, "Habari?")
+    marking = Server.reviews.mark(trio.id, on_screen(trio))
+    for other in [trio.mentor, trio.student] {
+      expect transcript(other, trio).entries.all(entry => entry.receipt is none)
+      expect other.client.send(marking) fails e and e.kind is :forbidden
+    }
+
+    expect invited("Zawadi", :chaperone).client.send(marking) fails e and e.kind is :not_found
+  })
+}
+
+test "a review that races with a burst of messages covers none of them" {
+  play(() => {
+    trio = paired()
+    say_many(trio.mentor, trio, 4)
+    marking = Server.reviews.mark(trio.id, on_screen(trio))
+    simulate(only: [], () => {
+      replies = tasks.map_index(9, i => {
+        if i == 4 { return trio.chaperone.client.post_call(marking) }
+        trio.mentor.client.post_call(Server.conversations.send(trio.id, "At once {i}"))
+      })
+
+      sent = replies.count(reply => reply.status() == 200) - 1
+      expect replies[4].status() == 200 and 2 <= sent <= 6 and waiting(trio) == sent
+    })
+  })
+}
