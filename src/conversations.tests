@@ -1,5 +1,6 @@
 import tasks
-import server/scenarios { anonymous, kill, start, wait }
+import test_tabs { BrowserTab, css }
+import server/scenarios { becomes_true, anonymous, kill, start, wait }
 import ./main { play }
 import ./pairs { Trio, pair_up, paired }
 import ./people { Someone, invited }
@@ -120,5 +121,77 @@ test "a long conversation comes in pages, which leave nothing out" {
     expect latest.earlier == 1 and latest.later is none
     oldest = transcript(trio.mentor, trio, each(1, 0, -1_000_000))
     expect oldest.entries[0].text == "1" and oldest.earlier is none and oldest.later == 51
+  })
+}
+
+// ## Through the page
+
+pub fn open_conversation(who: Someone, trio: Trio) -> BrowserTab {
+  who.client.open_tab("/conversations/{trio.id}")
+}
+
+test "a message shows on the other screens as it's sent, and says who is reading" with test_tabs {
+  play(() => {
+    trio = paired()
+    (amina, grace) = (open_conversation(trio.student, trio), open_conversation(trio.mentor, trio))
+    for tab in [amina, grace] { expect tab.is_visible("Rehema, your chaperone, reads along") }
+    grace.type("Write to Amina", "Habari?")
+    grace.click("Send")
+    expect grace.value("Write to Amina") == ""
+    expect becomes_true(3s, () => amina.texts(css(".bubble p")) == ["Grace · mentor", "Habari?"])
+
+    amina.type("Write to Grace", " ")
+    amina.click("Send")
+    expect amina.is_visible("Write a message of up to 2,000 characters.")
+  })
+}
+
+test "the meter counts the mentor's messages alone, and says when the week is up" with test_tabs {
+  play(() => {
+    trio = paired()
+    say(trio.mentor, trio, "Monday")
+    wait(24h)
+    say_many(trio.student, trio, 3)
+    say(trio.mentor, trio, "Tuesday")
+    grace = open_conversation(trio.mentor, trio)
+    expect grace.count(css(".dots .filled")) == 2
+    expect grace.texts(css(".pace"))[0]
+      .starts_with("2 of 6 of your messages to review. Pauses Mar 8, 2027, 9:00")
+    expect grace.texts(css(".day")) == ["Monday, March 1, 2027", "Tuesday, March 2, 2027"]
+
+    wait(144h)
+    expect becomes_true(5s, () => grace.is_disabled("Send"))
+    expect grace.has_text(css(".pause"), "One of your messages has waited a week")
+  })
+}
+
+test "a mentor whose screen is behind is told why, and keeps what they typed" with test_tabs {
+  play(() => {
+    trio = paired()
+    say_many(trio.mentor, trio, 5)
+    laptop = open_conversation(trio.mentor, trio)
+    laptop.type("Write to Amina", "From my laptop")
+    laptop.set_network(:late_request(1s))
+    laptop.click("Send")
+    say(trio.mentor, trio, "From my phone")
+    expect becomes_true(5s, () => laptop.screen().contains("Not sent: six of your messages"))
+    expect laptop.value("Write to Amina") == "From my laptop" and laptop.is_disabled("Send")
+
+    amina = open_conversation(trio.student, trio)
+    expect amina.is_enabled("Send") and amina.has_text(css(".pause"), "you can still write")
+  })
+}
+
+test "the sixth message is sent once and isn't refused, whatever the network does" with test_tabs {
+  play(() => {
+    trio = paired()
+    say_many(trio.mentor, trio, 5)
+    grace = open_conversation(trio.mentor, trio)
+    grace.type("Write to Amina", "The sixth")
+    grace.set_network(each(:lost_request(1), :lost_reply(1), :repeat(5s)))
+    grace.click("Send")
+    wait(45s)
+    expect transcript(trio.student, trio).entries.size == 6
+    expect grace.value("Write to Amina") == "" and not grace.screen().contains("Not sent")
   })
 }

@@ -1,6 +1,7 @@
 import tasks
-import server/scenarios { wait }
-import ./conversations { say, say_many, transcript }
+import test_tabs { BrowserTab, css }
+import server/scenarios { becomes_true, wait }
+import ./conversations { open_conversation, say, say_many, transcript }
 import ./main { play }
 import ./pairs { Trio, pair_up, paired }
 import ./people { invited }
@@ -115,5 +116,55 @@ test "a review that races with a burst of messages covers none of them" {
       sent = replies.count(reply => reply.status() == 200) - 1
       expect replies[4].status() == 200 and 2 <= sent <= 6 and waiting(trio) == sent
     })
+  })
+}
+
+// ## Through the page
+
+// The messages' texts, with the chaperone's line where it's drawn.
+fn log_of(tab: BrowserTab) -> List<Text> { tab.texts(css(".text, .place span")) }
+
+test "a chaperone marks how far she has got, and the mentor sees it and can go on" with test_tabs {
+  play(() => {
+    trio = paired()
+    say_many(trio.mentor, trio, 6)
+    (rehema, grace) =
+      (open_conversation(trio.chaperone, trio), open_conversation(trio.mentor, trio))
+    expect log_of(grace)[0] == "Rehema will review from here" and grace.is_disabled("Send")
+    expect grace.count(css("button.review")) == 0
+
+    rehema.click("Mark 4 reviewed, up to here")
+    expect becomes_true(3s, () => grace.is_enabled("Send"))
+    expect log_of(grace) == ["1", "2", "3", "4", "Rehema has reviewed up to here", "5", "6"]
+    expect grace.texts(css(".pace .meter")) == ["2 of 6"]
+
+    wait(1s)
+    rehema.click("Mark 2 reviewed, up to here")
+    expect log_of(rehema).last() == "Rehema has reviewed up to here"
+    expect rehema.count(css("button.review")) == 0
+  })
+}
+
+test "a message that overtakes her press stays unreviewed" with test_tabs {
+  play(() => {
+    trio = paired()
+    say_many(trio.mentor, trio, 2)
+    rehema = open_conversation(trio.chaperone, trio)
+    rehema.set_network(each(:late_request(1s), :lost_reply(1), :repeat(5s)))
+    rehema.click("Mark 2 reviewed, up to here")
+    say(trio.mentor, trio, "Slipped in")
+    wait(10s)
+    expect log_of(rehema) == ["1", "2", "Rehema has reviewed up to here", "Slipped in"]
+  })
+}
+
+test "a page that begins past her place offers no review" with test_tabs {
+  play(() => {
+    trio = paired()
+    say_many(trio.student, trio, 52)
+    rehema = open_conversation(trio.chaperone, trio)
+    expect rehema.count(css("button.review")) == 50
+    rehema.click("Later messages")
+    expect log_of(rehema) == ["51", "52"] and rehema.count(css("button.review")) == 0
   })
 }

@@ -2,6 +2,7 @@
 import calls { CallError }
 import ./layout { Brand, Layout }
 import ./account_screen
+import ./conversation_screen
 import ./home_screen
 import ./pairs_screen
 import ./people_screen

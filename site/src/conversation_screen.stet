@@ -1,0 +1,155 @@
+// One conversation, as its student, its mentor or its chaperone sees it.
+import avatar { Avatar }
+import icons { Icon }
+import router
+import widgets/relative_time { RelativeTime }
+import ../../src/conversations { Entry, Transcript }
+import ../../src/reviews
+import ./chat { BackLink, Bubble, Composer, DayHeading }
+import ./layout { Shell }
+import ./pace_views { PaceBar, PauseNotice }
+
+view ConversationScreen(id: Text, start: Int? = none) at "/conversations/{id}" in Shell {
+  live chat = await Server.conversations.open(id, start)
+  var sent_count = 0
+
+  <title>{heading(@chat)}</title>
+  <article class="room">
+    <Header chat={@chat}/>
+    <PaceBar chat={@chat}/>
+    if @chat.my_voice is :chaperone {
+      <ReviewLog id={id} chat={@chat}/>
+    } else {
+      <div class="log" tabindex="0" aria-label="Messages" role="log" follow={@sent_count}>
+        <Entries id={id} chat={@chat}/>
+      </div>
+    }
+    <footer>
+      <PauseNotice chat={@chat}/>
+      <Composer
+        label={"Write to {audience(@chat)}"}
+        is_held={@chat.my_voice is :mentor and @chat.standing.pause is not none}
+        on.send={
+          await Server.conversations.send(id, value)
+          @sent_count += 1
+          if start is not none { router.replace("/conversations/{id}") }
+        }
+      />
+    </footer>
+  </article>
+}
+
+fn heading(chat: Transcript) -> Text {
+  match chat.my_voice {
+    :student => chat.mentor
+    :mentor => chat.student
+    :chaperone => "{chat.student} and {chat.mentor}"
+  }
+}
+
+fn audience(chat: Transcript) -> Text {
+  if chat.my_voice is :chaperone { "both of them" } else { heading(chat) }
+}
+
+view Header(chat: Transcript) {
+  <header>
+    <BackLink/>
+    <Avatar name={if chat.my_voice is :student { chat.mentor } else { chat.student }}/>
+    <hgroup>
+      <h1>{heading(chat)}</h1>
+      <p class="chaperone">
+        <Icon name={icons.eye}/>
+        if chat.my_voice is :chaperone {
+          "They can both see how far you've got"
+        } else {
+          "{chat.chaperone}, your chaperone, reads along"
+        }
+      </p>
+    </hgroup>
+  </header>
+}
+
+// The chaperone's log opens where she left off, and never jumps past a message that she has yet to
+// review. Each message's button is below it, so she has to pass the message to reach that.
+view ReviewLog(id: Text, chat: Transcript) {
+  live place = chat.progress.first_unreviewed else (chat.entries.last()?.number else 0) + 1
+
+  task go_to_place {
+    restart on @place
+
+    await next_draw()
+    Window.scroll_to("place")
+  }
+
+  <div class="log" tabindex="0" aria-label="Messages" role="log">
+    <Entries id={id} chat={chat}/>
+  </div>
+}
+
+view Entries(id: Text, chat: Transcript) {
+  live first_unreviewed = chat.progress.first_unreviewed
+
+  // A review can't skip anything, so it's only offered on the page where she left off.
+  live may_review = chat.entries.any(entry => entry.number == @first_unreviewed)
+
+  <ol>
+    if chat.earlier is some(start) {
+      <li class="more"><a href="/conversations/{id}?start={start}">"Earlier messages"</a></li>
+    }
+    if chat.entries.is_empty() {
+      <li class="empty">"Nobody has written yet. Why not say hello?"</li>
+    }
+    for i, entry in chat.entries {
+      if entry.number == @first_unreviewed { <Place chat={chat}/> }
+      <DayHeading at={entry.sent_at} previous={chat.entries.get(i - 1)?.sent_at}/>
+      <Bubble
+        class="from-{entry.voice.name}"
+        author={entry.author}
+        tag={entry.voice.name}
+        text={entry.text}
+        sent_at={entry.sent_at}
+        is_mine={entry.is_mine}
+      >
+        if @may_review and entry.receipt is not none {
+          <ReviewButton id={id} shown={chat.entries} through={entry.number}/>
+        }
+      </Bubble>
+    }
+    if chat.later is some(start) {
+      <li class="more"><a href="/conversations/{id}?start={start}">"Later messages"</a></li>
+    } else if @first_unreviewed is none {
+      <Place chat={chat}/>
+    }
+  </ol>
+}
+
+// The line that shows how far the chaperone has got.
+view Place(chat: Transcript) {
+  if chat.progress.last_review is some(review) {
+    <li id="place" class="place">
+      <Icon name={icons.check_check}/>
+      <span>"{review.chaperone} has reviewed up to here"</span>
+      <RelativeTime at={review.at} is_past={true}/>
+    </li>
+  } else if chat.progress.first_unreviewed is not none {
+    <li id="place" class="place unstarted">
+      <span>"{chat.chaperone} will review from here"</span>
+    </li>
+  }
+}
+
+// Reviews the messages that are drawn above it, and none below.
+view ReviewButton(id: Text, shown: [Entry], through: Int) {
+  live receipts = shown.filter(entry => entry.number <= through).filter_map(entry => entry.receipt)
+  live is_last = shown.all(entry => entry.number <= through or entry.receipt is none)
+
+  <button
+    class="small review"
+    class.primary={@is_last}
+    class.ghost={not @is_last}
+    on.click={await Server.reviews.mark(id, @receipts)}
+  >
+    <Icon name={icons.check}/>
+    "Mark {@receipts.size} reviewed, up to here"
+  </button>
+}
