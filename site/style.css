@@ -5,10 +5,13 @@
 
 :root {
   --radius: 0.75rem;
+  --font-size: 0.9375rem;
+  --paper: light-dark(#f7f3ec, #171512);
   --font-heading: "Iowan Old Style", "Palatino Linotype", Palatino, Georgia, serif;
 }
 
 .brand { display: inline-flex; align-items: center; gap: 0.5rem; font: 700 1.25rem var(--font-heading); color: var(--primary-text); text-decoration: none }
+.shell:has(.inbox) > header { padding-inline: 1.25rem }
 .account-button { padding-inline: 0.25rem }
 .person { display: inline-flex; align-items: center; gap: 0.6rem; font-weight: 500 }
 
@@ -23,15 +26,49 @@
 .sign-in-again > .row { order: -1 }
 .sign-in-again::backdrop { background: var(--background) }
 
+/* The list of conversations, and whatever is open beside it. */
+.inbox { display: grid; grid-template-columns: 23rem minmax(0, 1fr); height: calc(100dvh - var(--look-bars)) }
+.rooms { overflow-y: auto; padding: 0.25rem 0.6rem 1rem; border-inline-end: 1px solid var(--border) }
+.rooms h2 { margin: 1rem 0.65rem 0.4rem; font: 600 0.75rem var(--font-sans); letter-spacing: 0.05em; text-transform: uppercase; color: var(--muted-foreground) }
+.rooms ul { display: grid; grid-template-columns: minmax(0, 1fr); gap: 2px; margin: 0; padding: 0; list-style: none }
+.rooms li { margin: 0 }
+.rooms a { display: flex; align-items: start; gap: 0.7rem; padding: 0.65rem; border-radius: var(--radius); color: inherit; text-decoration: none }
+.rooms a:hover { background: var(--muted) }
+.rooms a[aria-current] { background: light-dark(#dff1ee, #12403d) }
+.rooms a > div { display: grid; flex: 1; grid-template-columns: minmax(0, 1fr); gap: 0.1rem; min-width: 0 }
+.line { display: flex; align-items: center; justify-content: space-between; gap: 0.5rem; margin: 0 }
+.line b, .preview { overflow: hidden; text-overflow: ellipsis; white-space: nowrap }
+.line > time, .rooms .outlook { flex: none; font-size: 0.8125rem; color: var(--muted-foreground) }
+.preview { margin: 0; font-size: 0.875rem; color: var(--muted-foreground) }
+.to-read { flex: none; font-size: 0.8125rem; font-weight: 600; color: var(--primary-text) }
+
+.home { display: grid; align-content: safe center; justify-items: start; gap: 1.75rem; overflow-y: auto; padding: 2rem max(1.25rem, (100% - 36rem) / 2); background: var(--paper) }
+.home .stats { width: 100% }
+.guide { display: grid; gap: 1.25rem; margin: 0; padding: 0; list-style: none }
+.guide li { display: flex; gap: 0.9rem }
+.guide svg { flex: none; box-sizing: content-box; width: 1.25rem; height: 1.25rem; padding: 0.6rem; border-radius: 50%; background: light-dark(#d5eeea, #12403d); color: var(--primary-text) }
+.guide h2 { font-size: 1.05rem }
+.guide p { margin: 0.15rem 0 0; color: var(--muted-foreground) }
+
+@media (max-width: 48rem) {
+  .inbox { grid-template-columns: minmax(0, 1fr) }
+  .rooms { border: 0 }
+  .inbox:not(.at-home) > .rooms { display: none }
+  .inbox.at-home { grid-template-rows: auto 1fr; height: auto; min-height: calc(100dvh - var(--look-bars)) }
+  .home { align-content: start }
+}
+
 /* A conversation or a private thread. */
 .room { display: flex; flex-direction: column; height: calc(100dvh - var(--look-bars)); min-width: 0; padding: 0; gap: 0; overflow: hidden }
 .room > header { display: flex; align-items: center; gap: 0.75rem; padding: 0.7rem 1.25rem; border-bottom: 1px solid var(--border) }
 .room hgroup { flex: 1; min-width: 0; gap: 0 }
 .room h1 { font-size: 1.2rem; line-height: 1.3; overflow-wrap: anywhere }
+.room hgroup svg { flex: none }
 .room hgroup p { display: flex; align-items: center; gap: 0.35rem; margin: 0; font-size: 0.875rem; color: var(--muted-foreground) }
 .room > footer { display: grid; gap: 0.6rem; padding: 0.75rem 1.25rem; border-top: 1px solid var(--border) }
 
-.pace { display: flex; align-items: center; gap: 0.75rem; padding: 0.45rem 1.25rem; border-bottom: 1px solid var(--border); font-size: 0.875rem; color: var(--muted-foreground) }
+.pace .end { margin-inline-start: auto }
+.pace { display: flex; flex-wrap: wrap; align-items: center; gap: 0.15rem 0.75rem; padding: 0.45rem 1.25rem; border-bottom: 1px solid var(--border); font-size: 0.875rem; color: var(--muted-foreground) }
 .meter { --fill: var(--primary-text); display: inline-flex; flex: none; align-items: center; gap: 0.45rem; font-size: 0.8125rem; font-weight: 600; color: var(--fill); white-space: nowrap }
 .meter.nearly { --fill: light-dark(#9a5b00, #f0b350) }
 .meter.paused { --fill: light-dark(#b3261e, #ff9a90) }
@@ -40,13 +77,14 @@
 .dots i.filled { background: var(--fill); opacity: 1 }
 .pause { font-size: 0.9rem }
 
-.log { flex: 1; min-height: 0; overflow-y: auto; background: light-dark(#f7f3ec, #171512); outline-offset: -2px }
+.log { flex: 1; min-height: 0; overflow-y: auto; background: var(--paper); outline-offset: -2px }
 .log ol { display: flex; flex-direction: column; gap: 0.5rem; max-width: 52rem; margin: 0 auto; padding: 1rem 1.25rem; list-style: none }
 .log li { margin: 0 }
 .day, .more { align-self: center; padding-block: 0.4rem; font-size: 0.8125rem; color: var(--muted-foreground) }
 .message { display: flex; flex-direction: column; align-items: start; gap: 0.3rem }
 .message.mine { align-items: end }
 .bubble { max-width: min(34rem, 88%); padding: 0.5rem 0.85rem 0.35rem; border-radius: 1rem 1rem 1rem 0.25rem; background: light-dark(#fff, #292623); box-shadow: 0 1px 1px #0002 }
+.from-student .bubble { background: light-dark(#e3eefb, #1d3147) }
 .mine .bubble { border-radius: 1rem 1rem 0.25rem 1rem; background: light-dark(#d5eeea, #12403d) }
 .from-chaperone .bubble { background: light-dark(#fdf0cf, #41341a) }
 .bubble p { margin: 0 }

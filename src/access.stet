@@ -25,6 +25,10 @@ pub fn seat(db: State, user: User, id: Str) -> Seat {
   fail calls.not_found("That conversation isn't one of yours.")
 }
 
+pub fn conversation_ids(db: State, user: User) -> List<Text> {
+  db.conversations.all_with_key(it => it.person, user.id).keys()
+}
+
 pub fn chaperones_seat(db: State, user: User, id: Str) -> Seat {
   found = seat(db, user, id)
   if found.voice is not :chaperone {

@@ -1,14 +1,14 @@
 // Signing in, and a user's own account. Nobody joins by themselves: see people.stet.
 import server/backend { Password, Session, User }
 import ./access
-import ./roles { Role }
+import ../share/roles { Role }
 import ./state { database, State }
 
-pub data Me { name: Text, role: Role }
+pub data Me { name: Text, role: Role, has_conversations: Bool }
 
 export query me(user: User, db: State) -> Me {
   person = access.own_person(db, user)
-  Me { name: person.name, role: person.role }
+  Me { name: person.name, role: person.role, has_conversations: db.has_conversations(user.id) }
 }
 
 export mutation sign_in(edit session: Session, email: Text, password: Password) by anyone {

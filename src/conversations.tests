@@ -134,7 +134,7 @@ test "a message shows on the other screens as it's sent, and says who is reading
   play(() => {
     trio = paired()
     (amina, grace) = (open_conversation(trio.student, trio), open_conversation(trio.mentor, trio))
-    for tab in [amina, grace] { expect tab.is_visible("Rehema, your chaperone, reads along") }
+    for tab in [amina, grace] { expect tab.is_visible("Chaperone: Rehema") }
     grace.type("Write to Amina", "Habari?")
     grace.click("Send")
     expect grace.value("Write to Amina") == ""
@@ -154,12 +154,12 @@ test "the meter counts the mentor's messages alone, and says when the week is up
     say_many(trio.student, trio, 3)
     say(trio.mentor, trio, "Tuesday")
     grace = open_conversation(trio.mentor, trio)
-    expect grace.count(css(".dots .filled")) == 2
+    expect grace.count(css(".pace .filled")) == 2
     expect grace.texts(css(".pace"))[0]
-      .starts_with("2 of 6 of your messages to review. Pauses Mar 8, 2027, 9:00")
+      .starts_with("Your unreviewed messages 2 of 6 Pauses Mar 8, 2027, 9:00")
     expect grace.texts(css(".day")) == ["Monday, March 1, 2027", "Tuesday, March 2, 2027"]
 
-    wait(144h)
+    wait(144h, jumps: 20)  // The open page reconnects at each jump of the clock.
     expect becomes_true(5s, () => grace.is_disabled("Send"))
     expect grace.has_text(css(".pause"), "One of your messages has waited a week")
   })

@@ -33,6 +33,23 @@ pub fn Backlog.pause(self, now: Moment) -> Pause? {
 // When the conversation stops if nothing is reviewed, even if the mentor sends no more.
 pub fn Backlog.deadline(self) -> Moment? { @since.map(since => since + max_wait) }
 
+// How far the conversation is from stopping, by whichever limit is nearer. To put the two on one
+// scale, each message counts as a sixth of the week.
+pub fn Backlog.headroom(self, now: Moment) -> Duration {
+  claim result >= 0s and (result == 0s) == (@pause(now) is not none)
+
+  by_count = max_wait / max_unreviewed * (max_unreviewed - min(@count, max_unreviewed))
+  by_age = max_wait - min(max(@waited(now), 0s), max_wait)
+  min(by_count, by_age)
+}
+
+// Another message, or an older one, never moves a conversation down the chaperone's list.
+pub proof fn worse_is_closer(better: Backlog, worse: Backlog, now: Moment) {
+  claim if worse.count >= better.count and worse.waited(now) >= better.waited(now) {
+    worse.headroom(now) <= better.headroom(now)
+  }
+}
+
 pub fn Backlog.standing(self, now: Moment) -> Standing {
   Standing { waiting: @count, deadline: @deadline(), pause: @pause(now) }
 }

@@ -19,3 +19,9 @@ test "a quiet conversation never stops" (now: Moment) {
 test "a clock that has been set back doesn't stop anyone" {
   expect Backlog.of([monday + 9_000h]).pause(monday) is none
 }
+
+test "five days are closer to stopping than four messages, and four days aren't" {
+  four_messages = Backlog.of(List.filled(4, monday)).headroom(monday)
+  expect Backlog.of([monday - 120h]).headroom(monday) < four_messages
+  expect Backlog.of([monday - 96h]).headroom(monday) > four_messages
+}

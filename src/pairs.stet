@@ -1,21 +1,36 @@
 // What a coordinator does with conversations. Nothing here shows a message.
 import calls
 import codec
-import fields
-import server/backend { After, Staff, Tx }
-import ./roles { Role }
+import server/backend { After, Now, Staff, Tx }
+import ./pace { Standing }
+import ./queue
+import ./reviews
+import ../share/roles { Role }
 import ./state { Conversation, State }
 
-pub data Pair { key id: Text, student: Text, mentor: Text, chaperone: Text }
+pub data Pair {
+  key id: Text,
+  student: Text,
+  mentor: Text,
+  chaperone: Text,
+  standing: Standing,
+  unreviewed: Int,
+  last_review: Moment?,
+}
 
-pub Pair is fields.Fields
-
-export query list(_: Staff, db: State) -> List<Pair> {
-  db.conversations.all().to_list().map(((id, conversation)) => Pair {
-    id,
-    student: db.name_of(conversation.student_id),
-    mentor: db.name_of(conversation.mentor_id),
-    chaperone: db.name_of(conversation.chaperone_id),
+// Gives those that are closest to stopping first.
+export query list(_: Staff, db: State, now: Now) -> List<Pair> {
+  queue.closest_first(db, db.conversations.all().keys(), now).map(id => {
+    conversation = db.conversations.get(id) else panic("it has just been listed")
+    Pair {
+      id,
+      student: db.name_of(conversation.student_id),
+      mentor: db.name_of(conversation.mentor_id),
+      chaperone: db.name_of(conversation.chaperone_id),
+      standing: db.backlog(id).standing(now),
+      unreviewed: db.unreviewed_count(id),
+      last_review: reviews.last_review(db, id)?.at,
+    }
   })
 }
 

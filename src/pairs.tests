@@ -29,8 +29,10 @@ test "a coordinator pairs a student with a mentor, and gives them a chaperone"
     office.type("Chaperone", "coord")
     office.click("Coordinator (0 conversations)")
     office.click("Pair them")
-    expect office.texts(css("tbody tr")).sorted()
-      == ["Amina Grace Rehema", "Neema Grace Coordinator"]
+    expect office.texts(css("tbody tr")).sorted() == [
+      "Amina Grace Rehema 0 of 6 Caught up Not yet",
+      "Neema Grace Coordinator 0 of 6 Caught up Not yet",
+    ]
   })
 }
 

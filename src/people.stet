@@ -8,7 +8,7 @@ import server/backend { After, Staff, Tx }
 import server/members
 import server/password_reset
 import ./account_mail
-import ./roles { Role, coordinator_rank }
+import ../share/roles { Role, coordinator_rank }
 import ./state { database, Person, State }
 
 pub type Name = state.Name

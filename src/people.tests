@@ -4,7 +4,7 @@ import ./account { mailed_code, signed_in }
 import ./main { play }
 import ./people
 import ./reset
-import ./roles { Role }
+import ../share/roles { Role }
 
 pub data Someone { id: Text, client: TestClient }
 
@@ -38,7 +38,8 @@ test "a coordinator invites someone, renames them and disables them" with scenar
     office.click("Rename")
     office.type("Their name", "Grace Mushi")
     office.click("Save")
-    expect grace.send(Server.account.me()) == account.Me { name: "Grace Mushi", role: :mentor }
+    expect grace.send(Server.account.me())
+      == account.Me { name: "Grace Mushi", role: :mentor, has_conversations: false }
 
     office.click("Actions for Grace Mushi")
     office.click("Disable…")

@@ -42,7 +42,7 @@ pub data Progress { unreviewed: Int, first_unreviewed: Int?, last_review: LastRe
 
 pub fn progress(db: State, seat: Seat) -> Progress {
   Progress {
-    unreviewed: db.messages.count_by(it => it.unreviewed, seat.id),
+    unreviewed: db.unreviewed_count(seat.id),
     first_unreviewed: db.first_unreviewed(seat.id),
     last_review: last_review(db, seat.id),
   }

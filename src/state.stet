@@ -7,7 +7,7 @@ import server/saved_state
 import server/store
 import ../share/limits { max_unreviewed, max_wait }
 import ./pace { Backlog }
-import ./roles { Role, coordinator_rank }
+import ../share/roles { Role, coordinator_rank }
 
 // A form shows the message that follows each `where`.
 pub type Name = Text
@@ -118,7 +118,15 @@ pub fn State.backlog(self, conversation_id: Text) -> Backlog {
   Backlog.of(waiting.map(message => message.sent_at))
 }
 
+pub fn State.unreviewed_count(self, conversation_id: Text) -> Int {
+  @messages.count_by(it => it.unreviewed, conversation_id)
+}
+
 // The number of the first message that the chaperone has yet to review.
 pub fn State.first_unreviewed(self, conversation_id: Text) -> Int? {
   @messages.all_with_key(it => it.unreviewed, conversation_id).limit(1).keys().first()?.1
+}
+
+pub fn State.message(self, conversation_id: Text, number: Int) -> Message {
+  @messages.get((conversation_id, number)) else panic("messages are numbered with no gaps")
 }

@@ -6,17 +6,17 @@ import widgets/relative_time { RelativeTime }
 import ../../src/conversations { Entry, Transcript }
 import ../../src/reviews
 import ./chat { BackLink, Bubble, Composer, DayHeading }
-import ./layout { Shell }
+import ./inbox_layout { InboxLayout }
 import ./pace_views { PaceBar, PauseNotice }
 
-view ConversationScreen(id: Text, start: Int? = none) at "/conversations/{id}" in Shell {
+view ConversationScreen(id: Text, start: Int? = none) at "/conversations/{id}" in InboxLayout {
   live chat = await Server.conversations.open(id, start)
   var sent_count = 0
 
   <title>{heading(@chat)}</title>
   <article class="room">
     <Header chat={@chat}/>
-    <PaceBar chat={@chat}/>
+    if @chat.my_voice is not :student { <PaceBar chat={@chat}/> }
     if @chat.my_voice is :chaperone {
       <ReviewLog id={id} chat={@chat}/>
     } else {
@@ -62,7 +62,7 @@ view Header(chat: Transcript) {
         if chat.my_voice is :chaperone {
           "They can both see how far you've got"
         } else {
-          "{chat.chaperone}, your chaperone, reads along"
+          "Chaperone: {chat.chaperone}"
         }
       </p>
     </hgroup>

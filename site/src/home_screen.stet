@@ -1,9 +1,79 @@
-// The first screen.
+// What's beside the list of conversations until one is opened.
+import icons { Icon }
+import router
 import ../../src/account
-import ./layout { Shell }
+import ../../src/inbox { Summary }
+import ./inbox_layout { InboxLayout }
 
-view HomeScreen() at "/" in Shell {
+view HomeScreen() at "/" in InboxLayout {
   live me = await Server.account.me()
+  live summaries = await Server.inbox.list()
 
-  <main class="flow"><h1>"Karibu, {@me.name}"</h1></main>
+  // A coordinator who chaperones nobody has nothing to do here.
+  task go_to_pairs {
+    run while @me.role is :coordinator and not @me.has_conversations
+
+    router.replace("/pairs")
+  }
+
+  <article class="home">
+    <h1>"Karibu, {@me.name}"</h1>
+    match @me.role {
+      :student => <StudentGuide/>
+      :mentor => <MentorGuide/>
+      :chaperone | :coordinator => <ChaperoneGuide summaries={@summaries}/>
+    }
+  </article>
+}
+
+view StudentGuide() {
+  <ul class="guide">
+    <Point icon={icons.message_circle} title="You can always write">
+      "Ask your mentor about school, exams or your plans, whenever you like."
+    </Point>
+    <Point icon={icons.eye} title="Your chaperone reads along">
+      "If she falls behind, your mentor has to wait for her before replying. That's never your fault."
+    </Point>
+  </ul>
+}
+
+view MentorGuide() {
+  <ul class="guide">
+    <Point icon={icons.eye} title="A chaperone reads along">
+      "She's on the fund's staff. A line in each conversation shows how far she has got."
+    </Point>
+    <Point icon={icons.circle_pause} title="Six messages, or one week">
+      "Once six of your messages are unreviewed, or one has waited a week, you can't send more until she catches up. Your student can still write."
+    </Point>
+  </ul>
+}
+
+view ChaperoneGuide(summaries: [Summary]) {
+  live paused = summaries.count(summary => summary.standing.pause is not none)
+
+  <dl class="stats">
+    <div><dt>"Paused"</dt><dd class.danger={@paused > 0}>"{@paused}"</dd></div>
+    <div><dt>"Messages to read"</dt><dd>"{summaries.sum(it => it.unreviewed)}"</dd></div>
+    <div>
+      <dt>"Caught up"</dt>
+      <dd>"{summaries.count(it => it.unreviewed == 0)} of {summaries.size}"</dd>
+    </div>
+  </dl>
+  if summaries.first_where(summary => summary.unreviewed > 0) is some(next) {
+    <a class="button primary" href="/conversations/{next.id}">
+      "Read {next.student} and {next.mentor}"
+    </a>
+  }
+  <ul class="guide">
+    <Point icon={icons.check_check} title="Mark how far you've got">
+      "Press the button under the last message that you've read. Anything below it stays unreviewed."
+    </Point>
+    <Point icon={icons.circle_pause} title="Mentors wait for you">
+      "A mentor can't send once six of their messages are unreviewed, or one has waited a week."
+    </Point>
+  </ul>
+}
+
+view Point(icon: icons.Drawing, title: Str, children: view()) {
+  <li><Icon name={icon}/><div><h2>{title}</h2><p>children()</p></div></li>
 }

@@ -36,7 +36,7 @@ pub view Shell(children: view()) in Layout {
   <div class="shell">
     <header>
       <Brand/>
-      if @me.role is :coordinator { <CoordinatorNav/> }
+      if @me.role is :coordinator { <CoordinatorNav is_chaperone={@me.has_conversations}/> }
       <AccountMenu me={@me}/>
     </header>
     children()
@@ -47,10 +47,16 @@ pub view Brand() {
   <a class="brand" href="/"><Icon name={icons.footprints}/>"Sambamba"</a>
 }
 
-view CoordinatorNav() {
+view CoordinatorNav(is_chaperone: Bool) {
   live section = router.segments().first() else ""
 
   <nav>
+    if is_chaperone {
+      <a href="/" aria-current={if @section is not "pairs" | "people" | "account" { "page" }}>
+        <Icon name={icons.messages_square}/>
+        "Conversations"
+      </a>
+    }
     <a href="/pairs" aria-current={if @section == "pairs" { "page" }}>
       <Icon name={icons.handshake}/>
       "Pairs"

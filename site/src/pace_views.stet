@@ -1,9 +1,10 @@
 // How a conversation's standing is drawn and worded.
 import icons { Icon }
 import locale
+import widgets/relative_time { RelativeTime }
 import ../../share/limits { max_unreviewed }
 import ../../src/conversations { Transcript }
-import ../../src/pace { Standing }
+import ../../src/pace { Pause, Standing }
 
 // A dot for each message that the mentor may have unreviewed, filled for each that they do.
 pub view Meter(standing: Standing) {
@@ -19,40 +20,54 @@ pub view Meter(standing: Standing) {
   </span>
 }
 
-// The line under a conversation's heading, which all three of its people see.
+// Says in a few words whether a conversation has stopped, or when it will.
+pub view Outlook(standing: Standing) {
+  if standing.pause is some(pause) {
+    <span class="badge danger">
+      match pause {
+        :too_many => "Paused: six waiting"
+        :too_old => "Paused: waited a week"
+      }
+    </span>
+  } else if standing.waiting == max_unreviewed - 1 {
+    <span class="badge warning">"One message left"</span>
+  } else if standing.deadline is some(deadline) {
+    <span class="outlook">"Pauses " <RelativeTime at={deadline}/></span>
+  }
+}
+
+// The line under a conversation's heading. A student is spared it, since it isn't her worry.
 pub view PaceBar(chat: Transcript) {
-  live whose = if chat.my_voice is :mentor { "your" } else { "{chat.mentor}'s" }
+  live whose = if chat.my_voice is :mentor { "Your" } else { "{chat.mentor}'s" }
 
   <div class="pace">
+    <span>"{@whose} unreviewed messages"</span>
     <Meter standing={chat.standing}/>
-    <p>
-      if chat.standing.deadline is some(deadline) {
-        "of {@whose} messages to review"
-        if chat.standing.pause is none { ". Pauses {locale.date_time(deadline)} unless reviewed." }
-      } else {
-        "None of {@whose} messages are waiting for review."
-      }
-    </p>
+    if chat.standing.pause is none and chat.standing.deadline is some(deadline) {
+      <span class="end">"Pauses {locale.date_time(deadline)} unless reviewed"</span>
+    }
   </div>
 }
 
 // Says why the mentor can't send, and what that means for the reader.
 pub view PauseNotice(chat: Transcript) {
   pause = chat.standing.pause else return
-  whose = if chat.my_voice is :mentor { "your" } else { "{chat.mentor}'s" }
 
   <div class="alert warning pause" role="status">
     <Icon name={icons.circle_pause}/>
     <p>
-      match pause {
-        :too_many => "Six of {whose} messages are waiting to be reviewed. "
-        :too_old => "One of {whose} messages has waited a week to be reviewed. "
-      }
       match chat.my_voice {
-        :mentor => "You can send again when {chat.chaperone} catches up."
-        :student => "{chat.mentor} can reply when {chat.chaperone} catches up. You've done nothing wrong, and you can still write."
-        :chaperone => "{chat.mentor} can't send until you catch up."
+        :mentor => "{reason(pause, "your")} You can send again when {chat.chaperone} catches up."
+        :chaperone => "{reason(pause, "the mentor's")} {chat.mentor} can't send until you catch up."
+        :student => "{chat.mentor} can reply when your chaperone catches up. It isn't your fault, and you can still write."
       }
     </p>
   </div>
+}
+
+fn reason(pause: Pause, whose: Str) -> Text {
+  match pause {
+    :too_many => "Six of {whose} messages are waiting to be reviewed."
+    :too_old => "One of {whose} messages has waited a week to be reviewed."
+  }
 }

@@ -3,7 +3,7 @@ import editing { Draft }
 import widgets/dialog { Dialog }
 import widgets/toasts
 import ../../src/people { Account }
-import ../../src/roles { Role }
+import ../../share/roles { Role }
 import ./layout { Field }
 
 pub view InviteDialog(on.close) {

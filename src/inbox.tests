@@ -1,0 +1,104 @@
+import test_tabs { css }
+import server/scenarios { becomes_true, wait }
+import ./account { signed_in }
+import ./conversations { say, say_many }
+import ./main { play }
+import ./pairs { Trio, pair_up, paired }
+import ./people { Name, invited }
+import ./reviews { catch_up }
+
+with scenarios, test_tabs
+
+fn also_paired(first: Trio, student: Name) -> Trio {
+  pair_up(invited(student, :student), first.mentor, first.chaperone)
+}
+
+// Grace mentors six students. The order that they were paired in, the number of unreviewed messages
+// and their age would each give a different list from the right one. Times left are rounded down.
+fn busy_week() -> Trio {
+  quiet = paired("Quiet")
+  (chatty, four, aging) =
+    (also_paired(quiet, "Chatty"), also_paired(quiet, "Four"), also_paired(quiet, "Aging"))
+  (full, stale) = (also_paired(quiet, "Full"), also_paired(quiet, "Stale"))
+  say_many(quiet.mentor, quiet, 1)
+  catch_up(quiet)
+  say_many(stale.mentor, stale, 1)
+  say_many(chatty.student, chatty, 9)
+  wait(48h)
+  say_many(aging.mentor, aging, 1)
+  wait(121h)
+  say_many(full.mentor, full, 6)
+  say_many(four.mentor, four, 4)
+  quiet
+}
+
+test "a chaperone sees the conversations that are closest to stopping first" {
+  play(() => {
+    rehema = busy_week().chaperone.client.open_tab("/")
+    expect rehema.texts(css(".conversations a > div")) == [
+      "Stale 1 to read with Grace 1 of 6 Paused: waited a week",
+      "Full 6 to read with Grace 6 of 6 Paused: six waiting",
+      "Aging 1 to read with Grace 1 of 6 Pauses in 1 day",
+      "Four 4 to read with Grace 4 of 6 Pauses in 6 days",
+      "Chatty 9 to read with Grace",
+      "Quiet with Grace",
+    ]
+    expect rehema.texts(css(".stats dd")) == ["2", "21", "1 of 6"]
+
+    rehema.click("Read Stale and Grace")
+    rehema.click("Mark 1 reviewed, up to here")
+    expect rehema.texts(css(".conversations b"))[..4] == ["Full", "Aging", "Four", "Chatty"]
+  })
+}
+
+test "a coordinator starts at the pairs, which are in the same order and show no message" {
+  play(() => {
+    _ = busy_week()
+    office = signed_in("admin").open_tab("/")
+    expect office.address() == "/pairs"
+    expect office.texts(css("tbody tr")) == [
+      "Stale Grace Rehema 1 of 6 Paused: waited a week Not yet",
+      "Full Grace Rehema 6 of 6 Paused: six waiting Not yet",
+      "Aging Grace Rehema 1 of 6 Pauses in 1 day Not yet",
+      "Four Grace Rehema 4 of 6 Pauses in 6 days Not yet",
+      "Chatty Grace Rehema 0 of 6 9 from the student to read Not yet",
+      "Quiet Grace Rehema 0 of 6 Caught up 1 week ago",
+    ]
+  })
+}
+
+test "the chaperone's list changes order as time passes, with nothing sent" {
+  play(() => {
+    amina = paired()
+    neema = also_paired(amina, "Neema")
+    say_many(amina.mentor, amina, 1)
+    wait(48h)
+    say_many(neema.mentor, neema, 3)
+    rehema = amina.chaperone.client.open_tab("/")
+    expect rehema.texts(css(".conversations b")) == ["Neema", "Amina"]
+    wait(37h, jumps: 20)
+    expect becomes_true(5s, () => rehema.texts(css(".conversations b")) == ["Amina", "Neema"])
+  })
+}
+
+test "a mentor sees their latest conversation first, and a student sees only her own" {
+  play(() => {
+    amina = paired()
+    neema = also_paired(amina, "Neema")
+    say(neema.mentor, neema, "How were the exams?")
+    wait(1h)
+    say(amina.student, amina, "Shikamoo")
+    grace = amina.mentor.client.open_tab("/")
+    expect grace.texts(css(".conversations b")) == ["Amina", "Neema"]
+    expect grace.texts(css(".preview")) == ["Shikamoo", "You: How were the exams?"]
+    expect neema.student.client.open_tab("/").texts(css(".conversations .preview"))
+      == ["How were the exams?"]
+  })
+}
+
+test "someone who hasn't been paired is told so" {
+  play(() => {
+    tab = invited("Ann", each(:student, :mentor, :chaperone)).client.open_tab("/")
+    expect tab.is_visible("You have no conversations yet. The fund's coordinator sets them up.")
+  })
+}
