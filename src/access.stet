@@ -2,7 +2,7 @@
 // test the user themselves.
 import calls
 import server/backend { User }
-import ./state { Conversation, Message, Person, State, Voice }
+import ./state { Conversation, Message, Person, State, Thread, Voice }
 
 pub fn own_person(db: State, user: User) -> Person {
   db.people.get(user.id) else panic("every account is added with a person")
@@ -43,4 +43,9 @@ pub fn Seat.receipt_for(self, message: Message) -> Text? {
   claim (result is not none) == (@voice is :chaperone and message.needs_review())
 
   if @voice is :chaperone and message.needs_review() { message.receipt } else { none }
+}
+
+// A mentor gets the same answer whoever they name, and whatever has been written.
+pub fn thread(db: State, user: User, other_id: Text) -> Thread {
+  db.thread(user, other_id) else fail calls.not_found("You can't write privately to that person.")
 }

@@ -3,8 +3,9 @@ import server/scenarios { anonymous }
 import server/two_worlds
 import ./account { signed_in }
 import ./main { play }
-import ./pairs { paired }
+import ./pairs { pair_up, paired }
 import ./people { invited }
+import ./private_messages { whisper }
 import ./reviews { catch_up }
 import ./conversations { say }
 
@@ -15,8 +16,31 @@ test "each route keeps users apart" with scenarios {
   access_test.run(play, set_up_users, [:shared("/_calls/reset/*")])
 }
 
-// This plays a scene twice, changing only a secret, and fails if any route then sends an outsider
-// something different.
+// This plays a scene twice, with the private messages and without. The outsiders then make every
+// call that there is, and the test fails if one byte of a reply differs. What's sent and paired
+// afterward would show a gap in the numbers or the ids.
+test "neither a mentor nor a coordinator can tell that there are private messages" with scenarios {
+  set_time_limit(5m)
+  two_worlds.run(play, worlds => {
+    (trio, office) = (paired(), signed_in("admin"))
+    say(trio.mentor, trio, "Before")
+    _ = worlds.secretly(
+      owner: trio.chaperone.client,
+      outsiders: [trio.mentor.client, office],
+      () => {
+        whisper(trio.student, trio.chaperone, "She asked for my number")
+        trio.chaperone.client.send(Server.private_messages.mark_read(trio.student.id, 1))
+        trio.chaperone.client.post_call(Server.private_messages.send(trio.student.id, "Asante"))
+      },
+    )
+
+    say(trio.student, trio, "After")
+    catch_up(trio)
+    say(trio.mentor, trio, "And after that")
+    _ = pair_up(invited("Neema", :student), trio.mentor, trio.chaperone)
+  })
+}
+
 test "only a coordinator can tell what someone's email address is" with scenarios {
   set_time_limit(5m)
   two_worlds.run(play, worlds => {
@@ -38,6 +62,7 @@ fn set_up_users(name: Str) -> Customer {
   say(trio.mentor, trio, "Hello from {name}")
   catch_up(trio)
   say(trio.student, trio, "Hello to {name}")
+  whisper(trio.student, trio.chaperone, "A secret of {name}")
   expect signed_out.client.post("/_calls/sign_out", "").status() == 204
   Customer {
     people: [trio.chaperone.client, trio.student.client, trio.mentor.client],

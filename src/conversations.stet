@@ -4,6 +4,7 @@ import server/backend { Now, Tx, User }
 import ../share/limits { page_size }
 import ./access { Seat }
 import ./pace { Pause, Standing }
+import ./paging { Span }
 import ./reviews { Progress }
 import ./state { Message, State }
 
@@ -20,7 +21,6 @@ pub data Entry {
   receipt: Text?,
 }
 
-// `earlier` and `later` are what to pass as `start` for the pages on either side.
 pub data Transcript {
   my_voice: Voice,
   student: Text,
@@ -29,8 +29,7 @@ pub data Transcript {
   standing: Standing,
   progress: Progress,
   entries: List<Entry>,
-  earlier: Int?,
-  later: Int?,
+  span: Span,
 }
 
 // How many reviewed messages a chaperone is shown above the first that she has yet to review.
@@ -39,9 +38,8 @@ const context_size = 5
 // Gives a page of messages from number `start`, or else from where the user would want to begin.
 export query open(user: User, db: State, now: Now, id: Text, start: Int?) -> Transcript {
   seat = access.seat(db, user, id)
-  count = db.messages.count_under(id)
-  first = (start else usual_start(db, seat)).clamp(1, max(1, count))
-  rows = db.messages.all().under(id).from((id, first)).limit(page_size).to_list()
+  span = paging.span(db.messages.count_under(id), start else usual_start(db, seat))
+  rows = db.messages.all().under(id).from((id, span.first)).limit(page_size).to_list()
   Transcript {
     my_voice: seat.voice,
     student: db.name_of(seat.conversation.student_id),
@@ -50,14 +48,13 @@ export query open(user: User, db: State, now: Now, id: Text, start: Int?) -> Tra
     standing: db.backlog(id).standing(now),
     progress: reviews.progress(db, seat),
     entries: rows.map((((_, number), message)) => entry(db, user, seat, number, message)),
-    earlier: if first > 1 { max(1, first - page_size) } else { none },
-    later: if first + page_size <= count { first + page_size } else { none },
+    span,
   }
 }
 
 // That's the latest page, unless a chaperone has more than that to review.
 fn usual_start(db: State, seat: Seat) -> Int {
-  latest = db.messages.count_under(seat.id) - page_size + 1
+  latest = paging.latest_start(db.messages.count_under(seat.id))
   if seat.voice is :chaperone and db.first_unreviewed(seat.id) is some(first) {
     return min(latest, first - context_size)
   }

@@ -118,9 +118,9 @@ test "a long conversation comes in pages, which leave nothing out" {
     say_many(trio.student, trio, 51)
     latest = transcript(trio.mentor, trio)
     expect latest.entries.map(it => it.text) == List.filled_by(50, i => "{i + 2}")
-    expect latest.earlier == 1 and latest.later is none
+    expect latest.span.earlier == 1 and latest.span.later is none
     oldest = transcript(trio.mentor, trio, each(1, 0, -1_000_000))
-    expect oldest.entries[0].text == "1" and oldest.earlier is none and oldest.later == 51
+    expect oldest.entries[0].text == "1" and oldest.span.earlier is none and oldest.span.later == 51
   })
 }
 

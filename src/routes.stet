@@ -7,6 +7,7 @@ import ./conversations
 import ./inbox
 import ./pairs
 import ./people
+import ./private_messages
 import ./reset
 import ./reviews
 import ./state { database }
@@ -25,6 +26,7 @@ pub fn add(edit router: backend.Router) {
   inbox.add_routes(edit router)
   pairs.add_routes(edit router)
   people.add_routes(edit router)
+  private_messages.add_routes(edit router)
   reset.add_routes(edit router)
   reviews.add_routes(edit router)
   backend.add_sign_out(edit router, database)

@@ -9,7 +9,7 @@ pub State is saved_state.Stored {
 
   fn rules(before: State, after: State, edit tx: saved_state.Tx) {
     // A new table won't compile until it's listed here.
-    State { people, conversations, messages } = after
+    State { people, conversations, messages, private_messages, read_marks } = after
     is_coordinator = tx.role >= coordinator_rank
 
     only_coordinators = people.all_changes(before.people, (_, _, _) => is_coordinator)
@@ -85,6 +85,25 @@ pub State is saved_state.Stored {
     })
 
     tx.guard_rule("a review skips no message", in_order)
+
+    private_messages_stay = private_messages.all_old_rows(before.private_messages, _ => false)
+    kept_private =
+      tx.keeps_rule("a private message is never edited or deleted", private_messages_stay)
+    proved require kept_private
+
+    just_the_two = private_messages.all_changes(
+      before.private_messages,
+      ((student, chaperone, _), _, row) => {
+        row?.author_id == tx.user_id
+          and (tx.user_id == student or tx.user_id == chaperone)
+          and after.is_chaperone_of(chaperone, student)
+      },
+    )
+      and read_marks.all_changes(before.read_marks, ((student, chaperone), _, _) => {
+        tx.user_id == student or tx.user_id == chaperone
+      })
+
+    tx.guard_rule("only a student and her chaperone write in their thread", just_the_two)
   }
 
   // These are also tested on the rows that a new release starts with.

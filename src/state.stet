@@ -1,7 +1,9 @@
 // What the server saves. Rows are held in memory, and each change is synced to a log on disk before
 // the reply is sent. rules.stet has the rules that every change follows.
+part private_threads
 part rules
 
+import server/backend { User }
 import server/members
 import server/saved_state
 import server/store
@@ -89,6 +91,10 @@ pub type State {
   pub conversations: store.Table<Text, Conversation, store.InMemory, ConversationIndexes> =
     store.Table(),
   pub messages: store.Table<MessageKey, Message, store.InMemory, MessageIndexes> = store.Table(),
+
+  // Only private_threads.stet and the rules use these.
+  private_messages: store.Table<(Text, Text, Int), PrivateMessage> = store.Table(),
+  read_marks: store.Table<ThreadKey, ReadMarks, store.InMemory, ThreadIndexes> = store.Table(),
 }
 
 pub State is store.Tables

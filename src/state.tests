@@ -140,3 +140,24 @@ test "a review skips no message, and isn't undone" {
   unreviewed = message_from("grace", :mentor)
   expect not is_allowed("rehema", reviewed, db => db.messages.put(("c", 1), unreviewed))
 }
+
+fn whisper(edit db: State, author_id: Str, chaperone_id: Text = "rehema") {
+  message = PrivateMessage { author_id, text: "From {author_id}", sent_at: Moment.epoch() }
+  db.private_messages.put(("amina", chaperone_id, 1), message)
+}
+
+test "only a student and her chaperone write in their thread" {
+  for user in ["amina", "rehema"] { expect is_allowed(user, db => whisper(edit db, user)) }
+  expect not is_allowed("rehema", db => whisper(edit db, "amina"))
+  other = each("grace", "neema", "office")
+  expect not is_allowed(other, db => whisper(edit db, other))
+  expect not is_allowed(other, db => whisper(edit db, other, chaperone_id: other))
+  expect not is_allowed(other, db => db.read_marks.put(("amina", "rehema"), ReadMarks {}))
+}
+
+test "a private message is never edited or deleted" {
+  var before = sample_state()
+  whisper(edit before, "amina")
+  expect not is_allowed("rehema", before, db => whisper(edit db, "rehema"))
+  expect not is_allowed("amina", before, db => db.private_messages.remove(("amina", "rehema", 1)))
+}

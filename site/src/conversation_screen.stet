@@ -93,7 +93,7 @@ view Entries(id: Text, chat: Transcript) {
   live may_review = chat.entries.any(entry => entry.number == @first_unreviewed)
 
   <ol>
-    if chat.earlier is some(start) {
+    if chat.span.earlier is some(start) {
       <li class="more"><a href="/conversations/{id}?start={start}">"Earlier messages"</a></li>
     }
     if chat.entries.is_empty() {
@@ -115,7 +115,7 @@ view Entries(id: Text, chat: Transcript) {
         }
       </Bubble>
     }
-    if chat.later is some(start) {
+    if chat.span.later is some(start) {
       <li class="more"><a href="/conversations/{id}?start={start}">"Later messages"</a></li>
     } else if @first_unreviewed is none {
       <Place chat={chat}/>

@@ -1,0 +1,102 @@
+// What a student and her chaperone write to each other alone.
+import calls
+import server/backend { Tx, User }
+import ../share/limits { page_size }
+import ./access
+import ./inbox { Preview }
+import ./paging { Span }
+import ./state { MessageText, PrivateMessage, State, Thread }
+
+pub data ThreadSummary {
+  key other_id: Text,
+  name: Text,
+  is_open: Bool,
+  unread: Int,
+  latest: Preview?,
+}
+
+// Gives those with something unread first, and then the most recent.
+export query list(user: User, db: State) -> List<ThreadSummary> {
+  db.threads(user)
+    .map(thread => summary(db, user, thread))
+    .sorted_by(it => (it.unread > 0, it.is_open, it.latest?.sent_at else Moment.epoch()))
+    .reversed()
+}
+
+fn summary(db: State, user: User, thread: Thread) -> ThreadSummary {
+  latest = db.private_message(thread, db.thread_size(thread))
+  ThreadSummary {
+    other_id: thread.other_id(),
+    name: db.name_of(thread.other_id()),
+    is_open: thread.is_open,
+    unread: unread_numbers(db, user, thread).size,
+    latest: latest.map(it => Preview.of(it.text, it.author_id == user.id, it.sent_at)),
+  }
+}
+
+fn unread_numbers(db: State, user: User, thread: Thread) -> List<Int> {
+  var numbers = List<Int>()
+  for number in db.read_counts(thread).0 + 1..=db.thread_size(thread) {
+    if db.private_message(thread, number)?.author_id != user.id { numbers.push(number) }
+  }
+
+  numbers
+}
+
+pub data PrivateEntry { key number: Int, is_mine: Bool, text: Text, sent_at: Moment }
+
+// `seen_through` is how far the other person has read.
+pub data PrivateTranscript {
+  name: Text,
+  is_student: Bool,
+  is_open: Bool,
+  is_other_disabled: Bool,
+  entries: List<PrivateEntry>,
+  span: Span,
+  first_unread: Int?,
+  seen_through: Int,
+}
+
+// Gives a page of messages from number `start`, or else the latest ones.
+export query open(user: User, db: State, other_id: Text, start: Int?) -> PrivateTranscript {
+  thread = access.thread(db, user, other_id)
+  count = db.thread_size(thread)
+  span = paging.span(count, start else paging.latest_start(count))
+  var entries = List<PrivateEntry>()
+  for number in span.first..span.first + page_size {
+    PrivateMessage { author_id, text, sent_at } = db.private_message(thread, number) else break
+    entries.push(PrivateEntry { number, is_mine: author_id == user.id, text, sent_at })
+  }
+
+  PrivateTranscript {
+    name: db.name_of(other_id),
+    is_student: thread.is_student,
+    is_open: thread.is_open,
+    is_other_disabled: db.people.get(other_id)?.is_disabled == true,
+    entries,
+    span,
+    first_unread: unread_numbers(db, user, thread).first(),
+    seen_through: db.read_counts(thread).1,
+  }
+}
+
+// A message goes to the person whom the writer chose, and is never passed to a new chaperone.
+export mutation send(user: User, edit db: State, edit tx: Tx, other_id: Text, text: MessageText) {
+  thread = access.thread(db, user, other_id)
+  if not thread.is_open {
+    name = db.name_of(other_id)
+    fail calls.invalid(
+      if thread.is_student {
+        "Not sent: {name} is no longer your chaperone. Your new chaperone is in your list."
+      } else {
+        "Not sent: you're no longer {name}'s chaperone."
+      }
+    )
+  }
+
+  db.add_private_message(thread, PrivateMessage { author_id: user.id, text, sent_at: tx.now })
+}
+
+export mutation mark_read(user: User, edit db: State, other_id: Text, through: Int) {
+  db.mark_thread_read(access.thread(db, user, other_id), through)
+}

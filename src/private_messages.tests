@@ -1,0 +1,71 @@
+import server/scenarios { wait }
+import ./conversations { say_many }
+import ./main { play }
+import ./pairs { Trio, pair_up, paired }
+import ./people { Someone, invited }
+
+with scenarios
+
+pub fn whisper(from: Someone, to: Someone, text: MessageText) {
+  from.client.send(Server.private_messages.send(to.id, text))
+}
+
+pub fn thread_of(reader: Someone, other: Someone) -> PrivateTranscript {
+  reader.client.send(Server.private_messages.open(other.id, none))
+}
+
+pub fn threads_of(reader: Someone) -> List<Text> {
+  reader.client.send(Server.private_messages.list()).map(it => "{it.name} {it.unread}")
+}
+
+test "a student writes privately while her conversation is paused, and her chaperone replies" {
+  play(() => {
+    trio = paired()
+    say_many(trio.mentor, trio, 6)
+    expect threads_of(trio.student) == ["Rehema 0"] and threads_of(trio.chaperone).is_empty()
+    whisper(trio.student, trio.chaperone, "She asked for my number")
+    whisper(trio.chaperone, trio.student, "Thank you for telling me")
+    expect thread_of(trio.student, trio.chaperone).entries.map(it => (it.is_mine, it.text))
+      == [(true, "She asked for my number"), (false, "Thank you for telling me")]
+  })
+}
+
+test "a chaperone's unread threads come first, and a late mark doesn't unread one" {
+  play(() => {
+    Trio { student: amina, mentor: grace, chaperone: rehema, .. } = paired()
+    neema = pair_up(invited("Neema", :student), grace, rehema).student
+    for text in ["One", "Two"] { whisper(amina, rehema, text) }
+    wait(1h)
+    whisper(neema, rehema, "Three")
+    expect threads_of(rehema) == ["Neema 1", "Amina 2"]
+    for through in [99, 0] {
+      rehema.client.send(Server.private_messages.mark_read(neema.id, through))
+    }
+
+    expect threads_of(rehema) == ["Amina 2", "Neema 0"]
+
+    whisper(neema, rehema, "Four")
+    expect threads_of(rehema)[0] == "Neema 1" and thread_of(neema, rehema).seen_through == 1
+  })
+}
+
+test "nobody else has a way into a thread, or can begin one with a student" {
+  play(() => {
+    trio = paired()
+    whisper(trio.student, trio.chaperone, "A secret")
+    others = [
+      trio.mentor,
+      invited("Neema", :student),
+      invited("Zawadi", :chaperone),
+      invited("Ann", :coordinator),
+    ]
+    for other in others {
+      expect threads_of(other).is_empty()
+      for target in [trio.student, trio.chaperone] {
+        expect thread_of(other, target) fails e and e.kind is :not_found
+        expect whisper(other, target, "Hello") fails e and e.kind is :not_found
+        expect whisper(target, other, "Hello") fails e and e.kind is :not_found
+      }
+    }
+  })
+}

@@ -1,0 +1,114 @@
+// The private messages between a student and a chaperone. Their tables are private to this module,
+// so no other can read or even count them without a Thread, which only those two can get.
+//
+// A thread belongs to the two people and not to a conversation. So nothing that a mentor is shown
+// refers to it, and it isn't passed on when a conversation gets a new chaperone.
+part of state
+
+// The student's id, and the chaperone's.
+type ThreadKey = (Text, Text)
+
+pub data PrivateMessage { author_id: Text, text: MessageText, sent_at: Moment }
+
+// How many of a thread's messages each of its people has been shown.
+data ReadMarks { student: Int = 0, chaperone: Int = 0 }
+
+data ThreadIndexes { person: store.Index<Text> }
+
+ThreadIndexes is store.Indexes<ThreadKey, ReadMarks> {
+  fn add_keys(edit self, key: ThreadKey, _marks: ReadMarks) {
+    @person.add(key.0)
+    @person.add(key.1)
+  }
+}
+
+// A thread, as one of its two people has it. It's open while she chaperones that student.
+pub check Thread {
+  student_id: Text,
+  chaperone_id: Text,
+  pub readonly is_student: Bool,
+  pub readonly is_open: Bool,
+}
+
+pub fn Thread.other_id(self) -> Text {
+  if @is_student { @chaperone_id } else { @student_id }
+}
+
+fn Thread.key(self) -> ThreadKey { (@student_id, @chaperone_id) }
+
+// The thread between the user and someone else, if they have one or may begin one.
+pub fn State.thread(self, user: User, other_id: Text) -> Thread? {
+  claim if @people.row(user.id)?.role == :mentor { result is none }
+  claim if result is some(thread) {
+    thread.student_id == user.id or thread.chaperone_id == user.id
+  }
+
+  role = try @people.get(user.id)?.role
+  if role is :mentor { return none }
+  is_student = role is :student
+  (student_id, chaperone_id) = if is_student { (user.id, other_id) } else { (other_id, user.id) }
+  is_open = @is_chaperone_of(chaperone_id, student_id)
+  if not is_open and not @read_marks.has((student_id, chaperone_id)) { return none }
+  Thread { student_id, chaperone_id, is_student, is_open }
+}
+
+fn State.is_chaperone_of(self, chaperone_id: Text, student_id: Text) -> Bool {
+  @conversations
+    .all_with_key(it => it.person, student_id)
+    .values()
+    .any(it => it.student_id == student_id and it.chaperone_id == chaperone_id)
+}
+
+// The user's threads that have messages. A student also gets the empty one with each chaperone.
+pub fn State.threads(self, user: User) -> List<Thread> {
+  if @people.get(user.id)?.role == :mentor { return [] }
+
+  var others = Set<Text>()
+  for conversation in @conversations.all_with_key(it => it.person, user.id).values() {
+    if conversation.student_id == user.id { others.add(conversation.chaperone_id) }
+  }
+
+  for (student_id, chaperone_id) in @read_marks.all_with_key(it => it.person, user.id).keys() {
+    others.add(if student_id == user.id { chaperone_id } else { student_id })
+  }
+
+  var found = List<Thread>()
+  for other_id in others {
+    if @thread(user, other_id) is some(thread) { found.push(thread) }
+  }
+
+  found
+}
+
+pub fn State.thread_size(self, thread: Thread) -> Int {
+  @private_messages.count_under(thread.key())
+}
+
+pub fn State.private_message(self, thread: Thread, number: Int) -> PrivateMessage? {
+  @private_messages.get((thread.student_id, thread.chaperone_id, number))
+}
+
+// How many messages the user has been shown, and how many the other person has.
+pub fn State.read_counts(self, thread: Thread) -> (Int, Int) {
+  marks = @read_marks.get(thread.key()) else ReadMarks {}
+  if thread.is_student {
+    (marks.student, marks.chaperone)
+  } else {
+    (marks.chaperone, marks.student)
+  }
+}
+
+pub fn State.add_private_message(edit self, thread: Thread, take message: PrivateMessage) {
+  number = @thread_size(thread) + 1
+  @private_messages.insert((thread.student_id, thread.chaperone_id, number), message)
+  if not @read_marks.has(thread.key()) { @read_marks.insert(thread.key(), ReadMarks {}) }
+}
+
+// A mark never goes back, so a call that arrives late does no harm.
+pub fn State.mark_thread_read(edit self, thread: Thread, through: Int) {
+  count = min(through, @thread_size(thread))
+  _ = @read_marks.update(thread.key(), marks => {
+    edit mark = if thread.is_student { marks.student } else { marks.chaperone }
+    mark = max(mark, count)
+  })
+}
