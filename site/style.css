@@ -40,6 +40,7 @@
 .line b, .preview { overflow: hidden; text-overflow: ellipsis; white-space: nowrap }
 .line > time, .rooms .outlook { flex: none; font-size: 0.8125rem; color: var(--muted-foreground) }
 .preview { margin: 0; font-size: 0.875rem; color: var(--muted-foreground) }
+.new { flex: none; padding: 0.05rem 0.55rem; border-radius: 1rem; background: var(--primary); color: var(--primary-foreground); font-size: 0.8125rem; font-weight: 600 }
 .to-read { flex: none; font-size: 0.8125rem; font-weight: 600; color: var(--primary-text) }
 
 .home { display: grid; align-content: safe center; justify-items: start; gap: 1.75rem; overflow-y: auto; padding: 2rem max(1.25rem, (100% - 36rem) / 2); background: var(--paper) }
@@ -103,3 +104,12 @@
 .composer > div { flex: 1; min-width: 0 }
 .composer textarea { display: block; width: 100%; min-height: 2.5rem; max-height: 9rem; resize: none }
 .composer > button { min-height: 2.5rem }
+
+/* Whatever is private. */
+.private { --violet: light-dark(#6b3fb5, #cdb4ff); --tint: light-dark(#ebe1fb, #3a2a5c); --paper: light-dark(#f6f1fd, #1a1523) }
+.lock { display: grid; flex: none; place-items: center; width: 2rem; height: 2rem; border-radius: 50%; background: var(--tint); color: var(--violet) }
+.button.private { flex: none; background: var(--tint); color: var(--violet) }
+.room.private hgroup p { color: var(--violet) }
+.private .mine .bubble, .rooms .private a[aria-current] { background: var(--tint) }
+.private .composer > button, .private .new { background: var(--violet); color: light-dark(#fff, #1a1523) }
+.reassurance { display: grid; align-self: center; gap: 0.4rem; max-width: 30rem; padding: 0.75rem 1rem; border: 1px solid var(--tint); border-radius: var(--radius); font-size: 0.875rem; text-align: center; color: var(--violet) }

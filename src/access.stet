@@ -49,3 +49,12 @@ pub fn Seat.receipt_for(self, message: Message) -> Text? {
 pub fn thread(db: State, user: User, other_id: Text) -> Thread {
   db.thread(user, other_id) else fail calls.not_found("You can't write privately to that person.")
 }
+
+// Whom the user can write to privately from this conversation.
+pub fn Seat.confidant_id(self) -> Text? {
+  match @voice {
+    :student => @conversation.chaperone_id
+    :chaperone => @conversation.student_id
+    :mentor => none
+  }
+}

@@ -26,6 +26,7 @@ pub data Transcript {
   student: Text,
   mentor: Text,
   chaperone: Text,
+  confidant_id: Text?,
   standing: Standing,
   progress: Progress,
   entries: List<Entry>,
@@ -45,6 +46,7 @@ export query open(user: User, db: State, now: Now, id: Text, start: Int?) -> Tra
     student: db.name_of(seat.conversation.student_id),
     mentor: db.name_of(seat.conversation.mentor_id),
     chaperone: db.name_of(seat.conversation.chaperone_id),
+    confidant_id: seat.confidant_id(),
     standing: db.backlog(id).standing(now),
     progress: reviews.progress(db, seat),
     entries: rows.map((((_, number), message)) => entry(db, user, seat, number, message)),

@@ -9,10 +9,6 @@ pub data Preview { text: Text, is_mine: Bool, sent_at: Moment }
 
 const preview_bytes = 120
 
-pub fn Preview.of(text: Str, is_mine: Bool, sent_at: Moment) -> Preview {
-  Preview { text: text.first_bytes(preview_bytes), is_mine, sent_at }
-}
-
 pub data Summary {
   key id: Text,
   student: Text,
@@ -46,5 +42,9 @@ fn summary(db: State, user: User, id: Text, now: Moment) -> Summary {
 
 fn latest(db: State, user: User, seat: Seat) -> Preview? {
   message = try db.messages.get((seat.id, db.messages.count_under(seat.id)))
-  Preview.of(message.text, message.author_id == user.id, message.sent_at)
+  Preview {
+    text: message.text.first_bytes(preview_bytes),
+    is_mine: message.author_id == user.id,
+    sent_at: message.sent_at,
+  }
 }

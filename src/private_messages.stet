@@ -3,7 +3,6 @@ import calls
 import server/backend { Tx, User }
 import ../share/limits { page_size }
 import ./access
-import ./inbox { Preview }
 import ./paging { Span }
 import ./state { MessageText, PrivateMessage, State, Thread }
 
@@ -12,25 +11,24 @@ pub data ThreadSummary {
   name: Text,
   is_open: Bool,
   unread: Int,
-  latest: Preview?,
+  latest_at: Moment?,
 }
 
 // Gives those with something unread first, and then the most recent.
 export query list(user: User, db: State) -> List<ThreadSummary> {
   db.threads(user)
     .map(thread => summary(db, user, thread))
-    .sorted_by(it => (it.unread > 0, it.is_open, it.latest?.sent_at else Moment.epoch()))
+    .sorted_by(it => (it.unread > 0, it.is_open, it.latest_at else Moment.epoch()))
     .reversed()
 }
 
 fn summary(db: State, user: User, thread: Thread) -> ThreadSummary {
-  latest = db.private_message(thread, db.thread_size(thread))
   ThreadSummary {
     other_id: thread.other_id(),
     name: db.name_of(thread.other_id()),
     is_open: thread.is_open,
     unread: unread_numbers(db, user, thread).size,
-    latest: latest.map(it => Preview.of(it.text, it.author_id == user.id, it.sent_at)),
+    latest_at: db.private_message(thread, db.thread_size(thread))?.sent_at,
   }
 }
 

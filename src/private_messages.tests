@@ -1,5 +1,6 @@
-import server/scenarios { wait }
-import ./conversations { say_many }
+import test_tabs { css }
+import server/scenarios { becomes_true, wait }
+import ./conversations { open_conversation, say, say_many }
 import ./main { play }
 import ./pairs { Trio, pair_up, paired }
 import ./people { Someone, invited }
@@ -67,5 +68,61 @@ test "nobody else has a way into a thread, or can begin one with a student" {
         expect whisper(target, other, "Hello") fails e and e.kind is :not_found
       }
     }
+  })
+}
+
+// ## Through the page
+
+test "a private message tops the chaperone's list, and the student sees when it's read"
+    with test_tabs {
+  play(() => {
+    trio = paired()
+    (amina, rehema) = (open_conversation(trio.student, trio), trio.chaperone.client.open_tab("/"))
+    amina.click("Private messages with Rehema")
+    amina.type("Write privately to Rehema", "She asked for my number")
+    amina.click("Send")
+    expect amina.is_visible("Not seen yet")
+    expect becomes_true(3s, () => rehema.texts(css(".threads .line")) == ["Amina 1 new"])
+    expect rehema.texts(css(".rooms h2")) == ["New private messages", "Closest to stopping first"]
+
+    wait(1s)
+    rehema.click(css(".threads a"))
+    expect rehema.texts(css(".text")) == ["She asked for my number"]
+    expect becomes_true(3s, () => amina.is_visible("Seen"))
+    expect rehema.texts(css(".rooms h2")) == ["Closest to stopping first", "Private"]
+  })
+}
+
+test "a message isn't seen in a hidden tab, or from a later page" with test_tabs {
+  play(() => {
+    trio = paired()
+    rehema = trio.chaperone.client.open_tab("/private/{trio.student.id}")
+    rehema.hide()
+    for number in 1..=51 { whisper(trio.student, trio.chaperone, "{number}") }
+    wait(5s)
+    rehema.show()
+    wait(5s)
+    expect threads_of(trio.chaperone) == ["Amina 51"]
+    rehema.click("Earlier messages, some unread")
+    expect becomes_true(3s, () => threads_of(trio.chaperone) == ["Amina 1"])
+  })
+}
+
+test "a mentor's open page is sent nothing when a private message is saved" with test_tabs {
+  play(() => {
+    trio = paired()
+    say(trio.mentor, trio, "Habari?")
+    grace = open_conversation(trio.mentor, trio)
+    wait(3s)
+    (screen, received) = (grace.screen(), grace.received_text())
+    whisper(trio.student, trio.chaperone, "A secret")
+    wait(1s)
+    expect grace.screen() == screen and grace.received_text() == received
+    expect not screen.lower_ascii().contains("private")
+
+    // A message that's for the mentor does show in both.
+    say(trio.student, trio, "Nzuri")
+    wait(1s)
+    expect grace.screen() != screen and grace.received_text() != received
   })
 }

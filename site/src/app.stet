@@ -6,6 +6,7 @@ import ./conversation_screen
 import ./home_screen
 import ./pairs_screen
 import ./people_screen
+import ./private_screen
 import ./reset_screens
 import ./sign_in { Welcome }
 

@@ -5,7 +5,7 @@ import ../../src/conversations { MessageText }
 
 pub view Bubble(
   author: Str,
-  tag: Str,
+  tag: Str = "",
   text: Str,
   sent_at: Moment,
   is_mine: Bool,

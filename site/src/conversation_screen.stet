@@ -66,6 +66,17 @@ view Header(chat: Transcript) {
         }
       </p>
     </hgroup>
+    if chat.confidant_id is some(other_id) {
+      name = if chat.my_voice is :student { chat.chaperone } else { chat.student }
+      <a
+        class="button private"
+        href="/private/{other_id}"
+        aria-label="Private messages with {name}"
+      >
+        <Icon name={icons.lock}/>
+        <span class="wide-only">"Write privately to {name}"</span>
+      </a>
+    }
   </header>
 }
 

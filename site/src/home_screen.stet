@@ -34,6 +34,9 @@ view StudentGuide() {
     <Point icon={icons.eye} title="Your chaperone reads along">
       "If she falls behind, your mentor has to wait for her before replying. That's never your fault."
     </Point>
+    <Point icon={icons.lock} title="You can tell her anything">
+      "If something worries you, write to your chaperone privately. Your mentor can't see it, or tell that you did."
+    </Point>
   </ul>
 }
 

@@ -1,19 +1,26 @@
 // The list of conversations, which stays beside whichever is open. A phone shows one or the other.
 import avatar { Avatar }
+import icons { Icon }
 import router
 import widgets/relative_time { RelativeTime }
+import ../../share/roles { Role }
 import ../../src/account
 import ../../src/inbox { Preview, Summary }
-import ../../share/roles { Role }
+import ../../src/private_messages { ThreadSummary }
 import ./layout { Shell }
 import ./pace_views { Meter, Outlook }
 
 pub view InboxLayout(children: view()) in Shell {
   live me = await Server.account.me()
   live summaries = await Server.inbox.list()
+  live threads = await Server.private_messages.list()
+
+  // A student's unread private message matters more to a chaperone than anything in her queue.
+  live urgent_count = if @me.role.may_chaperone() { @threads.count(it => it.unread > 0) } else { 0 }
 
   <main class="inbox" class.at-home={router.segments().is_empty()}>
     <section class="rooms" aria-label="Conversations">
+      <Threads title="New private messages" threads={@threads[..@urgent_count]}/>
       <h2>
         if @me.role.may_chaperone() { "Closest to stopping first" } else { "Your conversations" }
       </h2>
@@ -23,6 +30,10 @@ pub view InboxLayout(children: view()) in Shell {
       <ul class="conversations">
         for summary in @summaries { <ConversationRow summary={summary} role={@me.role}/> }
       </ul>
+      <Threads
+        title={if @me.role is :student { "Private, with your chaperone" } else { "Private" }}
+        threads={@threads[@urgent_count..]}
+      />
     </section>
     children()
   </main>
@@ -55,6 +66,36 @@ view ConversationRow(summary: Summary, role: Role) {
       </div>
     </a>
   </li>
+}
+
+view Threads(title: Str, threads: [ThreadSummary]) {
+  if threads.is_empty() { return }
+
+  <h2>{title}</h2>
+  <ul class="threads private">
+    for thread in threads {
+      is_open = router.segments().get(1) == thread.other_id
+      <li>
+        <a href="/private/{thread.other_id}" aria-current={if is_open { "page" }}>
+          <span class="lock"><Icon name={icons.lock}/></span>
+          <div>
+            <p class="line">
+              <b>{thread.name}</b>
+              if thread.unread > 0 { <span class="new">"{thread.unread} new"</span> }
+            </p>
+            // There's no preview, since someone may be looking over her shoulder.
+            <p class="preview">
+              if thread.is_open {
+                "Only the two of you see this"
+              } else {
+                "From before the chaperone changed"
+              }
+            </p>
+          </div>
+        </a>
+      </li>
+    }
+  </ul>
 }
 
 view Latest(name: Str, latest: Preview?) {
