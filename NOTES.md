@@ -26,3 +26,10 @@ The rules:
 7. A mentor never sees a private message, or any sign that one exists.
 8. Nobody writes in someone else's name, and no message is ever edited or deleted.
 9. Nobody's role ever changes, so a mentor can't become a chaperone.
+
+## Other rules that a user would notice
+- A message has up to 2,000 characters, and a name up to 60. Only a coordinator changes a name.
+- A student and a mentor have only one conversation at a time. Either may be in several pairs, and each pair has its own limits.
+- A new chaperone takes over whatever is unreviewed, and the conversation announces her. The old one loses the conversation. She and the student can still read their private thread, but neither can add to it.
+- Ending a pairing can't be undone. The mentor loses the conversation. The student keeps it and its chaperone, and can still write in it.
+- Disabling a chaperone doesn't hand over her conversations. The coordinator's list flags them, and her students' private threads warn that she can't sign in.

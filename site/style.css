@@ -82,6 +82,7 @@
 .log ol { display: flex; flex-direction: column; gap: 0.5rem; max-width: 52rem; margin: 0 auto; padding: 1rem 1.25rem; list-style: none }
 .log li { margin: 0 }
 .day, .more { align-self: center; padding-block: 0.4rem; font-size: 0.8125rem; color: var(--muted-foreground) }
+.announcement { align-self: center; padding: 0.3rem 0.9rem; border-radius: 1rem; background: var(--muted); font-size: 0.875rem; text-align: center }
 .message { display: flex; flex-direction: column; align-items: start; gap: 0.3rem }
 .message.mine { align-items: end }
 .bubble { max-width: min(34rem, 88%); padding: 0.5rem 0.85rem 0.35rem; border-radius: 1rem 1rem 1rem 0.25rem; background: light-dark(#fff, #292623); box-shadow: 0 1px 1px #0002 }

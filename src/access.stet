@@ -22,11 +22,14 @@ pub fn seat(db: State, user: User, id: Str) -> Seat {
     return Seat { id, conversation, voice }
   }
 
-  fail calls.not_found("That conversation isn't one of yours.")
+  fail calls.not_found("That conversation isn't one of yours, or is no longer.")
 }
 
 pub fn conversation_ids(db: State, user: User) -> List<Text> {
-  db.conversations.all_with_key(it => it.person, user.id).keys()
+  db.conversations
+    .all_with_key(it => it.person, user.id)
+    .keys()
+    .filter(id => db.conversations.get(id)?.voice_of(user.id) is not none)
 }
 
 pub fn chaperones_seat(db: State, user: User, id: Str) -> Seat {
@@ -55,6 +58,6 @@ pub fn Seat.confidant_id(self) -> Text? {
   match @voice {
     :student => @conversation.chaperone_id
     :chaperone => @conversation.student_id
-    :mentor => none
+    :mentor | :office => none
   }
 }

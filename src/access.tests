@@ -3,7 +3,7 @@ import server/scenarios { anonymous }
 import server/two_worlds
 import ./account { signed_in }
 import ./main { play }
-import ./pairs { pair_up, paired }
+import ./pairs { assignment, pair_up, paired }
 import ./people { invited }
 import ./private_messages { whisper }
 import ./reviews { catch_up }
@@ -38,6 +38,9 @@ test "neither a mentor nor a coordinator can tell that there are private message
     catch_up(trio)
     say(trio.mentor, trio, "And after that")
     _ = pair_up(invited("Neema", :student), trio.mentor, trio.chaperone)
+    handing_over = Server.pairs.hand_over(assignment(trio), invited("Zawadi", :chaperone).id)
+    expect trio.mentor.client.send(handing_over) fails e and e.kind is :forbidden
+    office.send(handing_over)
   })
 }
 
@@ -59,6 +62,8 @@ fn set_up_users(name: Str) -> Customer {
   (office, trio) =
     (signed_in("admin"), paired("student-{name}", "mentor-{name}", "chaperone-{name}"))
   (signed_out, leaver) = (invited("old-{name}", :student), invited("left-{name}", :coordinator))
+  spare = pair_up(invited("spare-{name}", :student), trio.mentor, leaver)
+  say(spare.student, spare, "Hello again to {name}")
   say(trio.mentor, trio, "Hello from {name}")
   catch_up(trio)
   say(trio.student, trio, "Hello to {name}")

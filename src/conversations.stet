@@ -27,6 +27,7 @@ pub data Transcript {
   mentor: Text,
   chaperone: Text,
   confidant_id: Text?,
+  is_ended: Bool,
   standing: Standing,
   progress: Progress,
   entries: List<Entry>,
@@ -47,6 +48,7 @@ export query open(user: User, db: State, now: Now, id: Text, start: Int?) -> Tra
     mentor: db.name_of(seat.conversation.mentor_id),
     chaperone: db.name_of(seat.conversation.chaperone_id),
     confidant_id: seat.confidant_id(),
+    is_ended: seat.conversation.is_ended,
     standing: db.backlog(id).standing(now),
     progress: reviews.progress(db, seat),
     entries: rows.map((((_, number), message)) => entry(db, user, seat, number, message)),
@@ -80,15 +82,7 @@ fn entry(db: State, user: User, seat: Seat, number: Int, message: Message) -> En
 export mutation send(user: User, edit db: State, edit tx: Tx, id: Text, text: MessageText) {
   seat = access.seat(db, user, id)
   check_may_send(db, seat, tx.now)
-  message = Message {
-    author_id: user.id,
-    voice: seat.voice,
-    text,
-    sent_at: tx.now,
-    receipt: tx.new_id(),
-  }
-
-  db.messages.insert((id, db.messages.count_under(id) + 1), message)
+  db.add_message(edit tx, id, seat.voice, text)
 }
 
 fn check_may_send(db: State, seat: Seat, now: Moment) {

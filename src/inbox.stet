@@ -13,6 +13,7 @@ pub data Summary {
   key id: Text,
   student: Text,
   mentor: Text,
+  is_ended: Bool,
   standing: Standing,
   unreviewed: Int,
   latest: Preview?,
@@ -34,17 +35,18 @@ fn summary(db: State, user: User, id: Text, now: Moment) -> Summary {
     id,
     student: db.name_of(seat.conversation.student_id),
     mentor: db.name_of(seat.conversation.mentor_id),
+    is_ended: seat.conversation.is_ended,
     standing: db.backlog(id).standing(now),
     unreviewed: db.unreviewed_count(id),
-    latest: latest(db, user, seat),
+    latest: latest(db, seat),
   }
 }
 
-fn latest(db: State, user: User, seat: Seat) -> Preview? {
+fn latest(db: State, seat: Seat) -> Preview? {
   message = try db.messages.get((seat.id, db.messages.count_under(seat.id)))
   Preview {
     text: message.text.first_bytes(preview_bytes),
-    is_mine: message.author_id == user.id,
+    is_mine: message.voice == seat.voice,
     sent_at: message.sent_at,
   }
 }

@@ -1,15 +1,24 @@
 // What a coordinator does with conversations. Nothing here shows a message.
-import calls
+import calls { Seen }
 import codec
 import server/backend { After, Now, Staff, Tx }
 import ./pace { Standing }
 import ./queue
 import ./reviews
 import ../share/roles { Role }
-import ./state { Conversation, State }
+import ./state { Conversation, MessageText, State }
+
+// What a coordinator has seen of a conversation when she decides to change it.
+pub data Assignment { key id: Text, chaperone_id: Text, is_ended: Bool }
+
+fn Assignment.of(id: Text, conversation: Conversation) -> Assignment {
+  Assignment { id, chaperone_id: conversation.chaperone_id, is_ended: conversation.is_ended }
+}
 
 pub data Pair {
   key id: Text,
+  assignment: Assignment,
+  is_chaperone_disabled: Bool,
   student: Text,
   mentor: Text,
   chaperone: Text,
@@ -24,6 +33,8 @@ export query list(_: Staff, db: State, now: Now) -> List<Pair> {
     conversation = db.conversations.get(id) else panic("it has just been listed")
     Pair {
       id,
+      assignment: Assignment.of(id, conversation),
+      is_chaperone_disabled: active_role(db, conversation.chaperone_id) is none,
       student: db.name_of(conversation.student_id),
       mentor: db.name_of(conversation.mentor_id),
       chaperone: db.name_of(conversation.chaperone_id),
@@ -50,7 +61,7 @@ data Pairing { id: Text, conversation: Conversation }
 
 Pairing is backend.Change {
   fn save(self, _: Staff, edit db: State, edit _tx: Tx) -> Text {
-    Conversation { student_id, mentor_id, chaperone_id } = @conversation
+    Conversation { student_id, mentor_id, chaperone_id, .. } = @conversation
     if active_role(db, student_id) != :student {
       fail calls.invalid("Choose a student whose account isn't disabled.", field: "student_id")
     }
@@ -67,6 +78,43 @@ Pairing is backend.Change {
     db.conversations.insert(@id, @conversation)
     @id
   }
+}
+
+// The new chaperone takes over whatever is unreviewed, so a paused conversation stays paused.
+export mutation hand_over(
+  _: Staff,
+  edit db: State,
+  edit tx: Tx,
+  seen: Seen<Assignment>,
+  chaperone_id: Text,
+) {
+  (id, conversation) = (seen.value.id, as_seen(db, seen))
+  check_chaperone(db, chaperone_id)
+  (from, to) = (db.name_of(conversation.chaperone_id), db.name_of(chaperone_id))
+  if chaperone_id == conversation.chaperone_id {
+    fail calls.invalid("{to} is already the chaperone.", field: "chaperone_id")
+  }
+
+  db.conversations.put(id, Conversation { ..conversation, chaperone_id })
+  announce(edit db, edit tx, id, "{to} has taken over from {from} as chaperone.")
+}
+
+export mutation end(_: Staff, edit db: State, edit tx: Tx, seen: Seen<Assignment>) {
+  (id, conversation) = (seen.value.id, as_seen(db, seen))
+  if conversation.is_ended { return }
+  db.conversations.put(id, Conversation { ..conversation, is_ended: true })
+  announce(edit db, edit tx, id, "The fund has ended this pairing.")
+}
+
+fn as_seen(db: State, seen: Seen<Assignment>) -> Conversation {
+  conversation = db.conversations.get(seen.value.id) else fail calls.not_found()
+  seen.check_unchanged(Assignment.of(seen.value.id, conversation))
+  conversation
+}
+
+// Nobody starts or stops reading a conversation without its people being told.
+fn announce(edit db: State, edit tx: Tx, id: Text, news: Text) {
+  db.add_message(edit tx, id, :office, MessageText.of(news) else panic("names are short"))
 }
 
 fn check_chaperone(db: State, id: Str) {

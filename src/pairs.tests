@@ -1,8 +1,11 @@
 import test_tabs { css }
 import server/scenarios
 import ./account { signed_in }
+import ./conversations { open_conversation, say, say_many, transcript }
 import ./main { play }
 import ./people { Name, Someone, id_of, invited }
+import ./private_messages { thread_of, threads_of, whisper }
+import ./inbox
 
 // A conversation's id, and its people.
 pub data Trio { id: Text, student: Someone, mentor: Someone, chaperone: Someone }
@@ -61,5 +64,90 @@ test "an invitation can't be withdrawn from someone who has been paired" with sc
     neema = id_of(office, "Neema")
     _ = office.send(Server.pairs.add(neema, trio.mentor.id, trio.chaperone.id))
     expect office.send(Server.people.withdraw(neema)) fails e and e.message.contains("disable")
+  })
+}
+
+pub fn assignment(trio: Trio) -> Seen<Assignment> {
+  listed = signed_in("admin").send(Server.pairs.list())
+  Seen.of((listed.first_where(pair => pair.id == trio.id) else panic("not listed")).assignment)
+}
+
+test "a disabled chaperone is replaced, and the mentor waits for the new one"
+    with scenarios, test_tabs {
+  play(() => {
+    (trio, zawadi, admin) = (paired(), invited("Zawadi", :coordinator), signed_in("admin"))
+    say_many(trio.mentor, trio, 6)
+    admin.send(Server.people.set_disabled(trio.chaperone.id, true))
+    amina = trio.student.client.open_tab("/private/{trio.chaperone.id}")
+    expect amina.has_text(css(".alert"), "Rehema can't sign in") and amina.is_enabled("Send")
+
+    office = admin.open_tab("/pairs")
+    expect office.is_visible("Chaperone is disabled")
+    office.click("Actions for Amina and Grace")
+    office.click("Change the chaperone…")
+    office.type("New chaperone", "z")
+    office.click("Zawadi (0 conversations)")
+    office.click("Hand over")
+    expect open_conversation(trio.mentor, trio)
+      .is_visible("Zawadi has taken over from Rehema as chaperone.")
+    expect say(trio.mentor, trio, "Hello?") fails e and e.message.contains("when Zawadi catches up")
+
+    open_conversation(zawadi, trio).click("Mark 6 reviewed, up to here")
+    say(trio.mentor, trio, "Hello again")
+  })
+}
+
+test "the old chaperone loses the conversation, and private messages aren't passed on"
+    with scenarios {
+  play(() => {
+    (trio, zawadi) = (paired(), invited("Zawadi", :chaperone))
+    (amina, rehema) = (trio.student, trio.chaperone)
+    say(trio.mentor, trio, "Habari?")
+    whisper(amina, rehema, "For you alone")
+    late_review =
+      Server.reviews.mark(trio.id, transcript(rehema, trio).entries.filter_map(it => it.receipt))
+    signed_in("admin").send(Server.pairs.hand_over(assignment(trio), zawadi.id))
+
+    expect transcript(rehema, trio) fails e and e.kind is :not_found
+    expect rehema.client.send(late_review) fails e and e.kind is :not_found
+    expect threads_of(zawadi).is_empty() and thread_of(zawadi, amina).entries.is_empty()
+    expect threads_of(amina) == ["Zawadi 0", "Rehema 0"] and threads_of(rehema) == ["Amina 1"]
+    expect whisper(amina, rehema, "More") fails e and e.message.contains("no longer your chaperone")
+    expect whisper(rehema, amina, "More") fails e and e.message.contains("no longer Amina's")
+    whisper(amina, zawadi, "Hello")
+  })
+}
+
+test "ending a pairing shuts the mentor out, and the student can still write"
+    with scenarios, test_tabs {
+  play(() => {
+    trio = paired()
+    say_many(trio.mentor, trio, 6)
+    office = signed_in("admin").open_tab("/pairs")
+    office.click("Actions for Amina and Grace")
+    office.click("End the pairing…")
+    office.click("End it")
+    expect office.is_visible("Ended")
+
+    expect say(trio.mentor, trio, "Hello?") fails e and e.kind is :not_found
+    expect transcript(trio.mentor, trio) fails e and e.kind is :not_found
+    expect trio.mentor.client.send(Server.inbox.list()).is_empty()
+    say(trio.student, trio, "Kwaheri")
+    whisper(trio.student, trio.chaperone, "Thank you")
+    rehema = trio.chaperone.client.open_tab("/")
+    expect rehema.texts(css(".conversations a > div")) == ["Amina 7 to read with Grace (ended)"]
+    expect pair_up(trio.student, trio.mentor, trio.chaperone).id != trio.id
+  })
+}
+
+test "a coordinator whose screen is behind doesn't undo another's handover" with scenarios {
+  play(() => {
+    (trio, ann, office) = (paired(), invited("Ann", :coordinator), signed_in("admin"))
+    as_it_was = assignment(trio)
+    ann.client.send(Server.pairs.hand_over(as_it_was, ann.id))
+    expect office.send(Server.pairs.hand_over(as_it_was, id_of(office, "Coordinator"))) fails e
+      and e.code == "changed_elsewhere"
+    expect office.send(Server.pairs.hand_over(assignment(trio), trio.mentor.id)) fails e
+      and e.field == "chaperone_id"
   })
 }

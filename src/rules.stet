@@ -25,10 +25,12 @@ pub State is saved_state.Stored {
 
     pairs_stay = conversations.all_changes(before.conversations, (_, old_row, new_row) => {
       earlier = old_row else return true
-      new_row?.student_id == earlier.student_id and new_row?.mentor_id == earlier.mentor_id
+      new_row?.student_id == earlier.student_id
+        and new_row?.mentor_id == earlier.mentor_id
+        and (new_row?.is_ended == true or not earlier.is_ended)
     })
 
-    kept_pairs = tx.keeps_rule("a conversation keeps its student and its mentor", pairs_stay)
+    kept_pairs = tx.keeps_rule("a conversation keeps its pair, and is never reopened", pairs_stay)
     proved require kept_pairs
 
     messages_stay = messages.all_changes(before.messages, (_, old_row, new_row) => {
@@ -44,7 +46,11 @@ pub State is saved_state.Stored {
       (none, some(message)) = (old_row, new_row) else return true
       message.author_id == tx.user_id
         and message.sent_at == tx.now
-        and conversations.get(id)?.voice_of(tx.user_id) == message.voice
+        and if message.voice is :office {
+          is_coordinator
+        } else {
+          conversations.get(id)?.voice_of(tx.user_id) == message.voice
+        }
     })
 
     kept_signed =

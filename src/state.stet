@@ -21,19 +21,29 @@ pub type MessageText = Text
 // Only coordinators see an email address, so nobody can be reached away from the chaperone.
 pub data Person { name: Name, role: Role, is_disabled: Bool = false }
 
-pub data Conversation { student_id: Text, mentor_id: Text, chaperone_id: Text }
+// Once it has ended, the mentor is shut out. The student and the chaperone keep it.
+pub data Conversation {
+  student_id: Text,
+  mentor_id: Text,
+  chaperone_id: Text,
+  is_ended: Bool = false,
+}
 
-// The part that someone has in a conversation.
-pub type Voice = student | mentor | chaperone
+// The part that someone has in a conversation. The office only announces a coordinator's changes.
+pub type Voice = student | mentor | chaperone | office
 
 pub fn Conversation.voice_of(self, person_id: Str) -> Voice? {
   // The rules and the access checks both call this, so only its claims would notice a slip.
-  claim (result == :mentor) == (person_id == @mentor_id)
+  claim (result == :mentor) == (person_id == @mentor_id and not @is_ended)
   claim if result == :student { person_id == @student_id }
   claim if result == :chaperone { person_id == @chaperone_id }
-  claim if person_id == @student_id or person_id == @chaperone_id { result is not none }
+  claim if person_id == @student_id and person_id != @mentor_id { result == :student }
+  claim result != :office
 
-  if person_id == @mentor_id { return :mentor }
+  if person_id == @mentor_id {
+    return if @is_ended { none } else { :mentor }
+  }
+
   if person_id == @student_id { return :student }
   if person_id == @chaperone_id { return :chaperone }
   none
@@ -48,7 +58,9 @@ pub ConversationIndexes is store.Indexes<Text, Conversation> {
     @person.add(conversation.chaperone_id)
 
     // A second conversation with the same student would double the mentor's limit.
-    @pair.add_unique((conversation.student_id, conversation.mentor_id))
+    if not conversation.is_ended {
+      @pair.add_unique((conversation.student_id, conversation.mentor_id))
+    }
   }
 }
 
@@ -120,6 +132,8 @@ pub fn State.has_conversations(self, person_id: Text) -> Bool {
 
 // This is worked out from the messages themselves, so there's no count to fall out of step.
 pub fn State.backlog(self, conversation_id: Text) -> Backlog {
+  // A conversation that has ended has no mentor to stop.
+  if @conversations.get(conversation_id)?.is_ended == true { return Backlog {} }
   waiting = @messages.all_with_key(it => it.waiting, conversation_id).values()
   Backlog.of(waiting.map(message => message.sent_at))
 }
@@ -135,4 +149,16 @@ pub fn State.first_unreviewed(self, conversation_id: Text) -> Int? {
 
 pub fn State.message(self, conversation_id: Text, number: Int) -> Message {
   @messages.get((conversation_id, number)) else panic("messages are numbered with no gaps")
+}
+
+pub fn State.add_message(
+  edit self,
+  edit tx: saved_state.Tx,
+  conversation_id: Text,
+  voice: Voice,
+  text: MessageText,
+) {
+  receipt = tx.new_id()
+  message = Message { author_id: tx.user_id, voice, text, sent_at: tx.now, receipt }
+  @messages.insert((conversation_id, @messages.count_under(conversation_id) + 1), message)
 }

@@ -43,10 +43,19 @@ test "nobody's role ever changes" {
   expect not is_allowed("office", db => db.people.put("grace", promoted))
 }
 
-test "a conversation keeps its student and its mentor" {
+test "a conversation keeps its pair, and is never reopened" {
   moved = Conversation { ..trio, student_id: "neema" }
   expect not is_allowed("office", db => db.conversations.put("c", moved))
   expect not is_allowed("office", db => db.conversations.remove("c"))
+
+  var ended = sample_state()
+  ended.conversations.put("c", Conversation { ..trio, is_ended: true })
+  expect not is_allowed("office", ended, db => db.conversations.put("c", trio))
+  expect not is_allowed(
+    "grace",
+    ended,
+    db => db.messages.put(("c", 1), message_from("grace", :mentor)),
+  )
 }
 
 test "a conversation has a student, a mentor and a chaperone" {
@@ -91,6 +100,7 @@ test "nobody writes as someone else, or in another's conversation" {
     ("grace", message_from("amina", :mentor)),
     ("grace", message_from("grace", :student)),
     ("grace", message_from("grace", :mentor, Moment.epoch() + 1h)),
+    ("grace", message_from("grace", :office)),
     ("neema", message_from("neema", :student)),
   )
   expect not is_allowed(user, db => db.messages.put(("c", 1), forged))

@@ -16,7 +16,7 @@ view ConversationScreen(id: Text, start: Int? = none) at "/conversations/{id}" i
   <title>{heading(@chat)}</title>
   <article class="room">
     <Header chat={@chat}/>
-    if @chat.my_voice is not :student { <PaceBar chat={@chat}/> }
+    if @chat.my_voice is not :student and not @chat.is_ended { <PaceBar chat={@chat}/> }
     if @chat.my_voice is :chaperone {
       <ReviewLog id={id} chat={@chat}/>
     } else {
@@ -26,6 +26,9 @@ view ConversationScreen(id: Text, start: Int? = none) at "/conversations/{id}" i
     }
     <footer>
       <PauseNotice chat={@chat}/>
+      if @chat.is_ended {
+        <p class="alert">"This pairing has ended, so {@chat.mentor} can't read or write here."</p>
+      }
       <Composer
         label={"Write to {audience(@chat)}"}
         is_held={@chat.my_voice is :mentor and @chat.standing.pause is not none}
@@ -43,11 +46,15 @@ fn heading(chat: Transcript) -> Text {
   match chat.my_voice {
     :student => chat.mentor
     :mentor => chat.student
-    :chaperone => "{chat.student} and {chat.mentor}"
+    :chaperone | :office => "{chat.student} and {chat.mentor}"
   }
 }
 
 fn audience(chat: Transcript) -> Text {
+  if chat.is_ended {
+    return if chat.my_voice is :student { chat.chaperone } else { chat.student }
+  }
+
   if chat.my_voice is :chaperone { "both of them" } else { heading(chat) }
 }
 
@@ -108,11 +115,15 @@ view Entries(id: Text, chat: Transcript) {
       <li class="more"><a href="/conversations/{id}?start={start}">"Earlier messages"</a></li>
     }
     if chat.entries.is_empty() {
-      <li class="empty">"Nobody has written yet. Why not say hello?"</li>
+      <li class="empty">"Nobody has written yet."</li>
     }
     for i, entry in chat.entries {
       if entry.number == @first_unreviewed { <Place chat={chat}/> }
       <DayHeading at={entry.sent_at} previous={chat.entries.get(i - 1)?.sent_at}/>
+      if entry.voice is :office {
+        <li class="announcement">{entry.text}</li>
+        continue
+      }
       <Bubble
         class="from-{entry.voice.name}"
         author={entry.author}

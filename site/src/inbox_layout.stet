@@ -54,7 +54,9 @@ view ConversationRow(summary: Summary, role: Role) {
               <span class="to-read">"{summary.unreviewed} to read"</span>
             }
           </p>
-          <p class="preview">"with {summary.mentor}"</p>
+          <p class="preview">
+            "with {summary.mentor}" if summary.is_ended { " (ended)" }
+          </p>
         } else {
           <Latest name={@name} latest={summary.latest}/>
         }

@@ -58,7 +58,8 @@ pub view PauseNotice(chat: Transcript) {
     <p>
       match chat.my_voice {
         :mentor => "{reason(pause, "your")} You can send again when {chat.chaperone} catches up."
-        :chaperone => "{reason(pause, "the mentor's")} {chat.mentor} can't send until you catch up."
+        :chaperone
+          | :office => "{reason(pause, "the mentor's")} {chat.mentor} can't send until you catch up."
         :student => "{chat.mentor} can reply when your chaperone catches up. It isn't your fault, and you can still write."
       }
     </p>

@@ -1,9 +1,10 @@
 // The dialogs in which a coordinator chooses the people in a conversation.
+import calls
 import text_search
 import widgets/combobox { Option, SearchableSelect }
 import widgets/dialog { Dialog }
 import widgets/toasts
-import ../../src/pairs { Candidate, Candidates }
+import ../../src/pairs { Candidate, Candidates, Pair }
 
 pub view PairDialog(candidates: Candidates, on.close) {
   <Dialog aria-label="New pair" on.close={on.close()}>
@@ -22,6 +23,30 @@ pub view PairDialog(candidates: Candidates, on.close) {
       <footer>
         <button type="button" on.click={on.close()}>"Cancel"</button>
         <button class="primary">"Pair them"</button>
+      </footer>
+    </form>
+  </Dialog>
+}
+
+pub view HandOverDialog(pair: Pair, chaperones: [Candidate], on.close) {
+  live decision = calls.deciding_on(pair.assignment)
+  live others = chaperones.filter(person => person.id != pair.assignment.chaperone_id)
+
+  <Dialog aria-label="Change the chaperone" on.close={on.close()}>
+    <h2>"Change the chaperone"</h2>
+    <p>
+      "{pair.chaperone} chaperones {pair.student} and {pair.mentor} now. They'll both be told of the change. The new chaperone reads the whole conversation, but no earlier private messages."
+    </p>
+    <form
+      on.submit={
+        await Server.pairs.hand_over(@decision.seen, form)
+        on.close()
+      }
+    >
+      <PersonField label="New chaperone" name="chaperone_id" people={@others}/>
+      <footer>
+        <button type="button" on.click={on.close()}>"Cancel"</button>
+        <button class="primary">"Hand over"</button>
       </footer>
     </form>
   </Dialog>

@@ -1,12 +1,15 @@
 // The coordinator's list of conversations. For anyone else the query is refused.
+import calls
 import fields
 import icons { Icon }
 import extra/data_table { DataTable }
+import widgets/dialog
+import widgets/menus
 import widgets/relative_time { RelativeTime }
 import ../../src/pairs { Pair }
 import ./layout { Shell }
 import ./pace_views { Meter, Outlook }
-import ./pairs_forms { PairDialog }
+import ./pairs_forms { HandOverDialog, PairDialog }
 
 // What the table sorts, searches and filters by.
 data Row {
@@ -21,9 +24,11 @@ data Row {
 
 Row is fields.Fields
 
-type Status = paused | waiting | caught_up
+type Status = needs_a_chaperone | paused | waiting | caught_up | ended
 
 fn status_of(pair: Pair) -> Status {
+  if pair.is_chaperone_disabled { return :needs_a_chaperone }
+  if pair.assignment.is_ended { return :ended }
   if pair.standing.pause is not none { return :paused }
   if pair.unreviewed > 0 { :waiting } else { :caught_up }
 }
@@ -51,9 +56,11 @@ view PairsScreen() at "/pairs" in Shell {
     data_table.column("waiting", "Mentor's unreviewed"),
     data_table.column("status", "Status", filter: true),
     data_table.column("last_review", "Last review"),
+    data_table.actions_column("Actions"),
   ]
   live table = data_table.table(@all_pairs.map(Row.of), row => row.id, @columns)
   var is_pairing = false
+  var handing_over_id: Text? = none
 
   <title>"Pairs"</title>
   <main class="flow">
@@ -76,8 +83,8 @@ view PairsScreen() at "/pairs" in Shell {
         pair = @all_pairs.first_where(it => it.id == row.id) else return
         match field {
           "waiting" => <Meter standing={pair.standing}/>
-          "status" if pair.standing.waiting > 0 => <Outlook standing={pair.standing}/>
-          "status" if pair.unreviewed > 0 => "{pair.unreviewed} from the student to read"
+          "status" => <StatusCell pair={pair}/>
+          "actions" => <PairActions pair={pair} on.hand_over={@handing_over_id = pair.id}/>
           "last_review" => if row.last_review is some(at) {
             <RelativeTime at={at} is_past={true}/>
           } else {
@@ -90,5 +97,45 @@ view PairsScreen() at "/pairs" in Shell {
     if @is_pairing {
       <PairDialog candidates={@candidates} on.close={@is_pairing = false}/>
     }
+    if @all_pairs.first_where(pair => pair.id == @handing_over_id) is some(pair) {
+      <HandOverDialog
+        key={pair.id}
+        pair={pair}
+        chaperones={@candidates.chaperones}
+        on.close={@handing_over_id = none}
+      />
+    }
   </main>
+}
+
+view StatusCell(pair: Pair) {
+  match status_of(pair) {
+    :needs_a_chaperone => <span class="badge danger">"Chaperone is disabled"</span>
+    :paused | :waiting if pair.standing.waiting > 0 => <Outlook standing={pair.standing}/>
+    :paused | :waiting => "{pair.unreviewed} from the student to read"
+    :caught_up => "Caught up"
+    :ended => <span class="badge">"Ended"</span>
+  }
+}
+
+view PairActions(pair: Pair, on.hand_over) {
+  live decision = calls.deciding_on(pair.assignment)
+
+  action end() {
+    skip if running
+
+    question = "End the pairing of {pair.student} and {pair.mentor}?"
+    detail = "{pair.mentor} will no longer be able to read or write in it. {pair.student} keeps it, and can still write to her chaperone. This can't be undone."
+    if await dialog.confirm(question, detail: detail, accept: "End it", is_destructive: true) {
+      await Server.pairs.end(@decision.seen)
+    }
+  }
+
+  <menus.Menu class="ghost icon small" aria-label="Actions for {pair.student} and {pair.mentor}">
+    view label() { <Icon name={icons.ellipsis}/> }
+    <menus.MenuItem on.click={on.hand_over()}>"Change the chaperone…"</menus.MenuItem>
+    if not pair.assignment.is_ended {
+      <menus.MenuItem on.click={end()}>"End the pairing…"</menus.MenuItem>
+    }
+  </menus.Menu>
 }
