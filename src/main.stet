@@ -13,6 +13,7 @@ import server/http
 import server/saved_state
 import ./people
 import ./routes
+import ./secrecy  // so that its claims are proved
 import ./state { database }
 
 fn main() {

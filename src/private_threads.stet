@@ -112,3 +112,9 @@ pub fn State.mark_thread_read(edit self, thread: Thread, through: Int) {
     mark = max(mark, count)
   })
 }
+
+// This is for the proofs in secrecy.stet.
+pub fn State.take_private_threads_from(edit self, other: State) {
+  @private_messages = copy other.private_messages
+  @read_marks = copy other.read_marks
+}
