@@ -32,6 +32,7 @@ pub data Transcript {
   progress: Progress,
   entries: List<Entry>,
   span: Span,
+  unread: Int,
 }
 
 // How many reviewed messages a chaperone is shown above the first that she has yet to review.
@@ -53,6 +54,7 @@ export query open(user: User, db: State, now: Now, id: Text, start: Int?) -> Tra
     progress: reviews.progress(db, seat),
     entries: rows.map((((_, number), message)) => entry(db, user, seat, number, message)),
     span,
+    unread: unread_count(db, user, seat),
   }
 }
 
@@ -76,6 +78,21 @@ fn entry(db: State, user: User, seat: Seat, number: Int, message: Message) -> En
     sent_at: message.sent_at,
     receipt: seat.receipt_for(message),
   }
+}
+
+// A chaperone has her reviews in place of a bookmark.
+pub fn unread_count(db: State, user: User, seat: Seat) -> Int {
+  if seat.voice is :chaperone { return 0 }
+  bookmark = db.bookmarks.get((seat.id, user.id)) else 0
+  later = db.messages.all().under(seat.id).after((seat.id, bookmark)).values()
+  later.count(message => message.author_id != user.id)
+}
+
+// Nobody else is told, so a student needn't feel that she has to reply.
+export mutation mark_read(user: User, edit db: State, id: Text, through: Int) {
+  key = (access.seat(db, user, id).id, user.id)
+  bookmark = min(through, db.messages.count_under(id))
+  if bookmark > (db.bookmarks.get(key) else 0) { db.bookmarks.put(key, bookmark) }
 }
 
 // Changes take effect one at a time, so messages that are sent at once are each counted in turn.

@@ -153,13 +153,15 @@ test "the meter counts the mentor's messages alone, and says when the week is up
     wait(24h)
     say_many(trio.student, trio, 3)
     say(trio.mentor, trio, "Tuesday")
+    wait(144h - 2m)  // The page is opened afterward, since a long wait can break its live stream.
     grace = open_conversation(trio.mentor, trio)
     expect grace.count(css(".pace .filled")) == 2
     expect grace.texts(css(".pace"))[0]
       .starts_with("Your unreviewed messages 2 of 6 Pauses Mar 8, 2027, 9:00")
     expect grace.texts(css(".day")) == ["Monday, March 1, 2027", "Tuesday, March 2, 2027"]
 
-    wait(144h, jumps: 20)  // The open page reconnects at each jump of the clock.
+    expect grace.is_enabled("Send")
+    wait(2m)
     expect becomes_true(5s, () => grace.is_disabled("Send"))
     expect grace.has_text(css(".pause"), "One of your messages has waited a week")
   })

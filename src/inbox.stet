@@ -1,6 +1,7 @@
 // The list of a user's conversations.
 import server/backend { Now, User }
 import ./access { Seat }
+import ./conversations
 import ./pace { Standing }
 import ./queue
 import ./state { State }
@@ -16,6 +17,7 @@ pub data Summary {
   is_ended: Bool,
   standing: Standing,
   unreviewed: Int,
+  unread: Int,
   latest: Preview?,
 }
 
@@ -38,6 +40,7 @@ fn summary(db: State, user: User, id: Text, now: Moment) -> Summary {
     is_ended: seat.conversation.is_ended,
     standing: db.backlog(id).standing(now),
     unreviewed: db.unreviewed_count(id),
+    unread: conversations.unread_count(db, user, seat),
     latest: latest(db, seat),
   }
 }

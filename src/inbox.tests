@@ -74,9 +74,10 @@ test "the chaperone's list changes order as time passes, with nothing sent" {
     say_many(amina.mentor, amina, 1)
     wait(48h)
     say_many(neema.mentor, neema, 3)
+    wait(36h - 2m)  // Three messages are half of the limit, as three and a half days are.
     rehema = amina.chaperone.client.open_tab("/")
     expect rehema.texts(css(".conversations b")) == ["Neema", "Amina"]
-    wait(37h, jumps: 20)
+    wait(3m)
     expect becomes_true(5s, () => rehema.texts(css(".conversations b")) == ["Amina", "Neema"])
   })
 }
@@ -93,6 +94,24 @@ test "a mentor sees their latest conversation first, and a student sees only her
     expect grace.texts(css(".preview")) == ["Shikamoo", "You: How were the exams?"]
     expect neema.student.client.open_tab("/").texts(css(".conversations .preview"))
       == ["How were the exams?"]
+  })
+}
+
+test "a message is new until it has been shown, and one's own never are" {
+  play(() => {
+    trio = paired()
+    say_many(trio.mentor, trio, 2)
+    say(trio.student, trio, "Sent from another phone")
+    amina = trio.student.client.open_tab("/")
+    expect amina.texts(css(".conversations .new")) == ["2 new"]
+    amina.click(css(".conversations a"))
+    expect becomes_true(3s, () => amina.count(css(".new")) == 0)
+
+    amina.visit("/")
+    trio.student.client.send(Server.conversations.mark_read(trio.id, each(0, 99)))
+    say(trio.mentor, trio, "One more")
+    expect becomes_true(3s, () => amina.texts(css(".conversations .new")) == ["1 new"])
+    expect trio.mentor.client.send(Server.inbox.list())[0].unread == 1
   })
 }
 

@@ -9,7 +9,7 @@ pub State is saved_state.Stored {
 
   fn rules(before: State, after: State, edit tx: saved_state.Tx) {
     // A new table won't compile until it's listed here.
-    State { people, conversations, messages, private_messages, read_marks } = after
+    State { people, conversations, messages, bookmarks, private_messages, read_marks } = after
     is_coordinator = tx.role >= coordinator_rank
 
     only_coordinators = people.all_changes(before.people, (_, _, _) => is_coordinator)
@@ -91,6 +91,9 @@ pub State is saved_state.Stored {
     })
 
     tx.guard_rule("a review skips no message", in_order)
+
+    own_bookmarks = bookmarks.all_changes(before.bookmarks, ((_, id), _, _) => id == tx.user_id)
+    tx.guard_rule("nobody moves someone else's bookmark", own_bookmarks)
 
     private_messages_stay = private_messages.all_old_rows(before.private_messages, _ => false)
     kept_private =

@@ -104,6 +104,10 @@ pub type State {
     store.Table(),
   pub messages: store.Table<MessageKey, Message, store.InMemory, MessageIndexes> = store.Table(),
 
+  // The number of the last message that a student or a mentor was shown, by conversation and
+  // person.
+  pub bookmarks: store.Table<(Text, Text), Int> = store.Table(),
+
   // Only private_threads.stet and the rules use these.
   private_messages: store.Table<(Text, Text, Int), PrivateMessage> = store.Table(),
   read_marks: store.Table<ThreadKey, ReadMarks, store.InMemory, ThreadIndexes> = store.Table(),

@@ -171,3 +171,8 @@ test "a private message is never edited or deleted" {
   expect not is_allowed("rehema", before, db => whisper(edit db, "rehema"))
   expect not is_allowed("amina", before, db => db.private_messages.remove(("amina", "rehema", 1)))
 }
+
+test "nobody moves someone else's bookmark" {
+  expect is_allowed("amina", db => db.bookmarks.put(("c", "amina"), 1))
+  expect not is_allowed("grace", db => db.bookmarks.put(("c", "amina"), 1))
+}

@@ -2,6 +2,7 @@
 import avatar { Avatar }
 import icons { Icon }
 import router
+import tab
 import widgets/relative_time { RelativeTime }
 import ../../src/conversations { Entry, Transcript }
 import ../../src/reviews
@@ -12,6 +13,13 @@ import ./pace_views { PaceBar, PauseNotice }
 view ConversationScreen(id: Text, start: Int? = none) at "/conversations/{id}" in InboxLayout {
   live chat = await Server.conversations.open(id, start)
   var sent_count = 0
+
+  task mark_read {
+    run while tab.visible and @chat.unread > 0
+    restart on @chat.entries
+
+    await Server.conversations.mark_read(id, @chat.entries.last()?.number else 0)
+  }
 
   <title>{heading(@chat)}</title>
   <article class="room">

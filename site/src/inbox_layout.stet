@@ -58,7 +58,7 @@ view ConversationRow(summary: Summary, role: Role) {
             "with {summary.mentor}" if summary.is_ended { " (ended)" }
           </p>
         } else {
-          <Latest name={@name} latest={summary.latest}/>
+          <Latest name={@name} latest={summary.latest} unread={summary.unread}/>
         }
         if role is not :student and summary.standing.waiting > 0 {
           <p class="line">
@@ -100,10 +100,14 @@ view Threads(title: Str, threads: [ThreadSummary]) {
   </ul>
 }
 
-view Latest(name: Str, latest: Preview?) {
+view Latest(name: Str, latest: Preview?, unread: Int) {
   <p class="line">
     <b>{name}</b>
-    if latest is some(message) { <RelativeTime at={message.sent_at} is_past={true}/> }
+    if unread > 0 {
+      <span class="new">"{unread} new"</span>
+    } else if latest is some(message) {
+      <RelativeTime at={message.sent_at} is_past={true}/>
+    }
   </p>
   <p class="preview">
     match latest {
