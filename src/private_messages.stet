@@ -4,6 +4,7 @@ import server/backend { Tx, User }
 import ../share/limits { page_size }
 import ./access
 import ./paging { Span }
+import ./reminders
 import ./state { MessageText, PrivateMessage, State, Thread }
 
 pub data ThreadSummary {
@@ -92,7 +93,19 @@ export mutation send(user: User, edit db: State, edit tx: Tx, other_id: Text, te
     )
   }
 
+  if thread.is_student and has_other_read_all(db, user, thread) {
+    reminders.alert_chaperone(edit tx, other_id)
+  }
+
   db.add_private_message(thread, PrivateMessage { author_id: user.id, text, sent_at: tx.now })
+}
+
+fn has_other_read_all(db: State, user: User, thread: Thread) -> Bool {
+  for number in db.read_counts(thread).1 + 1..=db.thread_size(thread) {
+    if db.private_message(thread, number)?.author_id == user.id { return false }
+  }
+
+  true
 }
 
 export mutation mark_read(user: User, edit db: State, other_id: Text, through: Int) {

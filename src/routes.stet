@@ -8,6 +8,7 @@ import ./inbox
 import ./pairs
 import ./people
 import ./private_messages
+import ./reminders
 import ./reset
 import ./reviews
 import ./state { database }
@@ -30,6 +31,7 @@ pub fn add(edit router: backend.Router) {
   reset.add_routes(edit router)
   reviews.add_routes(edit router)
   backend.add_sign_out(edit router, database)
+  reminders.add_jobs(edit router)
   router.background(() => account_mail.send_links(database))
 }
 

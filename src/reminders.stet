@@ -1,0 +1,80 @@
+// Mail that brings a chaperone back before a conversation stops, or when a student has confided in
+// her. An inbox may be shared or read by others, so it names nobody and quotes nothing.
+import error
+import smtp
+import tzdata
+import server/backend { Tx }
+import server/jobs
+import server/mail
+import ./mail_settings
+import ./state { database, State }
+
+// A conversation is close to stopping with this much headroom, which is two messages' worth.
+const close = 56h
+
+// A job in either queue holds the chaperone's id.
+data Digests {}
+data PrivateAlerts {}
+
+Digests is jobs.Queue { name = "digests" }
+PrivateAlerts is jobs.Queue { name = "private_alerts" }
+
+pub fn add_jobs(edit router: backend.Router) {
+  router.background(() => {
+    tanzania = tzdata.load("Africa/Dar_es_Salaam") else panic("that zone is built in")
+    jobs.daily(database, "queue_digests", tanzania, queue_digests, hour: 7)
+  })
+
+  router.background(() => Digests {}.run_calls(database, :one_peer, job => send_digest(job.value)))
+  router.background(
+    () => PrivateAlerts {}.run_calls(database, :one_peer, job => send_alert(job.value))
+  )
+}
+
+fn queue_digests(edit db: State, edit tx: Tx) {
+  for (id, person) in db.people.all().to_list() {
+    if person.role.may_chaperone() and digest(db, id, tx.now) is not none {
+      Digests {}.remove_for(edit tx, id)  // Yesterday's may still be waiting for the mail relay.
+      Digests {}.add(edit tx, id, id)
+    }
+  }
+}
+
+// Returns none if she's keeping up.
+fn digest(db: State, chaperone_id: Text, now: Moment) -> Text? {
+  ids = db.conversations.all_with_key(it => it.person, chaperone_id).keys()
+  headrooms = ids.map(id => db.backlog(id).headroom(now))
+  paused = headrooms.count(headroom => headroom == 0s)
+  closing = headrooms.count(headroom => 0s < headroom <= close)
+  if paused + closing == 0 { return none }
+  "Paused until you catch up: {paused}\nClose to pausing: {closing}"
+}
+
+fn send_digest(chaperone_id: Text) {
+  text = digest(database.state(), chaperone_id, Clock.now()) else return
+  send(chaperone_id, "Your conversations are waiting for you", text)
+}
+
+pub fn alert_chaperone(edit tx: Tx, chaperone_id: Text) {
+  PrivateAlerts {}.add(edit tx, chaperone_id, chaperone_id)
+}
+
+fn send_alert(chaperone_id: Text) {
+  send(chaperone_id, "You have a new message", "A message is waiting for you. Please read it soon.")
+}
+
+fn send(chaperone_id: Str, subject: Str, text: Str) {
+  member = database.members().get(chaperone_id) else return
+  if member.disabled { return }
+  address =
+    smtp.Address.parse_international(member.name) else fail jobs.give_up(error.other("bad address"))
+  mailer = mail_settings.mailer()
+  message = smtp.Mail {
+    sender: smtp.Mailbox { name: "Sambamba", address: mailer.sender },
+    to: [smtp.Mailbox { name: "", address }],
+    subject,
+    text: "{text}\n\n{mail_settings.site_url()}\n",
+  }
+
+  jobs.require_sent(mail.try_send_smtp(mailer.relay, "", message))
+}
