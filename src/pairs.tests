@@ -151,3 +151,17 @@ test "a coordinator whose screen is behind doesn't undo another's handover" with
       and e.field == "chaperone_id"
   })
 }
+
+test "a student keeps her thread with a chaperone whose invitation is withdrawn" with scenarios {
+  play(() => {
+    (trio, office) = (paired(), signed_in("admin"))
+    office.send(Server.people.invite("Zawadi", "zawadi@example.com", :chaperone))
+    zawadi = id_of(office, "Zawadi")
+    office.send(Server.pairs.hand_over(assignment(trio), zawadi))
+    trio.student.client.send(Server.private_messages.send(zawadi, "Hello?"))
+    office.send(Server.pairs.hand_over(assignment(trio), trio.chaperone.id))
+    office.send(Server.people.withdraw(zawadi))
+    expect threads_of(trio.student) == ["Rehema 0", "Zawadi 0"]
+    expect office.send(Server.pairs.candidates()).chaperones.all(it => it.id != zawadi)
+  })
+}

@@ -70,14 +70,15 @@ Invitation is backend.Change {
   }
 }
 
-// Removes someone who hasn't accepted, which ends their link and frees their address.
+// Removes the account of someone who hasn't accepted, which ends their link and frees their
+// address. Their name stays, since a student may already have written to them.
 export mutation withdraw(staff: Staff, edit db: State, edit tx: Tx, id: Text) {
   if db.has_conversations(id) {
     fail calls.invalid("They're already in a conversation, so disable their account instead.")
   }
 
   members.withdraw_invitation(edit tx, id, members.as_staff(staff), database)
-  db.people.remove(id)
+  db.people.put(id, Person { ..find(db, id), is_disabled: true })
 }
 
 // People can't rename themselves, or a mentor could pass for the chaperone.
@@ -105,5 +106,5 @@ export mutation set_disabled(
 }
 
 fn find(db: State, id: Str) -> Person {
-  db.people.get(id) else fail calls.not_found("That person's invitation has been withdrawn.")
+  db.people.get(id) else fail calls.not_found("There's no such person.")
 }

@@ -17,10 +17,10 @@ pub State is saved_state.Stored {
     tx.guard_rule("only a coordinator changes people or pairs", only_coordinators)
 
     roles_stay = people.all_changes(before.people, (_, old_person, new_person) => {
-      old_person is none or new_person is none or old_person?.role == new_person?.role
+      old_person is none or old_person?.role == new_person?.role
     })
 
-    kept_roles = tx.keeps_rule("nobody's role ever changes", roles_stay)
+    kept_roles = tx.keeps_rule("nobody is ever removed, or changes role", roles_stay)
     proved require kept_roles
 
     pairs_stay = conversations.all_changes(before.conversations, (_, old_row, new_row) => {
@@ -127,12 +127,6 @@ pub State is saved_state.Stored {
         and people.get(chaperone)?.role.may_chaperone() == true,
     )
     checks.guard_rule("a conversation has a student, a mentor and a chaperone", seats_fit)
-
-    nobody_lost = people.all_changes(before.people, (id, _, person) => {
-      person is not none or not after.has_conversations(id)
-    })
-
-    checks.guard_rule("nobody in a conversation is removed", nobody_lost)
   }
 }
 

@@ -127,7 +127,7 @@ pub const store_options: saved_state.Options = saved_state.Options {
 }
 
 pub fn State.name_of(self, person_id: Str) -> Text {
-  @people.get(person_id)?.name else panic("nobody who is referred to is ever removed")
+  @people.get(person_id)?.name else panic("nobody is ever removed")
 }
 
 pub fn State.has_conversations(self, person_id: Text) -> Bool {

@@ -38,9 +38,10 @@ test "only a coordinator changes people or pairs" {
   expect not is_allowed(each("grace", "rehema"), db => db.conversations.put("d", another))
 }
 
-test "nobody's role ever changes" {
+test "nobody is ever removed, or changes role" {
   promoted = Person { name: "Grace", role: :chaperone }
   expect not is_allowed("office", db => db.people.put("grace", promoted))
+  expect not is_allowed("office", db => db.people.remove(each("amina", "grace", "rehema", "neema")))
 }
 
 test "a conversation keeps its pair, and is never reopened" {
@@ -66,11 +67,6 @@ test "a conversation has a student, a mentor and a chaperone" {
     Conversation { student_id: "neema", mentor_id: "grace", chaperone_id: "nobody" },
   )
   expect not is_allowed("office", db => db.conversations.put("d", unfit))
-}
-
-test "nobody in a conversation is removed" {
-  expect is_allowed("office", db => db.people.remove("neema"))
-  expect not is_allowed("office", db => db.people.remove(each("amina", "grace", "rehema")))
 }
 
 fn message_from(author_id: Str, voice: Voice, sent_at: Moment = Moment.epoch()) -> Message {
