@@ -7,129 +7,181 @@ pub State is saved_state.Stored {
   keeps_jobs = true
   staff_role = coordinator_rank
 
-  fn rules(before: State, after: State, edit tx: saved_state.Tx) {
-    // A new table won't compile until it's listed here.
-    State { people, conversations, messages, bookmarks, private_messages, read_marks } = after
-    is_coordinator = tx.role >= coordinator_rank
+  fn rules(before: State, after: State, edit tx: Tx) {
+    // A new table won't compile until it's listed here, so give it a rule below.
+    State {
+      people: _,
+      conversations: _,
+      messages: _,
+      bookmarks: _,
+      private_messages: _,
+      read_marks: _,
+    } = after
 
-    only_coordinators = people.all_changes(before.people, (_, _, _) => is_coordinator)
-      and conversations.all_changes(before.conversations, (_, _, _) => is_coordinator)
-    tx.guard_rule("only a coordinator changes people or pairs", only_coordinators)
+    people_stay =
+      tx.keeps_rule("nobody is ever removed, or changes role", keeps_people(before, after))
+    proved require people_stay
 
-    roles_stay = people.all_changes(before.people, (_, old_person, new_person) => {
-      old_person is none or old_person?.role == new_person?.role
-    })
+    pairs_stay = tx.keeps_rule(
+      "a conversation keeps its pair, and is never reopened",
+      keeps_pairs(before, after),
+    )
+    proved require pairs_stay
 
-    kept_roles = tx.keeps_rule("nobody is ever removed, or changes role", roles_stay)
-    proved require kept_roles
+    messages_stay =
+      tx.keeps_rule("a message only ever changes by being reviewed", keeps_messages(before, after))
+    proved require messages_stay
 
-    pairs_stay = conversations.all_changes(before.conversations, (_, old_row, new_row) => {
-      earlier = old_row else return true
-      new_row?.student_id == earlier.student_id
-        and new_row?.mentor_id == earlier.mentor_id
-        and (new_row?.is_ended == true or not earlier.is_ended)
-    })
+    signed = tx.keeps_rule(
+      "nobody writes as someone else, or in another's conversation",
+      is_signed(before, after, tx),
+    )
+    proved require signed
 
-    kept_pairs = tx.keeps_rule("a conversation keeps its pair, and is never reopened", pairs_stay)
-    proved require kept_pairs
+    within_six = tx.keeps_rule(
+      "a mentor never has more than six unreviewed messages",
+      is_within_count(before, after),
+    )
+    proved require within_six
 
-    messages_stay = messages.all_changes(before.messages, (_, old_row, new_row) => {
+    within_week = tx.keeps_rule(
+      "a mentor can't send once a message has waited a week",
+      is_within_wait(before, after, tx),
+    )
+    proved require within_week
+
+    by_chaperone = tx.keeps_rule(
+      "only a conversation's chaperone reviews it",
+      is_chaperones_review(before, after, tx),
+    )
+    proved require by_chaperone
+
+    just_the_two = tx.keeps_rule(
+      "only a student and her chaperone write in their thread",
+      is_own_thread(before, after, tx),
+    )
+    proved require just_the_two
+
+    tx.guard_rule("only a coordinator changes people or pairs", is_office_only(before, after, tx))
+    tx.guard_rule("a review skips no message", skips_nothing(before, after))
+    tx.guard_rule("nobody moves someone else's bookmark", is_own_bookmark(before, after, tx))
+  }
+
+  // This is also tested on the rows that a new release starts with.
+  fn invariants(before: State, after: State, edit checks: saved_state.Checks) {
+    checks.guard_rule(
+      "a conversation has a student, a mentor and a chaperone",
+      seats_fit(before, after),
+    )
+  }
+}
+
+// ## People and pairs
+
+fn is_office_only(before: State, after: State, tx: Tx) -> Bool {
+  is_coordinator = tx.role >= coordinator_rank
+  after.people.all_changes(before.people, (_, _, _) => is_coordinator)
+    and after.conversations.all_changes(before.conversations, (_, _, _) => is_coordinator)
+}
+
+fn keeps_people(before: State, after: State) -> Bool {
+  after.people.all_changes(before.people, (_, old_person, new_person) => {
+    old_person is none or old_person?.role == new_person?.role
+  })
+}
+
+fn keeps_pairs(before: State, after: State) -> Bool {
+  after.conversations.all_changes(before.conversations, (_, old_row, new_row) => {
+    earlier = old_row else return true
+    later = new_row else return false
+    later.student_id == earlier.student_id
+      and later.mentor_id == earlier.mentor_id
+      and (later.is_ended or not earlier.is_ended)
+  })
+}
+
+fn seats_fit(before: State, after: State) -> Bool {
+  after.conversations.all_new_values(
+    before.conversations,
+    it => (it.student_id, it.mentor_id, it.chaperone_id),
+    ((student, mentor, chaperone)) => after.people.get(student)?.role == :student
+      and after.people.get(mentor)?.role == :mentor
+      and after.people.get(chaperone)?.role.may_chaperone() == true,
+  )
+}
+
+// ## Messages
+// The rules about `messages` are inline so that the prover can follow them through a review's loop.
+
+inline fn keeps_messages(before: State, after: State) -> Bool {
+  after.private_messages.all_old_rows(before.private_messages, _ => false)
+    and after.messages.all_changes(before.messages, (_, old_row, new_row) => {
       earlier = old_row else return true
       later = new_row else return false
       earlier == Message { ..later, review: none }
     })
+}
 
-    kept_messages = tx.keeps_rule("a message only ever changes by being reviewed", messages_stay)
-    proved require kept_messages
+inline fn is_signed(before: State, after: State, tx: Tx) -> Bool {
+  after.messages.all_changes(before.messages, ((id, _), old_row, new_row) => {
+    (none, some(message)) = (old_row, new_row) else return true
+    if message.author_id != tx.user_id or message.sent_at != tx.now { return false }
+    if message.voice is :office { return tx.role >= coordinator_rank }
+    after.conversations.get(id)?.voice_of(tx.user_id) == message.voice
+  })
+}
 
-    are_signed = messages.all_changes(before.messages, ((id, _), old_row, new_row) => {
-      (none, some(message)) = (old_row, new_row) else return true
-      message.author_id == tx.user_id
-        and message.sent_at == tx.now
-        and if message.voice is :office {
-          is_coordinator
-        } else {
-          conversations.get(id)?.voice_of(tx.user_id) == message.voice
-        }
-    })
+fn is_own_bookmark(before: State, after: State, tx: Tx) -> Bool {
+  after.bookmarks.all_changes(before.bookmarks, ((_, person_id), _, _) => person_id == tx.user_id)
+}
 
-    kept_signed =
-      tx.keeps_rule("nobody writes as someone else, or in another's conversation", are_signed)
-    proved require kept_signed
+fn is_own_thread(before: State, after: State, tx: Tx) -> Bool {
+  own_messages = after.private_messages.all_changes(before.private_messages, (key, _, message) => {
+    (student, chaperone, _) = key
+    message?.author_id == tx.user_id
+      and (tx.user_id == student or tx.user_id == chaperone)
+      and after.is_chaperone_of(chaperone, student)
+  })
 
-    // The count is taken afterward, so a change that adds several messages can't get past it.
-    within_count = messages.all_changes(before.messages, ((id, _), old_row, new_row) => {
-      not is_sent_by_mentor(old_row, new_row)
-        or messages.count_by(it => it.waiting, id) <= max_unreviewed
-    })
+  own_messages and after.read_marks.all_changes(before.read_marks, ((student, chaperone), _, _) => {
+    tx.user_id == student or tx.user_id == chaperone
+  })
+}
 
-    kept_count = tx.keeps_rule("a mentor never has more than six unreviewed messages", within_count)
-    proved require kept_count
+// ## The mentor's limits
 
-    within_week = messages.all_changes(before.messages, ((id, _), old_row, new_row) => {
-      not is_sent_by_mentor(old_row, new_row)
-        or before.messages
-          .all_with_key(it => it.waiting, id)
-          .values()
-          .all(waiting => tx.now - waiting.sent_at < max_wait)
-    })
+// The count is taken afterward, so a change that adds several messages can't get past it.
+inline fn is_within_count(before: State, after: State) -> Bool {
+  after.messages.all_changes(before.messages, ((id, _), old_row, new_row) => {
+    not is_sent_by_mentor(old_row, new_row)
+      or after.messages.count_by(it => it.waiting, id) <= max_unreviewed
+  })
+}
 
-    kept_week = tx.keeps_rule("a mentor can't send once a message has waited a week", within_week)
-    proved require kept_week
-
-    by_chaperone = messages.all_changes(before.messages, ((id, _), _, new_row) => {
-      review = new_row?.review else return true
-      review == Review { chaperone_id: tx.user_id, at: tx.now }
-        and conversations.get(id)?.voice_of(tx.user_id) == :chaperone
-    })
-
-    kept_reviews = tx.keeps_rule("only a conversation's chaperone reviews it", by_chaperone)
-    proved require kept_reviews
-
-    in_order = messages.all_changes(before.messages, ((id, number), _, new_row) => {
-      new_row?.review is none or not (after.first_unreviewed(id) is some(first) and first < number)
-    })
-
-    tx.guard_rule("a review skips no message", in_order)
-
-    own_bookmarks = bookmarks.all_changes(before.bookmarks, ((_, id), _, _) => id == tx.user_id)
-    tx.guard_rule("nobody moves someone else's bookmark", own_bookmarks)
-
-    private_messages_stay = private_messages.all_old_rows(before.private_messages, _ => false)
-    kept_private =
-      tx.keeps_rule("a private message is never edited or deleted", private_messages_stay)
-    proved require kept_private
-
-    just_the_two = private_messages.all_changes(
-      before.private_messages,
-      ((student, chaperone, _), _, row) => {
-        row?.author_id == tx.user_id
-          and (tx.user_id == student or tx.user_id == chaperone)
-          and after.is_chaperone_of(chaperone, student)
-      },
-    )
-      and read_marks.all_changes(before.read_marks, ((student, chaperone), _, _) => {
-        tx.user_id == student or tx.user_id == chaperone
-      })
-
-    tx.guard_rule("only a student and her chaperone write in their thread", just_the_two)
-  }
-
-  // These are also tested on the rows that a new release starts with.
-  fn invariants(before: State, after: State, edit checks: saved_state.Checks) {
-    State { people, conversations, .. } = after
-
-    seats_fit = conversations.all_new_values(
-      before.conversations,
-      it => (it.student_id, it.mentor_id, it.chaperone_id),
-      ((student, mentor, chaperone)) => people.get(student)?.role == :student
-        and people.get(mentor)?.role == :mentor
-        and people.get(chaperone)?.role.may_chaperone() == true,
-    )
-    checks.guard_rule("a conversation has a student, a mentor and a chaperone", seats_fit)
-  }
+inline fn is_within_wait(before: State, after: State, tx: Tx) -> Bool {
+  after.messages.all_changes(before.messages, ((id, _), old_row, new_row) => {
+    if not is_sent_by_mentor(old_row, new_row) { return true }
+    waiting = before.messages.all_with_key(it => it.waiting, id).values()
+    waiting.all(message => tx.now - message.sent_at < max_wait)
+  })
 }
 
 fn is_sent_by_mentor(old_row: Message?, new_row: Message?) -> Bool {
   old_row is none and new_row?.voice == :mentor
+}
+
+// ## Reviews
+
+inline fn is_chaperones_review(before: State, after: State, tx: Tx) -> Bool {
+  after.messages.all_changes(before.messages, ((id, _), _, new_row) => {
+    review = new_row?.review else return true
+    review == Review { chaperone_id: tx.user_id, at: tx.now }
+      and after.conversations.get(id)?.voice_of(tx.user_id) == :chaperone
+  })
+}
+
+fn skips_nothing(before: State, after: State) -> Bool {
+  after.messages.all_changes(before.messages, ((id, number), _, new_row) => {
+    new_row?.review is none or not (after.first_unreviewed(id) is some(first) and first < number)
+  })
 }

@@ -5,7 +5,7 @@ part rules
 
 import server/backend { User }
 import server/members
-import server/saved_state
+import server/saved_state { Tx }
 import server/store
 import ../share/limits { max_unreviewed, max_wait }
 import ./pace { Backlog }
@@ -92,6 +92,9 @@ pub data MessageIndexes { unreviewed: store.Index<Text>, waiting: store.Index<Te
 
 pub MessageIndexes is store.Indexes<MessageKey, Message> {
   fn add_keys(edit self, key: MessageKey, message: Message) {
+    // The rules and the code both count by this index, so only this claim would notice a slip.
+    claim if message.voice is :mentor and message.review is none { @waiting.has(key.0) }
+
     if not message.needs_review() { return }
     @unreviewed.add(key.0)
     if message.voice is :mentor { @waiting.add(key.0) }
@@ -157,7 +160,7 @@ pub fn State.message(self, conversation_id: Text, number: Int) -> Message {
 
 pub fn State.add_message(
   edit self,
-  edit tx: saved_state.Tx,
+  edit tx: Tx,
   conversation_id: Text,
   voice: Voice,
   text: MessageText,
