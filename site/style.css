@@ -13,12 +13,16 @@
 .brand { display: inline-flex; align-items: center; gap: 0.5rem; font: 700 1.25rem var(--font-heading); color: var(--primary-text); text-decoration: none }
 .shell:has(.inbox) > header { padding-inline: 1.25rem }
 .account-button { padding-inline: 0.25rem }
+dialog [role=combobox] { width: 100% }
 .person { display: inline-flex; align-items: center; gap: 0.6rem; font-weight: 500 }
 
-.welcome { display: grid; grid-template-columns: repeat(auto-fit, minmax(min(20rem, 100%), 1fr)); gap: 2rem 4rem; align-items: center; align-content: center; max-width: 60rem; min-height: 100dvh; margin-inline: auto; padding: 1.5rem }
+/* The band along the top is a kanga's border. */
+.welcome::before { content: ""; position: absolute; inset: 0 0 auto; height: 1.5rem; border-block: 0.25rem solid #e0a526; background: conic-gradient(from 135deg at 50% 15%, #f7f3ec 90deg, #0b6e69 0) 0 0 / 1.7rem 100% }
+.welcome { display: grid; grid-template-columns: repeat(auto-fit, minmax(min(20rem, 100%), 1fr)); gap: 2rem 4rem; align-items: center; align-content: center; max-width: 60rem; min-height: 100dvh; margin-inline: auto; padding: 3rem 1.5rem }
 .welcome h1 { font-size: clamp(1.75rem, 5vw, 2.75rem); line-height: 1.15 }
 .welcome p { font-size: 1.1rem; color: var(--muted-foreground) }
 
+.welcome .brand { font-size: 1.5rem }
 .sign-in { width: 100%; max-width: 24rem; margin-inline: auto }
 .signed-out { visibility: hidden }
 .sign-in-again { width: 26rem; border: 0; background: none; box-shadow: none }
@@ -47,17 +51,9 @@
 .home .stats { width: 100% }
 .guide { display: grid; gap: 1.25rem; margin: 0; padding: 0; list-style: none }
 .guide li { display: flex; gap: 0.9rem }
-.guide svg { flex: none; box-sizing: content-box; width: 1.25rem; height: 1.25rem; padding: 0.6rem; border-radius: 50%; background: light-dark(#d5eeea, #12403d); color: var(--primary-text) }
+.guide svg { flex: none; overflow: visible; box-sizing: content-box; width: 1.25rem; height: 1.25rem; padding: 0.6rem; border-radius: 50%; background: light-dark(#d5eeea, #12403d); color: var(--primary-text) }
 .guide h2 { font-size: 1.05rem }
 .guide p { margin: 0.15rem 0 0; color: var(--muted-foreground) }
-
-@media (max-width: 48rem) {
-  .inbox { grid-template-columns: minmax(0, 1fr) }
-  .rooms { border: 0 }
-  .inbox:not(.at-home) > .rooms { display: none }
-  .inbox.at-home { grid-template-rows: auto 1fr; height: auto; min-height: calc(100dvh - var(--look-bars)) }
-  .home { align-content: start }
-}
 
 /* A conversation or a private thread. */
 .room { display: flex; flex-direction: column; height: calc(100dvh - var(--look-bars)); min-width: 0; padding: 0; gap: 0; overflow: hidden }
@@ -76,6 +72,7 @@
 .dots { display: inline-flex; gap: 3px }
 .dots i { width: 0.6rem; height: 0.6rem; border: 1.5px solid var(--fill); border-radius: 50%; opacity: 0.4 }
 .dots i.filled { background: var(--fill); opacity: 1 }
+.rooms .badge { font-size: 0.8125rem }
 .pause { font-size: 0.9rem }
 
 .log { flex: 1; min-height: 0; overflow-y: auto; background: var(--paper); outline-offset: -2px }
@@ -96,9 +93,10 @@
 .bubble time { display: block; text-align: end; font-size: 0.75rem; color: var(--muted-foreground) }
 .review.ghost { color: var(--primary-text) }
 
-.place { display: flex; align-items: center; justify-content: center; gap: 0.4rem; padding-block: 0.5rem; font-size: 0.8125rem; font-weight: 600; color: var(--primary-text); scroll-margin-top: 5rem }
+.place { display: flex; text-align: center; align-items: center; justify-content: center; gap: 0.4rem; padding-block: 0.5rem; font-size: 0.8125rem; font-weight: 600; color: var(--primary-text); scroll-margin-top: 5rem }
 .place::before, .place::after { content: ""; flex: 1; border-top: 2px solid; opacity: 0.45 }
-.place time { font-weight: 400; color: var(--muted-foreground) }
+.place svg { flex: none }
+.place time { flex: none; font-weight: 400; color: var(--muted-foreground) }
 .place.unstarted { color: var(--muted-foreground) }
 
 .composer { display: flex; flex-flow: row wrap; align-items: end; gap: 0.5rem; max-width: none }
@@ -108,9 +106,24 @@
 
 /* Whatever is private. */
 .private { --violet: light-dark(#6b3fb5, #cdb4ff); --tint: light-dark(#ebe1fb, #3a2a5c); --paper: light-dark(#f6f1fd, #1a1523) }
-.lock { display: grid; flex: none; place-items: center; width: 2rem; height: 2rem; border-radius: 50%; background: var(--tint); color: var(--violet) }
+.lock { display: grid; flex: none; place-items: center; width: 2.125rem; height: 2.125rem; border-radius: 50%; background: var(--tint); color: var(--violet) }
 .button.private { flex: none; background: var(--tint); color: var(--violet) }
 .room.private hgroup p { color: var(--violet) }
 .private .mine .bubble, .rooms .private a[aria-current] { background: var(--tint) }
 .private .composer > button, .private .new { background: var(--violet); color: light-dark(#fff, #1a1523) }
+.reassurance p { margin: 0 }
 .reassurance { display: grid; align-self: center; gap: 0.4rem; max-width: 30rem; padding: 0.75rem 1rem; border: 1px solid var(--tint); border-radius: var(--radius); font-size: 0.875rem; text-align: center; color: var(--violet) }
+
+/* A phone shows either the list, or one conversation over the whole screen. */
+@media (max-width: 48rem) {
+  .inbox { grid-template: auto 1fr / minmax(0, 1fr); height: auto; min-height: calc(100dvh - var(--look-bars)) }
+  .rooms { border: 0 }
+  .home { align-content: start }
+  .inbox:not(.at-home) > .rooms, .shell:has(.room) > header { display: none }
+  .room { position: fixed; inset: 0; height: 100dvh }
+  .room > header, .room > footer, .pace, .log ol { padding-inline: 0.75rem }
+  .room > header { gap: 0.5rem }
+  .room h1 { font-size: 1.05rem }
+  .button.private { min-height: 2.5rem; font-size: 0.75rem; line-height: 1.15; text-align: start }
+  .pace .end { margin-inline-start: 0 }
+}

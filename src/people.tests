@@ -82,3 +82,11 @@ test "a coordinator can disable another, even the first, but not herself" with s
       and e.kind is :forbidden
   })
 }
+
+test "inviting someone who already has an account says so" with scenarios {
+  play(() => {
+    _ = invited("Grace", :mentor)
+    expect signed_in("admin").send(Server.people.invite("G", "grace@example.com", :student)) fails e
+      and e.message == "That name or email address already has an account."
+  })
+}

@@ -166,5 +166,27 @@ test "a page that begins past her place offers no review" with test_tabs {
     expect rehema.count(css("button.review")) == 50
     rehema.click("Later messages")
     expect log_of(rehema) == ["51", "52"] and rehema.count(css("button.review")) == 0
+    rehema.click("Go to where you left off, to carry on reviewing")
+    expect is_in_view(rehema, css(".text", text: "1"))
+  })
+}
+
+fn is_in_view(tab: BrowserTab, target: Str) -> Bool {
+  tab.bounding_box(target).overlaps(tab.bounding_box(css(".log")))
+}
+
+test "her log opens at her place, and stays there when more arrive" with test_tabs {
+  play(() => {
+    trio = paired()
+    say_many(trio.student, trio, 40)
+    review(trio, on_screen(trio)[..15])
+    rehema = open_conversation(trio.chaperone, trio)
+    rehema.resize(each(390, 1280), 700)
+    rehema.reload()
+    say(trio.mentor, trio, "The newest")
+    expect becomes_true(3s, () => log_of(rehema).last() == "The newest")
+    expect is_in_view(rehema, css(".text", text: "16"))
+    expect not is_in_view(rehema, "Mark 26 reviewed, up to here")
+    expect not rehema.overflows_horizontally(css(".log"))
   })
 }

@@ -26,14 +26,24 @@ view ConversationScreen(id: Text, start: Int? = none) at "/conversations/{id}" i
     <Header chat={@chat}/>
     if @chat.my_voice is not :student and not @chat.is_ended { <PaceBar chat={@chat}/> }
     if @chat.my_voice is :chaperone {
-      <ReviewLog id={id} chat={@chat}/>
+      <ReviewLog key={start else 0} id={id} chat={@chat}/>
     } else {
-      <div class="log" tabindex="0" aria-label="Messages" role="log" follow={@sent_count}>
+      <div
+        key={start else 0}
+        class="log"
+        tabindex="0"
+        aria-label="Messages"
+        role="log"
+        follow={@sent_count}
+      >
         <Entries id={id} chat={@chat}/>
       </div>
     }
     <footer>
       <PauseNotice chat={@chat}/>
+      if @chat.my_voice is :chaperone and @chat.progress.unreviewed > 0 and not shows_place(@chat) {
+        <a href="/conversations/{id}">"Go to where you left off, to carry on reviewing"</a>
+      }
       if @chat.is_ended {
         <p class="alert">"This pairing has ended, so {@chat.mentor} can't read or write here."</p>
       }
@@ -66,16 +76,24 @@ fn audience(chat: Transcript) -> Text {
   if chat.my_voice is :chaperone { "both of them" } else { heading(chat) }
 }
 
+// A review can't skip anything, so it's only offered on the page where she left off.
+fn shows_place(chat: Transcript) -> Bool {
+  chat.entries.any(entry => entry.number == chat.progress.first_unreviewed)
+}
+
 view Header(chat: Transcript) {
   <header>
     <BackLink/>
-    <Avatar name={if chat.my_voice is :student { chat.mentor } else { chat.student }}/>
+    <Avatar
+      class="wide-only"
+      name={if chat.my_voice is :student { chat.mentor } else { chat.student }}
+    />
     <hgroup>
       <h1>{heading(chat)}</h1>
       <p class="chaperone">
         <Icon name={icons.eye}/>
         if chat.my_voice is :chaperone {
-          "They can both see how far you've got"
+          "They see how far you've got"
         } else {
           "Chaperone: {chat.chaperone}"
         }
@@ -90,6 +108,8 @@ view Header(chat: Transcript) {
       >
         <Icon name={icons.lock}/>
         <span class="wide-only">"Write privately to {name}"</span>
+        // "Private" alone would read as if this conversation were.
+        <span class="narrow-only">"Write" <br/> "privately"</span>
       </a>
     }
   </header>
@@ -114,9 +134,7 @@ view ReviewLog(id: Text, chat: Transcript) {
 
 view Entries(id: Text, chat: Transcript) {
   live first_unreviewed = chat.progress.first_unreviewed
-
-  // A review can't skip anything, so it's only offered on the page where she left off.
-  live may_review = chat.entries.any(entry => entry.number == @first_unreviewed)
+  live may_review = shows_place(chat)
 
   <ol>
     if chat.span.earlier is some(start) {

@@ -37,6 +37,9 @@ view StudentGuide() {
     <Point icon={icons.lock} title="You can tell her anything">
       "If something worries you, write to your chaperone privately. Your mentor can't see it, or tell that you did."
     </Point>
+    <Point icon={icons.smartphone} title="Sharing a phone?">
+      "Sign out when you've finished, from the menu at the top."
+    </Point>
   </ul>
 }
 

@@ -38,7 +38,7 @@ pub view Outlook(standing: Standing) {
 
 // The line under a conversation's heading. A student is spared it, since it isn't her worry.
 pub view PaceBar(chat: Transcript) {
-  live whose = if chat.my_voice is :mentor { "Your" } else { "{chat.mentor}'s" }
+  live whose = if chat.my_voice is :mentor { "Your" } else { "Mentor's" }
 
   <div class="pace">
     <span>"{@whose} unreviewed messages"</span>
@@ -57,18 +57,15 @@ pub view PauseNotice(chat: Transcript) {
     <Icon name={icons.circle_pause}/>
     <p>
       match chat.my_voice {
-        :mentor => "{reason(pause, "your")} You can send again when {chat.chaperone} catches up."
-        :chaperone
-          | :office => "{reason(pause, "the mentor's")} {chat.mentor} can't send until you catch up."
+        :mentor => "{reason(pause)} You can send again when {chat.chaperone} catches up."
+        :chaperone | :office => "{chat.mentor} can't send until you catch up."
         :student => "{chat.mentor} can reply when your chaperone catches up. It isn't your fault, and you can still write."
       }
     </p>
   </div>
 }
 
-fn reason(pause: Pause, whose: Str) -> Text {
-  match pause {
-    :too_many => "Six of {whose} messages are waiting to be reviewed."
-    :too_old => "One of {whose} messages has waited a week to be reviewed."
-  }
+table reason(pause: Pause) -> Str {
+  :too_many => "Six of your messages are waiting to be reviewed."
+  :too_old  => "One of your messages has waited a week to be reviewed."
 }

@@ -22,7 +22,14 @@ view PrivateScreen(other_id: Text, start: Int? = none) at "/private/{other_id}" 
   // There's no title, so that the browser's history doesn't say who was written to.
   <article class="room private">
     <Header thread={@thread}/>
-    <div class="log" tabindex="0" aria-label="Private messages" role="log" follow={@sent_count}>
+    <div
+      key={start else 0}
+      class="log"
+      tabindex="0"
+      aria-label="Private messages"
+      role="log"
+      follow={@sent_count}
+    >
       <Entries other_id={other_id} thread={@thread}/>
     </div>
     <footer>
