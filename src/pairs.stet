@@ -152,7 +152,10 @@ fn candidates_where(db: State, fits: fn(Role) -> Bool) -> List<Candidate> {
     .map(((id, person)) => Candidate {
       id,
       name: person.name,
-      conversations: db.conversations.count_by(it => it.person, id),
+      conversations: db.conversations
+        .all_with_key(it => it.person, id)
+        .values()
+        .count(it => not it.is_ended),
     })
     .sorted_by(candidate => candidate.name[..])
 }

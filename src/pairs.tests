@@ -136,6 +136,7 @@ test "ending a pairing shuts the mentor out, and the student can still write"
     whisper(trio.student, trio.chaperone, "Thank you")
     rehema = trio.chaperone.client.open_tab("/")
     expect rehema.texts(css(".conversations a > div")) == ["Amina 7 to read with Grace (ended)"]
+    expect signed_in("admin").send(Server.pairs.candidates()).mentors[0].conversations == 0
     expect pair_up(trio.student, trio.mentor, trio.chaperone).id != trio.id
   })
 }
