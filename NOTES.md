@@ -6,6 +6,7 @@ Each has the answer that the app goes by today.
 - **Do a student's messages count toward the limits?** No. The chaperone reviews them too, but only the mentor's can stop the conversation.
 - **Which is closer to stopping, four messages or five days?** Whichever has used up more of its limit. Five days of seven is more than four messages of six.
 - **Does a new chaperone see what a student wrote privately to the last one?** No. It stays between the two of them, and the coordinator can't read it either. A fund whose safeguarding policy needs a second reader has to change this, and tell its students.
+- **Is 116 the number to give a student who is in danger?** Her private thread gives it, as Tanzania's free child helpline. The fund should confirm it.
 - **Does every student have an email address, and read English?** The app assumes so. It needs the address for her invitation, and has no Kiswahili yet.
 
 ## Rules that always hold
