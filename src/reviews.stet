@@ -28,7 +28,7 @@ fn review_shown(edit db: State, id: Text, receipts: [Text], review: Review) {
       has_skipped = true
     } else if has_skipped {
       fail calls.invalid("There are earlier messages that you haven't reviewed. Read those first.")
-    } else if message.review is none {
+    } else {
       message.review = review
       db.messages.put(key, message)
     }
