@@ -16,8 +16,8 @@ The proofs take the store's own code on trust. Nothing about the page is proved.
 
 | Rule | Proved | Only tested |
 |-|-|-|
-| The mentor's limits | No change saves a mentor's message that leaves more than six unreviewed, or that's sent once one has waited a week | That a review makes room again, and that messages sent at once take turns |
-| A student can always write | The limits refuse nobody but a mentor, and a mentor only at six messages or a week | That her message is then saved, and that she can always write privately |
+| The mentor's limits | No change saves a mentor's message that leaves more than six unreviewed, or that's sent once one has waited a week | That only the mentor's messages count, that a review makes room again, and that messages sent at once take turns |
+| A student can always write | The check of the limits refuses nobody but a mentor | That her message is then saved, and that she can always write privately |
 | A review covers what was on the screen | Only the conversation's chaperone reviews. The function that saves a review leaves alone any message whose receipt wasn't passed | That a receipt is only sent with its message, and that a button passes just the receipts drawn above it. That a review skips nothing is checked on every change |
 | A mentor gets no sign of private messages | A mentor's conversation, list and account queries give the same reply or refusal whatever private messages exist, and so do the private queries if a mentor calls them | The same for a mentor's writes and live updates, and for a coordinator. How long a reply takes is neither proved nor tested |
 | Closest to stopping first | The sort drops nothing, goes by the nearer limit, and never puts a paused conversation below one that's going | Which conversations are sorted, and reading their figures from the store |
