@@ -6,7 +6,7 @@ import ./access { Seat }
 import ./pace { Pause, Standing }
 import ./paging { Span }
 import ./reviews { Progress }
-import ./state { Message, State }
+import ./state { Message, MessageKey, State }
 
 pub type MessageText = state.MessageText
 pub type Voice = state.Voice
@@ -97,13 +97,32 @@ export mutation mark_read(user: User, edit db: State, id: Text, through: Int) {
 
 // Changes take effect one at a time, so messages that are sent at once are each counted in turn.
 export mutation send(user: User, edit db: State, edit tx: Tx, id: Text, text: MessageText) {
+  // The rules would all hold if every message were refused, so this says exactly when one is.
+  claim succeeds == may_write(old db, user.id, id, tx.now)
+  claim if succeeds {
+    (old db).conversations.row(id)?.voice_of(user.id) is some(voice)
+      and db.has_added(old db, id, tx, voice, text)
+  }
+
   seat = access.seat(db, user, id)
   check_may_send(db, seat, tx.now)
   db.add_message(edit tx, id, seat.voice, text)
 }
 
+// Who may write, as the brief has it. This shares no code with the checks that `send` makes.
+spec fn may_write(db: State, person_id: Text, id: Text, now: Moment) -> Bool {
+  conversation = db.conversations.row(id) else return false
+  if person_id != conversation.mentor_id {
+    return person_id == conversation.student_id or person_id == conversation.chaperone_id
+  }
+
+  waiting = db.waiting_messages(id)
+  not conversation.is_ended and waiting.size() < 6 and every key: MessageKey {
+    if waiting.get(key) is some(message) { now - message.sent_at < 24h * 7 }
+  }
+}
+
 fn check_may_send(db: State, seat: Seat, now: Moment) {
-  // The rules would all hold if every message were refused, so this says exactly when one is.
   claim fails == (seat.voice is :mentor and db.backlog(seat.id).pause(now) is not none)
 
   if seat.voice is :mentor and db.backlog(seat.id).pause(now) is some(pause) {

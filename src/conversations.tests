@@ -1,6 +1,7 @@
 import tasks
 import test_tabs { BrowserTab, css }
 import server/scenarios { becomes_true, anonymous, kill, start, wait }
+import ./account { signed_in }
 import ./main { play }
 import ./pairs { Trio, pair_up, paired }
 import ./people { Someone, invited }
@@ -15,6 +16,9 @@ pub fn say(who: Someone, trio: Trio, text: MessageText) {
 pub fn say_many(who: Someone, trio: Trio, count: Int) {
   for number in 1..=count { say(who, trio, "{number}") }
 }
+
+// As many characters as a message may have, and as many bytes as each can take.
+pub const longest_text: MessageText = "🌍".repeat(2_000)
 
 pub fn transcript(who: Someone, trio: Trio, start: Int? = none) -> Transcript {
   who.client.send(Server.conversations.open(trio.id, start))
@@ -46,6 +50,21 @@ test "the seventh message is refused, but the student and the chaperone still wr
     say(trio.student, trio, "Are you there?")
     say(trio.chaperone, trio, "I'll read these tonight")
     expect say(trio.mentor, trio, "7") fails _
+  })
+}
+
+// The claims on `send` don't see a panic, or a rule that refuses the change afterward.
+test "a student can still write when a thousand of her messages have waited for months" {
+  set_time_limit(2m)
+  play(() => {
+    trio = paired()
+    say_many(trio.mentor, trio, 6)
+    say_many(trio.student, trio, 1_000)
+    wait(24h * 100)
+    amina = Someone { ..trio.student, client: signed_in("amina") }
+    say(amina, trio, longest_text)
+    last = transcript(amina, trio).entries.last() else panic("she has just written")
+    expect last.number == 1_007 and last.text == longest_text
   })
 }
 

@@ -81,6 +81,19 @@ export query open(user: User, db: State, other_id: Text, start: Int?) -> Private
 
 // A message goes to the person whom the writer chose, and is never passed to a new chaperone.
 export mutation send(user: User, edit db: State, edit tx: Tx, other_id: Text, text: MessageText) {
+  spec role = (old db).people.row(user.id)?.role
+  spec student_id = if role == :student { user.id } else { other_id }
+  spec chaperone_id = if role == :student { other_id } else { user.id }
+
+  // The rules would all hold if every message were refused, so this says exactly when one is.
+  claim succeeds
+    == (role is some(:student | :chaperone | :coordinator)
+      and (old db).chaperones(chaperone_id, student_id))
+  claim if succeeds {
+    message = PrivateMessage { author_id: user.id, text, sent_at: tx.now }
+    db.has_added_privately(old db, student_id, chaperone_id, message)
+  }
+
   thread = access.thread(db, user, other_id)
   if not thread.is_open {
     name = db.name_of(other_id)

@@ -1,6 +1,6 @@
 import test_tabs { css }
 import server/scenarios { becomes_true, wait }
-import ./conversations { open_conversation, say, say_many }
+import ./conversations { longest_text, open_conversation, say, say_many }
 import ./main { play }
 import ./pairs { Trio, pair_up, paired }
 import ./people { Someone, invited }
@@ -28,6 +28,18 @@ test "a student writes privately while her conversation is paused, and her chape
     whisper(trio.chaperone, trio.student, "Thank you for telling me")
     expect thread_of(trio.student, trio.chaperone).entries.map(it => (it.is_mine, it.text))
       == [(true, "She asked for my number"), (false, "Thank you for telling me")]
+  })
+}
+
+// The claims on `send` don't see a panic, or a rule that refuses the change afterward.
+test "a student can still write privately when a thousand of her messages are unread" {
+  set_time_limit(2m)
+  play(() => {
+    trio = paired()
+    for number in 1..=1_000 { whisper(trio.student, trio.chaperone, "{number}") }
+    whisper(trio.student, trio.chaperone, longest_text)
+    last = thread_of(trio.chaperone, trio.student).entries.last() else panic("she has just written")
+    expect last.number == 1_001 and last.text == longest_text
   })
 }
 

@@ -52,7 +52,18 @@ pub fn State.thread(self, user: User, other_id: Text) -> Thread? {
   Thread { student_id, chaperone_id, is_student, is_open }
 }
 
+pub spec fn State.chaperones(self, chaperone_id: Text, student_id: Text) -> Bool {
+  any id: Text {
+    @conversations.row(id) is some(conversation)
+      and conversation.student_id == student_id
+      and conversation.chaperone_id == chaperone_id
+  }
+}
+
 fn State.is_chaperone_of(self, chaperone_id: Text, student_id: Text) -> Bool {
+  // The rules and the access checks both call this, so only its claim would notice a slip.
+  claim result == @chaperones(chaperone_id, student_id)
+
   @conversations
     .all_with_key(it => it.person, student_id)
     .values()
@@ -96,6 +107,21 @@ pub fn State.read_counts(self, thread: Thread) -> (Int, Int) {
   } else {
     (marks.chaperone, marks.student)
   }
+}
+
+// Whether this is `before`, but for one more message at the end of those two people's thread.
+pub spec fn State.has_added_privately(
+  self,
+  before: State,
+  student_id: Text,
+  chaperone_id: Text,
+  message: PrivateMessage,
+) -> Bool {
+  number = before.private_messages.count_under((student_id, chaperone_id)) + 1
+  key = (student_id, chaperone_id, number)
+  @private_messages.differs_only_at(before.private_messages, key)
+    and @private_messages.row(key) == message
+    and @read_marks.row((student_id, chaperone_id)) is not none
 }
 
 pub fn State.add_private_message(edit self, thread: Thread, take message: PrivateMessage) {

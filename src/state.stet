@@ -92,8 +92,17 @@ pub data MessageIndexes { unreviewed: store.Index<Text>, waiting: store.Index<Te
 
 pub MessageIndexes is store.Indexes<MessageKey, Message> {
   fn add_keys(edit self, key: MessageKey, message: Message) {
-    // The rules and the code both count by this index, so only this claim would notice a slip.
-    claim if message.voice is :mentor and message.review is none { @waiting.has(key.0) }
+    // The rules and the code both go by these indexes, so only these claims would notice a slip.
+    claim every id: Text {
+      is_new = id == key.0 and message.review is none
+      @waiting.has(id) == ((old @waiting).has(id) or (is_new and message.voice is :mentor))
+    }
+
+    claim every id: Text {
+      is_new = id == key.0 and message.review is none
+      @unreviewed.has(id)
+        == ((old @unreviewed).has(id) or (is_new and message.voice is :mentor | :student))
+    }
 
     if not message.needs_review() { return }
     @unreviewed.add(key.0)
@@ -137,8 +146,28 @@ pub fn State.has_conversations(self, person_id: Text) -> Bool {
   @conversations.count_by(it => it.person, person_id) > 0
 }
 
+// The messages that count toward a mentor's limits.
+pub spec fn State.waiting_messages(self, conversation_id: Text) -> SpecMap<MessageKey, Message> {
+  @messages.rows_with(it => it.waiting, conversation_id)
+}
+
 // This is worked out from the messages themselves, so there's no count to fall out of step.
 pub fn State.backlog(self, conversation_id: Text) -> Backlog {
+  spec waiting_rows = @waiting_messages(conversation_id)
+  claim if @conversations.row(conversation_id)?.is_ended == true {
+    result == Backlog {}
+  } else {
+    result.count == waiting_rows.size()
+      and (every key: MessageKey {
+        if waiting_rows.get(key) is some(message) {
+          result.since is some(since) and since <= message.sent_at
+        }
+      })
+      and if result.since is some(since) {
+        any key: MessageKey { waiting_rows.get(key)?.sent_at == since }
+      }
+  }
+
   // A conversation that has ended has no mentor to stop.
   if @conversations.get(conversation_id)?.is_ended == true { return Backlog {} }
   waiting = @messages.all_with_key(it => it.waiting, conversation_id).values()
@@ -156,6 +185,26 @@ pub fn State.first_unreviewed(self, conversation_id: Text) -> Int? {
 
 pub fn State.message(self, conversation_id: Text, number: Int) -> Message {
   @messages.get((conversation_id, number)) else panic("messages are numbered with no gaps")
+}
+
+// Whether this is `before`, but for one more message at the end of that conversation.
+pub spec fn State.has_added(
+  self,
+  before: State,
+  conversation_id: Text,
+  tx: Tx,
+  voice: Voice,
+  text: Text,
+) -> Bool {
+  key = (conversation_id, before.messages.count_under(conversation_id) + 1)
+  @messages.differs_only_at(before.messages, key)
+    and before.messages.row(key) is none
+    and @messages.row(key) is some(message)
+    and message.author_id == tx.user_id
+    and message.voice == voice
+    and message.text == text
+    and message.sent_at == tx.now
+    and message.review is none
 }
 
 pub fn State.add_message(
