@@ -12,9 +12,14 @@ import server/earlier_pages
 import server/http
 import server/saved_state
 import ./people
+import ./reviews
 import ./routes
 import ./secrecy  // so that its claims are proved
 import ./state { database }
+
+// A message is only ever reviewed by `reviews.mark`, with the receipts that a browser has sent it.
+claim never uses state.State.set_review except [reviews.mark]
+claim never uses reviews.mark except [reviews.add_routes]
 
 fn main() {
   system.private_file_modes()  // so that this machine's other users can't read what it saves

@@ -79,7 +79,7 @@ pub data Message {
 }
 
 pub fn Message.needs_review(self) -> Bool {
-  claim if @voice is :mentor | :student { result == (@review is none) }
+  claim if @voice is :mentor | :student { result == (@review is none) } else { not result }
 
   @voice is :student | :mentor and @review is none
 }
@@ -114,7 +114,10 @@ pub type State {
   pub people: store.Table<Text, Person> = store.Table(),  // by account id
   pub conversations: store.Table<Text, Conversation, store.InMemory, ConversationIndexes> =
     store.Table(),
-  pub messages: store.Table<MessageKey, Message, store.InMemory, MessageIndexes> = store.Table(),
+
+  // Only `add_message` and `set_review` change this.
+  pub readonly messages: store.Table<MessageKey, Message, store.InMemory, MessageIndexes> =
+    store.Table(),
 
   // The number of the last message that a student or a mentor was shown, by conversation and
   // person.
@@ -217,4 +220,11 @@ pub fn State.add_message(
   receipt = tx.new_id()
   message = Message { author_id: tx.user_id, voice, text, sent_at: tx.now, receipt }
   @messages.insert((conversation_id, @messages.count_under(conversation_id) + 1), message)
+}
+
+// main.stet claims that only `reviews.mark` calls this.
+pub inline fn State.set_review(edit self, key: MessageKey, review: Review) {
+  var message = @message(key.0, key.1)
+  message.review = review
+  @messages.put(key, message)
 }
