@@ -40,9 +40,30 @@ const context_size = 5
 
 // Gives a page of messages from number `start`, or else from where the user would want to begin.
 export query open(user: User, db: State, now: Now, id: Text, start: Int?) -> Transcript {
+  claim succeeds == takes_part(db, user.id, id)
+
+  // A receipt only ever goes to the chaperone, and with the whole text of its own message.
+  claim if succeeds {
+    every shown in result.entries {
+      db.messages.row((id, shown.number)) is some(message)
+        and shown.text == message.text
+        and shown.voice == message.voice
+        and if result.my_voice is :chaperone and message.needs_review() {
+          shown.receipt == message.receipt
+        } else {
+          shown.receipt is none
+        }
+    }
+  }
+
+  claim if succeeds {
+    db.conversations.row(id)?.voice_of(user.id) == result.my_voice
+  }
+
   seat = access.seat(db, user, id)
   span = paging.span(db.messages.count_under(id), start else usual_start(db, seat))
   rows = db.messages.all().under(id).from((id, span.first)).limit(page_size).to_list()
+  prove every (key, message) in rows { key.0 == id and db.messages.row(key) == message }
   Transcript {
     my_voice: seat.voice,
     student: db.name_of(seat.conversation.student_id),
@@ -56,6 +77,13 @@ export query open(user: User, db: State, now: Now, id: Text, start: Int?) -> Tra
     span,
     unread: unread_count(db, user, seat),
   }
+}
+
+// Who may read, as NOTES.md has it. This shares no code with the checks in access.stet.
+pub spec fn takes_part(db: State, person_id: Text, id: Text) -> Bool {
+  conversation = db.conversations.row(id) else return false
+  if person_id == conversation.mentor_id { return not conversation.is_ended }
+  person_id == conversation.student_id or person_id == conversation.chaperone_id
 }
 
 // That's the latest page, unless a chaperone has more than that to review.
@@ -109,15 +137,12 @@ export mutation send(user: User, edit db: State, edit tx: Tx, id: Text, text: Me
   db.add_message(edit tx, id, seat.voice, text)
 }
 
-// Who may write, as the brief has it. This shares no code with the checks that `send` makes.
+// Only the mentor has limits. These are the brief's numbers, and not those that the code goes by.
 spec fn may_write(db: State, person_id: Text, id: Text, now: Moment) -> Bool {
-  conversation = db.conversations.row(id) else return false
-  if person_id != conversation.mentor_id {
-    return person_id == conversation.student_id or person_id == conversation.chaperone_id
-  }
-
+  if not takes_part(db, person_id, id) { return false }
+  if db.conversations.row(id)?.mentor_id != person_id { return true }
   waiting = db.waiting_messages(id)
-  not conversation.is_ended and waiting.size() < 6 and every key: MessageKey {
+  waiting.size() < 6 and every key: MessageKey {
     if waiting.get(key) is some(message) { now - message.sent_at < 24h * 7 }
   }
 }

@@ -171,6 +171,24 @@ test "a page that begins past her place offers no review" with test_tabs {
   })
 }
 
+test "her browser is sent the receipts of the page that it shows, and no others" with test_tabs {
+  play(() => {
+    trio = paired()
+    say_many(trio.student, trio, 52)
+    rehema = trio.chaperone.client.open_tab("/")
+    say(trio.mentor, trio, "The newest")
+    expect becomes_true(3s, () => rehema.is_visible("53 to read"))
+    (first_page, second_page) = (on_screen(trio), on_screen(trio, start: 51))
+    expect first_page.size == 50 and second_page.size == 3
+    expect not (first_page + second_page).any(receipt => rehema.received_text().contains(receipt))
+
+    rehema.click("Read Amina and Grace")
+    received = rehema.received_text()
+    expect first_page.all(receipt => received.contains(receipt))
+    expect not second_page.any(receipt => received.contains(receipt))
+  })
+}
+
 fn is_in_view(tab: BrowserTab, target: Str) -> Bool {
   tab.bounding_box(target).overlaps(tab.bounding_box(css(".log")))
 }

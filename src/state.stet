@@ -217,6 +217,12 @@ pub fn State.add_message(
   voice: Voice,
   text: MessageText,
 ) {
+  // The receipt is a new random id, so it can't be worked out from anything that a screen shows.
+  claim any Tx.new_id(_) returned new_id {
+    @messages.row((conversation_id, (old @messages).count_under(conversation_id) + 1))?.receipt
+      == new_id
+  }
+
   receipt = tx.new_id()
   message = Message { author_id: tx.user_id, voice, text, sent_at: tx.now, receipt }
   @messages.insert((conversation_id, @messages.count_under(conversation_id) + 1), message)

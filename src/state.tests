@@ -121,6 +121,17 @@ test "a mentor can't send once a message has waited a week" {
     == expected
 }
 
+test "nothing about a message or its place says what its receipt is" {
+  var receipts = Set<Text>(), tx = saved_state.fake_tx("grace", Moment.epoch())
+  for _ in 0..20 {
+    var db = with_waiting(1)
+    db.add_message(edit tx, "c", :mentor, "Habari")
+    receipts.add(db.message("c", 2).receipt)
+  }
+
+  expect receipts.size == 20
+}
+
 fn review(edit db: State, number: Int, chaperone_id: Str) {
   _ = db.messages.update(("c", number), message => {
     message.review = Review { chaperone_id, at: Moment.epoch() }
