@@ -22,6 +22,7 @@ pub fn add_first_coordinator() {
     database,
     coordinator_rank,
     (draft, admin) => {
+      if draft.tx.role < coordinator_rank { panic("this change is made as the new coordinator") }
       draft.state.people.insert(admin.id, Person { name: "Coordinator", role: :coordinator })
     },
   )

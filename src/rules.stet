@@ -62,17 +62,25 @@ pub State is saved_state.Stored {
     )
     proved require just_the_two
 
-    tx.guard_rule("only a coordinator changes people or pairs", is_office_only(before, after, tx))
-    tx.guard_rule("a review skips no message", skips_nothing(before, after))
-    tx.guard_rule("nobody moves someone else's bookmark", is_own_bookmark(before, after, tx))
+    by_office =
+      tx.keeps_rule("only a coordinator changes people or pairs", is_office_only(before, after, tx))
+    proved require by_office
+
+    in_order = tx.keeps_rule("a review skips no message", skips_nothing(before, after))
+    proved require in_order
+
+    own_bookmark =
+      tx.keeps_rule("nobody moves someone else's bookmark", is_own_bookmark(before, after, tx))
+    proved require own_bookmark
   }
 
   // This is also tested on the rows that a new release starts with.
   fn invariants(before: State, after: State, edit checks: saved_state.Checks) {
-    checks.guard_rule(
+    seated = checks.keeps_rule(
       "a conversation has a student, a mentor and a chaperone",
       seats_fit(before, after),
     )
+    proved require seated
   }
 }
 
@@ -100,14 +108,22 @@ fn keeps_pairs(before: State, after: State) -> Bool {
   })
 }
 
+// Each seat is tested as it's filled, which is enough since nobody changes role.
 fn seats_fit(before: State, after: State) -> Bool {
-  after.conversations.all_new_values(
-    before.conversations,
-    it => (it.student_id, it.mentor_id, it.chaperone_id),
-    ((student, mentor, chaperone)) => after.people.get(student)?.role == :student
-      and after.people.get(mentor)?.role == :mentor
-      and after.people.get(chaperone)?.role.may_chaperone() == true,
-  )
+  fits(before, after, it => it.student_id, role => role is :student)
+    and fits(before, after, it => it.mentor_id, role => role is :mentor)
+    and fits(before, after, it => it.chaperone_id, role => role is :chaperone | :coordinator)
+}
+
+inline fn fits(
+  before: State,
+  after: State,
+  seat: fn(Conversation) -> Text,
+  suits: fn(Role) -> Bool,
+) -> Bool {
+  after.conversations.all_new_values(before.conversations, seat, id => {
+    after.people.get(id) is some(person) and suits(person.role)
+  })
 }
 
 // ## Messages
