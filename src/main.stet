@@ -12,6 +12,7 @@ import server/earlier_pages
 import server/http
 import server/saved_state
 import ./people
+import ./private_messages
 import ./reviews
 import ./routes
 import ./secrecy  // so that its claims are proved
@@ -20,6 +21,12 @@ import ./state { database }
 // A message is only ever reviewed by `reviews.mark`, with the receipts that a browser has sent it.
 claim never uses state.State.set_review except [reviews.mark]
 claim never uses reviews.mark except [reviews.add_routes]
+
+// Only the exports in private_messages.stet can reach a private thread. So no other call or job,
+// even one that's added later, can give a sign of one.
+claim never uses state.State.thread except [private_messages.add_routes]
+claim never uses state.State.threads except [private_messages.add_routes]
+claim never uses state.State.take_private_threads_from
 
 fn main() {
   system.private_file_modes()  // so that this machine's other users can't read what it saves

@@ -58,6 +58,10 @@ pub data PrivateTranscript {
 
 // Gives a page of messages from number `start`, or else the latest ones.
 export query open(user: User, db: State, other_id: Text, start: Int?) -> PrivateTranscript {
+  claim if succeeds {
+    every entry in result.entries { db.is_between(user.id, other_id, entry.number, entry.text) }
+  }
+
   thread = access.thread(db, user, other_id)
   count = db.thread_size(thread)
   span = paging.span(count, start else paging.latest_start(count))

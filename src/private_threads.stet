@@ -109,6 +109,12 @@ pub fn State.read_counts(self, thread: Thread) -> (Int, Int) {
   }
 }
 
+// Whether that message is in the thread between these two, whichever of them is the student.
+pub spec fn State.is_between(self, one_id: Text, other_id: Text, number: Int, text: Text) -> Bool {
+  @private_messages.row((one_id, other_id, number))?.text == text
+    or @private_messages.row((other_id, one_id, number))?.text == text
+}
+
 // Whether this is `before`, but for one more message at the end of those two people's thread.
 pub spec fn State.has_added_privately(
   self,
@@ -141,6 +147,10 @@ pub fn State.mark_thread_read(edit self, thread: Thread, through: Int) {
 
 // This is for the proofs in secrecy.stet.
 pub fn State.take_private_threads_from(edit self, other: State) {
+  // If it left either table as it was, those proofs would pass and say nothing about it.
+  claim identical(@private_messages, other.private_messages)
+  claim identical(@read_marks, other.read_marks)
+
   @private_messages = copy other.private_messages
   @read_marks = copy other.read_marks
 }

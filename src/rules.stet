@@ -8,7 +8,8 @@ pub State is saved_state.Stored {
   staff_role = coordinator_rank
 
   fn rules(before: State, after: State, edit tx: Tx) {
-    // A new table won't compile until it's listed here, so give it a rule below.
+    // A new table won't compile until it's listed here, so give it a rule below, and unless it's
+    // private, add it to `keeps_private_apart`.
     State {
       people: _,
       conversations: _,
@@ -61,6 +62,12 @@ pub State is saved_state.Stored {
       is_own_thread(before, after, tx),
     )
     proved require just_the_two
+
+    leaves_no_trace = tx.keeps_rule(
+      "a change to a private thread changes nothing else",
+      keeps_private_apart(before, after),
+    )
+    proved require leaves_no_trace
 
     by_office =
       tx.keeps_rule("only a coordinator changes people or pairs", is_office_only(before, after, tx))
@@ -162,6 +169,19 @@ fn is_own_thread(before: State, after: State, tx: Tx) -> Bool {
   own_messages and after.read_marks.all_changes(before.read_marks, ((student, chaperone), _, _) => {
     tx.user_id == student or tx.user_id == chaperone
   })
+}
+
+// secrecy.stet proves that a mentor's replies depend on the other tables alone. This keeps a
+// private message from leaving a mark in one of those.
+inline fn keeps_private_apart(before: State, after: State) -> Bool {
+  is_private = not after.private_messages.all_changes(before.private_messages, (_, _, _) => false)
+    or not after.read_marks.all_changes(before.read_marks, (_, _, _) => false)
+
+  not is_private
+    or (after.people.all_changes(before.people, (_, _, _) => false)
+      and after.conversations.all_changes(before.conversations, (_, _, _) => false)
+      and after.messages.all_changes(before.messages, (_, _, _) => false)
+      and after.bookmarks.all_changes(before.bookmarks, (_, _, _) => false))
 }
 
 // ## The mentor's limits

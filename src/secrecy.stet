@@ -1,13 +1,15 @@
-// Proofs that a mentor gets no sign of the private messages. Nothing calls these functions. Each
-// makes a call, swaps all of the private messages for any others or for none, and makes it again.
+// Proofs that a mentor or a coordinator gets no sign of the private messages. Nothing calls these
+// functions. Each makes a call, swaps all of the private messages for any others or for none, and
+// makes it again.
 import calls { CallError }
 import error { Error }
-import server/backend { Now, User }
+import server/backend { Now, Staff, Tx, User }
 import ./account
 import ./conversations
 import ./inbox
+import ./pairs
 import ./private_messages
-import ./state { State }
+import ./state { MessageText, State }
 
 // A refusal could give a secret away too.
 type Outcome<T> = replied(T) | refused(CallError) | failed(Error)
@@ -43,6 +45,79 @@ pub fn inbox_shows_nothing(edit db: State, other: State, user: User, now: Now) -
   before = outcome(() => (account.me(user, db), inbox.list(user, db, now)))
   db.take_private_threads_from(other)
   proof_only(identical(before, outcome(() => (account.me(user, db), inbox.list(user, db, now)))))
+}
+
+pub fn pairs_show_nothing(edit db: State, other: State, staff: Staff, now: Now) -> ProofOnly<Bool>
+    fails nothing {
+  claim result
+
+  before = outcome(() => (pairs.list(staff, db, now), pairs.candidates(staff, db)))
+  db.take_private_threads_from(other)
+  after = outcome(() => (pairs.list(staff, db, now), pairs.candidates(staff, db)))
+  proof_only(identical(before, after))
+}
+
+// What a mentor can do in a conversation. The claims on `reviews.mark` say that it refuses them.
+pub type Write = send(MessageText) | mark_read(through: Int)
+
+// Returns the reply, and what would be saved.
+fn try_write(
+  take db: State,
+  take tx: Tx,
+  user: User,
+  id: Text,
+  write: Write,
+) -> (Outcome<()>, State) {
+  reply = match write {
+    // allow(lost-edit): It's a dry run.
+    :send(text) => outcome(() => conversations.send(user, edit db, edit tx, id, text))
+    :mark_read(through) => outcome(() => conversations.mark_read(user, edit db, id, through))
+  }
+
+  (reply, db)
+}
+
+// This is for any user, so a student's or a chaperone's write can't pass on a secret either.
+pub fn writes_show_nothing(
+  edit db: State,
+  other: State,
+  tx: Tx,
+  user: User,
+  id: Text,
+  write: Write,
+) -> ProofOnly<Bool> fails nothing {
+  claim result
+
+  (first_reply, first_saved) = try_write(copy db, copy tx, user, id, write)
+  db.take_private_threads_from(other)
+  (second_reply, second_saved) = try_write(copy db, copy tx, user, id, write)
+  db = second_saved
+  db.take_private_threads_from(first_saved)
+  proof_only(identical(first_reply, second_reply) and identical(first_saved, db))
+}
+
+pub fn threads_take_nothing_from_a_mentor(
+  edit db: State,
+  other: State,
+  edit tx: Tx,
+  user: User,
+  other_id: Text,
+  text: MessageText,
+  through: Int,
+) -> ProofOnly<Bool> fails nothing {
+  claim result
+
+  if db.people.get(user.id)?.role != :mentor { return proof_only(true) }
+  before = (
+    outcome(() => private_messages.send(user, edit db, edit tx, other_id, text)),
+    outcome(() => private_messages.mark_read(user, edit db, other_id, through)),
+  )
+  db.take_private_threads_from(other)
+  after = (
+    outcome(() => private_messages.send(user, edit db, edit tx, other_id, text)),
+    outcome(() => private_messages.mark_read(user, edit db, other_id, through)),
+  )
+  proof_only(identical(before, after))
 }
 
 pub fn threads_show_a_mentor_nothing(

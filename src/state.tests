@@ -179,6 +179,28 @@ test "a private message is never edited or deleted" {
   expect not is_allowed("amina", before, db => db.private_messages.remove(("amina", "rehema", 1)))
 }
 
+test "a change to a private thread changes nothing else" {
+  var before = with_waiting(1)
+  before.conversations.put("c", Conversation { ..trio, chaperone_id: "office" })
+  (touches_thread, other_edit) = (each(0..3), each(0..4))
+  is_saved = is_allowed("office", before, db => {
+    match touches_thread {
+      1 => whisper(edit db, "office", chaperone_id: "office")
+      2 => db.read_marks.put(("amina", "office"), ReadMarks {})
+      else => {}
+    }
+
+    match other_edit {
+      0 => db.people.put("amina", Person { name: "Amina (worried)", role: :student })
+      1 => db.conversations.put("d", Conversation { ..trio, student_id: "neema" })
+      2 => review(edit db, 1, "office")
+      else => db.bookmarks.put(("c", "office"), 1)
+    }
+  })
+
+  expect is_saved == (touches_thread == 0)
+}
+
 test "nobody moves someone else's bookmark" {
   expect is_allowed("amina", db => db.bookmarks.put(("c", "amina"), 1))
   expect not is_allowed("grace", db => db.bookmarks.put(("c", "amina"), 1))
