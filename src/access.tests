@@ -3,7 +3,7 @@ import server/scenarios { anonymous }
 import server/two_worlds
 import ./account { signed_in }
 import ./main { play }
-import ./pairs { assignment, pair_up, paired }
+import ./pairs { Stage, assignment, pair_up, paired, paired_at }
 import ./people { invited }
 import ./private_messages { whisper }
 import ./reviews { catch_up }
@@ -40,6 +40,51 @@ test "neither a mentor nor a coordinator can tell that there are private message
     _ = pair_up(invited("Neema", :student), trio.mentor, trio.chaperone)
     handing_over = Server.pairs.hand_over(assignment(trio), invited("Zawadi", :chaperone).id)
     expect trio.mentor.client.send(handing_over) fails e and e.kind is :forbidden
+    office.send(handing_over)
+  })
+}
+
+test "nor can they tell when it's paused, has a new chaperone or has ended" with scenarios {
+  set_time_limit(5m)
+  stage = each(Stage.paused_at_six, :paused_after_a_week, :handed_over, :ended)
+  two_worlds.run(play, worlds => {
+    (trio, office) = (paired_at(stage), signed_in("admin"))
+    _ = worlds.secretly(owner: trio.student.client, outsiders: [trio.mentor.client, office], () => {
+      whisper(trio.student, trio.chaperone, "She asked for my number")
+      trio.chaperone.client.send(Server.private_messages.mark_read(trio.student.id, 1))
+      whisper(trio.chaperone, trio.student, "Asante")
+      trio.student.client.post_call(Server.private_messages.send(trio.chaperone.id, "And again"))
+    })
+
+    // The mentor writes before a review and after one, and is refused or not as the stage has it.
+    say(trio.student, trio, "After")
+    first = trio.mentor.client.post_call(Server.conversations.send(trio.id, "Hello?"))
+    expect (first.status() == 200) == (stage is :handed_over)
+    catch_up(trio)
+    second = trio.mentor.client.post_call(Server.conversations.send(trio.id, "Hello again"))
+    expect (second.status() == 200) == (stage is not :ended)
+    _ = trio.mentor.client.post_call(Server.conversations.mark_read(trio.id, 99))
+
+    // They're then paired anew, which a thread from before mustn't show in either.
+    office.send(Server.pairs.end(assignment(trio)))
+    again = pair_up(trio.student, trio.mentor, trio.chaperone)
+    say(again.mentor, again, "A fresh start")
+  })
+}
+
+test "neither a coordinator nor another chaperone can tell what a message says" with scenarios {
+  set_time_limit(5m)
+  two_worlds.run(play, worlds => {
+    (trio, office, zawadi) = (paired(), signed_in("admin"), invited("Zawadi", :chaperone))
+    _ = worlds.secretly_either(
+      owner: trio.student.client,
+      outsiders: [office, zawadi.client],
+      () => trio.mentor.client.post_call(Server.conversations.send(trio.id, "Habari?")),
+      () => trio.mentor.client.post_call(Server.conversations.send(trio.id, "Call me tonight")),
+    )
+
+    handing_over = Server.pairs.hand_over(assignment(trio), invited("Upendo", :chaperone).id)
+    expect zawadi.client.send(handing_over) fails e and e.kind is :forbidden
     office.send(handing_over)
   })
 }

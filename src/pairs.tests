@@ -1,5 +1,5 @@
 import test_tabs { css }
-import server/scenarios
+import server/scenarios { wait }
 import ./account { signed_in }
 import ./conversations { open_conversation, say, say_many, transcript }
 import ./main { play }
@@ -70,6 +70,27 @@ test "an invitation can't be withdrawn from someone who has been paired" with sc
 pub fn assignment(trio: Trio) -> Seen<Assignment> {
   listed = signed_in("admin").send(Server.pairs.list())
   Seen.of((listed.first_where(pair => pair.id == trio.id) else panic("not listed")).assignment)
+}
+
+// The ways that a conversation can stand, for tests that try each.
+pub type Stage = going | paused_at_six | paused_after_a_week | handed_over | ended
+
+// Returns a new conversation that has reached this stage, with the chaperone that it has now.
+pub fn paired_at(stage: Stage) -> Trio {
+  trio = paired()
+  say_many(trio.mentor, trio, if stage is :paused_at_six { 6 } else { 1 })
+  match stage {
+    :going | :paused_at_six => {}
+    :paused_after_a_week => wait(169h)
+    :handed_over => {
+      zawadi = invited("Zawadi", :chaperone)
+      signed_in("admin").send(Server.pairs.hand_over(assignment(trio), zawadi.id))
+      return Trio { ..trio, chaperone: zawadi }
+    }
+    :ended => signed_in("admin").send(Server.pairs.end(assignment(trio)))
+  }
+
+  trio
 }
 
 test "a disabled chaperone is replaced, and the mentor waits for the new one"

@@ -1,8 +1,8 @@
-import test_tabs { css }
+import test_tabs { BrowserTab, TabStorageArea, css }
 import server/scenarios { becomes_true, wait }
 import ./conversations { longest_text, open_conversation, say, say_many }
 import ./main { play }
-import ./pairs { Trio, pair_up, paired }
+import ./pairs { Stage, Trio, pair_up, paired, paired_at }
 import ./people { Someone, invited }
 
 with scenarios
@@ -121,20 +121,85 @@ test "a message isn't seen in a hidden tab, or from a later page" with test_tabs
 }
 
 test "a mentor's open page is sent nothing when a private message is saved" with test_tabs {
+  stage = each(Stage.going, :paused_at_six, :paused_after_a_week, :handed_over, :ended)
   play(() => {
-    trio = paired()
-    say(trio.mentor, trio, "Habari?")
-    grace = open_conversation(trio.mentor, trio)
+    trio = paired_at(stage)
+
+    // An ended conversation can't be opened, so Grace is then in another with the same chaperone.
+    shown = if stage is :ended {
+      pair_up(invited("Neema", :student), trio.mentor, trio.chaperone)
+    } else {
+      copy trio
+    }
+
+    grace = open_conversation(trio.mentor, shown)
     wait(3s)
     (screen, received) = (grace.screen(), grace.received_text())
     whisper(trio.student, trio.chaperone, "A secret")
     wait(1s)
+    trio.chaperone.client.send(Server.private_messages.mark_read(trio.student.id, 1))
+    whisper(trio.chaperone, trio.student, "Asante")
+    wait(3s)
     expect grace.screen() == screen and grace.received_text() == received
     expect not screen.lower_ascii().contains("private")
 
     // A message that's for the mentor does show in both.
-    say(trio.student, trio, "Nzuri")
+    say(shown.student, shown, "Nzuri")
     wait(1s)
     expect grace.screen() != screen and grace.received_text() != received
+  })
+}
+
+test "a private draft isn't stored on the phone, though one to her mentor is" with test_tabs {
+  play(() => {
+    trio = paired()
+    amina = open_conversation(trio.student, trio)
+    amina.type("Write to Grace", "Habari za leo")
+    amina.hide()
+    expect has_stored(amina, "Habari za leo")
+    amina.show()
+    amina.reload()
+    expect amina.value("Write to Grace") == "Habari za leo"
+
+    amina.click("Private messages with Rehema")
+    amina.type("Write privately to Rehema", "She asked for my number")
+    amina.hide()
+    expect not has_stored(amina, "my number")
+
+    amina.show()
+    next = if each(true, false) {
+      amina.reload()
+      amina
+    } else {
+      amina.close()
+      trio.student.client.open_tab("/private/{trio.chaperone.id}")
+    }
+
+    expect next.value("Write privately to Rehema") == "" and not next.screen().contains("my number")
+    expect not has_stored(next, "my number")
+  })
+}
+
+fn has_stored(tab: BrowserTab, text: Str) -> Bool {
+  TabStorageArea.all.any(area => {
+    tab.stored_keys(area).any(key => tab.stored(area, key)?.contains(text) == true)
+  })
+}
+
+test "whoever has the phone next can't go back to a private thread or its draft" with test_tabs {
+  play(() => {
+    trio = paired()
+    whisper(trio.student, trio.chaperone, "An earlier secret")
+    phone = open_conversation(trio.student, trio)
+    phone.click("Private messages with Rehema")
+    expect not phone.title().contains("Rehema")
+    phone.type("Write privately to Rehema", "She asked for my number")
+    phone.click("Your account")
+    phone.click("Sign out")
+    phone.back()
+    expect phone.is_visible("Karibu") and phone.count(css("textarea")) == 0
+    for secret in ["earlier secret", "my number"] {
+      expect not phone.screen().contains(secret) and not has_stored(phone, secret)
+    }
   })
 }
