@@ -8,6 +8,13 @@ pub fn own_person(db: State, user: User) -> Person {
   db.people.get(user.id) else panic("every account is added with a person")
 }
 
+// Who may read, as NOTES.md has it. This shares no code with the checks below.
+pub spec fn takes_part(db: State, person_id: Text, id: Text) -> Bool {
+  conversation = db.conversations.row(id) else return false
+  if person_id == conversation.mentor_id { return not conversation.is_ended }
+  person_id == conversation.student_id or person_id == conversation.chaperone_id
+}
+
 // A user's place in a conversation. Only this module can make one.
 pub check Seat {
   pub readonly id: Text,
@@ -26,6 +33,8 @@ pub fn seat(db: State, user: User, id: Str) -> Seat {
 }
 
 pub fn conversation_ids(db: State, user: User) -> List<Text> {
+  claim every id: Text { result.has(id) == takes_part(db, user.id, id) }
+
   db.conversations
     .all_with_key(it => it.person, user.id)
     .keys()

@@ -2,7 +2,7 @@
 import calls
 import server/backend { Now, Tx, User }
 import ../share/limits { page_size }
-import ./access { Seat }
+import ./access { Seat, takes_part }
 import ./pace { Pause, Standing }
 import ./paging { Span }
 import ./reviews { Progress }
@@ -77,13 +77,6 @@ export query open(user: User, db: State, now: Now, id: Text, start: Int?) -> Tra
     span,
     unread: unread_count(db, user, seat),
   }
-}
-
-// Who may read, as NOTES.md has it. This shares no code with the checks in access.stet.
-pub spec fn takes_part(db: State, person_id: Text, id: Text) -> Bool {
-  conversation = db.conversations.row(id) else return false
-  if person_id == conversation.mentor_id { return not conversation.is_ended }
-  person_id == conversation.student_id or person_id == conversation.chaperone_id
 }
 
 // That's the latest page, unless a chaperone has more than that to review.

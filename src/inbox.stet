@@ -23,15 +23,55 @@ pub data Summary {
 
 // A chaperone gets those that are closest to stopping first, and anyone else the most recent.
 export query list(user: User, db: State, now: Now) -> List<Summary> {
-  ids = access.conversation_ids(db, user)
-  if access.own_person(db, user).role.may_chaperone() {
-    return queue.closest_first(db, ids, now).map(id => summary(db, user, id, now))
+  spec is_staff = db.people.row(user.id)?.role is some(:chaperone | :coordinator)
+  claim succeeds
+  claim if succeeds {
+    every id: Text {
+      result.map(row => row.id).has(id) == access.takes_part(db, user.id, id)
+    }
   }
 
-  ids.map(id => summary(db, user, id, now)).sorted_by(it => it.latest?.sent_at else now).reversed()
+  claim if succeeds and is_staff { queue.is_closest_first(db, result.map(row => row.id), now) }
+
+  // She's never shown a conversation that has stopped below one that's still going.
+  claim if succeeds and is_staff {
+    every later in 0..result.size {
+      every earlier in 0..later {
+        result[later].standing.pause is none or result[earlier].standing.pause is not none
+      }
+    }
+  }
+
+  ids = access.conversation_ids(db, user)
+  if access.own_person(db, user).role.may_chaperone() {
+    return summaries(db, user, queue.closest_first(db, ids, now), now)
+  }
+
+  latest_first(summaries(db, user, ids, now), now)
+}
+
+fn latest_first(rows: [Summary], now: Moment) -> List<Summary> {
+  claim is_permutation(result, rows)
+
+  rows.sorted_by(it => it.latest?.sent_at else now).reversed()
+}
+
+fn summaries(db: State, user: User, ids: [Text], now: Moment) -> List<Summary> {
+  claim succeeds == every id in ids { access.takes_part(db, user.id, id) }
+  claim if succeeds { result.map(row => row.id) == ids }
+  claim if succeeds {
+    every row in result { row.standing.pause == db.backlog(row.id).pause(now) }
+  }
+
+  ids.map(id => summary(db, user, id, now))
 }
 
 fn summary(db: State, user: User, id: Text, now: Moment) -> Summary {
+  claim succeeds == access.takes_part(db, user.id, id)
+  claim if succeeds {
+    result.id == id and result.standing.pause == db.backlog(id).pause(now)
+  }
+
   seat = access.seat(db, user, id)
   Summary {
     id,

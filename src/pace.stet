@@ -37,6 +37,10 @@ pub fn Backlog.deadline(self) -> Moment? { @since.map(since => since + max_wait)
 // scale, each message counts as a sixth of the week.
 pub fn Backlog.headroom(self, now: Moment) -> Duration {
   claim result >= 0s and (result == 0s) == (@pause(now) is not none)
+  claim if result > 0s {
+    left = if @since is some(since) and since < now { 24h * 7 - (now - since) } else { 24h * 7 }
+    result == min(left, 28h * (6 - @count))
+  }
 
   by_count = max_wait / max_unreviewed * (max_unreviewed - min(@count, max_unreviewed))
   by_age = max_wait - min(max(@waited(now), 0s), max_wait)

@@ -29,6 +29,10 @@ pub data Pair {
 
 // Gives those that are closest to stopping first.
 export query list(_: Staff, db: State, now: Now) -> List<Pair> {
+  claim succeeds
+    and is_permutation(result.map(pair => pair.id), db.conversations.entries().map(row => row.0))
+  claim succeeds and queue.is_closest_first(db, result.map(pair => pair.id), now)
+
   queue.closest_first(db, db.conversations.all().keys(), now).map(id => {
     conversation = db.conversations.get(id) else panic("it has just been listed")
     Pair {

@@ -6,10 +6,27 @@ import ./state { State }
 data Place { id: Text, backlog: Backlog, unreviewed_since: Moment? }
 
 pub fn closest_first(db: State, ids: [Text], now: Moment) -> List<Text> {
-  in_order(ids.map(id => place_of(db, id)), now).map(place => place.id)
+  claim is_permutation(result, ids)
+  claim is_closest_first(db, result, now)
+
+  places = ids.map(id => place_of(db, id))
+  prove places.map(place => place.id) == ids
+  ordered = in_order(places, now)
+  prove every place in ordered { place.backlog == db.backlog(place.id) }
+  ordered.map(place => place.id)
+}
+
+pub spec fn is_closest_first(db: State, ids: [Text], now: Moment) -> Bool {
+  every later in 0..ids.size {
+    every earlier in 0..later {
+      db.backlog(ids[earlier]).headroom(now) <= db.backlog(ids[later]).headroom(now)
+    }
+  }
 }
 
 fn place_of(db: State, id: Text) -> Place {
+  claim result.id == id and result.backlog == db.backlog(id)
+
   oldest = db.first_unreviewed(id).map(number => db.message(id, number).sent_at)
   Place { id, backlog: db.backlog(id), unreviewed_since: oldest }
 }
