@@ -6,8 +6,9 @@ import tzdata
 import server/backend { Tx }
 import server/jobs
 import server/mail
+import ./access
 import ./mail_settings
-import ./state { database, State }
+import ./state { database, MessageKey, State }
 
 // A conversation is close to stopping with this much headroom, which is two messages' worth.
 const close = 56h
@@ -42,12 +43,35 @@ fn queue_digests(edit db: State, edit tx: Tx) {
 
 // Returns none if she's keeping up.
 fn digest(db: State, chaperone_id: Text, now: Moment) -> Text? {
+  // She's warned of every conversation that's falling behind, and only if one of her own is.
+  claim every id: Text {
+    if db.conversations.row(id)?.chaperone_id == chaperone_id and is_behind(db, id, now) {
+      result is not none
+    }
+  }
+
+  claim if result is not none {
+    any id: Text {
+      access.takes_part(db, chaperone_id, id) and is_behind(db, id, now)
+    }
+  }
+
   ids = db.conversations.all_with_key(it => it.person, chaperone_id).keys()
   headrooms = ids.map(id => db.backlog(id).headroom(now))
   paused = headrooms.count(headroom => headroom == 0s)
   closing = headrooms.count(headroom => 0s < headroom <= close)
   if paused + closing == 0 { return none }
+  prove any id in ids { db.backlog(id).headroom(now) <= close }
   "Paused until you catch up: {paused}\nClose to pausing: {closing}"
+}
+
+// Four of the mentor's messages are unreviewed, or one is within 56 hours of its week.
+spec fn is_behind(db: State, id: Text, now: Moment) -> Bool {
+  waiting = db.waiting_messages(id)
+  db.conversations.row(id)?.is_ended == false
+    and (waiting.size() >= 4 or any key: MessageKey {
+      waiting.get(key) is some(message) and now - message.sent_at >= 24h * 7 - 56h
+    })
 }
 
 fn send_digest(chaperone_id: Text) {

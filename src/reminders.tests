@@ -1,8 +1,8 @@
-import server/scenarios { Checkpoint, checkpoint, wait }
+import server/scenarios { Checkpoint, checkpoint, kill, set_peer, start, wait }
 import ./account { signed_in }
 import ./conversations { say, say_many }
 import ./main { play }
-import ./pairs { pair_up, paired }
+import ./pairs { assignment, pair_up, paired, paired_at }
 import ./people { invited }
 import ./private_messages { whisper }
 import ./reviews { catch_up }
@@ -37,6 +37,63 @@ test "a chaperone is mailed each morning while a conversation has stopped or is 
     catch_up(close_by)
     wait(24h)
     expect mail_since(since).size == 1
+  })
+}
+
+// The message is 115 hours old on the fifth morning, and over a week old on the eighth.
+test "one message brings a warning for three mornings before its week is up, and then each day" {
+  play(() => {
+    trio = paired()
+    say(trio.mentor, trio, "Habari?")
+    var mornings = List<Text>()
+    for _ in 1..=9 {
+      since = checkpoint()
+      wait(24h)
+      mornings.push(mail_since(since).join(" and "))
+    }
+
+    closing =
+      "rehema@example.com: Paused until you catch up: 0 / Close to pausing: 1 / https://app.example"
+    paused =
+      "rehema@example.com: Paused until you catch up: 1 / Close to pausing: 0 / https://app.example"
+    expect mornings == ["", "", "", "", closing, closing, closing, paused, paused]
+  })
+}
+
+test "the morning mail goes to whoever is chaperone now, and stops when the pairing ends" {
+  play(() => {
+    (trio, office) = (paired_at(:paused_at_six), signed_in("admin"))
+    successor = invited("Zawadi", each(:chaperone, :coordinator))
+    office.send(Server.pairs.hand_over(assignment(trio), successor.id))
+    since = checkpoint()
+    wait(24h)
+    expect mail_since(since) == [
+      "zawadi@example.com: Paused until you catch up: 1 / Close to pausing: 0 / https://app.example",
+    ]
+
+    office.send(Server.pairs.end(assignment(trio)))
+    say_many(trio.student, trio, 6)
+    wait(24h * 8)
+    expect mail_since(since).size == 1
+  })
+}
+
+test "neither mail is lost if the relay is down, and the server restarts meanwhile" {
+  play(() => {
+    trio = paired_at(:paused_at_six)
+    wait(18h + 50m)
+    set_peer("smtp", :down)
+    whisper(trio.student, trio.chaperone, "Hello?")
+    wait(20m)
+    kill()
+    start([])
+    since = checkpoint()
+    set_peer("smtp", :ok)
+    wait(3h)
+    expect mail_since(since).sorted() == [
+      "rehema@example.com: A message is waiting for you. Please read it soon. / https://app.example",
+      "rehema@example.com: Paused until you catch up: 1 / Close to pausing: 0 / https://app.example",
+    ]
   })
 }
 
