@@ -1,5 +1,11 @@
 // Scenes run the real main on a simulated network, disk and clock.
-import server/scenarios
+import server/scenarios { kill, start, wait }
+import ./account { signed_in }
+import ./conversations { Voice, say, transcript }
+import ./inbox
+import ./pairs { Trio, assignment, pair_up, paired }
+import ./people { Someone, invited }
+import ./private_messages { thread_of, whisper }
 
 // Starts the server and runs a scene. Put any settings that the server needs here, as in "LIMIT=5".
 pub fn play(scene: fn()) {
@@ -12,4 +18,221 @@ pub fn play(scene: fn()) {
   ]
 
   scenarios.run(main, settings: settings, scene)
+}
+
+// ## The server against a plain model
+// The model is written from NOTES.md, and shares no code with the server. Grace mentors two
+// students, and Rehema and Zawadi take turns as their chaperones.
+
+type Which = amina | neema
+type Few = Int where 1 <= it <= 4
+type Hours = Int where 1 <= it <= 170
+
+type Step =
+  | mentor_writes(Which, Few)
+  | student_writes(Which)
+  | chaperone_writes(Which)
+  | student_whispers(Which)
+  | chaperone_looks(Which)
+  | chaperone_reviews(Which, Few)  // as many as that, from her last look
+  | hand_over(Which)
+  | end_pairing(Which)
+  | pass_time(Hours)
+  | crash
+
+type Steps = List<Step> where it.size <= 20
+
+data Line { voice: Voice, hour: Int, is_unreviewed: Bool }
+
+data ModelPair {
+  trio: Trio,
+  relief: Someone,  // the chaperone who doesn't have it at the moment
+  lines: List<Line> = [],
+  is_ended: Bool = false,
+  screen: List<(Int, Text)> = [],  // each line's position and its receipt
+  whispers: List<Text> = [],       // whom each went to
+}
+
+fn ModelPair.waiting(self) -> List<Line> {
+  @lines.filter(line => line.voice is :mentor and line.is_unreviewed and not @is_ended)
+}
+
+// A message uses up a sixth of the week.
+fn ModelPair.hours_left(self, hour: Int) -> Int {
+  by_age = @waiting().map(line => line.hour + 168 - hour).min() else 168
+  max(0, min(by_age, 168 - 28 * @waiting().size))
+}
+
+fn ModelPair.add(edit self, voice: Voice, hour: Int) {
+  @lines.push(Line { voice, hour, is_unreviewed: voice is :mentor | :student })
+}
+
+fn ModelPair.mentor_writes(edit self, hour: Int) {
+  if @is_ended or @hours_left(hour) == 0 {
+    expect say(@trio.mentor, @trio, "Hello") fails e and e.kind is :invalid | :not_found
+  } else {
+    say(@trio.mentor, @trio, "Hello")
+    @add(:mentor, hour)
+  }
+}
+
+fn ModelPair.review(edit self, count: Int) {
+  shown = @screen[..min(count, @screen.size)]
+  marking = Server.reviews.mark(@trio.id, shown.map(row => row.1))
+  expect @relief.client.send(marking) fails e and e.kind is :not_found
+  @trio.chaperone.client.send(marking)
+  for (position, _) in shown { @lines[position].is_unreviewed = false }
+}
+
+fn ModelPair.hand_over(edit self, hour: Int) {
+  signed_in("admin").send(Server.pairs.hand_over(assignment(@trio), @relief.id))
+  @relief = replace(edit @trio.chaperone, copy @relief)
+  @add(:office, hour)
+}
+
+// A session lasts 30 days, and a run can be longer.
+fn ModelPair.sign_in_again(edit self) {
+  Trio { id, student, mentor, chaperone } = copy @trio
+  @trio = Trio {
+    id,
+    student: renewed(student),
+    mentor: renewed(mentor),
+    chaperone: renewed(chaperone),
+  }
+
+  @relief = renewed(@relief)
+}
+
+fn renewed(who: Someone) -> Someone {
+  Someone { ..who, client: signed_in(who.client.send(Server.account.me()).name.lower_ascii()) }
+}
+
+fn ModelPair.check_conversation(self, hour: Int) {
+  for reader in [@trio.student, @trio.mentor, @trio.chaperone, @relief] {
+    if reader.id == @relief.id or (reader.id == @trio.mentor.id and @is_ended) {
+      expect transcript(reader, @trio) fails e and e.kind is :not_found
+      continue
+    }
+
+    seen = transcript(reader, @trio, start: 1)
+    expect seen.entries.map(it => it.voice) == @lines[..min(50, @lines.size)].map(it => it.voice)
+    expect seen.standing.waiting == @waiting().size
+    expect (seen.standing.pause is not none) == (@hours_left(hour) == 0)
+    expect seen.progress.unreviewed == @lines.count(it => it.is_unreviewed)
+    expect seen.progress.first_unreviewed
+      == @lines.find_where(it => it.is_unreviewed).map(position => position + 1)
+  }
+
+  sent_to_her = @whispers.count(id => id == @trio.chaperone.id)
+  expect thread_of(@trio.chaperone, @trio.student).entries.size == sent_to_her
+}
+
+fn check_list(model: [ModelPair], chaperone: Someone, hour: Int) {
+  listed = chaperone.client.send(Server.inbox.list()).map(row => row.id)
+  hers = model.filter(pair => pair.trio.chaperone.id == chaperone.id)
+  expect listed.sorted() == hers.map(pair => pair.trio.id).sorted()
+  hours_left =
+    hers.sorted_by(pair => listed.find(pair.trio.id) else 0).map(it => it.hours_left(hour))
+  expect hours_left == hours_left.sorted()
+}
+
+fn take_step(edit model: List<ModelPair>, edit hour: Int, step: Step) {
+  match step {
+    :mentor_writes(which, count) => for _ in 0..count { model[Int(which)].mentor_writes(hour) }
+    :student_writes(which) => {
+      edit pair = model[Int(which)]
+      say(pair.trio.student, pair.trio, "Hello")
+      pair.add(:student, hour)
+    }
+    :chaperone_writes(which) => {
+      edit pair = model[Int(which)]
+      say(pair.trio.chaperone, pair.trio, "Hello")
+      pair.add(:chaperone, hour)
+    }
+    :student_whispers(which) => {
+      edit pair = model[Int(which)]
+      whisper(pair.trio.student, pair.trio.chaperone, "A secret")
+      pair.whispers.push(pair.trio.chaperone.id)
+    }
+    :chaperone_looks(which) => {
+      edit pair = model[Int(which)]
+      entries = transcript(pair.trio.chaperone, pair.trio).entries
+      pair.screen = entries.filter_map(it => (it.number - 1, try it.receipt))
+    }
+    :chaperone_reviews(which, count) => model[Int(which)].review(count)
+    :hand_over(which) => model[Int(which)].hand_over(hour)
+    :end_pairing(which) => {
+      edit pair = model[Int(which)]
+      signed_in("admin").send(Server.pairs.end(assignment(pair.trio)))
+      if not pair.is_ended { pair.add(:office, hour) }
+      pair.is_ended = true
+    }
+    :pass_time(hours) => {
+      for edit pair in model { pair.sign_in_again() }
+      wait(1h * hours)
+      hour += hours
+    }
+    :crash => {
+      kill()
+      start([])
+    }
+  }
+}
+
+fn compare_with_model(steps: [Step]) {
+  play(() => {
+    (first, zawadi) = (paired(), invited("Zawadi", :chaperone))
+    second = pair_up(invited("Neema", :student), first.mentor, first.chaperone)
+    var model = [first, second].map(trio => ModelPair { trio, relief: zawadi }), hour = 0
+
+    // Both begin with a backlog that she has seen, so that few steps are needed to reach a limit.
+    opening: List<Step> = [
+      :mentor_writes(:amina, 3),
+      :mentor_writes(:neema, 1),
+      :chaperone_looks(:amina),
+      :chaperone_looks(:neema),
+    ]
+    for step in opening { take_step(edit model, edit hour, step) }
+
+    for step in steps {
+      take_step(edit model, edit hour, step)
+      for pair in model { pair.check_conversation(hour) }
+      for chaperone in [model[0].trio.chaperone, model[0].relief] {
+        check_list(model, chaperone, hour)
+      }
+    }
+  })
+}
+
+test "the server agrees with a plain model of the rules" (steps: Steps) with scenarios {
+  set_time_limit(5m)
+  compare_with_model(steps)
+}
+
+test "it agrees when an old screen is reviewed from across a pause, a handover and an ending"
+    with scenarios {
+  compare_with_model([
+    :pass_time(100),
+    :mentor_writes(:amina, 4),
+    :student_whispers(:amina),
+    :hand_over(:amina),
+    :chaperone_reviews(:amina, 2),
+    :pass_time(68),
+    :mentor_writes(:amina, 1),
+    :mentor_writes(:neema, 1),
+    :crash,
+    :hand_over(:amina),
+    :chaperone_reviews(:amina, 4),
+    :mentor_writes(:amina, 4),
+    :student_writes(:neema),
+    :end_pairing(:neema),
+    :chaperone_reviews(:neema, 4),
+    :mentor_writes(:neema, 1),
+    :student_whispers(:neema),
+    :chaperone_writes(:neema),
+  ])
+}
+
+test "it agrees after weeks in which nobody reviews" with scenarios {
+  compare_with_model(List.filled(6, Step.pass_time(170)) + [Step.chaperone_reviews(:amina, 4)])
 }
