@@ -58,6 +58,12 @@ pub data PrivateTranscript {
 
 // Gives a page of messages from number `start`, or else the latest ones.
 export query open(user: User, db: State, other_id: Text, start: Int?) -> PrivateTranscript {
+  spec role = db.people.row(user.id)?.role
+  claim if role == :student and db.chaperones(other_id, user.id) { succeeds and result.is_open }
+  claim if role is some(:chaperone | :coordinator) and db.chaperones(user.id, other_id) {
+    succeeds and result.is_open
+  }
+
   claim if succeeds {
     every entry in result.entries { db.is_between(user.id, other_id, entry.number, entry.text) }
   }

@@ -183,6 +183,17 @@ pub fn State.unreviewed_count(self, conversation_id: Text) -> Int {
 
 // The number of the first message that the chaperone has yet to review.
 pub fn State.first_unreviewed(self, conversation_id: Text) -> Int? {
+  // The screens draw her place by this, and the rule against skipping goes by it too.
+  claim if result is some(first) {
+    @messages.row((conversation_id, first))?.needs_review() == true
+  }
+
+  claim every number: Int {
+    if @messages.row((conversation_id, number))?.needs_review() == true {
+      result is some(first) and first <= number
+    }
+  }
+
   @messages.all_with_key(it => it.unreviewed, conversation_id).limit(1).keys().first()?.1
 }
 
