@@ -12,22 +12,26 @@ Open http://127.0.0.1:8081 and sign in as that coordinator. Under **People**, in
 `stet test` runs the tests, which need Node 22.15 or later and Chromium. `stet prove` proves the claims.
 
 ## What's proved, and what's only tested
-The proofs take the store's own code on trust. Nothing about the page is proved.
+The proofs are about the server. They take on trust the store's own code, its random ids, and that the server library knows who is calling. A proof about a call covers the calls that return or are refused, and not one that panics, or that a full disk or memory stops. Nothing about the page is proved.
 
 | Rule | Proved | Only tested |
 |-|-|-|
-| The mentor's limits | No change saves a mentor's message that leaves more than six unreviewed, or that's sent once one has waited a week | That only the mentor's messages count, that a review makes room again, and that messages sent at once take turns |
-| A student can always write | The check of the limits refuses nobody but a mentor | That her message is then saved, and that she can always write privately |
-| A review covers what was on the screen | Only the conversation's chaperone reviews. The function that saves a review leaves alone any message whose receipt wasn't passed | That a receipt is only sent with its message, and that a button passes just the receipts drawn above it. That a review skips nothing is checked on every change |
-| A mentor gets no sign of private messages | A mentor's conversation, list and account queries give the same reply or refusal whatever private messages exist, and so do the private queries if a mentor calls them | The same for a mentor's writes and live updates, and for a coordinator. How long a reply takes is neither proved nor tested |
-| Closest to stopping first | The sort drops nothing, goes by the nearer limit, and never puts a paused conversation below one that's going | Which conversations are sorted, and reading their figures from the store |
-| Nobody forges or erases anything | Only a conversation's own people write in it, each as themselves, apart from a coordinator's announcements. Only a student and her chaperone write in their thread. No message is edited or deleted, and no role changes | Who may read a conversation. That only a coordinator changes people and pairs, and that each seat has the right role, are checked on every change |
+| The mentor's limits | A mentor's message is accepted exactly when the pairing is going, fewer than six of their own in it are unreviewed, and none of those is a week old. No other change can save one past either limit | That messages sent at once take turns, and that one sent twice is saved once |
+| A student can always write | Her message is never refused, in her conversation or privately to its chaperone, and is added as she wrote it. None of the rules about saved data can then reject it | That the call doesn't panic, which is tried with a thousand messages unread and with the longest message. That the page lets her send |
+| A review covers what was on the screen | A review marks exactly the unreviewed messages whose receipts it's given. It's refused just when it isn't the chaperone's, or would skip a message. It's never undone. A receipt is a new random id, and opening a conversation gives one only to the chaperone, beside its message's whole text | That no other reply has a receipt, and that a button passes just those drawn above it |
+| A mentor gets no sign of private messages | Writing or reading in a private thread changes no other table of the app's. Whatever private messages exist, a mentor gets the same reply or refusal from their conversation, list and account queries, from sending and marking as read, and from every private call. So does a coordinator from her lists of pairs and candidates | Live updates, signing in, and a coordinator's other calls. Those and the rest are tried while a conversation is going, paused, handed over and ended. How long a reply takes is neither proved nor tested |
+| Closest to stopping first | The lists that a chaperone and a coordinator are sent have all of their conversations and no others, in order of the nearer limit. A chaperone's never has a paused one below one that's going | The order of ties, and that the page keeps the order |
+| The morning mail | A chaperone is due one if any of her conversations has four of the mentor's messages unreviewed, or one within 56 hours of its week, and otherwise isn't | Its figures, and that it's sent at 07:00, or once the relay is back. The mail about a private message |
+| Who reads what | Just a conversation's three people can open it, and its mentor only until it ends. A student and her chaperone can open their thread, and whoever opens one is only shown messages from a thread of their own | That the pages of messages leave none out, and that a coordinator's other calls show no message. That a private draft isn't stored on the phone |
+| Nobody forges or erases anything | Only a conversation's own people write in it, each as themselves, apart from a coordinator's announcements. Only a student and her chaperone write in their thread. No message is edited or deleted, and no role changes. Only an account with a coordinator's rank changes people and pairs, and each seat has the right role | That only a coordinator has that rank. That the first coordinator is added with it is checked when she's added |
+
+The compiler also checks that only `reviews.mark` calls the one function that reviews a message, and that only the exports in src/private_messages.stet can get a private thread. Both checks stop at src/state.stet and its parts, which own those tables, so read any function that's added there. src/main.tests compares the whole server with a plain model, over random runs of messages, reviews, handovers, waits and crashes.
 
 No program can tell whether a chaperone has really read a message. Here her log opens where she left off, and each message's button is below it, so she has to scroll past whatever she marks.
 
 ## Reading the code
 - src/state.stet has the saved data, src/rules.stet its rules, and src/pace.stet the two limits.
-- src/access.stet says who may do what. The private tables can only be reached through src/private_threads.stet, and src/secrecy.stet has the proofs about them.
+- src/access.stet says who may do what. The private tables can only be reached through src/private_threads.stet, and src/secrecy.stet has the proofs about them. The claims about a call are at the top of its export.
 - The other files in src/ export what the screens in site/src/ call, and send the mail. Their .tests files play each feature as several people, through the real page and server.
 - The page uses Stet's look, data table, dialogs, menus, toasts and combobox. It leaves extra/panes, since the list needs no resizing and a phone shows one side at a time. It leaves tabs too, since a private thread is safer on a screen of its own than one tab away from the mentor.
 
