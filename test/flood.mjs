@@ -1,0 +1,88 @@
+#!/usr/bin/env node
+// One student's account sends the longest messages as fast as it can, to a server with little
+// memory. Everyone else has to be able to go on. A scene can't show this, since it has no memory limit.
+import assert from "node:assert/strict";
+import { spawn } from "node:child_process";
+import { once } from "node:events";
+import { setTimeout as sleep } from "node:timers/promises";
+
+const password = "a-long-password-1";
+const settings = { ADMIN_EMAIL: "admin@example.com", ADMIN_PASSWORD: password, SMTP: "log", STET_MEMORY: "128M" };
+const server = spawn(process.env.PROGRAM, { env: { ...process.env, ...settings }, timeout: 300_000 });
+const exited = once(server, "exit");
+let log = "";
+for (const stream of [server.stdout, server.stderr]) stream.on("data", (text) => (log += text));
+
+// There's no idempotency key, since the store itself holds back an account that has sent many of those.
+function post(who, path, body = {}) {
+  const headers = { "content-type": "application/json", cookie: who?.cookie ?? "" };
+  return fetch(`${process.env.URL}/_calls/${path}`, { method: "POST", headers, body: JSON.stringify(body) });
+}
+
+async function call(who, path, body) {
+  const reply = await post(who, path, body);
+  const text = await reply.text();
+  assert.equal(reply.status, 200, `${path}: ${text}`);
+  return JSON.parse(text);
+}
+
+async function eventually(what, attempt) {
+  for (let tries = 0; tries < 600; tries++) {
+    const result = await attempt();
+    if (result) return result;
+    await sleep(100);
+  }
+  assert.fail(`${what} never came`);
+}
+
+async function signIn(name) {
+  const reply = await post(null, "account/sign_in", { email: `${name}@example.com`, password });
+  return { cookie: reply.headers.get("set-cookie").split(";")[0] };
+}
+
+async function invited(office, name, role) {
+  const since = log.length;
+  await call(office, "people/invite", { name, email: `${name}@example.com`, role });
+  const [, code] = await eventually("an invitation", () => log.slice(since).match(/\/reset#(\w+)"/));
+  await call(null, "reset/set_password", { code, password });
+  const { id } = (await call(office, "people/list")).find((account) => account.name === name);
+  return { id, ...(await signIn(name)) };
+}
+
+// Eight callers send until each is refused, or they've sent more than the server could hold.
+async function flood(who, path, body) {
+  const text = "🌍".repeat(2_000);
+  await Promise.all(Array.from({ length: 8 }, async () => {
+    for (let sent = 0; sent < 2_500; sent++) {
+      const reply = await post(who, path, { ...body, text });
+      await reply.text();
+      if (!reply.ok) return;
+    }
+  }));
+}
+
+try {
+  await eventually("the server", () => fetch(`${process.env.URL}/healthz`).catch(() => null));
+  const office = await signIn("admin");
+  const amina = await invited(office, "amina", "student");
+  const neema = await invited(office, "neema", "student");
+  const grace = await invited(office, "grace", "mentor");
+  const rehema = await invited(office, "rehema", "chaperone");
+  const pair = (student) => call(office, "pairs/add", { student_id: student.id, mentor_id: grace.id, chaperone_id: rehema.id });
+  const [flooded, quiet] = [await pair(amina), await pair(neema)];
+
+  await flood(amina, "conversations/send", { id: flooded });
+  await flood(amina, "private_messages/send", { other_id: rehema.id });
+
+  await call(neema, "private_messages/send", { other_id: rehema.id, text: "Please help" });
+  await call(neema, "conversations/send", { id: quiet, text: "Habari?" });
+  for (const who of [amina, grace, rehema]) {
+    await call(who, "inbox/list");
+    await call(who, "private_messages/list");
+    await call(who, "conversations/open", { id: flooded, start: null });
+  }
+  await call(office, "people/set_disabled", { id: amina.id, is_disabled: true });
+} finally {
+  server.kill();
+  await exited;
+}
