@@ -10,6 +10,23 @@ type ThreadKey = (Text, Text)
 
 pub data PrivateMessage { author_id: Text, text: MessageText, sent_at: Moment }
 
+// The thread's key, and the message's number in it, from 1.
+type PrivateKey = (Text, Text, Int)
+
+data PrivateIndexes { written: store.Index<WritersDay> }
+
+PrivateIndexes is store.Indexes<PrivateKey, PrivateMessage> {
+  fn add_keys(edit self, _key: PrivateKey, message: PrivateMessage) {
+    // The rules and the code both go by this index, so only its claim would notice a slip.
+    claim every day: WritersDay {
+      is_new = day == (message.author_id, time.date(message.sent_at + 3h))
+      @written.has(day) == ((old @written).has(day) or is_new)
+    }
+
+    @written.add(writers_day(message.author_id, message.sent_at))
+  }
+}
+
 // How many of a thread's messages each of its people has been shown.
 data ReadMarks { student: Int = 0, chaperone: Int = 0 }
 

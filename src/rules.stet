@@ -51,6 +51,12 @@ pub State is saved_state.Stored {
     )
     proved require within_week
 
+    within_day = tx.keeps_rule(
+      "nobody sends more than a day's allowance of messages",
+      is_within_allowance(before, after, tx),
+    )
+    proved require within_day
+
     by_chaperone = tx.keeps_rule(
       "only a conversation's chaperone reviews it",
       is_chaperones_review(before, after, tx),
@@ -151,6 +157,21 @@ inline fn is_signed(before: State, after: State, tx: Tx) -> Bool {
     if message.author_id != tx.user_id or message.sent_at != tx.now { return false }
     if message.voice is :office { return tx.role >= coordinator_rank }
     after.conversations.get(id)?.voice_of(tx.user_id) == message.voice
+  })
+}
+
+// Messages are all that grows without a coordinator, and a full store would refuse everyone's. The
+// two kinds are counted apart, so that what's written in private has no effect on a conversation.
+inline fn is_within_allowance(before: State, after: State, tx: Tx) -> Bool {
+  today = writers_day(tx.user_id, tx.now)
+  in_conversations = after.messages.all_changes(before.messages, (_, old_row, new_row) => {
+    old_row is not none
+      or new_row?.voice == :office
+      or after.messages.count_by(it => it.written, today) <= max_per_day
+  })
+
+  in_conversations and after.private_messages.all_changes(before.private_messages, (_, _, _) => {
+    after.private_messages.count_by(it => it.written, today) <= max_per_day
   })
 }
 

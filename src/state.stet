@@ -3,11 +3,12 @@
 part private_threads
 part rules
 
+import time
 import server/backend { User }
 import server/members
 import server/saved_state { Tx }
 import server/store
-import ../share/limits { max_unreviewed, max_wait }
+import ../share/limits { max_per_day, max_unreviewed, max_wait }
 import ./pace { Backlog }
 import ../share/roles { Role, coordinator_rank }
 
@@ -87,8 +88,17 @@ pub fn Message.needs_review(self) -> Bool {
 // A conversation's id, and the message's number in it, from 1.
 pub type MessageKey = (Text, Int)
 
-// Both go by conversation. `waiting` has just the mentor's share of `unreviewed`.
-pub data MessageIndexes { unreviewed: store.Index<Text>, waiting: store.Index<Text> }
+// A person's id, and a date in Tanzania, which is three hours ahead of UTC all year.
+pub type WritersDay = (Text, time.Date)
+
+fn writers_day(person_id: Text, at: Moment) -> WritersDay { (person_id, time.date(at + 3h)) }
+
+// The first two go by conversation. `waiting` has just the mentor's share of `unreviewed`.
+pub data MessageIndexes {
+  unreviewed: store.Index<Text>,
+  waiting: store.Index<Text>,
+  written: store.Index<WritersDay>,
+}
 
 pub MessageIndexes is store.Indexes<MessageKey, Message> {
   fn add_keys(edit self, key: MessageKey, message: Message) {
@@ -104,6 +114,12 @@ pub MessageIndexes is store.Indexes<MessageKey, Message> {
         == ((old @unreviewed).has(id) or (is_new and message.voice is :mentor | :student))
     }
 
+    claim every day: WritersDay {
+      is_new = day == (message.author_id, time.date(message.sent_at + 3h))
+      @written.has(day) == ((old @written).has(day) or is_new)
+    }
+
+    @written.add(writers_day(message.author_id, message.sent_at))
     if not message.needs_review() { return }
     @unreviewed.add(key.0)
     if message.voice is :mentor { @waiting.add(key.0) }
@@ -124,7 +140,8 @@ pub type State {
   pub bookmarks: store.Table<(Text, Text), Int> = store.Table(),
 
   // Only private_threads.stet and the rules use these.
-  private_messages: store.Table<(Text, Text, Int), PrivateMessage> = store.Table(),
+  private_messages: store.Table<PrivateKey, PrivateMessage, store.InMemory, PrivateIndexes> =
+    store.Table(),
   read_marks: store.Table<ThreadKey, ReadMarks, store.InMemory, ThreadIndexes> = store.Table(),
 }
 

@@ -121,6 +121,31 @@ test "a mentor can't send once a message has waited a week" {
     == expected
 }
 
+test "nobody sends more than a day's allowance, of either kind" {
+  // The epoch is 03:00 in Tanzania, so the next day begins 21 hours later.
+  (earlier, later) = (each(1_999, 2_000), each(21h - 1ms, 21h))
+  (was_private, is_private, user) = (each(true, false), each(true, false), each("amina", "rehema"))
+  var before = sample_state()
+  for number in 1..=earlier {
+    write(edit before, "amina", was_private, number, Moment.epoch())
+  }
+
+  now = Moment.epoch() + later
+  is_over = earlier == 2_000 and later < 21h and is_private == was_private and user == "amina"
+  expect is_allowed(user, before, now, db => write(edit db, user, is_private, earlier + 1, now))
+    != is_over
+}
+
+fn write(edit db: State, author_id: Str, is_private: Bool, number: Int, sent_at: Moment) {
+  if is_private {
+    message = PrivateMessage { author_id, text: "Habari", sent_at }
+    db.private_messages.insert(("amina", "rehema", number), message)
+  } else {
+    voice = trio.voice_of(author_id) else panic("she's in the conversation")
+    db.messages.insert(("c", number), message_from(author_id, voice, sent_at))
+  }
+}
+
 test "nothing about a message or its place says what its receipt is" {
   var receipts = Set<Text>(), tx = saved_state.fake_tx("grace", Moment.epoch())
   for _ in 0..20 {
