@@ -2,6 +2,7 @@
 
 ## Open questions
 Each has the answer that the app goes by today.
+- **May "students can always write" have a ceiling?** It has one that no person would reach: 2,000 messages a day, and 2,000 more in private. Without it, a script with one student's password fills the server in under a minute, and then no student can write. With it, that takes days (up to 32 MB each), during which her chaperone sees thousands of unread messages and a coordinator can disable the account. The cost is that such a script can use up that one student's day.
 - **How far does a chaperone have to "catch up"?** Until fewer than six of the mentor's messages are unreviewed, and none of those is a week old. She needn't reach the end.
 - **Do a student's messages count toward the limits?** No. The chaperone reviews them too, but only the mentor's can stop the conversation.
 - **Which is closer to stopping, four messages or five days?** Whichever has used up more of its limit. Five days of seven is more than four messages of six.
@@ -21,7 +22,7 @@ The rules:
 1. Every conversation has one student, one mentor and one chaperone, who is on the staff. The other two can see who she is, and how far she has got.
 2. A mentor never has more than six unreviewed messages in a conversation, however many are sent at once.
 3. A mentor can't send while one of their unreviewed messages is a week old.
-4. A student can always write, in her conversation and privately to its chaperone.
+4. A student can always write, in her conversation and privately to its chaperone, however far behind the chaperone is. Only the daily allowance below can stop her.
 5. Only a conversation's chaperone reviews it. A review covers only the messages that were on her screen, skips none, and is never undone.
 6. A chaperone sees the conversations that are closest to stopping first.
 7. A mentor never sees a private message, or any sign that one exists.
@@ -30,6 +31,7 @@ The rules:
 
 ## Other rules that a user would notice
 - A message has up to 2,000 characters, and a name up to 60. Only a coordinator changes a name.
+- Each person can send 2,000 messages a day in conversations, and another 2,000 in private. A day ends at midnight in Tanzania.
 - A student and a mentor have only one conversation at a time. Either may be in several pairs, and each pair has its own limits.
 - A new chaperone takes over whatever is unreviewed, and the conversation announces her. The old one loses the conversation. She and the student can still read their private thread, but neither can add to it.
 - Ending a pairing can't be undone. The mentor loses the conversation. The student keeps it and its chaperone, and can still write in it.

@@ -16,8 +16,9 @@ The proofs are about the server. They take on trust the store's own code, its ra
 
 | Rule | Proved | Only tested |
 |-|-|-|
-| The mentor's limits | A mentor's message is accepted exactly when the pairing is going, fewer than six of their own in it are unreviewed, and none of those is a week old. No other change can save one past either limit | That messages sent at once take turns, and that one sent twice is saved once |
-| A student can always write | Her message is never refused, in her conversation or privately to its chaperone, and is added as she wrote it. None of the rules about saved data can then reject it | That the call doesn't panic, which is tried with a thousand messages unread and with the longest message. That the page lets her send |
+| The mentor's limits | A mentor's message is accepted exactly when the pairing is going, fewer than six of their own in it are unreviewed, none of those is a week old, and they're within the daily allowance below. No other change can save one past either limit | That messages sent at once take turns, and that one sent twice is saved once |
+| A student can always write | Unless she has already sent 2,000 of that kind today, her message is never refused, in her conversation or privately to its chaperone, and is added as she wrote it. None of the rules about saved data can then reject it | That the call doesn't panic, which is tried with a thousand messages unread and with the longest message. That the page lets her send |
+| One account can't fill the server at once | Nobody saves more than 2,000 messages in a day, or more than 2,000 private ones, apart from a coordinator's announcements | That everyone else can go on after such a day, on a server with 128 MB (test/flood.mjs) |
 | A review covers what was on the screen | A review marks exactly the unreviewed messages whose receipts it's given. It's refused just when it isn't the chaperone's, or would skip a message. It's never undone. A receipt is a new random id, and opening a conversation gives one only to the chaperone, beside its message's whole text | That no other reply has a receipt, and that a button passes just those drawn above it |
 | A mentor gets no sign of private messages | Writing or reading in a private thread changes no other table of the app's. Whatever private messages exist, a mentor gets the same reply or refusal from their conversation, list and account queries, from sending and marking as read, and from every private call. So does a coordinator from her lists of pairs and candidates | Live updates, signing in, and a coordinator's other calls. Those and the rest are tried while a conversation is going, paused, handed over and ended. How long a reply takes is neither proved nor tested |
 | Closest to stopping first | The lists that a chaperone and a coordinator are sent have all of their conversations and no others, in order of the nearer limit. A chaperone's never has a paused one below one that's going | The order of ties, and that the page keeps the order |
@@ -40,6 +41,7 @@ For a hosting service, run `stet release --verify --target x86_64-linux-gnu` and
 - HOST=0.0.0.0 serves other machines, and PORT is 8080 by default. HOSTS lists the names that people call it by, separated by commas, such as notes.example.com or a router's nas.lan or nas.fritz.box. The server refuses any other, apart from an address or a local name such as localhost.
 - STET_BEHIND_PROXY=https says that a proxy in front of it handles TLS. With no proxy, as on a local network, set it to `none`. Passwords and cookies then travel unencrypted.
 - DATA is the folder that it saves in, which has to be on a disk that lasts. After the first start, set DATA_THERE=1, so that it won't start empty if that disk is missing. Back it up with `out/backup --from FOLDER --to NEW_FOLDER`, and never with cp.
+- STET_MEMORY limits its memory, which is otherwise the machine's. Every message is held there and none is ever deleted, so once it's three quarters full nobody can write until you raise it.
 - ADMIN_EMAIL and ADMIN_PASSWORD add a coordinator. Use an address that's yours, since its mail can reset the password. If no coordinator can sign in, a new address adds another.
 - SMTP is the mail relay's HOST:PORT, and SMTP_LOGIN is user:password@HOST if it needs a login. MAIL_FROM is the sender's address, and SITE_URL is where a mail's links lead.
 

@@ -105,8 +105,10 @@ fn entry(db: State, user: User, seat: Seat, number: Int, message: Message) -> En
 pub fn unread_count(db: State, user: User, seat: Seat) -> Int {
   if seat.voice is :chaperone { return 0 }
   bookmark = db.bookmarks.get((seat.id, user.id)) else 0
-  later = db.messages.all().under(seat.id).after((seat.id, bookmark)).values()
-  later.count(message => message.author_id != user.id)
+  later = db.messages.all().under(seat.id).after((seat.id, bookmark))
+
+  // `values` would copy every text at once, which can be more memory than a request has.
+  later.map(row => row.value().author_id != user.id).count(is_new => is_new)
 }
 
 // Nobody else is told, so a student needn't feel that she has to reply.
@@ -127,12 +129,17 @@ export mutation send(user: User, edit db: State, edit tx: Tx, id: Text, text: Me
 
   seat = access.seat(db, user, id)
   check_may_send(db, seat, tx.now)
+  if db.has_used_allowance(user.id, tx.now) {
+    fail calls.invalid("Not sent: you've sent 2,000 messages today. You can write again tomorrow.")
+  }
+
   db.add_message(edit tx, id, seat.voice, text)
 }
 
-// Only the mentor has limits. These are the brief's numbers, and not those that the code goes by.
+// Only the mentor waits for the chaperone. The numbers are spelled out, so that they don't share a
+// slip in limits.stet.
 spec fn may_write(db: State, person_id: Text, id: Text, now: Moment) -> Bool {
-  if not takes_part(db, person_id, id) { return false }
+  if not takes_part(db, person_id, id) or db.sent_today(person_id, now) >= 2_000 { return false }
   if db.conversations.row(id)?.mentor_id != person_id { return true }
   waiting = db.waiting_messages(id)
   waiting.size() < 6 and every key: MessageKey {

@@ -98,7 +98,8 @@ export mutation send(user: User, edit db: State, edit tx: Tx, other_id: Text, te
   // The rules would all hold if every message were refused, so this says exactly when one is.
   claim succeeds
     == (role is some(:student | :chaperone | :coordinator)
-      and (old db).chaperones(chaperone_id, student_id))
+      and (old db).chaperones(chaperone_id, student_id)
+      and (old db).sent_privately_today(user.id, tx.now) < 2_000)
   claim if succeeds {
     message = PrivateMessage { author_id: user.id, text, sent_at: tx.now }
     db.has_added_privately(old db, student_id, chaperone_id, message)
@@ -113,6 +114,12 @@ export mutation send(user: User, edit db: State, edit tx: Tx, other_id: Text, te
       } else {
         "Not sent: you're no longer {name}'s chaperone."
       }
+    )
+  }
+
+  if db.has_used_private_allowance(thread, tx.now) {
+    fail calls.invalid(
+      "Not sent: you've sent 2,000 private messages today. You can write again tomorrow. If it can't wait, call 116."
     )
   }
 

@@ -43,6 +43,20 @@ test "a student can still write privately when a thousand of her messages are un
   })
 }
 
+test "an account that has sent 2,000 private messages waits until midnight, with no sign elsewhere" {
+  set_time_limit(3m)
+  play(() => {
+    trio = paired()
+    for number in 1..=2_000 { whisper(trio.student, trio.chaperone, "{number}") }
+    wait(11h + 50m)
+    expect whisper(trio.student, trio.chaperone, "2001") fails e and e.message.contains("call 116")
+    whisper(trio.chaperone, trio.student, "Is that you?")
+    say(trio.student, trio, "Habari?")
+    wait(10m)
+    whisper(trio.student, trio.chaperone, "A new day")
+  })
+}
+
 test "a chaperone's unread threads come first, and a late mark doesn't unread one" {
   play(() => {
     Trio { student: amina, mentor: grace, chaperone: rehema, .. } = paired()

@@ -108,6 +108,16 @@ pub fn State.threads(self, user: User) -> List<Thread> {
   found
 }
 
+// How many private messages someone has sent today, in all of their threads.
+pub spec fn State.sent_privately_today(self, person_id: Text, now: Moment) -> Int {
+  @private_messages.rows_with(it => it.written, (person_id, time.date(now + 3h))).size()
+}
+
+pub fn State.has_used_private_allowance(self, thread: Thread, now: Moment) -> Bool {
+  own_id = if thread.is_student { thread.student_id } else { thread.chaperone_id }
+  @private_messages.count_by(it => it.written, writers_day(own_id, now)) >= max_per_day
+}
+
 pub fn State.thread_size(self, thread: Thread) -> Int {
   @private_messages.count_under(thread.key())
 }

@@ -194,6 +194,15 @@ pub fn State.backlog(self, conversation_id: Text) -> Backlog {
   Backlog.of(waiting.map(message => message.sent_at))
 }
 
+// How many messages someone has sent today, in all of their conversations.
+pub spec fn State.sent_today(self, person_id: Text, now: Moment) -> Int {
+  @messages.rows_with(it => it.written, (person_id, time.date(now + 3h))).size()
+}
+
+pub fn State.has_used_allowance(self, person_id: Text, now: Moment) -> Bool {
+  @messages.count_by(it => it.written, writers_day(person_id, now)) >= max_per_day
+}
+
 pub fn State.unreviewed_count(self, conversation_id: Text) -> Int {
   @messages.count_by(it => it.unreviewed, conversation_id)
 }
