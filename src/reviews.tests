@@ -208,3 +208,32 @@ test "her log opens at her place, and stays there when more arrive" with test_ta
     expect not rehema.overflows_horizontally(css(".log"))
   })
 }
+
+// She has reviewed "1" to "60", and has the conversation open on her phone.
+fn caught_up_on_phone(trio: Trio) -> BrowserTab {
+  say_many(trio.student, trio, 60)
+  while transcript(trio.chaperone, trio).progress.unreviewed > 0 { catch_up(trio) }
+  rehema = open_conversation(trio.chaperone, trio)
+  rehema.resize(390, 900)
+  rehema.reload()
+  rehema
+}
+
+test "her log doesn't jump past what arrived while her phone was locked" with test_tabs {
+  play(() => {
+    trio = paired()
+    rehema = caught_up_on_phone(trio)
+    rehema.scroll_by(css(".log"), 0.0, -1_500.0)
+    rehema.hide()
+    say(trio.mentor, trio, "Send me a photo")
+    say_many(trio.student, trio, 44)
+    rehema.show()
+    expect becomes_true(3s, () => log_of(rehema).has("Send me a photo"))
+    wait(1s)
+    expect not has_scrolled_past(rehema, css(".text", text: "Send me a photo"))
+  })
+}
+
+fn has_scrolled_past(tab: BrowserTab, target: Str) -> Bool {
+  tab.bounding_box(target).y < tab.bounding_box(css(".log")).y
+}
