@@ -17,7 +17,11 @@ fn review(trio: Trio, receipts: Receipts) {
   trio.chaperone.client.send(Server.reviews.mark(trio.id, receipts))
 }
 
-pub fn catch_up(trio: Trio) { review(trio, on_screen(trio)) }
+fn review_page(trio: Trio) { review(trio, on_screen(trio)) }
+
+pub fn catch_up(trio: Trio) {
+  while not on_screen(trio).is_empty() { review_page(trio) }
+}
 
 fn waiting(trio: Trio) -> Int { transcript(trio.mentor, trio).standing.waiting }
 
@@ -81,10 +85,29 @@ test "a chaperone who is over a page behind starts where she left off" {
     say_many(trio.student, trio, 59)
     expect transcript(trio.chaperone, trio).entries[0].text == "Buried"
     expect review(trio, on_screen(trio, start: 11)) fails _
-    catch_up(trio)
+    review_page(trio)
     expect transcript(trio.chaperone, trio).progress.unreviewed == 10
-    catch_up(trio)
+    review_page(trio)
     expect transcript(trio.chaperone, trio).progress.first_unreviewed is none
+  })
+}
+
+// If a message left the top of her page, the rest would move up, and some could pass her unseen.
+test "what arrives is only ever added below what a chaperone has on her page" {
+  set_time_limit(5m)
+  (reviewed, unreviewed, arriving) = (each(0, 3, 49, 75), each(0, 1, 30, 60), each(0, 50))
+  play(() => {
+    trio = paired()
+    say_many(trio.student, trio, reviewed)
+    catch_up(trio)
+    say_many(trio.student, trio, unreviewed)
+    before = transcript(trio.chaperone, trio).entries
+
+    say(trio.mentor, trio, "Habari?")
+    say_many(trio.student, trio, arriving)
+    after = transcript(trio.chaperone, trio).entries
+    expect after[..before.size] == before
+    expect after.any(entry => entry.number == reviewed + 1 and entry.receipt is not none)
   })
 }
 
@@ -212,7 +235,7 @@ test "her log opens at her place, and stays there when more arrive" with test_ta
 // She has reviewed "1" to "60", and has the conversation open on her phone.
 fn caught_up_on_phone(trio: Trio) -> BrowserTab {
   say_many(trio.student, trio, 60)
-  while transcript(trio.chaperone, trio).progress.unreviewed > 0 { catch_up(trio) }
+  catch_up(trio)
   rehema = open_conversation(trio.chaperone, trio)
   rehema.resize(390, 900)
   rehema.reload()
