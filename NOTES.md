@@ -33,6 +33,7 @@ The rules:
 - A message has up to 2,000 characters, and a name up to 60. Only a coordinator changes a name.
 - Each person can send 2,000 messages a day in conversations, and another 2,000 in private. A day ends at midnight in Tanzania.
 - A student and a mentor have only one conversation at a time. Either may be in several pairs, and each pair has its own limits.
+- A conversation comes in pages of 50 messages. A student and a mentor open it at the latest. A chaperone opens it at her place, with the 20 messages before that above it.
 - A new chaperone takes over whatever is unreviewed, and the conversation announces her. The old one loses the conversation. She and the student can still read their private thread, but neither can add to it.
 - Ending a pairing can't be undone. The mentor loses the conversation. The student keeps it and its chaperone, and can still write in it.
 - Disabling a chaperone doesn't hand over her conversations. The coordinator's list flags them, and her students' private threads warn that she can't sign in.

@@ -19,7 +19,7 @@ The proofs are about the server. They take on trust the store's own code, its ra
 | The mentor's limits | A mentor's message is accepted exactly when the pairing is going, fewer than six of their own in it are unreviewed, none of those is a week old, and they're within the daily allowance below. No other change can save one past either limit | That messages sent at once take turns, and that one sent twice is saved once |
 | A student can always write | Unless she has already sent 2,000 of that kind today, her message is never refused, in her conversation or privately to its chaperone, and is added as she wrote it. None of the rules about saved data can then reject it | That the call doesn't panic, which is tried with a thousand messages unread and with the longest message. That the page lets her send |
 | One account can't fill the server at once | Nobody saves more than 2,000 messages in a day, or more than 2,000 private ones, apart from a coordinator's announcements | That everyone else can go on after such a day, on a server with 128 MB (test/flood.mjs) |
-| A review covers what was on the screen | A review marks exactly the unreviewed messages whose receipts it's given. It's refused just when it isn't the chaperone's, or would skip a message. It's never undone. A receipt is a new random id, and opening a conversation gives one only to the chaperone, beside its message's whole text | That no other reply has a receipt, and that a button passes just those drawn above it |
+| A review covers what was on the screen | A review marks exactly the unreviewed messages whose receipts it's given. It's refused just when it isn't the chaperone's, or would skip a message. It's never undone. A receipt is a new random id, and opening a conversation gives one only to the chaperone, beside its message's whole text | That no other reply has a receipt, that a button passes just those drawn above it, and that her page holds still as messages arrive |
 | A mentor gets no sign of private messages | Writing or reading in a private thread changes no other table of the app's. Whatever private messages exist, a mentor gets the same reply or refusal from their conversation, list and account queries, from sending and marking as read, and from every private call. So does a coordinator from her lists of pairs and candidates | Live updates, signing in, and a coordinator's other calls. Those and the rest are tried while a conversation is going, paused, handed over and ended. How long a reply takes is neither proved nor tested |
 | Closest to stopping first | The lists that a chaperone and a coordinator are sent have all of their conversations and no others, in order of the nearer limit. A chaperone's never has a paused one below one that's going | The order of ties, and that the page keeps the order |
 | The morning mail | A chaperone is due one just when a conversation of hers that hasn't ended has four or more of the mentor's messages unreviewed, or one with 56 hours or less of its week left | Its figures, and that it's sent at 07:00, or once the relay is back. The mail about a private message |

@@ -35,8 +35,8 @@ pub data Transcript {
   unread: Int,
 }
 
-// How many reviewed messages a chaperone is shown above the first that she has yet to review.
-const context_size = 5
+// How many messages a chaperone is shown above her place.
+const context_size = 20
 
 // Gives a page of messages from number `start`, or else from where the user would want to begin.
 export query open(user: User, db: State, now: Now, id: Text, start: Int?) -> Transcript {
@@ -79,14 +79,13 @@ export query open(user: User, db: State, now: Now, id: Text, start: Int?) -> Tra
   }
 }
 
-// That's the latest page, unless a chaperone has more than that to review.
+// A chaperone's page goes by her place alone. If it followed the latest message, as the others' do,
+// it would slide under her while it was open, and carry unread messages past the top of her screen.
 fn usual_start(db: State, seat: Seat) -> Int {
-  latest = paging.latest_start(db.messages.count_under(seat.id))
-  if seat.voice is :chaperone and db.first_unreviewed(seat.id) is some(first) {
-    return min(latest, first - context_size)
-  }
-
-  latest
+  count = db.messages.count_under(seat.id)
+  if seat.voice is not :chaperone { return paging.latest_start(count) }
+  place = db.first_unreviewed(seat.id) else count + 1
+  place - context_size
 }
 
 fn entry(db: State, user: User, seat: Seat, number: Int, message: Message) -> Entry {
