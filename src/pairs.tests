@@ -187,3 +187,16 @@ test "a student keeps her thread with a chaperone whose invitation is withdrawn"
     expect office.send(Server.pairs.candidates()).chaperones.all(it => it.id != zawadi)
   })
 }
+
+test "a coordinator who has handed over her last conversation still finds a private message"
+    with scenarios, test_tabs {
+  play(() => {
+    (trio, ann) = (paired(), invited("Ann", :coordinator))
+    signed_in("admin").send(Server.pairs.hand_over(assignment(trio), ann.id))
+    whisper(trio.student, ann, "She asked for my number")
+    signed_in("admin").send(Server.pairs.hand_over(assignment(trio), trio.chaperone.id))
+
+    tab = ann.client.open_tab("/")  // where the mail about it leads
+    expect tab.texts(css(".threads .line")) == ["Amina 1 new"]
+  })
+}
