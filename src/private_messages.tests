@@ -1,9 +1,11 @@
 import test_tabs { BrowserTab, TabStorageArea, css }
 import server/scenarios { becomes_true, wait }
+import ./account { signed_in }
 import ./conversations { longest_text, open_conversation, say, say_many }
 import ./main { play }
-import ./pairs { Stage, Trio, pair_up, paired, paired_at }
+import ./pairs { Stage, Trio, assignment, pair_up, paired, paired_at }
 import ./people { Someone, invited }
+import ../share/roles { Role }
 
 with scenarios
 
@@ -116,6 +118,29 @@ test "a private message tops the chaperone's list, and the student sees when it'
     expect rehema.texts(css(".text")) == ["She asked for my number"]
     expect becomes_true(3s, () => amina.is_visible("Seen"))
     expect rehema.texts(css(".rooms h2")) == ["Closest to stopping first", "Private"]
+  })
+}
+
+test "links lead both people to their thread, whatever has become of the pairing" with test_tabs {
+  set_time_limit(3m)
+  (role, is_ended, is_handed_over) =
+    (each(Role.chaperone, :coordinator), each(false, true), each(false, true))
+  play(() => {
+    trio = pair_up(invited("Amina", :student), invited("Grace", :mentor), invited("Rehema", role))
+    whisper(trio.student, trio.chaperone, "A secret")
+    (office, zawadi) = (signed_in("admin"), invited("Zawadi", :chaperone))
+    if is_ended { office.send(Server.pairs.end(assignment(trio))) }
+    if is_handed_over {
+      office.send(Server.pairs.hand_over(assignment(trio), zawadi.id))
+    }
+
+    for (reader, other) in [(trio.student, trio.chaperone), (trio.chaperone, trio.student)] {
+      is_coordinator = role is :coordinator and reader.id == trio.chaperone.id
+      tab = reader.client.open_tab("/account")
+      tab.click(if is_coordinator { "Conversations" } else { "Sambamba" })
+      tab.click(css(".threads a[href='/private/{other.id}']"))
+      expect tab.texts(css(".text")) == ["A secret"]
+    }
   })
 }
 
