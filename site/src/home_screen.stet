@@ -3,15 +3,18 @@ import icons { Icon }
 import router
 import ../../src/account
 import ../../src/inbox { Summary }
+import ../../src/private_messages
 import ./inbox_layout { InboxLayout }
+import ./layout { has_inbox }
 
 view HomeScreen() at "/" in InboxLayout {
   live me = await Server.account.me()
   live summaries = await Server.inbox.list()
+  live threads = await Server.private_messages.list()
 
-  // A coordinator who chaperones nobody has nothing to do here.
+  // A coordinator with nothing to read starts at the pairs.
   task go_to_pairs {
-    run while @me.role is :coordinator and not @me.has_conversations
+    run while @me.role is :coordinator and not has_inbox(@me, @threads)
 
     router.replace("/pairs")
   }

@@ -6,6 +6,7 @@ import widgets/dialog
 import widgets/menus
 import widgets/toasts
 import ../../src/account { Me }
+import ../../src/private_messages { ThreadSummary }
 import ./sign_in { SignInAgain }
 
 // Goes around every screen.
@@ -30,13 +31,14 @@ pub view NarrowLayout(children: view()) in Layout {
 // Goes around the screens that need an account, and keeps them up to date.
 pub view Shell(children: view()) in Layout {
   live me = await Server.account.me()
+  live threads = await Server.private_messages.list()
 
   task live { await Server.follow_changes() }
 
   <div class="shell">
     <header>
       <Brand/>
-      if @me.role is :coordinator { <CoordinatorNav is_chaperone={@me.has_conversations}/> }
+      if @me.role is :coordinator { <CoordinatorNav shows_inbox={has_inbox(@me, @threads)}/> }
       <AccountMenu me={@me}/>
     </header>
     children()
@@ -47,11 +49,16 @@ pub view Brand() {
   <a class="brand" href="/"><Icon name={icons.footprints}/>"Sambamba"</a>
 }
 
-view CoordinatorNav(is_chaperone: Bool) {
+// A private thread outlasts a handover, so someone with no conversations may still have one to read.
+pub fn has_inbox(me: Me, threads: [ThreadSummary]) -> Bool {
+  me.has_conversations or not threads.is_empty()
+}
+
+view CoordinatorNav(shows_inbox: Bool) {
   live section = router.segments().first() else ""
 
   <nav>
-    if is_chaperone {
+    if shows_inbox {
       <a href="/" aria-current={if @section is not "pairs" | "people" | "account" { "page" }}>
         <Icon name={icons.messages_square}/>
         "Conversations"
