@@ -16,6 +16,9 @@ fn mail_since(since: Checkpoint) -> List<Text> {
   )
 }
 
+const alert =
+  "rehema@example.com: A message is waiting for you. Please read it soon. / https://app.example"
+
 // Scenes start at noon in Tanzania, so the next digest is 19 hours away.
 test "a chaperone is mailed each morning while a conversation has stopped or is close to it" {
   play(() => {
@@ -91,9 +94,23 @@ test "neither mail is lost if the relay is down, and the server restarts meanwhi
     set_peer("smtp", :ok)
     wait(3h)
     expect mail_since(since).sorted() == [
-      "rehema@example.com: A message is waiting for you. Please read it soon. / https://app.example",
+      alert,
       "rehema@example.com: Paused until you catch up: 1 / Close to pausing: 0 / https://app.example",
     ]
+  })
+}
+
+test "a chaperone hears of a private message, even if the relay was down for four days" {
+  play(() => {
+    trio = paired()
+    set_peer("smtp", :down)
+    whisper(trio.student, trio.chaperone, "She asked for my number")
+    wait(24h * 4)
+    since = checkpoint()
+    set_peer("smtp", :ok)
+    whisper(trio.student, trio.chaperone, "Are you there?")
+    wait(24h)
+    expect mail_since(since) == [alert]
   })
 }
 
@@ -104,9 +121,7 @@ test "a run of private messages sends the chaperone one mail, which gives nothin
     for text in ["One", "Two"] { whisper(trio.student, trio.chaperone, text) }
     whisper(trio.chaperone, trio.student, "Asante")
     wait(1m)
-    expect mail_since(since) == [
-      "rehema@example.com: A message is waiting for you. Please read it soon. / https://app.example",
-    ]
+    expect mail_since(since) == [alert]
 
     trio.chaperone.client.send(Server.private_messages.mark_read(trio.student.id, 3))
     whisper(trio.student, trio.chaperone, "Three")
