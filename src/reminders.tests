@@ -1,4 +1,4 @@
-import server/scenarios { Checkpoint, checkpoint, kill, set_peer, start, wait }
+import server/scenarios { Checkpoint, PeerResponse, checkpoint, kill, set_peer, start, wait }
 import ./account { signed_in }
 import ./conversations { say, say_many }
 import ./main { play }
@@ -109,6 +109,35 @@ test "a chaperone hears of a private message, even if the relay was down for fou
     since = checkpoint()
     set_peer("smtp", :ok)
     whisper(trio.student, trio.chaperone, "Are you there?")
+    wait(24h)
+    expect mail_since(since) == [alert]
+  })
+}
+
+type Obstacle = relay(PeerResponse) | disabled
+
+fn set_obstacle(obstacle: Obstacle, chaperone_id: Text, is_in_the_way: Bool) {
+  match obstacle {
+    :relay(response) => set_peer("smtp", if is_in_the_way { response } else { :ok })
+    :disabled => signed_in("admin").send(Server.people.set_disabled(chaperone_id, is_in_the_way))
+  }
+}
+
+// A student's later messages send no mail while her first is unread, so that one has to arrive.
+test "whatever kept it from her, and for however long, a chaperone is mailed once that's over" {
+  set_time_limit(5m)
+  obstacle = each(Obstacle.relay(:down), :relay(:status(451)), :relay(:status(550)), :disabled)
+  days = each(1, 40)
+  play(() => {
+    trio = paired()
+    set_obstacle(obstacle, trio.chaperone.id, true)
+    whisper(trio.student, trio.chaperone, "Hello?")
+    wait(24h * days)
+    kill()
+    start([])
+
+    since = checkpoint()
+    set_obstacle(obstacle, trio.chaperone.id, false)
     wait(24h)
     expect mail_since(since) == [alert]
   })
