@@ -37,6 +37,6 @@ The rules:
 - A new chaperone takes over whatever is unreviewed, and the conversation announces her. The old one loses the conversation. She and the student can still read their private thread, but neither can add to it.
 - Ending a pairing can't be undone. The mentor loses the conversation. The student keeps it and its chaperone, and can still write in it.
 - Disabling a chaperone doesn't hand over her conversations. The coordinator's list flags them, and her students' private threads warn that she can't sign in.
-- A chaperone is mailed when a student writes to her privately, unless that student's last message is still unread. She's also mailed at 07:00 in Tanzania while any of her conversations is paused, has four or more of the mentor's messages unreviewed, or will pause within 56 hours. No mail names a student or quotes a message.
+- A chaperone is mailed when a student writes to her privately, unless that student's last message is still unread. If that mail can't be sent, or she's disabled, it waits for as long as it takes, and several that are waiting go as one. She's also mailed at 07:00 in Tanzania while any of her conversations is paused, has four or more of the mentor's messages unreviewed, or will pause within 56 hours. No mail names a student or quotes a message.
 - A private message that hasn't been sent is never stored on the device, since phones are shared, so a reload loses it. A draft in a conversation comes back after a reload.
 - In a private thread, each person sees whether the other has seen their last message. In a conversation, only the chaperone's progress is shown.

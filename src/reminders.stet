@@ -27,9 +27,17 @@ pub fn add_jobs(edit router: backend.Router) {
   })
 
   router.background(() => Digests {}.run_calls(database, :one_peer, job => send_digest(job.value)))
-  router.background(
-    () => PrivateAlerts {}.run_calls(database, :one_peer, job => send_alert(job.value))
-  )
+
+  // A student's later messages send no mail while her first is unread, so this one has to arrive.
+  router.background(() => {
+    keep_trying = jobs.Options { give_up: :not_ever }
+    PrivateAlerts {}.run_calls(
+      database,
+      :one_peer,
+      job => send_alert(job.value),
+      options: keep_trying,
+    )
+  })
 }
 
 fn queue_digests(edit db: State, edit tx: Tx) {
@@ -80,10 +88,13 @@ fn send_digest(chaperone_id: Text) {
 }
 
 pub fn alert_chaperone(edit tx: Tx, chaperone_id: Text) {
+  // They're all alike, so one waiting is enough.
+  PrivateAlerts {}.remove_for(edit tx, chaperone_id)
   PrivateAlerts {}.add(edit tx, chaperone_id, chaperone_id)
 }
 
 fn send_alert(chaperone_id: Text) {
+  if database.members().get(chaperone_id)?.disabled == true { fail jobs.again_in(10m) }
   send(chaperone_id, "You have a new message", "A message is waiting for you. Please read it soon.")
 }
 

@@ -143,6 +143,20 @@ test "whatever kept it from her, and for however long, a chaperone is mailed onc
   })
 }
 
+test "mails about private messages don't pile up while the relay is down" {
+  play(() => {
+    first = paired()
+    second = pair_up(invited("Neema", :student), first.mentor, first.chaperone)
+    set_peer("smtp", :down)
+    for trio in [first, second] { whisper(trio.student, trio.chaperone, "Hello?") }
+    wait(1h)
+    since = checkpoint()
+    set_peer("smtp", :ok)
+    wait(1h)
+    expect mail_since(since) == [alert]
+  })
+}
+
 test "a run of private messages sends the chaperone one mail, which gives nothing away" {
   play(() => {
     trio = paired()
@@ -156,6 +170,19 @@ test "a run of private messages sends the chaperone one mail, which gives nothin
     whisper(trio.student, trio.chaperone, "Three")
     wait(1m)
     expect mail_since(since).size == 2
+  })
+}
+
+test "the mail that's waiting for a disabled chaperone doesn't hold up another's" {
+  play(() => {
+    (stuck, other) = (paired("Neema", "Upendo", "Zawadi"), paired())
+    set_obstacle(:disabled, stuck.chaperone.id, true)
+    whisper(stuck.student, stuck.chaperone, "Hello?")
+    wait(24h)
+    since = checkpoint()
+    whisper(other.student, other.chaperone, "Hello?")
+    wait(5s)
+    expect mail_since(since) == [alert]
   })
 }
 
