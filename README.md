@@ -24,7 +24,7 @@ The proofs are about the server. They take on trust the store's own code, its ra
 | Closest to stopping first | The lists that a chaperone and a coordinator are sent have all of their conversations and no others, in order of the nearer limit. A chaperone's never has a paused one below one that's going | The order of ties, and that the page keeps the order |
 | The morning mail | A chaperone is due one just when a conversation of hers that hasn't ended has four or more of the mentor's messages unreviewed, or one with 56 hours or less of its week left | Its figures, and that it's sent at 07:00, or once the relay is back. The mail about a private message, and that it outlasts an outage, a refusal or a disabled account |
 | Who reads what | Just a conversation's three people can open it, and its mentor only until it ends. A student and her chaperone can open their thread, and whoever opens one is only shown messages from a thread of their own | That the pages of messages leave none out, and that a coordinator's other calls show no message. That a private draft isn't stored on the phone |
-| Nobody forges or erases anything | Only a conversation's own people write in it, each as themselves, apart from a coordinator's announcements. Only a student and her chaperone write in their thread. No message is edited or deleted, and no role changes. Only an account with a coordinator's rank changes people and pairs, and each seat has the right role | That only a coordinator has that rank. That the first coordinator is added with it is checked when she's added |
+| Nobody forges or erases anything | Only a conversation's own people write in it, each as themselves, apart from a coordinator's announcements. Only a student and her chaperone write in their thread, and neither can mark it as seen by the other. No message is edited or deleted, and no role changes. Only an account with a coordinator's rank changes people and pairs, and each seat has the right role | That only a coordinator has that rank. That the first coordinator is added with it is checked when she's added |
 
 The compiler also checks that only `reviews.mark` calls the one function that reviews a message, and that only the exports in src/private_messages.stet can get a private thread. Both checks stop at src/state.stet and its parts, which own those tables, so read any function that's added there. src/main.tests compares the whole server with a plain model, over random runs of messages, reviews, handovers, waits and crashes.
 

@@ -85,6 +85,12 @@ pub State is saved_state.Stored {
     own_bookmark =
       tx.keeps_rule("nobody moves someone else's bookmark", is_own_bookmark(before, after, tx))
     proved require own_bookmark
+
+    own_read_mark = tx.keeps_rule(
+      "nobody marks a private message as seen by someone else",
+      is_own_read_mark(before, after, tx),
+    )
+    proved require own_read_mark
   }
 
   // This is also tested on the rows that a new release starts with.
@@ -189,6 +195,15 @@ fn is_own_thread(before: State, after: State, tx: Tx) -> Bool {
 
   own_messages and after.read_marks.all_changes(before.read_marks, ((student, chaperone), _, _) => {
     tx.user_id == student or tx.user_id == chaperone
+  })
+}
+
+// Otherwise a student could be told "Seen" of a message that her chaperone was never shown as new.
+fn is_own_read_mark(before: State, after: State, tx: Tx) -> Bool {
+  after.read_marks.all_changes(before.read_marks, ((student, chaperone), old_row, new_row) => {
+    (earlier, later) = (old_row else ReadMarks {}, new_row else ReadMarks {})
+    (later.student == earlier.student or tx.user_id == student)
+      and (later.chaperone == earlier.chaperone or tx.user_id == chaperone)
   })
 }
 

@@ -230,3 +230,9 @@ test "nobody moves someone else's bookmark" {
   expect is_allowed("amina", db => db.bookmarks.put(("c", "amina"), 1))
   expect not is_allowed("grace", db => db.bookmarks.put(("c", "amina"), 1))
 }
+
+test "nobody marks a private message as seen by someone else" {
+  (user, reader) = (each("amina", "rehema"), each("amina", "rehema"))
+  marks = if reader == "amina" { ReadMarks { student: 1 } } else { ReadMarks { chaperone: 1 } }
+  expect is_allowed(user, db => db.read_marks.put(("amina", "rehema"), marks)) == (user == reader)
+}
