@@ -3,8 +3,11 @@
 ## Open questions
 Each has the answer that the app goes by today.
 - **May "students can always write" have a ceiling?** It has one that no person would reach: 2,000 messages a day, and 2,000 more in private. Without it, a script with one student's password fills the server in under a minute, and then no student can write. With it, that takes days (up to 32 MB each), during which her chaperone sees thousands of unread messages and a coordinator can disable the account. The cost is that such a script can use up that one student's day.
+- **Who notices a private message that's never read?** Only the student, who sees "Not seen yet". Her chaperone gets one mail and no reminder, the mentor can go on writing, and no coordinator is told. A daily reminder would give nothing away, but telling a coordinator would reveal that she wrote.
+- **May someone who hasn't accepted her invitation be made a chaperone?** Yes, so that a term can be set up in one sitting. If she never accepts, the mentor is stopped as usual, but the student isn't warned that nobody reads her private messages. Refusing such a pairing would prevent that.
+- **Do unreviewed messages still count once a pairing ends?** No. They stay in the chaperone's list, below every conversation that's nearer to stopping, and bring no mail. If a coordinator pairs the same two again, the mentor starts with a fresh six. She could instead be refused until the old ones are reviewed.
 - **How far does a chaperone have to "catch up"?** Until fewer than six of the mentor's messages are unreviewed, and none of those is a week old. She needn't reach the end.
-- **Do a student's messages count toward the limits?** No. The chaperone reviews them too, but only the mentor's can stop the conversation.
+- **Do a student's messages count toward the limits?** No. The chaperone reviews them too, but only the mentor's can stop the conversation or bring a morning mail.
 - **Which is closer to stopping, four messages or five days?** Whichever has used up more of its limit. Five days of seven is more than four messages of six.
 - **Does a new chaperone see what a student wrote privately to the last one?** No. It stays between the two of them, and the coordinator can't read it either. A fund whose safeguarding policy needs a second reader has to change this, and tell its students.
 - **Is 116 the number to give a student who is in danger?** Her private thread gives it, as Tanzania's free child helpline. The fund should confirm it.

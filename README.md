@@ -45,4 +45,4 @@ For a hosting service, run `stet release --verify --target x86_64-linux-gnu` and
 - ADMIN_EMAIL and ADMIN_PASSWORD add a coordinator. Use an address that's yours, since its mail can reset the password. If no coordinator can sign in, a new address adds another.
 - SMTP is the mail relay's HOST:PORT, and SMTP_LOGIN is user:password@HOST if it needs a login. MAIL_FROM is the sender's address, and SITE_URL is where a mail's links lead.
 
-Messages aren't encrypted on the disk, so whoever runs the server or holds a backup can read them all, private ones included. Any coordinator can disable another.
+Messages aren't encrypted on the disk, so whoever runs the server or holds a backup can read them all, private ones included. The server's log has no message's text, but it does say which account wrote privately and when, so keep it from mentors and coordinators. Any coordinator can disable another.
