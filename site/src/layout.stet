@@ -49,7 +49,8 @@ pub view Brand() {
   <a class="brand" href="/"><Icon name={icons.footprints}/>"Sambamba"</a>
 }
 
-// A private thread outlasts a handover, so someone with no conversations may still have one to read.
+// A private thread outlasts a handover, so someone with no conversations may still have one to
+// read.
 pub fn has_inbox(me: Me, threads: [ThreadSummary]) -> Bool {
   me.has_conversations or not threads.is_empty()
 }
