@@ -2,7 +2,7 @@
 
 A mentoring message service for a scholarship fund in Tanzania. *Sambamba* is Kiswahili for "side by side".
 
-Each student has a mentor, and each conversation has a chaperone from the fund's staff, who marks how far she has read. Once six of the mentor's messages are unreviewed, or one has waited a week, the mentor has to wait for her. A student can always write, and has a private thread with her chaperone that the mentor gets no sign of. A coordinator invites people, pairs them, and sees who is keeping up. NOTES.md has the rules, and the questions that the brief left open.
+Each student has a mentor, and each conversation has a chaperone from the fund's staff, who marks how far she has read. Once six of the mentor's messages are unreviewed, or one has waited a week, the mentor has to wait for her. A student can always write, and has a private thread with her chaperone that the mentor gets no sign of. A coordinator invites people, pairs them, and sees who is keeping up. NOTES.md has the rules.
 
 ## Starting it
     ADMIN_EMAIL=you@example.com ADMIN_PASSWORD='a long password' stet run --watch
@@ -10,6 +10,10 @@ Each student has a mentor, and each conversation has a chaperone from the fund's
 Open http://127.0.0.1:8081 and sign in as that coordinator. Under **People**, invite a student, a mentor and a chaperone. `stet run` prints each invitation's link in place of mailing it, so open each in a browser profile of its own. Then pair them under **Pairs**. With no settings the server still starts, but nobody can sign in.
 
 `stet test` runs the tests, which need Node 22.15 or later and Chromium. `stet prove` proves the claims.
+
+## Before students use it
+- **The fund should confirm that 116 is the number to give** a student who is in danger. Her private thread gives it, as Tanzania's free child helpline.
+- Every student needs an email address, for her invitation, and has to read English. There's no Kiswahili yet.
 
 ## What's proved, and what's only tested
 The proofs are about the server. They take on trust the store's own code, its random ids, and that the server library knows who is calling. A proof about a call starts once the caller is signed in and what they sent fits its type, as a message of up to 2,000 characters does. It covers the calls that return or are refused, and not one that panics, or that a full disk or memory stops. Nothing about the page is proved.
