@@ -121,6 +121,33 @@ test "a private message tops the chaperone's list, and the student sees when it'
   })
 }
 
+test "past the day's 2,000, her page sends a private message by itself within a minute"
+    with test_tabs {
+  set_time_limit(3m)
+  play(() => {
+    trio = paired()
+    for number in 1..=2_000 { whisper(trio.student, trio.chaperone, "{number}") }
+    wait(20s)
+    amina = trio.student.client.open_tab("/private/{trio.chaperone.id}")
+    amina.type("Write privately to Rehema", "Please help me")
+    amina.click("Send")
+    expect amina.screen().contains("It will go within a minute if you keep this page open.")
+    expect amina.value("Write privately to Rehema") == "Please help me"
+    say(trio.student, trio, "This isn't slowed")
+    amina.hide()
+    expect not has_stored(amina, "help me")
+
+    amina.show()
+    for pause in [41s, 3m] {
+      wait(pause)
+      last = thread_of(trio.chaperone, trio.student).entries.last() else panic("she has written")
+      expect last.number == 2_001 and last.text == "Please help me"
+      expect amina.value("Write privately to Rehema") == "" and not has_stored(amina, "help me")
+      expect not amina.screen().contains("within a minute")
+    }
+  })
+}
+
 test "links lead both people to their thread, whatever has become of the pairing" with test_tabs {
   set_time_limit(3m)
   (role, is_ended, is_handed_over) =
