@@ -126,6 +126,11 @@ export mutation send(user: User, edit db: State, edit tx: Tx, id: Text, text: Me
       and db.has_added(old db, id, tx, voice, text)
   }
 
+  // However much she has sent, a student never waits more than a minute after her last message.
+  spec conversation = (old db).conversations.row(id)
+  spec is_student = conversation?.student_id == user.id and conversation?.mentor_id != user.id
+  claim if is_student and not (old db).has_just_sent(user.id, tx.now) { succeeds }
+
   seat = access.seat(db, user, id)
   check_may_send(db, seat, tx.now)
   if db.has_used_allowance(user.id, tx.now) {

@@ -105,6 +105,10 @@ export mutation send(user: User, edit db: State, edit tx: Tx, other_id: Text, te
     db.has_added_privately(old db, student_id, chaperone_id, message)
   }
 
+  // However much she has sent, a student never waits more than a minute after her last message.
+  spec is_her_chaperone = role == :student and (old db).chaperones(other_id, user.id)
+  claim if is_her_chaperone and not (old db).has_just_sent_privately(user.id, tx.now) { succeeds }
+
   thread = access.thread(db, user, other_id)
   if not thread.is_open {
     name = db.name_of(other_id)

@@ -113,6 +113,15 @@ pub spec fn State.sent_privately_today(self, person_id: Text, now: Moment) -> In
   @private_messages.rows_with(it => it.written, (person_id, time.date(now + 3h))).size()
 }
 
+// Whether someone has sent a private message in the last minute, in any of their threads.
+pub spec fn State.has_just_sent_privately(self, person_id: Text, now: Moment) -> Bool {
+  any key: PrivateKey {
+    @private_messages.row(key) is some(message)
+      and message.author_id == person_id
+      and 0s <= now - message.sent_at < 60s
+  }
+}
+
 pub fn State.has_used_private_allowance(self, thread: Thread, now: Moment) -> Bool {
   own_id = if thread.is_student { thread.student_id } else { thread.chaperone_id }
   @private_messages.count_by(it => it.written, writers_day(own_id, now)) >= max_per_day

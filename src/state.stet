@@ -199,6 +199,15 @@ pub spec fn State.sent_today(self, person_id: Text, now: Moment) -> Int {
   @messages.rows_with(it => it.written, (person_id, time.date(now + 3h))).size()
 }
 
+// Whether someone has sent a message in the last minute, in any of their conversations.
+pub spec fn State.has_just_sent(self, person_id: Text, now: Moment) -> Bool {
+  any key: MessageKey {
+    @messages.row(key) is some(message)
+      and message.author_id == person_id
+      and 0s <= now - message.sent_at < 60s
+  }
+}
+
 pub fn State.has_used_allowance(self, person_id: Text, now: Moment) -> Bool {
   @messages.count_by(it => it.written, writers_day(person_id, now)) >= max_per_day
 }
