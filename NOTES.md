@@ -1,8 +1,7 @@
 # Notes
 
 ## Open questions
-Each has the answer that the app goes by today.
-- **May "students can always write" have a ceiling?** It has one that no person would reach: 2,000 messages a day, and 2,000 more in private. Without it, a script with one student's password fills the server in under a minute, and then no student can write. With it, that takes days (up to 32 MB each), during which her chaperone sees thousands of unread messages and a coordinator can disable the account. The cost is that such a script can use up that one student's day.
+None.
 
 ## Rules that always hold
 Who may see and do what:
@@ -16,7 +15,7 @@ The rules:
 1. Every conversation has one student, one mentor and one chaperone, who is on the staff. The other two can see who she is, and how far she has got.
 2. A mentor never has more than six unreviewed messages in a conversation, however many are sent at once.
 3. A mentor can't send while one of their unreviewed messages is a week old.
-4. A student can always write, in her conversation and privately to its chaperone, however far behind the chaperone is. Only the daily allowance below can stop her.
+4. A student can always write, in her conversation and privately to its chaperone, however far behind the chaperone is. No count of earlier messages makes her wait more than a minute after her last one of that kind.
 5. Only a conversation's chaperone reviews it. A review covers only the messages that were on her screen, skips none, and is never undone.
 6. A chaperone sees the conversations that are closest to stopping first.
 7. A mentor never sees a private message, or any sign that one exists.
@@ -28,7 +27,8 @@ The rules:
 
 ## Other rules that a user would notice
 - A message has up to 2,000 characters, and a name up to 60. Only a coordinator changes a name.
-- Each person can send 2,000 messages a day in conversations, and another 2,000 in private. A day ends at midnight in Tanzania.
+- Each person can send 2,000 messages a day in conversations, and another 2,000 in private. Past that, their next of that kind is accepted once a minute has passed since the last one that was, in any of their conversations or threads. A day ends at midnight in Tanzania. The mentor's two limits still apply.
+- The page keeps a message that comes sooner, says that it will go within a minute, and sends it by itself, once, even if the writer has moved to another screen. If another of the account's messages takes its turn, it waits for the next. It can't be edited meanwhile, and isn't stored on the device, so a reload loses it. If it then fails for another reason, the writer is told, and has the text to send again.
 - A chaperone has caught up once fewer than six of the mentor's messages are unreviewed, and none of those is a week old. She needn't reach the end.
 - Only the mentor's messages count toward the limits. The chaperone reviews the student's too, but those never stop a conversation, bring a morning mail or prevent a new pairing.
 - The conversation that's closer to stopping is the one that has used up more of its nearer limit. Five days of seven is more than four messages of six.

@@ -14,15 +14,16 @@ Open http://127.0.0.1:8081 and sign in as that coordinator. Under **People**, in
 ## Before students use it
 - **The fund should confirm that 116 is the number to give** a student who is in danger. Her private thread gives it, as Tanzania's free child helpline.
 - Every student needs an email address, for her invitation, and has to read English. There's no Kiswahili yet.
+- Past 2,000 messages of a kind in a day, an account is slowed to one a minute. A script with a student's password competes with her for those turns, and adds to the store (up to 55 MB of text a day), until the password is changed or the account is disabled.
 
 ## What's proved, and what's only tested
 The proofs are about the server. They take on trust the store's own code, its random ids, and that the server library knows who is calling. A proof about a call starts once the caller is signed in and what they sent fits its type, as a message of up to 2,000 characters does. It covers the calls that return or are refused, and not one that panics, or that a full disk or memory stops. Nothing about the page is proved.
 
 | Rule | Proved | Only tested |
 |-|-|-|
-| The mentor's limits | A mentor's message is accepted exactly when the pairing is going, fewer than six of their own in it are unreviewed, none of those is a week old, and they're within the daily allowance below. No other change can save one past either limit | That messages sent at once take turns, and that one sent twice is saved once |
-| A student can always write | Unless she has already sent 2,000 of that kind today, her message is never refused, in her conversation or privately to its chaperone, and is added as she wrote it. None of the rules about saved data can then reject it | That the call doesn't panic, which is tried with a thousand messages unread and with the longest message. That the page lets her send |
-| One account can't fill the server at once | Nobody saves more than 2,000 messages in a day, or more than 2,000 private ones, apart from a coordinator's announcements | That everyone else can go on after such a day, on a server with 128 MB (test/flood.mjs) |
+| The mentor's limits | A mentor's message is accepted exactly when the pairing is going, fewer than six of their own in it are unreviewed, none of those is a week old, and they aren't being slowed as below. No other change can save one past either limit | That messages sent at once take turns, and that one sent twice is saved once |
+| A student can always write | Her message, in her conversation or privately to its chaperone, is only refused if she has sent 2,000 of that kind today, and one of that kind in the last minute. Otherwise it's added as she wrote it. None of the rules about saved data can then reject it | That the call doesn't panic, which is tried with a thousand messages unread and with the longest message. That the page lets her send, and sends a slowed message by itself, once |
+| One account can't fill the server at once | Past 2,000 messages in a day, nobody saves one within a minute of their last, apart from a coordinator's announcements. The same goes for private ones, which are counted apart | That everyone else can go on after such a day, on a server with 128 MB (test/flood.mjs) |
 | A review covers what was on the screen | A review marks exactly the unreviewed messages whose receipts it's given. It's refused just when it isn't the chaperone's, or would skip a message. It's never undone. A receipt is a new random id, and opening a conversation gives one only to the chaperone, beside its message's whole text | That no other reply has a receipt, that a button passes just those drawn above it, and that her page holds still as messages arrive |
 | A mentor gets no sign of private messages | Writing or reading in a private thread changes no other table of the app's. Whatever private messages exist, a mentor gets the same reply or refusal from their conversation, list and account queries, from sending and marking as read, and from every private call. So does a coordinator from her lists of pairs and candidates | Live updates, signing in, and a coordinator's other calls. Those and the rest are tried while a conversation is going, paused, handed over and ended. How long a reply takes is neither proved nor tested |
 | Closest to stopping first | The lists that a chaperone and a coordinator are sent have all of their conversations and no others, in order of the nearer limit. A chaperone's never has a paused one below one that's going | The order of ties, and that the page keeps the order |

@@ -2,6 +2,7 @@
 import calls
 import server/backend { Now, Tx, User }
 import ../share/limits { page_size }
+import ../share/slowing
 import ./access { Seat, takes_part }
 import ./pace { Pause, Standing }
 import ./paging { Span }
@@ -133,17 +134,15 @@ export mutation send(user: User, edit db: State, edit tx: Tx, id: Text, text: Me
 
   seat = access.seat(db, user, id)
   check_may_send(db, seat, tx.now)
-  if db.has_used_allowance(user.id, tx.now) {
-    fail calls.invalid("Not sent: you've sent 2,000 messages today. You can write again tomorrow.")
-  }
-
+  if db.wait_to_send(user.id, tx.now) is some(wait) { fail slowing.refusal(wait) }
   db.add_message(edit tx, id, seat.voice, text)
 }
 
 // Only the mentor waits for the chaperone. The numbers are spelled out, so that they don't share a
 // slip in limits.stet.
 spec fn may_write(db: State, person_id: Text, id: Text, now: Moment) -> Bool {
-  if not takes_part(db, person_id, id) or db.sent_today(person_id, now) >= 2_000 { return false }
+  if not takes_part(db, person_id, id) { return false }
+  if db.sent_today(person_id, now) >= 2_000 and db.has_just_sent(person_id, now) { return false }
   if db.conversations.row(id)?.mentor_id != person_id { return true }
   waiting = db.waiting_messages(id)
   waiting.size() < 6 and every key: MessageKey {

@@ -5,7 +5,6 @@ import ./account { signed_in }
 import ./main { play }
 import ./pairs { Trio, pair_up, paired }
 import ./people { Someone, invited }
-import ./private_messages { whisper }
 
 with scenarios
 
@@ -66,21 +65,6 @@ test "a student can still write when a thousand of her messages have waited for 
     say(amina, trio, longest_text)
     last = transcript(amina, trio).entries.last() else panic("she has just written")
     expect last.number == 1_007 and last.text == longest_text
-  })
-}
-
-// Scenes start at noon in Tanzania.
-test "an account that has sent 2,000 messages waits until midnight, and holds up nobody else" {
-  set_time_limit(3m)
-  play(() => {
-    trio = paired()
-    say_many(trio.student, trio, 2_000)
-    wait(11h + 50m)
-    expect say(trio.student, trio, "2001") fails e and e.message.contains("write again tomorrow")
-    whisper(trio.student, trio.chaperone, "Someone else has my password")
-    for other in [trio.mentor, trio.chaperone] { say(other, trio, "Habari?") }
-    wait(10m)
-    say(trio.student, trio, "A new day")
   })
 }
 

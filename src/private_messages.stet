@@ -2,6 +2,7 @@
 import calls
 import server/backend { Tx, User }
 import ../share/limits { page_size }
+import ../share/slowing
 import ./access
 import ./paging { Span }
 import ./reminders
@@ -99,7 +100,8 @@ export mutation send(user: User, edit db: State, edit tx: Tx, other_id: Text, te
   claim succeeds
     == (role is some(:student | :chaperone | :coordinator)
       and (old db).chaperones(chaperone_id, student_id)
-      and (old db).sent_privately_today(user.id, tx.now) < 2_000)
+      and ((old db).sent_privately_today(user.id, tx.now) < 2_000
+        or not (old db).has_just_sent_privately(user.id, tx.now)))
   claim if succeeds {
     message = PrivateMessage { author_id: user.id, text, sent_at: tx.now }
     db.has_added_privately(old db, student_id, chaperone_id, message)
@@ -121,11 +123,7 @@ export mutation send(user: User, edit db: State, edit tx: Tx, other_id: Text, te
     )
   }
 
-  if db.has_used_private_allowance(thread, tx.now) {
-    fail calls.invalid(
-      "Not sent: you've sent 2,000 private messages today. You can write again tomorrow. If it can't wait, call 116."
-    )
-  }
+  if db.wait_in_thread(thread, tx.now) is some(wait) { fail slowing.refusal(wait) }
 
   if thread.is_student and has_other_read_all(db, user, thread) {
     reminders.alert_chaperone(edit tx, other_id)

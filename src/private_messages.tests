@@ -45,20 +45,6 @@ test "a student can still write privately when a thousand of her messages are un
   })
 }
 
-test "an account that has sent 2,000 private messages waits until midnight, with no sign elsewhere" {
-  set_time_limit(3m)
-  play(() => {
-    trio = paired()
-    for number in 1..=2_000 { whisper(trio.student, trio.chaperone, "{number}") }
-    wait(11h + 50m)
-    expect whisper(trio.student, trio.chaperone, "2001") fails e and e.message.contains("call 116")
-    whisper(trio.chaperone, trio.student, "Is that you?")
-    say(trio.student, trio, "Habari?")
-    wait(10m)
-    whisper(trio.student, trio.chaperone, "A new day")
-  })
-}
-
 test "a chaperone's unread threads come first, and a late mark doesn't unread one" {
   play(() => {
     Trio { student: amina, mentor: grace, chaperone: rehema, .. } = paired()
@@ -118,33 +104,6 @@ test "a private message tops the chaperone's list, and the student sees when it'
     expect rehema.texts(css(".text")) == ["She asked for my number"]
     expect becomes_true(3s, () => amina.is_visible("Seen"))
     expect rehema.texts(css(".rooms h2")) == ["Closest to stopping first", "Private"]
-  })
-}
-
-test "past the day's 2,000, her page sends a private message by itself within a minute"
-    with test_tabs {
-  set_time_limit(3m)
-  play(() => {
-    trio = paired()
-    for number in 1..=2_000 { whisper(trio.student, trio.chaperone, "{number}") }
-    wait(20s)
-    amina = trio.student.client.open_tab("/private/{trio.chaperone.id}")
-    amina.type("Write privately to Rehema", "Please help me")
-    amina.click("Send")
-    expect amina.screen().contains("It will go within a minute if you keep this page open.")
-    expect amina.value("Write privately to Rehema") == "Please help me"
-    say(trio.student, trio, "This isn't slowed")
-    amina.hide()
-    expect not has_stored(amina, "help me")
-
-    amina.show()
-    for pause in [41s, 3m] {
-      wait(pause)
-      last = thread_of(trio.chaperone, trio.student).entries.last() else panic("she has written")
-      expect last.number == 2_001 and last.text == "Please help me"
-      expect amina.value("Write privately to Rehema") == "" and not has_stored(amina, "help me")
-      expect not amina.screen().contains("within a minute")
-    }
   })
 }
 
@@ -246,7 +205,7 @@ test "a private draft isn't stored on the phone, though one to her mentor is" wi
   })
 }
 
-fn has_stored(tab: BrowserTab, text: Str) -> Bool {
+pub fn has_stored(tab: BrowserTab, text: Str) -> Bool {
   TabStorageArea.all.any(area => {
     tab.stored_keys(area).any(key => tab.stored(area, key)?.contains(text) == true)
   })

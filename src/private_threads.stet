@@ -13,17 +13,18 @@ pub data PrivateMessage { author_id: Text, text: MessageText, sent_at: Moment }
 // The thread's key, and the message's number in it, from 1.
 type PrivateKey = (Text, Text, Int)
 
-data PrivateIndexes { written: store.Index<WritersDay> }
+data PrivateIndexes { written: store.Index<WritersDay>, sent: store.Index<Moment> }
 
 PrivateIndexes is store.Indexes<PrivateKey, PrivateMessage> {
   fn add_keys(edit self, _key: PrivateKey, message: PrivateMessage) {
-    // The rules and the code both go by this index, so only its claim would notice a slip.
+    // The rules and the code both go by `written`, so only this claim would notice a slip.
     claim every day: WritersDay {
       is_new = day == (message.author_id, time.date(message.sent_at + 3h))
       @written.has(day) == ((old @written).has(day) or is_new)
     }
 
     @written.add(writers_day(message.author_id, message.sent_at))
+    @sent.add(message.sent_at)
   }
 }
 
@@ -122,9 +123,44 @@ pub spec fn State.has_just_sent_privately(self, person_id: Text, now: Moment) ->
   }
 }
 
-pub fn State.has_used_private_allowance(self, thread: Thread, now: Moment) -> Bool {
+// The same as `wait_to_send`, for the user's private messages.
+pub fn State.wait_in_thread(self, thread: Thread, now: Moment) -> Duration? {
   own_id = if thread.is_student { thread.student_id } else { thread.chaperone_id }
-  @private_messages.count_by(it => it.written, writers_day(own_id, now)) >= max_per_day
+  @wait_to_send_privately(own_id, now)
+}
+
+fn State.wait_to_send_privately(self, person_id: Text, now: Moment) -> Duration? {
+  claim (result is none)
+    == (@sent_privately_today(person_id, now) < 2_000
+      or not @has_just_sent_privately(person_id, now))
+  claim if result is some(wait) { 0s < wait <= 60s }
+
+  if @private_messages.count_by(it => it.written, writers_day(person_id, now)) < daily_allowance {
+    return none
+  }
+
+  recent = @sent_privately_between(now - slowed_gap, now)
+  last = try recent.last_where(key => {
+    @private_messages.get(key) is some(message)
+      and message.author_id == person_id
+      and now - message.sent_at < slowed_gap
+  })
+
+  slowed_gap - (now - try @private_messages.get(last)?.sent_at)
+}
+
+fn State.sent_privately_between(self, from: Moment, to: Moment) -> List<PrivateKey> {
+  claim every key in result {
+    @private_messages.row(key) is some(message) and from <= message.sent_at <= to
+  }
+
+  claim every key: PrivateKey {
+    if @private_messages.row(key) is some(message) and from <= message.sent_at <= to {
+      result.has(key)
+    }
+  }
+
+  @private_messages.all_by(it => it.sent).from(from).through(to).keys()
 }
 
 pub fn State.thread_size(self, thread: Thread) -> Int {

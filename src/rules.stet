@@ -52,7 +52,7 @@ pub State is saved_state.Stored {
     proved require within_week
 
     within_day = tx.keeps_rule(
-      "nobody sends more than a day's allowance of messages",
+      "past a day's allowance, nobody sends more than a message a minute",
       is_within_allowance(before, after, tx),
     )
     proved require within_day
@@ -173,12 +173,25 @@ inline fn is_within_allowance(before: State, after: State, tx: Tx) -> Bool {
   in_conversations = after.messages.all_changes(before.messages, (_, old_row, new_row) => {
     old_row is not none
       or new_row?.voice == :office
-      or after.messages.count_by(it => it.written, today) <= max_per_day
+      or is_in_turn(
+        before.messages.count_by(it => it.written, today),
+        after.messages.count_by(it => it.written, today),
+        before.wait_to_send(tx.user_id, tx.now),
+      )
   })
 
   in_conversations and after.private_messages.all_changes(before.private_messages, (_, _, _) => {
-    after.private_messages.count_by(it => it.written, today) <= max_per_day
+    is_in_turn(
+      before.private_messages.count_by(it => it.written, today),
+      after.private_messages.count_by(it => it.written, today),
+      before.wait_to_send_privately(tx.user_id, tx.now),
+    )
   })
+}
+
+// Past the allowance, a change may add just one message, and only once the wait for it is over.
+fn is_in_turn(count_before: Int, count_after: Int, wait: Duration?) -> Bool {
+  count_after <= daily_allowance or (count_after - 1 <= count_before and wait is none)
 }
 
 fn is_own_bookmark(before: State, after: State, tx: Tx) -> Bool {

@@ -8,7 +8,7 @@ import server/backend { User }
 import server/members
 import server/saved_state { Tx }
 import server/store
-import ../share/limits { max_per_day, max_unreviewed, max_wait }
+import ../share/limits { daily_allowance, max_unreviewed, max_wait, slowed_gap }
 import ./pace { Backlog }
 import ../share/roles { Role, coordinator_rank }
 
@@ -98,6 +98,7 @@ pub data MessageIndexes {
   unreviewed: store.Index<Text>,
   waiting: store.Index<Text>,
   written: store.Index<WritersDay>,
+  sent: store.Index<Moment>,
 }
 
 pub MessageIndexes is store.Indexes<MessageKey, Message> {
@@ -120,6 +121,7 @@ pub MessageIndexes is store.Indexes<MessageKey, Message> {
     }
 
     @written.add(writers_day(message.author_id, message.sent_at))
+    @sent.add(message.sent_at)
     if not message.needs_review() { return }
     @unreviewed.add(key.0)
     if message.voice is :mentor { @waiting.add(key.0) }
@@ -208,8 +210,37 @@ pub spec fn State.has_just_sent(self, person_id: Text, now: Moment) -> Bool {
   }
 }
 
-pub fn State.has_used_allowance(self, person_id: Text, now: Moment) -> Bool {
-  @messages.count_by(it => it.written, writers_day(person_id, now)) >= max_per_day
+// How long someone has to wait before their next message, or none if it can go now. If the clock
+// has been set back, a message that seems to be from the future holds nobody up.
+pub fn State.wait_to_send(self, person_id: Text, now: Moment) -> Duration? {
+  claim (result is none)
+    == (@sent_today(person_id, now) < 2_000 or not @has_just_sent(person_id, now))
+  claim if result is some(wait) { 0s < wait <= 60s }
+
+  if @messages.count_by(it => it.written, writers_day(person_id, now)) < daily_allowance {
+    return none
+  }
+
+  recent = @sent_between(now - slowed_gap, now)
+  last = try recent.last_where(key => {
+    @messages.get(key) is some(message)
+      and message.author_id == person_id
+      and now - message.sent_at < slowed_gap
+  })
+
+  slowed_gap - (now - try @messages.get(last)?.sent_at)
+}
+
+fn State.sent_between(self, from: Moment, to: Moment) -> List<MessageKey> {
+  claim every key in result {
+    @messages.row(key) is some(message) and from <= message.sent_at <= to
+  }
+
+  claim every key: MessageKey {
+    if @messages.row(key) is some(message) and from <= message.sent_at <= to { result.has(key) }
+  }
+
+  @messages.all_by(it => it.sent).from(from).through(to).keys()
 }
 
 pub fn State.unreviewed_count(self, conversation_id: Text) -> Int {

@@ -121,19 +121,22 @@ test "a mentor can't send once a message has waited a week" {
     == expected
 }
 
-test "nobody sends more than a day's allowance, of either kind" {
+test "past a day's allowance of either kind, nobody sends more than a message a minute" {
   // The epoch is 03:00 in Tanzania, so the next day begins 21 hours later.
-  (earlier, later) = (each(1_999, 2_000), each(21h - 1ms, 21h))
+  last = Moment.epoch() + each(0s, 21h - 30s)
+  (earlier, gap, added) = (each(1_999, 2_000), each(30s - 1ms, 30s, 1m - 1ms, 1m), each(1, 2))
   (was_private, is_private, user) = (each(true, false), each(true, false), each("amina", "rehema"))
   var before = sample_state()
-  for number in 1..=earlier {
-    write(edit before, "amina", was_private, number, Moment.epoch())
-  }
+  for number in 1..=earlier { write(edit before, "amina", was_private, number, last) }
 
-  now = Moment.epoch() + later
-  is_over = earlier == 2_000 and later < 21h and is_private == was_private and user == "amina"
-  expect is_allowed(user, before, now, db => write(edit db, user, is_private, earlier + 1, now))
-    != is_over
+  now = last + gap
+  is_counted = now < Moment.epoch() + 21h and is_private == was_private and user == "amina"
+  is_over = is_counted and earlier + added > 2_000 and (gap < 1m or added > 1)
+  is_saved = is_allowed(user, before, now, db => {
+    for i in 1..=added { write(edit db, user, is_private, earlier + i, now) }
+  })
+
+  expect is_saved != is_over
 }
 
 fn write(edit db: State, author_id: Str, is_private: Bool, number: Int, sent_at: Moment) {

@@ -74,6 +74,9 @@ try {
   await flood(amina, "conversations/send", { id: flooded });
   await flood(amina, "private_messages/send", { other_id: rehema.id });
 
+  const again = await post(amina, "private_messages/send", { other_id: rehema.id, text: "Please help" });
+  assert.match((await again.json()).code, /^wait-seconds-([1-5]?\d|60)$/, "she's slowed, and not stopped");
+
   await call(neema, "private_messages/send", { other_id: rehema.id, text: "Please help" });
   await call(neema, "conversations/send", { id: quiet, text: "Habari?" });
   for (const who of [amina, grace, rehema]) {

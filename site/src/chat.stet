@@ -1,7 +1,8 @@
 // The parts that a conversation and a private thread are both drawn from.
+import form_state
 import icons { Icon }
 import locale
-import ../../src/conversations { MessageText }
+import ./outbox { Destination }
 
 pub view Bubble(
   author: Str,
@@ -35,20 +36,58 @@ pub view DayHeading(at: Moment, previous: Moment?) {
 }
 
 // While it's held, what has been typed stays, to be sent later.
-pub view Composer(label: Str, is_held: Bool = false, on.send: MessageText, ...form) {
+pub view Composer(to: Destination, label: Str, is_held: Bool = false, on.sent, ...form) {
+  live kept = outbox.kept.get(to)
+  live is_waiting = @kept?.is_waiting == true
+  var was_waiting = false
+
+  // A message that has to wait stays in the field, since the page would warn of lost typing if the
+  // form were reset before it's saved.
+  task clear_once_sent {
+    restart on @kept
+
+    if @was_waiting and @kept is none {
+      await form_state.enter("composer", "text", "")
+      on.sent()
+    }
+
+    @was_waiting = @is_waiting
+  }
+
+  if @is_waiting {
+    <p class="alert" role="status">
+      "You've sent a lot of messages today, so this one has to wait. It will go within a minute if you keep this page open."
+      if to is :private(_) { " If it can't wait, call 116." }
+    </p>
+  }
+  // allow(unchecked-edit): The form adds a message, and only starts from one that has yet to be saved.
   <form
+    id="composer"
     class="composer"
     key={1}
     on.submit={
-      await on.send(form)
-      form.reset()
+      await outbox.send(to, form)
+      if not @is_waiting {
+        form.reset()
+        on.sent()
+      }
     }
     ...
   >
     <div>
-      <textarea name="value" rows="1" aria-label={label} placeholder={label} required></textarea>
+      <textarea
+        name="text"
+        rows="1"
+        aria-label={label}
+        placeholder={label}
+        value={@kept?.text else ""}
+        readonly={@is_waiting}
+        required
+      ></textarea>
     </div>
-    <button class="primary" disabled={is_held}><Icon name={icons.send_horizontal}/>"Send"</button>
+    <button class="primary" disabled={is_held or @is_waiting}>
+      <Icon name={icons.send_horizontal}/>"Send"
+    </button>
   </form>
 }
 

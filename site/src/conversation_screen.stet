@@ -48,10 +48,10 @@ view ConversationScreen(id: Text, start: Int? = none) at "/conversations/{id}" i
         <p class="alert">"This pairing has ended, so {@chat.mentor} can't read or write here."</p>
       }
       <Composer
+        to={:conversation(id)}
         label={"Write to {audience(@chat)}"}
         is_held={@chat.my_voice is :mentor and @chat.standing.pause is not none}
-        on.send={
-          await Server.conversations.send(id, value)
+        on.sent={
           @sent_count += 1
           if start is not none { router.replace("/conversations/{id}") }
         }

@@ -6,6 +6,7 @@ import tab
 import ../../src/private_messages { PrivateTranscript }
 import ./chat { BackLink, Bubble, Composer, DayHeading }
 import ./inbox_layout { InboxLayout }
+import ./outbox
 
 view PrivateScreen(other_id: Text, start: Int? = none) at "/private/{other_id}" in InboxLayout {
   live thread = await Server.private_messages.open(other_id, start)
@@ -34,13 +35,15 @@ view PrivateScreen(other_id: Text, start: Int? = none) at "/private/{other_id}" 
     </div>
     <footer>
       <Notice thread={@thread}/>
-      if @thread.is_open {
+      // A message that was waiting when the chaperone changed stays on show, to be copied.
+      if @thread.is_open or outbox.kept.has(:private(other_id)) {
         // Students often share a phone, so a draft isn't stored on it.
         <Composer
+          to={:private(other_id)}
+          is_held={not @thread.is_open}
           label="Write privately to {@thread.name}"
           data-never-store=""
-          on.send={
-            await Server.private_messages.send(other_id, value)
+          on.sent={
             @sent_count += 1
             if start is not none { router.replace("/private/{other_id}") }
           }

@@ -1,0 +1,256 @@
+// What happens past a day's 2,000 messages, in a conversation and in private.
+import calls { ExportCall }
+import tasks
+import test_tabs { BrowserTab, css }
+import server/scenarios { move_clock, wait }
+import ./account { signed_in }
+import ./conversations { MessageText, say, say_many, transcript }
+import ./main { play }
+import ./pairs { Trio, assignment, pair_up, paired }
+import ./people { invited }
+import ./private_messages { has_stored, thread_of, whisper }
+import ./reviews { catch_up }
+
+with scenarios
+
+type Kind = conversation | private
+
+fn Kind.other(self) -> Kind {
+  if self is :private { :conversation } else { :private }
+}
+
+// The call by which the student sends a message of this kind.
+fn Kind.call(self, trio: Trio, text: MessageText) -> ExportCall<()> {
+  match self {
+    :conversation => Server.conversations.send(trio.id, text)
+    :private => Server.private_messages.send(trio.chaperone.id, text)
+  }
+}
+
+fn Kind.send(self, trio: Trio, text: MessageText) { trio.student.client.send(@call(trio, text)) }
+
+// Returns a new conversation, whose student has just sent her 2,000th message of this kind.
+fn Kind.used_up(self) -> Trio {
+  trio = paired()
+  for _ in 0..2_000 { @send(trio, "Flood") }
+  trio
+}
+
+// What the chaperone has had of this kind since the flood.
+fn Kind.received(self, trio: Trio) -> List<Text> {
+  texts = match self {
+    :conversation => transcript(trio.chaperone, trio, 2_000).entries.map(it => it.text)
+    :private => thread_of(trio.chaperone, trio.student).entries.map(it => it.text)
+  }
+
+  texts.filter(text => text != "Flood")
+}
+
+fn fifty_at_once(kind: Kind, trio: Trio) -> Int {
+  statuses =
+    tasks.map_index(50, _ => trio.student.client.post_call(kind.call(trio, "Script")).status())
+  expect statuses.all(status => status is 200 | 400)
+  statuses.count(status => status == 200)
+}
+
+test "of fifty that are sent at once, none is saved within the minute, and one after it" {
+  set_time_limit(3m)
+  kind = each(Kind.conversation, :private)
+  play(() => {
+    trio = kind.used_up()
+    other = pair_up(invited("Neema", :student), trio.mentor, trio.chaperone)
+    wait(1m)
+    kind.send(trio, "Flood")
+    wait(59s)
+    expect fifty_at_once(kind, trio) == 0 and kind.received(trio).is_empty()
+    kind.send(other, "Habari?")
+    wait(1s)
+    expect fifty_at_once(kind, trio) == 1 and kind.received(trio) == ["Script"]
+    kind.send(other, "Habari?")
+  })
+}
+
+// Scenes start at noon in Tanzania.
+test "being slowed holds up neither the other kind nor anyone else, and ends at midnight" {
+  set_time_limit(3m)
+  kind = each(Kind.conversation, :private)
+  play(() => {
+    trio = kind.used_up()
+    wait(11h + 50m)
+    kind.send(trio, "Late")
+    expect kind.send(trio, "Too soon") fails e and e.code == "wait-seconds-60"
+    for _ in 0..2 {
+      kind.other().send(trio, "Someone else has my password")
+      whisper(trio.chaperone, trio.student, "Is that you?")
+      for other in [trio.mentor, trio.chaperone] { say(other, trio, "Habari?") }
+    }
+
+    wait(10m)
+    for _ in 0..2_000 { kind.send(trio, "A new day") }
+    expect kind.send(trio, "Too soon") fails e and e.code == "wait-seconds-60"
+  })
+}
+
+test "the minute is for all of her conversations or threads together" {
+  set_time_limit(3m)
+  kind = each(Kind.conversation, :private)
+  play(() => {
+    first = kind.used_up()
+    second = pair_up(first.student, invited("Upendo", :mentor), invited("Zawadi", :chaperone))
+    wait(1m)
+    kind.send(second, "Habari?")
+    wait(20s)
+    expect kind.send(first, "Too soon") fails e and e.code == "wait-seconds-40"
+  })
+}
+
+test "a clock that has been set back doesn't make her wait longer" {
+  set_time_limit(3m)
+  kind = each(Kind.conversation, :private)
+  play(() => {
+    trio = kind.used_up()
+    move_clock(-1h)
+    kind.send(trio, "Please help me")
+    expect kind.send(trio, "Too soon") fails e and e.code == "wait-seconds-60"
+  })
+}
+
+// ## Through the page
+
+const promise = "It will go within a minute if you keep this page open."
+
+fn Kind.link(self) -> Text {
+  css(if self is :private { ".threads a" } else { ".conversations a" })
+}
+
+fn draft(tab: BrowserTab) -> Text { tab.value(css("textarea")) }
+
+// Returns the student's tab, once she has pressed Send.
+fn ask_for_help(kind: Kind, trio: Trio) -> BrowserTab {
+  tab = trio.student.client.open_tab("/")
+  tab.click(kind.link())
+  tab.type(css("textarea"), "Please help me")
+  tab.click("Send")
+  expect is_waiting(tab)
+  tab
+}
+
+fn is_waiting(tab: BrowserTab) -> Bool {
+  tab.screen().contains(promise) and draft(tab) == "Please help me" and tab.is_disabled("Send")
+}
+
+// Nothing is left that would have her send it again.
+fn is_done(tab: BrowserTab) -> Bool {
+  draft(tab) == ""
+    and tab.is_enabled("Send")
+    and not tab.screen().contains(promise)
+    and not tab.is_visible("Dismiss")
+    and tab.count(css(".field-error, .form-error")) == 0
+}
+
+test "her page sends a message by itself within a minute, once, and never stores it"
+    with test_tabs {
+  set_time_limit(3m)
+  kind = each(Kind.conversation, :private)
+  play(() => {
+    trio = kind.used_up()
+    wait(20s)
+    amina = ask_for_help(kind, trio)
+    kind.other().send(trio, "This isn't slowed")
+    amina.hide()
+    expect not has_stored(amina, "help me")
+
+    amina.show()
+    for pause in [41s, 3m] {
+      wait(pause)
+      expect kind.received(trio) == ["Please help me"]
+      expect is_done(amina) and not has_stored(amina, "help me")
+    }
+
+    amina.reload()
+    expect is_done(amina)
+  })
+}
+
+test "it goes to the right place if she looks at another screen meanwhile" with test_tabs {
+  set_time_limit(3m)
+  (kind, is_back_in_time) = (each(Kind.conversation, :private), each(true, false))
+  play(() => {
+    trio = kind.used_up()
+    amina = ask_for_help(kind, trio)
+    amina.click(kind.other().link())
+    expect is_done(amina)
+    if is_back_in_time {
+      amina.back()
+      expect is_waiting(amina)
+    }
+
+    wait(61s)
+    expect kind.received(trio) == ["Please help me"] and kind.other().received(trio).is_empty()
+    expect is_done(amina)
+    amina.click(kind.link())
+    expect is_done(amina) and not has_stored(amina, "help me")
+  })
+}
+
+test "it waits again if a script takes its turn, and is saved once if a reply is lost"
+    with test_tabs {
+  set_time_limit(3m)
+  play(() => {
+    trio = Kind.private.used_up()
+    amina = ask_for_help(:private, trio)
+    amina.set_network(:late_request(1500ms))
+    wait(60s + 500ms)
+    Kind.private.send(trio, "Script")
+    wait(10s)
+    expect is_waiting(amina)
+    amina.set_network(:lost_reply(1))
+    wait(3m)
+    expect Kind.private.received(trio) == ["Script", "Please help me"] and is_done(amina)
+  })
+}
+
+test "if it can't go after all, she's told, and still has the text" with test_tabs {
+  set_time_limit(3m)
+  is_handed_over = each(true, false)
+  play(() => {
+    trio = Kind.private.used_up()
+    amina = ask_for_help(:private, trio)
+    if is_handed_over {
+      signed_in("admin")
+        .send(Server.pairs.hand_over(assignment(trio), invited("Zawadi", :chaperone).id))
+    } else {
+      amina.set_network(:offline)
+    }
+
+    wait(2m)
+    expect draft(amina) == "Please help me" and not amina.screen().contains(promise)
+    expect amina.is_visible("Dismiss") and not has_stored(amina, "help me")
+    if is_handed_over {
+      expect amina.screen().contains("Not sent: Rehema is no longer your chaperone")
+      return
+    }
+
+    amina.set_network(:ok)
+    amina.click("Send")
+    expect Kind.private.received(trio) == ["Please help me"] and is_done(amina)
+  })
+}
+
+test "a slowed mentor is still stopped at six" {
+  set_time_limit(3m)
+  play(() => {
+    trio = paired()
+    for _ in 0..399 {
+      say_many(trio.mentor, trio, 5)
+      catch_up(trio)
+    }
+
+    say_many(trio.mentor, trio, 5)
+    expect say(trio.mentor, trio, "Too soon") fails e and e.code == "wait-seconds-60"
+    wait(1m)
+    say(trio.mentor, trio, "The sixth")
+    wait(1m)
+    expect say(trio.mentor, trio, "The seventh") fails e and e.message.contains("six of your")
+  })
+}
