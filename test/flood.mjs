@@ -1,8 +1,9 @@
 #!/usr/bin/env node
 // One student's account sends the longest messages as fast as it can, to a server with little
-// memory. Everyone else has to be able to go on. A scene can't show this, since it has no memory limit.
+// memory. She and everyone else have to be able to go on. A scene can't show this, since it has no memory limit.
 import assert from "node:assert/strict";
 import { spawn } from "node:child_process";
+import { randomUUID } from "node:crypto";
 import { once } from "node:events";
 import { setTimeout as sleep } from "node:timers/promises";
 
@@ -13,9 +14,9 @@ const exited = once(server, "exit");
 let log = "";
 for (const stream of [server.stdout, server.stderr]) stream.on("data", (text) => (log += text));
 
-// There's no idempotency key, since the store itself holds back an account that has sent many of those.
+// Each call has an idempotency key, as a page's does. The store refuses an account that has used 100,000 in a day.
 function post(who, path, body = {}) {
-  const headers = { "content-type": "application/json", cookie: who?.cookie ?? "" };
+  const headers = { "content-type": "application/json", cookie: who?.cookie ?? "", "idempotency-key": randomUUID() };
   return fetch(`${process.env.URL}/_calls/${path}`, { method: "POST", headers, body: JSON.stringify(body) });
 }
 
@@ -61,6 +62,13 @@ async function flood(who, path, body) {
   }));
 }
 
+// Makes one call more often than an account has keys for.
+async function repeat(who, path, body) {
+  await Promise.all(Array.from({ length: 32 }, async () => {
+    for (let sent = 0; sent < 3_200; sent++) await (await post(who, path, body)).text();
+  }));
+}
+
 try {
   await eventually("the server", () => fetch(`${process.env.URL}/healthz`).catch(() => null));
   const office = await signIn("admin");
@@ -70,6 +78,11 @@ try {
   const rehema = await invited(office, "rehema", "chaperone");
   const pair = (student) => call(office, "pairs/add", { student_id: student.id, mentor_id: grace.id, chaperone_id: rehema.id });
   const [flooded, quiet] = [await pair(amina), await pair(neema)];
+
+  await repeat(amina, "conversations/mark_read", { id: flooded, through: 1 });
+  await call(amina, "private_messages/send", { other_id: rehema.id, text: "Please help" });
+  await repeat(amina, "private_messages/mark_read", { other_id: rehema.id, through: 1 });
+  await call(amina, "conversations/send", { id: flooded, text: "Habari?" });
 
   await flood(amina, "conversations/send", { id: flooded });
   await flood(amina, "private_messages/send", { other_id: rehema.id });
