@@ -112,10 +112,17 @@ pub fn unread_count(db: State, user: User, seat: Seat) -> Int {
 }
 
 // Nobody else is told, so a student needn't feel that she has to reply.
-export mutation mark_read(user: User, edit db: State, id: Text, through: Int) {
+//
+// A call that changes nothing is rolled back, so that it uses none of the account's idempotency
+// keys. Otherwise a script could use up the day's, and the store would then refuse her messages.
+export mutation mark_read(user: User, edit db: State, edit tx: Tx, id: Text, through: Int) {
   key = (access.seat(db, user, id).id, user.id)
   bookmark = min(through, db.messages.count_under(id))
-  if bookmark > (db.bookmarks.get(key) else 0) { db.bookmarks.put(key, bookmark) }
+  if bookmark > (db.bookmarks.get(key) else 0) {
+    db.bookmarks.put(key, bookmark)
+  } else {
+    tx.rollback()
+  }
 }
 
 // Changes take effect one at a time, so messages that are sent at once are each counted in turn.

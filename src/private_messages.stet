@@ -140,6 +140,10 @@ fn has_other_read_all(db: State, user: User, thread: Thread) -> Bool {
   true
 }
 
-export mutation mark_read(user: User, edit db: State, other_id: Text, through: Int) {
-  db.mark_thread_read(access.thread(db, user, other_id), through)
+// A call that changes nothing is rolled back, for the same reason as in `conversations.mark_read`.
+export mutation mark_read(user: User, edit db: State, edit tx: Tx, other_id: Text, through: Int) {
+  thread = access.thread(db, user, other_id)
+  earlier = db.read_counts(thread)
+  db.mark_thread_read(thread, through)
+  if db.read_counts(thread) == earlier { tx.rollback() }
 }

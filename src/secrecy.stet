@@ -71,7 +71,8 @@ fn try_write(
   reply = match write {
     // allow(lost-edit): It's a dry run.
     :send(text) => outcome(() => conversations.send(user, edit db, edit tx, id, text))
-    :mark_read(through) => outcome(() => conversations.mark_read(user, edit db, id, through))
+    :mark_read(through) =>
+      outcome(() => conversations.mark_read(user, edit db, edit tx, id, through))
   }
 
   (reply, db)
@@ -110,12 +111,12 @@ pub fn threads_take_nothing_from_a_mentor(
   if db.people.get(user.id)?.role != :mentor { return proof_only(true) }
   before = (
     outcome(() => private_messages.send(user, edit db, edit tx, other_id, text)),
-    outcome(() => private_messages.mark_read(user, edit db, other_id, through)),
+    outcome(() => private_messages.mark_read(user, edit db, edit tx, other_id, through)),
   )
   db.take_private_threads_from(other)
   after = (
     outcome(() => private_messages.send(user, edit db, edit tx, other_id, text)),
-    outcome(() => private_messages.mark_read(user, edit db, other_id, through)),
+    outcome(() => private_messages.mark_read(user, edit db, edit tx, other_id, through)),
   )
   proof_only(identical(before, after))
 }
