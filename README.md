@@ -27,11 +27,11 @@ The proofs are about the server. They take on trust the store's own code, its ra
 | A review covers what was on the screen | A review marks exactly the unreviewed messages whose receipts it's given. It's refused just when it isn't the chaperone's, or would skip a message. It's never undone. A receipt is a new random id, and opening a conversation gives one only to the chaperone, beside its message's whole text | That no other reply has a receipt, that a button passes just those drawn above it, and that her page holds still as messages arrive |
 | A mentor gets no sign of private messages | Writing or reading in a private thread changes no other table of the app's. Whatever private messages exist, a mentor gets the same reply or refusal from their conversation, list and account queries, from sending and marking as read, and from every private call. So does a coordinator from her lists of pairs and candidates | Live updates, signing in, and a coordinator's other calls. Those and the rest are tried while a conversation is going, paused, handed over and ended. How long a reply takes is neither proved nor tested |
 | Closest to stopping first | The lists that a chaperone and a coordinator are sent have all of their conversations and no others, in order of the nearer limit. A chaperone's never has a paused one below one that's going | The order of ties, and that the page keeps the order |
-| The morning mail | A chaperone is due one just when a conversation of hers that hasn't ended has four or more of the mentor's messages unreviewed, or one with 56 hours or less of its week left | Its figures, and that it's sent at 07:00, or once the relay is back. The mail about a private message, and that it outlasts an outage, a refusal or a disabled account |
+| The morning mail | A chaperone is due one just when a conversation of hers that hasn't ended has four or more of the mentor's messages unreviewed, or one with 56 hours or less of its week left, or when a student's private message to her is unread | Its words and figures, and that she gets just one, at 07:00 or once the relay is back. The mail about a private message, and that it outlasts an outage, a refusal or a disabled account |
 | Who reads what | Just a conversation's three people can open it, and its mentor only until it ends. A student and her chaperone can open their thread, and whoever opens one is only shown messages from a thread of their own | That the pages of messages leave none out, and that a coordinator's other calls show no message. That a private draft isn't stored on the phone |
 | Nobody forges or erases anything | Only a conversation's own people write in it, each as themselves, apart from a coordinator's announcements. Only a student and her chaperone write in their thread, and neither can mark it as seen by the other. No message is edited or deleted, and no role changes. Only an account with a coordinator's rank changes people and pairs, and each seat has the right role | That only a coordinator has that rank. That the first coordinator is added with it is checked when she's added |
 
-The compiler also checks that only `reviews.mark` calls the one function that reviews a message, and that only the exports in src/private_messages.stet can get a private thread. Both checks stop at src/state.stet and its parts, which own those tables, so read any function that's added there. src/main.tests compares the whole server with a plain model, over random runs of messages, reviews, handovers, waits and crashes.
+The compiler also checks that only `reviews.mark` calls the one function that reviews a message, and that only the exports in src/private_messages.stet can get a private thread. Beyond those, only the mail jobs can ask whether a chaperone has one unread. These checks stop at src/state.stet and its parts, which own those tables, so read any function that's added there. src/main.tests compares the whole server with a plain model, over random runs of messages, reviews, handovers, waits and crashes.
 
 No program can tell whether a chaperone has really read a message. Here her log opens where she left off, and each message's button is below it, so she has to scroll past whatever she marks.
 
@@ -50,4 +50,4 @@ For a hosting service, run `stet release --verify --target x86_64-linux-gnu` and
 - ADMIN_EMAIL and ADMIN_PASSWORD add a coordinator. Use an address that's yours, since its mail can reset the password. If no coordinator can sign in, a new address adds another.
 - SMTP is the mail relay's HOST:PORT, and SMTP_LOGIN is user:password@HOST if it needs a login. MAIL_FROM is the sender's address, and SITE_URL is where a mail's links lead.
 
-Messages aren't encrypted on the disk, so whoever runs the server or holds a backup can read them all, private ones included. The server's log has no message's text, but it does say which account wrote privately and when, so keep it from mentors and coordinators. Any coordinator can disable another.
+Messages aren't encrypted on the disk, so whoever runs the server or holds a backup can read them all, private ones included. The server's log has no message's text, but it does say which account wrote privately and when, and which chaperone was mailed, so keep it from mentors and coordinators. Any coordinator can disable another.

@@ -1,5 +1,5 @@
 import server/access_test { Customer }
-import server/scenarios { anonymous }
+import server/scenarios { anonymous, wait }
 import server/two_worlds
 import ./account { signed_in }
 import ./main { play }
@@ -55,6 +55,8 @@ test "nor can they tell when it's paused, has a new chaperone or has ended" with
       whisper(trio.chaperone, trio.student, "Asante")
       trio.student.client.post_call(Server.private_messages.send(trio.chaperone.id, "And again"))
     })
+
+    wait(24h)  // The chaperone's morning mail goes in one world alone.
 
     // The mentor writes before a review and after one, and is refused or not as the stage has it.
     say(trio.student, trio, "After")

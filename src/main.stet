@@ -13,6 +13,7 @@ import server/http
 import server/saved_state
 import ./people
 import ./private_messages
+import ./reminders
 import ./reviews
 import ./routes
 import ./secrecy  // so that its claims are proved
@@ -23,10 +24,13 @@ claim never uses state.State.set_review except [reviews.mark]
 claim never uses reviews.mark except [reviews.add_routes]
 
 // Only the exports in private_messages.stet can reach a private thread. So no other call or job,
-// even one that's added later, can give a sign of one.
+// even one that's added later, can show one.
 claim never uses state.State.thread except [private_messages.add_routes]
 claim never uses state.State.threads except [private_messages.add_routes]
 claim never uses state.State.take_private_threads_from
+
+// The chaperone's own morning mail is told whether one is unread, and nothing else is.
+claim never uses state.State.is_private_message_waiting except [reminders.add_jobs]
 
 fn main() {
   system.private_file_modes()  // so that this machine's other users can't read what it saves

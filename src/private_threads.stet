@@ -1,5 +1,6 @@
 // The private messages between a student and a chaperone. Their tables are private to this module,
-// so no other can read or even count them without a Thread, which only those two can get.
+// so no other can read or even count them without a Thread, which only those two can get. The one
+// exception is that a chaperone's morning mail can ask whether any is waiting for her.
 //
 // A thread belongs to the two people and not to a conversation. So nothing that a mentor is shown
 // refers to it, and it isn't passed on when a conversation gets a new chaperone.
@@ -179,6 +180,40 @@ pub fn State.read_counts(self, thread: Thread) -> (Int, Int) {
   } else {
     (marks.chaperone, marks.student)
   }
+}
+
+// Whether a student has written to her further on than she has read, in any thread of hers.
+pub spec fn State.has_unread_from_student(self, chaperone_id: Text) -> Bool {
+  any student_id: Text {
+    @read_marks.row((student_id, chaperone_id)) is some(marks)
+      and any number in marks.chaperone + 1
+          ..=@private_messages.count_under((student_id, chaperone_id)) {
+            @private_messages.row((student_id, chaperone_id, number))?.author_id == student_id
+          }
+  }
+}
+
+// This is for her morning mail, so it doesn't say whose, or how many.
+pub fn State.is_private_message_waiting(self, chaperone_id: Text) -> Bool {
+  claim result == @has_unread_from_student(chaperone_id)
+
+  @read_marks.all_with_key(it => it.person, chaperone_id).keys().any(key => {
+    key.1 == chaperone_id
+      and @read_marks.get(key) is some(marks)
+      and @student_wrote_after(key, marks.chaperone)
+  })
+}
+
+fn State.student_wrote_after(self, key: ThreadKey, mark: Int) -> Bool {
+  for number in mark + 1..=@private_messages.count_under(key) {
+    invariant every earlier in mark + 1..number {
+      @private_messages.row((key.0, key.1, earlier))?.author_id != key.0
+    }
+
+    if @private_messages.get((key.0, key.1, number))?.author_id == key.0 { return true }
+  }
+
+  false
 }
 
 // Whether that message is in the thread between these two, whichever of them is the student.

@@ -13,6 +13,8 @@ import ./state { database, MessageKey, State }
 // A conversation is close to stopping with this much headroom, which is two messages' worth.
 const close = 56h
 
+const message_waiting = "A message is waiting for you. Please read it soon."
+
 // A job in either queue holds the chaperone's id.
 data Digests {}
 data PrivateAlerts {}
@@ -28,7 +30,7 @@ pub fn add_jobs(edit router: backend.Router) {
 
   router.background(() => Digests {}.run_calls(database, :one_peer, job => send_digest(job.value)))
 
-  // A student's later messages send no mail while her first is unread, so this one has to arrive.
+  // A student's later messages send no alert while her first is unread, so this one has to arrive.
   router.background(() => {
     keep_trying = jobs.Options { give_up: :not_ever }
     PrivateAlerts {}.run_calls(
@@ -51,25 +53,32 @@ fn queue_digests(edit db: State, edit tx: Tx) {
 
 // Returns none if she's keeping up.
 fn digest(db: State, chaperone_id: Text, now: Moment) -> Text? {
-  // She's warned of every conversation that's falling behind, and only if one of her own is.
+  // She's warned of every conversation that's falling behind and every private message that's
+  // unread, and only of her own.
   claim every id: Text {
     if db.conversations.row(id)?.chaperone_id == chaperone_id and is_behind(db, id, now) {
       result is not none
     }
   }
 
-  claim if result is not none {
+  claim if db.has_unread_from_student(chaperone_id) { result is not none }
+  claim if result is not none and not db.has_unread_from_student(chaperone_id) {
     any id: Text {
       access.takes_part(db, chaperone_id, id) and is_behind(db, id, now)
     }
   }
 
+  backlogs = backlog_figures(db, chaperone_id, now)
+  if not db.is_private_message_waiting(chaperone_id) { return backlogs }
+  if backlogs is some(figures) { "{message_waiting}\n\n{figures}" } else { message_waiting }
+}
+
+fn backlog_figures(db: State, chaperone_id: Text, now: Moment) -> Text? {
   ids = db.conversations.all_with_key(it => it.person, chaperone_id).keys()
   headrooms = ids.map(id => db.backlog(id).headroom(now))
   paused = headrooms.count(headroom => headroom == 0s)
   closing = headrooms.count(headroom => 0s < headroom <= close)
   if paused + closing == 0 { return none }
-  prove any id in ids { db.backlog(id).headroom(now) <= close }
   "Paused until you catch up: {paused}\nClose to pausing: {closing}"
 }
 
@@ -95,7 +104,7 @@ pub fn alert_chaperone(edit tx: Tx, chaperone_id: Text) {
 
 fn send_alert(chaperone_id: Text) {
   if database.members().get(chaperone_id)?.disabled == true { fail jobs.again_in(10m) }
-  send(chaperone_id, "You have a new message", "A message is waiting for you. Please read it soon.")
+  send(chaperone_id, "You have a new message", message_waiting)
 }
 
 fn send(chaperone_id: Str, subject: Str, text: Str) {

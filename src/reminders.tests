@@ -19,6 +19,13 @@ fn mail_since(since: Checkpoint) -> List<Text> {
 const alert =
   "rehema@example.com: A message is waiting for you. Please read it soon. / https://app.example"
 
+const paused_and_waiting = "rehema@example.com: A message is waiting for you. Please read it soon. / Paused until you catch up: 1 / Close to pausing: 0 / https://app.example"
+
+// The alert and a morning mail can have the same text, so this goes by the subject.
+fn alerts_since(since: Checkpoint) -> Int {
+  since.outgoing_calls("MAIL").count(call => call.text.contains("You have a new message"))
+}
+
 // Scenes start at noon in Tanzania, so the next digest is 19 hours away.
 test "a chaperone is mailed each morning while a conversation has stopped or is close to it" {
   play(() => {
@@ -81,6 +88,56 @@ test "the morning mail goes to whoever is chaperone now, and stops when the pair
   })
 }
 
+test "an unread private message brings a mail each morning, even after a handover, until it's read" {
+  play(() => {
+    (trio, halima) = (paired(), invited("Halima", each(:chaperone, :coordinator)))
+    wait(3h)
+    monday = checkpoint()
+    whisper(trio.student, trio.chaperone, "She asked for my number")
+    wait(15h + 50m)
+    expect mail_since(monday) == [alert]
+    tuesday = checkpoint()
+    wait(20m)
+    expect mail_since(tuesday) == [alert] and alerts_since(tuesday) == 0
+
+    signed_in("admin").send(Server.pairs.hand_over(assignment(trio), halima.id))
+    say(trio.mentor, trio, "The mentor goes on writing")
+    wednesday = checkpoint()
+    wait(24h)
+    expect mail_since(wednesday) == [alert]
+
+    trio.chaperone.client.send(Server.private_messages.mark_read(trio.student.id, 1))
+    thursday = checkpoint()
+    wait(24h)
+    expect mail_since(thursday).is_empty()
+  })
+}
+
+test "a paused conversation and two students' private messages make one morning mail" {
+  play(() => {
+    first = paired_at(:paused_at_six)
+    second = pair_up(invited("Neema", :student), first.mentor, first.chaperone)
+    for trio in [first, second] { whisper(trio.student, trio.chaperone, "Hello?") }
+    wait(1h)
+    since = checkpoint()
+    wait(24h)
+    expect mail_since(since) == [paused_and_waiting]
+  })
+}
+
+test "a reply that the student hasn't read brings nobody a mail" {
+  play(() => {
+    trio = paired()
+    whisper(trio.student, trio.chaperone, "Hello?")
+    trio.chaperone.client.send(Server.private_messages.mark_read(trio.student.id, 1))
+    whisper(trio.chaperone, trio.student, "Asante")
+    wait(1h)
+    since = checkpoint()
+    wait(24h)
+    expect mail_since(since).is_empty()
+  })
+}
+
 test "neither mail is lost if the relay is down, and the server restarts meanwhile" {
   play(() => {
     trio = paired_at(:paused_at_six)
@@ -93,10 +150,7 @@ test "neither mail is lost if the relay is down, and the server restarts meanwhi
     since = checkpoint()
     set_peer("smtp", :ok)
     wait(3h)
-    expect mail_since(since).sorted() == [
-      alert,
-      "rehema@example.com: Paused until you catch up: 1 / Close to pausing: 0 / https://app.example",
-    ]
+    expect mail_since(since).sorted() == [paused_and_waiting, alert]
   })
 }
 
@@ -110,7 +164,9 @@ test "a chaperone hears of a private message, even if the relay was down for fou
     set_peer("smtp", :ok)
     whisper(trio.student, trio.chaperone, "Are you there?")
     wait(24h)
-    expect mail_since(since) == [alert]
+
+    // The other two are the morning mail that the outage held up, and the next morning's.
+    expect mail_since(since) == [alert, alert, alert] and alerts_since(since) == 1
   })
 }
 
@@ -123,7 +179,7 @@ fn set_obstacle(obstacle: Obstacle, chaperone_id: Text, is_in_the_way: Bool) {
   }
 }
 
-// A student's later messages send no mail while her first is unread, so that one has to arrive.
+// A student's later messages send no alert while her first is unread, so that one has to arrive.
 test "whatever kept it from her, and for however long, a chaperone is mailed once that's over" {
   set_time_limit(5m)
   obstacle = each(Obstacle.relay(:down), :relay(:status(451)), :relay(:status(550)), :disabled)
@@ -139,7 +195,10 @@ test "whatever kept it from her, and for however long, a chaperone is mailed onc
     since = checkpoint()
     set_obstacle(obstacle, trio.chaperone.id, false)
     wait(24h)
-    expect mail_since(since) == [alert]
+
+    // She also gets the next morning's mail, and the last one if the relay had only put it off.
+    mornings = if obstacle is :relay(:down | :status(451)) { 2 } else { 1 }
+    expect mail_since(since) == List.filled(1 + mornings, Text(alert)) and alerts_since(since) == 1
   })
 }
 
