@@ -3,7 +3,7 @@ import server/scenarios { becomes_true, wait }
 import ./account { signed_in }
 import ./conversations { say, say_many }
 import ./main { play }
-import ./pairs { Trio, pair_up, paired }
+import ./pairs { Trio, assignment, pair_up, paired, paired_at }
 import ./people { Name, invited }
 import ./reviews { catch_up }
 
@@ -64,6 +64,40 @@ test "a coordinator starts at the pairs, which are in the same order and show no
       "Chatty Grace Rehema 0 of 6 9 from the student to read Not yet",
       "Quiet Grace Rehema 0 of 6 Caught up 1 week ago",
     ]
+  })
+}
+
+test "an ended conversation keeps its place in both lists until the mentor's messages are reviewed" {
+  play(() => {
+    (neema, admin) = (paired("Neema"), signed_in("admin"))
+    amina = also_paired(neema, "Amina")
+    say_many(neema.mentor, neema, 3)
+    say_many(amina.mentor, amina, 5)
+    admin.send(Server.pairs.end(assignment(amina)))
+    wait(1m)
+    (rehema, office) = (amina.chaperone.client.open_tab("/"), admin.open_tab("/pairs"))
+    expect rehema.texts(css(".conversations a > div")) == [
+      "Amina 5 to read with Grace (ended) 5 of 6 Ended: 5 waiting",
+      "Neema 3 to read with Grace 3 of 6 Pauses in 6 days",
+    ]
+    expect office.texts(css("tbody tr")) == [
+      "Amina Grace Rehema 5 of 6 Ended: 5 waiting Not yet",
+      "Neema Grace Rehema 3 of 6 Pauses in 6 days Not yet",
+    ]
+
+    catch_up(amina)
+    wait(3s)
+    expect rehema.texts(css(".conversations a > div"))[1] == "Amina with Grace (ended)"
+    expect office.texts(css("tbody tr"))[1] == "Amina Grace Rehema 0 of 6 Ended now"
+  })
+}
+
+test "a coordinator sees that messages are waiting in an ended conversation whose chaperone is disabled" {
+  play(() => {
+    (trio, admin) = (paired_at(:ended), signed_in("admin"))
+    admin.send(Server.people.set_disabled(trio.chaperone.id, true))
+    expect admin.open_tab("/pairs").texts(css("tbody tr"))
+      == ["Amina Grace Rehema 1 of 6 Chaperone is disabled Ended: 1 waiting Not yet"]
   })
 }
 

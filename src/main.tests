@@ -54,7 +54,7 @@ data ModelPair {
 }
 
 fn ModelPair.waiting(self) -> List<Line> {
-  @lines.filter(line => line.voice is :mentor and line.is_unreviewed and not @is_ended)
+  @lines.filter(line => line.voice is :mentor and line.is_unreviewed)
 }
 
 // A message uses up a sixth of the week.

@@ -148,7 +148,7 @@ test "ending a pairing shuts the mentor out, and the student can still write"
     office.click("Actions for Amina and Grace")
     office.click("End the pairing…")
     office.click("End it")
-    expect office.is_visible("Ended")
+    expect office.is_visible("Ended: 6 waiting")
 
     expect say(trio.mentor, trio, "Hello?") fails e and e.kind is :not_found
     expect transcript(trio.mentor, trio) fails e and e.kind is :not_found
@@ -156,7 +156,15 @@ test "ending a pairing shuts the mentor out, and the student can still write"
     say(trio.student, trio, "Kwaheri")
     whisper(trio.student, trio.chaperone, "Thank you")
     rehema = trio.chaperone.client.open_tab("/")
-    expect rehema.texts(css(".conversations a > div")) == ["Amina 7 to read with Grace (ended)"]
+    expect rehema.texts(css(".conversations a > div"))
+      == ["Amina 7 to read with Grace (ended) 6 of 6 Ended: 6 waiting"]
+
+    // Nobody is told that the mentor is waiting to write again.
+    expect rehema.texts(css(".stats dd"))[0] == "0"
+    for reader in [trio.student, trio.chaperone] {
+      expect open_conversation(reader, trio).count(css(".pause, .pace")) == 0
+    }
+
     expect signed_in("admin").send(Server.pairs.candidates()).mentors[0].conversations == 0
     expect pair_up(trio.student, trio.mentor, trio.chaperone).id != trio.id
   })

@@ -6,7 +6,6 @@ import tzdata
 import server/backend { Tx }
 import server/jobs
 import server/mail
-import ./access
 import ./mail_settings
 import ./state { database, MessageKey, State }
 
@@ -64,7 +63,7 @@ fn digest(db: State, chaperone_id: Text, now: Moment) -> Text? {
   claim if db.has_unread_from_student(chaperone_id) { result is not none }
   claim if result is not none and not db.has_unread_from_student(chaperone_id) {
     any id: Text {
-      access.takes_part(db, chaperone_id, id) and is_behind(db, id, now)
+      db.conversations.row(id)?.chaperone_id == chaperone_id and is_behind(db, id, now)
     }
   }
 
@@ -75,20 +74,25 @@ fn digest(db: State, chaperone_id: Text, now: Moment) -> Text? {
 
 fn backlog_figures(db: State, chaperone_id: Text, now: Moment) -> Text? {
   ids = db.conversations.all_with_key(it => it.person, chaperone_id).keys()
-  headrooms = ids.map(id => db.backlog(id).headroom(now))
-  paused = headrooms.count(headroom => headroom == 0s)
-  closing = headrooms.count(headroom => 0s < headroom <= close)
-  if paused + closing == 0 { return none }
-  "Paused until you catch up: {paused}\nClose to pausing: {closing}"
+  behind = ids.filter(id => {
+    db.conversations.get(id)?.chaperone_id == chaperone_id and db.backlog(id).headroom(now) <= close
+  })
+
+  if behind.is_empty() { return none }
+
+  going = behind.filter(id => db.conversations.get(id)?.is_ended == false)
+  paused = going.count(id => db.backlog(id).pause(now) is not none)
+  figures = "Paused until you catch up: {paused}\nClose to pausing: {going.size - paused}"
+  ended = behind.size - going.size
+  if ended == 0 { figures } else { "{figures}\nEnded, with messages to review: {ended}" }
 }
 
 // Four of the mentor's messages are unreviewed, or one is within 56 hours of its week.
 spec fn is_behind(db: State, id: Text, now: Moment) -> Bool {
   waiting = db.waiting_messages(id)
-  db.conversations.row(id)?.is_ended == false
-    and (waiting.size() >= 4 or any key: MessageKey {
-      waiting.get(key) is some(message) and now - message.sent_at >= 24h * 7 - 56h
-    })
+  waiting.size() >= 4 or any key: MessageKey {
+    waiting.get(key) is some(message) and now - message.sent_at >= 24h * 7 - 56h
+  }
 }
 
 fn send_digest(chaperone_id: Text) {

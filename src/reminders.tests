@@ -2,7 +2,7 @@ import server/scenarios { Checkpoint, PeerResponse, checkpoint, kill, set_peer, 
 import ./account { signed_in }
 import ./conversations { say, say_many }
 import ./main { play }
-import ./pairs { assignment, pair_up, paired, paired_at }
+import ./pairs { Trio, assignment, pair_up, paired, paired_at }
 import ./people { invited }
 import ./private_messages { whisper }
 import ./reviews { catch_up }
@@ -70,7 +70,7 @@ test "one message brings a warning for three mornings before its week is up, and
   })
 }
 
-test "the morning mail goes to whoever is chaperone now, and stops when the pairing ends" {
+test "the morning mail goes to whoever is chaperone now, and goes on when the pairing ends" {
   play(() => {
     (trio, office) = (paired_at(:paused_at_six), signed_in("admin"))
     successor = invited("Zawadi", each(:chaperone, :coordinator))
@@ -82,9 +82,30 @@ test "the morning mail goes to whoever is chaperone now, and stops when the pair
     ]
 
     office.send(Server.pairs.end(assignment(trio)))
+    wait(24h)
+    expect mail_since(since)[1..] == ["zawadi@example.com: {one_ended}"]
+
+    catch_up(Trio { ..trio, chaperone: successor })
     say_many(trio.student, trio, 6)
     wait(24h * 8)
-    expect mail_since(since).size == 1
+    expect mail_since(since).size == 2
+  })
+}
+
+const one_ended = "Paused until you catch up: 0 / Close to pausing: 0 / Ended, with messages to review: 1 / https://app.example"
+
+test "an ended conversation brings the mail on the mornings that it would have if it had gone on" {
+  (count, first_morning) = each((1, 5), (3, 5), (5, 1))
+  play(() => {
+    trio = paired()
+    say_many(trio.mentor, trio, count)
+    signed_in("admin").send(Server.pairs.end(assignment(trio)))
+    for morning in 1..=9 {
+      since = checkpoint()
+      wait(24h)
+      expect mail_since(since).join(" and ")
+        == if morning >= first_morning { "rehema@example.com: {one_ended}" } else { "" }
+    }
   })
 }
 

@@ -173,25 +173,21 @@ pub spec fn State.waiting_messages(self, conversation_id: Text) -> SpecMap<Messa
   @messages.rows_with(it => it.waiting, conversation_id)
 }
 
-// This is worked out from the messages themselves, so there's no count to fall out of step.
+// This is worked out from the messages themselves, so there's no count to fall out of step. It's
+// the same once the pairing has ended, since that's often when they matter most.
 pub fn State.backlog(self, conversation_id: Text) -> Backlog {
   spec waiting_rows = @waiting_messages(conversation_id)
-  claim if @conversations.row(conversation_id)?.is_ended == true {
-    result == Backlog {}
-  } else {
-    result.count == waiting_rows.size()
-      and (every key: MessageKey {
-        if waiting_rows.get(key) is some(message) {
-          result.since is some(since) and since <= message.sent_at
-        }
-      })
-      and if result.since is some(since) {
-        any key: MessageKey { waiting_rows.get(key)?.sent_at == since }
-      }
+  claim result.count == waiting_rows.size()
+  claim every key: MessageKey {
+    if waiting_rows.get(key) is some(message) {
+      result.since is some(since) and since <= message.sent_at
+    }
   }
 
-  // A conversation that has ended has no mentor to stop.
-  if @conversations.get(conversation_id)?.is_ended == true { return Backlog {} }
+  claim if result.since is some(since) {
+    any key: MessageKey { waiting_rows.get(key)?.sent_at == since }
+  }
+
   waiting = @messages.all_with_key(it => it.waiting, conversation_id).values()
   Backlog.of(waiting.map(message => message.sent_at))
 }

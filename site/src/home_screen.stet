@@ -58,7 +58,7 @@ view MentorGuide() {
 }
 
 view ChaperoneGuide(summaries: [Summary]) {
-  live paused = summaries.count(summary => summary.standing.pause is not none)
+  live paused = summaries.count(it => it.standing.pause is not none and not it.is_ended)
 
   <dl class="stats">
     <div><dt>"Paused"</dt><dd class.danger={@paused > 0}>"{@paused}"</dd></div>

@@ -62,7 +62,8 @@ view ConversationRow(summary: Summary, role: Role) {
         }
         if role is not :student and summary.standing.waiting > 0 {
           <p class="line">
-            <Meter standing={summary.standing}/><Outlook standing={summary.standing}/>
+            <Meter standing={summary.standing}/>
+            <Outlook standing={summary.standing} is_ended={summary.is_ended}/>
           </p>
         }
       </div>

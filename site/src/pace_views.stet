@@ -21,8 +21,10 @@ pub view Meter(standing: Standing) {
 }
 
 // Says in a few words whether a conversation has stopped, or when it will.
-pub view Outlook(standing: Standing) {
-  if standing.pause is some(pause) {
+pub view Outlook(standing: Standing, is_ended: Bool) {
+  if is_ended {
+    <span class="badge warning">"Ended: {standing.waiting} waiting"</span>
+  } else if standing.pause is some(pause) {
     <span class="badge danger">
       match pause {
         :too_many => "Paused: six waiting"
@@ -51,6 +53,8 @@ pub view PaceBar(chat: Transcript) {
 
 // Says why the mentor can't send, and what that means for the reader.
 pub view PauseNotice(chat: Transcript) {
+  if chat.is_ended { return }
+
   pause = chat.standing.pause else return
 
   <div class="alert warning pause" role="status">

@@ -83,7 +83,7 @@ view PairsScreen() at "/pairs" in Shell {
         pair = @all_pairs.first_where(it => it.id == row.id) else return
         match field {
           "waiting" => <Meter standing={pair.standing}/>
-          "status" => <StatusCell pair={pair}/>
+          "status" => <span class="badges"><StatusCell pair={pair}/></span>
           "actions" => <PairActions pair={pair} on.hand_over={@handing_over_id = pair.id}/>
           "last_review" => if row.last_review is some(at) {
             <RelativeTime at={at} is_past={true}/>
@@ -109,9 +109,19 @@ view PairsScreen() at "/pairs" in Shell {
 }
 
 view StatusCell(pair: Pair) {
+  live is_ended = pair.assignment.is_ended
+
   match status_of(pair) {
-    :needs_a_chaperone => <span class="badge danger">"Chaperone is disabled"</span>
-    :paused | :waiting if pair.standing.waiting > 0 => <Outlook standing={pair.standing}/>
+    :needs_a_chaperone => {
+      <span class="badge danger">"Chaperone is disabled"</span>
+      if @is_ended and pair.standing.waiting > 0 {
+        <Outlook standing={pair.standing} is_ended={true}/>
+      }
+    }
+    :paused | :waiting | :ended if pair.standing.waiting > 0 => <Outlook
+      standing={pair.standing}
+      is_ended={@is_ended}
+    />
     :paused | :waiting => "{pair.unreviewed} from the student to read"
     :caught_up => "Caught up"
     :ended => <span class="badge">"Ended"</span>
