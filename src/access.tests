@@ -69,6 +69,7 @@ test "nor can they tell when it's paused, has a new chaperone or has ended" with
 
     // They're then paired anew, which a thread from before mustn't show in either.
     office.send(Server.pairs.end(assignment(trio)))
+    catch_up(trio)
     again = pair_up(trio.student, trio.mentor, trio.chaperone)
     say(again.mentor, again, "A fresh start")
   })

@@ -37,6 +37,7 @@ type Step =
   | chaperone_reviews(Which, Few)  // as many as that, from her last look
   | hand_over(Which)
   | end_pairing(Which)
+  | pair_again(Which)
   | pass_time(Hours)
   | crash
 
@@ -136,6 +137,24 @@ fn check_list(model: [ModelPair], chaperone: Someone, hour: Int) {
   expect hours_left == hours_left.sorted()
 }
 
+// The first two pairs are the latest conversations. One that's replaced moves to the end.
+fn pair_again(edit model: List<ModelPair>, which: Which) {
+  ModelPair { trio, relief, whispers, is_ended, .. } = copy model[Int(which)]
+  if not is_ended or not model[Int(which)].waiting().is_empty() {
+    expect pair_up(trio.student, trio.mentor, relief) fails e and e.kind is :invalid
+    return
+  }
+
+  again = ModelPair {
+    trio: pair_up(trio.student, trio.mentor, relief),
+    relief: trio.chaperone,
+    whispers,
+  }
+
+  earlier = replace(edit model[Int(which)], again)
+  model.push(earlier)
+}
+
 fn take_step(edit model: List<ModelPair>, edit hour: Int, step: Step) {
   match step {
     :mentor_writes(which, count) => for _ in 0..count { model[Int(which)].mentor_writes(hour) }
@@ -167,6 +186,7 @@ fn take_step(edit model: List<ModelPair>, edit hour: Int, step: Step) {
       if not pair.is_ended { pair.add(:office, hour) }
       pair.is_ended = true
     }
+    :pair_again(which) => pair_again(edit model, which)
     :pass_time(hours) => {
       for edit pair in model { pair.sign_in_again() }
       wait(1h * hours)
@@ -196,7 +216,14 @@ fn compare_with_model(steps: [Step]) {
 
     for step in steps {
       take_step(edit model, edit hour, step)
-      for pair in model { pair.check_conversation(hour) }
+      for pair in model[..2] { pair.check_conversation(hour) }
+
+      // However often they've been paired, the mentor has at most six unreviewed messages to her.
+      for pair in model[..2] {
+        theirs = model.filter(it => it.trio.student.id == pair.trio.student.id)
+        expect theirs.sum(it => transcript(it.trio.chaperone, it.trio).standing.waiting) <= 6
+      }
+
       for chaperone in [model[0].trio.chaperone, model[0].relief] {
         check_list(model, chaperone, hour)
       }
@@ -230,6 +257,26 @@ test "it agrees when an old screen is reviewed from across a pause, a handover a
     :mentor_writes(:neema, 1),
     :student_whispers(:neema),
     :chaperone_writes(:neema),
+  ])
+}
+
+test "it agrees when a pairing is ended and made again, before a review and after" with scenarios {
+  compare_with_model([
+    :pair_again(:amina),
+    :end_pairing(:amina),
+    :pair_again(:amina),
+    :chaperone_reviews(:amina, 2),
+    :pair_again(:amina),
+    :student_writes(:amina),
+    :student_whispers(:amina),
+    :chaperone_reviews(:amina, 3),
+    :pair_again(:amina),
+    :mentor_writes(:amina, 4),
+    :mentor_writes(:amina, 4),
+    :end_pairing(:amina),
+    :pass_time(170),
+    :crash,
+    :pair_again(:amina),
   ])
 }
 

@@ -79,9 +79,27 @@ Pairing is backend.Change {
       fail calls.invalid("Those two are already paired.")
     }
 
+    check_reviewed(db, student_id, mentor_id)
     db.conversations.insert(@id, @conversation)
     @id
   }
+}
+
+fn check_reviewed(db: State, student_id: Text, mentor_id: Text) {
+  // The rules would all hold if every pairing were refused, so this says exactly when one is.
+  claim fails == db.has_unreviewed_between(student_id, mentor_id)
+
+  earlier = db.unreviewed_between(student_id, mentor_id)
+  if earlier.is_empty() { return }
+
+  // Two people who were paired again before this was refused may have several, each with its own
+  // chaperone.
+  var chaperones = List<Text>()
+  for id in Set.of(earlier.map(it => it.chaperone_id)) { chaperones.push(db.name_of(id)) }
+  (student, mentor) = (db.name_of(student_id), db.name_of(mentor_id))
+  fail calls.invalid(
+    "They can't be paired again until {mentor}'s earlier messages to {student} have been reviewed by {chaperones.join(" and ")}."
+  )
 }
 
 // The new chaperone takes over whatever is unreviewed, so a paused conversation stays paused.

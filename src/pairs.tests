@@ -1,3 +1,4 @@
+import tasks
 import test_tabs { css }
 import server/scenarios { wait }
 import ./account { signed_in }
@@ -6,6 +7,7 @@ import ./main { play }
 import ./people { Name, Someone, id_of, invited }
 import ./private_messages { thread_of, threads_of, whisper }
 import ./inbox
+import ./reviews { catch_up }
 
 // A conversation's id, and its people.
 pub data Trio { id: Text, student: Someone, mentor: Someone, chaperone: Someone }
@@ -166,7 +168,67 @@ test "ending a pairing shuts the mentor out, and the student can still write"
     }
 
     expect signed_in("admin").send(Server.pairs.candidates()).mentors[0].conversations == 0
+    catch_up(trio)
     expect pair_up(trio.student, trio.mentor, trio.chaperone).id != trio.id
+  })
+}
+
+test "the same two aren't paired again until the mentor's earlier messages are all reviewed"
+    with scenarios, test_tabs {
+  play(() => {
+    (trio, halima, office) = (paired(), invited("Halima", :chaperone), signed_in("admin"))
+    say_many(trio.mentor, trio, 5)
+    say(trio.student, trio, "This one is never reviewed")
+    office.send(Server.pairs.end(assignment(trio)))
+    receipts = transcript(trio.chaperone, trio).entries.filter_map(it => it.receipt)
+    trio.chaperone.client.send(Server.reviews.mark(trio.id, receipts[..4]))
+    refusal =
+      "They can't be paired again until Grace's earlier messages to Amina have been reviewed by"
+    for chaperone in [trio.chaperone, halima] {
+      expect pair_up(trio.student, trio.mentor, chaperone) fails e
+        and e.message == "{refusal} Rehema."
+    }
+
+    _ = pair_up(trio.student, invited("Upendo", :mentor), trio.chaperone)
+    _ = pair_up(invited("Neema", :student), trio.mentor, trio.chaperone)
+
+    office.send(Server.pairs.hand_over(assignment(trio), halima.id))
+    tab = office.open_tab("/pairs")
+    tab.click("New pair")
+    for (field, name) in [("Student", "Amina"), ("Mentor", "Grace"), ("Chaperone", "Rehema")] {
+      tab.type(field, name)
+      tab.click(css("[role=option]"))
+    }
+
+    tab.click("Pair them")
+    expect tab.is_visible("{refusal} Halima.")
+
+    halima.client.send(Server.reviews.mark(trio.id, receipts[..5]))
+    tab.click("Pair them")
+    expect tab.is_visible("They're paired, and can start writing.")
+  })
+}
+
+test "a message that's sent as the pairing ends is either refused, or prevents a new pairing"
+    with scenarios {
+  play(() => {
+    (trio, office) = (paired(), signed_in("admin"))
+    (ending, pairing) = (
+      Server.pairs.end(assignment(trio)),
+      Server.pairs.add(trio.student.id, trio.mentor.id, trio.chaperone.id),
+    )
+    simulate(only: [], () => {
+      statuses = tasks.map_index(2, i => {
+        if i == 0 {
+          return trio.mentor.client.post_call(Server.conversations.send(trio.id, "Hi")).status()
+        }
+
+        office.send(ending)
+        office.post_call(pairing).status()
+      })
+
+      expect statuses == [200, 400] or statuses == [404, 200]
+    })
   })
 }
 

@@ -51,6 +51,12 @@ pub State is saved_state.Stored {
     )
     proved require within_week
 
+    no_fresh_start = tx.keeps_rule(
+      "two people aren't paired again while the mentor's messages are unreviewed",
+      is_reviewed_before_pairing(before, after),
+    )
+    proved require no_fresh_start
+
     within_day = tx.keeps_rule(
       "past a day's allowance, nobody sends more than a message a minute",
       is_within_allowance(before, after, tx),
@@ -248,6 +254,15 @@ inline fn is_within_wait(before: State, after: State, tx: Tx) -> Bool {
     if not is_sent_by_mentor(old_row, new_row) { return true }
     waiting = before.messages.all_with_key(it => it.waiting, id).values()
     waiting.all(message => tx.now - message.sent_at < max_wait)
+  })
+}
+
+// Each conversation has its own limits, so a new one would otherwise give the mentor a fresh six.
+// This isn't an invariant, since a pair from before this rule goes on as it is.
+fn is_reviewed_before_pairing(before: State, after: State) -> Bool {
+  after.conversations.all_changes(before.conversations, (_, old_row, new_row) => {
+    (none, some(added)) = (old_row, new_row) else return true
+    before.unreviewed_between(added.student_id, added.mentor_id).is_empty()
   })
 }
 

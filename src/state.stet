@@ -192,6 +192,31 @@ pub fn State.backlog(self, conversation_id: Text) -> Backlog {
   Backlog.of(waiting.map(message => message.sent_at))
 }
 
+// The conversations in which that mentor has unreviewed messages to that student.
+pub fn State.unreviewed_between(self, student_id: Text, mentor_id: Text) -> List<Conversation> {
+  // The rules and the code both call this, so only its claims would notice a slip.
+  claim result.is_empty() == not @has_unreviewed_between(student_id, mentor_id)
+
+  @conversations
+    .all_with_key(it => it.person, student_id)
+    .to_list()
+    .filter(
+      ((id, it)) => it.student_id == student_id
+        and it.mentor_id == mentor_id
+        and @messages.count_by(by => by.waiting, id) > 0
+    )
+    .map(((_, conversation)) => conversation)
+}
+
+pub spec fn State.has_unreviewed_between(self, student_id: Text, mentor_id: Text) -> Bool {
+  any id: Text {
+    @conversations.row(id) is some(conversation)
+      and conversation.student_id == student_id
+      and conversation.mentor_id == mentor_id
+      and @waiting_messages(id).size() > 0
+  }
+}
+
 // How many messages someone has sent today, in all of their conversations.
 pub spec fn State.sent_today(self, person_id: Text, now: Moment) -> Int {
   @messages.rows_with(it => it.written, (person_id, time.date(now + 3h))).size()

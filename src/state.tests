@@ -121,6 +121,23 @@ test "a mentor can't send once a message has waited a week" {
     == expected
 }
 
+test "two people aren't paired again while the mentor's messages are unreviewed" {
+  var ended = with_waiting(1)
+  ended.conversations.put("c", Conversation { ..trio, is_ended: true })
+  again = Conversation { ..trio, chaperone_id: each("rehema", "office") }
+  expect not is_allowed("office", ended, db => db.conversations.put("d", again))
+
+  // A pair from before this rule goes on.
+  var older = copy ended
+  older.conversations.put("d", trio)
+  expect is_allowed("grace", older, db => db.messages.put(("d", 1), message_from("grace", :mentor)))
+  expect is_allowed("office", older, db => db.conversations.put("d", again))
+
+  review(edit ended, 1, "rehema")
+  ended.messages.insert(("c", 2), message_from("amina", :student))
+  expect is_allowed("office", ended, db => db.conversations.put("d", again))
+}
+
 test "past a day's allowance of either kind, nobody sends more than a message a minute" {
   // The epoch is 03:00 in Tanzania, so the next day begins 21 hours later.
   last = Moment.epoch() + each(0s, 21h - 30s)
