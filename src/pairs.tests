@@ -1,13 +1,14 @@
 import tasks
 import test_tabs { css }
-import server/scenarios { wait }
-import ./account { signed_in }
+import server/scenarios { anonymous, becomes_true, checkpoint, wait }
+import ./account { mailed_code, signed_in }
 import ./conversations { open_conversation, say, say_many, transcript }
 import ./main { play }
 import ./people { Name, Someone, id_of, invited }
 import ./private_messages { thread_of, threads_of, whisper }
 import ./inbox
 import ./reviews { catch_up }
+import ./reset
 
 // A conversation's id, and its people.
 pub data Trio { id: Text, student: Someone, mentor: Someone, chaperone: Someone }
@@ -117,6 +118,40 @@ test "a disabled chaperone is replaced, and the mentor waits for the new one"
 
     open_conversation(zawadi, trio).click("Mark 6 reviewed, up to here")
     say(trio.mentor, trio, "Hello again")
+  })
+}
+
+test "a student and the coordinator are warned until her chaperone has joined"
+    with scenarios, test_tabs {
+  (role, is_handed_over) = (each(Role.chaperone, :coordinator), each(false, true))
+  play(() => {
+    (other, admin, since) = (paired("Neema", "Grace", "Halima"), signed_in("admin"), checkpoint())
+    admin.send(Server.people.invite("Rehema", "rehema@example.com", role))
+    (zawadi, rehema_id) = (invited("Zawadi", :student), id_of(admin, "Rehema"))
+    code = mailed_code("rehema", since)
+    if is_handed_over {
+      trio = pair_up(zawadi, other.mentor, other.chaperone)
+      admin.send(Server.pairs.hand_over(assignment(trio), rehema_id))
+    } else {
+      _ = admin.send(Server.pairs.add(zawadi.id, other.mentor.id, rehema_id))
+    }
+
+    (phone, office) = (zawadi.client.open_tab("/private/{rehema_id}"), admin.open_tab("/pairs"))
+    expect phone.texts(css(".alert")) == [
+      "Rehema hasn't joined yet, so won't see what you write for now. If it can't wait, tell a teacher whom you trust, or call 116.",
+    ]
+    phone.type("Write privately to Rehema", "Hello?")
+    phone.click("Send")
+    expect phone.is_visible("Not seen yet")
+    expect office.texts(css("tbody tr")).sorted() == [
+      "Neema Grace Halima 0 of 6 Caught up Not yet",
+      "Zawadi Grace Rehema 0 of 6 Chaperone hasn't joined Caught up Not yet",
+    ]
+
+    anonymous().send(Server.reset.set_password(code, "a-password"))
+    expect becomes_true(5s, () => phone.count(css(".alert")) == 0)
+    expect becomes_true(5s, () => not office.is_visible("Chaperone hasn't joined"))
+    expect threads_of(Someone { id: rehema_id, client: signed_in("rehema") }) == ["Zawadi 1"]
   })
 }
 

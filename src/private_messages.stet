@@ -1,12 +1,13 @@
 // What a student and her chaperone write to each other alone.
 import calls
 import server/backend { Tx, User }
+import server/members { Members }
 import ../share/limits { page_size }
 import ../share/slowing
 import ./access
 import ./paging { Span }
 import ./reminders
-import ./state { MessageText, PrivateMessage, State, Thread }
+import ./state { database, MessageText, PrivateMessage, State, Thread }
 
 pub data ThreadSummary {
   key other_id: Text,
@@ -88,6 +89,16 @@ export query open(user: User, db: State, other_id: Text, start: Int?) -> Private
     first_unread: unread_numbers(db, user, thread).first(),
     seen_through: db.read_counts(thread).1,
   }
+}
+
+// Whether the student's chaperone has yet to accept her invitation. This isn't part of `open`,
+// since a query that takes `db` can't read the accounts.
+export query is_awaiting_chaperone(user: User, other_id: Text) -> Bool {
+  awaits_chaperone(user, database.state(), database.members(), other_id)
+}
+
+pub fn awaits_chaperone(user: User, db: State, accounts: Members, other_id: Text) -> Bool {
+  access.thread(db, user, other_id).is_student and accounts.get(other_id)?.invited == true
 }
 
 // A message goes to the person whom the writer chose, and is never passed to a new chaperone.

@@ -4,6 +4,7 @@
 import calls { CallError }
 import error { Error }
 import server/backend { Now, Staff, Tx, User }
+import server/members { Members }
 import ./account
 import ./conversations
 import ./inbox
@@ -140,5 +141,21 @@ pub fn threads_show_a_mentor_nothing(
     outcome(() => private_messages.list(user, db)),
     outcome(() => private_messages.open(user, db, other_id, start)),
   )
+  proof_only(identical(before, after))
+}
+
+pub fn invitations_show_a_mentor_nothing(
+  edit db: State,
+  other: State,
+  accounts: Members,
+  user: User,
+  other_id: Text,
+) -> ProofOnly<Bool> fails nothing {
+  claim result
+
+  if db.people.get(user.id)?.role != :mentor { return proof_only(true) }
+  before = outcome(() => private_messages.awaits_chaperone(user, db, accounts, other_id))
+  db.take_private_threads_from(other)
+  after = outcome(() => private_messages.awaits_chaperone(user, db, accounts, other_id))
   proof_only(identical(before, after))
 }

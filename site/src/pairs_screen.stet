@@ -7,6 +7,7 @@ import widgets/dialog
 import widgets/menus
 import widgets/relative_time { RelativeTime }
 import ../../src/pairs { Pair }
+import ../../src/people
 import ./layout { Shell }
 import ./pace_views { Meter, Outlook }
 import ./pairs_forms { HandOverDialog, PairDialog }
@@ -49,6 +50,8 @@ fn Row.of(pair: Pair) -> Row {
 view PairsScreen() at "/pairs" in Shell {
   live all_pairs = await Server.pairs.list()
   live candidates = await Server.pairs.candidates()
+  live everyone = await Server.people.list()
+  live accounts = Map.of(@everyone, account => (account.id, account))
   live columns = [
     data_table.column("student", "Student"),
     data_table.column("mentor", "Mentor"),
@@ -83,7 +86,12 @@ view PairsScreen() at "/pairs" in Shell {
         pair = @all_pairs.first_where(it => it.id == row.id) else return
         match field {
           "waiting" => <Meter standing={pair.standing}/>
-          "status" => <span class="badges"><StatusCell pair={pair}/></span>
+          "status" => <span class="badges">
+            if @accounts.get(pair.assignment.chaperone_id)?.status == :invited {
+              <span class="badge danger">"Chaperone hasn't joined"</span>
+            }
+            <StatusCell pair={pair}/>
+          </span>
           "actions" => <PairActions pair={pair} on.hand_over={@handing_over_id = pair.id}/>
           "last_review" => if row.last_review is some(at) {
             <RelativeTime at={at} is_past={true}/>

@@ -10,6 +10,7 @@ import ./outbox
 
 view PrivateScreen(other_id: Text, start: Int? = none) at "/private/{other_id}" in InboxLayout {
   live thread = await Server.private_messages.open(other_id, start)
+  live is_awaited = await Server.private_messages.is_awaiting_chaperone(other_id)
   var sent_count = 0
 
   // Nothing is marked as seen while there are unread messages on an earlier page.
@@ -34,7 +35,7 @@ view PrivateScreen(other_id: Text, start: Int? = none) at "/private/{other_id}" 
       <Entries other_id={other_id} thread={@thread}/>
     </div>
     <footer>
-      <Notice thread={@thread}/>
+      <Notice thread={@thread} is_awaited={@is_awaited}/>
       // A message that was waiting when the chaperone changed stays on show, to be copied.
       if @thread.is_open or outbox.kept.has(:private(other_id)) {
         // Students often share a phone, so a draft isn't stored on it.
@@ -110,7 +111,7 @@ view Entries(other_id: Text, thread: PrivateTranscript) {
   </ol>
 }
 
-view Notice(thread: PrivateTranscript) {
+view Notice(thread: PrivateTranscript, is_awaited: Bool) {
   if not thread.is_open {
     <p class="alert" role="status">
       if thread.is_student {
@@ -119,9 +120,14 @@ view Notice(thread: PrivateTranscript) {
         "You're no longer {thread.name}'s chaperone. Her new one can't see these messages."
       }
     </p>
-  } else if thread.is_other_disabled {
+  } else if thread.is_other_disabled or is_awaited {
+    reason = if thread.is_other_disabled {
+      "can't sign in at the moment"
+    } else {
+      "hasn't joined yet"
+    }
     <p class="alert warning" role="status">
-      "{thread.name} can't sign in at the moment, so won't see what you write for now."
+      "{thread.name} {reason}, so won't see what you write for now."
       if thread.is_student {
         " If it can't wait, tell a teacher whom you trust, or call 116."
       }
