@@ -4,7 +4,7 @@ import server/scenarios { anonymous, becomes_true, checkpoint, wait }
 import ./account { mailed_code, signed_in }
 import ./conversations { open_conversation, say, say_many, transcript }
 import ./main { play }
-import ./people { Name, Someone, id_of, invited }
+import ./people { Name, Someone, id_of, invited, invited_at }
 import ./private_messages { thread_of, threads_of, whisper }
 import ./inbox
 import ./reviews { catch_up }
@@ -39,6 +39,34 @@ test "a coordinator pairs a student with a mentor, and gives them a chaperone"
       "Amina Grace Rehema 0 of 6 Caught up Not yet",
       "Neema Grace Coordinator 0 of 6 Caught up Not yet",
     ]
+  })
+}
+
+test "two students with one name are told apart by their addresses, which only a coordinator sees"
+    with scenarios, test_tabs {
+  play(() => {
+    (_, second) =
+      (invited_at("n1", "Neema John", :student), invited_at("n2", "Neema John", :student))
+    (mary, grace) = (invited("Mary", :mentor), invited("Grace", :chaperone))
+    office = signed_in("admin").open_tab("/pairs")
+    office.click("New pair")
+    office.type("Student", "neema")
+    labels = ["n1", "n2"].map(login => "Neema John, {login}@example.com (0 conversations)")
+    expect office.texts(css("[role=option]")).sorted() == labels
+    office.type("Student", "n2")
+    expect office.texts(css("[role=option]")) == labels[1..]
+
+    trio = pair_up(second, mary, grace)
+    whisper(second, grace, "Hello")
+    tabs = [
+      open_conversation(mary, trio),
+      open_conversation(grace, trio),
+      grace.client.open_tab("/private/{second.id}"),
+    ]
+    for tab in tabs {
+      expect tab.screen().contains("Neema John")
+      expect not (tab.screen() + tab.received_text()).contains("@example.com")
+    }
   })
 }
 

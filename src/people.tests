@@ -10,10 +10,15 @@ pub data Someone { id: Text, client: TestClient }
 
 // Returns someone who has been invited, and has signed in. Their address is from their first name.
 pub fn invited(name: Name, role: Role) -> Someone {
-  (office, since, login) = (signed_in("admin"), checkpoint(), name.cut(' ').0.lower_ascii())
-  office.send(Server.people.invite(name, "{login}@example.com", role))
+  invited_at(name.cut(' ').0.lower_ascii(), name, role)
+}
+
+pub fn invited_at(login: Str, name: Name, role: Role) -> Someone {
+  (office, since, email) = (signed_in("admin"), checkpoint(), "{login}@example.com")
+  office.send(Server.people.invite(name, email, role))
   anonymous().send(Server.reset.set_password(mailed_code(login, since), "a-password"))
-  Someone { id: id_of(office, name), client: signed_in(login) }
+  account = office.send(Server.people.list()).first_where(it => it.email == email) else panic("not listed")
+  Someone { id: account.id, client: signed_in(login) }
 }
 
 pub fn id_of(office: TestClient, name: Str) -> Text {
