@@ -1,5 +1,5 @@
 import tasks
-import test_tabs { css }
+import test_tabs { BrowserTab, css }
 import server/scenarios { anonymous, becomes_true, checkpoint, wait }
 import ./account { mailed_code, signed_in }
 import ./conversations { open_conversation, say, say_many, transcript }
@@ -68,6 +68,51 @@ test "two students with one name are told apart by their addresses, which only a
       expect not (tab.screen() + tab.received_text()).contains("@example.com")
     }
   })
+}
+
+// Types someone's address in a field, and picks the one person whom that leaves.
+fn choose(tab: BrowserTab, field: Str, email: Str) {
+  tab.type(field, "John")
+  offered = tab.texts(css("[role=option]"))
+  expect offered.size > 1 and Set.of(offered).size == offered.size
+  tab.type(field, email)
+  tab.click(css("[role=option]", showing: email))
+}
+
+test "whoever is chosen by their address gets the seat, though everyone has the same name"
+    with scenarios, test_tabs {
+  set_time_limit(3m)
+  chosen = each(0..3)
+  successor = (chosen + each(1, 2)) % 3
+  play(() => {
+    (students, mentors, chaperones) =
+      (namesakes(:student), namesakes(:mentor), namesakes(:chaperone))
+    office = signed_in("admin").open_tab("/pairs")
+    office.click("New pair")
+    for field in ["Student", "Mentor", "Chaperone"] {
+      choose(office, field, "{field.lower_ascii()}{chosen}@example.com")
+    }
+
+    office.click("Pair them")
+    for seat in [students, mentors, chaperones] { expect seated(seat) == [chosen] }
+
+    office.click("Actions for Neema John and Neema John")
+    office.click("Change the chaperone…")
+    choose(office, "New chaperone", "chaperone{successor}@example.com")
+    office.click("Hand over")
+    expect seated(chaperones) == [successor]
+  })
+}
+
+fn namesakes(role: Role) -> List<Someone> {
+  List.filled_by(3, i => invited_at("{role.name}{i}", "Neema John", role))
+}
+
+// The positions of those who have a conversation.
+fn seated(people: [Someone]) -> List<Int> {
+  List
+    .filled_by(people.size, i => Int(i))
+    .filter(i => people[i].client.send(Server.account.me()).has_conversations)
 }
 
 test "a pairing is refused if it's a repeat, or someone doesn't fit their seat" with scenarios {
