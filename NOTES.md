@@ -32,6 +32,7 @@ The rules:
 - A chaperone has caught up once fewer than six of the mentor's messages are unreviewed, and none of those is a week old. She needn't reach the end.
 - Only the mentor's messages count toward the limits. The chaperone reviews the student's too, but those never stop a conversation, bring a morning mail or prevent a new pairing.
 - The conversation that's closer to stopping is the one that has used up more of its nearer limit. Five days of seven is more than four messages of six.
+- Two people may have the same name. So wherever a coordinator chooses someone for a pair or a handover, each is shown with their email address, and she can search by either.
 - A student and a mentor have only one conversation at a time. Either may be in several pairs, and each pair has its own limits.
 - A conversation comes in pages of 50 messages. A student and a mentor open it at the latest. A chaperone opens it at her place, with the 20 messages before that above it.
 - A new chaperone takes over whatever is unreviewed, and the conversation announces her. The old one loses the conversation. She and the student can still read their private thread, but neither can add to it.

@@ -29,7 +29,7 @@ The proofs are about the server. They take on trust the store's own code, its ra
 | A mentor gets no sign of private messages | Writing or reading in a private thread changes no other table of the app's. Whatever private messages exist, a mentor gets the same reply or refusal from their conversation, list and account queries, from sending and marking as read, and from every private call. So does a coordinator from her lists of pairs and candidates | Live updates, signing in, and a coordinator's other calls. Those and the rest are tried while a conversation is going, paused, handed over and ended. How long a reply takes is neither proved nor tested |
 | Closest to stopping first | The lists that a chaperone and a coordinator are sent have all of their conversations and no others, in order of the nearer limit, whether or not they've ended. A chaperone's never has a paused one below one that's going | The order of ties, and that the page keeps the order |
 | The morning mail | A chaperone is due one just when a conversation of hers, ended or not, has four or more of the mentor's messages unreviewed, or one with 56 hours or less of its week left, or when a student's private message to her is unread | Its words and figures, and that she gets just one, at 07:00 or once the relay is back. The mail about a private message, and that it outlasts an outage, a refusal or a disabled account |
-| Who reads what | Just a conversation's three people can open it, and its mentor only until it ends. A student and her chaperone can open their thread, and whoever opens one is only shown messages from a thread of their own | That the pages of messages leave none out, and that a coordinator's other calls show no message. That a private draft isn't stored on the phone |
+| Who reads what | Just a conversation's three people can open it, and its mentor only until it ends. A student and her chaperone can open their thread, and whoever opens one is only shown messages from a thread of their own | That the pages of messages leave none out, that a coordinator's other calls show no message, and that only she sees anyone else's email address. That a private draft isn't stored on the phone |
 | Nobody forges or erases anything | Only a conversation's own people write in it, each as themselves, apart from a coordinator's announcements. Only a student and her chaperone write in their thread, and neither can mark it as seen by the other. No message is edited or deleted, and no role changes. Only an account with a coordinator's rank changes people and pairs, and each seat has the right role | That only a coordinator has that rank. That the first coordinator is added with it is checked when she's added |
 
 The compiler also checks that only `reviews.mark` calls the one function that reviews a message, and that only the exports in src/private_messages.stet can get a private thread. Beyond those, only the mail jobs can ask whether a chaperone has one unread. These checks stop at src/state.stet and its parts, which own those tables, so read any function that's added there. src/main.tests compares the whole server with a plain model, over random runs of messages, reviews, handovers, endings, new pairings, waits and crashes.

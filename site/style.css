@@ -14,6 +14,7 @@
 .shell:has(.inbox) > header { padding-inline: 1.25rem }
 .account-button { padding-inline: 0.25rem }
 dialog [role=combobox] { width: 100% }
+dialog [role=option] { white-space: normal; overflow-wrap: anywhere }
 .badges { display: inline-flex; flex-wrap: wrap; align-items: center; gap: 0.25rem 0.5rem }
 .person { display: inline-flex; align-items: center; gap: 0.6rem; font-weight: 500 }
 

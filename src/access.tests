@@ -4,9 +4,10 @@ import server/two_worlds
 import ./account { signed_in }
 import ./main { play }
 import ./pairs { Stage, assignment, pair_up, paired, paired_at }
-import ./people { invited }
+import ./people { id_of, invited }
 import ./private_messages { whisper }
 import ./reviews { catch_up }
+import ../share/roles { Role }
 import ./conversations { say }
 
 // This fails if someone can see or change what's another's, or use what's only for coordinators. It
@@ -102,6 +103,31 @@ test "only a coordinator can tell what someone's email address is" with scenario
       () => office.post_call(Server.people.invite("Ann", "ann@example.com", :student)),
       () => office.post_call(Server.people.invite("Ann", "amy@example.com", :student)),
     )
+  })
+}
+
+test "nor can the people who share a conversation with them" with scenarios {
+  set_time_limit(5m)
+  role = each(Role.student, :mentor, :chaperone)
+  two_worlds.run(play, worlds => {
+    (office, trio) = (signed_in("admin"), paired())
+    _ = worlds.secretly_either(
+      owner: office,
+      outsiders: [trio.student.client, trio.mentor.client, trio.chaperone.client],
+      () => office.post_call(Server.people.invite("Ann", "ann@example.com", role)),
+      () => office.post_call(Server.people.invite("Ann", "amy@example.com", role)),
+    )
+
+    var seats = [trio.student.id, trio.mentor.id, trio.chaperone.id]
+    seats[Int(role)] = id_of(office, "Ann")
+    handing_over = Server.pairs.hand_over(assignment(trio), id_of(office, "Coordinator"))
+    for outsider in [trio.student, trio.mentor, trio.chaperone] {
+      expect outsider.client.send(handing_over) fails e and e.kind is :forbidden
+    }
+
+    office.send(handing_over)
+    office.send(Server.pairs.end(assignment(trio)))
+    _ = office.send(Server.pairs.add(seats[0], seats[1], seats[2]))
   })
 }
 

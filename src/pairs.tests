@@ -29,11 +29,11 @@ test "a coordinator pairs a student with a mentor, and gives them a chaperone"
     office = signed_in("admin").open_tab("/pairs")
     office.click("New pair")
     office.type("Student", "nee")
-    office.click("Neema (0 conversations)")
+    office.click("Neema, neema@example.com (0 conversations)")
     office.type("Mentor", "g")
-    office.click("Grace (1 conversation)")
+    office.click("Grace, grace@example.com (1 conversation)")
     office.type("Chaperone", "coord")
-    office.click("Coordinator (0 conversations)")
+    office.click("Coordinator, admin@example.com (0 conversations)")
     office.click("Pair them")
     expect office.texts(css("tbody tr")).sorted() == [
       "Amina Grace Rehema 0 of 6 Caught up Not yet",
@@ -183,7 +183,7 @@ test "a disabled chaperone is replaced, and the mentor waits for the new one"
     office.click("Actions for Amina and Grace")
     office.click("Change the chaperone…")
     office.type("New chaperone", "z")
-    office.click("Zawadi (0 conversations)")
+    office.click("Zawadi, zawadi@example.com (0 conversations)")
     office.click("Hand over")
     expect open_conversation(trio.mentor, trio)
       .is_visible("Zawadi has taken over from Rehema as chaperone.")

@@ -5,8 +5,12 @@ import widgets/combobox { Option, SearchableSelect }
 import widgets/dialog { Dialog }
 import widgets/toasts
 import ../../src/pairs { Candidate, Candidates, Pair }
+import ../../src/people { Account }
 
-pub view PairDialog(candidates: Candidates, on.close) {
+// By id. Two people can have one name, so each is shown with their email address.
+pub type Accounts = Map<Text, Account>
+
+pub view PairDialog(candidates: Candidates, accounts: Accounts, on.close) {
   <Dialog aria-label="New pair" on.close={on.close()}>
     <h2>"New pair"</h2>
     // allow(unchecked-edit): The form adds a pair, and its fields start blank.
@@ -17,9 +21,9 @@ pub view PairDialog(candidates: Candidates, on.close) {
         on.close()
       }
     >
-      <PersonField label="Student" name="student_id" people={candidates.students}/>
-      <PersonField label="Mentor" name="mentor_id" people={candidates.mentors}/>
-      <PersonField label="Chaperone" name="chaperone_id" people={candidates.chaperones}/>
+      <PersonField label="Student" name="student_id" people={candidates.students} accounts={accounts}/>
+      <PersonField label="Mentor" name="mentor_id" people={candidates.mentors} accounts={accounts}/>
+      <PersonField label="Chaperone" name="chaperone_id" people={candidates.chaperones} accounts={accounts}/>
       <footer>
         <button type="button" on.click={on.close()}>"Cancel"</button>
         <button class="primary">"Pair them"</button>
@@ -28,7 +32,7 @@ pub view PairDialog(candidates: Candidates, on.close) {
   </Dialog>
 }
 
-pub view HandOverDialog(pair: Pair, chaperones: [Candidate], on.close) {
+pub view HandOverDialog(pair: Pair, chaperones: [Candidate], accounts: Accounts, on.close) {
   live decision = calls.deciding_on(pair.assignment)
   live others = chaperones.filter(person => person.id != pair.assignment.chaperone_id)
 
@@ -43,7 +47,7 @@ pub view HandOverDialog(pair: Pair, chaperones: [Candidate], on.close) {
         on.close()
       }
     >
-      <PersonField label="New chaperone" name="chaperone_id" people={@others}/>
+      <PersonField label="New chaperone" name="chaperone_id" people={@others} accounts={accounts}/>
       <footer>
         <button type="button" on.click={on.close()}>"Cancel"</button>
         <button class="primary">"Hand over"</button>
@@ -52,18 +56,22 @@ pub view HandOverDialog(pair: Pair, chaperones: [Candidate], on.close) {
   </Dialog>
 }
 
-view PersonField(label: Str, name: HtmlName, people: [Candidate]) {
+view PersonField(label: Str, name: HtmlName, people: [Candidate], accounts: Accounts) {
   var search = ""
-  live matches = people.filter(person => text_search.contains(person.name, @search))
+  live matches = people.filter_map(person => {
+    email = try accounts.get(person.id)?.email
+    is_match = text_search.contains(person.name, @search) or text_search.contains(email, @search)
+    if is_match { option_for(person, email) } else { none }
+  })
 
   <div>
     <label>
       {label}
       <SearchableSelect
         name={name}
-        options={@matches.map(option_for)}
+        options={@matches}
         no_options="Nobody matches. Invite them under People first."
-        placeholder="Type a name"
+        placeholder="Type a name or an email address"
         required
         on.search={@search = value}
       />
@@ -71,7 +79,7 @@ view PersonField(label: Str, name: HtmlName, people: [Candidate]) {
   </div>
 }
 
-fn option_for(person: Candidate) -> Option {
+fn option_for(person: Candidate, email: Str) -> Option {
   load = person.conversations.with_noun("conversation", "conversations")
-  Option { value: person.id, label: "{person.name} ({load})" }
+  Option { value: person.id, label: "{person.name}, {email} ({load})" }
 }

@@ -103,13 +103,14 @@ view PairsScreen() at "/pairs" in Shell {
       }
     </DataTable>
     if @is_pairing {
-      <PairDialog candidates={@candidates} on.close={@is_pairing = false}/>
+      <PairDialog candidates={@candidates} accounts={@accounts} on.close={@is_pairing = false}/>
     }
     if @all_pairs.first_where(pair => pair.id == @handing_over_id) is some(pair) {
       <HandOverDialog
         key={pair.id}
         pair={pair}
         chaperones={@candidates.chaperones}
+        accounts={@accounts}
         on.close={@handing_over_id = none}
       />
     }
