@@ -1,5 +1,4 @@
 // The parts that a conversation and a private thread are both drawn from.
-import form_state
 import icons { Icon }
 import locale
 import ./outbox { Destination }
@@ -40,14 +39,15 @@ pub view Composer(to: Destination, label: Str, is_held: Bool = false, on.sent, .
   live kept = outbox.kept.get(to)
   live is_waiting = @kept?.is_waiting == true
   var was_waiting = false
+  var sent_late = 0
 
   // A message that has to wait stays in the field, since the page would warn of lost typing if the
-  // form were reset before it's saved.
+  // form were reset before it's saved. A new field takes its place once it has gone.
   task clear_once_sent {
     restart on @kept
 
     if @was_waiting and @kept is none {
-      await form_state.enter("composer", "text", "")
+      @sent_late += 1
       on.sent()
     }
 
@@ -62,7 +62,6 @@ pub view Composer(to: Destination, label: Str, is_held: Bool = false, on.sent, .
   }
   // allow(unchecked-edit): The form adds a message, and only starts from one that has yet to be saved.
   <form
-    id="composer"
     class="composer"
     key={1}
     on.submit={
@@ -76,6 +75,7 @@ pub view Composer(to: Destination, label: Str, is_held: Bool = false, on.sent, .
   >
     <div>
       <textarea
+        key={@sent_late}
         name="text"
         rows="1"
         aria-label={label}
