@@ -237,6 +237,33 @@ test "if it can't go after all, she's told, and still has the text" with test_ta
   })
 }
 
+test "a second message goes from a hidden tab, and a third leaves no trace if she signs out"
+    with test_tabs {
+  set_time_limit(3m)
+  play(() => {
+    trio = Kind.private.used_up()
+    amina = ask_for_help(:private, trio)
+    wait(61s)
+    amina.type(css("textarea"), "Are you there?")
+    amina.click("Send")
+    amina.hide()
+    wait(61s)
+    amina.show()
+    expect Kind.private.received(trio) == ["Please help me", "Are you there?"] and is_done(amina)
+
+    amina.type(css("textarea"), "A secret")
+    amina.click("Send")
+    amina.click("Your account")
+    amina.click("Sign out")
+    for _ in 0..2 {
+      expect not amina.screen().contains("secret") and not has_stored(amina, "secret")
+      wait(2m)
+    }
+
+    expect amina.is_visible("Karibu")
+  })
+}
+
 test "a slowed mentor is still stopped at six" {
   set_time_limit(3m)
   play(() => {
