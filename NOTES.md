@@ -1,7 +1,7 @@
 # Notes
 
 ## Open questions
-None.
+- **Should the coordinator's table of pairs show email addresses too?** Today only the dialogs do. So two students with one name and the same mentor look alike in the table, where she picks the pair to hand over or end.
 
 ## Rules that always hold
 Who may see and do what:
@@ -37,7 +37,7 @@ The rules:
 - A conversation comes in pages of 50 messages. A student and a mentor open it at the latest. A chaperone opens it at her place, with the 20 messages before that above it.
 - A new chaperone takes over whatever is unreviewed, and the conversation announces her. The old one loses the conversation. She and the student can still read their private thread, but neither can add to it.
 - Ending a pairing can't be undone. The mentor loses the conversation. The student keeps it and its chaperone, and can still write in it.
-- An ended conversation with unreviewed messages from the mentor keeps the place in both lists that it would have had if it had gone on, and brings the morning mail on the same terms. The lists show that it has ended and how many are waiting, and nothing calls it paused.
+- An ended conversation with unreviewed messages from the mentor keeps the place in both lists that it would have had if it had gone on, and brings the morning mail on the same terms. The lists show that it has ended and how many are waiting, the mail counts it on a line of its own, and nothing calls it paused.
 - A refusal to pair the same two again names whoever chaperones the unreviewed messages now. A pair that already exists goes on, whatever an earlier conversation of theirs has unreviewed.
 - A chaperone who hasn't accepted her invitation may be given a student. Until she joins, the coordinator's list flags the pair as "Chaperone hasn't joined", and the student's private thread warns her and gives 116. She can still send.
 - Disabling a chaperone doesn't hand over her conversations. The coordinator's list flags them, and her students' private threads warn that she can't sign in.

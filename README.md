@@ -24,12 +24,12 @@ The proofs are about the server. They take on trust the store's own code, its ra
 | The mentor's limits | A mentor's message is accepted exactly when the pairing is going, fewer than six of their own in it are unreviewed, none of those is a week old, and they aren't being slowed as below. No other change can save one past either limit | That messages sent at once take turns, and that one sent twice is saved once |
 | Pairing again gives no fresh six | No change pairs two people while any of the mentor's earlier messages to that student is unreviewed, and the check for that refuses no other pairing | That the refusal names the chaperone, and that the same two have only one conversation going. Pairs from before this rule aren't covered |
 | A student can always write | Her message, in her conversation or privately to its chaperone, is only refused if she has sent 2,000 of that kind today, and one of that kind in the last minute. Otherwise it's added as she wrote it. None of the rules about saved data can then reject it | That the call doesn't panic, which is tried with a thousand messages unread and with the longest message. That the page lets her send, and sends a slowed message by itself, once |
-| One account can't fill the server at once | Past 2,000 messages in a day, nobody saves one within a minute of their last, apart from a coordinator's announcements. The same goes for private ones, which are counted apart | That everyone else can go on after such a day, on a server with 128 MB (test/flood.mjs) |
+| One account can't fill the server at once | Past 2,000 messages in a day, nobody saves one within a minute of their last, apart from a coordinator's announcements. The same goes for private ones, which are counted apart | That everyone else can go on after such a flood, on a server with 128 MB, and that marking messages as read 100,000 times doesn't shut the account out (test/flood.mjs) |
 | A review covers what was on the screen | A review marks exactly the unreviewed messages whose receipts it's given. It's refused just when it isn't the chaperone's, or would skip a message. It's never undone. A receipt is a new random id, and opening a conversation gives one only to the chaperone, beside its message's whole text | That no other reply has a receipt, that a button passes just those drawn above it, and that her page holds still as messages arrive |
 | A mentor gets no sign of private messages | Writing or reading in a private thread changes no other table of the app's. Whatever private messages exist, a mentor gets the same reply or refusal from their conversation, list and account queries, from sending and marking as read, and from every private call. So does a coordinator from her lists of pairs and candidates | Live updates, signing in, and a coordinator's other calls. Those and the rest are tried while a conversation is going, paused, handed over and ended. How long a reply takes is neither proved nor tested |
 | Closest to stopping first | The lists that a chaperone and a coordinator are sent have all of their conversations and no others, in order of the nearer limit, whether or not they've ended. A chaperone's never has a paused one below one that's going | The order of ties, and that the page keeps the order |
 | The morning mail | A chaperone is due one just when a conversation of hers, ended or not, has four or more of the mentor's messages unreviewed, or one with 56 hours or less of its week left, or when a student's private message to her is unread | Its words and figures, and that she gets just one, at 07:00 or once the relay is back. The mail about a private message, and that it outlasts an outage, a refusal or a disabled account |
-| Who reads what | Just a conversation's three people can open it, and its mentor only until it ends. A student and her chaperone can open their thread, and whoever opens one is only shown messages from a thread of their own | That the pages of messages leave none out, that a coordinator's other calls show no message, and that only she sees anyone else's email address. That a private draft isn't stored on the phone |
+| Who reads what | Just a conversation's three people can open it, and its mentor only until it ends. A student and her chaperone can open their thread, and whoever opens one is only shown messages from a thread of their own | That the pages of messages leave none out, that a coordinator's other calls show no message, and that only she sees anyone else's email address. The warnings about a chaperone who hasn't joined. That a private draft isn't stored on the phone |
 | Nobody forges or erases anything | Only a conversation's own people write in it, each as themselves, apart from a coordinator's announcements. Only a student and her chaperone write in their thread, and neither can mark it as seen by the other. No message is edited or deleted, and no role changes. Only an account with a coordinator's rank changes people and pairs, and each seat has the right role | That only a coordinator has that rank. That the first coordinator is added with it is checked when she's added |
 
 The compiler also checks that only `reviews.mark` calls the one function that reviews a message, and that only the exports in src/private_messages.stet can get a private thread. Beyond those, only the mail jobs can ask whether a chaperone has one unread. These checks stop at src/state.stet and its parts, which own those tables, so read any function that's added there. src/main.tests compares the whole server with a plain model, over random runs of messages, reviews, handovers, endings, new pairings, waits and crashes.
@@ -40,6 +40,7 @@ No program can tell whether a chaperone has really read a message. Here her log 
 - src/state.stet has the saved data, src/rules.stet its rules, and src/pace.stet the two limits.
 - src/access.stet says who may do what. The private tables can only be reached through src/private_threads.stet, and src/secrecy.stet has the proofs about them. The claims about a call are at the top of its export.
 - The other files in src/ export what the screens in site/src/ call, and send the mail. Their .tests files play each feature as several people, through the real page and server.
+- site/src/outbox.stet sends each message, and keeps one that's slowed until its turn.
 - The page uses Stet's look, data table, dialogs, menus, toasts and combobox. It leaves extra/panes, since the list needs no resizing and a phone shows one side at a time. It leaves tabs too, since a private thread is safer on a screen of its own than one tab away from the mentor.
 
 ## Putting it online
