@@ -17,7 +17,8 @@ pub fn invited_at(login: Str, name: Name, role: Role) -> Someone {
   (office, since, email) = (signed_in("admin"), checkpoint(), "{login}@example.com")
   office.send(Server.people.invite(name, email, role))
   anonymous().send(Server.reset.set_password(mailed_code(login, since), "a-password"))
-  account = office.send(Server.people.list()).first_where(it => it.email == email) else panic("not listed")
+  account =
+    office.send(Server.people.list()).first_where(it => it.email == email) else panic("not listed")
   Someone { id: account.id, client: signed_in(login) }
 }
 

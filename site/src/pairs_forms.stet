@@ -21,9 +21,19 @@ pub view PairDialog(candidates: Candidates, accounts: Accounts, on.close) {
         on.close()
       }
     >
-      <PersonField label="Student" name="student_id" people={candidates.students} accounts={accounts}/>
+      <PersonField
+        label="Student"
+        name="student_id"
+        people={candidates.students}
+        accounts={accounts}
+      />
       <PersonField label="Mentor" name="mentor_id" people={candidates.mentors} accounts={accounts}/>
-      <PersonField label="Chaperone" name="chaperone_id" people={candidates.chaperones} accounts={accounts}/>
+      <PersonField
+        label="Chaperone"
+        name="chaperone_id"
+        people={candidates.chaperones}
+        accounts={accounts}
+      />
       <footer>
         <button type="button" on.click={on.close()}>"Cancel"</button>
         <button class="primary">"Pair them"</button>
