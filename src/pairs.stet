@@ -19,6 +19,8 @@ pub data Pair {
   key id: Text,
   assignment: Assignment,
   is_chaperone_disabled: Bool,
+  student_id: Text,
+  mentor_id: Text,
   student: Text,
   mentor: Text,
   chaperone: Text,
@@ -39,6 +41,8 @@ export query list(_: Staff, db: State, now: Now) -> List<Pair> {
       id,
       assignment: Assignment.of(id, conversation),
       is_chaperone_disabled: active_role(db, conversation.chaperone_id) is none,
+      student_id: conversation.student_id,
+      mentor_id: conversation.mentor_id,
       student: db.name_of(conversation.student_id),
       mentor: db.name_of(conversation.mentor_id),
       chaperone: db.name_of(conversation.chaperone_id),

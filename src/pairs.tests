@@ -70,6 +70,35 @@ test "two students with one name are told apart by their addresses, which only a
   })
 }
 
+test "the table of pairs shows the address beside a name that two people share, and no other"
+    with scenarios, test_tabs {
+  play(() => {
+    (asha, admin) = (paired("Asha", "Mary", "Grace"), signed_in("admin"))
+    for login in ["n1", "n2"] {
+      _ = pair_up(invited_at(login, "Neema John", :student), asha.mentor, asha.chaperone)
+    }
+
+    // A withdrawn invitation leaves no namesake behind.
+    admin.send(Server.people.invite("Asha", "mistyped@example.com", :student))
+    everyone = admin.send(Server.people.list())
+    for it in everyone.filter(it => it.status is :invited) {
+      admin.send(Server.people.withdraw(it.id))
+    }
+
+    office = admin.open_tab("/pairs")
+    expect office.texts(css("tbody tr")).sorted() == [
+      "Asha Mary Grace 0 of 6 Caught up Not yet",
+      "Neema John (n1@example.com) Mary Grace 0 of 6 Caught up Not yet",
+      "Neema John (n2@example.com) Mary Grace 0 of 6 Caught up Not yet",
+    ]
+
+    (_, _) = (invited_at("m2", " MARY", :student), invited_at("g2", "Grace", :coordinator))
+    office.reload()
+    expect office.texts(css("tbody tr")).min()
+      == "Asha Mary (mary@example.com) Grace (grace@example.com) 0 of 6 Caught up Not yet"
+  })
+}
+
 // Types someone's address in a field, and picks the one person whom that leaves.
 fn choose(tab: BrowserTab, field: Str, email: Str) {
   tab.type(field, "John")
@@ -96,7 +125,9 @@ test "whoever is chosen by their address gets the seat, though everyone has the 
     office.click("Pair them")
     for seat in [students, mentors, chaperones] { expect seated(seat) == [chosen] }
 
-    office.click("Actions for Neema John and Neema John")
+    office.click(
+      "Actions for Neema John (student{chosen}@example.com) and Neema John (mentor{chosen}@example.com)"
+    )
     office.click("Change the chaperone…")
     choose(office, "New chaperone", "chaperone{successor}@example.com")
     office.click("Hand over")

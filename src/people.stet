@@ -4,6 +4,7 @@
 // read what's private to them. People choose their own passwords, by a link that's mailed to them.
 import calls { Edit }
 import fields
+import unicode
 import server/backend { After, Staff, Tx }
 import server/members
 import server/password_reset
@@ -30,12 +31,20 @@ pub fn add_first_coordinator() {
 
 pub type Status = active | invited | disabled
 
-pub data Account { key id: Text, name: Name, email: Text, role: Role, status: Status, is_me: Bool }
+pub data Account {
+  key id: Text,
+  name: Name,
+  email: Text,
+  role: Role,
+  status: Status,
+  is_me: Bool,
+  has_namesake: Bool = false,
+}
 
 pub Account is fields.Fields
 
 export query list(staff: Staff) -> List<Account> {
-  database.members().list().items.filter_map(member => {
+  var accounts = database.members().list().items.filter_map(member => {
     person = try database.state().people.get(member.id)
     Account {
       id: member.id,
@@ -46,7 +55,18 @@ export query list(staff: Staff) -> List<Account> {
       is_me: member.id == staff.id,
     }
   })
+
+  var counts = Map<Text, Int>()
+  for account in accounts { counts.get_or_insert(name_key(account.name), 0) += 1 }
+  for edit account in accounts {
+    account.has_namesake = counts.get(name_key(account.name)) != 1
+  }
+
+  accounts
 }
+
+// Capitals don't tell two people apart, and a page draws a run of spaces as one.
+fn name_key(name: Str) -> Text { unicode.name_key(name.words().list().join(" ")) }
 
 // Adds someone, and mails them a link. Until they've used it, inviting them again sends a new one.
 // Checking the mail settings needs a port, which a transaction can't use. So this returns `After`,

@@ -5,10 +5,7 @@ import widgets/combobox { Option, SearchableSelect }
 import widgets/dialog { Dialog }
 import widgets/toasts
 import ../../src/pairs { Candidate, Candidates, Pair }
-import ../../src/people { Account }
-
-// By id. Two people can have one name, so each is shown with their email address.
-pub type Accounts = Map<Text, Account>
+import ./namesakes { Accounts }
 
 pub view PairDialog(candidates: Candidates, accounts: Accounts, on.close) {
   <Dialog aria-label="New pair" on.close={on.close()}>
@@ -89,6 +86,7 @@ view PersonField(label: Str, name: HtmlName, people: [Candidate], accounts: Acco
   </div>
 }
 
+// Two people can have one name, so each is shown with their email address.
 fn option_for(person: Candidate, email: Str) -> Option {
   load = person.conversations.with_noun("conversation", "conversations")
   Option { value: person.id, label: "{person.name}, {email} ({load})" }

@@ -9,6 +9,7 @@ import widgets/relative_time { RelativeTime }
 import ../../src/pairs { Pair }
 import ../../src/people
 import ./layout { Shell }
+import ./namesakes { Accounts, told_apart }
 import ./pace_views { Meter, Outlook }
 import ./pairs_forms { HandOverDialog, PairDialog }
 
@@ -47,15 +48,25 @@ fn Row.of(pair: Pair) -> Row {
   }
 }
 
+fn with_addresses(pair: Pair, accounts: Accounts) -> Pair {
+  Pair {
+    ..pair,
+    student: told_apart(accounts, pair.student_id, pair.student),
+    mentor: told_apart(accounts, pair.mentor_id, pair.mentor),
+    chaperone: told_apart(accounts, pair.assignment.chaperone_id, pair.chaperone),
+  }
+}
+
 view PairsScreen() at "/pairs" in Shell {
-  live all_pairs = await Server.pairs.list()
+  live listed = await Server.pairs.list()
   live candidates = await Server.pairs.candidates()
   live everyone = await Server.people.list()
   live accounts = Map.of(@everyone, account => (account.id, account))
+  live all_pairs = @listed.map(pair => with_addresses(pair, @accounts))
   live columns = [
-    data_table.column("student", "Student"),
-    data_table.column("mentor", "Mentor"),
-    data_table.column("chaperone", "Chaperone", filter: true),
+    data_table.column("student", "Student", cell_class: "wrap"),
+    data_table.column("mentor", "Mentor", cell_class: "wrap"),
+    data_table.column("chaperone", "Chaperone", filter: true, cell_class: "wrap"),
     data_table.column("waiting", "Mentor's unreviewed"),
     data_table.column("status", "Status", filter: true),
     data_table.column("last_review", "Last review"),
