@@ -16,3 +16,7 @@ pub const slowed_gap = 1m
 
 // How many messages are shown at once, and so how many one review can cover.
 pub const page_size = 50
+
+// How many notes a concern can have, and how many messages each note can have attached.
+pub const max_notes = 100
+pub const max_attached = 20

@@ -15,6 +15,8 @@ pub State is saved_state.Stored {
       conversations: _,
       messages: _,
       bookmarks: _,
+      concerns: _,
+      notes: _,
       private_messages: _,
       read_marks: _,
     } = after
@@ -97,6 +99,36 @@ pub State is saved_state.Stored {
       is_own_read_mark(before, after, tx),
     )
     proved require own_read_mark
+
+    concerns_stay = tx.keeps_rule(
+      "a concern is never reopened, and nothing in one is edited or deleted",
+      keeps_concerns(before, after),
+    )
+    proved require concerns_stay
+
+    chaperones_concern = tx.keeps_rule(
+      "only a conversation's chaperone raises a concern on it, or turns on its hold",
+      is_chaperones_concern(before, after, tx),
+    )
+    proved require chaperones_concern
+
+    chaperones_note = tx.keeps_rule(
+      "only a conversation's chaperone adds notes to its open concern, up to 100",
+      is_chaperones_note(before, after, tx),
+    )
+    proved require chaperones_note
+
+    coordinators_closing = tx.keeps_rule(
+      "only a coordinator closes a concern",
+      is_coordinators_closing(before, after, tx),
+    )
+    proved require coordinators_closing
+
+    concerns_apart = tx.keeps_rule(
+      "a change to a concern changes nothing else",
+      keeps_concerns_apart(before, after),
+    )
+    proved require concerns_apart
   }
 
   // This is also tested on the rows that a new release starts with.
@@ -232,11 +264,14 @@ inline fn keeps_private_apart(before: State, after: State) -> Bool {
   is_private = not after.private_messages.all_changes(before.private_messages, (_, _, _) => false)
     or not after.read_marks.all_changes(before.read_marks, (_, _, _) => false)
 
-  not is_private
-    or (after.people.all_changes(before.people, (_, _, _) => false)
-      and after.conversations.all_changes(before.conversations, (_, _, _) => false)
-      and after.messages.all_changes(before.messages, (_, _, _) => false)
-      and after.bookmarks.all_changes(before.bookmarks, (_, _, _) => false))
+  not is_private or (keeps_shared_tables(before, after) and not changes_a_concern(before, after))
+}
+
+inline fn keeps_shared_tables(before: State, after: State) -> Bool {
+  after.people.all_changes(before.people, (_, _, _) => false)
+    and after.conversations.all_changes(before.conversations, (_, _, _) => false)
+    and after.messages.all_changes(before.messages, (_, _, _) => false)
+    and after.bookmarks.all_changes(before.bookmarks, (_, _, _) => false)
 }
 
 // ## The mentor's limits
@@ -284,4 +319,61 @@ fn skips_nothing(before: State, after: State) -> Bool {
   after.messages.all_changes(before.messages, ((id, number), _, new_row) => {
     new_row?.review is none or not (after.first_unreviewed(id) is some(first) and first < number)
   })
+}
+
+// ## Concerns
+
+// An open concern can gain a hold or a closing, and that's all.
+fn keeps_concerns(before: State, after: State) -> Bool {
+  after.notes.all_old_rows(before.notes, _ => false)
+    and after.concerns.all_changes(before.concerns, (_, old_row, new_row) => {
+      earlier = old_row else return true
+      later = new_row else return false
+      earlier.closing is none
+        and later.mentor_id == earlier.mentor_id
+        and later.raised_at == earlier.raised_at
+        and (earlier.hold is none or later.hold == earlier.hold)
+    })
+}
+
+fn is_chaperones_concern(before: State, after: State, tx: Tx) -> Bool {
+  after.concerns.all_changes(before.concerns, ((id, _), old_row, new_row) => {
+    concern = new_row else return true
+    if old_row is some(earlier) and earlier.hold == concern.hold { return true }
+    conversation = after.conversations.get(id) else return false
+    conversation.voice_of(tx.user_id) == :chaperone
+      and (old_row is not none
+        or (concern.mentor_id == conversation.mentor_id and concern.raised_at == tx.now))
+      and (concern.hold is none or concern.hold == Hold { chaperone_id: tx.user_id, at: tx.now })
+  })
+}
+
+fn is_chaperones_note(before: State, after: State, tx: Tx) -> Bool {
+  after.notes.all_changes(before.notes, ((id, number, position), _, new_row) => {
+    note = new_row else return true
+    after.conversations.get(id)?.voice_of(tx.user_id) == :chaperone
+      and note.author_id == tx.user_id
+      and note.at == tx.now
+      and after.concerns.get((id, number)) is some(concern)
+      and concern.closing is none
+      and 1 <= position <= max_notes
+      and note.attached.all(attached => after.messages.has((id, attached)))
+  })
+}
+
+fn is_coordinators_closing(before: State, after: State, tx: Tx) -> Bool {
+  after.concerns.all_changes(before.concerns, (_, _, new_row) => {
+    closing = new_row?.closing else return true
+    tx.role >= coordinator_rank and closing.coordinator_id == tx.user_id and closing.at == tx.now
+  })
+}
+
+// So attaching a message reviews nothing, and a hold leaves no announcement.
+inline fn keeps_concerns_apart(before: State, after: State) -> Bool {
+  not changes_a_concern(before, after) or keeps_shared_tables(before, after)
+}
+
+inline fn changes_a_concern(before: State, after: State) -> Bool {
+  not after.concerns.all_changes(before.concerns, (_, _, _) => false)
+    or not after.notes.all_changes(before.notes, (_, _, _) => false)
 }

@@ -1,5 +1,6 @@
 // What the server saves. Rows are held in memory, and each change is synced to a log on disk before
 // the reply is sent. rules.stet has the rules that every change follows.
+part concern_records
 part private_threads
 part rules
 
@@ -8,7 +9,9 @@ import server/backend { User }
 import server/members
 import server/saved_state { Tx }
 import server/store
-import ../share/limits { daily_allowance, max_unreviewed, max_wait, slowed_gap }
+import ../share/limits {
+  daily_allowance, max_attached, max_notes, max_unreviewed, max_wait, slowed_gap,
+}
 import ./pace { Backlog }
 import ../share/roles { Role, coordinator_rank }
 
@@ -140,6 +143,9 @@ pub type State {
   // The number of the last message that a student or a mentor was shown, by conversation and
   // person.
   pub bookmarks: store.Table<(Text, Text), Int> = store.Table(),
+
+  pub concerns: store.Table<ConcernKey, Concern, store.InMemory, ConcernIndexes> = store.Table(),
+  pub notes: store.Table<NoteKey, Note> = store.Table(),
 
   // Only private_threads.stet and the rules use these.
   private_messages: store.Table<PrivateKey, PrivateMessage, store.InMemory, PrivateIndexes> =

@@ -227,7 +227,7 @@ test "a private message is never edited or deleted" {
 test "a change to a private thread changes nothing else" {
   var before = with_waiting(1)
   before.conversations.put("c", Conversation { ..trio, chaperone_id: "office" })
-  (touches_thread, other_edit) = (each(0..3), each(0..4))
+  (touches_thread, other_edit) = (each(0..3), each(0..5))
   is_saved = is_allowed("office", before, db => {
     match touches_thread {
       1 => whisper(edit db, "office", chaperone_id: "office")
@@ -239,6 +239,7 @@ test "a change to a private thread changes nothing else" {
       0 => db.people.put("amina", Person { name: "Amina (worried)", role: :student })
       1 => db.conversations.put("d", Conversation { ..trio, student_id: "neema" })
       2 => review(edit db, 1, "office")
+      3 => db.concerns.put(("c", 1), raised)
       else => db.bookmarks.put(("c", "office"), 1)
     }
   })
@@ -255,4 +256,108 @@ test "nobody marks a private message as seen by someone else" {
   (user, reader) = (each("amina", "rehema"), each("amina", "rehema"))
   marks = if reader == "amina" { ReadMarks { student: 1 } } else { ReadMarks { chaperone: 1 } }
   expect is_allowed(user, db => db.read_marks.put(("amina", "rehema"), marks)) == (user == reader)
+}
+
+// ## Concerns
+
+const raised = Concern { mentor_id: "grace", raised_at: Moment.epoch() }
+const held = Concern { ..raised, hold: hold_by("rehema") }
+
+fn hold_by(chaperone_id: Str) -> Hold { Hold { chaperone_id, at: Moment.epoch() } }
+
+fn closed(
+  concern: Concern,
+  coordinator_id: Str = "office",
+  outcome: OutcomeText = "Done",
+) -> Concern {
+  Concern { ..concern, closing: Closing { coordinator_id, at: Moment.epoch(), outcome } }
+}
+
+fn note_by(author_id: Str) -> Note {
+  Note { author_id, text: "Please look", attached: [1], at: Moment.epoch() }
+}
+
+// The sample, once Grace has sent a message and Rehema has raised this concern about it.
+fn with_concern(concern: Concern) -> State {
+  var sample = with_waiting(1)
+  sample.concerns.insert(("c", 1), concern)
+  sample.notes.insert(("c", 1, 1), note_by("rehema"))
+  sample
+}
+
+test "a concern is never reopened, and nothing in one is edited or deleted" {
+  user = each("rehema", "office")
+  (earlier, later) = each(
+    (held, raised),
+    (held, closed(raised)),
+    (held, Concern { ..held, mentor_id: "amina" }),
+    (held, Concern { ..held, raised_at: Moment.epoch() + 1h }),
+    (Concern { ..raised, hold: hold_by("zawadi") }, held),
+    (closed(held), held),
+    (closed(held), closed(held, outcome: "Another")),
+  )
+  before = with_concern(earlier)
+  expect not is_allowed(user, before, db => db.concerns.put(("c", 1), later))
+  expect not is_allowed(user, before, db => db.concerns.remove(("c", 1)))
+  expect not is_allowed(user, before, db => db.notes.remove(("c", 1, 1)))
+  edited = Note { ..note_by(user), text: "Nothing" }
+  expect not is_allowed(user, before, db => db.notes.put(("c", 1, 1), edited))
+}
+
+test "only a conversation's chaperone raises a concern on it, or turns on its hold" {
+  user = each("rehema", "grace", "amina", "office")
+  own_hold = Concern { ..raised, hold: hold_by(user) }
+  for (before, concern) in [(sample_state(), raised), (with_concern(raised), own_hold)] {
+    expect is_allowed(user, before, db => db.concerns.put(("c", 1), concern)) == (user == "rehema")
+  }
+
+  forged = each(
+    Concern { ..raised, mentor_id: "amina" },
+    Concern { ..raised, raised_at: Moment.epoch() + 1h },
+    Concern { ..raised, hold: hold_by("office") },
+  )
+  expect not is_allowed(user, db => db.concerns.put(("c", 1), forged))
+}
+
+test "only a conversation's chaperone adds notes to its open concern, up to 100" {
+  (before, note) = (with_concern(raised), note_by("rehema"))
+  expect is_allowed("rehema", before, db => db.notes.put(("c", 1, 100), note))
+  expect not is_allowed(
+    "rehema",
+    with_concern(closed(raised)),
+    db => db.notes.put(("c", 1, 2), note),
+  )
+  (user, key, unfit) = each(
+    ("office", ("c", 1, 2), note_by("office")),
+    ("rehema", ("c", 1, 2), note_by("office")),
+    ("rehema", ("c", 1, 2), Note { ..note, at: Moment.epoch() + 1h }),
+    ("rehema", ("c", 1, 2), Note { ..note, attached: [1, 2] }),
+    ("rehema", ("c", 1, 101), note),
+    ("rehema", ("c", 2, 1), note),
+  )
+  expect not is_allowed(user, before, db => db.notes.put(key, unfit))
+}
+
+test "only a coordinator closes a concern" {
+  (user, signer) = (each("rehema", "grace", "office"), each("rehema", "grace", "office"))
+  expect is_allowed(user, with_concern(held), db => db.concerns.put(("c", 1), closed(held, signer)))
+    == (user == "office" and signer == "office")
+}
+
+test "a change to a concern changes nothing else" {
+  (touches_concern, other_edit) = (each(0..3), each(0..2))
+  is_saved = is_allowed("rehema", with_concern(raised), db => {
+    match touches_concern {
+      1 => db.concerns.put(("c", 1), held)
+      2 => db.notes.put(("c", 1, 2), note_by("rehema"))
+      else => {}
+    }
+
+    match other_edit {
+      0 => review(edit db, 1, "rehema")
+      else => db.messages.put(("c", 2), message_from("rehema", :chaperone))
+    }
+  })
+
+  expect is_saved == (touches_concern == 0)
 }
