@@ -2,7 +2,7 @@
 // test the user themselves.
 import calls
 import server/backend { User }
-import ./state { Conversation, Message, Person, State, Thread, Voice }
+import ./state { Concern, Conversation, Message, Person, State, Thread, Voice }
 
 pub fn own_person(db: State, user: User) -> Person {
   db.people.get(user.id) else panic("every account is added with a person")
@@ -69,4 +69,30 @@ pub fn Seat.confidant_id(self) -> Text? {
     :chaperone => @conversation.student_id
     :mentor | :office => none
   }
+}
+
+// ## Concerns
+
+pub fn is_chaperone(db: State, person_id: Str, id: Str) -> Bool {
+  db.conversations.get(id)?.voice_of(person_id) == :chaperone
+}
+
+pub fn is_coordinator(db: State, person_id: Str) -> Bool {
+  db.people.get(person_id)?.role == :coordinator
+}
+
+// A conversation on which the user may raise concerns.
+pub fn chaperoned(db: State, user: User, id: Str) -> Conversation {
+  if is_chaperone(db, user.id, id) and db.conversations.get(id) is some(conversation) {
+    return conversation
+  }
+
+  fail calls.not_found("You aren't that conversation's chaperone, or are no longer.")
+}
+
+// Anyone else gets the same answer whether or not there's such a concern.
+pub fn concern(db: State, user: User, id: Text, number: Int) -> Concern {
+  may_see = is_coordinator(db, user.id) or is_chaperone(db, user.id, id)
+  if may_see and db.concerns.get((id, number)) is some(found) { return found }
+  fail calls.not_found("That concern isn't one of yours, or is no longer.")
 }

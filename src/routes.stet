@@ -3,6 +3,7 @@ import server/backend
 import server/http
 import ./account
 import ./account_mail
+import ./concerns
 import ./conversations
 import ./inbox
 import ./pairs
@@ -22,6 +23,7 @@ pub fn config() -> http.Config {
 // A file's add_routes serves its queries and mutations.
 pub fn add(edit router: backend.Router) {
   account.add_routes(edit router)
+  concerns.add_routes(edit router)
   conversations.add_routes(edit router)
   inbox.add_routes(edit router)
   pairs.add_routes(edit router)

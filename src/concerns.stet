@@ -1,0 +1,164 @@
+// A chaperone raises a concern on a conversation, and she and the coordinators read it.
+import calls
+import server/backend { Tx, User }
+import ../share/limits { max_notes }
+import ./access { is_chaperone }
+import ./state { Concern, ConcernKey, Hold, Note, State, Voice }
+
+pub type Attached = state.Attached
+pub type NoteText = state.NoteText
+
+// ## Raising
+
+// Returns the concern's number in its conversation.
+export mutation raise(
+  user: User,
+  edit db: State,
+  edit tx: Tx,
+  id: Text,
+  text: NoteText,
+  attached: Attached,
+  with_hold: Bool,
+) -> Int {
+  conversation = access.chaperoned(db, user, id)
+  if db.concerns.find(it => it.open, id) is not none {
+    fail calls.invalid("This conversation already has an open concern. Add your note to that.")
+  }
+
+  check_attached(db, id, attached)
+  number = db.concerns.count_under(id) + 1
+  hold = if with_hold { Hold { chaperone_id: user.id, at: tx.now } } else { none }
+  db.concerns.insert((id, number), Concern {
+    mentor_id: conversation.mentor_id,
+    raised_at: tx.now,
+    hold,
+  })
+
+  db.notes.insert((id, number, 1), Note { author_id: user.id, text, attached, at: tx.now })
+  number
+}
+
+export mutation add_note(
+  user: User,
+  edit db: State,
+  edit tx: Tx,
+  id: Text,
+  number: Int,
+  text: NoteText,
+  attached: Attached,
+) {
+  _ = still_open(db, user, id, number)
+  count = db.notes.count_under((id, number))
+  if count >= max_notes {
+    fail calls.invalid("A concern can't have more than {max_notes} notes.")
+  }
+
+  check_attached(db, id, attached)
+  db.notes.insert((id, number, count + 1), Note { author_id: user.id, text, attached, at: tx.now })
+}
+
+// A hold that's already on stays as it is.
+export mutation turn_on_hold(user: User, edit db: State, edit tx: Tx, id: Text, number: Int) {
+  concern = still_open(db, user, id, number)
+  if concern.hold is not none { return }
+  hold = Hold { chaperone_id: user.id, at: tx.now }
+  db.concerns.put((id, number), Concern { ..concern, hold })
+}
+
+fn still_open(db: State, user: User, id: Text, number: Int) -> Concern {
+  _ = access.chaperoned(db, user, id)
+  concern = access.concern(db, user, id, number)
+  if concern.closing is not none {
+    fail calls.invalid("That concern has been closed. If you're still worried, raise a new one.")
+  }
+
+  concern
+}
+
+fn check_attached(db: State, id: Text, attached: [Int]) {
+  if not attached.all(number => db.messages.has((id, number))) {
+    fail calls.invalid("Only this conversation's own messages can be attached.")
+  }
+}
+
+// ## Reading
+
+// The id lets a coordinator's page add the address of someone who has a namesake.
+pub data Who { id: Text, name: Text }
+
+fn who(db: State, id: Text) -> Who { Who { id, name: db.name_of(id) } }
+
+pub data Stamp { by: Who, at: Moment }
+pub data Outcome { stamp: Stamp, text: Text }
+
+pub data Summary {
+  id: Text,
+  number: Int,
+  student: Who,
+  mentor: Who,
+  chaperone: Who,
+  raised_at: Moment,
+  hold: Stamp?,
+  closed_at: Moment?,
+}
+
+fn summary(db: State, key: ConcernKey, concern: Concern) -> Summary {
+  conversation = db.conversations.get(key.0) else panic("a conversation is never removed")
+  Summary {
+    id: key.0,
+    number: key.1,
+    student: who(db, conversation.student_id),
+    mentor: who(db, conversation.mentor_id),
+    chaperone: who(db, conversation.chaperone_id),
+    raised_at: concern.raised_at,
+    hold: concern.hold.map(hold => Stamp { by: who(db, hold.chaperone_id), at: hold.at }),
+    closed_at: concern.closing?.at,
+  }
+}
+
+// Gives the latest first, which is the only one that may be open.
+export query in_conversation(user: User, db: State, id: Text) -> List<Summary> {
+  _ = access.chaperoned(db, user, id)
+  db.concerns.all()
+    .under(id)
+    .reversed()
+    .to_list()
+    .map(((key, concern)) => summary(db, key, concern))
+}
+
+pub data NoteEntry { key position: Int, stamp: Stamp, text: Text, has_attached: Bool }
+
+pub data Details { summary: Summary, notes: List<NoteEntry>, outcome: Outcome?, may_add: Bool }
+
+export query open(user: User, db: State, id: Text, number: Int) -> Details {
+  concern = access.concern(db, user, id, number)
+  notes = db.notes.all().under((id, number)).to_list()
+  Details {
+    summary: summary(db, (id, number), concern),
+    notes: notes.map(((key, note)) => NoteEntry {
+      position: key.2,
+      stamp: Stamp { by: who(db, note.author_id), at: note.at },
+      text: note.text,
+      has_attached: not note.attached.is_empty(),
+    }),
+    outcome: concern.closing.map(closing => Outcome {
+      stamp: Stamp { by: who(db, closing.coordinator_id), at: closing.at },
+      text: closing.outcome,
+    }),
+    may_add: concern.closing is none and is_chaperone(db, user.id, id),
+  }
+}
+
+pub data Quote { key number: Int, stamp: Stamp, voice: Voice, text: Text }
+
+// Gives one note's messages, in the order that they were sent. They aren't part of `open`, since a
+// concern's may come to 16 MB, and an open page has that run again after every change.
+export query attached(user: User, db: State, id: Text, number: Int, position: Int) -> List<Quote> {
+  _ = access.concern(db, user, id, number)
+  note = db.notes.get((id, number, position)) else fail calls.not_found()
+  Set.of(note.attached).into_list().sorted().map(quoted => {
+    message = db.message(id, quoted)
+    stamp = Stamp { by: who(db, message.author_id), at: message.sent_at }
+    Quote { number: quoted, stamp, voice: message.voice, text: message.text }
+  })
+}
