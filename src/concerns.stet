@@ -1,12 +1,13 @@
-// A chaperone raises a concern on a conversation, and she and the coordinators read it.
-import calls
-import server/backend { Tx, User }
+// A chaperone raises a concern on a conversation, and a coordinator closes it.
+import calls { Seen }
+import server/backend { Staff, Tx, User }
 import ../share/limits { max_notes }
-import ./access { is_chaperone }
-import ./state { Concern, ConcernKey, Hold, Note, State, Voice }
+import ./access { is_chaperone, is_coordinator }
+import ./state { Closing, Concern, ConcernKey, Hold, Note, State, Voice }
 
 pub type Attached = state.Attached
 pub type NoteText = state.NoteText
+pub type OutcomeText = state.OutcomeText
 
 // ## Raising
 
@@ -128,7 +129,14 @@ export query in_conversation(user: User, db: State, id: Text) -> List<Summary> {
 
 pub data NoteEntry { key position: Int, stamp: Stamp, text: Text, has_attached: Bool }
 
-pub data Details { summary: Summary, notes: List<NoteEntry>, outcome: Outcome?, may_add: Bool }
+// Only a coordinator gets `deciding`, which would tell a chaperone of a concern that isn't hers.
+pub data Details {
+  summary: Summary,
+  notes: List<NoteEntry>,
+  outcome: Outcome?,
+  may_add: Bool,
+  deciding: Deciding?,
+}
 
 export query open(user: User, db: State, id: Text, number: Int) -> Details {
   concern = access.concern(db, user, id, number)
@@ -146,6 +154,7 @@ export query open(user: User, db: State, id: Text, number: Int) -> Details {
       text: closing.outcome,
     }),
     may_add: concern.closing is none and is_chaperone(db, user.id, id),
+    deciding: if is_coordinator(db, user.id) { deciding(db, (id, number), concern) } else { none },
   }
 }
 
@@ -161,4 +170,71 @@ export query attached(user: User, db: State, id: Text, number: Int, position: In
     stamp = Stamp { by: who(db, message.author_id), at: message.sent_at }
     Quote { number: quoted, stamp, voice: message.voice, text: message.text }
   })
+}
+
+// ## Deciding
+
+export query open_count(_: Staff, db: State) -> Int { db.concerns.all_by(it => it.open).count() }
+
+export query list(_: Staff, db: State) -> List<Summary> {
+  in_order(db.concerns.all().to_list().map(((key, concern)) => summary(db, key, concern)))
+}
+
+// Open ones with a hold, then other open ones, each oldest first, and then the latest closed.
+fn in_order(rows: [Summary]) -> List<Summary> {
+  rows.sorted_by(row => match row.closed_at {
+    none => (if row.hold is not none { 0 } else { 1 }, row.raised_at.ms())
+    some(closed_at) => (2, -closed_at.ms())
+  })
+}
+
+// What a coordinator has seen of a concern when she closes it. Notes are only ever added, so
+// counting them is enough.
+pub data Basis { id: Text, number: Int, notes: Int, has_hold: Bool, ends_hold: Bool }
+
+// `stays_on_hold` is whether another concern would keep the mentor on hold.
+pub data Deciding { basis: Basis, stays_on_hold: Bool }
+
+fn deciding(db: State, key: ConcernKey, concern: Concern) -> Deciding {
+  has_hold = concern.hold is not none
+  own_holds = if has_hold and concern.closing is none { 1 } else { 0 }
+  stays_on_hold = db.concerns.count_by(it => it.holding, concern.mentor_id) > own_holds
+  basis = Basis {
+    id: key.0,
+    number: key.1,
+    notes: db.notes.count_under(key),
+    has_hold,
+    ends_hold: own_holds == 1 and not stays_on_hold,
+  }
+
+  Deciding { basis, stays_on_hold }
+}
+
+export mutation close(
+  _: Staff,
+  edit db: State,
+  edit tx: Tx,
+  seen: Seen<Basis>,
+  outcome: OutcomeText,
+) {
+  key = (seen.value.id, seen.value.number)
+  concern = db.concerns.get(key) else fail calls.not_found()
+  if concern.closing is not none {
+    fail calls.invalid("Your outcome wasn't saved, since this concern has already been closed.")
+  }
+
+  current = deciding(db, key, concern).basis
+  seen.check_unchanged(current, message: what_changed(seen.value, current))
+  closing = Closing { coordinator_id: tx.user_id, at: tx.now, outcome }
+  db.concerns.put(key, Concern { ..concern, closing })
+}
+
+fn what_changed(seen: Basis, current: Basis) -> Str {
+  if seen.has_hold != current.has_hold {
+    "Not closed: the chaperone has just turned on the hold. Look again before you decide."
+  } else if seen.notes != current.notes {
+    "Not closed: the chaperone has just added a note. Read it before you decide."
+  } else {
+    "Not closed: another concern has just changed whether this would end the mentor's hold."
+  }
 }

@@ -1,5 +1,6 @@
 import json
-import server/scenarios
+import tasks
+import server/scenarios { wait }
 import ./conversations { longest_text, say, say_many, transcript }
 import ./main { play }
 import ./pairs { Trio, assignment, pair_up, paired }
@@ -163,5 +164,109 @@ test "a concern can be raised after an ending, and passes to the new chaperone w
     seen = concern_of(halima, asha)
     expect seen.summary.chaperone.name == "Halima" and seen.summary.hold?.by.name == "Grace"
     expect seen.notes.map(it => it.stamp.by.name) == ["Grace", "Halima"] and seen.may_add
+  })
+}
+
+// ## Closing
+
+// What a coordinator's screen would show now.
+pub fn basis_of(coordinator: Someone, trio: Trio, number: Int = 1) -> Seen<Basis> {
+  Seen.of(concern_of(coordinator, trio, number).deciding?.basis else panic("she's a coordinator"))
+}
+
+pub fn close_on(coordinator: Someone, trio: Trio, number: Int = 1) {
+  coordinator.client.send(Server.concerns.close(basis_of(coordinator, trio, number), "Dealt with"))
+}
+
+test "only a coordinator closes a concern, and the chaperone can then read it and raise another" {
+  play(() => {
+    Fund { asha, grace, joyce, .. } = fund()
+    _ = raise_on(asha)
+    expect concern_of(grace, asha).deciding is none
+    closing = Server.concerns.close(basis_of(joyce, asha), longest_text)
+    expect grace.client.send(closing) fails e and e.kind is :forbidden
+    for outcome in [Text(" "), "x".repeat(2_001)] {
+      body = closing.body.replace(longest_text, outcome)
+      expect joyce.client.post("/_calls/concerns/close", body).status() == 400
+    }
+
+    expect concern_of(grace, asha).outcome is none
+    joyce.client.send(closing)
+    outcome = concern_of(grace, asha).outcome else panic("it's closed")
+    expect outcome.stamp.by.name == "Joyce" and outcome.text == longest_text
+    expect raise_on(asha) == 2
+
+    // A late call for the first doesn't land on the second.
+    expect add_to(asha, "More") fails e and e.message.contains("has been closed")
+    expect put_on_hold(asha) fails e and e.message.contains("has been closed")
+    expect joyce.client.send(closing) fails e and e.message.contains("already been closed")
+    expect grace.client.send(Server.concerns.in_conversation(asha.id))
+        .map(it => (it.number, it.closed_at is none))
+      == [(2, true), (1, false)]
+  })
+}
+
+test "closing is refused once the concern has gained a note or a hold" {
+  play(() => {
+    Fund { asha, joyce, .. } = fund()
+    _ = raise_on(asha)
+    closing = Server.concerns.close(basis_of(joyce, asha), "Nothing in it")
+    is_hold = each(true, false)
+    if is_hold { put_on_hold(asha) } else { add_to(asha, "There's more") }
+    expect joyce.client.send(closing) fails e
+      and e.message.contains(if is_hold { "turned on the hold" } else { "added a note" })
+    expect concern_of(joyce, asha).outcome is none
+  })
+}
+
+test "of two coordinators who close a concern at once, one's outcome is saved and the other is told" {
+  play(() => {
+    Fund { asha, joyce, upendo, .. } = fund()
+    _ = raise_on(asha, with_hold: true)
+    (coordinators, seen) = ([joyce, upendo], basis_of(joyce, asha))
+    simulate(only: [], () => {
+      replies = tasks.map_index(2, i => {
+        coordinators[i].client.post_call(Server.concerns.close(seen, "Outcome {i}"))
+      })
+
+      first = replies.find_where(reply => reply.status() == 200) else panic("neither was saved")
+      expect replies[1 - first].contains("already been closed")
+      outcome = concern_of(joyce, asha).outcome else panic("it's closed")
+      expect outcome.text == "Outcome {first}" and outcome.stamp.by.id == coordinators[first].id
+    })
+  })
+}
+
+test "two coordinators who are each told that the mentor stays on hold don't end it between them" {
+  play(() => {
+    Fund { asha, neema, joyce, upendo, .. } = fund()
+    for trio in [asha, neema] { _ = raise_on(trio, with_hold: true) }
+    late = Server.concerns.close(basis_of(upendo, neema), "Mary stays on hold anyway")
+    close_on(joyce, asha)
+    expect upendo.client.send(late) fails e and e.message.contains("end the mentor's hold")
+    close_on(upendo, neema)
+  })
+}
+
+test "concerns with a hold come first, then other open ones, each oldest first, then the latest closed" {
+  play(() => {
+    Fund { mary, grace, joyce, .. } = fund()
+    expect joyce.client.send(Server.concerns.open_count()) == 0
+    trios =
+      ["A", "B", "C", "D", "E", "F", "G"].map(name => pair_up(invited(name, :student), mary, grace))
+    for i, trio in trios {
+      _ = raise_on(trio, with_hold: i is 2 | 5)
+      wait(1m)
+    }
+
+    put_on_hold(trios[4])
+    for i in [2, 6, 1] {
+      close_on(joyce, trios[i])
+      wait(1m)
+    }
+
+    expect joyce.client.send(Server.concerns.list()).map(it => it.student.name)
+      == ["E", "F", "A", "D", "B", "G", "C"]
+    expect joyce.client.send(Server.concerns.open_count()) == 4
   })
 }
