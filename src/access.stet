@@ -2,6 +2,7 @@
 // test the user themselves.
 import calls
 import server/backend { User }
+import ../share/holds
 import ./state { Concern, Conversation, Message, Person, State, Thread, Voice }
 
 pub fn own_person(db: State, user: User) -> Person {
@@ -11,7 +12,10 @@ pub fn own_person(db: State, user: User) -> Person {
 // Who may read, as NOTES.md has it. This shares no code with the checks below.
 pub spec fn takes_part(db: State, person_id: Text, id: Text) -> Bool {
   conversation = db.conversations.row(id) else return false
-  if person_id == conversation.mentor_id { return not conversation.is_ended }
+  if person_id == conversation.mentor_id {
+    return not conversation.is_ended and not db.is_on_hold(person_id)
+  }
+
   person_id == conversation.student_id or person_id == conversation.chaperone_id
 }
 
@@ -22,14 +26,21 @@ pub check Seat {
   pub readonly voice: Voice,
 }
 
-// A stranger gets the same answer whether or not the conversation exists.
+// A stranger gets the same answer whether or not the conversation exists. A mentor on hold gets one
+// answer for all of theirs, since hearing that one has ended would hint at which caused it.
 pub fn seat(db: State, user: User, id: Str) -> Seat {
   if db.conversations.get(id) is some(conversation)
-      and conversation.voice_of(user.id) is some(voice) {
+      and voice_now(db, user, conversation) is some(voice) {
     return Seat { id, conversation, voice }
   }
 
+  if db.is_on_hold(user.id) { fail calls.forbidden(holds.notice) }
   fail calls.not_found("That conversation isn't one of yours, or is no longer.")
+}
+
+fn voice_now(db: State, user: User, conversation: Conversation) -> Voice? {
+  voice = try conversation.voice_of(user.id)
+  if voice is :mentor and db.is_on_hold(user.id) { none } else { voice }
 }
 
 pub fn conversation_ids(db: State, user: User) -> List<Text> {
@@ -38,7 +49,7 @@ pub fn conversation_ids(db: State, user: User) -> List<Text> {
   db.conversations
     .all_with_key(it => it.person, user.id)
     .keys()
-    .filter(id => db.conversations.get(id)?.voice_of(user.id) is not none)
+    .filter(id => db.conversations.get(id) is some(it) and voice_now(db, user, it) is not none)
 }
 
 pub fn chaperones_seat(db: State, user: User, id: Str) -> Seat {

@@ -54,3 +54,10 @@ pub fn State.is_on_hold(self, mentor_id: Text) -> Bool {
 
   @concerns.count_by(it => it.holding, mentor_id) > 0
 }
+
+// Whether a hold is keeping the mentor from this conversation. One that has ended gives no sign.
+pub fn State.is_conversation_on_hold(self, id: Text) -> Bool {
+  @conversations.get(id) is some(conversation)
+    and not conversation.is_ended
+    and @is_on_hold(conversation.mentor_id)
+}

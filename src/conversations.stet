@@ -29,6 +29,7 @@ pub data Transcript {
   chaperone: Text,
   confidant_id: Text?,
   is_ended: Bool,
+  is_on_hold: Bool,
   standing: Standing,
   progress: Progress,
   entries: List<Entry>,
@@ -72,6 +73,7 @@ export query open(user: User, db: State, now: Now, id: Text, start: Int?) -> Tra
     chaperone: db.name_of(seat.conversation.chaperone_id),
     confidant_id: seat.confidant_id(),
     is_ended: seat.conversation.is_ended,
+    is_on_hold: db.is_conversation_on_hold(id),
     standing: db.backlog(id).standing(now),
     progress: reviews.progress(db, seat),
     entries: rows.map((((_, number), message)) => entry(db, user, seat, number, message)),

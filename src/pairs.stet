@@ -78,6 +78,10 @@ Pairing is backend.Change {
       fail calls.invalid("Choose a mentor whose account isn't disabled.", field: "mentor_id")
     }
 
+    if db.is_on_hold(mentor_id) {
+      fail calls.invalid("{db.name_of(mentor_id)} is on hold, so can't be paired.", field: "mentor_id")
+    }
+
     check_chaperone(db, chaperone_id)
     if db.conversations.find(it => it.pair, (student_id, mentor_id)) is not none {
       fail calls.invalid("Those two are already paired.")

@@ -129,6 +129,12 @@ pub State is saved_state.Stored {
       keeps_concerns_apart(before, after),
     )
     proved require concerns_apart
+
+    held_back = tx.keeps_rule(
+      "a mentor on hold sends nothing, and isn't paired",
+      respects_holds(before, after),
+    )
+    proved require held_back
   }
 
   // This is also tested on the rows that a new release starts with.
@@ -365,6 +371,18 @@ fn is_coordinators_closing(before: State, after: State, tx: Tx) -> Bool {
   after.concerns.all_changes(before.concerns, (_, _, new_row) => {
     closing = new_row?.closing else return true
     tx.role >= coordinator_rank and closing.coordinator_id == tx.user_id and closing.at == tx.now
+  })
+}
+
+inline fn respects_holds(before: State, after: State) -> Bool {
+  sends_nothing = after.messages.all_changes(before.messages, (_, old_row, new_row) => {
+    (none, some(message)) = (old_row, new_row) else return true
+    message.voice is not :mentor or not before.is_on_hold(message.author_id)
+  })
+
+  sends_nothing and after.conversations.all_changes(before.conversations, (_, old_row, new_row) => {
+    (none, some(added)) = (old_row, new_row) else return true
+    not before.is_on_hold(added.mentor_id)
   })
 }
 

@@ -361,3 +361,17 @@ test "a change to a concern changes nothing else" {
 
   expect is_saved == (touches_concern == 0)
 }
+
+test "a mentor on hold sends nothing, and isn't paired" {
+  (concern, is_free) = each((held, false), (raised, true), (closed(held), true))
+  var before = with_concern(concern)
+  before.conversations.put("c", Conversation { ..trio, is_ended: each(false, true) })
+  another = Conversation { ..trio, student_id: "neema" }
+  expect is_allowed("office", before, db => db.conversations.put("d", another)) == is_free
+
+  before.conversations.put("d", another)
+  for (user, voice) in [("grace", Voice.mentor), ("neema", :student), ("rehema", :chaperone)] {
+    expect is_allowed(user, before, db => db.messages.put(("d", 1), message_from(user, voice)))
+      == (is_free or voice is not :mentor)
+  }
+}
