@@ -15,13 +15,15 @@ pub data Summary {
   student: Text,
   mentor: Text,
   is_ended: Bool,
+  is_on_hold: Bool,
   standing: Standing,
   unreviewed: Int,
   unread: Int,
   latest: Preview?,
 }
 
-// A chaperone gets those that are closest to stopping first, and anyone else the most recent.
+// A chaperone gets those on hold and then those that are closest to stopping, and anyone else the
+// most recent first.
 export query list(user: User, db: State, now: Now) -> List<Summary> {
   spec is_staff = db.people.row(user.id)?.role is some(:chaperone | :coordinator)
   claim succeeds
@@ -33,11 +35,13 @@ export query list(user: User, db: State, now: Now) -> List<Summary> {
 
   claim if succeeds and is_staff { queue.is_closest_first(db, result.map(row => row.id), now) }
 
-  // She's never shown a conversation that has stopped below one that's still going.
+  // She's never shown a conversation that has stopped, either way, below one that's still going.
   claim if succeeds and is_staff {
     every later in 0..result.size {
       every earlier in 0..later {
-        result[later].standing.pause is none or result[earlier].standing.pause is not none
+        (result[later].standing.pause is none and not result[later].is_on_hold)
+          or result[earlier].standing.pause is not none
+          or result[earlier].is_on_hold
       }
     }
   }
@@ -60,7 +64,10 @@ fn summaries(db: State, user: User, ids: [Text], now: Moment) -> List<Summary> {
   claim succeeds == every id in ids { access.takes_part(db, user.id, id) }
   claim if succeeds { result.map(row => row.id) == ids }
   claim if succeeds {
-    every row in result { row.standing.pause == db.backlog(row.id).pause(now) }
+    every row in result {
+      row.standing.pause == db.backlog(row.id).pause(now)
+        and row.is_on_hold == db.is_conversation_on_hold(row.id)
+    }
   }
 
   ids.map(id => summary(db, user, id, now))
@@ -69,7 +76,9 @@ fn summaries(db: State, user: User, ids: [Text], now: Moment) -> List<Summary> {
 fn summary(db: State, user: User, id: Text, now: Moment) -> Summary {
   claim succeeds == access.takes_part(db, user.id, id)
   claim if succeeds {
-    result.id == id and result.standing.pause == db.backlog(id).pause(now)
+    result.id == id
+      and result.standing.pause == db.backlog(id).pause(now)
+      and result.is_on_hold == db.is_conversation_on_hold(id)
   }
 
   seat = access.seat(db, user, id)
@@ -78,6 +87,7 @@ fn summary(db: State, user: User, id: Text, now: Moment) -> Summary {
     student: db.name_of(seat.conversation.student_id),
     mentor: db.name_of(seat.conversation.mentor_id),
     is_ended: seat.conversation.is_ended,
+    is_on_hold: db.is_conversation_on_hold(id),
     standing: db.backlog(id).standing(now),
     unreviewed: db.unreviewed_count(id),
     unread: conversations.unread_count(db, user, seat),

@@ -1,6 +1,7 @@
-import test_tabs { css }
+import test_tabs { BrowserTab, css }
 import server/scenarios { becomes_true, wait }
 import ./account { signed_in }
+import ./concerns { raise_on }
 import ./conversations { say, say_many }
 import ./main { play }
 import ./pairs { Trio, assignment, pair_up, paired, paired_at }
@@ -66,6 +67,45 @@ test "a coordinator starts at the pairs, which are in the same order and show no
     ]
   })
 }
+
+test "the going conversations of a mentor on hold come first in both lists, in the usual order" {
+  play(() => {
+    (full, admin) = (paired("Full"), signed_in("admin"))
+    neema = pair_up(invited("Neema", :student), invited("Mary", :mentor), full.chaperone)
+    (asha, zawadi) = (also_paired(neema, "Asha"), also_paired(neema, "Zawadi"))
+    say_many(full.mentor, full, 6)
+    say_many(zawadi.mentor, zawadi, 2)
+    admin.send(Server.pairs.end(assignment(asha)))
+    _ = raise_on(asha, with_hold: true)
+    expect full.chaperone.client.open_tab("/").texts(css(".conversations a > div")) == [
+      "Zawadi 2 to read with Mary 2 of 6 On hold",
+      "Neema with Mary 0 of 6 On hold",
+      "Full 6 to read with Grace 6 of 6 Paused: six waiting",
+      "Asha with Mary (ended)",
+    ]
+
+    office = admin.open_tab("/pairs")
+    expect office.texts(css("tbody tr")) == [
+      "Zawadi Mary Rehema 2 of 6 On hold Not yet",
+      "Neema Mary Rehema 0 of 6 On hold Not yet",
+      "Full Grace Rehema 6 of 6 Paused: six waiting Not yet",
+      "Asha Mary Rehema 0 of 6 Ended Not yet",
+    ]
+    for _ in 0..2 { office.click(css("th button", showing: "Status")) }
+    expect students_in(office) == ["Asha", "Full", "Zawadi", "Neema"]
+
+    admin.send(Server.people.set_disabled(full.chaperone.id, true))
+    (status, expected) =
+      each(("On hold", "Zawadi Neema"), ("Needs a chaperone", "Zawadi Neema Full Asha"))
+    office.reload()
+    office.click("Filter by Status")
+    office.click(css("label", showing: status))
+    expect students_in(office).join(" ") == expected
+    expect office.texts(css("tbody tr:first-child .badge")) == ["On hold", "Chaperone is disabled"]
+  })
+}
+
+fn students_in(office: BrowserTab) -> List<Text> { office.texts(css("tbody tr > :first-child")) }
 
 test "an ended conversation keeps its place in both lists until the mentor's messages are reviewed" {
   play(() => {

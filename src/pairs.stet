@@ -19,6 +19,7 @@ pub data Pair {
   key id: Text,
   assignment: Assignment,
   is_chaperone_disabled: Bool,
+  is_on_hold: Bool,
   student_id: Text,
   mentor_id: Text,
   student: Text,
@@ -29,7 +30,7 @@ pub data Pair {
   last_review: Moment?,
 }
 
-// Gives those that are closest to stopping first.
+// Gives those on hold, and then those that are closest to stopping.
 export query list(_: Staff, db: State, now: Now) -> List<Pair> {
   claim succeeds
     and is_permutation(result.map(pair => pair.id), db.conversations.entries().map(row => row.0))
@@ -41,6 +42,7 @@ export query list(_: Staff, db: State, now: Now) -> List<Pair> {
       id,
       assignment: Assignment.of(id, conversation),
       is_chaperone_disabled: active_role(db, conversation.chaperone_id) is none,
+      is_on_hold: db.is_conversation_on_hold(id),
       student_id: conversation.student_id,
       mentor_id: conversation.mentor_id,
       student: db.name_of(conversation.student_id),

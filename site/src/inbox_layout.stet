@@ -8,7 +8,7 @@ import ../../src/account
 import ../../src/inbox { Preview, Summary }
 import ../../src/private_messages { ThreadSummary }
 import ./layout { Shell }
-import ./pace_views { Meter, Outlook }
+import ./pace_views { Meter, OnHoldBadge, Outlook }
 
 pub view InboxLayout(children: view()) in Shell {
   live me = await Server.account.me()
@@ -60,7 +60,9 @@ view ConversationRow(summary: Summary, role: Role) {
         } else {
           <Latest name={@name} latest={summary.latest} unread={summary.unread}/>
         }
-        if role is not :student and summary.standing.waiting > 0 {
+        if role.may_chaperone() and summary.is_on_hold {
+          <p class="line"><Meter standing={summary.standing}/><OnHoldBadge/></p>
+        } else if role is not :student and summary.standing.waiting > 0 {
           <p class="line">
             <Meter standing={summary.standing}/>
             <Outlook standing={summary.standing} is_ended={summary.is_ended}/>

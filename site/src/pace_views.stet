@@ -20,6 +20,8 @@ pub view Meter(standing: Standing) {
   </span>
 }
 
+pub view OnHoldBadge() { <span class="badge danger">"On hold"</span> }
+
 // Says in a few words whether a conversation has stopped, or when it will.
 pub view Outlook(standing: Standing, is_ended: Bool) {
   if is_ended {

@@ -10,7 +10,7 @@ import ../../src/pairs { Pair }
 import ../../src/people
 import ./layout { Shell }
 import ./namesakes { Accounts, told_apart }
-import ./pace_views { Meter, Outlook }
+import ./pace_views { Meter, OnHoldBadge, Outlook }
 import ./pairs_forms { HandOverDialog, PairDialog }
 
 // What the table sorts, searches and filters by.
@@ -20,19 +20,24 @@ data Row {
   mentor: Text,
   chaperone: Text,
   waiting: Int,
-  status: Status,
+  status: List<Status>,
   last_review: Moment?,
 }
 
 Row is fields.Fields
 
-type Status = needs_a_chaperone | paused | waiting | caught_up | ended
+type Status = on_hold | needs_a_chaperone | paused | waiting | caught_up | ended
 
-fn status_of(pair: Pair) -> Status {
-  if pair.is_chaperone_disabled { return :needs_a_chaperone }
-  if pair.assignment.is_ended { return :ended }
-  if pair.standing.pause is not none { return :paused }
-  if pair.unreviewed > 0 { :waiting } else { :caught_up }
+// A pair that's on hold may need a chaperone too, and either filter has to find it.
+fn statuses_of(pair: Pair) -> List<Status> {
+  if pair.is_chaperone_disabled {
+    return if pair.is_on_hold { [:on_hold, :needs_a_chaperone] } else { [:needs_a_chaperone] }
+  }
+
+  if pair.is_on_hold { return [:on_hold] }
+  if pair.assignment.is_ended { return [:ended] }
+  if pair.standing.pause is not none { return [:paused] }
+  if pair.unreviewed > 0 { [:waiting] } else { [:caught_up] }
 }
 
 fn Row.of(pair: Pair) -> Row {
@@ -43,7 +48,7 @@ fn Row.of(pair: Pair) -> Row {
     mentor,
     chaperone,
     waiting: standing.waiting,
-    status: status_of(pair),
+    status: statuses_of(pair),
     last_review,
   }
 }
@@ -101,7 +106,7 @@ view PairsScreen() at "/pairs" in Shell {
             if @accounts.get(pair.assignment.chaperone_id)?.status == :invited {
               <span class="badge danger">"Chaperone hasn't joined"</span>
             }
-            <StatusCell pair={pair}/>
+            for status in row.status { <StatusCell pair={pair} status={status}/> }
           </span>
           "actions" => <PairActions pair={pair} on.hand_over={@handing_over_id = pair.id}/>
           "last_review" => if row.last_review is some(at) {
@@ -128,10 +133,11 @@ view PairsScreen() at "/pairs" in Shell {
   </main>
 }
 
-view StatusCell(pair: Pair) {
+view StatusCell(pair: Pair, status: Status) {
   live is_ended = pair.assignment.is_ended
 
-  match status_of(pair) {
+  match status {
+    :on_hold => <OnHoldBadge/>
     :needs_a_chaperone => {
       <span class="badge danger">"Chaperone is disabled"</span>
       if @is_ended and pair.standing.waiting > 0 {
