@@ -1,8 +1,9 @@
 // What a hold does to a mentor and their students.
 import tasks
-import server/scenarios { kill, start, wait }
+import test_tabs { css }
+import server/scenarios { becomes_true, kill, start, wait }
 import ./concerns { Fund, add_to, close_on, concern_of, fund, put_on_hold, raise_on }
-import ./conversations { say, say_many, transcript }
+import ./conversations { open_conversation, say, say_many, transcript }
 import ./main { play }
 import ./pairs { Trio, assignment, pair_up }
 import ./people { Someone, invited }
@@ -105,5 +106,58 @@ test "of twenty messages that are sent as a hold is turned on, none is saved aft
       expect saved.size == counts[4] and saved.size == counts.sum() - counts[4]
       expect saved.all(message => message.sent_at <= held_at)
     })
+  })
+}
+
+// ## Through the page
+
+test "the mentor's open page changes to the notice, is sent nothing more, and comes back"
+    with test_tabs {
+  play(() => {
+    Fund { asha, neema, mary, grace, joyce, .. } = fund()
+    say_many(mary, asha, 3)
+    tab = mary.client.open_tab(each("/", "/conversations/{asha.id}", "/conversations/{neema.id}"))
+    _ = raise_on(asha, attached: [3], with_hold: true)
+    expect becomes_true(3s, () => tab.texts(css("main")) == [on_hold])
+    expect tab.title() == "Sambamba" and tab.is_visible("Your account")
+
+    wait(3s)
+    (screen, received) = (tab.screen(), tab.received_text())
+    say(asha.student, asha, "0712 345 678")
+    whisper(asha.student, grace, "She asked for my number")
+    add_to(asha, "She has answered", attached: [4])
+    wait(5s)
+    expect tab.screen() == screen and tab.received_text() == received
+    tab.reload()
+    expect tab.screen() == screen
+
+    close_on(joyce, asha)
+    expect becomes_true(3s, () => tab.texts(css(".conversations b")).sorted() == ["Asha", "Neema"])
+    expect tab.screen().contains("0712 345 678")
+  })
+}
+
+test "each of the mentor's students sees the same notice, paused or not, and can write"
+    with test_tabs {
+  play(() => {
+    Fund { asha, neema, mary, halima, joyce, .. } = fund()
+    say_many(mary, asha, 6)
+    tabs = [asha, neema].map(trio => open_conversation(trio.student, trio))
+    _ = raise_on(asha, with_hold: true)
+    wait(3s)
+    for tab in tabs {
+      expect tab.texts(css(".alert")) == [
+        "Mary can't read or write for now. You've done nothing wrong. You can still write, and Mary may read it later.",
+      ]
+      tab.type("Write to Mary", "Habari?")
+      tab.click("Send")
+      expect tab.texts(css(".text")).last() == "Habari?"
+    }
+
+    expect open_conversation(halima, neema).has_text(css(".alert"), "Mary is on hold")
+    close_on(joyce, asha)
+    wait(3s)
+    expect tabs[0].has_text(css(".alert"), "when your chaperone catches up")
+    expect tabs[1].count(css(".alert, .announcement")) == 0
   })
 }

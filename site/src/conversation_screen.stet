@@ -8,7 +8,7 @@ import ../../src/conversations { Entry, Transcript }
 import ../../src/reviews
 import ./chat { BackLink, Bubble, Composer, DayHeading }
 import ./inbox_layout { InboxLayout }
-import ./pace_views { PaceBar, PauseNotice }
+import ./pace_views { HoldNotice, PaceBar, PauseNotice }
 
 view ConversationScreen(id: Text, start: Int? = none) at "/conversations/{id}" in InboxLayout {
   live chat = await Server.conversations.open(id, start)
@@ -40,6 +40,7 @@ view ConversationScreen(id: Text, start: Int? = none) at "/conversations/{id}" i
       </div>
     }
     <footer>
+      <HoldNotice chat={@chat}/>
       <PauseNotice chat={@chat}/>
       if @chat.my_voice is :chaperone and @chat.progress.unreviewed > 0 and not shows_place(@chat) {
         <a href="/conversations/{id}">"Go to where you left off, to carry on reviewing"</a>

@@ -3,6 +3,7 @@ import avatar { Avatar }
 import icons { Icon }
 import router
 import widgets/relative_time { RelativeTime }
+import ../../share/holds
 import ../../share/roles { Role }
 import ../../src/account
 import ../../src/inbox { Preview, Summary }
@@ -17,6 +18,11 @@ pub view InboxLayout(children: view()) in Shell {
 
   // A student's unread private message matters more to a chaperone than anything in her queue.
   live urgent_count = if @me.role.may_chaperone() { @threads.count(it => it.unread > 0) } else { 0 }
+
+  if @me.is_on_hold {
+    <main class="flow narrow"><h1>{holds.notice}</h1></main>
+    return
+  }
 
   <main class="inbox" class.at-home={router.segments().is_empty()}>
     <section class="rooms" aria-label="Conversations">

@@ -55,7 +55,7 @@ pub view PaceBar(chat: Transcript) {
 
 // Says why the mentor can't send, and what that means for the reader.
 pub view PauseNotice(chat: Transcript) {
-  if chat.is_ended { return }
+  if chat.is_ended or chat.is_on_hold { return }
 
   pause = chat.standing.pause else return
 
@@ -66,6 +66,22 @@ pub view PauseNotice(chat: Transcript) {
         :mentor => "{reason(pause)} You can send again when {chat.chaperone} catches up."
         :chaperone | :office => "{chat.mentor} can't send until you catch up."
         :student => "{chat.mentor} can reply when your chaperone catches up. It isn't your fault, and you can still write."
+      }
+    </p>
+  </div>
+}
+
+// This is the same in each of the mentor's conversations, whichever of them caused it.
+pub view HoldNotice(chat: Transcript) {
+  if not chat.is_on_hold { return }
+
+  <div class="alert warning pause" role="status">
+    <Icon name={icons.hand}/>
+    <p>
+      if chat.my_voice is :student {
+        "{chat.mentor} can't read or write for now. You've done nothing wrong. You can still write, and {chat.mentor} may read it later."
+      } else {
+        "{chat.mentor} is on hold, so can't read or write for now, but may later read what's written here."
       }
     </p>
   </div>
