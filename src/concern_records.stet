@@ -61,3 +61,5 @@ pub fn State.is_conversation_on_hold(self, id: Text) -> Bool {
     and not conversation.is_ended
     and @is_on_hold(conversation.mentor_id)
 }
+
+pub fn State.open_concern_count(self) -> Int { @concerns.all_by(it => it.open).count() }

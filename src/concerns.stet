@@ -3,6 +3,7 @@ import calls { Seen }
 import server/backend { Staff, Tx, User }
 import ../share/limits { max_notes }
 import ./access { is_chaperone, is_coordinator }
+import ./reminders
 import ./state { Closing, Concern, ConcernKey, Hold, Note, State, Voice }
 
 pub type Attached = state.Attached
@@ -36,6 +37,7 @@ export mutation raise(
   })
 
   db.notes.insert((id, number, 1), Note { author_id: user.id, text, attached, at: tx.now })
+  reminders.alert_coordinators(db, edit tx)
   number
 }
 
@@ -58,12 +60,13 @@ export mutation add_note(
   db.notes.insert((id, number, count + 1), Note { author_id: user.id, text, attached, at: tx.now })
 }
 
-// A hold that's already on stays as it is.
+// A hold that's already on stays as it is, and nobody is mailed again.
 export mutation turn_on_hold(user: User, edit db: State, edit tx: Tx, id: Text, number: Int) {
   concern = still_open(db, user, id, number)
   if concern.hold is not none { return }
   hold = Hold { chaperone_id: user.id, at: tx.now }
   db.concerns.put((id, number), Concern { ..concern, hold })
+  reminders.alert_coordinators(db, edit tx)
 }
 
 fn still_open(db: State, user: User, id: Text, number: Int) -> Concern {
@@ -174,7 +177,7 @@ export query attached(user: User, db: State, id: Text, number: Int, position: In
 
 // ## Deciding
 
-export query open_count(_: Staff, db: State) -> Int { db.concerns.all_by(it => it.open).count() }
+export query open_count(_: Staff, db: State) -> Int { db.open_concern_count() }
 
 export query list(_: Staff, db: State) -> List<Summary> {
   in_order(db.concerns.all().to_list().map(((key, concern)) => summary(db, key, concern)))

@@ -1,11 +1,14 @@
 // Mail that brings a chaperone back before a conversation stops, or when a student has confided in
-// her. An inbox may be shared or read by others, so it names nobody and quotes nothing.
+// her, and that tells the coordinators of a concern. An inbox may be shared or read by others, so
+// it names nobody and quotes nothing.
 import error
 import smtp
 import tzdata
 import server/backend { Tx }
 import server/jobs
 import server/mail
+import server/members { Members }
+import ./access
 import ./mail_settings
 import ./state { database, MessageKey, State }
 
@@ -13,13 +16,16 @@ import ./state { database, MessageKey, State }
 const close = 56h
 
 const message_waiting = "A message is waiting for you. Please read it soon."
+const concern_waiting = "A concern is open, and is waiting for a coordinator's decision."
 
-// A job in either queue holds the chaperone's id.
+// A job in any of these queues holds the id of the person to mail.
 data Digests {}
 data PrivateAlerts {}
+data ConcernAlerts {}
 
 Digests is jobs.Queue { name = "digests" }
 PrivateAlerts is jobs.Queue { name = "private_alerts" }
+ConcernAlerts is jobs.Queue { name = "concern_alerts" }
 
 pub fn add_jobs(edit router: backend.Router) {
   router.background(() => {
@@ -39,14 +45,50 @@ pub fn add_jobs(edit router: backend.Router) {
       options: keep_trying,
     )
   })
+
+  router.background(() => {
+    keep_trying = jobs.Options { give_up: :not_ever }
+    ConcernAlerts {}.run_calls(
+      database,
+      :one_peer,
+      job => send_concern_alert(job.value),
+      options: keep_trying,
+    )
+  })
 }
 
 fn queue_digests(edit db: State, edit tx: Tx) {
   for (id, person) in db.people.all().to_list() {
-    if person.role.may_chaperone() and digest(db, id, tx.now) is not none {
+    if person.role.may_chaperone()
+        and morning_mail(db, id, can_sign_in(tx.members, id), tx.now) is not none {
       Digests {}.remove_for(edit tx, id)  // Yesterday's may still be waiting for the mail relay.
       Digests {}.add(edit tx, id, id)
     }
+  }
+}
+
+// An invitation's address may have been mistyped, so it isn't told of concerns until it's accepted.
+fn can_sign_in(accounts: Members, id: Str) -> Bool {
+  accounts.get(id) is some(member) and not member.disabled and not member.invited
+}
+
+data Letter { subject: Text, text: Text }
+
+// A coordinator who is also a chaperone gets one mail, which says both things.
+fn morning_mail(db: State, id: Text, can_sign_in: Bool, now: Moment) -> Letter? {
+  as_chaperone = digest(db, id, now)
+  has_concern = can_sign_in and access.is_coordinator(db, id) and db.open_concern_count() > 0
+  text = as_chaperone else {
+    return if has_concern {
+      Letter { subject: "A concern is waiting for you", text: concern_waiting }
+    } else {
+      none
+    }
+  }
+
+  Letter {
+    subject: "Your conversations are waiting for you",
+    text: if has_concern { "{concern_waiting}\n\n{text}" } else { text },
   }
 }
 
@@ -95,9 +137,10 @@ spec fn is_behind(db: State, id: Text, now: Moment) -> Bool {
   }
 }
 
-fn send_digest(chaperone_id: Text) {
-  text = digest(database.state(), chaperone_id, Clock.now()) else return
-  send(chaperone_id, "Your conversations are waiting for you", text)
+fn send_digest(id: Text) {
+  letter =
+    morning_mail(database.state(), id, can_sign_in(database.members(), id), Clock.now()) else return
+  send(id, letter.subject, letter.text)
 }
 
 pub fn alert_chaperone(edit tx: Tx, chaperone_id: Text) {
@@ -111,8 +154,22 @@ fn send_alert(chaperone_id: Text) {
   send(chaperone_id, "You have a new message", message_waiting)
 }
 
-fn send(chaperone_id: Str, subject: Str, text: Str) {
-  member = database.members().get(chaperone_id) else return
+pub fn alert_coordinators(db: State, edit tx: Tx) {
+  for id in db.people.all().keys() {
+    if not access.is_coordinator(db, id) { continue }
+    ConcernAlerts {}.remove_for(edit tx, id)  // The one that's added stands for it too.
+    ConcernAlerts {}.add(edit tx, id, id)
+  }
+}
+
+fn send_concern_alert(coordinator_id: Text) {
+  if not can_sign_in(database.members(), coordinator_id) { return }
+  text = "A chaperone has raised a concern, or put a mentor on hold. Please read it soon."
+  send(coordinator_id, "A concern needs your attention", text)
+}
+
+fn send(id: Str, subject: Str, text: Str) {
+  member = database.members().get(id) else return
   if member.disabled { return }
   address =
     smtp.Address.parse_international(member.name) else fail jobs.give_up(error.other("bad address"))

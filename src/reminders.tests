@@ -1,5 +1,6 @@
 import server/scenarios { Checkpoint, PeerResponse, checkpoint, kill, set_peer, start, wait }
 import ./account { signed_in }
+import ./concerns { Fund, add_to, close_on, fund, put_on_hold, raise_on }
 import ./conversations { say, say_many }
 import ./main { play }
 import ./pairs { Trio, assignment, pair_up, paired, paired_at }
@@ -275,5 +276,99 @@ test "a chaperone who has been disabled gets no mail" {
     whisper(trio.student, trio.chaperone, "Hello?")
     wait(24h)
     expect mail_since(since).is_empty()
+  })
+}
+
+// ## Concerns
+
+const raised = "A chaperone has raised a concern, or put a mentor on hold. Please read it soon. / https://app.example"
+const still_open = "A concern is open, and is waiting for a coordinator's decision."
+
+fn to_each_coordinator(text: Str) -> List<Text> {
+  ["admin", "joyce", "upendo"].map(login => "{login}@example.com: {text}")
+}
+
+test "each coordinator who can sign in is mailed of a concern, and again of a later hold" {
+  play(() => {
+    (Fund { asha, neema, .. }, office) = (fund(), signed_in("admin"))
+    office.send(Server.people.set_disabled(invited("Left", :coordinator).id, true))
+    office.send(Server.people.invite("Invited", "invited@example.com", :coordinator))
+    wait(1m)
+    steps = ["raise", "note", "hold", "hold", "raise with a hold"]
+    for i, step in steps {
+      since = checkpoint()
+      match step {
+        "raise" => _ = raise_on(asha)
+        "note" => add_to(asha, "More")
+        "hold" => put_on_hold(asha)
+        else => _ = raise_on(neema, with_hold: true)
+      }
+
+      wait(1m)
+      expected = if i is 0 | 2 | 4 { to_each_coordinator(raised) } else { [] }
+      expect mail_since(since).sorted() == expected
+    }
+
+    morning = checkpoint()
+    wait(24h)
+    expect mail_since(morning).sorted() == to_each_coordinator("{still_open} / https://app.example")
+  })
+}
+
+test "a coordinator gets one morning mail while a concern is open, which says both things" {
+  play(() => {
+    Fund { asha, joyce, .. } = fund()
+    paused = pair_up(invited("Zawadi", :student), invited("Ann", :mentor), joyce)
+    say_many(paused.mentor, paused, 6)
+    wait(3h)
+    _ = raise_on(asha)
+    wait(15h + 50m)
+    tuesday = checkpoint()
+    wait(20m)
+    figures = "Paused until you catch up: 1 / Close to pausing: 0 / https://app.example"
+    expect mail_since(tuesday).sorted() == [
+      "admin@example.com: {still_open} / https://app.example",
+      "joyce@example.com: {still_open} / {figures}",
+      "upendo@example.com: {still_open} / https://app.example",
+    ]
+
+    wait(5h)
+    wednesday = checkpoint()
+    close_on(joyce, asha)
+    wait(24h)
+    expect mail_since(wednesday) == ["joyce@example.com: {figures}"]
+  })
+}
+
+test "a hold makes no difference to a chaperone's morning mail" {
+  play(() => {
+    Fund { asha, mary, .. } = fund()
+    say_many(mary, asha, 6)
+    _ = raise_on(asha, with_hold: true)
+    since = checkpoint()
+    wait(24h)
+    expect mail_since(since).filter(mail => mail.starts_with("grace") or mail.starts_with("halima"))
+      == [
+        "grace@example.com: Paused until you catch up: 1 / Close to pausing: 0 / https://app.example",
+      ]
+  })
+}
+
+test "the mail about concerns outlasts an outage and a restart, and several go as one" {
+  set_time_limit(3m)
+  (response, hours) = (each(PeerResponse.down, :status(550)), each(1, 24 * 5))
+  play(() => {
+    Fund { asha, neema, .. } = fund()
+    set_peer("smtp", response)
+    for trio in [asha, neema] { _ = raise_on(trio) }
+    put_on_hold(asha)
+    wait(1h * hours)
+    kill()
+    start([])
+    since = checkpoint()
+    set_peer("smtp", :ok)
+    wait(1h)
+    expect mail_since(since).filter(mail => mail.ends_with(raised)).sorted()
+      == to_each_coordinator(raised)
   })
 }
