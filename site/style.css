@@ -106,6 +106,19 @@ dialog [role=option] { white-space: normal; overflow-wrap: anywhere }
 .composer textarea { display: block; width: 100%; min-height: 2.5rem; max-height: 9rem; resize: none }
 .composer > button { min-height: 2.5rem }
 
+/* A concern. */
+.concern { max-width: 48rem; margin-inline: auto }
+.concern h1, .seats dd, .byline { overflow-wrap: anywhere }
+.seats { display: flex; flex-wrap: wrap; gap: 0.5rem 2.5rem }
+.seats dt { font-size: 0.8125rem; color: var(--muted-foreground) }
+.seats dd { margin: 0; font-weight: 600 }
+.notes { display: grid; gap: 0.75rem; padding: 0; list-style: none }
+.note { display: grid; gap: 0.5rem; margin: 0 }
+.note blockquote { margin: 0; padding: 0.5rem 0.85rem; border-radius: 0 var(--radius) var(--radius) 0; background: var(--paper); color: inherit; font-style: normal }
+.byline { margin: 0; font-size: 0.875rem }
+.byline time { color: var(--muted-foreground) }
+.concern .text { margin: 0; white-space: pre-wrap; overflow-wrap: anywhere }
+
 /* Whatever is private. */
 .private { --violet: light-dark(#6b3fb5, #cdb4ff); --tint: light-dark(#ebe1fb, #3a2a5c); --paper: light-dark(#f6f1fd, #1a1523) }
 .lock { display: grid; flex: none; place-items: center; width: 2.125rem; height: 2.125rem; border-radius: 50%; background: var(--tint); color: var(--violet) }

@@ -8,7 +8,12 @@ pub data Me { name: Text, role: Role, has_conversations: Bool, is_on_hold: Bool 
 
 export query me(user: User, db: State) -> Me {
   person = access.own_person(db, user)
-  Me { name: person.name, role: person.role, has_conversations: db.has_conversations(user.id), is_on_hold: db.is_on_hold(user.id) }
+  Me {
+    name: person.name,
+    role: person.role,
+    has_conversations: db.has_conversations(user.id),
+    is_on_hold: db.is_on_hold(user.id),
+  }
 }
 
 export mutation sign_in(edit session: Session, email: Text, password: Password) by anyone {

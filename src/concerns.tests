@@ -6,7 +6,6 @@ import ./main { play }
 import ./pairs { Trio, assignment, pair_up, paired }
 import ./people { Someone, invited }
 import ./private_messages { whisper }
-import ./account { signed_in }
 
 with scenarios
 

@@ -81,7 +81,10 @@ Pairing is backend.Change {
     }
 
     if db.is_on_hold(mentor_id) {
-      fail calls.invalid("{db.name_of(mentor_id)} is on hold, so can't be paired.", field: "mentor_id")
+      fail calls.invalid(
+        "{db.name_of(mentor_id)} is on hold, so can't be paired.",
+        field: "mentor_id",
+      )
     }
 
     check_chaperone(db, chaperone_id)

@@ -14,7 +14,8 @@ pub fn closest_first(db: State, ids: [Text], now: Moment) -> List<Text> {
   prove places.map(place => place.id) == ids
   ordered = in_order(places, now)
   prove every place in ordered {
-    place.backlog == db.backlog(place.id) and place.is_on_hold == db.is_conversation_on_hold(place.id)
+    place.backlog == db.backlog(place.id)
+      and place.is_on_hold == db.is_conversation_on_hold(place.id)
   }
 
   ordered.map(place => place.id)

@@ -2,6 +2,8 @@
 import calls { CallError }
 import ./layout { Brand, Layout }
 import ./account_screen
+import ./concern_screen
+import ./concerns_screen
 import ./conversation_screen
 import ./home_screen
 import ./pairs_screen

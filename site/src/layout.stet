@@ -6,6 +6,7 @@ import widgets/dialog
 import widgets/menus
 import widgets/toasts
 import ../../src/account { Me }
+import ../../src/concerns
 import ../../src/private_messages { ThreadSummary }
 import ./sign_in { SignInAgain }
 
@@ -57,14 +58,25 @@ pub fn has_inbox(me: Me, threads: [ThreadSummary]) -> Bool {
 
 view CoordinatorNav(shows_inbox: Bool) {
   live section = router.segments().first() else ""
+  live open_concerns = Server.concerns.open_count()
 
   <nav>
     if shows_inbox {
-      <a href="/" aria-current={if @section is not "pairs" | "people" | "account" { "page" }}>
+      <a
+        href="/"
+        aria-current={if @section is not "concerns" | "pairs" | "people" | "account" { "page" }}
+      >
         <Icon name={icons.messages_square}/>
         "Conversations"
       </a>
     }
+    <a href="/concerns" aria-current={if @section == "concerns" { "page" }}>
+      <Icon name={icons.flag}/>
+      "Concerns"
+      if @open_concerns is some(count) and count > 0 {
+        " " <span class="badge danger">"{count}" <span class="sr-only">" open"</span></span>
+      }
+    </a>
     <a href="/pairs" aria-current={if @section == "pairs" { "page" }}>
       <Icon name={icons.handshake}/>
       "Pairs"
