@@ -1,11 +1,12 @@
 // Concerns, through the page.
 import test_tabs { BrowserTab, css }
 import server/scenarios { becomes_true, wait }
-import ./concerns { Fund, add_to, close_on, fund, raise_on }
-import ./conversations { say, say_many }
+import ./concerns { Fund, add_to, close_on, concern_of, fund, raise_on }
+import ./conversations { open_conversation, say, say_many, transcript }
 import ./main { play }
 import ./pairs { Trio, pair_up }
 import ./people { Someone, invited, invited_at }
+import ./private_messages { has_stored, whisper }
 
 with scenarios, test_tabs
 
@@ -103,5 +104,109 @@ test "attached messages that couldn't be loaded say so, and can be tried again" 
     wait(1s)
     office.click("Try again")
     expect office.texts(css("blockquote .text")) == ["1"]
+  })
+}
+
+// ## The chaperone's forms
+
+fn tick(tab: BrowserTab, number: Int) { tab.click(css(".picker input[value='{number}']")) }
+
+test "a chaperone raises a concern from her conversation, with a message and a hold" {
+  play(() => {
+    Fund { asha, mary, grace, joyce, .. } = fund()
+    say_many(mary, asha, 3)
+    whisper(asha.student, grace, "A secret")
+    for other in [mary, asha.student] {
+      expect not open_conversation(other, asha).screen().lower_ascii().contains("concern")
+    }
+
+    tab = open_conversation(grace, asha)
+    tab.click("Raise a concern")
+    for words in [
+      "coordinators will read your note",
+      "Mary will notice a hold",
+      "talk with her before",
+    ] {
+      expect tab.screen().contains(words)
+    }
+
+    expect tab.texts(css(".picker .text")) == ["1", "2", "3"]
+    tab.type("Your note", " ")
+    tab.click("Raise the concern")
+    expect tab.is_visible("Write a note of up to 2,000 characters.")
+
+    tab.type("Your note", "She asked for Asha's number")
+    tick(tab, 3)
+    with_hold = each(true, false)
+    if with_hold { tab.click("Put Mary on hold") }
+    wait(1s)
+    tab.click("Raise the concern")
+    expect tab.texts(css(".notes .text")) == ["She asked for Asha's number", "3"]
+    expect tab.screen().split_text("asked for Asha's number").list().size == 2
+    expect (concern_of(joyce, asha).summary.hold is not none) == with_hold
+    expect transcript(grace, asha).progress.unreviewed == 3
+  })
+}
+
+test "she adds a note with up to twenty messages from any page, and turns on the hold" {
+  play(() => {
+    Fund { asha, grace, .. } = fund()
+    say_many(asha.student, asha, 60)
+    _ = raise_on(asha)
+    tab = open_conversation(grace, asha)
+    tab.click("Open concern")
+    for number in 1..=19 { tick(tab, number) }
+    tab.click("Later messages")
+    tick(tab, 60)
+    expect tab.is_visible("Attach messages (20 of 20)")
+    expect tab.is_disabled(css(".picker input[value='59']"))
+    tick(tab, 1)
+    tab.type("Your note", "There's more")
+    tab.click("Add the note")
+    expect tab.texts(css("blockquote .text")) == List.filled_by(18, i => "{i + 2}") + [Text("60")]
+    expect tab.value("Your note") == "" and tab.is_visible("Attach messages (0 of 20)")
+    expect tab.screen().split_text("There's more").list().size == 2
+
+    tab.click("Put Mary on hold…")
+    tab.click("Turn on the hold")
+    expect tab.has_text(css(".alert.danger"), "Grace turned on the hold")
+    expect not tab.is_visible("Put Mary on hold…")
+  })
+}
+
+test "she reads the outcome, can't add to that concern, and can raise a new one" {
+  play(() => {
+    Fund { asha, grace, joyce, .. } = fund()
+    _ = raise_on(asha)
+    close_on(joyce, asha)
+    tab = open_conversation(grace, asha)
+    tab.click("Concerns")
+    expect tab.texts(css(".list .badge")) == ["Closed"] and tab.is_visible("Raise the concern")
+    tab.click(css(".list a"))
+    expect tab.texts(css(".outcome p"))
+      == ["Joyce closed this concern · Mar 1, 2027, 9:00 AM", "Dealt with"]
+    expect tab.count(css("main form, main button")) == 0
+  })
+}
+
+test "an unsent note is never stored on the device, even once its form has gone" {
+  play(() => {
+    Fund { asha, grace, joyce, .. } = fund()
+    is_first = each(true, false)
+    if not is_first { _ = raise_on(asha) }
+    tab = open_conversation(grace, asha)
+    tab.click(if is_first { "Raise a concern" } else { "Open concern" })
+    tab.type("Your note", "What she told me")
+    tab.hide()
+    expect not has_stored(tab, "told me")
+
+    if is_first { _ = raise_on(asha) } else { close_on(joyce, asha) }
+    tab.show()
+    expect becomes_true(3s, () => tab.count(css("textarea")) == 0)
+    tab.hide()
+    expect not has_stored(tab, "told me")
+    tab.show()
+    tab.reload()
+    expect not tab.screen().contains("told me") and not has_stored(tab, "told me")
   })
 }

@@ -137,7 +137,7 @@ pub data Details {
   summary: Summary,
   notes: List<NoteEntry>,
   outcome: Outcome?,
-  may_add: Bool,
+  is_chaperone: Bool,
   deciding: Deciding?,
 }
 
@@ -156,7 +156,7 @@ export query open(user: User, db: State, id: Text, number: Int) -> Details {
       stamp: Stamp { by: who(db, closing.coordinator_id), at: closing.at },
       text: closing.outcome,
     }),
-    may_add: concern.closing is none and is_chaperone(db, user.id, id),
+    is_chaperone: is_chaperone(db, user.id, id),
     deciding: if is_coordinator(db, user.id) { deciding(db, (id, number), concern) } else { none },
   }
 }

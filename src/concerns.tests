@@ -95,7 +95,7 @@ test "nobody else sees a concern, and only the chaperone raises one or adds to i
 
     expect raise_on(asha) fails e and e.message.contains("already has an open concern")
     seen = concern_of(joyce, asha)
-    expect seen.notes.size == 1 and seen.summary.hold is none and not seen.may_add
+    expect seen.notes.size == 1 and seen.summary.hold is none and not seen.is_chaperone
   })
 }
 
@@ -162,7 +162,7 @@ test "a concern can be raised after an ending, and passes to the new chaperone w
     put_on_hold(handed_over)
     seen = concern_of(halima, asha)
     expect seen.summary.chaperone.name == "Halima" and seen.summary.hold?.by.name == "Grace"
-    expect seen.notes.map(it => it.stamp.by.name) == ["Grace", "Halima"] and seen.may_add
+    expect seen.notes.map(it => it.stamp.by.name) == ["Grace", "Halima"] and seen.is_chaperone
   })
 }
 

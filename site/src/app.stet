@@ -9,6 +9,7 @@ import ./home_screen
 import ./pairs_screen
 import ./people_screen
 import ./private_screen
+import ./raising_screen
 import ./reset_screens
 import ./sign_in { Welcome }
 

@@ -4,6 +4,7 @@ import icons { Icon }
 import router
 import tab
 import widgets/relative_time { RelativeTime }
+import ../../src/concerns
 import ../../src/conversations { Entry, Transcript }
 import ../../src/reviews
 import ./chat { BackLink, Bubble, Composer, DayHeading }
@@ -23,7 +24,7 @@ view ConversationScreen(id: Text, start: Int? = none) at "/conversations/{id}" i
 
   <title>{heading(@chat)}</title>
   <article class="room">
-    <Header chat={@chat}/>
+    <Header id={id} chat={@chat}/>
     if @chat.my_voice is not :student and not @chat.is_ended { <PaceBar chat={@chat}/> }
     if @chat.my_voice is :chaperone {
       <ReviewLog key={start else 0} id={id} chat={@chat}/>
@@ -82,7 +83,7 @@ fn shows_place(chat: Transcript) -> Bool {
   chat.entries.any(entry => entry.number == chat.progress.first_unreviewed)
 }
 
-view Header(chat: Transcript) {
+view Header(id: Text, chat: Transcript) {
   <header>
     <BackLink/>
     <Avatar
@@ -100,6 +101,7 @@ view Header(chat: Transcript) {
         }
       </p>
     </hgroup>
+    if chat.my_voice is :chaperone { <ConcernLink id={id}/> }
     if chat.confidant_id is some(other_id) {
       name = if chat.my_voice is :student { chat.chaperone } else { chat.student }
       <a
@@ -114,6 +116,24 @@ view Header(chat: Transcript) {
       </a>
     }
   </header>
+}
+
+// Only the chaperone's page draws this, so nobody else's asks about concerns.
+view ConcernLink(id: Text) {
+  live raised = Server.concerns.in_conversation(id)
+  live latest = @raised?.first()
+
+  if @latest is some(concern) and concern.closed_at is none {
+    <a class="button danger flag" href="/concerns/{id}/{concern.number}">
+      <Icon name={icons.flag}/>
+      "Open concern"
+    </a>
+  } else {
+    <a class="button flag" href="/conversations/{id}/concerns">
+      <Icon name={icons.flag}/>
+      if @latest is none { "Raise a concern" } else { "Concerns" }
+    </a>
+  }
 }
 
 // The chaperone's log opens where she left off, and never jumps past a message that she has yet to
