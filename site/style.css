@@ -119,7 +119,7 @@ dialog [role=option] { white-space: normal; overflow-wrap: anywhere }
 .byline time { color: var(--muted-foreground) }
 .concern .text { margin: 0; white-space: pre-wrap; overflow-wrap: anywhere }
 .note-form, .note-form textarea { max-width: none }
-.note-form textarea { min-height: 6rem }
+.note-form textarea, .closing textarea { min-height: 6rem }
 .picker { display: grid; grid-auto-rows: max-content; gap: 0.25rem; max-height: 20rem; overflow-y: auto; padding: 0.5rem; border-radius: var(--radius); background: var(--paper) }
 .picker label { align-items: start; padding: 0.3rem; font-weight: 400 }
 .picker label > span { display: grid; min-width: 0 }

@@ -1,12 +1,13 @@
 // Concerns, through the page.
 import test_tabs { BrowserTab, css }
 import server/scenarios { becomes_true, wait }
-import ./concerns { Fund, add_to, close_on, concern_of, fund, raise_on }
+import ./concerns { Fund, add_to, close_on, concern_of, fund, put_on_hold, raise_on }
 import ./conversations { open_conversation, say, say_many, transcript }
 import ./main { play }
 import ./pairs { Trio, pair_up }
 import ./people { Someone, invited, invited_at }
 import ./private_messages { has_stored, whisper }
+import ./account
 
 with scenarios, test_tabs
 
@@ -208,5 +209,80 @@ test "an unsent note is never stored on the device, even once its form has gone"
     tab.show()
     tab.reload()
     expect not tab.screen().contains("told me") and not has_stored(tab, "told me")
+  })
+}
+
+// ## Closing
+
+fn closing_dialog(coordinator: Someone, trio: Trio, outcome: Str) -> BrowserTab {
+  tab = open_concern(coordinator, trio)
+  tab.click("Close this concern…")
+  tab.type("Outcome", outcome)
+  tab
+}
+
+fn is_on_hold(mentor: Someone) -> Bool { mentor.client.send(Server.account.me()).is_on_hold }
+
+test "the dialog says whether closing ends the hold, and is right" {
+  play(() => {
+    Fund { asha, neema, mary, grace, joyce, .. } = fund()
+    zawadi = pair_up(invited("Zawadi", :student), mary, grace)
+    for trio in [asha, neema, zawadi] { _ = raise_on(trio, with_hold: trio.id != zawadi.id) }
+    for (trio, words, stays) in [
+      (asha, "Mary stays on hold", true),
+      (neema, "Closing this will end Mary's hold", false),
+      (zawadi, "Mary isn't on hold", false),
+    ] {
+      tab = closing_dialog(joyce, trio, "I've spoken to her")
+      expect tab.has_text(css("dialog .alert"), words)
+      tab.click("Close the concern")
+      expect tab.texts(css(".outcome .text")) == ["I've spoken to her"]
+      expect tab.count(css("dialog[open]")) == 0 and is_on_hold(mary) == stays
+      tab.close()
+    }
+  })
+}
+
+test "a hold that overtakes a closing refuses it, and of two closings at once just one is saved" {
+  play(() => {
+    Fund { asha, mary, joyce, upendo, .. } = fund()
+    _ = raise_on(asha)
+    first = closing_dialog(joyce, asha, "Joyce's outcome")
+    second = open_concern(upendo, asha)
+    first.set_network(:late_request(1s))
+    first.click("Close the concern")
+    put_on_hold(asha)
+    expect becomes_true(5s, () => first.screen().contains("has just turned on the hold"))
+    expect first.value("Outcome") == "Joyce's outcome" and is_on_hold(mary)
+    expect first.has_text(css("dialog .alert"), "will end Mary's hold")
+
+    wait(1s)
+    second.click("Close this concern…")
+    second.type("Outcome", "Upendo's outcome")
+    (sooner, later, winner, loser) =
+      each((first, second, "Joyce", "Upendo"), (second, first, "Upendo", "Joyce"))
+    later.set_network(:late_request(1s))
+    later.click("Close the concern")
+    sooner.click("Close the concern")
+    expect becomes_true(5s, () => later.screen().contains("Your outcome wasn't saved"))
+    expect later.is_visible("{winner} has already closed this concern.")
+    expect later.value("Outcome") == "{loser}'s outcome" and later.is_disabled("Close the concern")
+    expect concern_of(joyce, asha).outcome?.text == "{winner}'s outcome" and not is_on_hold(mary)
+  })
+}
+
+test "a note that arrives behind the dialog is shown in it, and stops her first press" {
+  play(() => {
+    Fund { asha, joyce, .. } = fund()
+    _ = raise_on(asha)
+    tab = closing_dialog(joyce, asha, "Nothing in it")
+    add_to(asha, "There's more")
+    expect becomes_true(3s, () => tab.texts(css("dialog .text")) == ["There's more"])
+    wait(1s)
+    tab.click("Close the concern")
+    expect concern_of(joyce, asha).outcome is none and not has_stored(tab, "Nothing in it")
+    wait(1s)
+    tab.click("Close the concern")
+    expect concern_of(joyce, asha).outcome?.text == "Nothing in it"
   })
 }

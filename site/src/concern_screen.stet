@@ -4,6 +4,7 @@ import widgets/dialog
 import ../../share/limits { max_notes }
 import ../../src/concerns { Details, Summary }
 import ../../src/people
+import ./closing_form { ClosingDialog }
 import ./concern_views { Byline, ConcernBadge, NoteItem, name_of }
 import ./layout { Shell }
 import ./namesakes { Accounts }
@@ -33,6 +34,7 @@ view WithAddresses(details: Details) {
 view Concern(details: Details, accounts: Accounts) {
   live concern = details.summary
   live may_add = details.is_chaperone and details.outcome is none
+  var is_closing = false
 
   <main class="flow concern">
     <header>
@@ -64,6 +66,19 @@ view Concern(details: Details, accounts: Accounts) {
         <Byline stamp={outcome.stamp} accounts={accounts} did="closed this concern"/>
         <p class="text">{outcome.text}</p>
       </section>
+    }
+    if details.deciding is some(deciding) {
+      if details.outcome is none {
+        <p><button class="primary" on.click={@is_closing = true}>"Close this concern…"</button></p>
+      }
+      if @is_closing {
+        <ClosingDialog
+          details={details}
+          deciding={deciding}
+          accounts={accounts}
+          on.close={@is_closing = false}
+        />
+      }
     }
     if @may_add { <AddNote concern={@concern} count={details.notes.size}/> }
   </main>
