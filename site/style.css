@@ -123,7 +123,8 @@ dialog [role=option] { white-space: normal; overflow-wrap: anywhere }
 .picker { display: grid; grid-auto-rows: max-content; gap: 0.25rem; max-height: 20rem; overflow-y: auto; padding: 0.5rem; border-radius: var(--radius); background: var(--paper) }
 .picker label { align-items: start; padding: 0.3rem; font-weight: 400 }
 .picker label > span { display: grid; min-width: 0 }
-.button.flag { flex: none }
+.flag { display: flex; justify-content: end; margin: 0; padding: 0.25rem 0.75rem; border-bottom: 1px solid var(--border) }
+.concern > .row { --gap: 0.25rem 1.5rem }
 
 /* Whatever is private. */
 .private { --violet: light-dark(#6b3fb5, #cdb4ff); --tint: light-dark(#ebe1fb, #3a2a5c); --paper: light-dark(#f6f1fd, #1a1523) }

@@ -24,9 +24,10 @@ view ConversationScreen(id: Text, start: Int? = none) at "/conversations/{id}" i
 
   <title>{heading(@chat)}</title>
   <article class="room">
-    <Header id={id} chat={@chat}/>
+    <Header chat={@chat}/>
     if @chat.my_voice is not :student and not @chat.is_ended { <PaceBar chat={@chat}/> }
     if @chat.my_voice is :chaperone {
+      <p class="flag"><ConcernLink id={id}/></p>
       <ReviewLog key={start else 0} id={id} chat={@chat}/>
     } else {
       <div
@@ -83,7 +84,7 @@ fn shows_place(chat: Transcript) -> Bool {
   chat.entries.any(entry => entry.number == chat.progress.first_unreviewed)
 }
 
-view Header(id: Text, chat: Transcript) {
+view Header(chat: Transcript) {
   <header>
     <BackLink/>
     <Avatar
@@ -101,7 +102,6 @@ view Header(id: Text, chat: Transcript) {
         }
       </p>
     </hgroup>
-    if chat.my_voice is :chaperone { <ConcernLink id={id}/> }
     if chat.confidant_id is some(other_id) {
       name = if chat.my_voice is :student { chat.chaperone } else { chat.student }
       <a
@@ -124,12 +124,12 @@ view ConcernLink(id: Text) {
   live latest = @raised?.first()
 
   if @latest is some(concern) and concern.closed_at is none {
-    <a class="button danger flag" href="/concerns/{id}/{concern.number}">
+    <a class="button small danger" href="/concerns/{id}/{concern.number}">
       <Icon name={icons.flag}/>
       "Open concern"
     </a>
   } else {
-    <a class="button flag" href="/conversations/{id}/concerns">
+    <a class="button small ghost" href="/conversations/{id}/concerns">
       <Icon name={icons.flag}/>
       if @latest is none { "Raise a concern" } else { "Concerns" }
     </a>
