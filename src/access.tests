@@ -1,7 +1,9 @@
+import calls { Seen }
 import server/access_test { Customer }
 import server/scenarios { anonymous, wait }
 import server/two_worlds
 import ./account { signed_in }
+import ./concerns { Fund, add_to, close_on, fund, raise_on }
 import ./main { play }
 import ./pairs { Stage, assignment, pair_up, paired, paired_at }
 import ./people { id_of, invited }
@@ -38,6 +40,7 @@ test "neither a mentor nor a coordinator can tell that there are private message
     say(trio.student, trio, "After")
     catch_up(trio)
     say(trio.mentor, trio, "And after that")
+    _ = raise_on(trio, attached: [1, 2])
     _ = pair_up(invited("Neema", :student), trio.mentor, trio.chaperone)
     handing_over = Server.pairs.hand_over(assignment(trio), invited("Zawadi", :chaperone).id)
     expect trio.mentor.client.send(handing_over) fails e and e.kind is :forbidden
@@ -67,6 +70,13 @@ test "nor can they tell when it's paused, has a new chaperone or has ended" with
     second = trio.mentor.client.post_call(Server.conversations.send(trio.id, "Hello again"))
     expect (second.status() == 200) == (stage is not :ended)
     _ = trio.mentor.client.post_call(Server.conversations.mark_read(trio.id, 99))
+    _ = raise_on(trio, attached: [1, 2])
+    quoting = Server.concerns.attached(trio.id, 1, 1)
+    expect office.send(quoting).size == 2 and trio.mentor.client.post_call(quoting).status() == 404
+    basis = office.send(Server.concerns.open(trio.id, 1)).deciding?.basis else panic("it's for her")
+    closing = Server.concerns.close(Seen.of(basis), "Dealt with")
+    expect trio.mentor.client.send(closing) fails e and e.kind is :forbidden
+    office.send(closing)
 
     // They're then paired anew, which a thread from before mustn't show in either.
     office.send(Server.pairs.end(assignment(trio)))
@@ -87,6 +97,9 @@ test "neither a coordinator nor another chaperone can tell what a message says" 
       () => trio.mentor.client.post_call(Server.conversations.send(trio.id, "Call me tonight")),
     )
 
+    // A concern shows her the message after it, and no other.
+    say(trio.student, trio, "Nzuri")
+    _ = raise_on(trio, attached: [2])
     handing_over = Server.pairs.hand_over(assignment(trio), invited("Upendo", :chaperone).id)
     expect zawadi.client.send(handing_over) fails e and e.kind is :forbidden
     office.send(handing_over)
@@ -131,6 +144,66 @@ test "nor can the people who share a conversation with them" with scenarios {
   })
 }
 
+test "a concern without a hold gives the mentor, the student and another chaperone no sign"
+    with scenarios {
+  set_time_limit(5m)
+  is_closed = each(false, true)
+  two_worlds.run(play, worlds => {
+    Fund { asha, neema, mary, grace, halima, joyce, .. } = fund()
+    say(mary, asha, "Before")
+    _ = worlds.secretly(
+      owner: grace.client,
+      outsiders: [mary.client, asha.student.client, halima.client],
+      () => {
+        reply = grace.client.post_call(Server.concerns.raise(asha.id, "Please look", [1], false))
+        add_to(asha, "And more")
+        if is_closed { close_on(joyce, asha) }
+        reply
+      },
+    )
+
+    for trio in [asha, neema] { say(mary, trio, "After") }
+    _ = raise_on(neema, attached: [1])
+  })
+}
+
+test "neither the mentor nor a student can tell which conversation caused a hold" with scenarios {
+  set_time_limit(5m)
+  two_worlds.run(play, worlds => {
+    Fund { asha, neema, mary, grace, halima, joyce, .. } = fund()
+    for trio in [asha, neema] { say(mary, trio, "Before") }
+    _ = worlds.secretly_either(
+      owner: joyce.client,
+      outsiders: [mary.client, asha.student.client, neema.student.client],
+      () => grace.client.post_call(Server.concerns.raise(asha.id, "Please look", [1], true)),
+      () => halima.client.post_call(Server.concerns.raise(neema.id, "Please look", [1], true)),
+    )
+
+    for outsider in [mary, asha.student, neema.student] {
+      handing_over = Server.pairs.hand_over(assignment(asha), halima.id)
+      expect outsider.client.send(handing_over) fails e and e.kind is :forbidden
+      expect outsider.client.send(Server.people.withdraw(grace.id)) fails e and e.kind is :forbidden
+    }
+  })
+}
+
+test "a mentor on hold can't tell that anything has been written, handed over or ended"
+    with scenarios {
+  set_time_limit(5m)
+  two_worlds.run(play, worlds => {
+    Fund { asha, mary, grace, halima, joyce, .. } = fund()
+    say(mary, asha, "Send me your WhatsApp number")
+    _ = raise_on(asha, with_hold: true)
+    _ = worlds.secretly(owner: asha.student.client, outsiders: [mary.client], () => {
+      say(asha.student, asha, "0712 345 678")
+      whisper(asha.student, grace, "She asked for my number")
+      catch_up(asha)
+      joyce.client.send(Server.pairs.hand_over(assignment(asha), halima.id))
+      joyce.client.post_call(Server.pairs.end(assignment(asha)))
+    })
+  })
+}
+
 // This is called for each of two customers, on one server.
 fn set_up_users(name: Str) -> Customer {
   (office, trio) =
@@ -142,11 +215,16 @@ fn set_up_users(name: Str) -> Customer {
   catch_up(trio)
   say(trio.student, trio, "Hello to {name}")
   whisper(trio.student, trio.chaperone, "A secret of {name}")
+  _ = trio.chaperone.client.send(Server.concerns.raise(trio.id, "A worry of {name}", [1], false))
+  add_to(trio, "Another worry of {name}", attached: [2])
   expect signed_out.client.post("/_calls/sign_out", "").status() == 204
   Customer {
     people: [trio.chaperone.client, trio.student.client, trio.mentor.client],
     staff: [copy office],
-    staff_only: ["/_calls/people/*", "/_calls/pairs/*"],
+    staff_only: [
+      "/_calls/people/*", "/_calls/pairs/*", "/_calls/concerns/list", "/_calls/concerns/open_count",
+      "/_calls/concerns/close",
+    ],
     refused: [(signed_out.client, "/_calls/account/me")],
     leavers: [(leaver.client, office.new_call(Server.people.set_disabled(leaver.id, true)))],
   }
