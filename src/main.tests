@@ -1,10 +1,12 @@
 // Scenes run the real main on a simulated network, disk and clock.
+import calls { CallError }
 import server/scenarios { kill, start, wait }
 import ./account { signed_in }
+import ./concerns { add_to, close_on, concern_of, put_on_hold, raise_on }
 import ./conversations { Voice, say, transcript }
 import ./inbox
 import ./pairs { Trio, assignment, pair_up, paired }
-import ./people { Someone, invited }
+import ./people { Someone, id_of, invited }
 import ./private_messages { thread_of, whisper }
 
 // Starts the server and runs a scene. Put any settings that the server needs here, as in "LIMIT=5".
@@ -38,12 +40,18 @@ type Step =
   | hand_over(Which)
   | end_pairing(Which)
   | pair_again(Which)
+  | raise_concern(Which, with_hold: Bool)
+  | add_note(Which)
+  | turn_on_hold(Which)
+  | close_concern(Which)
   | pass_time(Hours)
   | crash
 
 type Steps = List<Step> where it.size <= 20
 
 data Line { voice: Voice, hour: Int, is_unreviewed: Bool }
+
+data ModelConcern { notes: Int = 1, has_hold: Bool, is_open: Bool = true }
 
 data ModelPair {
   trio: Trio,
@@ -52,6 +60,7 @@ data ModelPair {
   is_ended: Bool = false,
   screen: List<(Int, Text)> = [],  // each line's position and its receipt
   whispers: List<Text> = [],       // whom each went to
+  concerns: List<ModelConcern> = [],
 }
 
 fn ModelPair.waiting(self) -> List<Line> {
@@ -68,8 +77,51 @@ fn ModelPair.add(edit self, voice: Voice, hour: Int) {
   @lines.push(Line { voice, hour, is_unreviewed: voice is :mentor | :student })
 }
 
-fn ModelPair.mentor_writes(edit self, hour: Int) {
-  if @is_ended or @hours_left(hour) == 0 {
+// Grace is the mentor of every pair.
+fn is_on_hold(model: [ModelPair]) -> Bool {
+  model.any(pair => pair.concerns.any(it => it.is_open and it.has_hold))
+}
+
+fn ModelPair.has_open_concern(self) -> Bool { @concerns.any(it => it.is_open) }
+
+fn ModelPair.raise_concern(edit self, has_hold: Bool) {
+  if @has_open_concern() {
+    expect raise_on(@trio, with_hold: has_hold) fails e and e.kind is :invalid
+  } else {
+    @concerns.push(ModelConcern { has_hold })
+    expect raise_on(@trio, with_hold: has_hold) == @concerns.size
+  }
+}
+
+// Makes a call about the latest concern, which only works while that's open.
+fn ModelPair.change_concern(
+  edit self,
+  call: fn(Trio, Int) fails CallError,
+  change: fn(edit ModelConcern),
+) {
+  if @has_open_concern() {
+    call(@trio, @concerns.size)
+    change(edit @concerns[@concerns.size - 1])
+  } else {
+    expect call(@trio, @concerns.size) fails e and e.kind is :invalid | :not_found
+  }
+}
+
+fn ModelPair.check_concerns(self) {
+  for i, concern in @concerns {
+    seen = concern_of(@trio.chaperone, @trio, i + 1)
+    expect seen.notes.size == concern.notes and (seen.outcome is none) == concern.is_open
+    expect (seen.summary.hold is not none) == concern.has_hold
+    for other in [@trio.student, @trio.mentor, @relief] {
+      expect concern_of(other, @trio, i + 1) fails e and e.kind is :not_found
+    }
+  }
+}
+
+fn ModelPair.mentor_writes(edit self, hour: Int, is_held: Bool) {
+  if is_held {
+    expect say(@trio.mentor, @trio, "Hello") fails e and e.kind is :forbidden
+  } else if @is_ended or @hours_left(hour) == 0 {
     expect say(@trio.mentor, @trio, "Hello") fails e and e.kind is :invalid | :not_found
   } else {
     say(@trio.mentor, @trio, "Hello")
@@ -108,8 +160,13 @@ fn renewed(who: Someone) -> Someone {
   Someone { ..who, client: signed_in(who.client.send(Server.account.me()).name.lower_ascii()) }
 }
 
-fn ModelPair.check_conversation(self, hour: Int) {
+fn ModelPair.check_conversation(self, hour: Int, is_held: Bool) {
   for reader in [@trio.student, @trio.mentor, @trio.chaperone, @relief] {
+    if reader.id == @trio.mentor.id and is_held {
+      expect transcript(reader, @trio) fails e and e.kind is :forbidden
+      continue
+    }
+
     if reader.id == @relief.id or (reader.id == @trio.mentor.id and @is_ended) {
       expect transcript(reader, @trio) fails e and e.kind is :not_found
       continue
@@ -117,6 +174,7 @@ fn ModelPair.check_conversation(self, hour: Int) {
 
     seen = transcript(reader, @trio, start: 1)
     expect seen.entries.map(it => it.voice) == @lines[..min(50, @lines.size)].map(it => it.voice)
+    expect seen.is_on_hold == (is_held and not @is_ended)
     expect seen.standing.waiting == @waiting().size
     expect (seen.standing.pause is not none) == (@hours_left(hour) == 0)
     expect seen.progress.unreviewed == @lines.count(it => it.is_unreviewed)
@@ -132,15 +190,16 @@ fn check_list(model: [ModelPair], chaperone: Someone, hour: Int) {
   listed = chaperone.client.send(Server.inbox.list()).map(row => row.id)
   hers = model.filter(pair => pair.trio.chaperone.id == chaperone.id)
   expect listed.sorted() == hers.map(pair => pair.trio.id).sorted()
-  hours_left =
-    hers.sorted_by(pair => listed.find(pair.trio.id) else 0).map(it => it.hours_left(hour))
-  expect hours_left == hours_left.sorted()
+  places = hers
+    .sorted_by(pair => listed.find(pair.trio.id) else 0)
+    .map(it => (if is_on_hold(model) and not it.is_ended { 0 } else { 1 }, it.hours_left(hour)))
+  expect places == places.sorted()
 }
 
 // The first two pairs are the latest conversations. One that's replaced moves to the end.
 fn pair_again(edit model: List<ModelPair>, which: Which) {
   ModelPair { trio, relief, whispers, is_ended, .. } = copy model[Int(which)]
-  if not is_ended or not model[Int(which)].waiting().is_empty() {
+  if is_on_hold(model) or not is_ended or not model[Int(which)].waiting().is_empty() {
     expect pair_up(trio.student, trio.mentor, relief) fails e and e.kind is :invalid
     return
   }
@@ -156,8 +215,11 @@ fn pair_again(edit model: List<ModelPair>, which: Which) {
 }
 
 fn take_step(edit model: List<ModelPair>, edit hour: Int, step: Step) {
+  is_held = is_on_hold(model)
   match step {
-    :mentor_writes(which, count) => for _ in 0..count { model[Int(which)].mentor_writes(hour) }
+    :mentor_writes(which, count) => for _ in 0..count {
+      model[Int(which)].mentor_writes(hour, is_held)
+    }
     :student_writes(which) => {
       edit pair = model[Int(which)]
       say(pair.trio.student, pair.trio, "Hello")
@@ -187,6 +249,23 @@ fn take_step(edit model: List<ModelPair>, edit hour: Int, step: Step) {
       pair.is_ended = true
     }
     :pair_again(which) => pair_again(edit model, which)
+    :raise_concern(which, has_hold) => model[Int(which)].raise_concern(has_hold)
+    :add_note(which) => model[Int(which)].change_concern(
+      (trio, number) => add_to(trio, "More", number: number),
+      concern => concern.notes += 1,
+    )
+    :turn_on_hold(which) => model[Int(which)].change_concern(
+      (trio, number) => put_on_hold(trio, number),
+      concern => concern.has_hold = true,
+    )
+    :close_concern(which) => {
+      client = signed_in("admin")
+      coordinator = Someone { id: id_of(client, "Coordinator"), client }
+      model[Int(which)].change_concern(
+        (trio, number) => close_on(coordinator, trio, number),
+        concern => concern.is_open = false,
+      )
+    }
     :pass_time(hours) => {
       for edit pair in model { pair.sign_in_again() }
       wait(1h * hours)
@@ -216,7 +295,8 @@ fn compare_with_model(steps: [Step]) {
 
     for step in steps {
       take_step(edit model, edit hour, step)
-      for pair in model[..2] { pair.check_conversation(hour) }
+      for pair in model[..2] { pair.check_conversation(hour, is_on_hold(model)) }
+      for pair in model { pair.check_concerns() }
 
       // However often they've been paired, the mentor has at most six unreviewed messages to her.
       for pair in model[..2] {
@@ -277,6 +357,35 @@ test "it agrees when a pairing is ended and made again, before a review and afte
     :pass_time(170),
     :crash,
     :pair_again(:amina),
+  ])
+}
+
+test "it agrees when holds overlap, and outlast a handover, an ending and a crash" with scenarios {
+  compare_with_model([
+    :raise_concern(:amina, false),
+    :mentor_writes(:amina, 3),
+    :raise_concern(:amina, true),
+    :end_pairing(:amina),
+    :raise_concern(:neema, true),
+    :hand_over(:neema),
+    :turn_on_hold(:amina),
+    :add_note(:neema),
+    :hand_over(:neema),
+    :close_concern(:neema),
+    :crash,
+    :student_writes(:neema),
+    :mentor_writes(:neema, 1),
+    :chaperone_looks(:amina),
+    :chaperone_reviews(:amina, 4),
+    :chaperone_looks(:amina),
+    :chaperone_reviews(:amina, 4),
+    :pair_again(:amina),
+    :close_concern(:amina),
+    :turn_on_hold(:amina),
+    :pair_again(:amina),
+    :mentor_writes(:neema, 4),
+    :raise_concern(:neema, false),
+    :close_concern(:amina),
   ])
 }
 
