@@ -84,6 +84,19 @@ pub fn Seat.confidant_id(self) -> Text? {
 
 // ## Concerns
 
+// Who may raise a conversation's concerns, and who may see them, as NOTES.md has it. These share no
+// code with the checks below.
+pub spec fn may_raise(db: State, person_id: Text, id: Text) -> Bool {
+  conversation = db.conversations.row(id) else return false
+  person_id == conversation.chaperone_id
+    and person_id != conversation.mentor_id
+    and person_id != conversation.student_id
+}
+
+pub spec fn sees_concerns(db: State, person_id: Text, id: Text) -> Bool {
+  db.people.row(person_id)?.role == :coordinator or may_raise(db, person_id, id)
+}
+
 pub fn is_chaperone(db: State, person_id: Str, id: Str) -> Bool {
   db.conversations.get(id)?.voice_of(person_id) == :chaperone
 }

@@ -42,24 +42,44 @@ pub type NoteKey = (Text, Int, Int)
 
 pub data Note { author_id: Text, text: NoteText, attached: Attached, at: Moment }
 
-// This is worked out from the concerns themselves, so there's no flag to fall out of step.
-pub fn State.is_on_hold(self, mentor_id: Text) -> Bool {
-  // The rules and the access checks both call this, so only its claim would notice a slip.
-  claim result == any key: ConcernKey {
+// Whether an open concern about that mentor has a hold.
+pub spec fn State.has_hold_on(self, mentor_id: Text) -> Bool {
+  any key: ConcernKey {
     @concerns.row(key) is some(concern)
       and concern.mentor_id == mentor_id
       and concern.hold is not none
       and concern.closing is none
   }
+}
+
+// This is worked out from the concerns themselves, so there's no flag to fall out of step.
+pub fn State.is_on_hold(self, mentor_id: Text) -> Bool {
+  // The rules and the access checks both call this, so only its claim would notice a slip.
+  claim result == @has_hold_on(mentor_id)
 
   @concerns.count_by(it => it.holding, mentor_id) > 0
 }
 
 // Whether a hold is keeping the mentor from this conversation. One that has ended gives no sign.
 pub fn State.is_conversation_on_hold(self, id: Text) -> Bool {
+  // The lists and their claims both call this, so only its own claim would notice a slip.
+  claim result == any mentor_id: Text {
+    @conversations.row(id)?.mentor_id == mentor_id
+      and @conversations.row(id)?.is_ended == false
+      and @is_on_hold(mentor_id)
+  }
+
   @conversations.get(id) is some(conversation)
     and not conversation.is_ended
     and @is_on_hold(conversation.mentor_id)
 }
 
-pub fn State.open_concern_count(self) -> Int { @concerns.all_by(it => it.open).count() }
+pub fn State.open_concern_count(self) -> Int {
+  claim (result > 0) == any key: ConcernKey { @is_open(key) }
+
+  @concerns.all_by(it => it.open).keys().size
+}
+
+pub spec fn State.is_open(self, key: ConcernKey) -> Bool {
+  @concerns.row(key) is some(concern) and concern.closing is none
+}

@@ -2,7 +2,7 @@
 import calls { Seen }
 import server/backend { Staff, Tx, User }
 import ../share/limits { max_notes }
-import ./access { is_chaperone, is_coordinator }
+import ./access { is_chaperone, is_coordinator, may_raise, sees_concerns }
 import ./reminders
 import ./state { Closing, Concern, ConcernKey, Hold, Note, State, Voice }
 
@@ -22,6 +22,23 @@ export mutation raise(
   attached: Attached,
   with_hold: Bool,
 ) -> Int {
+  // The rules would all hold if every concern were refused, so this says exactly when one is.
+  spec has_open = any number: Int { (old db).is_open((id, number)) }
+  claim succeeds
+    == (may_raise(old db, user.id, id) and not has_open and all_exist(old db, id, attached))
+  claim if succeeds {
+    db.is_open((id, result))
+      and db.notes.row((id, result, 1)) == Note { author_id: user.id, text, attached, at: tx.now }
+  }
+
+  // It puts that conversation's mentor on hold if she asked it to, and never anyone else.
+  claim if succeeds {
+    every person_id: Text {
+      is_asked = with_hold and db.conversations.row(id)?.mentor_id == person_id
+      db.is_on_hold(person_id) == (is_asked or (old db).is_on_hold(person_id))
+    }
+  }
+
   conversation = access.chaperoned(db, user, id)
   if db.concerns.find(it => it.open, id) is not none {
     fail calls.invalid("This conversation already has an open concern. Add your note to that.")
@@ -50,6 +67,17 @@ export mutation add_note(
   text: NoteText,
   attached: Attached,
 ) {
+  spec earlier_count = (old db).notes.count_under((id, number))
+  claim succeeds
+    == (may_raise(old db, user.id, id)
+      and (old db).is_open((id, number))
+      and earlier_count < 100
+      and all_exist(old db, id, attached))
+  claim if succeeds {
+    note = Note { author_id: user.id, text, attached, at: tx.now }
+    db.notes.row((id, number, earlier_count + 1)) == note
+  }
+
   _ = still_open(db, user, id, number)
   count = db.notes.count_under((id, number))
   if count >= max_notes {
@@ -62,6 +90,11 @@ export mutation add_note(
 
 // A hold that's already on stays as it is, and nobody is mailed again.
 export mutation turn_on_hold(user: User, edit db: State, edit tx: Tx, id: Text, number: Int) {
+  claim succeeds == (may_raise(old db, user.id, id) and (old db).is_open((id, number)))
+  claim if succeeds {
+    db.concerns.row((id, number)) is some(held) and db.is_on_hold(held.mentor_id)
+  }
+
   concern = still_open(db, user, id, number)
   if concern.hold is not none { return }
   hold = Hold { chaperone_id: user.id, at: tx.now }
@@ -77,6 +110,10 @@ fn still_open(db: State, user: User, id: Text, number: Int) -> Concern {
   }
 
   concern
+}
+
+spec fn all_exist(db: State, id: Text, numbers: [Int]) -> Bool {
+  every number in numbers { db.messages.row((id, number)) is not none }
 }
 
 fn check_attached(db: State, id: Text, attached: [Int]) {
@@ -122,6 +159,11 @@ fn summary(db: State, key: ConcernKey, concern: Concern) -> Summary {
 
 // Gives the latest first, which is the only one that may be open.
 export query in_conversation(user: User, db: State, id: Text) -> List<Summary> {
+  claim succeeds == may_raise(db, user.id, id)
+  claim if succeeds {
+    every row in result { row.id == id }
+  }
+
   _ = access.chaperoned(db, user, id)
   db.concerns.all()
     .under(id)
@@ -142,6 +184,17 @@ pub data Details {
 }
 
 export query open(user: User, db: State, id: Text, number: Int) -> Details {
+  claim succeeds == (sees_concerns(db, user.id, id) and db.concerns.row((id, number)) is not none)
+  claim if succeeds {
+    (result.deciding is not none) == (db.people.row(user.id)?.role == :coordinator)
+  }
+
+  // What a coordinator decides on is what she's sent.
+  claim if succeeds and result.deciding is some(shown) {
+    shown.basis.notes == result.notes.size
+      and shown.basis.has_hold == (result.summary.hold is not none)
+  }
+
   concern = access.concern(db, user, id, number)
   notes = db.notes.all().under((id, number)).to_list()
   Details {
@@ -166,6 +219,16 @@ pub data Quote { key number: Int, stamp: Stamp, voice: Voice, text: Text }
 // Gives one note's messages, in the order that they were sent. They aren't part of `open`, since a
 // concern's may come to 16 MB, and an open page has that run again after every change.
 export query attached(user: User, db: State, id: Text, number: Int, position: Int) -> List<Quote> {
+  // This is the only way that a coordinator reads a message, and it shows none that isn't attached.
+  claim if succeeds { sees_concerns(db, user.id, id) }
+  claim if succeeds {
+    every quote in result {
+      db.notes.row((id, number, position)) is some(note)
+        and note.attached.has(quote.number)
+        and db.messages.row((id, quote.number))?.text == quote.text
+    }
+  }
+
   _ = access.concern(db, user, id, number)
   note = db.notes.get((id, number, position)) else fail calls.not_found()
   Set.of(note.attached).into_list().sorted().map(quoted => {
@@ -185,6 +248,18 @@ export query list(_: Staff, db: State) -> List<Summary> {
 
 // Open ones with a hold, then other open ones, each oldest first, and then the latest closed.
 fn in_order(rows: [Summary]) -> List<Summary> {
+  claim is_permutation(result, rows)
+
+  // An open concern is never below a closed one, nor one with a hold below one without.
+  claim every later in 0..result.size {
+    every earlier in 0..later {
+      if result[later].closed_at is none {
+        result[earlier].closed_at is none
+          and (result[later].hold is none or result[earlier].hold is not none)
+      }
+    }
+  }
+
   rows.sorted_by(row => match row.closed_at {
     none => (if row.hold is not none { 0 } else { 1 }, row.raised_at.ms())
     some(closed_at) => (2, -closed_at.ms())
@@ -220,6 +295,23 @@ export mutation close(
   seen: Seen<Basis>,
   outcome: OutcomeText,
 ) {
+  spec basis = seen.value
+  spec seen_key = (basis.id, basis.number)
+  claim if succeeds {
+    (old db).is_open(seen_key)
+      and (old db).notes.count_under(seen_key) == basis.notes
+      and ((old db).concerns.row(seen_key)?.hold is not none) == basis.has_hold
+      and db.concerns.row(seen_key)?.closing?.outcome == outcome
+  }
+
+  // It ends a hold just when the dialog said that it would, and never anyone else's.
+  claim if succeeds {
+    every person_id: Text {
+      was_told = basis.ends_hold and db.concerns.row(seen_key)?.mentor_id == person_id
+      db.is_on_hold(person_id) == ((old db).is_on_hold(person_id) and not was_told)
+    }
+  }
+
   key = (seen.value.id, seen.value.number)
   concern = db.concerns.get(key) else fail calls.not_found()
   if concern.closing is not none {

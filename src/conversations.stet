@@ -43,6 +43,7 @@ const context_size = 20
 // Gives a page of messages from number `start`, or else from where the user would want to begin.
 export query open(user: User, db: State, now: Now, id: Text, start: Int?) -> Transcript {
   claim succeeds == takes_part(db, user.id, id)
+  claim if db.conversations.row(id)?.mentor_id == user.id and db.is_on_hold(user.id) { fails }
 
   // A receipt only ever goes to the chaperone, and with the whole text of its own message.
   claim if succeeds {

@@ -56,6 +56,9 @@ export query list(user: User, db: State, now: Now) -> List<Summary> {
 
 fn latest_first(rows: [Summary], now: Moment) -> List<Summary> {
   claim is_permutation(result, rows)
+  claim every id: Text {
+    result.map(row => row.id).has(id) == rows.map(row => row.id).has(id)
+  }
 
   rows.sorted_by(it => it.latest?.sent_at else now).reversed()
 }

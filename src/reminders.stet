@@ -10,7 +10,7 @@ import server/mail
 import server/members { Members }
 import ./access
 import ./mail_settings
-import ./state { database, MessageKey, State }
+import ./state { database, ConcernKey, MessageKey, State }
 
 // A conversation is close to stopping with this much headroom, which is two messages' worth.
 const close = 56h
@@ -75,9 +75,14 @@ fn can_sign_in(accounts: Members, id: Str) -> Bool {
 data Letter { subject: Text, text: Text }
 
 // A coordinator who is also a chaperone gets one mail, which says both things.
-fn morning_mail(db: State, id: Text, can_sign_in: Bool, now: Moment) -> Letter? {
+fn morning_mail(db: State, id: Text, may_sign_in: Bool, now: Moment) -> Letter? {
+  spec is_due = may_sign_in
+    and db.people.row(id)?.role == :coordinator
+    and any key: ConcernKey { db.is_open(key) }
+  claim (result is not none) == (is_due or digest(db, id, now) is not none)
+
   as_chaperone = digest(db, id, now)
-  has_concern = can_sign_in and access.is_coordinator(db, id) and db.open_concern_count() > 0
+  has_concern = may_sign_in and access.is_coordinator(db, id) and db.open_concern_count() > 0
   text = as_chaperone else {
     return if has_concern {
       Letter { subject: "A concern is waiting for you", text: concern_waiting }
@@ -155,8 +160,8 @@ fn send_alert(chaperone_id: Text) {
 }
 
 pub fn alert_coordinators(db: State, edit tx: Tx) {
-  for id in db.people.all().keys() {
-    if not access.is_coordinator(db, id) { continue }
+  coordinators = db.people.all().to_list().filter(((_, person)) => person.role is :coordinator)
+  for (id, _) in coordinators {
     ConcernAlerts {}.remove_for(edit tx, id)  // The one that's added stands for it too.
     ConcernAlerts {}.add(edit tx, id, id)
   }

@@ -135,6 +135,15 @@ pub State is saved_state.Stored {
       respects_holds(before, after),
     )
     proved require held_back
+
+    // The rules above should add up to this, whatever becomes of the people and the pairs.
+    if not tx.skips_proof {
+      proved require every mentor_id: Text {
+        if before.has_hold_on(mentor_id) and not after.has_hold_on(mentor_id) {
+          tx.role >= coordinator_rank
+        }
+      }
+    }
   }
 
   // This is also tested on the rows that a new release starts with.
