@@ -1,6 +1,7 @@
 #!/usr/bin/env node
 // One student's account sends the longest messages as fast as it can, to a server with little
-// memory. She and everyone else have to be able to go on. A scene can't show this, since it has no memory limit.
+// memory. She and everyone else have to be able to go on, even with the largest concern about it.
+// A scene can't show this, since it has no memory limit.
 import assert from "node:assert/strict";
 import { spawn } from "node:child_process";
 import { randomUUID } from "node:crypto";
@@ -97,6 +98,19 @@ try {
     await call(who, "private_messages/list");
     await call(who, "conversations/open", { id: flooded, start: null });
   }
+
+  // The largest concern has 100 of the longest notes, and all 2,000 of her messages attached.
+  const note = (i) => ({ id: flooded, text: "🌍".repeat(2_000), attached: Array.from({ length: 20 }, (_, j) => i * 20 + j + 1) });
+  const concern = { id: flooded, number: await call(rehema, "concerns/raise", { ...note(0), with_hold: false }) };
+  for (let i = 1; i < 100; i++) await call(rehema, "concerns/add_note", { ...concern, ...note(i) });
+  await call(rehema, "concerns/turn_on_hold", concern);
+  assert.deepEqual(await call(grace, "inbox/list"), []);
+  const { notes, deciding } = await call(office, "concerns/open", concern);
+  const quotes = await Promise.all(notes.map(({ position }) => call(office, "concerns/attached", { ...concern, position })));
+  assert.equal(quotes.flat().length, 2_000);
+  await call(office, "concerns/close", { seen: deciding.basis, outcome: "🌍".repeat(2_000) });
+  assert.equal((await call(grace, "inbox/list")).length, 2);
+
   await call(office, "people/set_disabled", { id: amina.id, is_disabled: true });
 } finally {
   server.kill();
