@@ -46,7 +46,7 @@ pub view HandOverDialog(pair: Pair, chaperones: [Candidate], accounts: Accounts,
   <Dialog aria-label="Change the chaperone" on.close={on.close()}>
     <h2>"Change the chaperone"</h2>
     <p>
-      "{pair.chaperone} chaperones {pair.student} and {pair.mentor} now. They'll both be told of the change. The new chaperone reads the whole conversation, but no earlier private messages."
+      "{pair.chaperone} chaperones {pair.student} and {pair.mentor} now. They'll both be told of the change. The new chaperone reads the whole conversation and its concerns, but no earlier private messages."
     </p>
     <form
       on.submit={
