@@ -1,12 +1,12 @@
 import calls { Seen }
 import server/access_test { Customer }
-import server/scenarios { anonymous, wait }
+import server/scenarios { TestClient, anonymous, wait }
 import server/two_worlds
 import ./account { signed_in }
 import ./concerns { Fund, add_to, close_on, fund, raise_on }
 import ./main { play }
 import ./pairs { Stage, assignment, pair_up, paired, paired_at }
-import ./people { id_of, invited }
+import ./people { Someone, id_of, invited }
 import ./private_messages { whisper }
 import ./reviews { catch_up }
 import ../share/roles { Role }
@@ -83,7 +83,19 @@ test "nor can they tell when it's paused, has a new chaperone or has ended" with
     catch_up(trio)
     again = pair_up(trio.student, trio.mentor, trio.chaperone)
     say(again.mentor, again, "A fresh start")
+    handing_over = Server.pairs.hand_over(assignment(again), id_of(office, "Coordinator"))
+    expect trio.mentor.client.send(handing_over) fails e and e.kind is :forbidden
+    office.send(handing_over)
+    withdraw_an_invitation(office, trio.mentor)
   })
+}
+
+// two_worlds doesn't find a working call of this by itself.
+fn withdraw_an_invitation(office: TestClient, outsider: Someone) {
+  office.send(Server.people.invite("Mistyped", "mistyped@example.com", :student))
+  withdrawing = Server.people.withdraw(id_of(office, "Mistyped"))
+  expect outsider.client.send(withdrawing) fails e and e.kind is :forbidden
+  office.send(withdrawing)
 }
 
 test "neither a coordinator nor another chaperone can tell what a message says" with scenarios {
@@ -100,6 +112,7 @@ test "neither a coordinator nor another chaperone can tell what a message says" 
     // A concern shows her the message after it, and no other.
     say(trio.student, trio, "Nzuri")
     _ = raise_on(trio, attached: [2])
+    withdraw_an_invitation(office, zawadi)
     handing_over = Server.pairs.hand_over(assignment(trio), invited("Upendo", :chaperone).id)
     expect zawadi.client.send(handing_over) fails e and e.kind is :forbidden
     office.send(handing_over)
