@@ -1,18 +1,18 @@
 # Notes
 
 ## Open questions
-- **May a coordinator close a concern on a conversation that she chaperones herself?** Today she may, since a small fund may have no other coordinator. So one person can raise a concern and close it, though every coordinator is mailed and can read it.
+- **Is it acceptable that a chaperone who has only written privately, or in a concern, looks away?** The ticket counts her writing "to anybody", but a time that moved for those would be a sign of them, against rules 7, 11 and 14. So a private message counts only for the student who got it, and a concern counts for nobody. That student may then see a later time than her mentor does, and could give the message away by quoting that time. If that's a worry, it could count for nobody too.
 
 ## Rules that always hold
 Who may see and do what:
 - A **student** reads and writes in her own conversations, and privately with her chaperone.
 - A **mentor** reads and writes in their own conversations, within the limits below, unless they're on hold.
 - A **chaperone** reads, reviews and writes in the conversations that she has been given, and privately with their students. She raises concerns on those conversations.
-- A **coordinator** invites people, pairs them, changes a chaperone, ends a pairing and closes a concern. She sees how far behind each conversation is, but no messages apart from those attached to a concern, unless she's its chaperone.
+- A **coordinator** invites people, pairs them, changes a chaperone, ends a pairing and closes a concern, even one on a conversation that she chaperones. She sees how far behind each conversation is, but no messages apart from those attached to a concern, unless she's its chaperone.
 - Nobody else sees anything, and nobody joins without an invitation.
 
 The rules:
-1. Every conversation has one student, one mentor and one chaperone, who is on the staff. The other two can see who she is, and how far she has got.
+1. Every conversation has one student, one mentor and one chaperone, who is on the staff. The other two can see who she is, how far she has got, and when she was last active.
 2. A mentor never has more than six unreviewed messages in a conversation, however many are sent at once.
 3. A mentor can't send while one of their unreviewed messages is a week old.
 4. A student can always write, in her conversation and privately to its chaperone, however far behind the chaperone is. No count of earlier messages makes her wait more than a minute after her last one of that kind.
@@ -27,6 +27,8 @@ The rules:
 13. A mentor on hold can't send or read any message, or be newly paired. Only a coordinator's closing ends a hold.
 14. Only coordinators and the conversation's chaperone see a concern. One without a hold gives nobody else any sign.
 15. A concern is never reopened, and nothing in one is edited or deleted. A private message is never attached to one.
+16. Only a chaperone's own work moves the time at which she was last active.
+17. Her being active in one conversation reviews nothing in another, and ends no pause there.
 
 ## Other rules that a user would notice
 - A message has up to 2,000 characters, and a name up to 60. Only a coordinator changes a name.
@@ -49,6 +51,11 @@ The rules:
 - A private message, a concern's note or an outcome that hasn't been sent is never stored on the device, since phones are shared, so a reload loses it. A draft in a conversation comes back after a reload.
 - In a private thread, each person sees whether the other has seen their last message. In a conversation, only the chaperone's progress is shown.
 
+When the chaperone was last active:
+- A conversation's header shows its student and its mentor that time for whoever is its chaperone now, as in "Active 2 hours ago", or else "Not active yet". An open page follows it, and the student still sees it once the pairing has ended. The chaperone's own header doesn't have it.
+- It's the latest time that she wrote in any conversation or marked a message as reviewed, even in one that's no longer hers. For a student, the chaperone's private messages to that student count too.
+- Nothing else counts: not signing in, looking at a page, anything that's refused, a review that marks nothing new, a private message to someone else, anything in a concern, or a coordinator's work on people and pairs and its announcements.
+
 Concerns and holds:
 - A conversation's chaperone can raise a concern on it, even after it has ended, unless it already has an open one. She writes a note, and chooses whether to put the mentor on hold. The form says who will read the note, that the mentor will notice a hold, and to talk with the student before passing on a confidence.
 - A note has up to 2,000 characters, and up to 20 of that conversation's messages attached, whoever wrote them. Attaching reviews nothing. An open concern takes up to 100 notes, and its hold can be turned on at any time, but never off.
@@ -59,6 +66,6 @@ Concerns and holds:
 - When the last hold goes, the mentor has their going conversations back, with whatever was written meanwhile, under the two limits. A hold leaves no announcement in a conversation.
 - A coordinator's navigation has the number of open concerns. Her Concerns screen lists open ones with a hold, then other open ones, each in the order that they were raised, and then closed ones, latest closed first. It's searched by mentor.
 - A concern shows its student, its mentor and whoever is chaperone now, and each note, hold and attached message with who and when. It shows no other message.
-- Only a coordinator closes a concern, with an outcome of up to 2,000 characters, which the chaperone sees. The dialog says whether that will end the mentor's hold.
+- Only a coordinator closes a concern, with an outcome of up to 2,000 characters, which the chaperone sees. She may be that chaperone herself. The dialog says whether that will end the mentor's hold.
 - Closing is refused if the concern has gained a note or a hold that wasn't on her screen, or is already closed. It's also refused if another concern has meanwhile changed whether this closing ends the hold, since the dialog would have misled her. She keeps the text of her outcome.
 - Every coordinator who can sign in is mailed when a concern is raised, and when its hold is turned on later. That mail outlasts an outage, and several that are waiting go as one. She also gets the 07:00 mail while any concern is open, which is the same one mail as she gets as a chaperone. No mail names or quotes anyone.
