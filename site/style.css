@@ -64,7 +64,13 @@ dialog [role=option] { white-space: normal; overflow-wrap: anywhere }
 .room h1 { font-size: 1.2rem; line-height: 1.3; overflow-wrap: anywhere }
 .room hgroup svg { flex: none }
 .room hgroup p { display: flex; align-items: center; gap: 0.35rem; margin: 0; font-size: 0.875rem; color: var(--muted-foreground) }
+.room .active { padding-inline-start: 1.35rem }
 .room > footer { display: grid; gap: 0.6rem; padding: 0.75rem 1.25rem; border-top: 1px solid var(--border) }
+
+/* A chaperone's long name mustn't crowd out when she was last active, or spill off a phone. */
+.chaperone:has(+ .active), .author, .place span, .announcement, .pause p { overflow-wrap: anywhere }
+header:has(.active) .button.private { max-width: 45% }
+header:has(.active) .button.private .wide-only { overflow: hidden; text-overflow: ellipsis }
 
 .pace .end { margin-inline-start: auto }
 .pace { display: flex; flex-wrap: wrap; align-items: center; gap: 0.15rem 0.75rem; padding: 0.45rem 1.25rem; border-bottom: 1px solid var(--border); font-size: 0.875rem; color: var(--muted-foreground) }

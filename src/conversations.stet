@@ -27,6 +27,7 @@ pub data Transcript {
   student: Text,
   mentor: Text,
   chaperone: Text,
+  chaperone_active_at: Moment?,
   confidant_id: Text?,
   is_ended: Bool,
   is_on_hold: Bool,
@@ -72,6 +73,7 @@ export query open(user: User, db: State, now: Now, id: Text, start: Int?) -> Tra
     student: db.name_of(seat.conversation.student_id),
     mentor: db.name_of(seat.conversation.mentor_id),
     chaperone: db.name_of(seat.conversation.chaperone_id),
+    chaperone_active_at: db.last_active(seat.conversation.chaperone_id),
     confidant_id: seat.confidant_id(),
     is_ended: seat.conversation.is_ended,
     is_on_hold: db.is_conversation_on_hold(id),

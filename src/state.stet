@@ -88,6 +88,16 @@ pub fn Message.needs_review(self) -> Bool {
   @voice is :student | :mentor and @review is none
 }
 
+// A chaperone's id, and when she wrote a message or reviewed one.
+pub type Work = (Text, Moment)
+
+// An announcement is in the office's voice, so it's nobody's work, even if its author chaperones.
+fn Message.work(self) -> Work? {
+  if @voice is :chaperone { return (@author_id, @sent_at) }
+  review = try @review
+  (review.chaperone_id, review.at)
+}
+
 // A conversation's id, and the message's number in it, from 1.
 pub type MessageKey = (Text, Int)
 
@@ -102,6 +112,7 @@ pub data MessageIndexes {
   waiting: store.Index<Text>,
   written: store.Index<WritersDay>,
   sent: store.Index<Moment>,
+  work: store.Index<Work>,
 }
 
 pub MessageIndexes is store.Indexes<MessageKey, Message> {
@@ -125,6 +136,7 @@ pub MessageIndexes is store.Indexes<MessageKey, Message> {
 
     @written.add(writers_day(message.author_id, message.sent_at))
     @sent.add(message.sent_at)
+    if message.work() is some(work) { @work.add(work) }
     if not message.needs_review() { return }
     @unreviewed.add(key.0)
     if message.voice is :mentor { @waiting.add(key.0) }
@@ -288,6 +300,14 @@ pub fn State.first_unreviewed(self, conversation_id: Text) -> Int? {
   }
 
   @messages.all_with_key(it => it.unreviewed, conversation_id).limit(1).keys().first()?.1
+}
+
+// When she last wrote or reviewed in any conversation. Mentors are shown this, so it leaves out her
+// private messages and her concerns, which it would give away.
+pub fn State.last_active(self, chaperone_id: Text) -> Moment? {
+  latest = @messages.all_by(it => it.work).under(chaperone_id).reversed().limit(1).values()
+  (_, at) = try latest.first()?.work()
+  at
 }
 
 pub fn State.message(self, conversation_id: Text, number: Int) -> Message {

@@ -101,6 +101,7 @@ view Header(chat: Transcript) {
           "Chaperone: {chat.chaperone}"
         }
       </p>
+      if chat.my_voice is not :chaperone { <LastActive at={chat.chaperone_active_at}/> }
     </hgroup>
     if chat.confidant_id is some(other_id) {
       name = if chat.my_voice is :student { chat.chaperone } else { chat.student }
@@ -116,6 +117,16 @@ view Header(chat: Transcript) {
       </a>
     }
   </header>
+}
+
+// This has a line of its own, so that a long name can't crowd it out.
+view LastActive(at: Moment?) {
+  <p class="active">
+    match at {
+      some(moment) => <span>"Active " <RelativeTime at={moment} is_past={true}/></span>
+      none => "Not active yet"
+    }
+  </p>
 }
 
 // Only the chaperone's page draws this, so nobody else's asks about concerns.
