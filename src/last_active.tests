@@ -7,6 +7,7 @@ import ./conversations { open_conversation, say, say_many, transcript }
 import ./main { play }
 import ./pairs { Trio, assignment, pair_up, paired }
 import ./people { Someone, invited }
+import ./private_messages { whisper }
 import ./reviews { catch_up }
 
 with scenarios, test_tabs
@@ -154,6 +155,46 @@ test "the later of her message and her review counts, also after a restart" {
     kill()
     start([])
     expect_both_see(asha, "Active 3 hours ago")
+  })
+}
+
+test "her private message counts for the student who got it, and gives nobody else a sign" {
+  play(() => {
+    (asha, zawadi) = graces_pairs()
+    grace = asha.chaperone
+    whisper(asha.student, grace, "She asked for my number")
+    expect_both_see(asha, "Not active yet")
+    whisper(grace, asha.student, "Asante")
+    wait(1h)
+    expect seen_by(asha.student, asha) == "Active 1 hour ago"
+    expect seen_by(asha.mentor, asha) == "Not active yet"
+    say(grace, zawadi, "Karibu")
+    wait(2h)
+
+    whisper(asha.student, grace, "Are you there?")
+    grace.client.send(Server.private_messages.mark_read(asha.student.id, 3))
+    hers = open_conversation(asha.student, asha)
+    others = [(asha.mentor, asha), (zawadi.student, zawadi), (zawadi.mentor, zawadi)].map(
+      ((who, trio)) => open_conversation(who, trio)
+    )
+    wait(3s)
+    received = others.map(tab => tab.received_text())
+    expect shown(hers) == "Active 2 hours ago"
+
+    whisper(grace, asha.student, "I am")
+    wait(3s)
+    expect shown(hers) == "Active now"
+    for tab in others { expect shown(tab) == "Active 2 hours ago" }
+    expect others.map(tab => tab.received_text()) == received
+  })
+}
+
+test "a private message from her old chaperone doesn't count for her new one" {
+  play(() => {
+    (trio, halima) = (paired("Asha", "Mary", "Grace"), invited("Halima", :chaperone))
+    whisper(trio.chaperone, trio.student, "Karibu")
+    signed_in("admin").send(Server.pairs.hand_over(assignment(trio), halima.id))
+    expect_both_see(trio, "Not active yet")
   })
 }
 
