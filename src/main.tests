@@ -35,6 +35,7 @@ type Step =
   | student_writes(Which)
   | chaperone_writes(Which)
   | student_whispers(Which)
+  | chaperone_whispers(Which)
   | chaperone_looks(Which)
   | chaperone_reviews(Which, Few)  // as many as that, from her last look
   | hand_over(Which)
@@ -53,14 +54,18 @@ data Line { voice: Voice, hour: Int, is_unreviewed: Bool }
 
 data ModelConcern { notes: Int = 1, has_hold: Bool, is_open: Bool = true }
 
+// Something that a chaperone did, at some time between these two.
+data Deed { chaperone_id: Text, is_private: Bool, from: Moment, to: Moment }
+
 data ModelPair {
   trio: Trio,
   relief: Someone,  // the chaperone who doesn't have it at the moment
   lines: List<Line> = [],
   is_ended: Bool = false,
   screen: List<(Int, Text)> = [],  // each line's position and its receipt
-  whispers: List<Text> = [],       // whom each went to
+  whispers: List<Text> = [],       // which chaperone's thread each is in
   concerns: List<ModelConcern> = [],
+  deeds: List<Deed> = [],
 }
 
 fn ModelPair.waiting(self) -> List<Line> {
@@ -75,6 +80,11 @@ fn ModelPair.hours_left(self, hour: Int) -> Int {
 
 fn ModelPair.add(edit self, voice: Voice, hour: Int) {
   @lines.push(Line { voice, hour, is_unreviewed: voice is :mentor | :student })
+}
+
+// Notes what the chaperone has just done, in a call that began at `from`.
+fn ModelPair.add_deed(edit self, from: Moment, is_private: Bool = false) {
+  @deeds.push(Deed { chaperone_id: @trio.chaperone.id, is_private, from, to: Clock.now() })
 }
 
 // Grace is the mentor of every pair.
@@ -133,8 +143,11 @@ fn ModelPair.review(edit self, count: Int) {
   shown = @screen[..min(count, @screen.size)]
   marking = Server.reviews.mark(@trio.id, shown.map(row => row.1))
   expect @relief.client.send(marking) fails e and e.kind is :not_found
+  from = Clock.now()
   @trio.chaperone.client.send(marking)
+  marks_any = shown.any(((position, _)) => @lines[position].is_unreviewed)
   for (position, _) in shown { @lines[position].is_unreviewed = false }
+  if marks_any { @add_deed(from) }
 }
 
 fn ModelPair.hand_over(edit self, hour: Int) {
@@ -182,8 +195,33 @@ fn ModelPair.check_conversation(self, hour: Int, is_held: Bool) {
       == @lines.find_where(it => it.is_unreviewed).map(position => position + 1)
   }
 
-  sent_to_her = @whispers.count(id => id == @trio.chaperone.id)
-  expect thread_of(@trio.chaperone, @trio.student).entries.size == sent_to_her
+  in_her_thread = @whispers.count(id => id == @trio.chaperone.id)
+  expect thread_of(@trio.chaperone, @trio.student).entries.size == in_her_thread
+}
+
+fn check_last_active(model: [ModelPair], pair: ModelPair) {
+  Trio { student, mentor, chaperone, .. } = copy pair.trio
+  hers = model.flat_map(it => copy it.deeds).filter(it => it.chaperone_id == chaperone.id)
+  for reader in [student, mentor] {
+    if reader.id == mentor.id and (pair.is_ended or is_on_hold(model)) { continue }
+    at = transcript(reader, pair.trio).chaperone_active_at
+    expect is_time_of_latest(at, hers.filter(it => not it.is_private))
+  }
+
+  to_this_student = model
+    .filter(it => it.trio.student.id == student.id)
+    .flat_map(it => copy it.deeds)
+    .filter(it => it.chaperone_id == chaperone.id and it.is_private)
+  threads = student.client.send(Server.private_messages.list())
+  at = threads.first_where(it => it.other_id == chaperone.id)?.chaperone_wrote_at
+  expect is_time_of_latest(at, to_this_student)
+}
+
+fn is_time_of_latest(at: Moment?, deeds: [Deed]) -> Bool {
+  latest = deeds.max_by(it => it.to) else return at is none
+
+  // The store keeps whole milliseconds.
+  at is some(moment) and latest.from.ms() <= moment.ms() <= latest.to.ms()
 }
 
 fn check_list(model: [ModelPair], chaperone: Someone, hour: Int) {
@@ -215,7 +253,7 @@ fn pair_again(edit model: List<ModelPair>, which: Which) {
 }
 
 fn take_step(edit model: List<ModelPair>, edit hour: Int, step: Step) {
-  is_held = is_on_hold(model)
+  (is_held, from) = (is_on_hold(model), Clock.now())
   match step {
     :mentor_writes(which, count) => for _ in 0..count {
       model[Int(which)].mentor_writes(hour, is_held)
@@ -229,11 +267,18 @@ fn take_step(edit model: List<ModelPair>, edit hour: Int, step: Step) {
       edit pair = model[Int(which)]
       say(pair.trio.chaperone, pair.trio, "Hello")
       pair.add(:chaperone, hour)
+      pair.add_deed(from)
     }
     :student_whispers(which) => {
       edit pair = model[Int(which)]
       whisper(pair.trio.student, pair.trio.chaperone, "A secret")
       pair.whispers.push(pair.trio.chaperone.id)
+    }
+    :chaperone_whispers(which) => {
+      edit pair = model[Int(which)]
+      whisper(pair.trio.chaperone, pair.trio.student, "A secret")
+      pair.whispers.push(pair.trio.chaperone.id)
+      pair.add_deed(from, is_private: true)
     }
     :chaperone_looks(which) => {
       edit pair = model[Int(which)]
@@ -294,8 +339,10 @@ fn compare_with_model(steps: [Step]) {
     for step in opening { take_step(edit model, edit hour, step) }
 
     for step in steps {
+      wait(10ms)  // so that no two steps have the same time
       take_step(edit model, edit hour, step)
       for pair in model[..2] { pair.check_conversation(hour, is_on_hold(model)) }
+      for pair in model[..2] { check_last_active(model, pair) }
       for pair in model { pair.check_concerns() }
 
       // However often they've been paired, the mentor has at most six unreviewed messages to her.
@@ -386,6 +433,26 @@ test "it agrees when holds overlap, and outlast a handover, an ending and a cras
     :mentor_writes(:neema, 4),
     :raise_concern(:neema, false),
     :close_concern(:amina),
+  ])
+}
+
+test "it agrees on when each chaperone was last active, as they swap conversations" with scenarios {
+  compare_with_model([
+    :chaperone_whispers(:amina),
+    :chaperone_reviews(:amina, 2),
+    :chaperone_reviews(:amina, 1),
+    :hand_over(:amina),
+    :chaperone_reviews(:amina, 4),
+    :chaperone_writes(:neema),
+    :chaperone_whispers(:amina),
+    :student_whispers(:amina),
+    :raise_concern(:neema, false),
+    :hand_over(:neema),
+    :hand_over(:amina),
+    :crash,
+    :end_pairing(:amina),
+    :chaperone_writes(:amina),
+    :pair_again(:amina),
   ])
 }
 
