@@ -64,6 +64,11 @@ export query open(user: User, db: State, now: Now, id: Text, start: Int?) -> Tra
     db.conversations.row(id)?.voice_of(user.id) == result.my_voice
   }
 
+  claim if succeeds {
+    db.conversations.row(id) is some(conversation)
+      and result.chaperone_active_at == db.last_active(conversation.chaperone_id)
+  }
+
   seat = access.seat(db, user, id)
   span = paging.span(db.messages.count_under(id), start else usual_start(db, seat))
   rows = db.messages.all().under(id).from((id, span.first)).limit(page_size).to_list()

@@ -178,10 +178,33 @@ pub fn State.private_message(self, thread: Thread, number: Int) -> PrivateMessag
   @private_messages.get((thread.student_id, thread.chaperone_id, number))
 }
 
+pub spec fn State.has_chaperone_written(self, thread: Thread, at: Moment) -> Bool {
+  any number: Int {
+    @private_messages.row((thread.student_id, thread.chaperone_id, number)) is some(message)
+      and message.author_id == thread.chaperone_id
+      and message.sent_at == at
+  }
+}
+
 // When the chaperone last wrote in this thread.
 pub fn State.chaperone_wrote_at(self, thread: Thread) -> Moment? {
+  claim if result is some(last) { @has_chaperone_written(thread, last) }
+  claim every at: Moment {
+    if @has_chaperone_written(thread, at) { result is some(last) and at <= last }
+  }
+
   hers = @private_messages.all_by(it => it.from_chaperone).under(thread.key())
-  hers.reversed().limit(1).values().first()?.sent_at
+  latest = hers.reversed().limit(1).to_list()
+  prove every key: PrivateKey {
+    if @private_messages.row(key) is some(message)
+        and key.0 == thread.student_id
+        and key.1 == thread.chaperone_id
+        and message.author_id == key.1 {
+      latest.size > 0 and message.sent_at <= latest[0].1.sent_at
+    }
+  }
+
+  latest.first()?.1.sent_at
 }
 
 // How many messages the user has been shown, and how many the other person has.

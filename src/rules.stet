@@ -143,6 +143,13 @@ pub State is saved_state.Stored {
           tx.role >= coordinator_rank
         }
       }
+
+      // And to this: nobody else's change moves the time at which a chaperone was last active.
+      proved require every chaperone_id: Text {
+        chaperone_id == tx.user_id or every at: Moment {
+          after.was_active(chaperone_id, at) == before.was_active(chaperone_id, at)
+        }
+      }
     }
   }
 

@@ -302,11 +302,40 @@ pub fn State.first_unreviewed(self, conversation_id: Text) -> Int? {
   @messages.all_with_key(it => it.unreviewed, conversation_id).limit(1).keys().first()?.1
 }
 
+// Whether, at that time, she wrote a message as a chaperone or reviewed one.
+pub spec fn State.was_active(self, chaperone_id: Text, at: Moment) -> Bool {
+  any key: MessageKey {
+    @messages.row(key) is some(message)
+      and if message.voice is :chaperone {
+        message.author_id == chaperone_id and message.sent_at == at
+      } else {
+        message.review == Review { chaperone_id, at }
+      }
+  }
+}
+
 // When she last wrote or reviewed in any conversation. Mentors are shown this, so it leaves out her
 // private messages and her concerns, which it would give away.
 pub fn State.last_active(self, chaperone_id: Text) -> Moment? {
-  latest = @messages.all_by(it => it.work).under(chaperone_id).reversed().limit(1).values()
-  (_, at) = try latest.first()?.work()
+  claim if result is some(last) { @was_active(chaperone_id, last) }
+  claim every moment: Moment {
+    if @was_active(chaperone_id, moment) { result is some(last) and moment <= last }
+  }
+
+  latest = @messages.all_by(it => it.work).under(chaperone_id).reversed().limit(1).keys()
+  prove every key: MessageKey {
+    if @messages.row(key) is some(message)
+        and message.work() is some(work)
+        and work.0 == chaperone_id {
+      latest.size > 0
+        and @messages.row(latest[0]) is some(top)
+        and top.work() is some(last)
+        and last.0 == chaperone_id
+        and work.1 <= last.1
+    }
+  }
+
+  (_, at) = try @messages.get(try latest.first())?.work()
   at
 }
 
