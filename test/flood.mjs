@@ -111,6 +111,14 @@ try {
   await call(office, "concerns/close", { seen: deciding.basis, outcome: "🌍".repeat(2_000) });
   assert.equal((await call(grace, "inbox/list")).length, 2);
 
+  // The chaperone reviews the whole flood, and the other conversation shows when she finished.
+  const opened = (who, id) => call(who, "conversations/open", { id, start: null });
+  let page;
+  while ((page = await opened(rehema, flooded)).progress.unreviewed > 0) {
+    await call(rehema, "reviews/mark", { id: flooded, receipts: page.entries.flatMap(({ receipt }) => receipt ?? []) });
+  }
+  assert.equal((await opened(grace, quiet)).chaperone_active_at, page.progress.last_review.at);
+
   await call(office, "people/set_disabled", { id: amina.id, is_disabled: true });
 } finally {
   server.kill();
