@@ -2,7 +2,7 @@
 
 A mentoring message service for a scholarship fund in Tanzania. *Sambamba* is Kiswahili for "side by side".
 
-Each student has a mentor, and each conversation has a chaperone from the fund's staff, who marks how far she has read. Once six of the mentor's messages are unreviewed, or one has waited a week, the mentor has to wait for her. A student can always write, and has a private thread with her chaperone that the mentor gets no sign of. A coordinator invites people, pairs them, and sees who is keeping up. A chaperone can raise a concern with the coordinators, and put the mentor on hold until one of them closes it. NOTES.md has the rules.
+Each student has a mentor, and each conversation has a chaperone from the fund's staff, who marks how far she has read. Once six of the mentor's messages are unreviewed, or one has waited a week, the mentor has to wait for her. The student and the mentor see when she was last active. A student can always write, and has a private thread with her chaperone that the mentor gets no sign of. A coordinator invites people, pairs them, and sees who is keeping up. A chaperone can raise a concern with the coordinators, and put the mentor on hold until one of them closes it. NOTES.md has the rules.
 
 ## Starting it
     ADMIN_EMAIL=you@example.com ADMIN_PASSWORD='a long password' stet run --watch
@@ -27,6 +27,7 @@ The proofs are about the server. They take on trust the store's own code, its ra
 | A student can always write | Her message, in her conversation or privately to its chaperone, is only refused if she has sent 2,000 of that kind today, and one of that kind in the last minute. Otherwise it's added as she wrote it. None of the rules about saved data can then reject it | That the call doesn't panic, which is tried with a thousand messages unread and with the longest message. That the page lets her send, and sends a slowed message by itself, once |
 | One account can't fill the server at once | Past 2,000 messages in a day, nobody saves one within a minute of their last, apart from a coordinator's announcements. The same goes for private ones, which are counted apart | That everyone else can go on after such a flood, on a server with 128 MB, and that marking messages as read 100,000 times doesn't shut the account out (test/flood.mjs) |
 | A review covers what was on the screen | A review marks exactly the unreviewed messages whose receipts it's given. It's refused just when it isn't the chaperone's, or would skip a message. It's never undone. A receipt is a new random id, and opening a conversation gives one only to the chaperone, beside its message's whole text | That no other reply has a receipt, that a button passes just those drawn above it, and that her page holds still as messages arrive |
+| When the chaperone was last active | A conversation is sent with the latest time that its present chaperone wrote as a chaperone or reviewed a message, in any conversation, or with none if she never has. Nobody else's change moves that time, and no private message or concern does. Her writing or reviewing in one conversation changes no message in another, so it ends no pause there | That a coordinator's announcements aren't saved as a chaperone's messages. That a student's header also counts the chaperone's private messages to her, and no others. The header's words, that it fits a phone, and that it follows the time and survives a restart |
 | A mentor gets no sign of private messages | Writing or reading in a private thread changes no other table of the app's. Whatever private messages exist, a mentor gets the same reply or refusal from their conversation, list and account queries, from sending and marking as read, and from every private call and every call about concerns that's open to them. So does a coordinator from her lists of pairs and candidates, and from opening a concern | Live updates, signing in, and a coordinator's other calls. Those and the rest are tried while a conversation is going, paused, handed over and ended. How long a reply takes is neither proved nor tested |
 | Closest to stopping first | The lists that a chaperone and a coordinator are sent have all of their conversations and no others, those on hold first, and otherwise in order of the nearer limit, whether or not they've ended. A chaperone's never has one that's paused or on hold below one that's neither | The order of ties, and that the page keeps the order |
 | The morning mail | A chaperone is due one just when a conversation of hers, ended or not, has four or more of the mentor's messages unreviewed, or one with 56 hours or less of its week left, or when a student's private message to her is unread. A coordinator who can sign in is also due one while any concern is open | Finding who can sign in. Its words and figures, and that she gets just one, at 07:00 or once the relay is back. The mail about a private message, and that it outlasts an outage, a refusal or a disabled account |
@@ -44,6 +45,7 @@ No program can tell whether a chaperone has really read a message. Here her log 
 - src/state.stet has the saved data, src/rules.stet its rules, and src/pace.stet the two limits. src/concern_records.stet has what's saved of a concern, and says who is on hold.
 - src/access.stet says who may do what. The private tables can only be reached through src/private_threads.stet, and src/secrecy.stet has the proofs about them, and about who can tell of a concern. The claims about a call are at the top of its export.
 - The other files in src/ export what the screens in site/src/ call, and send the mail. Their .tests files play each feature as several people, through the real page and server.
+- A chaperone's last activity isn't saved, but comes from an index of the messages, in `State.last_active`. The student's page adds the time from her own private thread.
 - site/src/outbox.stet sends each message, and keeps one that's slowed until its turn.
 - The page uses Stet's look, data table, dialogs, menus, toasts and combobox. It leaves extra/panes, since the list needs no resizing and a phone shows one side at a time. It leaves tabs too, since a private thread is safer on a screen of its own than one tab away from the mentor.
 
