@@ -18,28 +18,78 @@ Open http://127.0.0.1:8081 and sign in as that coordinator. Under **People**, in
 - Past 2,000 messages of a kind in a day, an account is slowed to one a minute. A script with a student's password competes with her for those turns, and adds to the store (up to 55 MB of text a day), until the password is changed or the account is disabled.
 
 ## What's proved, and what's only tested
-The proofs are about the server. They take on trust the store's own code, its random ids, and that the server library knows who is calling. A proof about a call starts once the caller is signed in and what they sent fits its type, as a message of up to 2,000 characters does. It covers the calls that return or are refused, and not one that panics, or that a full disk or memory stops. Nothing about the page is proved.
+These gaps apply to every rule below:
+- **The proofs are about the server.** The page is only tested: what it shows, what its buttons send, and that it stores no private draft or unsent note on the device.
+- **They take some things on trust:** the store, its random ids, the clock, and that the server library knows who is calling.
+- **They start once a caller is signed in and has sent something valid,** such as a message of up to 2,000 characters. They don't cover a call that panics, or that a full disk or memory stops.
+- **"Only a coordinator" rests on her account's rank.** That nobody else has that rank is only tested.
+- **"No sign" is about what a reply says.** Live updates are only tested. How long a reply takes is neither proved nor tested.
 
-| Rule | Proved | Only tested |
-|-|-|-|
-| The mentor's limits | A mentor's message is accepted exactly when the pairing is going, they aren't on hold, fewer than six of their own in it are unreviewed, none of those is a week old, and they aren't being slowed as below. No other change can save one past either limit | That messages sent at once take turns, and that one sent twice is saved once |
-| Pairing again gives no fresh six | No change pairs two people while any of the mentor's earlier messages to that student is unreviewed, and the check for that refuses no other pairing | That the refusal names the chaperone, and that the same two have only one conversation going. Pairs from before this rule aren't covered |
-| A student can always write | Her message, in her conversation or privately to its chaperone, is only refused if she has sent 2,000 of that kind today, and one of that kind in the last minute. Otherwise it's added as she wrote it. None of the rules about saved data can then reject it | That the call doesn't panic, which is tried with a thousand messages unread and with the longest message. That the page lets her send, and sends a slowed message by itself, once |
-| One account can't fill the server at once | Past 2,000 messages in a day, nobody saves one within a minute of their last, apart from a coordinator's announcements. The same goes for private ones, which are counted apart | That everyone else can go on after such a flood, on a server with 128 MB, and that marking messages as read 100,000 times doesn't shut the account out (test/flood.mjs) |
-| A review covers what was on the screen | A review marks exactly the unreviewed messages whose receipts it's given. It's refused just when it isn't the chaperone's, or would skip a message. It's never undone. A receipt is a new random id, and opening a conversation gives one only to the chaperone, beside its message's whole text | That no other reply has a receipt, that a button passes just those drawn above it, and that her page holds still as messages arrive |
-| When the chaperone was last active | A conversation is sent with the latest time that its present chaperone wrote as a chaperone or reviewed a message, in any conversation, or with none if she never has. Nobody else's change moves that time, and no private message or concern does. Her writing or reviewing in one conversation changes no message in another, so it ends no pause there | That a coordinator's announcements aren't saved as a chaperone's messages. That a student's header also counts the chaperone's private messages to her, and no others. The header's words, that it fits a phone, and that it follows the time and survives a restart |
-| A mentor gets no sign of private messages | Writing or reading in a private thread changes no other table of the app's. Whatever private messages exist, a mentor gets the same reply or refusal from their conversation, list and account queries, from sending and marking as read, and from every private call and every call about concerns that's open to them. So does a coordinator from her lists of pairs and candidates, and from opening a concern | Live updates, signing in, and a coordinator's other calls. Those and the rest are tried while a conversation is going, paused, handed over and ended. How long a reply takes is neither proved nor tested |
-| Closest to stopping first | The lists that a chaperone and a coordinator are sent have all of their conversations and no others, those on hold first, and otherwise in order of the nearer limit, whether or not they've ended. A chaperone's never has one that's paused or on hold below one that's neither | The order of ties, and that the page keeps the order |
-| The morning mail | A chaperone is due one just when a conversation of hers, ended or not, has four or more of the mentor's messages unreviewed, or one with 56 hours or less of its week left, or when a student's private message to her is unread. A coordinator who can sign in is also due one while any concern is open | Finding who can sign in. Its words and figures, and that she gets just one, at 07:00 or once the relay is back. The mail about a private message, and that it outlasts an outage, a refusal or a disabled account |
-| Who reads what | Just a conversation's three people can open it, and its mentor only until it ends, and not while on hold. A student and her chaperone can open their thread, and whoever opens one is only shown messages from a thread of their own | That the pages of messages leave none out, that a coordinator's other calls show no message but those attached to a concern, and that only she sees anyone else's email address, as beside a namesake. The warnings about a chaperone who hasn't joined. That a private draft isn't stored on the phone |
-| A mentor on hold | A mentor is on hold just while an open concern about them has a hold. They then can't open any of their conversations or send in one, and none is in their list. No change saves a message of theirs or pairs them. Only a coordinator's change ends a hold, and a closing ends it just when the dialog's data said that it would | That nothing else that they're sent changes, or shows which conversation caused it. That messages sent as it's turned on take turns with it. The notices, and the dialog's words |
-| Raising and closing a concern | Raising is accepted exactly when it's from the conversation's chaperone, none is open there, and what's attached is in that conversation. It puts the mentor on hold if she asked, and nobody else. She can add up to 100 notes to an open one, and always turn on its hold. Only a coordinator closes one, and only with the number of notes and the hold that she was sent. None is reopened, edited or deleted, and no change to one touches a message, a review or a pair | That a closing does go through, that of two at once just one is saved, and that the page shows what she was sent. The list's order and search. The mail to the coordinators, and that it outlasts an outage. That an unsent note isn't stored on the device. The largest concern, on a server with 128 MB (test/flood.mjs) |
-| Who sees a concern | Just the coordinators and the conversation's chaperone can open one, and its attached messages are only those that its notes name. Anyone else gets the same refusals from its calls whatever concerns exist. Opening a conversation, sending and marking as read give the same replies whatever concerns exist, so long as the same people are on hold | That the lists, the account and the private threads give no sign of one either, and nor do live updates. How long a reply takes is neither proved nor tested |
-| Nobody forges or erases anything | Only a conversation's own people write in it, each as themselves, apart from a coordinator's announcements. Only a student and her chaperone write in their thread, and neither can mark it as seen by the other. No message is edited or deleted, and no role changes. Only an account with a coordinator's rank changes people and pairs, and each seat has the right role | That only a coordinator has that rank. That the first coordinator is added with it is checked when she's added |
+### Writing
+**The mentor's limits**
+- Proved: a mentor's message is accepted exactly when fewer than six of theirs in that conversation are unreviewed, and none of those is a week old. The only other reasons to refuse it are an ended pairing, a hold, or the slowing below. Nothing else can save a message past either limit.
+- Only tested: that messages sent at once take turns, and that one sent twice is saved once.
 
-The compiler also checks that only `reviews.mark` calls the one function that reviews a message, and that only the exports in src/private_messages.stet can get a private thread. Beyond those, only the mail jobs can ask whether a chaperone has one unread. These checks stop at src/state.stet and its parts, which own those tables, so read any function that's added there. src/main.tests compares the whole server with a plain model, over random runs of messages, reviews, handovers, endings, new pairings, concerns, holds, closings, waits and crashes.
+**Pairing again gives no fresh six**
+- Proved: two people can't be paired while any of the mentor's earlier messages to that student is unreviewed. That check refuses no other pairing. Pairs made before this rule aren't covered.
+- Only tested: that the refusal names the chaperone, and that the same two have only one conversation going.
+
+**A student can always write**
+- Proved: her message, in her conversation or privately to its chaperone, is saved as she wrote it, unless she's slowed as below.
+- Only tested: that it doesn't panic with a thousand messages unread, or with the longest message. That the page sends a slowed message by itself, once.
+
+**A flood of messages is slowed**
+- Proved: past 2,000 messages in a day, a person has to leave a minute after their last. Private messages are counted apart, and a coordinator's announcements are never slowed.
+- Only tested: that everyone else can go on after one account's flood, on a server with 128 MB, and that marking messages as read 100,000 times doesn't shut an account out (test/flood.mjs). Several floods can still fill the server.
+
+**Nobody forges or erases anything**
+- Proved: only a conversation's or a private thread's own people write in it, each as themselves, apart from a coordinator's announcements. Nobody can mark a private message as seen by the other person. No message is edited or deleted, and no role changes. Only a coordinator changes people and pairs, and everyone in a pair has the right role.
+- Only tested: that a message is shown with its writer's name.
+
+### Keeping up
+**A review covers what was on the screen**
+- Proved: each message has a random receipt. Opening a conversation gives that only to the chaperone, along with the message's whole text. A review marks exactly the unreviewed messages whose receipts she sends back, and is never undone. It's refused only if it's someone else's, or would skip a message.
+- Only tested: that no other reply has a receipt, that a button sends just the receipts of the messages above it, and that her page holds still as messages arrive.
 
 No program can tell whether a chaperone has really read a message. Here her log opens where she left off, and each message's button is below it, so she has to scroll past whatever she marks.
+
+**When the chaperone was last active**
+- Proved: a conversation comes with the last time that its present chaperone wrote or reviewed in any conversation, or with none if she never has. Nobody else can move her time, and nor can a private message or a concern. Her work in one conversation changes no message in another, so it ends no pause there.
+- Only tested: that her announcements as a coordinator don't count, and that the time survives a restart. That a student's header also counts the chaperone's private messages to her, and no others.
+
+**Closest to stopping first**
+- Proved: a chaperone's list has all of her conversations and no others, and a coordinator's has every pair. Those on hold come first. Otherwise they go by how near they are to a limit, even if they've ended. In a chaperone's list, one that's paused or on hold is never below one that's neither.
+- Only tested: the order of ties, and the counts and deadlines beside each.
+
+**The morning mail**
+- Proved: the rule for who is due one. A chaperone is due one exactly when a student's private message to her is unread, or a conversation of hers is behind, even an ended one. Behind means that four or more of the mentor's messages are unreviewed, or that one has 56 hours or less of its week left. A coordinator who can sign in is also due one while any concern is open.
+- Only tested: that the mail is then sent, just once, at 07:00 or when the relay is back, and not to a disabled account. Its words and figures, finding who can sign in, and that a private message stays unread until it has been shown. The separate mail about a new private message.
+
+### Privacy
+**Who reads what**
+- Proved: only a conversation's three people can open it, and its mentor can't once it has ended, or while on hold. A student and her chaperone can open their private thread, and opening a thread never shows anyone else's messages.
+- Only tested: that the pages of messages leave none out, and that the previews in a list are from one's own conversations. That a coordinator sees no other messages but those attached to a concern, and that only she sees anyone else's email address.
+
+**A mentor gets no sign of private messages**
+- Proved: writing or reading in a private thread changes nothing in any conversation, pair, person or concern. A mentor gets the same replies and refusals whatever private messages exist. That covers their conversations, list and account, sending, marking as read, and any try at a private thread or a concern. The same holds for a coordinator's lists of pairs and of people to pair, and for opening a concern.
+- Only tested: signing in, and a coordinator's other calls.
+
+The compiler also checks that only the calls in src/private_messages.stet can get a private thread, and that otherwise only the mail jobs can ask whether a chaperone has one unread. It checks too that only `reviews.mark` calls the function that reviews a message. These checks don't look inside src/state.stet and its parts, so read any function that's added there.
+
+### Concerns
+**Raising and closing a concern**
+- Proved: a concern is accepted exactly when it's from the conversation's chaperone, none is open there, and what's attached is from that conversation. If she asks for a hold, the mentor is then on hold, and nobody else is affected. An open concern takes up to 100 notes, and she can always ask for its hold. Only a coordinator closes one, and not if it has gained a note or a hold since the version that she's closing. None is reopened, edited or deleted, and none changes a message, a review or a pair.
+- Only tested: that a second concern gets a hold of its own when the mentor is already on hold, so that closing the first doesn't free them. That a closing does go through, and that of two at once just one is saved. The list's order, the mail to the coordinators, and the largest concern on a server with 128 MB (test/flood.mjs).
+
+**A mentor on hold**
+- Proved: a mentor is on hold exactly while an open concern about them has a hold. Their list is then empty, they can't open or write in any conversation, and they can't be paired. Only a coordinator ends a hold, and a closing ends it exactly when the server told her that it would.
+- Only tested: that the mentor can't tell which conversation caused it, or what has happened since. That a message sent just as the hold is turned on is never saved after it.
+
+**Who sees a concern**
+- Proved: only the coordinators and the conversation's chaperone can open one, and it shows no message that wasn't attached. Anyone else is refused in the same way whether or not there is one. Opening a conversation, sending and marking as read give no sign of a concern, apart from a hold.
+- Only tested: that every attached message is shown, and that the lists, the account and the private threads give no sign of a concern either.
+
+Beside the proofs, src/main.tests compares the whole server with a plain model, over random runs of messages, reviews, handovers, endings, new pairings, concerns, holds, closings, waits and crashes.
 
 ## Reading the code
 - src/state.stet has the saved data, src/rules.stet its rules, and src/pace.stet the two limits. src/concern_records.stet has what's saved of a concern, and says who is on hold.
