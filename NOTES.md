@@ -1,7 +1,7 @@
 # Notes
 
 ## Open questions
-- **Is it acceptable that a chaperone who has only written privately, or in a concern, looks away?** The ticket counts her writing "to anybody", but a time that moved for those would be a sign of them, against rules 7, 11 and 14. So a private message counts only for the student who got it, and a concern counts for nobody. That student may then see a later time than her mentor does, and could give the message away by quoting that time. If that's a worry, it could count for nobody too.
+None.
 
 ## Rules that always hold
 Who may see and do what:
@@ -53,8 +53,8 @@ The rules:
 
 When the chaperone was last active:
 - A conversation's header shows its student and its mentor that time for whoever is its chaperone now, as in "Active 2 hours ago", or else "Not active yet". An open page follows it, and the student still sees it once the pairing has ended. The chaperone's own header doesn't have it.
-- It's the latest time that she wrote in any conversation or marked a message as reviewed, even in one that's no longer hers. For a student, the chaperone's private messages to that student count too.
-- Nothing else counts: not signing in, looking at a page, anything that's refused, a review that marks nothing new, a private message to someone else, anything in a concern, or a coordinator's work on people and pairs and its announcements.
+- It's the latest time that she wrote in any conversation or marked a message as reviewed, even in one that's no longer hers. A student and her mentor always see the same time, so that she can't give a private message away by mentioning it.
+- Nothing else counts: not signing in, looking at a page, anything that's refused, a review that marks nothing new, a private message, anything in a concern, or a coordinator's work on people and pairs and its announcements.
 
 Concerns and holds:
 - A conversation's chaperone can raise a concern on it, even after it has ended, unless it already has an open one. She writes a note, and chooses whether to put the mentor on hold. The form says who will read the note, that the mentor will notice a hold, and to talk with the student before passing on a confidence.
