@@ -55,7 +55,7 @@ No program can tell whether a chaperone has really read a message. Here her log 
 
 **When the chaperone was last active**
 - Proved: a conversation comes with the last time that its present chaperone wrote or reviewed in any conversation, or with none if she never has. Nobody else can move her time, and nor can a private message or a concern. Her work in one conversation changes no message in another, so it ends no pause there.
-- Only tested: that her announcements as a coordinator don't count, and that the time survives a restart. That a student's header also counts the chaperone's private messages to her, and no others.
+- Only tested: that her announcements as a coordinator don't count, and that the time survives a restart. That the student's header and the mentor's both show just that time.
 
 **Closest to stopping first**
 - Proved: a chaperone's list has all of her conversations and no others, and a coordinator's has every pair. Those on hold come first. Otherwise they go by how near they are to a limit, even if they've ended. In a chaperone's list, one that's paused or on hold is never below one that's neither.
@@ -95,7 +95,7 @@ Beside the proofs, src/main.tests compares the whole server with a plain model, 
 - src/state.stet has the saved data, src/rules.stet its rules, and src/pace.stet the two limits. src/concern_records.stet has what's saved of a concern, and says who is on hold.
 - src/access.stet says who may do what. The private tables can only be reached through src/private_threads.stet, and src/secrecy.stet has the proofs about them, and about who can tell of a concern. The claims about a call are at the top of its export.
 - The other files in src/ export what the screens in site/src/ call, and send the mail. Their .tests files play each feature as several people, through the real page and server.
-- A chaperone's last activity isn't saved, but comes from an index of the messages, in `State.last_active`. The student's page adds the time from her own private thread.
+- A chaperone's last activity isn't saved, but comes from an index of the messages, in `State.last_active`.
 - site/src/outbox.stet sends each message, and keeps one that's slowed until its turn.
 - The page uses Stet's look, data table, dialogs, menus, toasts and combobox. It leaves extra/panes, since the list needs no resizing and a phone shows one side at a time. It leaves tabs too, since a private thread is safer on a screen of its own than one tab away from the mentor.
 

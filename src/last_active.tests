@@ -158,7 +158,7 @@ test "the later of her message and her review counts, also after a restart" {
   })
 }
 
-test "her private message counts for the student who got it, and gives nobody else a sign" {
+test "her private message counts for nobody, so a student and her mentor see the same time" {
   play(() => {
     (asha, zawadi) = graces_pairs()
     grace = asha.chaperone
@@ -166,25 +166,26 @@ test "her private message counts for the student who got it, and gives nobody el
     expect_both_see(asha, "Not active yet")
     whisper(grace, asha.student, "Asante")
     wait(1h)
-    expect seen_by(asha.student, asha) == "Active 1 hour ago"
-    expect seen_by(asha.mentor, asha) == "Not active yet"
-    say(grace, zawadi, "Karibu")
-    wait(2h)
+    expect_both_see(asha, "Not active yet")
+    say(zawadi.mentor, zawadi, "Habari?")
+    catch_up(zawadi)
+    wait(90m)
+    whisper(grace, asha.student, "How are you?")
+    wait(30m)
 
     whisper(asha.student, grace, "Are you there?")
-    grace.client.send(Server.private_messages.mark_read(asha.student.id, 3))
+    grace.client.send(Server.private_messages.mark_read(asha.student.id, 4))
     hers = open_conversation(asha.student, asha)
     others = [(asha.mentor, asha), (zawadi.student, zawadi), (zawadi.mentor, zawadi)].map(
       ((who, trio)) => open_conversation(who, trio)
     )
     wait(3s)
     received = others.map(tab => tab.received_text())
-    expect shown(hers) == "Active 2 hours ago"
+    for tab in others + [hers] { expect shown(tab) == "Active 2 hours ago" }
 
     whisper(grace, asha.student, "I am")
     wait(3s)
-    expect shown(hers) == "Active now"
-    for tab in others { expect shown(tab) == "Active 2 hours ago" }
+    for tab in others + [hers] { expect shown(tab) == "Active 2 hours ago" }
     expect others.map(tab => tab.received_text()) == received
   })
 }

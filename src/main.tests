@@ -54,8 +54,8 @@ data Line { voice: Voice, hour: Int, is_unreviewed: Bool }
 
 data ModelConcern { notes: Int = 1, has_hold: Bool, is_open: Bool = true }
 
-// Something that a chaperone did, at some time between these two.
-data Deed { chaperone_id: Text, is_private: Bool, from: Moment, to: Moment }
+// A chaperone's review or message in a conversation, at some time between these two.
+data Deed { chaperone_id: Text, from: Moment, to: Moment }
 
 data ModelPair {
   trio: Trio,
@@ -83,8 +83,8 @@ fn ModelPair.add(edit self, voice: Voice, hour: Int) {
 }
 
 // Notes what the chaperone has just done, in a call that began at `from`.
-fn ModelPair.add_deed(edit self, from: Moment, is_private: Bool = false) {
-  @deeds.push(Deed { chaperone_id: @trio.chaperone.id, is_private, from, to: Clock.now() })
+fn ModelPair.add_deed(edit self, from: Moment) {
+  @deeds.push(Deed { chaperone_id: @trio.chaperone.id, from, to: Clock.now() })
 }
 
 // Grace is the mentor of every pair.
@@ -205,16 +205,8 @@ fn check_last_active(model: [ModelPair], pair: ModelPair) {
   for reader in [student, mentor] {
     if reader.id == mentor.id and (pair.is_ended or is_on_hold(model)) { continue }
     at = transcript(reader, pair.trio).chaperone_active_at
-    expect is_time_of_latest(at, hers.filter(it => not it.is_private))
+    expect is_time_of_latest(at, hers)
   }
-
-  to_this_student = model
-    .filter(it => it.trio.student.id == student.id)
-    .flat_map(it => copy it.deeds)
-    .filter(it => it.chaperone_id == chaperone.id and it.is_private)
-  threads = student.client.send(Server.private_messages.list())
-  at = threads.first_where(it => it.other_id == chaperone.id)?.chaperone_wrote_at
-  expect is_time_of_latest(at, to_this_student)
 }
 
 fn is_time_of_latest(at: Moment?, deeds: [Deed]) -> Bool {
@@ -278,7 +270,6 @@ fn take_step(edit model: List<ModelPair>, edit hour: Int, step: Step) {
       edit pair = model[Int(which)]
       whisper(pair.trio.chaperone, pair.trio.student, "A secret")
       pair.whispers.push(pair.trio.chaperone.id)
-      pair.add_deed(from, is_private: true)
     }
     :chaperone_looks(which) => {
       edit pair = model[Int(which)]

@@ -15,7 +15,6 @@ pub data ThreadSummary {
   is_open: Bool,
   unread: Int,
   latest_at: Moment?,
-  chaperone_wrote_at: Moment?,
 }
 
 // Gives those with something unread first, and then the most recent.
@@ -33,7 +32,6 @@ fn summary(db: State, user: User, thread: Thread) -> ThreadSummary {
     is_open: thread.is_open,
     unread: unread_numbers(db, user, thread).size,
     latest_at: db.private_message(thread, db.thread_size(thread))?.sent_at,
-    chaperone_wrote_at: db.chaperone_wrote_at(thread),
   }
 }
 

@@ -14,15 +14,10 @@ pub data PrivateMessage { author_id: Text, text: MessageText, sent_at: Moment }
 // The thread's key, and the message's number in it, from 1.
 type PrivateKey = (Text, Text, Int)
 
-// `from_chaperone` goes by the thread's key, and then by when she wrote.
-data PrivateIndexes {
-  written: store.Index<WritersDay>,
-  sent: store.Index<Moment>,
-  from_chaperone: store.Index<(Text, Text, Moment)>,
-}
+data PrivateIndexes { written: store.Index<WritersDay>, sent: store.Index<Moment> }
 
 PrivateIndexes is store.Indexes<PrivateKey, PrivateMessage> {
-  fn add_keys(edit self, key: PrivateKey, message: PrivateMessage) {
+  fn add_keys(edit self, _key: PrivateKey, message: PrivateMessage) {
     // The rules and the code both go by `written`, so only this claim would notice a slip.
     claim every day: WritersDay {
       is_new = day == (message.author_id, time.date(message.sent_at + 3h))
@@ -31,7 +26,6 @@ PrivateIndexes is store.Indexes<PrivateKey, PrivateMessage> {
 
     @written.add(writers_day(message.author_id, message.sent_at))
     @sent.add(message.sent_at)
-    if message.author_id == key.1 { @from_chaperone.add((key.0, key.1, message.sent_at)) }
   }
 }
 
@@ -176,35 +170,6 @@ pub fn State.thread_size(self, thread: Thread) -> Int {
 
 pub fn State.private_message(self, thread: Thread, number: Int) -> PrivateMessage? {
   @private_messages.get((thread.student_id, thread.chaperone_id, number))
-}
-
-pub spec fn State.has_chaperone_written(self, thread: Thread, at: Moment) -> Bool {
-  any number: Int {
-    @private_messages.row((thread.student_id, thread.chaperone_id, number)) is some(message)
-      and message.author_id == thread.chaperone_id
-      and message.sent_at == at
-  }
-}
-
-// When the chaperone last wrote in this thread.
-pub fn State.chaperone_wrote_at(self, thread: Thread) -> Moment? {
-  claim if result is some(last) { @has_chaperone_written(thread, last) }
-  claim every at: Moment {
-    if @has_chaperone_written(thread, at) { result is some(last) and at <= last }
-  }
-
-  hers = @private_messages.all_by(it => it.from_chaperone).under(thread.key())
-  latest = hers.reversed().limit(1).to_list()
-  prove every key: PrivateKey {
-    if @private_messages.row(key) is some(message)
-        and key.0 == thread.student_id
-        and key.1 == thread.chaperone_id
-        and message.author_id == key.1 {
-      latest.size > 0 and message.sent_at <= latest[0].1.sent_at
-    }
-  }
-
-  latest.first()?.1.sent_at
 }
 
 // How many messages the user has been shown, and how many the other person has.

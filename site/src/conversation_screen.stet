@@ -6,7 +6,6 @@ import tab
 import widgets/relative_time { RelativeTime }
 import ../../src/concerns
 import ../../src/conversations { Entry, Transcript }
-import ../../src/private_messages { ThreadSummary }
 import ../../src/reviews
 import ./chat { BackLink, Bubble, Composer, DayHeading }
 import ./inbox_layout { InboxLayout }
@@ -14,7 +13,6 @@ import ./pace_views { HoldNotice, PaceBar, PauseNotice }
 
 view ConversationScreen(id: Text, start: Int? = none) at "/conversations/{id}" in InboxLayout {
   live chat = await Server.conversations.open(id, start)
-  live threads = await Server.private_messages.list()
   var sent_count = 0
 
   task mark_read {
@@ -26,7 +24,7 @@ view ConversationScreen(id: Text, start: Int? = none) at "/conversations/{id}" i
 
   <title>{heading(@chat)}</title>
   <article class="room">
-    <Header chat={@chat} threads={@threads}/>
+    <Header chat={@chat}/>
     if @chat.my_voice is not :student and not @chat.is_ended { <PaceBar chat={@chat}/> }
     if @chat.my_voice is :chaperone {
       <p class="flag"><ConcernLink id={id}/></p>
@@ -86,14 +84,7 @@ fn shows_place(chat: Transcript) -> Bool {
   chat.entries.any(entry => entry.number == chat.progress.first_unreviewed)
 }
 
-// A student also knows what her chaperone has written to her privately. That comes from her own
-// threads, since a conversation's reply must be the same whatever private messages there are.
-fn last_active(chat: Transcript, threads: [ThreadSummary]) -> Moment? {
-  in_private = threads.first_where(it => it.other_id == chat.confidant_id)?.chaperone_wrote_at
-  [chat.chaperone_active_at, in_private].filter_map(at => at).max()
-}
-
-view Header(chat: Transcript, threads: [ThreadSummary]) {
+view Header(chat: Transcript) {
   <header>
     <BackLink/>
     <Avatar
@@ -110,7 +101,7 @@ view Header(chat: Transcript, threads: [ThreadSummary]) {
           "Chaperone: {chat.chaperone}"
         }
       </p>
-      if chat.my_voice is not :chaperone { <LastActive at={last_active(chat, threads)}/> }
+      if chat.my_voice is not :chaperone { <LastActive at={chat.chaperone_active_at}/> }
     </hgroup>
     if chat.confidant_id is some(other_id) {
       name = if chat.my_voice is :student { chat.chaperone } else { chat.student }
