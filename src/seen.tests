@@ -1,0 +1,129 @@
+// When a private message counts as seen, which depends on what has been on its reader's screen.
+import test_tabs { BrowserTab, css }
+import server/scenarios { becomes_true, checkpoint, wait }
+import ./conversations { MessageText }
+import ./main { play }
+import ./pairs { paired }
+import ./people { Someone }
+import ./private_messages { thread_of, threads_of, whisper }
+
+with scenarios, test_tabs
+
+const out_of_view = "An unread message is out of view."
+
+// 1,300 characters, which is more than a phone's screen holds.
+const about_fees: MessageText =
+  "My aunt says that the fees for next term are due on Friday, too. ".repeat(20)
+
+// The writer and the reader.
+fn two_people(reader_is_student: Bool = false) -> (Someone, Someone) {
+  trio = paired("Asha", "Mary", "Grace")
+  if reader_is_student { (trio.chaperone, trio.student) } else { (trio.student, trio.chaperone) }
+}
+
+fn open_on_phone(reader: Someone, writer: Someone) -> BrowserTab {
+  tab = reader.client.open_tab("/")
+  tab.resize(390, 800)
+  tab.click(css(".threads a[href='/private/{writer.id}']"))
+  wait(1s)
+  tab
+}
+
+// Sends the numbers from `first` to `last`, a message each.
+fn whisper_numbers(writer: Someone, reader: Someone, first: Int, last: Int) {
+  for number in first..=last { whisper(writer, reader, "{number}") }
+}
+
+fn unread(reader: Someone) -> Int {
+  reader.client.send(Server.private_messages.list()).sum(thread => thread.unread)
+}
+
+fn is_in_view(tab: BrowserTab, text: Str) -> Bool {
+  (box, log) = (tab.bounding_box(css(".text", text: text.trim())), tab.bounding_box(css(".log")))
+  log.y <= box.y and box.y + box.height <= log.y + log.height
+}
+
+// Scrolls by less than a screen at a time, as someone who is reading does.
+fn scroll_through(tab: BrowserTab, direction: F64, screens: Int) {
+  for _ in 0..screens { tab.scroll_by(css(".log"), 0.0, direction * 400.0) }
+  wait(1s)
+}
+
+// Scenes start at noon in Tanzania, so any 24 hours have one morning.
+fn mails_in_a_day() -> Int {
+  since = checkpoint()
+  wait(24h)
+  since.outgoing_calls("MAIL grace@example.com").size
+}
+
+test "a thread opens at its first unread message, and a long one is unread until she's through it" {
+  set_time_limit(2m)
+  play(() => {
+    (asha, grace) = two_people()
+    whisper(asha, grace, "He asked me to meet him alone")
+    whisper(asha, grace, about_fees)
+    phone = open_on_phone(grace, asha)
+    expect is_in_view(phone, "He asked me to meet him alone") and not is_in_view(phone, about_fees)
+    expect phone.is_visible(out_of_view)
+    phone.click("Back to the list")
+    expect phone.texts(css(".threads .line")) == ["Asha 1 new"]
+    hers = open_on_phone(asha, grace)
+    expect hers.is_visible("Not seen yet")
+    for tab in [phone, hers] { tab.close() }
+    wait(1h)
+    expect mails_in_a_day() == 1
+
+    again = open_on_phone(grace, asha)
+    expect unread(grace) == 1
+    scroll_through(again, 1.0, 3)
+    expect not again.is_visible(out_of_view)
+    later = open_on_phone(asha, grace)
+    expect later.is_visible("Seen")
+    for tab in [again, later] { tab.close() }
+    expect mails_in_a_day() == 0
+  })
+}
+
+test "a message that arrives while she has scrolled up moves nothing, and waits for her to go to it" {
+  set_time_limit(2m)
+  (reader_is_student, count) = each((false, 30), (true, 30), (false, 50))
+  play(() => {
+    (writer, reader) = two_people(reader_is_student)
+    whisper_numbers(writer, reader, 1, count)
+    reader.client.send(Server.private_messages.mark_read(writer.id, count))
+    (phone, writers) = (open_on_phone(reader, writer), open_on_phone(writer, reader))
+    expect is_in_view(phone, "{count}") and not phone.is_visible(out_of_view)
+    phone.scroll_by(css(".log"), 0.0, -9_000.0)
+    first = phone.bounding_box(css(".text", text: "1"))
+
+    whisper(writer, reader, "Please call me")
+    wait(5s)
+    expect writers.is_visible("Not seen yet") and phone.is_visible(out_of_view)
+    expect is_in_view(phone, "1") and phone.bounding_box(css(".text", text: "1")) == first
+
+    phone.click("Go to it")
+    expect is_in_view(phone, "Please call me") and not phone.is_visible(out_of_view)
+    expect becomes_true(3s, () => writers.is_visible("Seen"))
+  })
+}
+
+test "replying without scrolling leaves unread what was never in view, and all that's after it" {
+  set_time_limit(2m)
+  play(() => {
+    (asha, grace) = two_people()
+    whisper_numbers(asha, grace, 1, 40)
+    phone = open_on_phone(grace, asha)
+    left = unread(grace)
+    expect 30 < left < 40 and is_in_view(phone, "1") and is_in_view(phone, "{40 - left}")
+
+    phone.type("Write privately to Asha", "I'm here")
+    phone.click("Send")
+    wait(1s)
+    expect is_in_view(phone, "40") and is_in_view(phone, "I'm here")
+    expect unread(grace) == left and thread_of(asha, grace).seen_through == 40 - left
+    expect phone.is_visible(out_of_view)
+
+    scroll_through(phone, -1.0, 9)
+    expect unread(grace) == 0 and not phone.is_visible(out_of_view)
+  })
+}
