@@ -127,3 +127,108 @@ test "replying without scrolling leaves unread what was never in view, and all t
     expect unread(grace) == 0 and not phone.is_visible(out_of_view)
   })
 }
+
+// ## Any thread, against a plain model
+// The model ticks off each row of pixels that a message has had inside the log. It goes by where
+// the browser has put things, and by nothing that the page has worked out.
+
+type Length = one_line | half_a_screen | three_screens
+type Scroll = a_little | a_long_way
+
+type Step =
+  | arrives(Length)
+  | arrive_while_hidden(Length, Length)
+  | scroll_up(Scroll)
+  | scroll_down(Scroll)
+  | reply
+  | reload
+
+type Backlog = List<Length> where it.size <= 4
+type Steps = List<Step> where it.size <= 8
+
+// By each of the writer's messages, in order.
+data Model { rows_shown: List<List<Bool>> = [] }
+
+fn Model.look(edit self, tab: BrowserTab) {
+  theirs = css(".message:not(.mine) .bubble")
+  if tab.count(theirs) == 0 { return }
+
+  log = tab.bounding_box(css(".log"))
+  for i, box in tab.bounding_boxes(theirs) {
+    height = box.height.round().to_int_clamped(0, 10_000)
+    if i == @rows_shown.size { @rows_shown.push(List.filled(height, false)) }
+    for row in 0..height {
+      if log.y < box.y + F64(row) + 0.5 <= log.y + log.height { @rows_shown[i][row] = true }
+    }
+  }
+}
+
+fn Model.seen(self) -> Int {
+  @rows_shown.find_where(rows => rows.has(false)) else @rows_shown.size
+}
+
+table Length.text(self) -> Text {
+  :one_line      => "Please call me"
+  :half_a_screen => "Habari\n".repeat(12)
+  :three_screens => "Habari\n".repeat(90)
+}
+
+table Scroll.pixels(self) -> F64 {
+  :a_little   => 450.0
+  :a_long_way => 9_000.0
+}
+
+fn compare_with_model(reader_is_student: Bool, backlog: [Length], steps: [Step]) {
+  play(() => {
+    (writer, reader) = two_people(reader_is_student)
+    whisper(reader, writer, "Karibu")
+    for length in backlog { whisper(writer, reader, length.text()) }
+    tab = open_on_phone(reader, writer)
+    var model = Model {}, sent = backlog.size
+    check_screen(edit model, tab, reader, sent)
+
+    for step in steps {
+      match step {
+        :arrives(length) => {
+          whisper(writer, reader, length.text())
+          sent += 1
+        }
+        :arrive_while_hidden(first, second) => {
+          tab.hide()
+          for length in [first, second] { whisper(writer, reader, length.text()) }
+          sent += 2
+          wait(2s)
+          tab.show()
+        }
+        :scroll_up(scroll) => tab.scroll_by(css(".log"), 0.0, -scroll.pixels())
+        :scroll_down(scroll) => tab.scroll_by(css(".log"), 0.0, scroll.pixels())
+        :reply => {
+          tab.type(css("textarea"), "Asante")
+          tab.click("Send")
+        }
+        :reload => {
+          model.rows_shown.truncate(model.seen())
+          tab.reload()
+        }
+      }
+
+      wait(2s)
+      check_screen(edit model, tab, reader, sent)
+    }
+  })
+}
+
+fn check_screen(edit model: Model, tab: BrowserTab, reader: Someone, sent: Int) {
+  model.look(tab)
+  expect unread(reader) == sent - model.seen()
+  expect tab.is_visible(out_of_view) == (model.seen() < sent)
+}
+
+test "just what has been wholly in view is seen, up to the first that hasn't" (
+  reader_is_student: Bool,
+  backlog: Backlog,
+  steps: Steps,
+) {
+  set_time_limit(5m)
+  compare_with_model(reader_is_student, backlog, steps)
+}
