@@ -29,6 +29,7 @@ The rules:
 15. A concern is never reopened, and nothing in one is edited or deleted. A private message is never attached to one.
 16. Only a chaperone's own work moves the time at which she was last active.
 17. Her being active in one conversation reviews nothing in another, and ends no pause there.
+18. A private message stays unread until it has been on its reader's screen, and a student's brings the morning mail until then.
 
 ## Other rules that a user would notice
 - A message has up to 2,000 characters, and a name up to 60. Only a coordinator changes a name.
@@ -50,6 +51,8 @@ The rules:
 - A chaperone gets one mail at 07:00 in Tanzania while any of her conversations is paused, has four or more of the mentor's messages unreviewed, or will pause within 56 hours, or while any student's private message to her is unread, even after a handover. An unread private message doesn't stop the mentor. No mail names a student or quotes a message.
 - A private message, a concern's note or an outcome that hasn't been sent is never stored on the device, since phones are shared, so a reload loses it. A draft in a conversation comes back after a reload.
 - In a private thread, each person sees whether the other has seen their last message. In a conversation, only the chaperone's progress is shown.
+- A private thread opens at its first unread message, for either reader. A message is seen once all of it has been in view, perhaps a part at a time, and every earlier one is seen. What she had in view beyond that is forgotten when she leaves the thread.
+- While an unread private message is out of view, the thread says so, and has a button that goes to it. What arrives moves the thread only if she's at its foot, or over a page of messages comes at once. Sending takes her there, and marks nothing that it skips.
 
 When the chaperone was last active:
 - A conversation's header shows its student and its mentor that time for whoever is its chaperone now, as in "Active 2 hours ago", or else "Not active yet". An open page follows it, and the student still sees it once the pairing has ended. The chaperone's own header doesn't have it.

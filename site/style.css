@@ -139,6 +139,9 @@ header:has(.active) .button.private .wide-only { overflow: hidden; text-overflow
 .room.private hgroup p { color: var(--violet) }
 .private .mine .bubble, .rooms .private a[aria-current] { background: var(--tint) }
 .private .composer > button, .private .new { background: var(--violet); color: light-dark(#fff, #1a1523) }
+.unshown { display: flex; flex: none; align-items: center; gap: 0.5rem; margin: 0; padding: 0.3rem 1.25rem; background: var(--tint); font-size: 0.875rem; font-weight: 600; color: var(--violet) }
+.unshown span { flex: 1 }
+.unshown svg { flex: none }
 .reassurance p { margin: 0 }
 .reassurance { display: grid; align-self: center; gap: 0.4rem; max-width: 30rem; padding: 0.75rem 1rem; border: 1px solid var(--tint); border-radius: var(--radius); font-size: 0.875rem; text-align: center; color: var(--violet) }
 
@@ -149,7 +152,7 @@ header:has(.active) .button.private .wide-only { overflow: hidden; text-overflow
   .home { align-content: start }
   .inbox:not(.at-home) > .rooms, .shell:has(.room) > header { display: none }
   .room { position: fixed; inset: 0; height: 100dvh }
-  .room > header, .room > footer, .pace, .log ol { padding-inline: 0.75rem }
+  .room > header, .room > footer, .pace, .unshown, .log ol { padding-inline: 0.75rem }
   .room > header { gap: 0.5rem }
   .room h1 { font-size: 1.05rem }
   .button.private { min-height: 2.5rem; font-size: 0.75rem; line-height: 1.15; text-align: start }

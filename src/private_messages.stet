@@ -55,6 +55,7 @@ pub data PrivateTranscript {
   entries: List<PrivateEntry>,
   span: Span,
   first_unread: Int?,
+  last_unread: Int?,
   seen_through: Int,
 }
 
@@ -79,6 +80,7 @@ export query open(user: User, db: State, other_id: Text, start: Int?) -> Private
     entries.push(PrivateEntry { number, is_mine: author_id == user.id, text, sent_at })
   }
 
+  unread = unread_numbers(db, user, thread)
   PrivateTranscript {
     name: db.name_of(other_id),
     is_student: thread.is_student,
@@ -86,7 +88,8 @@ export query open(user: User, db: State, other_id: Text, start: Int?) -> Private
     is_other_disabled: db.people.get(other_id)?.is_disabled == true,
     entries,
     span,
-    first_unread: unread_numbers(db, user, thread).first(),
+    first_unread: unread.first(),
+    last_unread: unread.last(),
     seen_through: db.read_counts(thread).1,
   }
 }

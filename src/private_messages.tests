@@ -141,7 +141,10 @@ test "a message isn't seen in a hidden tab, or from a later page" with test_tabs
     wait(5s)
     expect threads_of(trio.chaperone) == ["Amina 51"]
     rehema.click("Earlier messages, some unread")
-    expect becomes_true(3s, () => threads_of(trio.chaperone) == ["Amina 1"])
+    for _ in 0..10 { rehema.scroll_by(css(".log"), 0.0, 400.0) }
+
+    // The last one was in view on the later page.
+    expect becomes_true(3s, () => threads_of(trio.chaperone) == ["Amina 0"])
   })
 }
 

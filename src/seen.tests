@@ -1,11 +1,12 @@
 // When a private message counts as seen, which depends on what has been on its reader's screen.
 import test_tabs { BrowserTab, css }
 import server/scenarios { becomes_true, checkpoint, wait }
+import ./account { signed_in }
 import ./conversations { MessageText }
 import ./main { play }
 import ./pairs { paired }
 import ./people { Someone }
-import ./private_messages { thread_of, threads_of, whisper }
+import ./private_messages { thread_of, whisper }
 
 with scenarios, test_tabs
 
@@ -125,6 +126,82 @@ test "replying without scrolling leaves unread what was never in view, and all t
 
     scroll_through(phone, -1.0, 9)
     expect unread(grace) == 0 and not phone.is_visible(out_of_view)
+
+    // Another reply takes her back to the foot, where the log keeps up with what arrives.
+    phone.type("Write privately to Asha", "Tell me more")
+    phone.click("Send")
+    whisper(asha, grace, "Asante")
+    wait(2s)
+    expect is_in_view(phone, "Asante") and unread(grace) == 0
+  })
+}
+
+test "with over a page unread it opens at the first, and her reply doesn't skip the rest" {
+  set_time_limit(2m)
+  play(() => {
+    (asha, grace) = two_people()
+    whisper_numbers(asha, grace, 1, 70)
+    grace.client.send(Server.private_messages.mark_read(asha.id, 5))
+    phone = open_on_phone(grace, asha)
+    left = unread(grace)
+    expect is_in_view(phone, "6") and 55 < left < 65
+
+    phone.type("Write privately to Asha", "I'm here")
+    phone.click("Send")
+    wait(1s)
+    expect is_in_view(phone, "I'm here") and unread(grace) == left
+
+    // Each press shows the next that she hasn't had, on whichever page that is.
+    for _ in 0..12 {
+      if unread(grace) == 0 { break }
+      next = 71 - unread(grace)
+      phone.click("Go to it")
+      wait(1s)
+      expect is_in_view(phone, "{next}")
+    }
+
+    expect unread(grace) == 0 and not phone.is_visible(out_of_view)
+  })
+}
+
+test "the button takes her through the longest message, and turning her phone skips none of it" {
+  set_time_limit(2m)
+  play(() => {
+    (asha, grace) = two_people()
+    whisper(asha, grace, "Habari za leo, mwalimu? ".repeat(83))
+    phone = open_on_phone(grace, asha)
+    phone.resize(640, 360)
+    phone.scroll_by(css(".log"), 0.0, 9_000.0)
+    wait(1s)
+    expect unread(grace) == 1
+
+    for _ in 0..12 {
+      if phone.is_visible(out_of_view) { phone.click("Go to it") }
+    }
+
+    expect becomes_true(3s, () => unread(grace) == 0)
+  })
+}
+
+test "what arrives in view is seen, though not once the session has ended" {
+  set_time_limit(2m)
+  play(() => {
+    (asha, grace) = two_people()
+    whisper(asha, grace, "Shikamoo")
+    phone = open_on_phone(grace, asha)
+    for number in 1..=12 {
+      whisper(asha, grace, "{number}")
+      wait(2s)
+      expect unread(grace) == 0 and not phone.is_visible(out_of_view)
+    }
+
+    for is_disabled in [true, false] {
+      signed_in("admin").send(Server.people.set_disabled(grace.id, is_disabled))
+    }
+
+    whisper(asha, grace, "Please call me")
+    wait(5s)
+    expect thread_of(asha, grace).seen_through == 13
   })
 }
 
@@ -231,4 +308,10 @@ test "just what has been wholly in view is seen, up to the first that hasn't" (
 ) {
   set_time_limit(5m)
   compare_with_model(reader_is_student, backlog, steps)
+}
+
+// Her reply takes "Not seen yet" from an earlier message, which moves the rest up until the log has
+// jumped to its foot.
+test "the model agrees when the log is out of place for less than a frame" {
+  compare_with_model(false, [:half_a_screen, :half_a_screen], [:arrives(:three_screens), :reply])
 }
