@@ -1,10 +1,14 @@
 // How a conversation and a private thread fit a small screen.
+import sim
 import test_tabs { BrowserTab, css }
 import server/scenarios { wait }
-import ./conversations { open_conversation, say_many, transcript }
+import ./account { signed_in }
+import ./concerns { raise_on }
+import ./conversations { longest_text, open_conversation, say_many, transcript }
 import ./main { play }
-import ./pairs { Trio, pair_up }
+import ./pairs { Trio, assignment, pair_up }
 import ./people { Name, invited_at }
+import ./private_messages { whisper }
 import ../share/roles { Role }
 
 with scenarios, test_tabs
@@ -75,5 +79,73 @@ test "a chaperone ends a pause, writes, goes to the thread and raises a concern 
     tab.click("Raise the concern")
     expect tab.is_visible("Your concern has been raised.")
     expect not tab.overflows_horizontally(css("html"))
+  })
+}
+
+// ## Any screen, with any names and notices
+
+const widest_name: Name = "W".repeat(60)
+const widest_names = List.filled(3, widest_name)
+
+type Trouble = paused | on_hold | ended | handed_over | chaperone_disabled
+
+// The smallest screens, those on either side of where the layout changes, and two at random.
+fn some_screens() -> List<(Int, Int)> {
+  upright = (360 + Sim.below(700), 640 + Sim.below(600))
+  sideways = (640 + Sim.below(700), 360 + Sim.below(400))
+  [(360, 640), (640, 360), (768, 481), (769, 480), (769, 481), (1280, 481), upright, sideways]
+}
+
+// A wheel or a finger has to bring them there, since a test's click can scroll what a person can't.
+fn expect_within_reach(tab: BrowserTab, controls: Str, direction: F64, height: Int) {
+  if tab.texts(css(controls)).is_empty() { return }
+
+  for _ in 0..2 { tab.scroll_by(css(".log"), 0.0, direction * 99_000.0) }
+  for box in tab.bounding_boxes(css(controls)) {
+    expect 0.0 <= box.y and box.y + box.height <= F64(height) + 0.5
+  }
+}
+
+test "everyone's messages get a third of any screen, and every control is within reach" {
+  set_time_limit(5m)
+  trouble = each(Trouble.paused, :on_hold, :ended, :handed_over, :chaperone_disabled)
+  (names, role) = each((long_names, Role.chaperone), (widest_names, Role.coordinator))
+  play(() => {
+    (trio, office) = (paused_with(names, role), signed_in("admin"))
+    Trio { student, mentor, chaperone, .. } = copy trio
+    for (from, to) in [(student, chaperone), (chaperone, student)] {
+      whisper(from, to, longest_text)
+    }
+
+    conversation = "/conversations/{trio.id}"
+    var pages = [(student, conversation), (student, "/private/{chaperone.id}")].list()
+    match trouble {
+      :paused => pages.push((mentor, conversation))
+      :on_hold => _ = raise_on(trio, with_hold: true)
+      :ended => office.send(Server.pairs.end(assignment(trio)))
+      :handed_over => {
+        successor = invited_at("successor", names[2], :chaperone)
+        office.send(Server.pairs.hand_over(assignment(trio), successor.id))
+      }
+      :chaperone_disabled => office.send(Server.people.set_disabled(chaperone.id, true))
+    }
+
+    if trouble is not :chaperone_disabled { pages.push((chaperone, "/private/{student.id}")) }
+
+    // A page that begins past her place has one notice more.
+    if trouble is :paused | :on_hold | :ended { pages.push((chaperone, "{conversation}?start=2")) }
+
+    for (who, address) in pages {
+      tab = who.client.open_tab(address)
+      if tab.count(css("textarea")) > 0 { tab.paste(css("textarea"), "A long draft\n".repeat(20)) }
+      for (width, height) in some_screens() {
+        tab.resize(width, height)
+        expect_within_reach(tab, ".room > header a, .flag a", -1.0, height)
+        expect_room_for_messages(tab, width, height)
+        expect_within_reach(tab, ".composer button", 1.0, height)
+      }
+
+      tab.close()
+    }
   })
 }
