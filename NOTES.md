@@ -41,6 +41,7 @@ The rules:
 - Two people may have the same name. So wherever a coordinator chooses someone for a pair or a handover, each is shown with their email address, and she can search by either. In the table of pairs and in concerns, she sees the address beside any name that two accounts share, whatever their roles, capitals or spacing.
 - A student and a mentor have only one conversation at a time. Either may be in several pairs, and each pair has its own limits.
 - A conversation comes in pages of 50 messages. A student and a mentor open it at the latest. A chaperone opens it at her place, with the 20 messages before that above it.
+- On any screen from 360 × 640 or 640 × 360 upward, a conversation or a private thread gives its messages at least a third of the height. Long names in its header are shortened. If the notices and the field still don't fit, the header scrolls away to make room. A phone shows it without the list, whichever way it's held.
 - A new chaperone takes over whatever is unreviewed, and the conversation announces her. The old one loses the conversation. She and the student can still read their private thread, but neither can add to it.
 - Ending a pairing can't be undone. The mentor loses the conversation. The student keeps it and its chaperone, and can still write in it.
 - An ended conversation with unreviewed messages from the mentor keeps the place in both lists that it would have had if it had gone on, and brings the morning mail on the same terms. The lists show that it has ended and how many are waiting, the mail counts it on a line of its own, and nothing calls it paused.

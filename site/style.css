@@ -13,6 +13,7 @@
 .brand { display: inline-flex; align-items: center; gap: 0.5rem; font: 700 1.25rem var(--font-heading); color: var(--primary-text); text-decoration: none }
 .shell:has(.inbox) > header { padding-inline: 1.25rem }
 .account-button { padding-inline: 0.25rem }
+.account-button .wide-only { max-width: 14vw; overflow: hidden; text-overflow: ellipsis }
 dialog [role=combobox] { width: 100% }
 dialog [role=option] { white-space: normal; overflow-wrap: anywhere }
 .badges { display: inline-flex; flex-wrap: wrap; align-items: center; gap: 0.25rem 0.5rem }
@@ -57,23 +58,27 @@ dialog [role=option] { white-space: normal; overflow-wrap: anywhere }
 .guide h2 { font-size: 1.05rem }
 .guide p { margin: 0.15rem 0 0; color: var(--muted-foreground) }
 
-/* A conversation or a private thread. */
-.room { display: flex; flex-direction: column; height: calc(100dvh - var(--look-bars)); min-width: 0; padding: 0; gap: 0; overflow: hidden }
+/* A conversation or a private thread. Its log keeps a third of the window, and if the rest doesn't then fit, it all scrolls. */
+.room { --name-lines: 2; display: flex; flex-direction: column; height: calc(100dvh - var(--look-bars)); min-width: 0; padding: 0; gap: 0; overflow: hidden auto; overflow-wrap: anywhere }
+.room > * { flex: none }
 .room > header { display: flex; align-items: center; gap: 0.75rem; padding: 0.7rem 1.25rem; border-bottom: 1px solid var(--border) }
+.room .back, .button.private .short { display: none }
 .room hgroup { flex: 1; min-width: 0; gap: 0 }
-.room h1 { font-size: 1.2rem; line-height: 1.3; overflow-wrap: anywhere }
+.room h1 { font-size: 1.2rem; line-height: 1.3 }
 .room hgroup svg { flex: none }
 .room hgroup p { display: flex; align-items: center; gap: 0.35rem; margin: 0; font-size: 0.875rem; color: var(--muted-foreground) }
 .room .active { padding-inline-start: 1.35rem }
-.room > footer { display: grid; gap: 0.6rem; padding: 0.75rem 1.25rem; border-top: 1px solid var(--border) }
+.room > footer { display: grid; grid-template-columns: minmax(0, 1fr); gap: 0.6rem; padding: 0.75rem 1.25rem; border-top: 1px solid var(--border) }
 
-/* A chaperone's long name mustn't crowd out when she was last active, or spill off a phone. */
-.chaperone:has(+ .active), .author, .place span, .announcement, .pause p { overflow-wrap: anywhere }
-header:has(.active) .button.private { max-width: 45% }
-header:has(.active) .button.private .wide-only { overflow: hidden; text-overflow: ellipsis }
+/* Long names are shortened, so that they can't crowd out the messages or a button. */
+.room h1, .chaperone span { display: -webkit-box; -webkit-box-orient: vertical; -webkit-line-clamp: var(--name-lines); overflow: hidden }
+.button.private { max-width: 40% }
+.button.private .long, .composer textarea::placeholder { overflow: hidden; text-overflow: ellipsis; white-space: nowrap }
 
+.pace-row { display: flex; flex-wrap: wrap; align-items: center; gap: 0 0.75rem; padding-inline: 1.25rem; border-bottom: 1px solid var(--border) }
 .pace .end { margin-inline-start: auto }
-.pace { display: flex; flex-wrap: wrap; align-items: center; gap: 0.15rem 0.75rem; padding: 0.45rem 1.25rem; border-bottom: 1px solid var(--border); font-size: 0.875rem; color: var(--muted-foreground) }
+.pace { display: flex; flex: auto; flex-wrap: wrap; align-items: center; gap: 0.15rem 0.75rem; padding-block: 0.45rem; font-size: 0.875rem; color: var(--muted-foreground) }
+.flag { margin: 0; margin-inline-start: auto; padding-block: 0.25rem }
 .meter { --fill: var(--primary-text); display: inline-flex; flex: none; align-items: center; gap: 0.45rem; font-size: 0.8125rem; font-weight: 600; color: var(--fill); white-space: nowrap }
 .meter.nearly { --fill: light-dark(#9a5b00, #f0b350) }
 .meter.paused { --fill: light-dark(#b3261e, #ff9a90) }
@@ -83,7 +88,7 @@ header:has(.active) .button.private .wide-only { overflow: hidden; text-overflow
 .rooms .badge { font-size: 0.8125rem }
 .pause { font-size: 0.9rem }
 
-.log { flex: 1; min-height: 0; overflow-y: auto; background: var(--paper); outline-offset: -2px }
+.log { flex: 1; min-height: 34dvh; overflow-y: auto; background: var(--paper); outline-offset: -2px }
 .log ol { display: flex; flex-direction: column; gap: 0.5rem; max-width: 52rem; margin: 0 auto; padding: 1rem 1.25rem; list-style: none }
 .log li { margin: 0 }
 .day, .more { align-self: center; padding-block: 0.4rem; font-size: 0.8125rem; color: var(--muted-foreground) }
@@ -101,7 +106,7 @@ header:has(.active) .button.private .wide-only { overflow: hidden; text-overflow
 .bubble time { display: block; text-align: end; font-size: 0.75rem; color: var(--muted-foreground) }
 .review.ghost { color: var(--primary-text) }
 
-.place { display: flex; text-align: center; align-items: center; justify-content: center; gap: 0.4rem; padding-block: 0.5rem; font-size: 0.8125rem; font-weight: 600; color: var(--primary-text); scroll-margin-top: 5rem }
+.place { display: flex; text-align: center; align-items: center; justify-content: center; gap: 0.4rem; padding-block: 0.5rem; font-size: 0.8125rem; font-weight: 600; color: var(--primary-text); scroll-margin-top: min(5rem, 10dvh) }
 .place::before, .place::after { content: ""; flex: 1; border-top: 2px solid; opacity: 0.45 }
 .place svg { flex: none }
 .place time { flex: none; font-weight: 400; color: var(--muted-foreground) }
@@ -109,12 +114,12 @@ header:has(.active) .button.private .wide-only { overflow: hidden; text-overflow
 
 .composer { display: flex; flex-flow: row wrap; align-items: end; gap: 0.5rem; max-width: none }
 .composer > div { flex: 1; min-width: 0 }
-.composer textarea { display: block; width: 100%; min-height: 2.5rem; max-height: 9rem; resize: none }
+.composer textarea { display: block; width: 100%; min-height: 2.5rem; max-height: min(9rem, 22dvh); resize: none }
 .composer > button { min-height: 2.5rem }
 
 /* A concern. */
-.concern { max-width: 48rem; margin-inline: auto }
-.concern h1, .seats dd, .byline { overflow-wrap: anywhere }
+.concern { max-width: 48rem; margin-inline: auto; overflow-wrap: anywhere }
+.concern button { max-width: 100%; white-space: normal }
 .seats { display: flex; flex-wrap: wrap; gap: 0.5rem 2.5rem }
 .seats dt { font-size: 0.8125rem; color: var(--muted-foreground) }
 .seats dd { margin: 0; font-weight: 600 }
@@ -129,7 +134,6 @@ header:has(.active) .button.private .wide-only { overflow: hidden; text-overflow
 .picker { display: grid; grid-auto-rows: max-content; gap: 0.25rem; max-height: 20rem; overflow-y: auto; padding: 0.5rem; border-radius: var(--radius); background: var(--paper) }
 .picker label { align-items: start; padding: 0.3rem; font-weight: 400 }
 .picker label > span { display: grid; min-width: 0 }
-.flag { display: flex; justify-content: end; margin: 0; padding: 0.25rem 0.75rem; border-bottom: 1px solid var(--border) }
 .concern > .row { --gap: 0.25rem 1.5rem }
 
 /* Whatever is private. */
@@ -139,22 +143,38 @@ header:has(.active) .button.private .wide-only { overflow: hidden; text-overflow
 .room.private hgroup p { color: var(--violet) }
 .private .mine .bubble, .rooms .private a[aria-current] { background: var(--tint) }
 .private .composer > button, .private .new { background: var(--violet); color: light-dark(#fff, #1a1523) }
-.unshown { display: flex; flex: none; align-items: center; gap: 0.5rem; margin: 0; padding: 0.3rem 1.25rem; background: var(--tint); font-size: 0.875rem; font-weight: 600; color: var(--violet) }
+.unshown { display: flex; align-items: center; gap: 0.5rem; margin: 0; padding: 0.3rem 1.25rem; background: var(--tint); font-size: 0.875rem; font-weight: 600; color: var(--violet) }
 .unshown span { flex: 1 }
 .unshown svg { flex: none }
 .reassurance p { margin: 0 }
 .reassurance { display: grid; align-self: center; gap: 0.4rem; max-width: 30rem; padding: 0.75rem 1rem; border: 1px solid var(--tint); border-radius: var(--radius); font-size: 0.875rem; text-align: center; color: var(--violet) }
 
-/* A phone shows either the list, or one conversation over the whole screen. */
+@media (max-width: 64rem) {
+  .button.private { min-height: 2.5rem; font-size: 0.75rem; line-height: 1.15; text-align: start }
+  .button.private .long { display: none }
+  .button.private .short { display: inline }
+  .room h1 { font-size: 1.05rem }
+  .shell > header:has(nav) .account-button .wide-only { display: none }
+}
+
 @media (max-width: 48rem) {
   .inbox { grid-template: auto 1fr / minmax(0, 1fr); height: auto; min-height: calc(100dvh - var(--look-bars)) }
   .rooms { border: 0 }
   .home { align-content: start }
+  .pace .end { margin-inline-start: 0 }
+}
+
+/* A phone, held either way, shows a conversation over the whole screen. */
+@media (max-width: 48rem), (max-height: 30rem) {
   .inbox:not(.at-home) > .rooms, .shell:has(.room) > header { display: none }
   .room { position: fixed; inset: 0; height: 100dvh }
-  .room > header, .room > footer, .pace, .unshown, .log ol { padding-inline: 0.75rem }
+  .room .back { display: inline-flex }
+  .room > header, .room > footer, .pace-row, .unshown, .log ol { padding-inline: 0.75rem }
   .room > header { gap: 0.5rem }
-  .room h1 { font-size: 1.05rem }
-  .button.private { min-height: 2.5rem; font-size: 0.75rem; line-height: 1.15; text-align: start }
-  .pace .end { margin-inline-start: 0 }
+}
+
+@media (max-height: 39rem) {
+  .room { --name-lines: 1 }
+  .room > header, .room > footer, .room .alert { padding-block: 0.3rem }
+  .room > footer { gap: 0.3rem }
 }

@@ -1,7 +1,7 @@
 // How a conversation and a private thread fit a small screen.
 import sim
 import test_tabs { BrowserTab, css }
-import server/scenarios { wait }
+import server/scenarios
 import ./account { signed_in }
 import ./concerns { raise_on }
 import ./conversations { longest_text, open_conversation, say_many, transcript }
@@ -100,10 +100,16 @@ fn some_screens() -> List<(Int, Int)> {
 fn expect_within_reach(tab: BrowserTab, controls: Str, direction: F64, height: Int) {
   if tab.texts(css(controls)).is_empty() { return }
 
-  for _ in 0..2 { tab.scroll_by(css(".log"), 0.0, direction * 99_000.0) }
-  for box in tab.bounding_boxes(css(controls)) {
-    expect 0.0 <= box.y and box.y + box.height <= F64(height) + 0.5
+  for _ in 0..2 {
+    if is_in_window(tab, controls, height) { return }
+    tab.scroll_by(css(".log"), 0.0, direction * 99_000.0)
   }
+
+  expect is_in_window(tab, controls, height)
+}
+
+fn is_in_window(tab: BrowserTab, controls: Str, height: Int) -> Bool {
+  tab.bounding_boxes(css(controls)).all(it => 0.0 <= it.y and it.y + it.height <= F64(height) + 0.5)
 }
 
 test "everyone's messages get a third of any screen, and every control is within reach" {
@@ -140,9 +146,9 @@ test "everyone's messages get a third of any screen, and every control is within
       if tab.count(css("textarea")) > 0 { tab.paste(css("textarea"), "A long draft\n".repeat(20)) }
       for (width, height) in some_screens() {
         tab.resize(width, height)
-        expect_within_reach(tab, ".room > header a, .flag a", -1.0, height)
         expect_room_for_messages(tab, width, height)
         expect_within_reach(tab, ".composer button", 1.0, height)
+        expect_within_reach(tab, ".room > header a, .flag a", -1.0, height)
       }
 
       tab.close()

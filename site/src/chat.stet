@@ -92,7 +92,7 @@ pub view Composer(to: Destination, label: Str, is_held: Bool = false, on.sent, .
 }
 
 pub view BackLink() {
-  <a class="button ghost icon narrow-only" href="/" aria-label="Back to the list">
+  <a class="button ghost icon back" href="/" aria-label="Back to the list">
     <Icon name={icons.arrow_left}/>
   </a>
 }

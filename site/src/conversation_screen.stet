@@ -25,9 +25,13 @@ view ConversationScreen(id: Text, start: Int? = none) at "/conversations/{id}" i
   <title>{heading(@chat)}</title>
   <article class="room">
     <Header chat={@chat}/>
-    if @chat.my_voice is not :student and not @chat.is_ended { <PaceBar chat={@chat}/> }
+    if @chat.my_voice is not :student {
+      <div class="pace-row">
+        if not @chat.is_ended { <PaceBar chat={@chat}/> }
+        if @chat.my_voice is :chaperone { <p class="flag"><ConcernLink id={id}/></p> }
+      </div>
+    }
     if @chat.my_voice is :chaperone {
-      <p class="flag"><ConcernLink id={id}/></p>
       <ReviewLog key={start else 0} id={id} chat={@chat}/>
     } else {
       <div
@@ -98,7 +102,7 @@ view Header(chat: Transcript) {
         if chat.my_voice is :chaperone {
           "They see how far you've got"
         } else {
-          "Chaperone: {chat.chaperone}"
+          <span>"Chaperone: {chat.chaperone}"</span>
         }
       </p>
       if chat.my_voice is not :chaperone { <LastActive at={chat.chaperone_active_at}/> }
@@ -111,9 +115,9 @@ view Header(chat: Transcript) {
         aria-label="Private messages with {name}"
       >
         <Icon name={icons.lock}/>
-        <span class="wide-only">"Write privately to {name}"</span>
+        <span class="long">"Write privately to {name}"</span>
         // "Private" alone would read as if this conversation were.
-        <span class="narrow-only">"Write" <br/> "privately"</span>
+        <span class="short">"Write" <br/> "privately"</span>
       </a>
     }
   </header>

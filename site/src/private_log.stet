@@ -159,12 +159,13 @@ fn first_unshown(shown: Shown, thread: PrivateTranscript) -> Int? {
   none
 }
 
-// The top and the bottom of as much of the log as can be seen. A phone's keyboard or a pinch can
-// hide some of it.
+// The top and the bottom of as much of the log as can be seen. Some of it may have been scrolled
+// away with the header, or be hidden by a phone's keyboard or a pinch.
 fn edges_of_view() -> (F64, F64)? {
-  log = try page.rect("#private-log")
-  viewport = window.visual_viewport else return (log.y, log.y + log.height)
-  (max(log.y, viewport.offset_top), min(log.y + log.height, viewport.offset_top + viewport.height))
+  (log, room) = (try page.rect("#private-log"), try page.rect(".room"))
+  (top, bottom) = (max(log.y, room.y), min(log.y + log.height, room.y + room.height))
+  viewport = window.visual_viewport else return (top, bottom)
+  (max(top, viewport.offset_top), min(bottom, viewport.offset_top + viewport.height))
 }
 
 fn log_element() -> Element? { document.get_element_by_id("private-log") }
