@@ -3,53 +3,7 @@
 // memory. She and everyone else have to be able to go on, even with the largest concern about it.
 // A scene can't show this, since it has no memory limit.
 import assert from "node:assert/strict";
-import { spawn } from "node:child_process";
-import { randomUUID } from "node:crypto";
-import { once } from "node:events";
-import { setTimeout as sleep } from "node:timers/promises";
-
-const password = "a-long-password-1";
-const settings = { ADMIN_EMAIL: "admin@example.com", ADMIN_PASSWORD: password, SMTP: "log", STET_MEMORY: "128M" };
-const server = spawn(process.env.PROGRAM, { env: { ...process.env, ...settings }, timeout: 300_000 });
-const exited = once(server, "exit");
-let log = "";
-for (const stream of [server.stdout, server.stderr]) stream.on("data", (text) => (log += text));
-
-// Each call has an idempotency key, as a page's does. The store refuses an account that has used 100,000 in a day.
-function post(who, path, body = {}) {
-  const headers = { "content-type": "application/json", cookie: who?.cookie ?? "", "idempotency-key": randomUUID() };
-  return fetch(`${process.env.URL}/_calls/${path}`, { method: "POST", headers, body: JSON.stringify(body) });
-}
-
-async function call(who, path, body) {
-  const reply = await post(who, path, body);
-  const text = await reply.text();
-  assert.equal(reply.status, 200, `${path}: ${text}`);
-  return JSON.parse(text);
-}
-
-async function eventually(what, attempt) {
-  for (let tries = 0; tries < 600; tries++) {
-    const result = await attempt();
-    if (result) return result;
-    await sleep(100);
-  }
-  assert.fail(`${what} never came`);
-}
-
-async function signIn(name) {
-  const reply = await post(null, "account/sign_in", { email: `${name}@example.com`, password });
-  return { cookie: reply.headers.get("set-cookie").split(";")[0] };
-}
-
-async function invited(office, name, role) {
-  const since = log.length;
-  await call(office, "people/invite", { name, email: `${name}@example.com`, role });
-  const [, code] = await eventually("an invitation", () => log.slice(since).match(/\/reset#(\w+)"/));
-  await call(null, "reset/set_password", { code, password });
-  const { id } = (await call(office, "people/list")).find((account) => account.name === name);
-  return { id, ...(await signIn(name)) };
-}
+import { call, invited, post, withServer } from "./lib/server.mjs";
 
 // Eight callers send until each is refused, or they've sent more than the server could hold.
 async function flood(who, path, body) {
@@ -70,9 +24,7 @@ async function repeat(who, path, body) {
   }));
 }
 
-try {
-  await eventually("the server", () => fetch(`${process.env.URL}/healthz`).catch(() => null));
-  const office = await signIn("admin");
+await withServer({ STET_MEMORY: "128M" }, async (office) => {
   const amina = await invited(office, "amina", "student");
   const neema = await invited(office, "neema", "student");
   const grace = await invited(office, "grace", "mentor");
@@ -120,7 +72,4 @@ try {
   assert.equal((await opened(grace, quiet)).chaperone_active_at, page.progress.last_review.at);
 
   await call(office, "people/set_disabled", { id: amina.id, is_disabled: true });
-} finally {
-  server.kill();
-  await exited;
-}
+});
