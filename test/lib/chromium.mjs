@@ -63,6 +63,6 @@ function tabOf(send) {
     visit: (path) => send("Page.navigate", { url: process.env.URL + path }),
     click: (words) => use("click", "a, button, [role=menuitem]", words),
     type: (selector, text) => use("focus", selector).then(() => send("Input.insertText", { text })),
-    waitFor: (words) => eventually(words, () => evaluate(`document.body.innerText.includes(${JSON.stringify(words)})`)),
+    waitFor: (words, selector = "body") => use("toString", selector, words),
   };
 }
