@@ -73,6 +73,7 @@ pub view Composer(to: Destination, label: Str, is_held: Bool = false, on.sent, .
     }
     ...
   >
+    // A browser saves a field's text in its own files, unless autocomplete is off.
     <div>
       <textarea
         key={@sent_late}
@@ -82,6 +83,7 @@ pub view Composer(to: Destination, label: Str, is_held: Bool = false, on.sent, .
         placeholder={label}
         value={@kept?.text else ""}
         readonly={@is_waiting}
+        autocomplete={if to is :private(_) { "off" }}
         required
       ></textarea>
     </div>

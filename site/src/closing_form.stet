@@ -41,7 +41,9 @@ pub view ClosingDialog(details: Details, deciding: Deciding, accounts: Accounts,
       }
     >
       <div>
-        <label>"Outcome" <textarea name="outcome" rows="4" required></textarea></label>
+        <label>
+          "Outcome" <textarea name="outcome" rows="4" autocomplete="off" required></textarea>
+        </label>
         <small class="muted">"The chaperone will read this. A concern can't be reopened."</small>
       </div>
       <footer>

@@ -9,7 +9,7 @@ pub data NewNote { text: NoteText, attached: Attached, with_hold: Bool = false }
 
 // `children` has any more fields, and the buttons.
 pub view NoteForm(id: Text, student: Str, mentor: Str, on.send: NewNote, children: view()) {
-  // A note may pass on a confidence, so a draft isn't stored on the device.
+  // A note may pass on a confidence, so neither the page nor the browser stores a draft.
   // allow(unchecked-edit): The form adds a note, and its ticks are her own.
   <form class="note-form" key={id} data-never-store="" on.submit={await on.send(form)}>
     <div class="alert">
@@ -17,7 +17,11 @@ pub view NoteForm(id: Text, student: Str, mentor: Str, on.send: NewNote, childre
         "The fund's coordinators will read your note and what you attach, and so will whoever chaperones this conversation after you. {student} and {mentor} won't. If {student} told you something in confidence, talk with her before you pass it on."
       </p>
     </div>
-    <div><label>"Your note" <textarea name="text" rows="4" required></textarea></label></div>
+    <div>
+      <label>
+        "Your note" <textarea name="text" rows="4" autocomplete="off" required></textarea>
+      </label>
+    </div>
     <MessagePicker id={id}/>
     children()
   </form>
