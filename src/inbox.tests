@@ -141,6 +141,34 @@ test "a coordinator sees that messages are waiting in an ended conversation whos
   })
 }
 
+// The rows that one choice of the Status filter finds.
+fn filtered(office: BrowserTab, status: Str) -> List<Text> {
+  office.visit("/pairs")
+  office.click("Filter by Status")
+  office.click(css("label", showing: status))
+  office.texts(css("tbody tr"))
+}
+
+test "a disabled chaperone's pairs still say which is paused, which has ended and which is caught up" {
+  set_time_limit(2m)
+  play(() => {
+    (asha, admin) = (paired("Asha", "Mary", "Grace"), signed_in("admin"))
+    admin.send(Server.pairs.end(assignment(asha)))
+    _ = pair_up(asha.student, asha.mentor, asha.chaperone)
+    say_many(asha.mentor, also_paired(asha, "Zawadi"), 6)
+    admin.send(Server.people.set_disabled(asha.chaperone.id, true))
+
+    office = admin.open_tab("/pairs")
+    paused: Text = "Zawadi Mary Grace 6 of 6 Chaperone is disabled Paused: six waiting Not yet"
+    ended: Text = "Asha Mary Grace 0 of 6 Chaperone is disabled Ended Not yet"
+    going: Text = "Asha Mary Grace 0 of 6 Chaperone is disabled Caught up Not yet"
+    expect filtered(office, "Paused") == [paused]
+    expect filtered(office, "Ended") == [ended]
+    expect filtered(office, "Caught up") == [going]
+    expect filtered(office, "Needs a chaperone").sorted() == [going, ended, paused]
+  })
+}
+
 test "the chaperone's list changes order as time passes, with nothing sent" {
   play(() => {
     amina = paired()
