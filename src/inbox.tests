@@ -169,6 +169,29 @@ test "a disabled chaperone's pairs still say which is paused, which has ended an
   })
 }
 
+test "whatever a pair's status, disabling its chaperone only adds a flag, and no filter loses it" {
+  set_time_limit(3m)
+  status = each("On hold", "Paused", "Waiting", "Caught up", "Ended")
+  play(() => {
+    (quiet, admin) = (busy_week(), signed_in("admin"))
+    held = pair_up(quiet.student, invited("Mary", :mentor), quiet.chaperone)
+    _ = raise_on(held, with_hold: true)
+    for (student, waiting) in [(invited("Done", :student), 0), (invited("Left", :student), 2)] {
+      trio = pair_up(student, quiet.mentor, quiet.chaperone)
+      say_many(trio.mentor, trio, waiting)
+      admin.send(Server.pairs.end(assignment(trio)))
+    }
+
+    office = admin.open_tab("/pairs")
+    before = filtered(office, status)
+    admin.send(Server.people.set_disabled(quiet.chaperone.id, true))
+    after = filtered(office, status)
+    flag = " Chaperone is disabled"
+    expect not before.is_empty() and after.map(row => row.replace(flag, "")) == before
+    expect after.all(row => row.contains(flag))
+  })
+}
+
 test "the chaperone's list changes order as time passes, with nothing sent" {
   play(() => {
     amina = paired()
