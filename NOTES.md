@@ -47,7 +47,7 @@ The rules:
 - An ended conversation with unreviewed messages from the mentor keeps the place in both lists that it would have had if it had gone on, and brings the morning mail on the same terms. The lists show that it has ended and how many are waiting, the mail counts it on a line of its own, and nothing calls it paused.
 - A refusal to pair the same two again names whoever chaperones the unreviewed messages now. A pair that already exists goes on, whatever an earlier conversation of theirs has unreviewed.
 - A chaperone who hasn't accepted her invitation may be given a student. Until she joins, the coordinator's list flags the pair as "Chaperone hasn't joined", and the student's private thread warns her and gives 116. She can still send.
-- Disabling a chaperone doesn't hand over her conversations. The coordinator's list flags them, and her students' private threads warn that she can't sign in.
+- Disabling a chaperone doesn't hand over her conversations. The coordinator's list flags them beside each pair's own status, and the Status filter finds them by either. Her students' private threads warn that she can't sign in.
 - A chaperone is mailed when a student writes to her privately, unless that student's last message is still unread. If that mail can't be sent, or she's disabled, it waits for as long as it takes, and several that are waiting go as one.
 - A chaperone gets one mail at 07:00 in Tanzania while any of her conversations is paused, has four or more of the mentor's messages unreviewed, or will pause within 56 hours, or while any student's private message to her is unread, even after a handover. An unread private message doesn't stop the mentor. No mail names a student or quotes a message.
 - A private message, a concern's note or an outcome is never left on the device, sent or unsent, even in the browser's own files, since phones and computers are shared. So a reload loses an unsent one. A draft in a conversation comes back after a reload.

@@ -28,16 +28,18 @@ Row is fields.Fields
 
 type Status = on_hold | needs_a_chaperone | paused | waiting | caught_up | ended
 
-// A pair that's on hold may need a chaperone too, and either filter has to find it.
+// Any pair may need a chaperone too, and either filter has to find it. The worse comes first.
 fn statuses_of(pair: Pair) -> List<Status> {
-  if pair.is_chaperone_disabled {
-    return if pair.is_on_hold { [:on_hold, :needs_a_chaperone] } else { [:needs_a_chaperone] }
-  }
+  own = own_status(pair)
+  if not pair.is_chaperone_disabled { return [own] }
+  [own, Status.needs_a_chaperone].sorted_by(status => Int(status))
+}
 
-  if pair.is_on_hold { return [:on_hold] }
-  if pair.assignment.is_ended { return [:ended] }
-  if pair.standing.pause is not none { return [:paused] }
-  if pair.unreviewed > 0 { [:waiting] } else { [:caught_up] }
+fn own_status(pair: Pair) -> Status {
+  if pair.is_on_hold { return :on_hold }
+  if pair.assignment.is_ended { return :ended }
+  if pair.standing.pause is not none { return :paused }
+  if pair.unreviewed > 0 { :waiting } else { :caught_up }
 }
 
 fn Row.of(pair: Pair) -> Row {
@@ -134,19 +136,12 @@ view PairsScreen() at "/pairs" in Shell {
 }
 
 view StatusCell(pair: Pair, status: Status) {
-  live is_ended = pair.assignment.is_ended
-
   match status {
     :on_hold => <OnHoldBadge/>
-    :needs_a_chaperone => {
-      <span class="badge danger">"Chaperone is disabled"</span>
-      if @is_ended and pair.standing.waiting > 0 {
-        <Outlook standing={pair.standing} is_ended={true}/>
-      }
-    }
+    :needs_a_chaperone => <span class="badge danger">"Chaperone is disabled"</span>
     :paused | :waiting | :ended if pair.standing.waiting > 0 => <Outlook
       standing={pair.standing}
-      is_ended={@is_ended}
+      is_ended={pair.assignment.is_ended}
     />
     :paused | :waiting => "{pair.unreviewed} from the student to read"
     :caught_up => "Caught up"
