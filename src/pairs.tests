@@ -2,6 +2,7 @@ import tasks
 import test_tabs { BrowserTab, css }
 import server/scenarios { anonymous, becomes_true, checkpoint, wait }
 import ./account { mailed_code, signed_in }
+import ./concerns { raise_on }
 import ./conversations { open_conversation, say, say_many, transcript }
 import ./main { play }
 import ./people { Name, Someone, id_of, invited, invited_at }
@@ -98,6 +99,37 @@ test "the table of pairs shows the address beside a name that two people share, 
       == "Asha Mary (mary@example.com) Grace (grace@example.com) 0 of 6 Caught up Not yet"
   })
 }
+
+test "namesakes are told apart though one has a no-break space, or a zero-width one"
+    with scenarios, test_tabs {
+  set_time_limit(2m)
+  names: List<Name> = ["Neema Juma", "Neema\u{a0}Juma", "Neema\u{200b} Juma"]
+  present: List<Int> = each([0, 1, 2], [0, 1], [0, 2], [1, 2])
+  play(() => {
+    other = pair_up(
+      invited_at("other", "Neema Jumaa", :student),
+      invited("Mary", :mentor),
+      invited("Grace", :chaperone),
+    )
+
+    trios = present.map(i => {
+      pair_up(invited_at("n{i}", names[i], :student), other.mentor, other.chaperone)
+    })
+
+    _ = raise_on(trios[1])
+    admin = signed_in("admin")
+    office = admin.open_tab("/pairs")
+    expect office.texts(css("tbody tr > :first-child")).map(address_in).sorted()
+      == [Text("")] + present.map(i => "n{i}@example.com)")
+    office.visit("/concerns/{trios[1].id}/1")
+    expect address_in(office.texts(css(".seats dd"))[0]) == "n{present[1]}@example.com)"
+
+    saved = admin.send(Server.people.list()).map(it => it.name)
+    expect present.all(i => saved.has(names[i]))
+  })
+}
+
+fn address_in(label: Text) -> Text { Text(label.cut('(').1 else "") }
 
 // Types someone's address in a field, and picks the one person whom that leaves.
 fn choose(tab: BrowserTab, field: Str, email: Str) {
