@@ -96,3 +96,40 @@ test "inviting someone who already has an account says so" with scenarios {
       and e.message == "That name or email address already has an account."
   })
 }
+
+// ## Which names are the same
+
+const spaces =
+  " \t\n\u{85}\u{a0}\u{1680}\u{2002}\u{2007}\u{2009}\u{200a}\u{2028}\u{202f}\u{205f}\u{3000}"
+
+const zero_widths =
+  "\u{ad}\u{34f}\u{180e}\u{200b}\u{200c}\u{200d}\u{200e}\u{202a}\u{2060}\u{fe0f}\u{feff}"
+
+type Piece = a | capital_a | b | space(u8) | zero_width(u8)
+
+fn one_of(choices: Str, choice: u8) -> Text {
+  var all = List<Text>()
+  for c in choices.chars { all.push("{c}") }
+  copy all[Int(choice) % all.size]
+}
+
+test "a name is compared by its words as they look, however it's spaced" (pieces: List<Piece>) {
+  var written = "", looks = ""
+  for piece in pieces {
+    (text, look) = match piece {
+      :a => (Text("a"), "a")
+      :capital_a => (Text("A"), "a")
+      :b => (Text("b"), "b")
+      :space(choice) => (one_of(spaces, choice), " ")
+      :zero_width(choice) => (one_of(zero_widths, choice), "")
+    }
+
+    written.add(text)
+    looks.add(look)
+  }
+
+  expect name_key(written) == looks.words().list().join(" ")
+}
+
+// An accent takes no width of its own, but it shows.
+expect name_key("Zoe\u{301}") == name_key("Zo\u{e9}") and name_key("Zoe\u{301}") != name_key("Zoe")
