@@ -38,7 +38,7 @@ The rules:
 - A chaperone has caught up once fewer than six of the mentor's messages are unreviewed, and none of those is a week old. She needn't reach the end.
 - Only the mentor's messages count toward the limits. The chaperone reviews the student's too, but those never stop a conversation, bring a morning mail or prevent a new pairing.
 - The conversation that's closer to stopping is the one that has used up more of its nearer limit. Five days of seven is more than four messages of six.
-- Two people may have the same name. So wherever a coordinator chooses someone for a pair or a handover, each is shown with their email address, and she can search by either. In the table of pairs and in concerns, she sees the address beside any name that two accounts share, whatever their roles, capitals or spacing.
+- Two people may have the same name. So wherever a coordinator chooses someone for a pair or a handover, each is shown with their email address, and she can search by either. In the table of pairs and in concerns, she sees the address beside any name that two accounts share, whatever their roles or capitals. In comparing names, any run of spaces of any kind counts as one space, and zero-width characters don't count. A name is saved as it was typed.
 - A student and a mentor have only one conversation at a time. Either may be in several pairs, and each pair has its own limits.
 - A conversation comes in pages of 50 messages. A student and a mentor open it at the latest. A chaperone opens it at her place, with the 20 messages before that above it.
 - On any screen from 360 × 640 or 640 × 360 upward, a conversation or a private thread gives its messages at least a third of the height. Long names in its header are shortened. If the notices and the field still don't fit, the header scrolls away to make room. A phone shows it without the list, whichever way it's held.

@@ -65,8 +65,11 @@ export query list(staff: Staff) -> List<Account> {
   accounts
 }
 
-// Capitals don't tell two people apart, and a page draws a run of spaces as one.
-fn name_key(name: Str) -> Text { unicode.name_key(name.words().list().join(" ")) }
+// Capitals don't tell two people apart, and nor do spaces or characters that take no room.
+fn name_key(name: Str) -> Text {
+  visible = unicode.split_where(name, unicode.is_default_ignorable).join("")
+  unicode.name_key(unicode.words(visible).join(" "))
+}
 
 // Adds someone, and mails them a link. Until they've used it, inviting them again sends a new one.
 // Checking the mail settings needs a port, which a transaction can't use. So this returns `After`,
