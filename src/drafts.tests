@@ -1,0 +1,39 @@
+// What has been typed in a conversation and not sent.
+import test_tabs { BrowserTab, css }
+import server/scenarios { wait }
+import ./conversations { open_conversation, transcript }
+import ./main { play }
+import ./pairs { paired }
+
+with scenarios, test_tabs
+
+fn send(tab: BrowserTab, text: Str) {
+  tab.type(css("textarea"), text)
+  tab.click("Send")
+  wait(1s)
+}
+
+// The screen has a field's text too, so it's there just once unless a notice quotes it.
+fn expect_only_in_field(tab: BrowserTab, draft: Str) {
+  expect tab.value(css("textarea")) == draft
+  expect tab.screen().split_text(draft).list().size == 2
+}
+
+test "a draft comes back after a reload, though she has already sent a message" {
+  play(() => {
+    trio = paired("Asha", "Mary", "Grace")
+    asha = open_conversation(trio.student, trio)
+    send(asha, "Hello")
+    asha.type("Write to Mary", "draft two")
+    asha.reload()
+    expect_only_in_field(asha, "draft two")
+    expect transcript(trio.mentor, trio).entries.map(it => it.text) == ["Hello"]
+
+    asha.click("Private messages with Grace")
+    send(asha, "Shikamoo")
+    asha.type("Write privately to Grace", "He asked me")
+    asha.reload()
+    expect asha.value("Write privately to Grace") == ""
+      and not asha.screen().contains("He asked me")
+  })
+}
