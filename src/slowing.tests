@@ -172,6 +172,19 @@ test "her page sends a message by itself within a minute, once, and never stores
   })
 }
 
+test "a draft comes back after a reload, though the message before it had to wait" with test_tabs {
+  set_time_limit(3m)
+  play(() => {
+    trio = Kind.conversation.used_up()
+    amina = ask_for_help(:conversation, trio)
+    wait(61s)
+    amina.type(css("textarea"), "draft two")
+    amina.reload()
+    expect draft(amina) == "draft two" and not amina.is_visible("Dismiss")
+    expect Kind.conversation.received(trio) == ["Please help me"]
+  })
+}
+
 test "it goes to the right place if she looks at another screen meanwhile" with test_tabs {
   set_time_limit(3m)
   (kind, is_back_in_time) = (each(Kind.conversation, :private), each(true, false))
