@@ -50,7 +50,8 @@ The rules:
 - Disabling a chaperone doesn't hand over her conversations. The coordinator's list flags them beside each pair's own status, and the Status filter finds them by either. Her students' private threads warn that she can't sign in.
 - A chaperone is mailed when a student writes to her privately, unless that student's last message is still unread. If that mail can't be sent, or she's disabled, it waits for as long as it takes, and several that are waiting go as one.
 - A chaperone gets one mail at 07:00 in Tanzania while any of her conversations is paused, has four or more of the mentor's messages unreviewed, or will pause within 56 hours, or while any student's private message to her is unread, even after a handover. An unread private message doesn't stop the mentor. No mail names a student or quotes a message.
-- A private message, a concern's note or an outcome is never left on the device, sent or unsent, even in the browser's own files, since phones and computers are shared. So a reload loses an unsent one. A draft in a conversation comes back after a reload.
+- A private message, a concern's note or an outcome is never left on the device, sent or unsent, even in the browser's own files, since phones and computers are shared. So a reload loses an unsent one.
+- A draft in a conversation comes back in its field after a reload, a link or a closed tab, whatever was sent before it, with a button to discard it. Signing out erases it. If a reload cuts off a message's answer, the writer is asked to check whether it was saved.
 - In a private thread, each person sees whether the other has seen their last message. In a conversation, only the chaperone's progress is shown.
 - A private thread opens at its first unread message, for either reader. A message is seen once all of it has been in view, perhaps a part at a time, and every earlier one is seen. What she had in view beyond that is forgotten when she leaves the thread.
 - While an unread private message is out of view, the thread says so, and has a button that goes to it. What arrives moves the thread only if she's at its foot, or over a page of messages comes at once. Sending takes her there, and marks nothing that it skips.

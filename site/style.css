@@ -113,7 +113,9 @@ dialog [role=option] { white-space: normal; overflow-wrap: anywhere }
 .place.unstarted { color: var(--muted-foreground) }
 
 .composer { display: flex; flex-flow: row wrap; align-items: end; gap: 0.5rem; max-width: none }
-.composer > div { flex: 1; min-width: 0 }
+.composer > .entry { flex: 1; min-width: 0 }
+.composer > .draft { flex: 0 0 100%; font-size: 0.875rem; color: var(--muted-foreground) }
+.composer > .draft > * { margin: 0 0.5rem 0.25rem 0 }
 .composer textarea { display: block; width: 100%; min-height: 2.5rem; max-height: min(9rem, 22dvh); resize: none }
 .composer > button { min-height: 2.5rem }
 

@@ -1,9 +1,12 @@
 // What has been typed in a conversation and not sent.
 import test_tabs { BrowserTab, css }
 import server/scenarios { wait }
+import ./account { sign_in_by_form }
 import ./conversations { open_conversation, say, transcript }
 import ./main { play }
-import ./pairs { paired }
+import ./pairs { pair_up, paired }
+import ./people { invited }
+import ./private_messages { has_stored }
 
 with scenarios, test_tabs
 
@@ -35,6 +38,49 @@ test "a draft comes back after a reload, though she has already sent a message" 
     asha.reload()
     expect asha.value("Write privately to Grace") == ""
       and not asha.screen().contains("He asked me")
+  })
+}
+
+test "a draft stays with its conversation through a link or a closed tab, but not a sign-out" {
+  set_time_limit(2m)
+  play(() => {
+    trio = paired("Asha", "Mary", "Grace")
+    other = pair_up(trio.student, invited("Ann", :mentor), trio.chaperone)
+    asha = open_conversation(trio.student, trio)
+    asha.type("Write to Mary", "draft two")
+    asha.click(css(".conversations a[href='/conversations/{other.id}']"))
+    expect asha.value("Write to Ann") == "" and not asha.screen().contains("draft two")
+    asha.back()
+    expect_only_in_field(asha, "draft two")
+    asha.close()
+
+    again = open_conversation(trio.student, trio)
+    expect_only_in_field(again, "draft two")
+    expect has_stored(again, "draft two")
+    again.click("Your account")
+    again.click("Sign out")
+    expect again.is_visible("Karibu") and not has_stored(again, "draft two")
+
+    sign_in_by_form(again, "asha", "a-password")
+    again.visit("/conversations/{trio.id}")
+    expect again.value("Write to Mary") == "" and not again.screen().contains("draft two")
+  })
+}
+
+test "a message whose answer a reload cuts off isn't left in the field to be sent again" {
+  play(() => {
+    trio = paired("Asha", "Mary", "Grace")
+    asha = open_conversation(trio.student, trio)
+    asha.type("Write to Mary", "Hello")
+    asha.set_network(:lost_reply(1))
+    asha.click("Send")
+    asha.reload()
+    wait(15s)
+    expect transcript(trio.mentor, trio).entries.map(it => it.text) == ["Hello"]
+    expect asha.value("Write to Mary") == ""
+    asha.click("Dismiss")
+    send(asha, "Habari?")
+    expect transcript(trio.mentor, trio).entries.map(it => it.text) == ["Hello", "Habari?"]
   })
 }
 

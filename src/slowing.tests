@@ -136,7 +136,10 @@ fn ask_for_help(kind: Kind, trio: Trio) -> BrowserTab {
 }
 
 fn is_waiting(tab: BrowserTab) -> Bool {
-  tab.screen().contains(promise) and draft(tab) == "Please help me" and tab.is_disabled("Send")
+  tab.screen().contains(promise)
+    and draft(tab) == "Please help me"
+    and tab.is_disabled("Send")
+    and not tab.is_visible("Dismiss")
 }
 
 // Nothing is left that would have her send it again.
@@ -225,10 +228,11 @@ test "it waits again if a script takes its turn, and is saved once if a reply is
 
 test "if it can't go after all, she's told, and still has the text" with test_tabs {
   set_time_limit(3m)
-  is_handed_over = each(true, false)
+  (kind, is_handed_over) =
+    each((Kind.private, true), (Kind.private, false), (Kind.conversation, false))
   play(() => {
-    trio = Kind.private.used_up()
-    amina = ask_for_help(:private, trio)
+    trio = kind.used_up()
+    amina = ask_for_help(kind, trio)
     if is_handed_over {
       signed_in("admin")
         .send(Server.pairs.hand_over(assignment(trio), invited("Zawadi", :chaperone).id))
@@ -246,7 +250,7 @@ test "if it can't go after all, she's told, and still has the text" with test_ta
 
     amina.set_network(:ok)
     amina.click("Send")
-    expect Kind.private.received(trio) == ["Please help me"] and is_done(amina)
+    expect kind.received(trio) == ["Please help me"] and is_done(amina)
   })
 }
 

@@ -1,5 +1,6 @@
 // The page. Each screen is a view with an address, in one of the files that's imported here.
 import calls { CallError }
+import site
 import ./layout { Brand, Layout }
 import ./account_screen
 import ./concern_screen
@@ -12,6 +13,9 @@ import ./private_screen
 import ./raising_screen
 import ./reset_screens
 import ./sign_in { Welcome }
+
+// Students often share a phone, so a draft mustn't outlast a sign-out.
+const config = site.Config { erase_unsent_at_sign_out: true }
 
 // This takes a screen's place if there's no such address, or if a query that the screen awaits is
 // refused.

@@ -1,6 +1,9 @@
 // The parts that a conversation and a private thread are both drawn from.
+import drafts
+import editing { Draft }
 import icons { Icon }
 import locale
+import ../../src/conversations { MessageText }
 import ./outbox { Destination }
 
 pub view Bubble(
@@ -35,15 +38,18 @@ pub view DayHeading(at: Moment, previous: Moment?) {
 }
 
 // While it's held, what has been typed stays, to be sent later.
-pub view Composer(to: Destination, label: Str, is_held: Bool = false, on.sent, ...form) {
+pub view Composer(to: Destination, label: Str, is_held: Bool = false, on.sent) {
   live kept = outbox.kept.get(to)
   live is_waiting = @kept?.is_waiting == true
   var was_waiting = false
   var sent_late = 0
 
-  // A message that has to wait stays in the field, since the page would warn of lost typing if the
-  // form were reset before it's saved. A new field takes its place once it has gone.
-  task clear_once_sent {
+  // A conversation's draft. A message that the outbox has kept is its preset, which isn't stored.
+  var draft = Draft<MessageText>.blank().preset((edit new) => {
+    if @kept is some(it) { new.set(it.text) }
+  })
+
+  task count_late_sends {
     restart on @kept
 
     if @was_waiting and @kept is none {
@@ -60,37 +66,64 @@ pub view Composer(to: Destination, label: Str, is_held: Bool = false, on.sent, .
       if to is :private(_) { " If it can't wait, call 116." }
     </p>
   }
-  // allow(unchecked-edit): The form adds a message, and only starts from one that has yet to be saved.
-  <form
-    class="composer"
-    key={1}
-    on.submit={
-      await outbox.send(to, form)
-      if not @is_waiting {
+
+  // Neither form is reset while its message waits, since the page would warn of lost typing.
+  if to is :private(_) {
+    // Students often share a phone, so neither the page nor the browser stores what's typed here.
+    // allow(unchecked-edit): The form adds a message, and only starts from one that has yet to be saved.
+    <form
+      class="composer"
+      key={1}
+      data-never-store=""
+      on.submit={
+        await outbox.send(to, form)
+        if @is_waiting { return }
         form.reset()
         on.sent()
       }
-    }
-    ...
-  >
-    // A browser saves a field's text in its own files, unless autocomplete is off.
-    <div>
-      <textarea
+    >
+      <Controls
         key={@sent_late}
+        label={label}
+        is_held={is_held}
+        is_waiting={@is_waiting}
         name="text"
-        rows="1"
-        aria-label={label}
-        placeholder={label}
         value={@kept?.text else ""}
-        readonly={@is_waiting}
-        autocomplete={if to is :private(_) { "off" }}
-        required
-      ></textarea>
-    </div>
-    <button class="primary" disabled={is_held or @is_waiting}>
-      <Icon name={icons.send_horizontal}/>"Send"
-    </button>
-  </form>
+        autocomplete="off"
+      />
+    </form>
+  } else {
+    <form
+      class="composer"
+      edits={edit @draft}
+      key={1}
+      on.submit={
+        await outbox.send(to, form)
+        if @is_waiting {
+          @draft = Draft<MessageText>.blank()  // With no edits, it goes back to its preset.
+          return
+        }
+
+        form.reset()
+        on.sent()
+      }
+    >
+      <Controls label={label} is_held={is_held} is_waiting={@is_waiting} value={edit @draft}/>
+
+      // Without this, a reload only quotes the draft once a press has changed any var, as sending or
+      // opening a menu does.
+      <drafts.Autosave name="message"/>
+    </form>
+  }
+}
+
+view Controls(label: Str, is_held: Bool, is_waiting: Bool, ...textarea) {
+  <div class="entry">
+    <textarea rows="1" aria-label={label} placeholder={label} readonly={is_waiting} required ...></textarea>
+  </div>
+  <button class="primary" disabled={is_held or is_waiting}>
+    <Icon name={icons.send_horizontal}/>"Send"
+  </button>
 }
 
 pub view BackLink() {

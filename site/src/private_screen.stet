@@ -30,12 +30,10 @@ view PrivateScreen(other_id: Text, start: Int? = none) at "/private/{other_id}" 
       <Notice thread={@thread} is_awaited={@is_awaited}/>
       // A message that was waiting when the chaperone changed stays on show, to be copied.
       if @thread.is_open or outbox.kept.has(:private(other_id)) {
-        // Students often share a phone, so a draft isn't stored on it.
         <Composer
           to={:private(other_id)}
           is_held={not @thread.is_open}
           label="Write privately to {@thread.name}"
-          data-never-store=""
           on.sent={
             @sent_count += 1
             if start is not none { router.replace("/private/{other_id}") }
