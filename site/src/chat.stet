@@ -110,8 +110,8 @@ pub view Composer(to: Destination, label: Str, is_held: Bool = false, on.sent) {
     >
       <Controls label={label} is_held={is_held} is_waiting={@is_waiting} value={edit @draft}/>
 
-      // Without this, a reload only quotes the draft once a press has changed any var, as sending or
-      // opening a menu does.
+      // Without this, a reload only quotes the draft once a press has changed any var, as sending
+      // or opening a menu does.
       <drafts.Autosave name="message"/>
     </form>
   }
@@ -119,7 +119,14 @@ pub view Composer(to: Destination, label: Str, is_held: Bool = false, on.sent) {
 
 view Controls(label: Str, is_held: Bool, is_waiting: Bool, ...textarea) {
   <div class="entry">
-    <textarea rows="1" aria-label={label} placeholder={label} readonly={is_waiting} required ...></textarea>
+    <textarea
+      rows="1"
+      aria-label={label}
+      placeholder={label}
+      readonly={is_waiting}
+      required
+      ...
+    ></textarea>
   </div>
   <button class="primary" disabled={is_held or is_waiting}>
     <Icon name={icons.send_horizontal}/>"Send"

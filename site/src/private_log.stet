@@ -81,13 +81,15 @@ pub view PrivateLog(
     log = log_element() else return
 
     // An observer is called just before the screen is painted. Any sooner, the log may be at a
-    // place that nobody will see.
+    // place that nobody will see. The log grows as the notice goes, which the browser only allows
+    // at that point if something round the log is being observed.
+    room = log.parent_element else return
     observer = ResizeObserver(_ => note_what_is_in_view())
-    observer.observe(log)
-    window.on_scroll(_ => observe_again(observer, log), capture: true)
+    for element in [room, log] { observer.observe(element) }
+    window.on_scroll(_ => observe_again(observer, room), capture: true)
     if window.visual_viewport is some(viewport) {
-      viewport.on_scroll(_ => observe_again(observer, log))
-      viewport.on_resize(_ => observe_again(observer, log))
+      viewport.on_scroll(_ => observe_again(observer, room))
+      viewport.on_resize(_ => observe_again(observer, room))
     }
   }
 
