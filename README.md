@@ -17,9 +17,19 @@ Open http://127.0.0.1:8081 and sign in as that coordinator. Under **People**, in
 - Every student needs an email address, for her invitation, and has to read English. There's no Kiswahili yet.
 - Past 2,000 messages of a kind in a day, an account is slowed to one a minute. A script with a student's password competes with her for those turns, and adds to the store (up to 55 MB of text a day), until the password is changed or the account is disabled.
 
+## Limits
+- A private thread that's left open marks what arrives in view as seen, even if nobody is there.
+- A student's messages in an ended conversation bring no mail.
+- Nobody else is told of a private message that a disabled chaperone leaves unread.
+- A student isn't told that her mentor is disabled.
+- Staff aren't told of a mail that the relay refuses.
+- A second invitation to an address whose first is still pending adds nobody. It only sends the first person a new link.
+- Times such as "Active 2 hours ago" go by the device's clock.
+- Names that differ only by lookalike letters, such as a Latin and a Cyrillic "a", aren't namesakes, so no address is shown beside them.
+
 ## What's proved, and what's only tested
 These gaps apply to every rule below:
-- **The proofs are about the server.** The page is only tested: what it shows, what its buttons send, and that it stores no private draft or unsent note on the device.
+- **The proofs are about the server.** The page is only tested: what it shows, what its buttons send, that the messages get a third of a small screen, and that a draft comes back. So is that it leaves no private message, note or outcome on the device, for which test/profile.mjs searches the files of desktop Chromium, and of no other browser.
 - **They take some things on trust:** the store, its random ids, the clock, and that the server library knows who is calling.
 - **They start once a caller is signed in and has sent something valid,** such as a message of up to 2,000 characters. They don't cover a call that panics, or that a full disk or memory stops.
 - **"Only a coordinator" rests on her account's rank.** That nobody else has that rank is only tested.
@@ -63,7 +73,10 @@ No program can tell whether a chaperone has really read a message. Here her log 
 
 **The morning mail**
 - Proved: the rule for who is due one. A chaperone is due one exactly when a student's private message to her is unread, or a conversation of hers is behind, even an ended one. Behind means that four or more of the mentor's messages are unreviewed, or that one has 56 hours or less of its week left. A coordinator who can sign in is also due one while any concern is open.
-- Only tested: that the mail is then sent, just once, at 07:00 or when the relay is back, and not to a disabled account. Its words and figures, finding who can sign in, and that a private message stays unread until it has been shown. The separate mail about a new private message.
+- Only tested: that the mail is then sent, just once, at 07:00 or when the relay is back, and not to a disabled account. Its words and figures, and finding who can sign in. The separate mail about a new private message.
+
+**"Seen" only of what was shown**
+- Only tested: that a private message stays unread until all of it, and every earlier one, has been in view. The server takes the reader's page at its word. src/seen.tests compares that page with a model of the pixels that were shown, over random threads, scrolls and replies. The page can't tell that a menu or another window covers a message.
 
 ### Privacy
 **Who reads what**
@@ -96,8 +109,9 @@ Beside the proofs, src/main.tests compares the whole server with a plain model, 
 - src/access.stet says who may do what. The private tables can only be reached through src/private_threads.stet, and src/secrecy.stet has the proofs about them, and about who can tell of a concern. The claims about a call are at the top of its export.
 - The other files in src/ export what the screens in site/src/ call, and send the mail. Their .tests files play each feature as several people, through the real page and server.
 - A chaperone's last activity isn't saved, but comes from an index of the messages, in `State.last_active`.
+- site/src/private_log.stet measures what's in view in a private thread, and marks it as read. site/src/shown.stet keeps the tally.
 - site/src/outbox.stet sends each message, and keeps one that's slowed until its turn.
-- The page uses Stet's look, data table, dialogs, menus, toasts and combobox. It leaves extra/panes, since the list needs no resizing and a phone shows one side at a time. It leaves tabs too, since a private thread is safer on a screen of its own than one tab away from the mentor.
+- The page uses Stet's look, data table, dialogs, menus, toasts, combobox and drafts. It leaves extra/panes, since the list needs no resizing and a phone shows one side at a time. It leaves tabs too, since a private thread is safer on a screen of its own than one tab away from the mentor.
 
 ## Putting it online
 For a hosting service, run `stet release --verify --target x86_64-linux-gnu` and then `stet deploy docker`, which adds a Dockerfile and out/backup. Ship everything in out/, and give it these settings. `stet doc DEPLOY BACKUPS` has the rest.
