@@ -42,7 +42,7 @@ pub view Composer(to: Destination, label: Str, is_held: Bool = false, on.sent) {
   live kept = outbox.kept.get(to)
   live is_waiting = @kept?.is_waiting == true
   var was_waiting = false
-  var sent_late = 0
+  var sent_late = 0  // The private form gets a new field once a message that waited has gone.
 
   // A conversation's draft. A message that the outbox has kept is its preset, which isn't stored.
   var draft = Draft<MessageText>.blank().preset((edit new) => {
