@@ -26,6 +26,9 @@ Open http://127.0.0.1:8081 and sign in as that coordinator. Under **People**, in
 - A second invitation to an address whose first is still pending adds nobody. It only sends the first person a new link.
 - Times such as "Active 2 hours ago" go by the device's clock.
 - Names that differ only by lookalike letters, such as a Latin and a Cyrillic "a", aren't namesakes, so no address is shown beside them.
+- A search doesn't overlook doubled spaces or zero-width characters in a name. If "Neema Juma" doesn't find her, try "Neema".
+- A conversation's draft stays on the device for up to six months, unless its writer signs out.
+- Private words that a browser saved under an earlier version aren't erased. If a shared computer was used then, clear its browser's profile once.
 
 ## What's proved, and what's only tested
 These gaps apply to every rule below:
