@@ -2,15 +2,16 @@ import calls { Seen }
 import server/access_test { Customer }
 import server/scenarios { TestClient, anonymous, wait }
 import server/two_worlds
-import ./account { signed_in }
-import ./concerns { Fund, add_to, close_on, fund, raise_on }
-import ./main { play }
-import ./pairs { Stage, assignment, pair_up, paired, paired_at }
-import ./people { Someone, id_of, invited }
-import ./private_messages { whisper }
-import ./reviews { catch_up }
 import ../share/roles { Role }
-import ./conversations { say }
+import ./concerns
+import ./conversations
+import ./helpers {
+  Fund, Someone, Stage, add_to, assignment, catch_up, close_on, fund, id_of, invited, pair_up,
+  paired, paired_at, play, raise_on, say, signed_in, whisper,
+}
+import ./pairs
+import ./people
+import ./private_messages
 
 // This fails if someone can see or change what's another's, or use what's only for coordinators. It
 // finds each export by itself.

@@ -1,13 +1,11 @@
 // Concerns, through the page.
 import test_tabs { BrowserTab, css }
 import server/scenarios { becomes_true, wait }
-import ./concerns { Fund, add_to, close_on, concern_of, fund, put_on_hold, raise_on }
-import ./conversations { open_conversation, say, say_many, transcript }
-import ./main { play }
-import ./pairs { Trio, pair_up }
-import ./people { Someone, invited, invited_at }
-import ./private_messages { has_stored, whisper }
 import ./account
+import ./helpers {
+  Fund, Someone, Trio, add_to, close_on, concern_of, fund, has_stored, invited, invited_at,
+  open_conversation, pair_up, play, put_on_hold, raise_on, say, say_many, transcript, whisper,
+}
 
 with scenarios, test_tabs
 

@@ -1,55 +1,13 @@
 import json
 import tasks
 import server/scenarios { wait }
-import ./conversations { longest_text, say, say_many, transcript }
-import ./main { play }
-import ./pairs { Trio, assignment, pair_up, paired }
-import ./people { Someone, invited }
-import ./private_messages { whisper }
+import ./helpers {
+  Fund, Someone, Trio, add_to, assignment, basis_of, close_on, concern_of, fund, invited,
+  longest_text, pair_up, play, put_on_hold, raise_on, say, say_many, transcript, whisper,
+}
+import ./pairs
 
 with scenarios
-
-// Mary mentors Asha, whose chaperone is Grace, and Neema, whose chaperone is Halima.
-pub data Fund {
-  asha: Trio,
-  neema: Trio,
-  mary: Someone,
-  grace: Someone,
-  halima: Someone,
-  joyce: Someone,
-  upendo: Someone,
-}
-
-pub fn fund() -> Fund {
-  asha = paired("Asha", "Mary", "Grace")
-  neema = pair_up(invited("Neema", :student), asha.mentor, invited("Halima", :chaperone))
-  Fund {
-    asha,
-    neema,
-    mary: asha.mentor,
-    grace: asha.chaperone,
-    halima: neema.chaperone,
-    joyce: invited("Joyce", :coordinator),
-    upendo: invited("Upendo", :coordinator),
-  }
-}
-
-// Has the conversation's chaperone raise a concern, and returns its number.
-pub fn raise_on(trio: Trio, attached: Attached = [], with_hold: Bool = false) -> Int {
-  trio.chaperone.client.send(Server.concerns.raise(trio.id, "Please look", attached, with_hold))
-}
-
-pub fn concern_of(reader: Someone, trio: Trio, number: Int = 1) -> Details {
-  reader.client.send(Server.concerns.open(trio.id, number))
-}
-
-pub fn add_to(trio: Trio, text: NoteText, attached: Attached = [], number: Int = 1) {
-  trio.chaperone.client.send(Server.concerns.add_note(trio.id, number, text, attached))
-}
-
-pub fn put_on_hold(trio: Trio, number: Int = 1) {
-  trio.chaperone.client.send(Server.concerns.turn_on_hold(trio.id, number))
-}
 
 fn quotes(reader: Someone, trio: Trio, position: Int) -> List<Text> {
   reader.client.send(Server.concerns.attached(trio.id, 1, position))
@@ -167,15 +125,6 @@ test "a concern can be raised after an ending, and passes to the new chaperone w
 }
 
 // ## Closing
-
-// What a coordinator's screen would show now.
-pub fn basis_of(coordinator: Someone, trio: Trio, number: Int = 1) -> Seen<Basis> {
-  Seen.of(concern_of(coordinator, trio, number).deciding?.basis else panic("she's a coordinator"))
-}
-
-pub fn close_on(coordinator: Someone, trio: Trio, number: Int = 1) {
-  coordinator.client.send(Server.concerns.close(basis_of(coordinator, trio, number), "Dealt with"))
-}
 
 test "only a coordinator closes a concern, and the chaperone can then read it and raise another" {
   play(() => {

@@ -1,28 +1,12 @@
 import tasks
 import test_tabs { BrowserTab, css }
 import server/scenarios { becomes_true, anonymous, kill, start, wait }
-import ./account { signed_in }
-import ./main { play }
-import ./pairs { Trio, pair_up, paired }
-import ./people { Someone, invited }
+import ./helpers {
+  Someone, invited, longest_text, open_conversation, pair_up, paired, play, say, say_many,
+  signed_in, transcript,
+}
 
 with scenarios
-
-pub fn say(who: Someone, trio: Trio, text: MessageText) {
-  who.client.send(Server.conversations.send(trio.id, text))
-}
-
-// Has someone send "1", "2" and so on.
-pub fn say_many(who: Someone, trio: Trio, count: Int) {
-  for number in 1..=count { say(who, trio, "{number}") }
-}
-
-// As many characters as a message may have, and as many bytes as each can take.
-pub const longest_text: MessageText = "🌍".repeat(2_000)
-
-pub fn transcript(who: Someone, trio: Trio, start: Int? = none) -> Transcript {
-  who.client.send(Server.conversations.open(trio.id, start))
-}
 
 test "all three see every message, and who wrote it" {
   play(() => {
@@ -144,10 +128,6 @@ test "a long conversation comes in pages, which leave nothing out" {
 }
 
 // ## Through the page
-
-pub fn open_conversation(who: Someone, trio: Trio) -> BrowserTab {
-  who.client.open_tab("/conversations/{trio.id}")
-}
 
 test "a message shows on the other screens as it's sent, and says who is reading" with test_tabs {
   play(() => {

@@ -1,12 +1,9 @@
 // What has been typed in a conversation and not sent.
 import test_tabs { BrowserTab, css }
 import server/scenarios { wait }
-import ./account { sign_in_by_form }
-import ./conversations { open_conversation, say, transcript }
-import ./main { play }
-import ./pairs { pair_up, paired }
-import ./people { invited }
-import ./private_messages { has_stored }
+import ./helpers {
+  has_stored, invited, open_conversation, pair_up, paired, play, say, sign_in_by_form, transcript,
+}
 
 with scenarios, test_tabs
 

@@ -2,15 +2,15 @@
 import tasks
 import test_tabs { css }
 import server/scenarios { becomes_true, kill, start, wait }
-import ./concerns { Fund, add_to, close_on, concern_of, fund, put_on_hold, raise_on }
-import ./conversations { open_conversation, say, say_many, transcript }
-import ./main { play }
-import ./pairs { Trio, assignment, pair_up }
-import ./people { Someone, invited }
-import ./account { signed_in }
-import ./private_messages { whisper }
-import ./reviews { catch_up }
+import ./conversations
+import ./helpers {
+  Fund, Someone, Trio, add_to, assignment, catch_up, close_on, concern_of, fund, invited,
+  open_conversation, pair_up, play, put_on_hold, raise_on, say, say_many, signed_in, transcript,
+  whisper,
+}
 import ./inbox
+import ./pairs
+import ./people
 
 with scenarios
 

@@ -1,12 +1,12 @@
 import test_tabs { BrowserTab, css }
 import server/scenarios { becomes_true, wait }
-import ./account { signed_in }
-import ./concerns { raise_on }
-import ./conversations { say, say_many }
-import ./main { play }
-import ./pairs { Trio, assignment, pair_up, paired, paired_at }
-import ./people { Name, invited }
-import ./reviews { catch_up }
+import ./conversations
+import ./helpers {
+  Trio, assignment, catch_up, invited, pair_up, paired, paired_at, play, raise_on, say, say_many,
+  signed_in,
+}
+import ./pairs
+import ./people { Name }
 
 with scenarios, test_tabs
 

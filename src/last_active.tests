@@ -1,14 +1,15 @@
 // When a chaperone was last active, as the header shows it to the student and the mentor.
 import test_tabs { BrowserTab, css }
 import server/scenarios { becomes_true, kill, start, wait }
-import ./account { signed_in }
-import ./concerns { add_to, close_on, put_on_hold, raise_on }
-import ./conversations { open_conversation, say, say_many, transcript }
-import ./main { play }
-import ./pairs { Trio, assignment, pair_up, paired }
-import ./people { Someone, invited }
-import ./private_messages { whisper }
-import ./reviews { catch_up }
+import ./conversations
+import ./helpers {
+  Someone, Trio, add_to, assignment, catch_up, close_on, invited, invited_at, open_conversation,
+  pair_up, paired, play, put_on_hold, raise_on, say, say_many, signed_in, transcript, whisper,
+}
+import ./pairs
+import ./people
+import ./private_messages
+import ./reviews
 
 with scenarios, test_tabs
 
@@ -220,7 +221,7 @@ test "a phone or a tablet shows all of her time and the header's buttons, beside
   name = each("Grace Mwanaisha Nyamizi Kemilembe Rweyemamu Mwakipesile Juma", "W".repeat(60))
   play(() => {
     expect name.char_count() == 60
-    grace = people.invited_at("grace", name, :chaperone)
+    grace = invited_at("grace", name, :chaperone)
     trio = pair_up(invited("Asha", :student), invited("Mary", :mentor), grace)
     say(trio.mentor, trio, "Habari?")
     say(grace, trio, "Karibuni")

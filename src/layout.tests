@@ -2,14 +2,13 @@
 import sim
 import test_tabs { BrowserTab, css }
 import server/scenarios
-import ./account { signed_in }
-import ./concerns { raise_on }
-import ./conversations { longest_text, open_conversation, say_many, transcript }
-import ./main { play }
-import ./pairs { Trio, assignment, pair_up }
-import ./people { Name, invited_at }
-import ./private_messages { whisper }
 import ../share/roles { Role }
+import ./helpers {
+  Trio, assignment, invited_at, longest_text, open_conversation, pair_up, play, raise_on, say_many,
+  signed_in, transcript, whisper,
+}
+import ./pairs
+import ./people { Name }
 
 with scenarios, test_tabs
 

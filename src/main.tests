@@ -1,30 +1,16 @@
-// Scenes run the real main on a simulated network, disk and clock.
+// The whole server against a plain model, which is written from NOTES.md and shares no code with
+// it. Grace mentors two students, and Rehema and Zawadi take turns as their chaperones.
 import calls { CallError }
 import server/scenarios { kill, start, wait }
-import ./account { signed_in }
-import ./concerns { add_to, close_on, concern_of, put_on_hold, raise_on }
-import ./conversations { Voice, say, transcript }
-import ./inbox
-import ./pairs { Trio, assignment, pair_up, paired }
-import ./people { Someone, id_of, invited }
-import ./private_messages { thread_of, whisper }
-
-// Starts the server and runs a scene. Put any settings that the server needs here, as in "LIMIT=5".
-pub fn play(scene: fn()) {
-  settings: [Str] = [
-    "ADMIN_EMAIL=admin@example.com",
-    "ADMIN_PASSWORD=a-password",
-    "SMTP={scenarios.mail_relay_address("smtp")}",
-    "MAIL_FROM=app@example.com",
-    "SITE_URL=https://app.example",
-  ]
-
-  scenarios.run(main, settings: settings, scene)
+import ./account
+import ./conversations { Voice }
+import ./helpers {
+  Someone, Trio, add_to, assignment, close_on, concern_of, id_of, invited, pair_up, paired, play,
+  put_on_hold, raise_on, say, signed_in, thread_of, transcript, whisper,
 }
-
-// ## The server against a plain model
-// The model is written from NOTES.md, and shares no code with the server. Grace mentors two
-// students, and Rehema and Zawadi take turns as their chaperones.
+import ./inbox
+import ./pairs
+import ./reviews
 
 type Which = amina | neema
 type Few = Int where 1 <= it <= 4

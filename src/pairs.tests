@@ -1,27 +1,18 @@
 import tasks
 import test_tabs { BrowserTab, css }
 import server/scenarios { anonymous, becomes_true, checkpoint, wait }
-import ./account { mailed_code, signed_in }
-import ./concerns { raise_on }
-import ./conversations { open_conversation, say, say_many, transcript }
-import ./main { play }
-import ./people { Name, Someone, id_of, invited, invited_at }
-import ./private_messages { thread_of, threads_of, whisper }
+import ./account
+import ./conversations
+import ./helpers {
+  Someone, assignment, catch_up, id_of, invited, invited_at, mailed_code, open_conversation,
+  pair_up, paired, play, raise_on, say, say_many, signed_in, thread_of, threads_of, transcript,
+  whisper,
+}
 import ./inbox
-import ./reviews { catch_up }
+import ./people { Name }
+import ./private_messages
 import ./reset
-
-// A conversation's id, and its people.
-pub data Trio { id: Text, student: Someone, mentor: Someone, chaperone: Someone }
-
-pub fn paired(student: Name = "Amina", mentor: Name = "Grace", chaperone: Name = "Rehema") -> Trio {
-  pair_up(invited(student, :student), invited(mentor, :mentor), invited(chaperone, :chaperone))
-}
-
-pub fn pair_up(student: Someone, mentor: Someone, chaperone: Someone) -> Trio {
-  id = signed_in("admin").send(Server.pairs.add(student.id, mentor.id, chaperone.id))
-  Trio { id, student, mentor, chaperone }
-}
+import ./reviews
 
 test "a coordinator pairs a student with a mentor, and gives them a chaperone"
     with scenarios, test_tabs {
@@ -204,32 +195,6 @@ test "an invitation can't be withdrawn from someone who has been paired" with sc
     _ = office.send(Server.pairs.add(neema, trio.mentor.id, trio.chaperone.id))
     expect office.send(Server.people.withdraw(neema)) fails e and e.message.contains("disable")
   })
-}
-
-pub fn assignment(trio: Trio) -> Seen<Assignment> {
-  listed = signed_in("admin").send(Server.pairs.list())
-  Seen.of((listed.first_where(pair => pair.id == trio.id) else panic("not listed")).assignment)
-}
-
-// The ways that a conversation can stand, for tests that try each.
-pub type Stage = going | paused_at_six | paused_after_a_week | handed_over | ended
-
-// Returns a new conversation that has reached this stage, with the chaperone that it has now.
-pub fn paired_at(stage: Stage) -> Trio {
-  trio = paired()
-  say_many(trio.mentor, trio, if stage is :paused_at_six { 6 } else { 1 })
-  match stage {
-    :going | :paused_at_six => {}
-    :paused_after_a_week => wait(169h)
-    :handed_over => {
-      zawadi = invited("Zawadi", :chaperone)
-      signed_in("admin").send(Server.pairs.hand_over(assignment(trio), zawadi.id))
-      return Trio { ..trio, chaperone: zawadi }
-    }
-    :ended => signed_in("admin").send(Server.pairs.end(assignment(trio)))
-  }
-
-  trio
 }
 
 test "a disabled chaperone is replaced, and the mentor waits for the new one"

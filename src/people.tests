@@ -1,31 +1,8 @@
 import test_tabs { css, open_tab }
 import server/scenarios { TestClient, anonymous, checkpoint }
-import ./account { mailed_code, signed_in }
-import ./main { play }
-import ./people
+import ./account
+import ./helpers { id_of, invited, mailed_code, play, signed_in }
 import ./reset
-import ../share/roles { Role }
-
-pub data Someone { id: Text, client: TestClient }
-
-// Returns someone who has been invited, and has signed in. Their address is from their first name.
-pub fn invited(name: Name, role: Role) -> Someone {
-  invited_at(name.cut(' ').0.lower_ascii(), name, role)
-}
-
-pub fn invited_at(login: Str, name: Name, role: Role) -> Someone {
-  (office, since, email) = (signed_in("admin"), checkpoint(), "{login}@example.com")
-  office.send(Server.people.invite(name, email, role))
-  anonymous().send(Server.reset.set_password(mailed_code(login, since), "a-password"))
-  account =
-    office.send(Server.people.list()).first_where(it => it.email == email) else panic("not listed")
-  Someone { id: account.id, client: signed_in(login) }
-}
-
-pub fn id_of(office: TestClient, name: Str) -> Text {
-  everyone = office.send(Server.people.list())
-  copy (everyone.first_where(it => it.name == name) else panic("not listed")).id
-}
 
 test "a coordinator invites someone, renames them and disables them" with scenarios, test_tabs {
   play(() => {

@@ -1,25 +1,13 @@
 import test_tabs { BrowserTab, TabStorageArea, css }
 import server/scenarios { becomes_true, wait }
-import ./account { signed_in }
-import ./conversations { longest_text, open_conversation, say, say_many }
-import ./main { play }
-import ./pairs { Stage, Trio, assignment, pair_up, paired, paired_at }
-import ./people { Someone, invited }
 import ../share/roles { Role }
+import ./helpers {
+  Stage, Trio, assignment, has_stored, invited, longest_text, open_conversation, pair_up, paired,
+  paired_at, play, say, say_many, signed_in, thread_of, threads_of, whisper,
+}
+import ./pairs
 
 with scenarios
-
-pub fn whisper(from: Someone, to: Someone, text: MessageText) {
-  from.client.send(Server.private_messages.send(to.id, text))
-}
-
-pub fn thread_of(reader: Someone, other: Someone) -> PrivateTranscript {
-  reader.client.send(Server.private_messages.open(other.id, none))
-}
-
-pub fn threads_of(reader: Someone) -> List<Text> {
-  reader.client.send(Server.private_messages.list()).map(it => "{it.name} {it.unread}")
-}
 
 test "a student writes privately while her conversation is paused, and her chaperone replies" {
   play(() => {
@@ -205,12 +193,6 @@ test "a private draft isn't stored on the phone, though one to her mentor is" wi
 
     expect next.value("Write privately to Rehema") == "" and not next.screen().contains("my number")
     expect not has_stored(next, "my number")
-  })
-}
-
-pub fn has_stored(tab: BrowserTab, text: Str) -> Bool {
-  TabStorageArea.all.any(area => {
-    tab.stored_keys(area).any(key => tab.stored(area, key)?.contains(text) == true)
   })
 }
 

@@ -1,12 +1,11 @@
 import server/scenarios { Checkpoint, PeerResponse, checkpoint, kill, set_peer, start, wait }
-import ./account { signed_in }
-import ./concerns { Fund, add_to, close_on, fund, put_on_hold, raise_on }
-import ./conversations { say, say_many }
-import ./main { play }
-import ./pairs { Trio, assignment, pair_up, paired, paired_at }
-import ./people { invited }
-import ./private_messages { whisper }
-import ./reviews { catch_up }
+import ./helpers {
+  Fund, Trio, add_to, assignment, catch_up, close_on, fund, invited, pair_up, paired, paired_at,
+  play, put_on_hold, raise_on, say, say_many, signed_in, whisper,
+}
+import ./pairs
+import ./people
+import ./private_messages
 
 with scenarios
 

@@ -1,27 +1,15 @@
 import tasks
 import test_tabs { BrowserTab, css }
 import server/scenarios { becomes_true, wait }
-import ./conversations { open_conversation, say, say_many, transcript }
-import ./main { play }
-import ./pairs { Trio, pair_up, paired }
-import ./people { invited }
+import ./conversations
+import ./helpers {
+  Trio, catch_up, invited, on_screen, open_conversation, pair_up, paired, play, review, say,
+  say_many, transcript,
+}
 
 with scenarios
 
-// The receipts that the chaperone's screen would have.
-fn on_screen(trio: Trio, start: Int? = none) -> List<Text> {
-  transcript(trio.chaperone, trio, start).entries.filter_map(entry => entry.receipt)
-}
-
-fn review(trio: Trio, receipts: Receipts) {
-  trio.chaperone.client.send(Server.reviews.mark(trio.id, receipts))
-}
-
 fn review_page(trio: Trio) { review(trio, on_screen(trio)) }
-
-pub fn catch_up(trio: Trio) {
-  while not on_screen(trio).is_empty() { review_page(trio) }
-}
 
 fn waiting(trio: Trio) -> Int { transcript(trio.mentor, trio).standing.waiting }
 

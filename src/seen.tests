@@ -1,12 +1,10 @@
 // When a private message counts as seen, which depends on what has been on its reader's screen.
 import test_tabs { BrowserTab, css }
 import server/scenarios { becomes_true, checkpoint, wait }
-import ./account { signed_in }
 import ./conversations { MessageText }
-import ./main { play }
-import ./pairs { paired }
-import ./people { Someone }
-import ./private_messages { thread_of, whisper }
+import ./helpers { Someone, paired, play, signed_in, thread_of, whisper }
+import ./people
+import ./private_messages
 
 with scenarios, test_tabs
 

@@ -3,13 +3,13 @@ import calls { ExportCall }
 import tasks
 import test_tabs { BrowserTab, css }
 import server/scenarios { move_clock, wait }
-import ./account { signed_in }
-import ./conversations { MessageText, say, say_many, transcript }
-import ./main { play }
-import ./pairs { Trio, assignment, pair_up, paired }
-import ./people { invited }
-import ./private_messages { has_stored, thread_of, whisper }
-import ./reviews { catch_up }
+import ./conversations { MessageText }
+import ./helpers {
+  Trio, assignment, catch_up, has_stored, invited, pair_up, paired, play, say, say_many, signed_in,
+  thread_of, transcript, whisper,
+}
+import ./pairs
+import ./private_messages
 
 with scenarios
 
