@@ -43,7 +43,7 @@ test "neither a mentor nor a coordinator can tell that there are private message
     say(trio.mentor, trio, "And after that")
     _ = raise_on(trio, attached: [1, 2])
     _ = pair_up(invited("Neema", :student), trio.mentor, trio.chaperone)
-    handing_over = Server.pairs.hand_over(assignment(trio), invited("Zawadi", :chaperone).id)
+    handing_over = Server.pairs.hand_over(assignment(trio), invited("Halima", :chaperone).id)
     expect trio.mentor.client.send(handing_over) fails e and e.kind is :forbidden
     office.send(handing_over)
   })
@@ -102,10 +102,10 @@ fn withdraw_an_invitation(office: TestClient, outsider: Someone) {
 test "neither a coordinator nor another chaperone can tell what a message says" with scenarios {
   set_time_limit(5m)
   two_worlds.run(play, worlds => {
-    (trio, office, zawadi) = (paired(), signed_in("admin"), invited("Zawadi", :chaperone))
+    (trio, office, halima) = (paired(), signed_in("admin"), invited("Halima", :chaperone))
     _ = worlds.secretly_either(
       owner: trio.student.client,
-      outsiders: [office, zawadi.client],
+      outsiders: [office, halima.client],
       () => trio.mentor.client.post_call(Server.conversations.send(trio.id, "Habari?")),
       () => trio.mentor.client.post_call(Server.conversations.send(trio.id, "Call me tonight")),
     )
@@ -113,9 +113,9 @@ test "neither a coordinator nor another chaperone can tell what a message says" 
     // A concern shows her the message after it, and no other.
     say(trio.student, trio, "Nzuri")
     _ = raise_on(trio, attached: [2])
-    withdraw_an_invitation(office, zawadi)
-    handing_over = Server.pairs.hand_over(assignment(trio), invited("Upendo", :chaperone).id)
-    expect zawadi.client.send(handing_over) fails e and e.kind is :forbidden
+    withdraw_an_invitation(office, halima)
+    handing_over = Server.pairs.hand_over(assignment(trio), invited("Rehema", :chaperone).id)
+    expect halima.client.send(handing_over) fails e and e.kind is :forbidden
     office.send(handing_over)
   })
 }
@@ -123,12 +123,12 @@ test "neither a coordinator nor another chaperone can tell what a message says" 
 test "only a coordinator can tell what someone's email address is" with scenarios {
   set_time_limit(5m)
   two_worlds.run(play, worlds => {
-    (office, grace) = (signed_in("admin"), invited("Grace", :mentor))
+    (office, mary) = (signed_in("admin"), invited("Mary", :mentor))
     _ = worlds.secretly_either(
       owner: office,
-      outsiders: [grace.client, anonymous()],
-      () => office.post_call(Server.people.invite("Ann", "ann@example.com", :student)),
-      () => office.post_call(Server.people.invite("Ann", "amy@example.com", :student)),
+      outsiders: [mary.client, anonymous()],
+      () => office.post_call(Server.people.invite("Sam", "sam@example.com", :student)),
+      () => office.post_call(Server.people.invite("Sam", "amy@example.com", :student)),
     )
   })
 }
@@ -141,12 +141,12 @@ test "nor can the people who share a conversation with them" with scenarios {
     _ = worlds.secretly_either(
       owner: office,
       outsiders: [trio.student.client, trio.mentor.client, trio.chaperone.client],
-      () => office.post_call(Server.people.invite("Ann", "ann@example.com", role)),
-      () => office.post_call(Server.people.invite("Ann", "amy@example.com", role)),
+      () => office.post_call(Server.people.invite("Sam", "sam@example.com", role)),
+      () => office.post_call(Server.people.invite("Sam", "amy@example.com", role)),
     )
 
     var seats = [trio.student.id, trio.mentor.id, trio.chaperone.id]
-    seats[Int(role)] = id_of(office, "Ann")
+    seats[Int(role)] = id_of(office, "Sam")
     handing_over = Server.pairs.hand_over(assignment(trio), id_of(office, "Coordinator"))
     for outsider in [trio.student, trio.mentor, trio.chaperone] {
       expect outsider.client.send(handing_over) fails e and e.kind is :forbidden

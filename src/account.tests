@@ -4,10 +4,10 @@ import ./helpers { invited, play, sign_in_by_form }
 
 test "signing in takes the right password, which its owner can change" with scenarios, test_tabs {
   play(() => {
-    (_, tab) = (invited("ann", :student), open_tab("/"))
-    sign_in_by_form(tab, "ann", "a-wrong-one")
+    (_, tab) = (invited("Asha", :student), open_tab("/"))
+    sign_in_by_form(tab, "asha", "a-wrong-one")
     expect tab.is_visible("Those details don't match an account.")
-    sign_in_by_form(tab, "ann", "a-password")
+    sign_in_by_form(tab, "asha", "a-password")
     tab.visit("/account")
     tab.type("Current password", "a-password")
     tab.type("New password", "another-password")

@@ -16,9 +16,9 @@ test "all three see every message, and who wrote it" {
     say(trio.chaperone, trio, "Karibuni")
     for reader in [trio.student, trio.mentor, trio.chaperone] {
       seen = transcript(reader, trio)
-      expect seen.chaperone == "Rehema" and seen.entries.count(it => it.is_mine) == 1
+      expect seen.chaperone == "Grace" and seen.entries.count(it => it.is_mine) == 1
       expect seen.entries.map(it => "{it.author}: {it.text}")
-        == ["Grace: Habari?", "Amina: Nzuri", "Rehema: Karibuni"]
+        == ["Mary: Habari?", "Asha: Nzuri", "Grace: Karibuni"]
     }
   })
 }
@@ -30,7 +30,7 @@ test "the seventh message is refused, but the student and the chaperone still wr
     say_many(trio.mentor, trio, 6)
     expect say(trio.mentor, trio, "7") fails e
       and e.message
-        == "Not sent: six of your messages are waiting to be reviewed. You can write again when Rehema catches up."
+        == "Not sent: six of your messages are waiting to be reviewed. You can write again when Grace catches up."
     say(trio.student, trio, "Are you there?")
     say(trio.chaperone, trio, "I'll read these tonight")
     expect say(trio.mentor, trio, "7") fails _
@@ -45,9 +45,9 @@ test "a student can still write when a thousand of her messages have waited for 
     say_many(trio.mentor, trio, 6)
     say_many(trio.student, trio, 1_000)
     wait(24h * 100)
-    amina = Someone { ..trio.student, client: signed_in("amina") }
-    say(amina, trio, longest_text)
-    last = transcript(amina, trio).entries.last() else panic("she has just written")
+    asha = Someone { ..trio.student, client: signed_in("asha") }
+    say(asha, trio, longest_text)
+    last = transcript(asha, trio).entries.last() else panic("she has just written")
     expect last.number == 1_007 and last.text == longest_text
   })
 }
@@ -107,7 +107,7 @@ test "each of a mentor's conversations has its own limit" {
 test "nobody else reads or writes in a conversation, not even a coordinator" {
   play(() => {
     trio = paired()
-    stranger = invited("Mal", each(:student, :mentor, :chaperone, :coordinator))
+    stranger = invited("Sam", each(:student, :mentor, :chaperone, :coordinator))
     expect transcript(stranger, trio) fails e and e.kind is :not_found
     expect say(stranger, trio, "Hello") fails e and e.kind is :not_found
     expect anonymous().send(Server.conversations.open(trio.id, none)) fails e
@@ -132,16 +132,16 @@ test "a long conversation comes in pages, which leave nothing out" {
 test "a message shows on the other screens as it's sent, and says who is reading" with test_tabs {
   play(() => {
     trio = paired()
-    (amina, grace) = (open_conversation(trio.student, trio), open_conversation(trio.mentor, trio))
-    for tab in [amina, grace] { expect tab.is_visible("Chaperone: Rehema") }
-    grace.type("Write to Amina", "Habari?")
-    grace.click("Send")
-    expect grace.value("Write to Amina") == ""
-    expect becomes_true(3s, () => amina.texts(css(".bubble p")) == ["Grace · mentor", "Habari?"])
+    (asha, mary) = (open_conversation(trio.student, trio), open_conversation(trio.mentor, trio))
+    for tab in [asha, mary] { expect tab.is_visible("Chaperone: Grace") }
+    mary.type("Write to Asha", "Habari?")
+    mary.click("Send")
+    expect mary.value("Write to Asha") == ""
+    expect becomes_true(3s, () => asha.texts(css(".bubble p")) == ["Mary · mentor", "Habari?"])
 
-    amina.type("Write to Grace", " ")
-    amina.click("Send")
-    expect amina.is_visible("Write a message of up to 2,000 characters.")
+    asha.type("Write to Mary", " ")
+    asha.click("Send")
+    expect asha.is_visible("Write a message of up to 2,000 characters.")
   })
 }
 
@@ -153,16 +153,16 @@ test "the meter counts the mentor's messages alone, and says when the week is up
     say_many(trio.student, trio, 3)
     say(trio.mentor, trio, "Tuesday")
     wait(144h - 2m)  // The page is opened afterward, since a long wait can break its live stream.
-    grace = open_conversation(trio.mentor, trio)
-    expect grace.count(css(".pace .filled")) == 2
-    expect grace.texts(css(".pace"))[0]
+    mary = open_conversation(trio.mentor, trio)
+    expect mary.count(css(".pace .filled")) == 2
+    expect mary.texts(css(".pace"))[0]
       .starts_with("Your unreviewed messages 2 of 6 Pauses Mar 8, 2027, 9:00")
-    expect grace.texts(css(".day")) == ["Monday, March 1, 2027", "Tuesday, March 2, 2027"]
+    expect mary.texts(css(".day")) == ["Monday, March 1, 2027", "Tuesday, March 2, 2027"]
 
-    expect grace.is_enabled("Send")
+    expect mary.is_enabled("Send")
     wait(2m)
-    expect becomes_true(5s, () => grace.is_disabled("Send"))
-    expect grace.has_text(css(".pause"), "One of your messages has waited a week")
+    expect becomes_true(5s, () => mary.is_disabled("Send"))
+    expect mary.has_text(css(".pause"), "One of your messages has waited a week")
   })
 }
 
@@ -171,15 +171,15 @@ test "a mentor whose screen is behind is told why, and keeps what they typed" wi
     trio = paired()
     say_many(trio.mentor, trio, 5)
     laptop = open_conversation(trio.mentor, trio)
-    laptop.type("Write to Amina", "From my laptop")
+    laptop.type("Write to Asha", "From my laptop")
     laptop.set_network(:late_request(1s))
     laptop.click("Send")
     say(trio.mentor, trio, "From my phone")
     expect becomes_true(5s, () => laptop.screen().contains("Not sent: six of your messages"))
-    expect laptop.value("Write to Amina") == "From my laptop" and laptop.is_disabled("Send")
+    expect laptop.value("Write to Asha") == "From my laptop" and laptop.is_disabled("Send")
 
-    amina = open_conversation(trio.student, trio)
-    expect amina.is_enabled("Send") and amina.has_text(css(".pause"), "you can still write")
+    asha = open_conversation(trio.student, trio)
+    expect asha.is_enabled("Send") and asha.has_text(css(".pause"), "you can still write")
   })
 }
 
@@ -187,12 +187,12 @@ test "the sixth message is sent once and isn't refused, whatever the network doe
   play(() => {
     trio = paired()
     say_many(trio.mentor, trio, 5)
-    grace = open_conversation(trio.mentor, trio)
-    grace.type("Write to Amina", "The sixth")
-    grace.set_network(each(:lost_request(1), :lost_reply(1), :repeat(5s)))
-    grace.click("Send")
+    mary = open_conversation(trio.mentor, trio)
+    mary.type("Write to Asha", "The sixth")
+    mary.set_network(each(:lost_request(1), :lost_reply(1), :repeat(5s)))
+    mary.click("Send")
     wait(45s)
     expect transcript(trio.student, trio).entries.size == 6
-    expect grace.value("Write to Amina") == "" and not grace.screen().contains("Not sent")
+    expect mary.value("Write to Asha") == "" and not mary.screen().contains("Not sent")
   })
 }

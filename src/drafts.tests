@@ -21,7 +21,7 @@ fn expect_only_in_field(tab: BrowserTab, draft: Str) {
 
 test "a draft comes back after a reload, though she has already sent a message" {
   play(() => {
-    trio = paired("Asha", "Mary", "Grace")
+    trio = paired()
     asha = open_conversation(trio.student, trio)
     send(asha, "Hello")
     asha.type("Write to Mary", "draft two")
@@ -41,7 +41,7 @@ test "a draft comes back after a reload, though she has already sent a message" 
 test "a draft stays with its conversation through a link or a closed tab, but not a sign-out" {
   set_time_limit(2m)
   play(() => {
-    trio = paired("Asha", "Mary", "Grace")
+    trio = paired()
     other = pair_up(trio.student, invited("Ann", :mentor), trio.chaperone)
     asha = open_conversation(trio.student, trio)
     asha.type("Write to Mary", "draft two")
@@ -66,7 +66,7 @@ test "a draft stays with its conversation through a link or a closed tab, but no
 
 test "a message whose answer a reload cuts off isn't left in the field to be sent again" {
   play(() => {
-    trio = paired("Asha", "Mary", "Grace")
+    trio = paired()
     asha = open_conversation(trio.student, trio)
     asha.type("Write to Mary", "Hello")
     asha.set_network(:lost_reply(1))

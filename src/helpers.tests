@@ -31,10 +31,24 @@ pub fn play(scene: fn()) {
 
 // ## People
 
+// A name has the same role in every test, so that a line shows who may do what. Asha, Mary and
+// Grace are the usual three. A test that tries several roles calls that person Rehema or Sam.
+fn may_play(name: Str, role: Role) -> Bool {
+  match name {
+    "Asha" | "Neema" | "Zawadi" => role is :student
+    "Mary" | "Ann" => role is :mentor
+    "Grace" | "Halima" => role is :chaperone
+    "Joyce" | "Upendo" => role is :coordinator
+    "Rehema" => role is :chaperone | :coordinator
+    else => true
+  }
+}
+
 pub data Someone { id: Text, client: TestClient }
 
 // Returns someone who has been invited, and has signed in. Their address is from their first name.
 pub fn invited(name: Name, role: Role) -> Someone {
+  expect may_play(name, role)
   invited_at(name.cut(' ').0.lower_ascii(), name, role)
 }
 
@@ -78,7 +92,7 @@ pub fn sign_in_by_form(tab: BrowserTab, name: Str, password: Str) {
 // A conversation's id, and its people.
 pub data Trio { id: Text, student: Someone, mentor: Someone, chaperone: Someone }
 
-pub fn paired(student: Name = "Amina", mentor: Name = "Grace", chaperone: Name = "Rehema") -> Trio {
+pub fn paired(student: Name = "Asha", mentor: Name = "Mary", chaperone: Name = "Grace") -> Trio {
   pair_up(invited(student, :student), invited(mentor, :mentor), invited(chaperone, :chaperone))
 }
 
@@ -103,9 +117,9 @@ pub fn paired_at(stage: Stage) -> Trio {
     :going | :paused_at_six => {}
     :paused_after_a_week => wait(169h)
     :handed_over => {
-      zawadi = invited("Zawadi", :chaperone)
-      signed_in("admin").send(Server.pairs.hand_over(assignment(trio), zawadi.id))
-      return Trio { ..trio, chaperone: zawadi }
+      halima = invited("Halima", :chaperone)
+      signed_in("admin").send(Server.pairs.hand_over(assignment(trio), halima.id))
+      return Trio { ..trio, chaperone: halima }
     }
     :ended => signed_in("admin").send(Server.pairs.end(assignment(trio)))
   }
@@ -125,7 +139,7 @@ pub data Fund {
 }
 
 pub fn fund() -> Fund {
-  asha = paired("Asha", "Mary", "Grace")
+  asha = paired()
   neema = pair_up(invited("Neema", :student), asha.mentor, invited("Halima", :chaperone))
   Fund {
     asha,

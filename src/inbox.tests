@@ -14,7 +14,7 @@ fn also_paired(first: Trio, student: Name) -> Trio {
   pair_up(invited(student, :student), first.mentor, first.chaperone)
 }
 
-// Grace mentors six students. The order that they were paired in, the number of unreviewed messages
+// Mary mentors six students. The order that they were paired in, the number of unreviewed messages
 // and their age would each give a different list from the right one. Times left are rounded down.
 fn busy_week() -> Trio {
   quiet = paired("Quiet")
@@ -35,20 +35,20 @@ fn busy_week() -> Trio {
 
 test "a chaperone sees the conversations that are closest to stopping first" {
   play(() => {
-    rehema = busy_week().chaperone.client.open_tab("/")
-    expect rehema.texts(css(".conversations a > div")) == [
-      "Stale 1 to read with Grace 1 of 6 Paused: waited a week",
-      "Full 6 to read with Grace 6 of 6 Paused: six waiting",
-      "Aging 1 to read with Grace 1 of 6 Pauses in 1 day",
-      "Four 4 to read with Grace 4 of 6 Pauses in 6 days",
-      "Chatty 9 to read with Grace",
-      "Quiet with Grace",
+    grace = busy_week().chaperone.client.open_tab("/")
+    expect grace.texts(css(".conversations a > div")) == [
+      "Stale 1 to read with Mary 1 of 6 Paused: waited a week",
+      "Full 6 to read with Mary 6 of 6 Paused: six waiting",
+      "Aging 1 to read with Mary 1 of 6 Pauses in 1 day",
+      "Four 4 to read with Mary 4 of 6 Pauses in 6 days",
+      "Chatty 9 to read with Mary",
+      "Quiet with Mary",
     ]
-    expect rehema.texts(css(".stats dd")) == ["2", "21", "1 of 6"]
+    expect grace.texts(css(".stats dd")) == ["2", "21", "1 of 6"]
 
-    rehema.click("Read Stale and Grace")
-    rehema.click("Mark 1 reviewed, up to here")
-    expect rehema.texts(css(".conversations b"))[..4] == ["Full", "Aging", "Four", "Chatty"]
+    grace.click("Read Stale and Mary")
+    grace.click("Mark 1 reviewed, up to here")
+    expect grace.texts(css(".conversations b"))[..4] == ["Full", "Aging", "Four", "Chatty"]
   })
 }
 
@@ -58,12 +58,12 @@ test "a coordinator starts at the pairs, which are in the same order and show no
     office = signed_in("admin").open_tab("/")
     expect office.address() == "/pairs"
     expect office.texts(css("tbody tr")) == [
-      "Stale Grace Rehema 1 of 6 Paused: waited a week Not yet",
-      "Full Grace Rehema 6 of 6 Paused: six waiting Not yet",
-      "Aging Grace Rehema 1 of 6 Pauses in 1 day Not yet",
-      "Four Grace Rehema 4 of 6 Pauses in 6 days Not yet",
-      "Chatty Grace Rehema 0 of 6 9 from the student to read Not yet",
-      "Quiet Grace Rehema 0 of 6 Caught up 1 week ago",
+      "Stale Mary Grace 1 of 6 Paused: waited a week Not yet",
+      "Full Mary Grace 6 of 6 Paused: six waiting Not yet",
+      "Aging Mary Grace 1 of 6 Pauses in 1 day Not yet",
+      "Four Mary Grace 4 of 6 Pauses in 6 days Not yet",
+      "Chatty Mary Grace 0 of 6 9 from the student to read Not yet",
+      "Quiet Mary Grace 0 of 6 Caught up 1 week ago",
     ]
   })
 }
@@ -71,25 +71,25 @@ test "a coordinator starts at the pairs, which are in the same order and show no
 test "the going conversations of a mentor on hold come first in both lists, in the usual order" {
   play(() => {
     (full, admin) = (paired("Full"), signed_in("admin"))
-    neema = pair_up(invited("Neema", :student), invited("Mary", :mentor), full.chaperone)
+    neema = pair_up(invited("Neema", :student), invited("Ann", :mentor), full.chaperone)
     (asha, zawadi) = (also_paired(neema, "Asha"), also_paired(neema, "Zawadi"))
     say_many(full.mentor, full, 6)
     say_many(zawadi.mentor, zawadi, 2)
     admin.send(Server.pairs.end(assignment(asha)))
     _ = raise_on(asha, with_hold: true)
     expect full.chaperone.client.open_tab("/").texts(css(".conversations a > div")) == [
-      "Zawadi 2 to read with Mary 2 of 6 On hold",
-      "Neema with Mary 0 of 6 On hold",
-      "Full 6 to read with Grace 6 of 6 Paused: six waiting",
-      "Asha with Mary (ended)",
+      "Zawadi 2 to read with Ann 2 of 6 On hold",
+      "Neema with Ann 0 of 6 On hold",
+      "Full 6 to read with Mary 6 of 6 Paused: six waiting",
+      "Asha with Ann (ended)",
     ]
 
     office = admin.open_tab("/pairs")
     expect office.texts(css("tbody tr")) == [
-      "Zawadi Mary Rehema 2 of 6 On hold Not yet",
-      "Neema Mary Rehema 0 of 6 On hold Not yet",
-      "Full Grace Rehema 6 of 6 Paused: six waiting Not yet",
-      "Asha Mary Rehema 0 of 6 Ended Not yet",
+      "Zawadi Ann Grace 2 of 6 On hold Not yet",
+      "Neema Ann Grace 0 of 6 On hold Not yet",
+      "Full Mary Grace 6 of 6 Paused: six waiting Not yet",
+      "Asha Ann Grace 0 of 6 Ended Not yet",
     ]
     for _ in 0..2 { office.click(css("th button", showing: "Status")) }
     expect students_in(office) == ["Asha", "Full", "Zawadi", "Neema"]
@@ -110,25 +110,25 @@ fn students_in(office: BrowserTab) -> List<Text> { office.texts(css("tbody tr > 
 test "an ended conversation keeps its place in both lists until the mentor's messages are reviewed" {
   play(() => {
     (neema, admin) = (paired("Neema"), signed_in("admin"))
-    amina = also_paired(neema, "Amina")
+    asha = also_paired(neema, "Asha")
     say_many(neema.mentor, neema, 3)
-    say_many(amina.mentor, amina, 5)
-    admin.send(Server.pairs.end(assignment(amina)))
+    say_many(asha.mentor, asha, 5)
+    admin.send(Server.pairs.end(assignment(asha)))
     wait(1m)
-    (rehema, office) = (amina.chaperone.client.open_tab("/"), admin.open_tab("/pairs"))
-    expect rehema.texts(css(".conversations a > div")) == [
-      "Amina 5 to read with Grace (ended) 5 of 6 Ended: 5 waiting",
-      "Neema 3 to read with Grace 3 of 6 Pauses in 6 days",
+    (grace, office) = (asha.chaperone.client.open_tab("/"), admin.open_tab("/pairs"))
+    expect grace.texts(css(".conversations a > div")) == [
+      "Asha 5 to read with Mary (ended) 5 of 6 Ended: 5 waiting",
+      "Neema 3 to read with Mary 3 of 6 Pauses in 6 days",
     ]
     expect office.texts(css("tbody tr")) == [
-      "Amina Grace Rehema 5 of 6 Ended: 5 waiting Not yet",
-      "Neema Grace Rehema 3 of 6 Pauses in 6 days Not yet",
+      "Asha Mary Grace 5 of 6 Ended: 5 waiting Not yet",
+      "Neema Mary Grace 3 of 6 Pauses in 6 days Not yet",
     ]
 
-    catch_up(amina)
+    catch_up(asha)
     wait(3s)
-    expect rehema.texts(css(".conversations a > div"))[1] == "Amina with Grace (ended)"
-    expect office.texts(css("tbody tr"))[1] == "Amina Grace Rehema 0 of 6 Ended now"
+    expect grace.texts(css(".conversations a > div"))[1] == "Asha with Mary (ended)"
+    expect office.texts(css("tbody tr"))[1] == "Asha Mary Grace 0 of 6 Ended now"
   })
 }
 
@@ -137,7 +137,7 @@ test "a coordinator sees that messages are waiting in an ended conversation whos
     (trio, admin) = (paired_at(:ended), signed_in("admin"))
     admin.send(Server.people.set_disabled(trio.chaperone.id, true))
     expect admin.open_tab("/pairs").texts(css("tbody tr"))
-      == ["Amina Grace Rehema 1 of 6 Chaperone is disabled Ended: 1 waiting Not yet"]
+      == ["Asha Mary Grace 1 of 6 Chaperone is disabled Ended: 1 waiting Not yet"]
   })
 }
 
@@ -152,7 +152,7 @@ fn filtered(office: BrowserTab, status: Str) -> List<Text> {
 test "a disabled chaperone's pairs still say which is paused, which has ended and which is caught up" {
   set_time_limit(2m)
   play(() => {
-    (asha, admin) = (paired("Asha", "Mary", "Grace"), signed_in("admin"))
+    (asha, admin) = (paired(), signed_in("admin"))
     admin.send(Server.pairs.end(assignment(asha)))
     _ = pair_up(asha.student, asha.mentor, asha.chaperone)
     say_many(asha.mentor, also_paired(asha, "Zawadi"), 6)
@@ -174,7 +174,7 @@ test "whatever a pair's status, disabling its chaperone only adds a flag, and no
   status = each("On hold", "Paused", "Waiting", "Caught up", "Ended")
   play(() => {
     (quiet, admin) = (busy_week(), signed_in("admin"))
-    held = pair_up(quiet.student, invited("Mary", :mentor), quiet.chaperone)
+    held = pair_up(quiet.student, invited("Ann", :mentor), quiet.chaperone)
     _ = raise_on(held, with_hold: true)
     for (student, waiting) in [(invited("Done", :student), 0), (invited("Left", :student), 2)] {
       trio = pair_up(student, quiet.mentor, quiet.chaperone)
@@ -194,29 +194,29 @@ test "whatever a pair's status, disabling its chaperone only adds a flag, and no
 
 test "the chaperone's list changes order as time passes, with nothing sent" {
   play(() => {
-    amina = paired()
-    neema = also_paired(amina, "Neema")
-    say_many(amina.mentor, amina, 1)
+    asha = paired()
+    neema = also_paired(asha, "Neema")
+    say_many(asha.mentor, asha, 1)
     wait(48h)
     say_many(neema.mentor, neema, 3)
     wait(36h - 2m)  // Three messages are half of the limit, as three and a half days are.
-    rehema = amina.chaperone.client.open_tab("/")
-    expect rehema.texts(css(".conversations b")) == ["Neema", "Amina"]
+    grace = asha.chaperone.client.open_tab("/")
+    expect grace.texts(css(".conversations b")) == ["Neema", "Asha"]
     wait(3m)
-    expect becomes_true(5s, () => rehema.texts(css(".conversations b")) == ["Amina", "Neema"])
+    expect becomes_true(5s, () => grace.texts(css(".conversations b")) == ["Asha", "Neema"])
   })
 }
 
 test "a mentor sees their latest conversation first, and a student sees only her own" {
   play(() => {
-    amina = paired()
-    neema = also_paired(amina, "Neema")
+    asha = paired()
+    neema = also_paired(asha, "Neema")
     say(neema.mentor, neema, "How were the exams?")
     wait(1h)
-    say(amina.student, amina, "Shikamoo")
-    grace = amina.mentor.client.open_tab("/")
-    expect grace.texts(css(".conversations b")) == ["Amina", "Neema"]
-    expect grace.texts(css(".preview")) == ["Shikamoo", "You: How were the exams?"]
+    say(asha.student, asha, "Shikamoo")
+    mary = asha.mentor.client.open_tab("/")
+    expect mary.texts(css(".conversations b")) == ["Asha", "Neema"]
+    expect mary.texts(css(".preview")) == ["Shikamoo", "You: How were the exams?"]
     expect neema.student.client.open_tab("/").texts(css(".conversations .preview"))
       == ["How were the exams?"]
   })
@@ -227,22 +227,22 @@ test "a message is new until it has been shown, and one's own never are" {
     trio = paired()
     say_many(trio.mentor, trio, 2)
     say(trio.student, trio, "Sent from another phone")
-    amina = trio.student.client.open_tab("/")
-    expect amina.texts(css(".conversations .new")) == ["2 new"]
-    amina.click(css(".conversations a"))
-    expect becomes_true(3s, () => amina.count(css(".new")) == 0)
+    asha = trio.student.client.open_tab("/")
+    expect asha.texts(css(".conversations .new")) == ["2 new"]
+    asha.click(css(".conversations a"))
+    expect becomes_true(3s, () => asha.count(css(".new")) == 0)
 
-    amina.visit("/")
+    asha.visit("/")
     trio.student.client.send(Server.conversations.mark_read(trio.id, each(0, 99)))
     say(trio.mentor, trio, "One more")
-    expect becomes_true(3s, () => amina.texts(css(".conversations .new")) == ["1 new"])
+    expect becomes_true(3s, () => asha.texts(css(".conversations .new")) == ["1 new"])
     expect trio.mentor.client.send(Server.inbox.list())[0].unread == 1
   })
 }
 
 test "someone who hasn't been paired is told so" {
   play(() => {
-    tab = invited("Ann", each(:student, :mentor, :chaperone)).client.open_tab("/")
+    tab = invited("Sam", each(:student, :mentor, :chaperone)).client.open_tab("/")
     expect tab.is_visible("You have no conversations yet. The fund's coordinator sets them up.")
   })
 }

@@ -15,7 +15,7 @@ with scenarios, test_tabs
 
 // Mary mentors Asha, and Ann mentors Zawadi. Grace chaperones both.
 fn graces_pairs() -> (Trio, Trio) {
-  asha = paired("Asha", "Mary", "Grace")
+  asha = paired()
   (asha, pair_up(invited("Zawadi", :student), invited("Ann", :mentor), asha.chaperone))
 }
 
@@ -36,7 +36,7 @@ fn expect_both_see(trio: Trio, words: Str) {
 
 test "a chaperone who has only signed in and looked isn't active yet" {
   play(() => {
-    trio = paired("Asha", "Mary", "Grace")
+    trio = paired()
     say(trio.mentor, trio, "Habari?")
     grace = signed_in("grace").open_tab("/conversations/{trio.id}")
     expect grace.is_visible("Habari?")
@@ -85,7 +85,7 @@ test "an open page follows her work elsewhere, which reviews nothing here and en
 
 test "a review that marks nothing new doesn't count, and nor does anything that's refused" {
   play(() => {
-    trio = paired("Asha", "Mary", "Grace")
+    trio = paired()
     grace = trio.chaperone.client
     say_many(trio.mentor, trio, 3)
     receipts = transcript(trio.chaperone, trio).entries.filter_map(entry => entry.receipt)
@@ -193,7 +193,7 @@ test "her private message counts for nobody, so a student and her mentor see the
 
 test "a private message from her old chaperone doesn't count for her new one" {
   play(() => {
-    (trio, halima) = (paired("Asha", "Mary", "Grace"), invited("Halima", :chaperone))
+    (trio, halima) = (paired(), invited("Halima", :chaperone))
     whisper(trio.chaperone, trio.student, "Karibu")
     signed_in("admin").send(Server.pairs.hand_over(assignment(trio), halima.id))
     expect_both_see(trio, "Not active yet")

@@ -1,5 +1,5 @@
 // The whole server against a plain model, which is written from NOTES.md and shares no code with
-// it. Grace mentors two students, and Rehema and Zawadi take turns as their chaperones.
+// it. Mary mentors two students, and Grace and Halima take turns as their chaperones.
 import calls { CallError }
 import server/scenarios { kill, start, wait }
 import ./account
@@ -12,7 +12,7 @@ import ./inbox
 import ./pairs
 import ./reviews
 
-type Which = amina | neema
+type Which = asha | neema
 type Few = Int where 1 <= it <= 4
 type Hours = Int where 1 <= it <= 170
 
@@ -73,7 +73,7 @@ fn ModelPair.add_deed(edit self, from: Moment) {
   @deeds.push(Deed { chaperone_id: @trio.chaperone.id, from, to: Clock.now() })
 }
 
-// Grace is the mentor of every pair.
+// Mary is the mentor of every pair.
 fn is_on_hold(model: [ModelPair]) -> Bool {
   model.any(pair => pair.concerns.any(it => it.is_open and it.has_hold))
 }
@@ -302,15 +302,15 @@ fn take_step(edit model: List<ModelPair>, edit hour: Int, step: Step) {
 
 fn compare_with_model(steps: [Step]) {
   play(() => {
-    (first, zawadi) = (paired(), invited("Zawadi", :chaperone))
+    (first, halima) = (paired(), invited("Halima", :chaperone))
     second = pair_up(invited("Neema", :student), first.mentor, first.chaperone)
-    var model = [first, second].map(trio => ModelPair { trio, relief: zawadi }), hour = 0
+    var model = [first, second].map(trio => ModelPair { trio, relief: halima }), hour = 0
 
     // Both begin with a backlog that she has seen, so that few steps are needed to reach a limit.
     opening: List<Step> = [
-      :mentor_writes(:amina, 3),
+      :mentor_writes(:asha, 3),
       :mentor_writes(:neema, 1),
-      :chaperone_looks(:amina),
+      :chaperone_looks(:asha),
       :chaperone_looks(:neema),
     ]
     for step in opening { take_step(edit model, edit hour, step) }
@@ -344,17 +344,17 @@ test "it agrees when an old screen is reviewed from across a pause, a handover a
     with scenarios {
   compare_with_model([
     :pass_time(100),
-    :mentor_writes(:amina, 4),
-    :student_whispers(:amina),
-    :hand_over(:amina),
-    :chaperone_reviews(:amina, 2),
+    :mentor_writes(:asha, 4),
+    :student_whispers(:asha),
+    :hand_over(:asha),
+    :chaperone_reviews(:asha, 2),
     :pass_time(68),
-    :mentor_writes(:amina, 1),
+    :mentor_writes(:asha, 1),
     :mentor_writes(:neema, 1),
     :crash,
-    :hand_over(:amina),
-    :chaperone_reviews(:amina, 4),
-    :mentor_writes(:amina, 4),
+    :hand_over(:asha),
+    :chaperone_reviews(:asha, 4),
+    :mentor_writes(:asha, 4),
     :student_writes(:neema),
     :end_pairing(:neema),
     :chaperone_reviews(:neema, 4),
@@ -366,73 +366,73 @@ test "it agrees when an old screen is reviewed from across a pause, a handover a
 
 test "it agrees when a pairing is ended and made again, before a review and after" with scenarios {
   compare_with_model([
-    :pair_again(:amina),
-    :end_pairing(:amina),
-    :pair_again(:amina),
-    :chaperone_reviews(:amina, 2),
-    :pair_again(:amina),
-    :student_writes(:amina),
-    :student_whispers(:amina),
-    :chaperone_reviews(:amina, 3),
-    :pair_again(:amina),
-    :mentor_writes(:amina, 4),
-    :mentor_writes(:amina, 4),
-    :end_pairing(:amina),
+    :pair_again(:asha),
+    :end_pairing(:asha),
+    :pair_again(:asha),
+    :chaperone_reviews(:asha, 2),
+    :pair_again(:asha),
+    :student_writes(:asha),
+    :student_whispers(:asha),
+    :chaperone_reviews(:asha, 3),
+    :pair_again(:asha),
+    :mentor_writes(:asha, 4),
+    :mentor_writes(:asha, 4),
+    :end_pairing(:asha),
     :pass_time(170),
     :crash,
-    :pair_again(:amina),
+    :pair_again(:asha),
   ])
 }
 
 test "it agrees when holds overlap, and outlast a handover, an ending and a crash" with scenarios {
   compare_with_model([
-    :raise_concern(:amina, false),
-    :mentor_writes(:amina, 3),
-    :raise_concern(:amina, true),
-    :end_pairing(:amina),
+    :raise_concern(:asha, false),
+    :mentor_writes(:asha, 3),
+    :raise_concern(:asha, true),
+    :end_pairing(:asha),
     :raise_concern(:neema, true),
     :hand_over(:neema),
-    :turn_on_hold(:amina),
+    :turn_on_hold(:asha),
     :add_note(:neema),
     :hand_over(:neema),
     :close_concern(:neema),
     :crash,
     :student_writes(:neema),
     :mentor_writes(:neema, 1),
-    :chaperone_looks(:amina),
-    :chaperone_reviews(:amina, 4),
-    :chaperone_looks(:amina),
-    :chaperone_reviews(:amina, 4),
-    :pair_again(:amina),
-    :close_concern(:amina),
-    :turn_on_hold(:amina),
-    :pair_again(:amina),
+    :chaperone_looks(:asha),
+    :chaperone_reviews(:asha, 4),
+    :chaperone_looks(:asha),
+    :chaperone_reviews(:asha, 4),
+    :pair_again(:asha),
+    :close_concern(:asha),
+    :turn_on_hold(:asha),
+    :pair_again(:asha),
     :mentor_writes(:neema, 4),
     :raise_concern(:neema, false),
-    :close_concern(:amina),
+    :close_concern(:asha),
   ])
 }
 
 test "it agrees on when each chaperone was last active, as they swap conversations" with scenarios {
   compare_with_model([
-    :chaperone_whispers(:amina),
-    :chaperone_reviews(:amina, 2),
-    :chaperone_reviews(:amina, 1),
-    :hand_over(:amina),
-    :chaperone_reviews(:amina, 4),
+    :chaperone_whispers(:asha),
+    :chaperone_reviews(:asha, 2),
+    :chaperone_reviews(:asha, 1),
+    :hand_over(:asha),
+    :chaperone_reviews(:asha, 4),
     :chaperone_writes(:neema),
-    :chaperone_whispers(:amina),
-    :student_whispers(:amina),
+    :chaperone_whispers(:asha),
+    :student_whispers(:asha),
     :raise_concern(:neema, false),
     :hand_over(:neema),
-    :hand_over(:amina),
+    :hand_over(:asha),
     :crash,
-    :end_pairing(:amina),
-    :chaperone_writes(:amina),
-    :pair_again(:amina),
+    :end_pairing(:asha),
+    :chaperone_writes(:asha),
+    :pair_again(:asha),
   ])
 }
 
 test "it agrees after weeks in which nobody reviews" with scenarios {
-  compare_with_model(List.filled(6, Step.pass_time(170)) + [Step.chaperone_reviews(:amina, 4)])
+  compare_with_model(List.filled(6, Step.pass_time(170)) + [Step.chaperone_reviews(:asha, 4)])
 }

@@ -22,14 +22,14 @@ test "a coordinator pairs a student with a mentor, and gives them a chaperone"
     office.click("New pair")
     office.type("Student", "nee")
     office.click("Neema, neema@example.com (0 conversations)")
-    office.type("Mentor", "g")
-    office.click("Grace, grace@example.com (1 conversation)")
+    office.type("Mentor", "mar")
+    office.click("Mary, mary@example.com (1 conversation)")
     office.type("Chaperone", "coord")
     office.click("Coordinator, admin@example.com (0 conversations)")
     office.click("Pair them")
     expect office.texts(css("tbody tr")).sorted() == [
-      "Amina Grace Rehema 0 of 6 Caught up Not yet",
-      "Neema Grace Coordinator 0 of 6 Caught up Not yet",
+      "Asha Mary Grace 0 of 6 Caught up Not yet",
+      "Neema Mary Coordinator 0 of 6 Caught up Not yet",
     ]
   })
 }
@@ -65,7 +65,7 @@ test "two students with one name are told apart by their addresses, which only a
 test "the table of pairs shows the address beside a name that two people share, and no other"
     with scenarios, test_tabs {
   play(() => {
-    (asha, admin) = (paired("Asha", "Mary", "Grace"), signed_in("admin"))
+    (asha, admin) = (paired(), signed_in("admin"))
     for login in ["n1", "n2"] {
       _ = pair_up(invited_at(login, "Neema John", :student), asha.mentor, asha.chaperone)
     }
@@ -172,16 +172,15 @@ fn seated(people: [Someone]) -> List<Int> {
 test "a pairing is refused if it's a repeat, or someone doesn't fit their seat" with scenarios {
   play(() => {
     (trio, office, neema) = (paired(), signed_in("admin"), invited("Neema", :student))
-    (amina, grace, rehema) = (trio.student.id, trio.mentor.id, trio.chaperone.id)
-    expect office.send(Server.pairs.add(amina, grace, rehema)) fails e
+    (asha, mary, grace) = (trio.student.id, trio.mentor.id, trio.chaperone.id)
+    expect office.send(Server.pairs.add(asha, mary, grace)) fails e
       and e.message == "Those two are already paired."
-    expect office.send(Server.pairs.add(rehema, grace, rehema)) fails e and e.field == "student_id"
-    expect office.send(Server.pairs.add(neema.id, amina, rehema)) fails e and e.field == "mentor_id"
-    expect office.send(Server.pairs.add(neema.id, grace, grace)) fails e
-      and e.field == "chaperone_id"
+    expect office.send(Server.pairs.add(grace, mary, grace)) fails e and e.field == "student_id"
+    expect office.send(Server.pairs.add(neema.id, asha, grace)) fails e and e.field == "mentor_id"
+    expect office.send(Server.pairs.add(neema.id, mary, mary)) fails e and e.field == "chaperone_id"
 
-    office.send(Server.people.set_disabled(rehema, true))
-    expect office.send(Server.pairs.add(neema.id, grace, rehema)) fails e
+    office.send(Server.people.set_disabled(grace, true))
+    expect office.send(Server.pairs.add(neema.id, mary, grace)) fails e
       and e.field == "chaperone_id"
     expect office.send(Server.pairs.candidates()).chaperones.map(it => it.name) == ["Coordinator"]
   })
@@ -200,24 +199,24 @@ test "an invitation can't be withdrawn from someone who has been paired" with sc
 test "a disabled chaperone is replaced, and the mentor waits for the new one"
     with scenarios, test_tabs {
   play(() => {
-    (trio, zawadi, admin) = (paired(), invited("Zawadi", :coordinator), signed_in("admin"))
+    (trio, joyce, admin) = (paired(), invited("Joyce", :coordinator), signed_in("admin"))
     say_many(trio.mentor, trio, 6)
     admin.send(Server.people.set_disabled(trio.chaperone.id, true))
-    amina = trio.student.client.open_tab("/private/{trio.chaperone.id}")
-    expect amina.has_text(css(".alert"), "Rehema can't sign in") and amina.is_enabled("Send")
+    asha = trio.student.client.open_tab("/private/{trio.chaperone.id}")
+    expect asha.has_text(css(".alert"), "Grace can't sign in") and asha.is_enabled("Send")
 
     office = admin.open_tab("/pairs")
     expect office.is_visible("Chaperone is disabled")
-    office.click("Actions for Amina and Grace")
+    office.click("Actions for Asha and Mary")
     office.click("Change the chaperone…")
-    office.type("New chaperone", "z")
-    office.click("Zawadi, zawadi@example.com (0 conversations)")
+    office.type("New chaperone", "j")
+    office.click("Joyce, joyce@example.com (0 conversations)")
     office.click("Hand over")
     expect open_conversation(trio.mentor, trio)
-      .is_visible("Zawadi has taken over from Rehema as chaperone.")
-    expect say(trio.mentor, trio, "Hello?") fails e and e.message.contains("when Zawadi catches up")
+      .is_visible("Joyce has taken over from Grace as chaperone.")
+    expect say(trio.mentor, trio, "Hello?") fails e and e.message.contains("when Joyce catches up")
 
-    open_conversation(zawadi, trio).click("Mark 6 reviewed, up to here")
+    open_conversation(joyce, trio).click("Mark 6 reviewed, up to here")
     say(trio.mentor, trio, "Hello again")
   })
 }
@@ -226,7 +225,7 @@ test "a student and the coordinator are warned until her chaperone has joined"
     with scenarios, test_tabs {
   (role, is_handed_over) = (each(Role.chaperone, :coordinator), each(false, true))
   play(() => {
-    (other, admin, since) = (paired("Neema", "Grace", "Halima"), signed_in("admin"), checkpoint())
+    (other, admin, since) = (paired("Neema", "Mary", "Halima"), signed_in("admin"), checkpoint())
     admin.send(Server.people.invite("Rehema", "rehema@example.com", role))
     (zawadi, rehema_id) = (invited("Zawadi", :student), id_of(admin, "Rehema"))
     code = mailed_code("rehema", since)
@@ -245,8 +244,8 @@ test "a student and the coordinator are warned until her chaperone has joined"
     phone.click("Send")
     expect phone.is_visible("Not seen yet")
     expect office.texts(css("tbody tr")).sorted() == [
-      "Neema Grace Halima 0 of 6 Caught up Not yet",
-      "Zawadi Grace Rehema 0 of 6 Chaperone hasn't joined Caught up Not yet",
+      "Neema Mary Halima 0 of 6 Caught up Not yet",
+      "Zawadi Mary Rehema 0 of 6 Chaperone hasn't joined Caught up Not yet",
     ]
 
     anonymous().send(Server.reset.set_password(code, "a-password"))
@@ -259,21 +258,21 @@ test "a student and the coordinator are warned until her chaperone has joined"
 test "the old chaperone loses the conversation, and private messages aren't passed on"
     with scenarios {
   play(() => {
-    (trio, zawadi) = (paired(), invited("Zawadi", :chaperone))
-    (amina, rehema) = (trio.student, trio.chaperone)
+    (trio, halima) = (paired(), invited("Halima", :chaperone))
+    (asha, grace) = (trio.student, trio.chaperone)
     say(trio.mentor, trio, "Habari?")
-    whisper(amina, rehema, "For you alone")
+    whisper(asha, grace, "For you alone")
     late_review =
-      Server.reviews.mark(trio.id, transcript(rehema, trio).entries.filter_map(it => it.receipt))
-    signed_in("admin").send(Server.pairs.hand_over(assignment(trio), zawadi.id))
+      Server.reviews.mark(trio.id, transcript(grace, trio).entries.filter_map(it => it.receipt))
+    signed_in("admin").send(Server.pairs.hand_over(assignment(trio), halima.id))
 
-    expect transcript(rehema, trio) fails e and e.kind is :not_found
-    expect rehema.client.send(late_review) fails e and e.kind is :not_found
-    expect threads_of(zawadi).is_empty() and thread_of(zawadi, amina).entries.is_empty()
-    expect threads_of(amina) == ["Zawadi 0", "Rehema 0"] and threads_of(rehema) == ["Amina 1"]
-    expect whisper(amina, rehema, "More") fails e and e.message.contains("no longer your chaperone")
-    expect whisper(rehema, amina, "More") fails e and e.message.contains("no longer Amina's")
-    whisper(amina, zawadi, "Hello")
+    expect transcript(grace, trio) fails e and e.kind is :not_found
+    expect grace.client.send(late_review) fails e and e.kind is :not_found
+    expect threads_of(halima).is_empty() and thread_of(halima, asha).entries.is_empty()
+    expect threads_of(asha) == ["Halima 0", "Grace 0"] and threads_of(grace) == ["Asha 1"]
+    expect whisper(asha, grace, "More") fails e and e.message.contains("no longer your chaperone")
+    expect whisper(grace, asha, "More") fails e and e.message.contains("no longer Asha's")
+    whisper(asha, halima, "Hello")
   })
 }
 
@@ -283,7 +282,7 @@ test "ending a pairing shuts the mentor out, and the student can still write"
     trio = paired()
     say_many(trio.mentor, trio, 6)
     office = signed_in("admin").open_tab("/pairs")
-    office.click("Actions for Amina and Grace")
+    office.click("Actions for Asha and Mary")
     office.click("End the pairing…")
     office.click("End it")
     expect office.is_visible("Ended: 6 waiting")
@@ -293,12 +292,12 @@ test "ending a pairing shuts the mentor out, and the student can still write"
     expect trio.mentor.client.send(Server.inbox.list()).is_empty()
     say(trio.student, trio, "Kwaheri")
     whisper(trio.student, trio.chaperone, "Thank you")
-    rehema = trio.chaperone.client.open_tab("/")
-    expect rehema.texts(css(".conversations a > div"))
-      == ["Amina 7 to read with Grace (ended) 6 of 6 Ended: 6 waiting"]
+    grace = trio.chaperone.client.open_tab("/")
+    expect grace.texts(css(".conversations a > div"))
+      == ["Asha 7 to read with Mary (ended) 6 of 6 Ended: 6 waiting"]
 
     // Nobody is told that the mentor is waiting to write again.
-    expect rehema.texts(css(".stats dd"))[0] == "0"
+    expect grace.texts(css(".stats dd"))[0] == "0"
     for reader in [trio.student, trio.chaperone] {
       expect open_conversation(reader, trio).count(css(".pause, .pace")) == 0
     }
@@ -319,19 +318,19 @@ test "the same two aren't paired again until the mentor's earlier messages are a
     receipts = transcript(trio.chaperone, trio).entries.filter_map(it => it.receipt)
     trio.chaperone.client.send(Server.reviews.mark(trio.id, receipts[..4]))
     refusal =
-      "They can't be paired again until Grace's earlier messages to Amina have been reviewed by"
+      "They can't be paired again until Mary's earlier messages to Asha have been reviewed by"
     for chaperone in [trio.chaperone, halima] {
       expect pair_up(trio.student, trio.mentor, chaperone) fails e
-        and e.message == "{refusal} Rehema."
+        and e.message == "{refusal} Grace."
     }
 
-    _ = pair_up(trio.student, invited("Upendo", :mentor), trio.chaperone)
+    _ = pair_up(trio.student, invited("Ann", :mentor), trio.chaperone)
     _ = pair_up(invited("Neema", :student), trio.mentor, trio.chaperone)
 
     office.send(Server.pairs.hand_over(assignment(trio), halima.id))
     tab = office.open_tab("/pairs")
     tab.click("New pair")
-    for (field, name) in [("Student", "Amina"), ("Mentor", "Grace"), ("Chaperone", "Rehema")] {
+    for (field, name) in [("Student", "Asha"), ("Mentor", "Mary"), ("Chaperone", "Grace")] {
       tab.type(field, name)
       tab.click(css("[role=option]"))
     }
@@ -370,9 +369,9 @@ test "a message that's sent as the pairing ends is either refused, or prevents a
 
 test "a coordinator whose screen is behind doesn't undo another's handover" with scenarios {
   play(() => {
-    (trio, ann, office) = (paired(), invited("Ann", :coordinator), signed_in("admin"))
+    (trio, joyce, office) = (paired(), invited("Joyce", :coordinator), signed_in("admin"))
     as_it_was = assignment(trio)
-    ann.client.send(Server.pairs.hand_over(as_it_was, ann.id))
+    joyce.client.send(Server.pairs.hand_over(as_it_was, joyce.id))
     expect office.send(Server.pairs.hand_over(as_it_was, id_of(office, "Coordinator"))) fails e
       and e.code == "changed_elsewhere"
     expect office.send(Server.pairs.hand_over(assignment(trio), trio.mentor.id)) fails e
@@ -383,26 +382,26 @@ test "a coordinator whose screen is behind doesn't undo another's handover" with
 test "a student keeps her thread with a chaperone whose invitation is withdrawn" with scenarios {
   play(() => {
     (trio, office) = (paired(), signed_in("admin"))
-    office.send(Server.people.invite("Zawadi", "zawadi@example.com", :chaperone))
-    zawadi = id_of(office, "Zawadi")
-    office.send(Server.pairs.hand_over(assignment(trio), zawadi))
-    trio.student.client.send(Server.private_messages.send(zawadi, "Hello?"))
+    office.send(Server.people.invite("Halima", "halima@example.com", :chaperone))
+    halima = id_of(office, "Halima")
+    office.send(Server.pairs.hand_over(assignment(trio), halima))
+    trio.student.client.send(Server.private_messages.send(halima, "Hello?"))
     office.send(Server.pairs.hand_over(assignment(trio), trio.chaperone.id))
-    office.send(Server.people.withdraw(zawadi))
-    expect threads_of(trio.student) == ["Rehema 0", "Zawadi 0"]
-    expect office.send(Server.pairs.candidates()).chaperones.all(it => it.id != zawadi)
+    office.send(Server.people.withdraw(halima))
+    expect threads_of(trio.student) == ["Grace 0", "Halima 0"]
+    expect office.send(Server.pairs.candidates()).chaperones.all(it => it.id != halima)
   })
 }
 
 test "a coordinator who has handed over her last conversation still finds a private message"
     with scenarios, test_tabs {
   play(() => {
-    (trio, ann) = (paired(), invited("Ann", :coordinator))
-    signed_in("admin").send(Server.pairs.hand_over(assignment(trio), ann.id))
-    whisper(trio.student, ann, "She asked for my number")
+    (trio, joyce) = (paired(), invited("Joyce", :coordinator))
+    signed_in("admin").send(Server.pairs.hand_over(assignment(trio), joyce.id))
+    whisper(trio.student, joyce, "She asked for my number")
     signed_in("admin").send(Server.pairs.hand_over(assignment(trio), trio.chaperone.id))
 
-    tab = ann.client.open_tab("/")  // where the mail about it leads
-    expect tab.texts(css(".threads .line")) == ["Amina 1 new"]
+    tab = joyce.client.open_tab("/")  // where the mail about it leads
+    expect tab.texts(css(".threads .line")) == ["Asha 1 new"]
   })
 }

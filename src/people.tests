@@ -8,68 +8,68 @@ test "a coordinator invites someone, renames them and disables them" with scenar
   play(() => {
     (office, since) = (signed_in("admin").open_tab("/people"), checkpoint())
     office.click("Invite someone")
-    office.type("Their name", "Grace")
-    office.type("Their email", "grace@example.com")
+    office.type("Their name", "Mary")
+    office.type("Their email", "mary@example.com")
     office.type("Their role", "mentor")
     office.click("Send invitation")
-    expect office.texts(css("tbody tr"))[1] == "G Grace grace@example.com Mentor Invited"
-    anonymous().send(Server.reset.set_password(mailed_code("grace", since), "a-password"))
+    expect office.texts(css("tbody tr"))[1] == "M Mary mary@example.com Mentor Invited"
+    anonymous().send(Server.reset.set_password(mailed_code("mary", since), "a-password"))
 
-    grace = signed_in("grace")
+    mary = signed_in("mary")
     office.reload()
-    office.click("Actions for Grace")
+    office.click("Actions for Mary")
     office.click("Rename")
-    office.type("Their name", "Grace Mushi")
+    office.type("Their name", "Mary Mushi")
     office.click("Save")
-    expect grace.send(Server.account.me())
-      == account.Me { name: "Grace Mushi", role: :mentor, has_conversations: false }
+    expect mary.send(Server.account.me())
+      == account.Me { name: "Mary Mushi", role: :mentor, has_conversations: false }
 
-    office.click("Actions for Grace Mushi")
+    office.click("Actions for Mary Mushi")
     office.click("Disable…")
     office.click("Disable")
-    expect office.texts(css("tbody tr"))[1] == "GM Grace Mushi grace@example.com Mentor Disabled"
-    expect grace.send(Server.account.me()) fails e and e.kind is :signed_out
+    expect office.texts(css("tbody tr"))[1] == "MM Mary Mushi mary@example.com Mentor Disabled"
+    expect mary.send(Server.account.me()) fails e and e.kind is :signed_out
   })
 }
 
 test "a second invitation can't change a role, unless the first is withdrawn" with scenarios {
   play(() => {
     office = signed_in("admin")
-    office.send(Server.people.invite("Grace", "grace@example.com", :mentor))
-    office.send(Server.people.invite("Grace", "grace@example.com", :mentor))
-    as_chaperone = Server.people.invite("Grace", "grace@example.com", :chaperone)
+    office.send(Server.people.invite("Sam", "sam@example.com", :mentor))
+    office.send(Server.people.invite("Sam", "sam@example.com", :mentor))
+    as_chaperone = Server.people.invite("Sam", "sam@example.com", :chaperone)
     expect office.send(as_chaperone) fails e
       and e.message == "That address has already been invited as a mentor."
-    office.send(Server.people.withdraw(id_of(office, "Grace")))
+    office.send(Server.people.withdraw(id_of(office, "Sam")))
     office.send(as_chaperone)
   })
 }
 
 test "only a coordinator sees or changes accounts" with scenarios {
   play(() => {
-    ann = invited("Ann", each(:student, :mentor, :chaperone))
-    expect ann.client.send(Server.people.list()) fails e and e.kind is :forbidden
-    expect ann.client.send(Server.people.invite("Bo", "bo@example.com", :student)) fails e
+    sam = invited("Sam", each(:student, :mentor, :chaperone))
+    expect sam.client.send(Server.people.list()) fails e and e.kind is :forbidden
+    expect sam.client.send(Server.people.invite("Bo", "bo@example.com", :student)) fails e
       and e.kind is :forbidden
-    expect ann.client.send(Server.people.rename(ann.id, Edit.of("Ann", "Rehema"))) fails e
+    expect sam.client.send(Server.people.rename(sam.id, Edit.of("Sam", "Grace"))) fails e
       and e.kind is :forbidden
   })
 }
 
 test "a coordinator can disable another, even the first, but not herself" with scenarios {
   play(() => {
-    (ann, first) = (invited("Ann", :coordinator), signed_in("admin"))
-    ann.client.send(Server.people.set_disabled(id_of(first, "Coordinator"), true))
+    (joyce, first) = (invited("Joyce", :coordinator), signed_in("admin"))
+    joyce.client.send(Server.people.set_disabled(id_of(first, "Coordinator"), true))
     expect first.send(Server.people.list()) fails e and e.kind is :signed_out
-    expect ann.client.send(Server.people.set_disabled(ann.id, true)) fails e
+    expect joyce.client.send(Server.people.set_disabled(joyce.id, true)) fails e
       and e.kind is :forbidden
   })
 }
 
 test "inviting someone who already has an account says so" with scenarios {
   play(() => {
-    _ = invited("Grace", :mentor)
-    expect signed_in("admin").send(Server.people.invite("G", "grace@example.com", :student)) fails e
+    _ = invited("Mary", :mentor)
+    expect signed_in("admin").send(Server.people.invite("M", "mary@example.com", :student)) fails e
       and e.message == "That name or email address already has an account."
   })
 }

@@ -13,7 +13,7 @@ test "a student writes privately while her conversation is paused, and her chape
   play(() => {
     trio = paired()
     say_many(trio.mentor, trio, 6)
-    expect threads_of(trio.student) == ["Rehema 0"] and threads_of(trio.chaperone).is_empty()
+    expect threads_of(trio.student) == ["Grace 0"] and threads_of(trio.chaperone).is_empty()
     whisper(trio.student, trio.chaperone, "She asked for my number")
     whisper(trio.chaperone, trio.student, "Thank you for telling me")
     expect thread_of(trio.student, trio.chaperone).entries.map(it => (it.is_mine, it.text))
@@ -35,20 +35,20 @@ test "a student can still write privately when a thousand of her messages are un
 
 test "a chaperone's unread threads come first, and a late mark doesn't unread one" {
   play(() => {
-    Trio { student: amina, mentor: grace, chaperone: rehema, .. } = paired()
-    neema = pair_up(invited("Neema", :student), grace, rehema).student
-    for text in ["One", "Two"] { whisper(amina, rehema, text) }
+    Trio { student: asha, mentor: mary, chaperone: grace, .. } = paired()
+    neema = pair_up(invited("Neema", :student), mary, grace).student
+    for text in ["One", "Two"] { whisper(asha, grace, text) }
     wait(1h)
-    whisper(neema, rehema, "Three")
-    expect threads_of(rehema) == ["Neema 1", "Amina 2"]
+    whisper(neema, grace, "Three")
+    expect threads_of(grace) == ["Neema 1", "Asha 2"]
     for through in [99, 0] {
-      rehema.client.send(Server.private_messages.mark_read(neema.id, through))
+      grace.client.send(Server.private_messages.mark_read(neema.id, through))
     }
 
-    expect threads_of(rehema) == ["Amina 2", "Neema 0"]
+    expect threads_of(grace) == ["Asha 2", "Neema 0"]
 
-    whisper(neema, rehema, "Four")
-    expect threads_of(rehema)[0] == "Neema 1" and thread_of(neema, rehema).seen_through == 1
+    whisper(neema, grace, "Four")
+    expect threads_of(grace)[0] == "Neema 1" and thread_of(neema, grace).seen_through == 1
   })
 }
 
@@ -59,8 +59,8 @@ test "nobody else has a way into a thread, or can begin one with a student" {
     others = [
       trio.mentor,
       invited("Neema", :student),
-      invited("Zawadi", :chaperone),
-      invited("Ann", :coordinator),
+      invited("Halima", :chaperone),
+      invited("Joyce", :coordinator),
     ]
     for other in others {
       expect threads_of(other).is_empty()
@@ -79,19 +79,19 @@ test "a private message tops the chaperone's list, and the student sees when it'
     with test_tabs {
   play(() => {
     trio = paired()
-    (amina, rehema) = (open_conversation(trio.student, trio), trio.chaperone.client.open_tab("/"))
-    amina.click("Private messages with Rehema")
-    amina.type("Write privately to Rehema", "She asked for my number")
-    amina.click("Send")
-    expect amina.is_visible("Not seen yet")
-    expect becomes_true(3s, () => rehema.texts(css(".threads .line")) == ["Amina 1 new"])
-    expect rehema.texts(css(".rooms h2")) == ["New private messages", "Closest to stopping first"]
+    (asha, grace) = (open_conversation(trio.student, trio), trio.chaperone.client.open_tab("/"))
+    asha.click("Private messages with Grace")
+    asha.type("Write privately to Grace", "She asked for my number")
+    asha.click("Send")
+    expect asha.is_visible("Not seen yet")
+    expect becomes_true(3s, () => grace.texts(css(".threads .line")) == ["Asha 1 new"])
+    expect grace.texts(css(".rooms h2")) == ["New private messages", "Closest to stopping first"]
 
     wait(1s)
-    rehema.click(css(".threads a"))
-    expect rehema.texts(css(".text")) == ["She asked for my number"]
-    expect becomes_true(3s, () => amina.is_visible("Seen"))
-    expect rehema.texts(css(".rooms h2")) == ["Closest to stopping first", "Private"]
+    grace.click(css(".threads a"))
+    expect grace.texts(css(".text")) == ["She asked for my number"]
+    expect becomes_true(3s, () => asha.is_visible("Seen"))
+    expect grace.texts(css(".rooms h2")) == ["Closest to stopping first", "Private"]
   })
 }
 
@@ -100,12 +100,12 @@ test "links lead both people to their thread, whatever has become of the pairing
   (role, is_ended, is_handed_over) =
     (each(Role.chaperone, :coordinator), each(false, true), each(false, true))
   play(() => {
-    trio = pair_up(invited("Amina", :student), invited("Grace", :mentor), invited("Rehema", role))
+    trio = pair_up(invited("Asha", :student), invited("Mary", :mentor), invited("Rehema", role))
     whisper(trio.student, trio.chaperone, "A secret")
-    (office, zawadi) = (signed_in("admin"), invited("Zawadi", :chaperone))
+    (office, halima) = (signed_in("admin"), invited("Halima", :chaperone))
     if is_ended { office.send(Server.pairs.end(assignment(trio))) }
     if is_handed_over {
-      office.send(Server.pairs.hand_over(assignment(trio), zawadi.id))
+      office.send(Server.pairs.hand_over(assignment(trio), halima.id))
     }
 
     for (reader, other) in [(trio.student, trio.chaperone), (trio.chaperone, trio.student)] {
@@ -121,18 +121,18 @@ test "links lead both people to their thread, whatever has become of the pairing
 test "a message isn't seen in a hidden tab, or from a later page" with test_tabs {
   play(() => {
     trio = paired()
-    rehema = trio.chaperone.client.open_tab("/private/{trio.student.id}")
-    rehema.hide()
+    grace = trio.chaperone.client.open_tab("/private/{trio.student.id}")
+    grace.hide()
     for number in 1..=51 { whisper(trio.student, trio.chaperone, "{number}") }
     wait(5s)
-    rehema.show()
+    grace.show()
     wait(5s)
-    expect threads_of(trio.chaperone) == ["Amina 51"]
-    rehema.click("Earlier messages, some unread")
-    for _ in 0..10 { rehema.scroll_by(css(".log"), 0.0, 400.0) }
+    expect threads_of(trio.chaperone) == ["Asha 51"]
+    grace.click("Earlier messages, some unread")
+    for _ in 0..10 { grace.scroll_by(css(".log"), 0.0, 400.0) }
 
     // The last one was in view on the later page.
-    expect becomes_true(3s, () => threads_of(trio.chaperone) == ["Amina 0"])
+    expect becomes_true(3s, () => threads_of(trio.chaperone) == ["Asha 0"])
   })
 }
 
@@ -141,57 +141,57 @@ test "a mentor's open page is sent nothing when a private message is saved" with
   play(() => {
     trio = paired_at(stage)
 
-    // An ended conversation can't be opened, so Grace is then in another with the same chaperone.
+    // An ended conversation can't be opened, so Mary is then in another with the same chaperone.
     shown = if stage is :ended {
       pair_up(invited("Neema", :student), trio.mentor, trio.chaperone)
     } else {
       copy trio
     }
 
-    grace = open_conversation(trio.mentor, shown)
+    mary = open_conversation(trio.mentor, shown)
     wait(3s)
-    (screen, received) = (grace.screen(), grace.received_text())
+    (screen, received) = (mary.screen(), mary.received_text())
     whisper(trio.student, trio.chaperone, "A secret")
     wait(1s)
     trio.chaperone.client.send(Server.private_messages.mark_read(trio.student.id, 1))
     whisper(trio.chaperone, trio.student, "Asante")
     wait(3s)
-    expect grace.screen() == screen and grace.received_text() == received
+    expect mary.screen() == screen and mary.received_text() == received
     expect not screen.lower_ascii().contains("private")
 
     // A message that's for the mentor does show in both.
     say(shown.student, shown, "Nzuri")
     wait(1s)
-    expect grace.screen() != screen and grace.received_text() != received
+    expect mary.screen() != screen and mary.received_text() != received
   })
 }
 
 test "a private draft isn't stored on the phone, though one to her mentor is" with test_tabs {
   play(() => {
     trio = paired()
-    amina = open_conversation(trio.student, trio)
-    amina.type("Write to Grace", "Habari za leo")
-    amina.hide()
-    expect has_stored(amina, "Habari za leo")
-    amina.show()
-    amina.reload()
-    expect amina.value("Write to Grace") == "Habari za leo"
+    asha = open_conversation(trio.student, trio)
+    asha.type("Write to Mary", "Habari za leo")
+    asha.hide()
+    expect has_stored(asha, "Habari za leo")
+    asha.show()
+    asha.reload()
+    expect asha.value("Write to Mary") == "Habari za leo"
 
-    amina.click("Private messages with Rehema")
-    amina.type("Write privately to Rehema", "She asked for my number")
-    amina.hide()
-    expect not has_stored(amina, "my number")
+    asha.click("Private messages with Grace")
+    asha.type("Write privately to Grace", "She asked for my number")
+    asha.hide()
+    expect not has_stored(asha, "my number")
 
-    amina.show()
+    asha.show()
     next = if each(true, false) {
-      amina.reload()
-      amina
+      asha.reload()
+      asha
     } else {
-      amina.close()
+      asha.close()
       trio.student.client.open_tab("/private/{trio.chaperone.id}")
     }
 
-    expect next.value("Write privately to Rehema") == "" and not next.screen().contains("my number")
+    expect next.value("Write privately to Grace") == "" and not next.screen().contains("my number")
     expect not has_stored(next, "my number")
   })
 }
@@ -201,9 +201,9 @@ test "whoever has the phone next can't go back to a private thread or its draft"
     trio = paired()
     whisper(trio.student, trio.chaperone, "An earlier secret")
     phone = open_conversation(trio.student, trio)
-    phone.click("Private messages with Rehema")
-    expect not phone.title().contains("Rehema")
-    phone.type("Write privately to Rehema", "She asked for my number")
+    phone.click("Private messages with Grace")
+    expect not phone.title().contains("Grace")
+    phone.type("Write privately to Grace", "She asked for my number")
     phone.click("Your account")
     phone.click("Sign out")
     phone.back()

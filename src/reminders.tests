@@ -17,9 +17,9 @@ fn mail_since(since: Checkpoint) -> List<Text> {
 }
 
 const alert =
-  "rehema@example.com: A message is waiting for you. Please read it soon. / https://app.example"
+  "grace@example.com: A message is waiting for you. Please read it soon. / https://app.example"
 
-const paused_and_waiting = "rehema@example.com: A message is waiting for you. Please read it soon. / Paused until you catch up: 1 / Close to pausing: 0 / https://app.example"
+const paused_and_waiting = "grace@example.com: A message is waiting for you. Please read it soon. / Paused until you catch up: 1 / Close to pausing: 0 / https://app.example"
 
 // The alert and a morning mail can have the same text, so this goes by the subject.
 fn alerts_since(since: Checkpoint) -> Int {
@@ -31,7 +31,7 @@ test "a chaperone is mailed each morning while a conversation has stopped or is 
   play(() => {
     full = paired()
     close_by = pair_up(invited("Neema", :student), full.mentor, full.chaperone)
-    easy = pair_up(invited("Upendo", :student), full.mentor, full.chaperone)
+    easy = pair_up(invited("Zawadi", :student), full.mentor, full.chaperone)
     say_many(full.mentor, full, 6)
     say_many(full.mentor, close_by, 4)
     say_many(full.mentor, easy, 3)
@@ -40,7 +40,7 @@ test "a chaperone is mailed each morning while a conversation has stopped or is 
     expect mail_since(since).is_empty()
     wait(20m)
     expect mail_since(since) == [
-      "rehema@example.com: Paused until you catch up: 1 / Close to pausing: 1 / https://app.example",
+      "grace@example.com: Paused until you catch up: 1 / Close to pausing: 1 / https://app.example",
     ]
 
     catch_up(full)
@@ -63,9 +63,9 @@ test "one message brings a warning for three mornings before its week is up, and
     }
 
     closing =
-      "rehema@example.com: Paused until you catch up: 0 / Close to pausing: 1 / https://app.example"
+      "grace@example.com: Paused until you catch up: 0 / Close to pausing: 1 / https://app.example"
     paused =
-      "rehema@example.com: Paused until you catch up: 1 / Close to pausing: 0 / https://app.example"
+      "grace@example.com: Paused until you catch up: 1 / Close to pausing: 0 / https://app.example"
     expect mornings == ["", "", "", "", closing, closing, closing, paused, paused]
   })
 }
@@ -73,17 +73,17 @@ test "one message brings a warning for three mornings before its week is up, and
 test "the morning mail goes to whoever is chaperone now, and goes on when the pairing ends" {
   play(() => {
     (trio, office) = (paired_at(:paused_at_six), signed_in("admin"))
-    successor = invited("Zawadi", each(:chaperone, :coordinator))
+    successor = invited("Rehema", each(:chaperone, :coordinator))
     office.send(Server.pairs.hand_over(assignment(trio), successor.id))
     since = checkpoint()
     wait(24h)
     expect mail_since(since) == [
-      "zawadi@example.com: Paused until you catch up: 1 / Close to pausing: 0 / https://app.example",
+      "rehema@example.com: Paused until you catch up: 1 / Close to pausing: 0 / https://app.example",
     ]
 
     office.send(Server.pairs.end(assignment(trio)))
     wait(24h)
-    expect mail_since(since)[1..] == ["zawadi@example.com: {one_ended}"]
+    expect mail_since(since)[1..] == ["rehema@example.com: {one_ended}"]
 
     catch_up(Trio { ..trio, chaperone: successor })
     say_many(trio.student, trio, 6)
@@ -104,14 +104,14 @@ test "an ended conversation brings the mail on the mornings that it would have i
       since = checkpoint()
       wait(24h)
       expect mail_since(since).join(" and ")
-        == if morning >= first_morning { "rehema@example.com: {one_ended}" } else { "" }
+        == if morning >= first_morning { "grace@example.com: {one_ended}" } else { "" }
     }
   })
 }
 
 test "an unread private message brings a mail each morning, even after a handover, until it's read" {
   play(() => {
-    (trio, halima) = (paired(), invited("Halima", each(:chaperone, :coordinator)))
+    (trio, rehema) = (paired(), invited("Rehema", each(:chaperone, :coordinator)))
     wait(3h)
     monday = checkpoint()
     whisper(trio.student, trio.chaperone, "She asked for my number")
@@ -121,7 +121,7 @@ test "an unread private message brings a mail each morning, even after a handove
     wait(20m)
     expect mail_since(tuesday) == [alert] and alerts_since(tuesday) == 0
 
-    signed_in("admin").send(Server.pairs.hand_over(assignment(trio), halima.id))
+    signed_in("admin").send(Server.pairs.hand_over(assignment(trio), rehema.id))
     say(trio.mentor, trio, "The mentor goes on writing")
     wednesday = checkpoint()
     wait(24h)
@@ -255,7 +255,7 @@ test "a run of private messages sends the chaperone one mail, which gives nothin
 
 test "the mail that's waiting for a disabled chaperone doesn't hold up another's" {
   play(() => {
-    (stuck, other) = (paired("Neema", "Upendo", "Zawadi"), paired())
+    (stuck, other) = (paired("Neema", "Ann", "Halima"), paired())
     set_obstacle(:disabled, stuck.chaperone.id, true)
     whisper(stuck.student, stuck.chaperone, "Hello?")
     wait(24h)

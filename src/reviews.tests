@@ -48,7 +48,7 @@ test "a review doesn't cover what came after her screen was drawn, even if it's 
     review(trio, seen)
     shown = transcript(trio.student, trio).progress
     expect waiting(trio) == 1 and shown.unreviewed == 2 and shown.first_unreviewed == 3
-    expect shown.last_review?.chaperone == "Rehema"
+    expect shown.last_review?.chaperone == "Grace"
   })
 }
 
@@ -109,7 +109,7 @@ test "only the chaperone is sent receipts, and nobody else can use one" {
       expect other.client.send(marking) fails e and e.kind is :forbidden
     }
 
-    expect invited("Zawadi", :chaperone).client.send(marking) fails e and e.kind is :not_found
+    expect invited("Halima", :chaperone).client.send(marking) fails e and e.kind is :not_found
   })
 }
 
@@ -139,20 +139,19 @@ test "a chaperone marks how far she has got, and the mentor sees it and can go o
   play(() => {
     trio = paired()
     say_many(trio.mentor, trio, 6)
-    (rehema, grace) =
-      (open_conversation(trio.chaperone, trio), open_conversation(trio.mentor, trio))
-    expect log_of(grace)[0] == "Rehema will review from here" and grace.is_disabled("Send")
-    expect grace.count(css("button.review")) == 0
+    (grace, mary) = (open_conversation(trio.chaperone, trio), open_conversation(trio.mentor, trio))
+    expect log_of(mary)[0] == "Grace will review from here" and mary.is_disabled("Send")
+    expect mary.count(css("button.review")) == 0
 
-    rehema.click("Mark 4 reviewed, up to here")
-    expect becomes_true(3s, () => grace.is_enabled("Send"))
-    expect log_of(grace) == ["1", "2", "3", "4", "Rehema has reviewed up to here", "5", "6"]
-    expect grace.texts(css(".pace .meter")) == ["2 of 6"]
+    grace.click("Mark 4 reviewed, up to here")
+    expect becomes_true(3s, () => mary.is_enabled("Send"))
+    expect log_of(mary) == ["1", "2", "3", "4", "Grace has reviewed up to here", "5", "6"]
+    expect mary.texts(css(".pace .meter")) == ["2 of 6"]
 
     wait(1s)
-    rehema.click("Mark 2 reviewed, up to here")
-    expect log_of(rehema).last() == "Rehema has reviewed up to here"
-    expect rehema.count(css("button.review")) == 0
+    grace.click("Mark 2 reviewed, up to here")
+    expect log_of(grace).last() == "Grace has reviewed up to here"
+    expect grace.count(css("button.review")) == 0
   })
 }
 
@@ -160,12 +159,12 @@ test "a message that overtakes her press stays unreviewed" with test_tabs {
   play(() => {
     trio = paired()
     say_many(trio.mentor, trio, 2)
-    rehema = open_conversation(trio.chaperone, trio)
-    rehema.set_network(each(:late_request(1s), :lost_reply(1), :repeat(5s)))
-    rehema.click("Mark 2 reviewed, up to here")
+    grace = open_conversation(trio.chaperone, trio)
+    grace.set_network(each(:late_request(1s), :lost_reply(1), :repeat(5s)))
+    grace.click("Mark 2 reviewed, up to here")
     say(trio.mentor, trio, "Slipped in")
     wait(10s)
-    expect log_of(rehema) == ["1", "2", "Rehema has reviewed up to here", "Slipped in"]
+    expect log_of(grace) == ["1", "2", "Grace has reviewed up to here", "Slipped in"]
   })
 }
 
@@ -173,12 +172,12 @@ test "a page that begins past her place offers no review" with test_tabs {
   play(() => {
     trio = paired()
     say_many(trio.student, trio, 52)
-    rehema = open_conversation(trio.chaperone, trio)
-    expect rehema.count(css("button.review")) == 50
-    rehema.click("Later messages")
-    expect log_of(rehema) == ["51", "52"] and rehema.count(css("button.review")) == 0
-    rehema.click("Go to where you left off, to carry on reviewing")
-    expect is_in_view(rehema, css(".text", text: "1"))
+    grace = open_conversation(trio.chaperone, trio)
+    expect grace.count(css("button.review")) == 50
+    grace.click("Later messages")
+    expect log_of(grace) == ["51", "52"] and grace.count(css("button.review")) == 0
+    grace.click("Go to where you left off, to carry on reviewing")
+    expect is_in_view(grace, css(".text", text: "1"))
   })
 }
 
@@ -186,15 +185,15 @@ test "her browser is sent the receipts of the page that it shows, and no others"
   play(() => {
     trio = paired()
     say_many(trio.student, trio, 52)
-    rehema = trio.chaperone.client.open_tab("/")
+    grace = trio.chaperone.client.open_tab("/")
     say(trio.mentor, trio, "The newest")
-    expect becomes_true(3s, () => rehema.is_visible("53 to read"))
+    expect becomes_true(3s, () => grace.is_visible("53 to read"))
     (first_page, second_page) = (on_screen(trio), on_screen(trio, start: 51))
     expect first_page.size == 50 and second_page.size == 3
-    expect not (first_page + second_page).any(receipt => rehema.received_text().contains(receipt))
+    expect not (first_page + second_page).any(receipt => grace.received_text().contains(receipt))
 
-    rehema.click("Read Amina and Grace")
-    received = rehema.received_text()
+    grace.click("Read Asha and Mary")
+    received = grace.received_text()
     expect first_page.all(receipt => received.contains(receipt))
     expect not second_page.any(receipt => received.contains(receipt))
   })
@@ -209,14 +208,14 @@ test "her log opens at her place, and stays there when more arrive" with test_ta
     trio = paired()
     say_many(trio.student, trio, 40)
     review(trio, on_screen(trio)[..15])
-    rehema = open_conversation(trio.chaperone, trio)
-    rehema.resize(each(390, 1280), 700)
-    rehema.reload()
+    grace = open_conversation(trio.chaperone, trio)
+    grace.resize(each(390, 1280), 700)
+    grace.reload()
     say(trio.mentor, trio, "The newest")
-    expect becomes_true(3s, () => log_of(rehema).last() == "The newest")
-    expect is_in_view(rehema, css(".text", text: "16"))
-    expect not is_in_view(rehema, "Mark 26 reviewed, up to here")
-    expect not rehema.overflows_horizontally(css(".log"))
+    expect becomes_true(3s, () => log_of(grace).last() == "The newest")
+    expect is_in_view(grace, css(".text", text: "16"))
+    expect not is_in_view(grace, "Mark 26 reviewed, up to here")
+    expect not grace.overflows_horizontally(css(".log"))
   })
 }
 
@@ -224,24 +223,24 @@ test "her log opens at her place, and stays there when more arrive" with test_ta
 fn caught_up_on_phone(trio: Trio) -> BrowserTab {
   say_many(trio.student, trio, 60)
   catch_up(trio)
-  rehema = open_conversation(trio.chaperone, trio)
-  rehema.resize(390, 900)
-  rehema.reload()
-  rehema
+  grace = open_conversation(trio.chaperone, trio)
+  grace.resize(390, 900)
+  grace.reload()
+  grace
 }
 
 test "her log doesn't jump past what arrived while her phone was locked" with test_tabs {
   play(() => {
     trio = paired()
-    rehema = caught_up_on_phone(trio)
-    rehema.scroll_by(css(".log"), 0.0, -1_500.0)
-    rehema.hide()
+    grace = caught_up_on_phone(trio)
+    grace.scroll_by(css(".log"), 0.0, -1_500.0)
+    grace.hide()
     say(trio.mentor, trio, "Send me a photo")
     say_many(trio.student, trio, 44)
-    rehema.show()
-    expect becomes_true(3s, () => log_of(rehema).has("Send me a photo"))
+    grace.show()
+    expect becomes_true(3s, () => log_of(grace).has("Send me a photo"))
     wait(1s)
-    expect not has_scrolled_past(rehema, css(".text", text: "Send me a photo"))
+    expect not has_scrolled_past(grace, css(".text", text: "Send me a photo"))
   })
 }
 

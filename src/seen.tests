@@ -16,7 +16,7 @@ const about_fees: MessageText =
 
 // The writer and the reader.
 fn two_people(reader_is_student: Bool = false) -> (Someone, Someone) {
-  trio = paired("Asha", "Mary", "Grace")
+  trio = paired()
   if reader_is_student { (trio.chaperone, trio.student) } else { (trio.student, trio.chaperone) }
 }
 

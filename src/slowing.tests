@@ -96,7 +96,7 @@ test "the minute is for all of her conversations or threads together" {
   kind = each(Kind.conversation, :private)
   play(() => {
     first = kind.used_up()
-    second = pair_up(first.student, invited("Upendo", :mentor), invited("Zawadi", :chaperone))
+    second = pair_up(first.student, invited("Ann", :mentor), invited("Halima", :chaperone))
     wait(1m)
     kind.send(second, "Habari?")
     wait(20s)
@@ -158,20 +158,20 @@ test "her page sends a message by itself within a minute, once, and never stores
   play(() => {
     trio = kind.used_up()
     wait(20s)
-    amina = ask_for_help(kind, trio)
+    asha = ask_for_help(kind, trio)
     kind.other().send(trio, "This isn't slowed")
-    amina.hide()
-    expect not has_stored(amina, "help me")
+    asha.hide()
+    expect not has_stored(asha, "help me")
 
-    amina.show()
+    asha.show()
     for pause in [41s, 3m] {
       wait(pause)
       expect kind.received(trio) == ["Please help me"]
-      expect is_done(amina) and not has_stored(amina, "help me")
+      expect is_done(asha) and not has_stored(asha, "help me")
     }
 
-    amina.reload()
-    expect is_done(amina)
+    asha.reload()
+    expect is_done(asha)
   })
 }
 
@@ -179,11 +179,11 @@ test "a draft comes back after a reload, though the message before it had to wai
   set_time_limit(3m)
   play(() => {
     trio = Kind.conversation.used_up()
-    amina = ask_for_help(:conversation, trio)
+    asha = ask_for_help(:conversation, trio)
     wait(61s)
-    amina.type(css("textarea"), "draft two")
-    amina.reload()
-    expect draft(amina) == "draft two" and not amina.is_visible("Dismiss")
+    asha.type(css("textarea"), "draft two")
+    asha.reload()
+    expect draft(asha) == "draft two" and not asha.is_visible("Dismiss")
     expect Kind.conversation.received(trio) == ["Please help me"]
   })
 }
@@ -193,19 +193,19 @@ test "it goes to the right place if she looks at another screen meanwhile" with 
   (kind, is_back_in_time) = (each(Kind.conversation, :private), each(true, false))
   play(() => {
     trio = kind.used_up()
-    amina = ask_for_help(kind, trio)
-    amina.click(kind.other().link())
-    expect is_done(amina)
+    asha = ask_for_help(kind, trio)
+    asha.click(kind.other().link())
+    expect is_done(asha)
     if is_back_in_time {
-      amina.back()
-      expect is_waiting(amina)
+      asha.back()
+      expect is_waiting(asha)
     }
 
     wait(61s)
     expect kind.received(trio) == ["Please help me"] and kind.other().received(trio).is_empty()
-    expect is_done(amina)
-    amina.click(kind.link())
-    expect is_done(amina) and not has_stored(amina, "help me")
+    expect is_done(asha)
+    asha.click(kind.link())
+    expect is_done(asha) and not has_stored(asha, "help me")
   })
 }
 
@@ -214,15 +214,15 @@ test "it waits again if a script takes its turn, and is saved once if a reply is
   set_time_limit(3m)
   play(() => {
     trio = Kind.private.used_up()
-    amina = ask_for_help(:private, trio)
-    amina.set_network(:late_request(1500ms))
+    asha = ask_for_help(:private, trio)
+    asha.set_network(:late_request(1500ms))
     wait(60s + 500ms)
     Kind.private.send(trio, "Script")
     wait(10s)
-    expect is_waiting(amina)
-    amina.set_network(:lost_reply(1))
+    expect is_waiting(asha)
+    asha.set_network(:lost_reply(1))
     wait(3m)
-    expect Kind.private.received(trio) == ["Script", "Please help me"] and is_done(amina)
+    expect Kind.private.received(trio) == ["Script", "Please help me"] and is_done(asha)
   })
 }
 
@@ -232,25 +232,25 @@ test "if it can't go after all, she's told, and still has the text" with test_ta
     each((Kind.private, true), (Kind.private, false), (Kind.conversation, false))
   play(() => {
     trio = kind.used_up()
-    amina = ask_for_help(kind, trio)
+    asha = ask_for_help(kind, trio)
     if is_handed_over {
       signed_in("admin")
-        .send(Server.pairs.hand_over(assignment(trio), invited("Zawadi", :chaperone).id))
+        .send(Server.pairs.hand_over(assignment(trio), invited("Halima", :chaperone).id))
     } else {
-      amina.set_network(:offline)
+      asha.set_network(:offline)
     }
 
     wait(2m)
-    expect draft(amina) == "Please help me" and not amina.screen().contains(promise)
-    expect amina.is_visible("Dismiss") and not has_stored(amina, "help me")
+    expect draft(asha) == "Please help me" and not asha.screen().contains(promise)
+    expect asha.is_visible("Dismiss") and not has_stored(asha, "help me")
     if is_handed_over {
-      expect amina.screen().contains("Not sent: Rehema is no longer your chaperone")
+      expect asha.screen().contains("Not sent: Grace is no longer your chaperone")
       return
     }
 
-    amina.set_network(:ok)
-    amina.click("Send")
-    expect kind.received(trio) == ["Please help me"] and is_done(amina)
+    asha.set_network(:ok)
+    asha.click("Send")
+    expect kind.received(trio) == ["Please help me"] and is_done(asha)
   })
 }
 
@@ -259,25 +259,25 @@ test "a second message goes from a hidden tab, and a third leaves no trace if sh
   set_time_limit(3m)
   play(() => {
     trio = Kind.private.used_up()
-    amina = ask_for_help(:private, trio)
+    asha = ask_for_help(:private, trio)
     wait(61s)
-    amina.type(css("textarea"), "Are you there?")
-    amina.click("Send")
-    amina.hide()
+    asha.type(css("textarea"), "Are you there?")
+    asha.click("Send")
+    asha.hide()
     wait(61s)
-    amina.show()
-    expect Kind.private.received(trio) == ["Please help me", "Are you there?"] and is_done(amina)
+    asha.show()
+    expect Kind.private.received(trio) == ["Please help me", "Are you there?"] and is_done(asha)
 
-    amina.type(css("textarea"), "A secret")
-    amina.click("Send")
-    amina.click("Your account")
-    amina.click("Sign out")
+    asha.type(css("textarea"), "A secret")
+    asha.click("Send")
+    asha.click("Your account")
+    asha.click("Sign out")
     for _ in 0..2 {
-      expect not amina.screen().contains("secret") and not has_stored(amina, "secret")
+      expect not asha.screen().contains("secret") and not has_stored(asha, "secret")
       wait(2m)
     }
 
-    expect amina.is_visible("Karibu")
+    expect asha.is_visible("Karibu")
   })
 }
 

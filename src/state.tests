@@ -1,13 +1,13 @@
 // These tests break each rule in rules.stet on purpose. The mutations never do, so nothing else
 // would notice if a rule were weakened or removed.
 
-const trio = Conversation { student_id: "amina", mentor_id: "grace", chaperone_id: "rehema" }
+const trio = Conversation { student_id: "asha", mentor_id: "mary", chaperone_id: "grace" }
 
 fn sample_state() -> State {
   var sample = State {}
-  sample.people.insert("amina", Person { name: "Amina", role: :student })
-  sample.people.insert("grace", Person { name: "Grace", role: :mentor })
-  sample.people.insert("rehema", Person { name: "Rehema", role: :chaperone })
+  sample.people.insert("asha", Person { name: "Asha", role: :student })
+  sample.people.insert("mary", Person { name: "Mary", role: :mentor })
+  sample.people.insert("grace", Person { name: "Grace", role: :chaperone })
   sample.people.insert("office", Person { name: "Office", role: :coordinator })
   sample.people.insert("neema", Person { name: "Neema", role: :student })
   sample.conversations.insert("c", trio)
@@ -29,19 +29,19 @@ fn is_allowed(
 }
 
 test "only a coordinator changes people or pairs" {
-  renamed = Person { name: "Rehema", role: :mentor }
-  expect is_allowed("office", db => db.people.put("grace", renamed))
-  expect not is_allowed(each("grace", "rehema"), db => db.people.put("grace", renamed))
+  renamed = Person { name: "Grace", role: :mentor }
+  expect is_allowed("office", db => db.people.put("mary", renamed))
+  expect not is_allowed(each("mary", "grace"), db => db.people.put("mary", renamed))
 
   another = Conversation { ..trio, student_id: "neema" }
   expect is_allowed("office", db => db.conversations.put("d", another))
-  expect not is_allowed(each("grace", "rehema"), db => db.conversations.put("d", another))
+  expect not is_allowed(each("mary", "grace"), db => db.conversations.put("d", another))
 }
 
 test "nobody is ever removed, or changes role" {
-  promoted = Person { name: "Grace", role: :chaperone }
-  expect not is_allowed("office", db => db.people.put("grace", promoted))
-  expect not is_allowed("office", db => db.people.remove(each("amina", "grace", "rehema", "neema")))
+  promoted = Person { name: "Mary", role: :chaperone }
+  expect not is_allowed("office", db => db.people.put("mary", promoted))
+  expect not is_allowed("office", db => db.people.remove(each("asha", "mary", "grace", "neema")))
 }
 
 test "a conversation keeps its pair, and is never reopened" {
@@ -53,18 +53,18 @@ test "a conversation keeps its pair, and is never reopened" {
   ended.conversations.put("c", Conversation { ..trio, is_ended: true })
   expect not is_allowed("office", ended, db => db.conversations.put("c", trio))
   expect not is_allowed(
-    "grace",
+    "mary",
     ended,
-    db => db.messages.put(("c", 1), message_from("grace", :mentor)),
+    db => db.messages.put(("c", 1), message_from("mary", :mentor)),
   )
 }
 
 test "a conversation has a student, a mentor and a chaperone" {
   unfit = each(
-    Conversation { student_id: "rehema", mentor_id: "grace", chaperone_id: "office" },
-    Conversation { student_id: "neema", mentor_id: "amina", chaperone_id: "rehema" },
-    Conversation { student_id: "neema", mentor_id: "grace", chaperone_id: "grace" },
-    Conversation { student_id: "neema", mentor_id: "grace", chaperone_id: "nobody" },
+    Conversation { student_id: "grace", mentor_id: "mary", chaperone_id: "office" },
+    Conversation { student_id: "neema", mentor_id: "asha", chaperone_id: "grace" },
+    Conversation { student_id: "neema", mentor_id: "mary", chaperone_id: "mary" },
+    Conversation { student_id: "neema", mentor_id: "mary", chaperone_id: "nobody" },
   )
   expect not is_allowed("office", db => db.conversations.put("d", unfit))
 }
@@ -73,30 +73,30 @@ fn message_from(author_id: Str, voice: Voice, sent_at: Moment = Moment.epoch()) 
   Message { author_id, voice, text: "Habari", sent_at, receipt: "r" }
 }
 
-// The sample, once Grace has sent this many messages.
+// The sample, once Mary has sent this many messages.
 fn with_waiting(count: Int) -> State {
   var sample = sample_state()
   for number in 1..=count {
-    sample.messages.insert(("c", number), message_from("grace", :mentor))
+    sample.messages.insert(("c", number), message_from("mary", :mentor))
   }
 
   sample
 }
 
 test "a message only ever changes by being reviewed" {
-  edited = Message { ..message_from("grace", :mentor), text: "Nothing" }
-  user = each("grace", "rehema", "office")
+  edited = Message { ..message_from("mary", :mentor), text: "Nothing" }
+  user = each("mary", "grace", "office")
   expect not is_allowed(user, with_waiting(1), db => db.messages.put(("c", 1), edited))
   expect not is_allowed(user, with_waiting(1), db => db.messages.remove(("c", 1)))
 }
 
 test "nobody writes as someone else, or in another's conversation" {
-  expect is_allowed("amina", db => db.messages.put(("c", 1), message_from("amina", :student)))
+  expect is_allowed("asha", db => db.messages.put(("c", 1), message_from("asha", :student)))
   (user, forged) = each(
-    ("grace", message_from("amina", :mentor)),
-    ("grace", message_from("grace", :student)),
-    ("grace", message_from("grace", :mentor, Moment.epoch() + 1h)),
-    ("grace", message_from("grace", :office)),
+    ("mary", message_from("asha", :mentor)),
+    ("mary", message_from("mary", :student)),
+    ("mary", message_from("mary", :mentor, Moment.epoch() + 1h)),
+    ("mary", message_from("mary", :office)),
     ("neema", message_from("neema", :student)),
   )
   expect not is_allowed(user, db => db.messages.put(("c", 1), forged))
@@ -104,9 +104,9 @@ test "nobody writes as someone else, or in another's conversation" {
 
 test "a mentor never has more than six unreviewed messages, even from one change" {
   (earlier, added) = (each(0..=6), each(1..=7))
-  is_saved = is_allowed("grace", with_waiting(earlier), db => {
+  is_saved = is_allowed("mary", with_waiting(earlier), db => {
     for i in 1..=added {
-      db.messages.insert(("c", earlier + i), message_from("grace", :mentor))
+      db.messages.insert(("c", earlier + i), message_from("mary", :mentor))
     }
   })
 
@@ -116,25 +116,24 @@ test "a mentor never has more than six unreviewed messages, even from one change
 test "a mentor can't send once a message has waited a week" {
   (wait, expected) = each((168h - 1ms, true), (168h, false))
   now = Moment.epoch() + wait
-  next = message_from("grace", :mentor, now)
-  expect is_allowed("grace", with_waiting(1), now, db => db.messages.put(("c", 2), next))
-    == expected
+  next = message_from("mary", :mentor, now)
+  expect is_allowed("mary", with_waiting(1), now, db => db.messages.put(("c", 2), next)) == expected
 }
 
 test "two people aren't paired again while the mentor's messages are unreviewed" {
   var ended = with_waiting(1)
   ended.conversations.put("c", Conversation { ..trio, is_ended: true })
-  again = Conversation { ..trio, chaperone_id: each("rehema", "office") }
+  again = Conversation { ..trio, chaperone_id: each("grace", "office") }
   expect not is_allowed("office", ended, db => db.conversations.put("d", again))
 
   // A pair from before this rule goes on.
   var older = copy ended
   older.conversations.put("d", trio)
-  expect is_allowed("grace", older, db => db.messages.put(("d", 1), message_from("grace", :mentor)))
+  expect is_allowed("mary", older, db => db.messages.put(("d", 1), message_from("mary", :mentor)))
   expect is_allowed("office", older, db => db.conversations.put("d", again))
 
-  review(edit ended, 1, "rehema")
-  ended.messages.insert(("c", 2), message_from("amina", :student))
+  review(edit ended, 1, "grace")
+  ended.messages.insert(("c", 2), message_from("asha", :student))
   expect is_allowed("office", ended, db => db.conversations.put("d", again))
 }
 
@@ -142,12 +141,12 @@ test "past a day's allowance of either kind, nobody sends more than a message a 
   // The epoch is 03:00 in Tanzania, so the next day begins 21 hours later.
   last = Moment.epoch() + each(0s, 21h - 30s)
   (earlier, gap, added) = (each(1_999, 2_000), each(30s - 1ms, 30s, 1m - 1ms, 1m), each(1, 2))
-  (was_private, is_private, user) = (each(true, false), each(true, false), each("amina", "rehema"))
+  (was_private, is_private, user) = (each(true, false), each(true, false), each("asha", "grace"))
   var before = sample_state()
-  for number in 1..=earlier { write(edit before, "amina", was_private, number, last) }
+  for number in 1..=earlier { write(edit before, "asha", was_private, number, last) }
 
   now = last + gap
-  is_counted = now < Moment.epoch() + 21h and is_private == was_private and user == "amina"
+  is_counted = now < Moment.epoch() + 21h and is_private == was_private and user == "asha"
   is_over = is_counted and earlier + added > 2_000 and (gap < 1m or added > 1)
   is_saved = is_allowed(user, before, now, db => {
     for i in 1..=added { write(edit db, user, is_private, earlier + i, now) }
@@ -159,7 +158,7 @@ test "past a day's allowance of either kind, nobody sends more than a message a 
 fn write(edit db: State, author_id: Str, is_private: Bool, number: Int, sent_at: Moment) {
   if is_private {
     message = PrivateMessage { author_id, text: "Habari", sent_at }
-    db.private_messages.insert(("amina", "rehema", number), message)
+    db.private_messages.insert(("asha", "grace", number), message)
   } else {
     voice = trio.voice_of(author_id) else panic("she's in the conversation")
     db.messages.insert(("c", number), message_from(author_id, voice, sent_at))
@@ -167,7 +166,7 @@ fn write(edit db: State, author_id: Str, is_private: Bool, number: Int, sent_at:
 }
 
 test "nothing about a message or its place says what its receipt is" {
-  var receipts = Set<Text>(), tx = saved_state.fake_tx("grace", Moment.epoch())
+  var receipts = Set<Text>(), tx = saved_state.fake_tx("mary", Moment.epoch())
   for _ in 0..20 {
     var db = with_waiting(1)
     db.add_message(edit tx, "c", :mentor, "Habari")
@@ -184,44 +183,44 @@ fn review(edit db: State, number: Int, chaperone_id: Str) {
 }
 
 test "only a conversation's chaperone reviews it" {
-  expect is_allowed("rehema", with_waiting(1), db => review(edit db, 1, "rehema"))
-  other = each("grace", "amina", "office")
+  expect is_allowed("grace", with_waiting(1), db => review(edit db, 1, "grace"))
+  other = each("mary", "asha", "office")
   expect not is_allowed(other, with_waiting(1), db => review(edit db, 1, other))
-  expect not is_allowed(other, with_waiting(1), db => review(edit db, 1, "rehema"))
-  expect not is_allowed("grace", db => {
-    db.messages.insert(("c", 1), message_from("grace", :mentor))
-    review(edit db, 1, "grace")
+  expect not is_allowed(other, with_waiting(1), db => review(edit db, 1, "grace"))
+  expect not is_allowed("mary", db => {
+    db.messages.insert(("c", 1), message_from("mary", :mentor))
+    review(edit db, 1, "mary")
   })
 }
 
 test "a review skips no message, and isn't undone" {
-  expect not is_allowed("rehema", with_waiting(2), db => review(edit db, 2, "rehema"))
+  expect not is_allowed("grace", with_waiting(2), db => review(edit db, 2, "grace"))
 
   var reviewed = with_waiting(1)
-  review(edit reviewed, 1, "rehema")
-  unreviewed = message_from("grace", :mentor)
-  expect not is_allowed("rehema", reviewed, db => db.messages.put(("c", 1), unreviewed))
+  review(edit reviewed, 1, "grace")
+  unreviewed = message_from("mary", :mentor)
+  expect not is_allowed("grace", reviewed, db => db.messages.put(("c", 1), unreviewed))
 }
 
-fn whisper(edit db: State, author_id: Str, chaperone_id: Text = "rehema") {
+fn whisper(edit db: State, author_id: Str, chaperone_id: Text = "grace") {
   message = PrivateMessage { author_id, text: "From {author_id}", sent_at: Moment.epoch() }
-  db.private_messages.put(("amina", chaperone_id, 1), message)
+  db.private_messages.put(("asha", chaperone_id, 1), message)
 }
 
 test "only a student and her chaperone write in their thread" {
-  for user in ["amina", "rehema"] { expect is_allowed(user, db => whisper(edit db, user)) }
-  expect not is_allowed("rehema", db => whisper(edit db, "amina"))
-  other = each("grace", "neema", "office")
+  for user in ["asha", "grace"] { expect is_allowed(user, db => whisper(edit db, user)) }
+  expect not is_allowed("grace", db => whisper(edit db, "asha"))
+  other = each("mary", "neema", "office")
   expect not is_allowed(other, db => whisper(edit db, other))
   expect not is_allowed(other, db => whisper(edit db, other, chaperone_id: other))
-  expect not is_allowed(other, db => db.read_marks.put(("amina", "rehema"), ReadMarks {}))
+  expect not is_allowed(other, db => db.read_marks.put(("asha", "grace"), ReadMarks {}))
 }
 
 test "a private message is never edited or deleted" {
   var before = sample_state()
-  whisper(edit before, "amina")
-  expect not is_allowed("rehema", before, db => whisper(edit db, "rehema"))
-  expect not is_allowed("amina", before, db => db.private_messages.remove(("amina", "rehema", 1)))
+  whisper(edit before, "asha")
+  expect not is_allowed("grace", before, db => whisper(edit db, "grace"))
+  expect not is_allowed("asha", before, db => db.private_messages.remove(("asha", "grace", 1)))
 }
 
 test "a change to a private thread changes nothing else" {
@@ -231,12 +230,12 @@ test "a change to a private thread changes nothing else" {
   is_saved = is_allowed("office", before, db => {
     match touches_thread {
       1 => whisper(edit db, "office", chaperone_id: "office")
-      2 => db.read_marks.put(("amina", "office"), ReadMarks {})
+      2 => db.read_marks.put(("asha", "office"), ReadMarks {})
       else => {}
     }
 
     match other_edit {
-      0 => db.people.put("amina", Person { name: "Amina (worried)", role: :student })
+      0 => db.people.put("asha", Person { name: "Asha (worried)", role: :student })
       1 => db.conversations.put("d", Conversation { ..trio, student_id: "neema" })
       2 => review(edit db, 1, "office")
       3 => db.concerns.put(("c", 1), raised)
@@ -248,20 +247,20 @@ test "a change to a private thread changes nothing else" {
 }
 
 test "nobody moves someone else's bookmark" {
-  expect is_allowed("amina", db => db.bookmarks.put(("c", "amina"), 1))
-  expect not is_allowed("grace", db => db.bookmarks.put(("c", "amina"), 1))
+  expect is_allowed("asha", db => db.bookmarks.put(("c", "asha"), 1))
+  expect not is_allowed("mary", db => db.bookmarks.put(("c", "asha"), 1))
 }
 
 test "nobody marks a private message as seen by someone else" {
-  (user, reader) = (each("amina", "rehema"), each("amina", "rehema"))
-  marks = if reader == "amina" { ReadMarks { student: 1 } } else { ReadMarks { chaperone: 1 } }
-  expect is_allowed(user, db => db.read_marks.put(("amina", "rehema"), marks)) == (user == reader)
+  (user, reader) = (each("asha", "grace"), each("asha", "grace"))
+  marks = if reader == "asha" { ReadMarks { student: 1 } } else { ReadMarks { chaperone: 1 } }
+  expect is_allowed(user, db => db.read_marks.put(("asha", "grace"), marks)) == (user == reader)
 }
 
 // ## Concerns
 
-const raised = Concern { mentor_id: "grace", raised_at: Moment.epoch() }
-const held = Concern { ..raised, hold: hold_by("rehema") }
+const raised = Concern { mentor_id: "mary", raised_at: Moment.epoch() }
+const held = Concern { ..raised, hold: hold_by("grace") }
 
 fn hold_by(chaperone_id: Str) -> Hold { Hold { chaperone_id, at: Moment.epoch() } }
 
@@ -277,22 +276,22 @@ fn note_by(author_id: Str) -> Note {
   Note { author_id, text: "Please look", attached: [1], at: Moment.epoch() }
 }
 
-// The sample, once Grace has sent a message and Rehema has raised this concern about it.
+// The sample, once Mary has sent a message and Grace has raised this concern about it.
 fn with_concern(concern: Concern) -> State {
   var sample = with_waiting(1)
   sample.concerns.insert(("c", 1), concern)
-  sample.notes.insert(("c", 1, 1), note_by("rehema"))
+  sample.notes.insert(("c", 1, 1), note_by("grace"))
   sample
 }
 
 test "a concern is never reopened, and nothing in one is edited or deleted" {
-  user = each("rehema", "office")
+  user = each("grace", "office")
   (earlier, later) = each(
     (held, raised),
     (held, closed(raised)),
-    (held, Concern { ..held, mentor_id: "amina" }),
+    (held, Concern { ..held, mentor_id: "asha" }),
     (held, Concern { ..held, raised_at: Moment.epoch() + 1h }),
-    (Concern { ..raised, hold: hold_by("zawadi") }, held),
+    (Concern { ..raised, hold: hold_by("halima") }, held),
     (closed(held), held),
     (closed(held), closed(held, outcome: "Another")),
   )
@@ -305,14 +304,14 @@ test "a concern is never reopened, and nothing in one is edited or deleted" {
 }
 
 test "only a conversation's chaperone raises a concern on it, or turns on its hold" {
-  user = each("rehema", "grace", "amina", "office")
+  user = each("grace", "mary", "asha", "office")
   own_hold = Concern { ..raised, hold: hold_by(user) }
   for (before, concern) in [(sample_state(), raised), (with_concern(raised), own_hold)] {
-    expect is_allowed(user, before, db => db.concerns.put(("c", 1), concern)) == (user == "rehema")
+    expect is_allowed(user, before, db => db.concerns.put(("c", 1), concern)) == (user == "grace")
   }
 
   forged = each(
-    Concern { ..raised, mentor_id: "amina" },
+    Concern { ..raised, mentor_id: "asha" },
     Concern { ..raised, raised_at: Moment.epoch() + 1h },
     Concern { ..raised, hold: hold_by("office") },
   )
@@ -320,42 +319,42 @@ test "only a conversation's chaperone raises a concern on it, or turns on its ho
 }
 
 test "only a conversation's chaperone adds notes to its open concern, up to 100" {
-  (before, note) = (with_concern(raised), note_by("rehema"))
-  expect is_allowed("rehema", before, db => db.notes.put(("c", 1, 100), note))
+  (before, note) = (with_concern(raised), note_by("grace"))
+  expect is_allowed("grace", before, db => db.notes.put(("c", 1, 100), note))
   expect not is_allowed(
-    "rehema",
+    "grace",
     with_concern(closed(raised)),
     db => db.notes.put(("c", 1, 2), note),
   )
   (user, key, unfit) = each(
     ("office", ("c", 1, 2), note_by("office")),
-    ("rehema", ("c", 1, 2), note_by("office")),
-    ("rehema", ("c", 1, 2), Note { ..note, at: Moment.epoch() + 1h }),
-    ("rehema", ("c", 1, 2), Note { ..note, attached: [1, 2] }),
-    ("rehema", ("c", 1, 101), note),
-    ("rehema", ("c", 2, 1), note),
+    ("grace", ("c", 1, 2), note_by("office")),
+    ("grace", ("c", 1, 2), Note { ..note, at: Moment.epoch() + 1h }),
+    ("grace", ("c", 1, 2), Note { ..note, attached: [1, 2] }),
+    ("grace", ("c", 1, 101), note),
+    ("grace", ("c", 2, 1), note),
   )
   expect not is_allowed(user, before, db => db.notes.put(key, unfit))
 }
 
 test "only a coordinator closes a concern" {
-  (user, signer) = (each("rehema", "grace", "office"), each("rehema", "grace", "office"))
+  (user, signer) = (each("grace", "mary", "office"), each("grace", "mary", "office"))
   expect is_allowed(user, with_concern(held), db => db.concerns.put(("c", 1), closed(held, signer)))
     == (user == "office" and signer == "office")
 }
 
 test "a change to a concern changes nothing else" {
   (touches_concern, other_edit) = (each(0..3), each(0..2))
-  is_saved = is_allowed("rehema", with_concern(raised), db => {
+  is_saved = is_allowed("grace", with_concern(raised), db => {
     match touches_concern {
       1 => db.concerns.put(("c", 1), held)
-      2 => db.notes.put(("c", 1, 2), note_by("rehema"))
+      2 => db.notes.put(("c", 1, 2), note_by("grace"))
       else => {}
     }
 
     match other_edit {
-      0 => review(edit db, 1, "rehema")
-      else => db.messages.put(("c", 2), message_from("rehema", :chaperone))
+      0 => review(edit db, 1, "grace")
+      else => db.messages.put(("c", 2), message_from("grace", :chaperone))
     }
   })
 
@@ -370,7 +369,7 @@ test "a mentor on hold sends nothing, and isn't paired" {
   expect is_allowed("office", before, db => db.conversations.put("d", another)) == is_free
 
   before.conversations.put("d", another)
-  for (user, voice) in [("grace", Voice.mentor), ("neema", :student), ("rehema", :chaperone)] {
+  for (user, voice) in [("mary", Voice.mentor), ("neema", :student), ("grace", :chaperone)] {
     expect is_allowed(user, before, db => db.messages.put(("d", 1), message_from(user, voice)))
       == (is_free or voice is not :mentor)
   }

@@ -25,27 +25,27 @@ async function repeat(who, path, body) {
 }
 
 await withServer({ STET_MEMORY: "128M" }, async (office) => {
-  const amina = await invited(office, "amina", "student");
+  const asha = await invited(office, "asha", "student");
   const neema = await invited(office, "neema", "student");
-  const grace = await invited(office, "grace", "mentor");
-  const rehema = await invited(office, "rehema", "chaperone");
-  const pair = (student) => call(office, "pairs/add", { student_id: student.id, mentor_id: grace.id, chaperone_id: rehema.id });
-  const [flooded, quiet] = [await pair(amina), await pair(neema)];
+  const mary = await invited(office, "mary", "mentor");
+  const grace = await invited(office, "grace", "chaperone");
+  const pair = (student) => call(office, "pairs/add", { student_id: student.id, mentor_id: mary.id, chaperone_id: grace.id });
+  const [flooded, quiet] = [await pair(asha), await pair(neema)];
 
-  await repeat(amina, "conversations/mark_read", { id: flooded, through: 1 });
-  await call(amina, "private_messages/send", { other_id: rehema.id, text: "Please help" });
-  await repeat(amina, "private_messages/mark_read", { other_id: rehema.id, through: 1 });
-  await call(amina, "conversations/send", { id: flooded, text: "Habari?" });
+  await repeat(asha, "conversations/mark_read", { id: flooded, through: 1 });
+  await call(asha, "private_messages/send", { other_id: grace.id, text: "Please help" });
+  await repeat(asha, "private_messages/mark_read", { other_id: grace.id, through: 1 });
+  await call(asha, "conversations/send", { id: flooded, text: "Habari?" });
 
-  await flood(amina, "conversations/send", { id: flooded });
-  await flood(amina, "private_messages/send", { other_id: rehema.id });
+  await flood(asha, "conversations/send", { id: flooded });
+  await flood(asha, "private_messages/send", { other_id: grace.id });
 
-  const again = await post(amina, "private_messages/send", { other_id: rehema.id, text: "Please help" });
+  const again = await post(asha, "private_messages/send", { other_id: grace.id, text: "Please help" });
   assert.match((await again.json()).code, /^wait-seconds-([1-5]?\d|60)$/, "she's slowed, and not stopped");
 
-  await call(neema, "private_messages/send", { other_id: rehema.id, text: "Please help" });
+  await call(neema, "private_messages/send", { other_id: grace.id, text: "Please help" });
   await call(neema, "conversations/send", { id: quiet, text: "Habari?" });
-  for (const who of [amina, grace, rehema]) {
+  for (const who of [asha, mary, grace]) {
     await call(who, "inbox/list");
     await call(who, "private_messages/list");
     await call(who, "conversations/open", { id: flooded, start: null });
@@ -53,23 +53,23 @@ await withServer({ STET_MEMORY: "128M" }, async (office) => {
 
   // The largest concern has 100 of the longest notes, and all 2,000 of her messages attached.
   const note = (i) => ({ id: flooded, text: "🌍".repeat(2_000), attached: Array.from({ length: 20 }, (_, j) => i * 20 + j + 1) });
-  const concern = { id: flooded, number: await call(rehema, "concerns/raise", { ...note(0), with_hold: false }) };
-  for (let i = 1; i < 100; i++) await call(rehema, "concerns/add_note", { ...concern, ...note(i) });
-  await call(rehema, "concerns/turn_on_hold", concern);
-  assert.deepEqual(await call(grace, "inbox/list"), []);
+  const concern = { id: flooded, number: await call(grace, "concerns/raise", { ...note(0), with_hold: false }) };
+  for (let i = 1; i < 100; i++) await call(grace, "concerns/add_note", { ...concern, ...note(i) });
+  await call(grace, "concerns/turn_on_hold", concern);
+  assert.deepEqual(await call(mary, "inbox/list"), []);
   const { notes, deciding } = await call(office, "concerns/open", concern);
   const quotes = await Promise.all(notes.map(({ position }) => call(office, "concerns/attached", { ...concern, position })));
   assert.equal(quotes.flat().length, 2_000);
   await call(office, "concerns/close", { seen: deciding.basis, outcome: "🌍".repeat(2_000) });
-  assert.equal((await call(grace, "inbox/list")).length, 2);
+  assert.equal((await call(mary, "inbox/list")).length, 2);
 
   // The chaperone reviews the whole flood, and the other conversation shows when she finished.
   const opened = (who, id) => call(who, "conversations/open", { id, start: null });
   let page;
-  while ((page = await opened(rehema, flooded)).progress.unreviewed > 0) {
-    await call(rehema, "reviews/mark", { id: flooded, receipts: page.entries.flatMap(({ receipt }) => receipt ?? []) });
+  while ((page = await opened(grace, flooded)).progress.unreviewed > 0) {
+    await call(grace, "reviews/mark", { id: flooded, receipts: page.entries.flatMap(({ receipt }) => receipt ?? []) });
   }
-  assert.equal((await opened(grace, quiet)).chaperone_active_at, page.progress.last_review.at);
+  assert.equal((await opened(mary, quiet)).chaperone_active_at, page.progress.last_review.at);
 
-  await call(office, "people/set_disabled", { id: amina.id, is_disabled: true });
+  await call(office, "people/set_disabled", { id: asha.id, is_disabled: true });
 });
