@@ -6,8 +6,8 @@ import ../share/roles { Role }
 import ./concerns
 import ./conversations
 import ./helpers {
-  Fund, Someone, Stage, add_to, assignment, catch_up, close_on, fund, id_of, invited, pair_up,
-  paired, paired_at, play, raise_on, say, signed_in, whisper,
+  Fund, Someone, Stage, add_to, catch_up, close_on, ending_call, fund, hand_over, handover_call,
+  id_of, invited, pair_up, paired, paired_at, play, raise_on, say, signed_in, whisper,
 }
 import ./pairs
 import ./people
@@ -43,9 +43,9 @@ test "neither a mentor nor a coordinator can tell that there are private message
     say(trio.mentor, trio, "And after that")
     _ = raise_on(trio, attached: [1, 2])
     _ = pair_up(invited("Neema", :student), trio.mentor, trio.chaperone)
-    handing_over = Server.pairs.hand_over(assignment(trio), invited("Halima", :chaperone).id)
-    expect trio.mentor.client.send(handing_over) fails e and e.kind is :forbidden
-    office.send(handing_over)
+    handover = handover_call(trio, invited("Halima", :chaperone).id)
+    expect trio.mentor.client.send(handover) fails e and e.kind is :forbidden
+    office.send(handover)
   })
 }
 
@@ -80,13 +80,13 @@ test "nor can they tell when it's paused, has a new chaperone or has ended" with
     office.send(closing)
 
     // They're then paired anew, which a thread from before mustn't show in either.
-    office.send(Server.pairs.end(assignment(trio)))
+    office.send(ending_call(trio))
     catch_up(trio)
     again = pair_up(trio.student, trio.mentor, trio.chaperone)
     say(again.mentor, again, "A fresh start")
-    handing_over = Server.pairs.hand_over(assignment(again), id_of(office, "Coordinator"))
-    expect trio.mentor.client.send(handing_over) fails e and e.kind is :forbidden
-    office.send(handing_over)
+    handover = handover_call(again, id_of(office, "Coordinator"))
+    expect trio.mentor.client.send(handover) fails e and e.kind is :forbidden
+    office.send(handover)
     withdraw_an_invitation(office, trio.mentor)
   })
 }
@@ -114,9 +114,9 @@ test "neither a coordinator nor another chaperone can tell what a message says" 
     say(trio.student, trio, "Nzuri")
     _ = raise_on(trio, attached: [2])
     withdraw_an_invitation(office, halima)
-    handing_over = Server.pairs.hand_over(assignment(trio), invited("Rehema", :chaperone).id)
-    expect halima.client.send(handing_over) fails e and e.kind is :forbidden
-    office.send(handing_over)
+    handover = handover_call(trio, invited("Rehema", :chaperone).id)
+    expect halima.client.send(handover) fails e and e.kind is :forbidden
+    office.send(handover)
   })
 }
 
@@ -147,13 +147,13 @@ test "nor can the people who share a conversation with them" with scenarios {
 
     var seats = [trio.student.id, trio.mentor.id, trio.chaperone.id]
     seats[Int(role)] = id_of(office, "Sam")
-    handing_over = Server.pairs.hand_over(assignment(trio), id_of(office, "Coordinator"))
+    handover = handover_call(trio, id_of(office, "Coordinator"))
     for outsider in [trio.student, trio.mentor, trio.chaperone] {
-      expect outsider.client.send(handing_over) fails e and e.kind is :forbidden
+      expect outsider.client.send(handover) fails e and e.kind is :forbidden
     }
 
-    office.send(handing_over)
-    office.send(Server.pairs.end(assignment(trio)))
+    office.send(handover)
+    office.send(ending_call(trio))
     _ = office.send(Server.pairs.add(seats[0], seats[1], seats[2]))
   })
 }
@@ -194,8 +194,8 @@ test "neither the mentor nor a student can tell which conversation caused a hold
     )
 
     for outsider in [mary, asha.student, neema.student] {
-      handing_over = Server.pairs.hand_over(assignment(asha), halima.id)
-      expect outsider.client.send(handing_over) fails e and e.kind is :forbidden
+      handover = handover_call(asha, halima.id)
+      expect outsider.client.send(handover) fails e and e.kind is :forbidden
       expect outsider.client.send(Server.people.withdraw(grace.id)) fails e and e.kind is :forbidden
     }
   })
@@ -212,8 +212,8 @@ test "a mentor on hold can't tell that anything has been written, handed over or
       say(asha.student, asha, "0712 345 678")
       whisper(asha.student, grace, "She asked for my number")
       catch_up(asha)
-      joyce.client.send(Server.pairs.hand_over(assignment(asha), halima.id))
-      joyce.client.post_call(Server.pairs.end(assignment(asha)))
+      hand_over(asha, halima.id, by: joyce)
+      joyce.client.post_call(ending_call(asha))
     })
   })
 }

@@ -2,10 +2,9 @@ import json
 import tasks
 import server/scenarios { wait }
 import ./helpers {
-  Fund, Someone, Trio, add_to, assignment, basis_of, close_on, concern_of, fund, invited,
-  longest_text, pair_up, play, put_on_hold, raise_on, say, say_many, transcript, whisper,
+  Fund, Someone, Trio, add_to, basis_of, close_on, concern_of, end_pairing, fund, hand_over,
+  invited, longest_text, pair_up, play, put_on_hold, raise_on, say, say_many, transcript, whisper,
 }
-import ./pairs
 
 with scenarios
 
@@ -109,9 +108,9 @@ test "a concern with 100 notes refuses another, but its hold can still be turned
 test "a concern can be raised after an ending, and passes to the new chaperone with its hold" {
   play(() => {
     Fund { asha, grace, halima, joyce, .. } = fund()
-    joyce.client.send(Server.pairs.end(assignment(asha)))
+    end_pairing(asha, by: joyce)
     _ = raise_on(asha, with_hold: true)
-    joyce.client.send(Server.pairs.hand_over(assignment(asha), halima.id))
+    hand_over(asha, halima.id, by: joyce)
     expect concern_of(grace, asha) fails e and e.kind is :not_found
     expect add_to(asha, "More") fails e and e.kind is :not_found
 

@@ -1,6 +1,6 @@
 // What the scenes share. A scene runs the real main and the real page, on a simulated network, disk
 // and clock.
-import calls { Seen }
+import calls { ExportCall, Seen }
 import test_tabs { BrowserTab, TabStorageArea }
 import server/scenarios {
   Checkpoint, TestClient, anonymous, as_user, becomes_true, checkpoint, last_as_reply, wait,
@@ -101,9 +101,26 @@ pub fn pair_up(student: Someone, mentor: Someone, chaperone: Someone) -> Trio {
   Trio { id, student, mentor, chaperone }
 }
 
+// What a coordinator's screen would show now.
 pub fn assignment(trio: Trio) -> Seen<Assignment> {
   listed = signed_in("admin").send(Server.pairs.list())
   Seen.of((listed.first_where(pair => pair.id == trio.id) else panic("not listed")).assignment)
+}
+
+// These two only make the call, for a test to send later, or as someone who should be refused.
+pub fn handover_call(trio: Trio, chaperone_id: Text) -> ExportCall<()> {
+  Server.pairs.hand_over(assignment(trio), chaperone_id)
+}
+
+pub fn ending_call(trio: Trio) -> ExportCall<()> { Server.pairs.end(assignment(trio)) }
+
+// The first coordinator does these two, unless `by` names another.
+pub fn hand_over(trio: Trio, chaperone_id: Text, by: Someone? = none) {
+  (by?.client else signed_in("admin")).send(handover_call(trio, chaperone_id))
+}
+
+pub fn end_pairing(trio: Trio, by: Someone? = none) {
+  (by?.client else signed_in("admin")).send(ending_call(trio))
 }
 
 // The ways that a conversation can stand, for tests that try each.
@@ -118,10 +135,10 @@ pub fn paired_at(stage: Stage) -> Trio {
     :paused_after_a_week => wait(169h)
     :handed_over => {
       halima = invited("Halima", :chaperone)
-      signed_in("admin").send(Server.pairs.hand_over(assignment(trio), halima.id))
+      hand_over(trio, halima.id)
       return Trio { ..trio, chaperone: halima }
     }
-    :ended => signed_in("admin").send(Server.pairs.end(assignment(trio)))
+    :ended => end_pairing(trio)
   }
 
   trio

@@ -4,12 +4,11 @@ import test_tabs { css }
 import server/scenarios { becomes_true, kill, start, wait }
 import ./conversations
 import ./helpers {
-  Fund, Someone, Trio, add_to, assignment, catch_up, close_on, concern_of, fund, invited,
-  open_conversation, pair_up, play, put_on_hold, raise_on, say, say_many, signed_in, transcript,
-  whisper,
+  Fund, Someone, Trio, add_to, catch_up, close_on, concern_of, end_pairing, fund, hand_over,
+  invited, open_conversation, pair_up, play, put_on_hold, raise_on, say, say_many, signed_in,
+  transcript, whisper,
 }
 import ./inbox
-import ./pairs
 import ./people
 
 with scenarios
@@ -34,8 +33,8 @@ test "a hold outlasts a review, a handover, an ending, disabling the mentor and 
     whisper(asha.student, grace, "She asked for my number")
 
     catch_up(asha)
-    joyce.client.send(Server.pairs.hand_over(assignment(asha), halima.id))
-    joyce.client.send(Server.pairs.end(assignment(asha)))
+    hand_over(asha, halima.id, by: joyce)
+    end_pairing(asha, by: joyce)
     for is_disabled in [true, false] {
       joyce.client.send(Server.people.set_disabled(mary.id, is_disabled))
     }

@@ -2,10 +2,9 @@ import test_tabs { BrowserTab, css }
 import server/scenarios { becomes_true, wait }
 import ./conversations
 import ./helpers {
-  Trio, assignment, catch_up, invited, pair_up, paired, paired_at, play, raise_on, say, say_many,
+  Trio, catch_up, end_pairing, invited, pair_up, paired, paired_at, play, raise_on, say, say_many,
   signed_in,
 }
-import ./pairs
 import ./people { Name }
 
 with scenarios, test_tabs
@@ -75,7 +74,7 @@ test "the going conversations of a mentor on hold come first in both lists, in t
     (asha, zawadi) = (also_paired(neema, "Asha"), also_paired(neema, "Zawadi"))
     say_many(full.mentor, full, 6)
     say_many(zawadi.mentor, zawadi, 2)
-    admin.send(Server.pairs.end(assignment(asha)))
+    end_pairing(asha)
     _ = raise_on(asha, with_hold: true)
     expect full.chaperone.client.open_tab("/").texts(css(".conversations a > div")) == [
       "Zawadi 2 to read with Ann 2 of 6 On hold",
@@ -113,7 +112,7 @@ test "an ended conversation keeps its place in both lists until the mentor's mes
     asha = also_paired(neema, "Asha")
     say_many(neema.mentor, neema, 3)
     say_many(asha.mentor, asha, 5)
-    admin.send(Server.pairs.end(assignment(asha)))
+    end_pairing(asha)
     wait(1m)
     (grace, office) = (asha.chaperone.client.open_tab("/"), admin.open_tab("/pairs"))
     expect grace.texts(css(".conversations a > div")) == [
@@ -153,7 +152,7 @@ test "a disabled chaperone's pairs still say which is paused, which has ended an
   set_time_limit(2m)
   play(() => {
     (asha, admin) = (paired(), signed_in("admin"))
-    admin.send(Server.pairs.end(assignment(asha)))
+    end_pairing(asha)
     _ = pair_up(asha.student, asha.mentor, asha.chaperone)
     say_many(asha.mentor, also_paired(asha, "Zawadi"), 6)
     admin.send(Server.people.set_disabled(asha.chaperone.id, true))
@@ -179,7 +178,7 @@ test "whatever a pair's status, disabling its chaperone only adds a flag, and no
     for (student, waiting) in [(invited("Done", :student), 0), (invited("Left", :student), 2)] {
       trio = pair_up(student, quiet.mentor, quiet.chaperone)
       say_many(trio.mentor, trio, waiting)
-      admin.send(Server.pairs.end(assignment(trio)))
+      end_pairing(trio)
     }
 
     office = admin.open_tab("/pairs")

@@ -3,8 +3,9 @@ import test_tabs { BrowserTab, css }
 import server/scenarios { becomes_true, kill, start, wait }
 import ./conversations
 import ./helpers {
-  Someone, Trio, add_to, assignment, catch_up, close_on, invited, invited_at, open_conversation,
-  pair_up, paired, play, put_on_hold, raise_on, say, say_many, signed_in, transcript, whisper,
+  Someone, Trio, add_to, catch_up, close_on, end_pairing, hand_over, invited, invited_at, on_screen,
+  open_conversation, pair_up, paired, play, put_on_hold, raise_on, say, say_many, signed_in,
+  transcript, whisper,
 }
 import ./pairs
 import ./people
@@ -88,7 +89,7 @@ test "a review that marks nothing new doesn't count, and nor does anything that'
     trio = paired()
     grace = trio.chaperone.client
     say_many(trio.mentor, trio, 3)
-    receipts = transcript(trio.chaperone, trio).entries.filter_map(entry => entry.receipt)
+    receipts = on_screen(trio)
     grace.send(Server.reviews.mark(trio.id, [receipts[0]]))
     monday = transcript(trio.mentor, trio).progress.last_review?.at
 
@@ -114,9 +115,9 @@ test "a handover shows the new chaperone's time, even from a conversation that s
     mary = open_conversation(asha.mentor, asha)
     expect shown(mary) == "Active 1 day ago"
 
-    joyce = invited("Joyce", :coordinator).client
-    joyce.send(Server.pairs.hand_over(assignment(neema), asha.chaperone.id))
-    joyce.send(Server.pairs.hand_over(assignment(asha), neema.chaperone.id))
+    joyce = invited("Joyce", :coordinator)
+    hand_over(neema, asha.chaperone.id, by: joyce)
+    hand_over(asha, neema.chaperone.id, by: joyce)
     expect becomes_true(3s, () => mary.is_visible("Chaperone: Halima"))
     expect shown(mary) == "Active 2 days ago" and seen_by(asha.student, asha) == "Active 2 days ago"
     for trio in [neema, zawadi] { expect_both_see(trio, "Active 1 day ago") }
@@ -134,7 +135,7 @@ test "a coordinator's work on people and pairs doesn't count, and an ending leav
     asha = invited("Asha", :student)
     joyce.client.send(Server.people.invite("Zawadi", "zawadi@example.com", :student))
     _ = joyce.client.send(Server.pairs.add(asha.id, neema.mentor.id, joyce.id))
-    joyce.client.send(Server.pairs.end(assignment(neema)))
+    end_pairing(neema, by: joyce)
     tab = open_conversation(neema.student, neema)
     expect tab.is_visible("The fund has ended this pairing.") and shown(tab) == "Active 1 day ago"
   })
@@ -195,7 +196,7 @@ test "a private message from her old chaperone doesn't count for her new one" {
   play(() => {
     (trio, halima) = (paired(), invited("Halima", :chaperone))
     whisper(trio.chaperone, trio.student, "Karibu")
-    signed_in("admin").send(Server.pairs.hand_over(assignment(trio), halima.id))
+    hand_over(trio, halima.id)
     expect_both_see(trio, "Not active yet")
   })
 }

@@ -4,10 +4,9 @@ import test_tabs { BrowserTab, css }
 import server/scenarios
 import ../share/roles { Role }
 import ./helpers {
-  Trio, assignment, invited_at, longest_text, open_conversation, pair_up, play, raise_on, say_many,
-  signed_in, transcript, whisper,
+  Trio, end_pairing, hand_over, invited_at, longest_text, open_conversation, pair_up, play,
+  raise_on, say_many, signed_in, transcript, whisper,
 }
-import ./pairs
 import ./people { Name }
 
 with scenarios, test_tabs
@@ -127,10 +126,10 @@ test "everyone's messages get a third of any screen, and every control is within
     match trouble {
       :paused => pages.push((mentor, conversation))
       :on_hold => _ = raise_on(trio, with_hold: true)
-      :ended => office.send(Server.pairs.end(assignment(trio)))
+      :ended => end_pairing(trio)
       :handed_over => {
         successor = invited_at("successor", names[2], :chaperone)
-        office.send(Server.pairs.hand_over(assignment(trio), successor.id))
+        hand_over(trio, successor.id)
       }
       :chaperone_disabled => office.send(Server.people.set_disabled(chaperone.id, true))
     }

@@ -5,11 +5,10 @@ import server/scenarios { kill, start, wait }
 import ./account
 import ./conversations { Voice }
 import ./helpers {
-  Someone, Trio, add_to, assignment, close_on, concern_of, id_of, invited, pair_up, paired, play,
-  put_on_hold, raise_on, say, signed_in, thread_of, transcript, whisper,
+  Someone, Trio, add_to, close_on, concern_of, end_pairing, hand_over, id_of, invited, pair_up,
+  paired, play, put_on_hold, raise_on, say, signed_in, thread_of, transcript, whisper,
 }
 import ./inbox
-import ./pairs
 import ./reviews
 
 type Which = asha | neema
@@ -137,7 +136,7 @@ fn ModelPair.review(edit self, count: Int) {
 }
 
 fn ModelPair.hand_over(edit self, hour: Int) {
-  signed_in("admin").send(Server.pairs.hand_over(assignment(@trio), @relief.id))
+  hand_over(@trio, @relief.id)
   @relief = replace(edit @trio.chaperone, copy @relief)
   @add(:office, hour)
 }
@@ -266,7 +265,7 @@ fn take_step(edit model: List<ModelPair>, edit hour: Int, step: Step) {
     :hand_over(which) => model[Int(which)].hand_over(hour)
     :end_pairing(which) => {
       edit pair = model[Int(which)]
-      signed_in("admin").send(Server.pairs.end(assignment(pair.trio)))
+      end_pairing(pair.trio)
       if not pair.is_ended { pair.add(:office, hour) }
       pair.is_ended = true
     }

@@ -4,9 +4,9 @@ import server/scenarios { anonymous, becomes_true, checkpoint, wait }
 import ./account
 import ./conversations
 import ./helpers {
-  Someone, assignment, catch_up, id_of, invited, invited_at, mailed_code, open_conversation,
-  pair_up, paired, play, raise_on, say, say_many, signed_in, thread_of, threads_of, transcript,
-  whisper,
+  Someone, assignment, catch_up, end_pairing, ending_call, hand_over, id_of, invited, invited_at,
+  mailed_code, on_screen, open_conversation, pair_up, paired, play, raise_on, review, say, say_many,
+  signed_in, thread_of, threads_of, transcript, whisper,
 }
 import ./inbox
 import ./people { Name }
@@ -231,7 +231,7 @@ test "a student and the coordinator are warned until her chaperone has joined"
     code = mailed_code("rehema", since)
     if is_handed_over {
       trio = pair_up(zawadi, other.mentor, other.chaperone)
-      admin.send(Server.pairs.hand_over(assignment(trio), rehema_id))
+      hand_over(trio, rehema_id)
     } else {
       _ = admin.send(Server.pairs.add(zawadi.id, other.mentor.id, rehema_id))
     }
@@ -262,9 +262,8 @@ test "the old chaperone loses the conversation, and private messages aren't pass
     (asha, grace) = (trio.student, trio.chaperone)
     say(trio.mentor, trio, "Habari?")
     whisper(asha, grace, "For you alone")
-    late_review =
-      Server.reviews.mark(trio.id, transcript(grace, trio).entries.filter_map(it => it.receipt))
-    signed_in("admin").send(Server.pairs.hand_over(assignment(trio), halima.id))
+    late_review = Server.reviews.mark(trio.id, on_screen(trio))
+    hand_over(trio, halima.id)
 
     expect transcript(grace, trio) fails e and e.kind is :not_found
     expect grace.client.send(late_review) fails e and e.kind is :not_found
@@ -314,9 +313,9 @@ test "the same two aren't paired again until the mentor's earlier messages are a
     (trio, halima, office) = (paired(), invited("Halima", :chaperone), signed_in("admin"))
     say_many(trio.mentor, trio, 5)
     say(trio.student, trio, "This one is never reviewed")
-    office.send(Server.pairs.end(assignment(trio)))
-    receipts = transcript(trio.chaperone, trio).entries.filter_map(it => it.receipt)
-    trio.chaperone.client.send(Server.reviews.mark(trio.id, receipts[..4]))
+    end_pairing(trio)
+    receipts = on_screen(trio)
+    review(trio, receipts[..4])
     refusal =
       "They can't be paired again until Mary's earlier messages to Asha have been reviewed by"
     for chaperone in [trio.chaperone, halima] {
@@ -327,7 +326,7 @@ test "the same two aren't paired again until the mentor's earlier messages are a
     _ = pair_up(trio.student, invited("Ann", :mentor), trio.chaperone)
     _ = pair_up(invited("Neema", :student), trio.mentor, trio.chaperone)
 
-    office.send(Server.pairs.hand_over(assignment(trio), halima.id))
+    hand_over(trio, halima.id)
     tab = office.open_tab("/pairs")
     tab.click("New pair")
     for (field, name) in [("Student", "Asha"), ("Mentor", "Mary"), ("Chaperone", "Grace")] {
@@ -348,10 +347,8 @@ test "a message that's sent as the pairing ends is either refused, or prevents a
     with scenarios {
   play(() => {
     (trio, office) = (paired(), signed_in("admin"))
-    (ending, pairing) = (
-      Server.pairs.end(assignment(trio)),
-      Server.pairs.add(trio.student.id, trio.mentor.id, trio.chaperone.id),
-    )
+    (ending, pairing) =
+      (ending_call(trio), Server.pairs.add(trio.student.id, trio.mentor.id, trio.chaperone.id))
     simulate(only: [], () => {
       statuses = tasks.map_index(2, i => {
         if i == 0 {
@@ -374,8 +371,7 @@ test "a coordinator whose screen is behind doesn't undo another's handover" with
     joyce.client.send(Server.pairs.hand_over(as_it_was, joyce.id))
     expect office.send(Server.pairs.hand_over(as_it_was, id_of(office, "Coordinator"))) fails e
       and e.code == "changed_elsewhere"
-    expect office.send(Server.pairs.hand_over(assignment(trio), trio.mentor.id)) fails e
-      and e.field == "chaperone_id"
+    expect hand_over(trio, trio.mentor.id) fails e and e.field == "chaperone_id"
   })
 }
 
@@ -384,9 +380,9 @@ test "a student keeps her thread with a chaperone whose invitation is withdrawn"
     (trio, office) = (paired(), signed_in("admin"))
     office.send(Server.people.invite("Halima", "halima@example.com", :chaperone))
     halima = id_of(office, "Halima")
-    office.send(Server.pairs.hand_over(assignment(trio), halima))
+    hand_over(trio, halima)
     trio.student.client.send(Server.private_messages.send(halima, "Hello?"))
-    office.send(Server.pairs.hand_over(assignment(trio), trio.chaperone.id))
+    hand_over(trio, trio.chaperone.id)
     office.send(Server.people.withdraw(halima))
     expect threads_of(trio.student) == ["Grace 0", "Halima 0"]
     expect office.send(Server.pairs.candidates()).chaperones.all(it => it.id != halima)
@@ -397,9 +393,9 @@ test "a coordinator who has handed over her last conversation still finds a priv
     with scenarios, test_tabs {
   play(() => {
     (trio, joyce) = (paired(), invited("Joyce", :coordinator))
-    signed_in("admin").send(Server.pairs.hand_over(assignment(trio), joyce.id))
+    hand_over(trio, joyce.id)
     whisper(trio.student, joyce, "She asked for my number")
-    signed_in("admin").send(Server.pairs.hand_over(assignment(trio), trio.chaperone.id))
+    hand_over(trio, trio.chaperone.id)
 
     tab = joyce.client.open_tab("/")  // where the mail about it leads
     expect tab.texts(css(".threads .line")) == ["Asha 1 new"]

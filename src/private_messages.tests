@@ -2,10 +2,9 @@ import test_tabs { BrowserTab, TabStorageArea, css }
 import server/scenarios { becomes_true, wait }
 import ../share/roles { Role }
 import ./helpers {
-  Stage, Trio, assignment, has_stored, invited, longest_text, open_conversation, pair_up, paired,
-  paired_at, play, say, say_many, signed_in, thread_of, threads_of, whisper,
+  Stage, Trio, end_pairing, hand_over, has_stored, invited, longest_text, open_conversation,
+  pair_up, paired, paired_at, play, say, say_many, thread_of, threads_of, whisper,
 }
-import ./pairs
 
 with scenarios
 
@@ -102,11 +101,9 @@ test "links lead both people to their thread, whatever has become of the pairing
   play(() => {
     trio = pair_up(invited("Asha", :student), invited("Mary", :mentor), invited("Rehema", role))
     whisper(trio.student, trio.chaperone, "A secret")
-    (office, halima) = (signed_in("admin"), invited("Halima", :chaperone))
-    if is_ended { office.send(Server.pairs.end(assignment(trio))) }
-    if is_handed_over {
-      office.send(Server.pairs.hand_over(assignment(trio), halima.id))
-    }
+    halima = invited("Halima", :chaperone)
+    if is_ended { end_pairing(trio) }
+    if is_handed_over { hand_over(trio, halima.id) }
 
     for (reader, other) in [(trio.student, trio.chaperone), (trio.chaperone, trio.student)] {
       is_coordinator = role is :coordinator and reader.id == trio.chaperone.id

@@ -1,9 +1,8 @@
 import server/scenarios { Checkpoint, PeerResponse, checkpoint, kill, set_peer, start, wait }
 import ./helpers {
-  Fund, Trio, add_to, assignment, catch_up, close_on, fund, invited, pair_up, paired, paired_at,
-  play, put_on_hold, raise_on, say, say_many, signed_in, whisper,
+  Fund, Trio, add_to, catch_up, close_on, end_pairing, fund, hand_over, invited, pair_up, paired,
+  paired_at, play, put_on_hold, raise_on, say, say_many, signed_in, whisper,
 }
-import ./pairs
 import ./people
 import ./private_messages
 
@@ -72,16 +71,16 @@ test "one message brings a warning for three mornings before its week is up, and
 
 test "the morning mail goes to whoever is chaperone now, and goes on when the pairing ends" {
   play(() => {
-    (trio, office) = (paired_at(:paused_at_six), signed_in("admin"))
+    trio = paired_at(:paused_at_six)
     successor = invited("Rehema", each(:chaperone, :coordinator))
-    office.send(Server.pairs.hand_over(assignment(trio), successor.id))
+    hand_over(trio, successor.id)
     since = checkpoint()
     wait(24h)
     expect mail_since(since) == [
       "rehema@example.com: Paused until you catch up: 1 / Close to pausing: 0 / https://app.example",
     ]
 
-    office.send(Server.pairs.end(assignment(trio)))
+    end_pairing(trio)
     wait(24h)
     expect mail_since(since)[1..] == ["rehema@example.com: {one_ended}"]
 
@@ -99,7 +98,7 @@ test "an ended conversation brings the mail on the mornings that it would have i
   play(() => {
     trio = paired()
     say_many(trio.mentor, trio, count)
-    signed_in("admin").send(Server.pairs.end(assignment(trio)))
+    end_pairing(trio)
     for morning in 1..=9 {
       since = checkpoint()
       wait(24h)
@@ -121,7 +120,7 @@ test "an unread private message brings a mail each morning, even after a handove
     wait(20m)
     expect mail_since(tuesday) == [alert] and alerts_since(tuesday) == 0
 
-    signed_in("admin").send(Server.pairs.hand_over(assignment(trio), rehema.id))
+    hand_over(trio, rehema.id)
     say(trio.mentor, trio, "The mentor goes on writing")
     wednesday = checkpoint()
     wait(24h)

@@ -5,10 +5,9 @@ import test_tabs { BrowserTab, css }
 import server/scenarios { move_clock, wait }
 import ./conversations { MessageText }
 import ./helpers {
-  Trio, assignment, catch_up, has_stored, invited, pair_up, paired, play, say, say_many, signed_in,
-  thread_of, transcript, whisper,
+  Trio, catch_up, hand_over, has_stored, invited, pair_up, paired, play, say, say_many, thread_of,
+  transcript, whisper,
 }
-import ./pairs
 import ./private_messages
 
 with scenarios
@@ -234,8 +233,7 @@ test "if it can't go after all, she's told, and still has the text" with test_ta
     trio = kind.used_up()
     asha = ask_for_help(kind, trio)
     if is_handed_over {
-      signed_in("admin")
-        .send(Server.pairs.hand_over(assignment(trio), invited("Halima", :chaperone).id))
+      hand_over(trio, invited("Halima", :chaperone).id)
     } else {
       asha.set_network(:offline)
     }
