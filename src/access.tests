@@ -6,8 +6,9 @@ import ../share/roles { Role }
 import ./concerns
 import ./conversations
 import ./helpers {
-  Fund, Someone, Stage, add_to, catch_up, close_on, ending_call, fund, hand_over, handover_call,
-  id_of, invited, pair_up, paired, paired_at, play, raise_on, say, signed_in, whisper,
+  Fund, Someone, Stage, add_to, also_paired, catch_up, close_on, ending_call, fund, hand_over,
+  handover_call, id_of, invited, pair_up, paired, paired_at, play, raise_on, say, signed_in,
+  whisper,
 }
 import ./pairs
 import ./people
@@ -42,7 +43,7 @@ test "neither a mentor nor a coordinator can tell that there are private message
     catch_up(trio)
     say(trio.mentor, trio, "And after that")
     _ = raise_on(trio, attached: [1, 2])
-    _ = pair_up(invited("Neema", :student), trio.mentor, trio.chaperone)
+    _ = also_paired(trio, "Neema")
     handover = handover_call(trio, invited("Halima", :chaperone).id)
     expect trio.mentor.client.send(handover) fails e and e.kind is :forbidden
     office.send(handover)

@@ -2,7 +2,7 @@ import tasks
 import test_tabs { BrowserTab, css }
 import server/scenarios { becomes_true, anonymous, kill, start, wait }
 import ./helpers {
-  Someone, invited, longest_text, open_conversation, pair_up, paired, play, say, say_many,
+  Someone, also_paired, invited, longest_text, open_conversation, paired, play, say, say_many,
   signed_in, transcript,
 }
 
@@ -97,7 +97,7 @@ test "a message is saved once, even if the server crashes or its disk fails" {
 test "each of a mentor's conversations has its own limit" {
   play(() => {
     first = paired()
-    second = pair_up(invited("Neema", :student), first.mentor, first.chaperone)
+    second = also_paired(first, "Neema")
     say_many(first.mentor, first, 6)
     say(first.mentor, second, "Habari, Neema?")
     expect transcript(first.mentor, second).entries.size == 1

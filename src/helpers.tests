@@ -144,6 +144,30 @@ pub fn paired_at(stage: Stage) -> Trio {
   trio
 }
 
+// Pairs a new student with the same mentor and chaperone.
+pub fn also_paired(first: Trio, student: Name) -> Trio {
+  pair_up(invited(student, :student), first.mentor, first.chaperone)
+}
+
+// Mary mentors six students. The order that they were paired in, the number of unreviewed messages
+// and their age would each give a different list from the right one. Times left are rounded down.
+pub fn busy_week() -> Trio {
+  quiet = paired("Quiet")
+  (chatty, four, aging) =
+    (also_paired(quiet, "Chatty"), also_paired(quiet, "Four"), also_paired(quiet, "Aging"))
+  (full, stale) = (also_paired(quiet, "Full"), also_paired(quiet, "Stale"))
+  say_many(quiet.mentor, quiet, 1)
+  catch_up(quiet)
+  say_many(stale.mentor, stale, 1)
+  say_many(chatty.student, chatty, 9)
+  wait(48h)
+  say_many(aging.mentor, aging, 1)
+  wait(121h)
+  say_many(full.mentor, full, 6)
+  say_many(four.mentor, four, 4)
+  quiet
+}
+
 // Mary mentors Asha, whose chaperone is Grace, and Neema, whose chaperone is Halima.
 pub data Fund {
   asha: Trio,

@@ -3,7 +3,7 @@ import test_tabs { BrowserTab, css }
 import server/scenarios { becomes_true, kill, start, wait }
 import ./conversations
 import ./helpers {
-  Someone, Trio, add_to, catch_up, close_on, end_pairing, hand_over, invited, invited_at, on_screen,
+  Someone, Trio, add_to, catch_up, close_on, end_pairing, hand_over, invited, on_screen,
   open_conversation, pair_up, paired, play, put_on_hold, raise_on, say, say_many, signed_in,
   transcript, whisper,
 }
@@ -213,34 +213,5 @@ test "nothing that she does about a concern counts, with a hold or without" {
     put_on_hold(trio)
     close_on(joyce, trio)
     expect_both_see(trio, "Active 2 hours ago")
-  })
-}
-
-test "a phone or a tablet shows all of her time and the header's buttons, beside the longest name" {
-  set_time_limit(2m)
-  width = each(390, 820)
-  name = each("Grace Mwanaisha Nyamizi Kemilembe Rweyemamu Mwakipesile Juma", "W".repeat(60))
-  play(() => {
-    expect name.char_count() == 60
-    grace = invited_at("grace", name, :chaperone)
-    trio = pair_up(invited("Asha", :student), invited("Mary", :mentor), grace)
-    say(trio.mentor, trio, "Habari?")
-    say(grace, trio, "Karibuni")
-    catch_up(trio)
-    wait(2h)
-    asha = open_conversation(trio.student, trio)
-    asha.resize(width, 800)
-    expect shown(asha) == "Active 2 hours ago"
-    expect asha.bounding_box(css(".active")).height < 30.0  // It fits on one line.
-    for box in asha.bounding_boxes(css(".active, .room > header .button")) {
-      expect 0.0 <= box.x and box.x + box.width <= F64(width)
-    }
-
-    expect asha.is_visible("Private messages with {name}")
-    expect asha.is_visible("Back to the list") == (width == 390)
-
-    for selector in ["html", ".room", ".room > header", ".room hgroup", ".active", ".log"] {
-      expect not asha.overflows_horizontally(css(selector))
-    }
   })
 }

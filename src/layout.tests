@@ -1,11 +1,11 @@
 // How a conversation and a private thread fit a small screen.
 import sim
 import test_tabs { BrowserTab, css }
-import server/scenarios
+import server/scenarios { wait }
 import ../share/roles { Role }
 import ./helpers {
-  Trio, end_pairing, hand_over, invited_at, longest_text, open_conversation, pair_up, play,
-  raise_on, say_many, signed_in, transcript, whisper,
+  Trio, catch_up, end_pairing, hand_over, invited, invited_at, longest_text, open_conversation,
+  pair_up, play, raise_on, say, say_many, signed_in, transcript, whisper,
 }
 import ./people { Name }
 
@@ -77,6 +77,35 @@ test "a chaperone ends a pause, writes, goes to the thread and raises a concern 
     tab.click("Raise the concern")
     expect tab.is_visible("Your concern has been raised.")
     expect not tab.overflows_horizontally(css("html"))
+  })
+}
+
+test "a phone or a tablet shows all of the last activity and the header's buttons, beside the longest name" {
+  set_time_limit(2m)
+  width = each(390, 820)
+  name = each("Grace Mwanaisha Nyamizi Kemilembe Rweyemamu Mwakipesile Juma", "W".repeat(60))
+  play(() => {
+    expect name.char_count() == 60
+    grace = invited_at("grace", name, :chaperone)
+    trio = pair_up(invited("Asha", :student), invited("Mary", :mentor), grace)
+    say(trio.mentor, trio, "Habari?")
+    say(grace, trio, "Karibuni")
+    catch_up(trio)
+    wait(2h)
+    asha = open_conversation(trio.student, trio)
+    asha.resize(width, 800)
+    expect asha.texts(css(".room > header .active")) == ["Active 2 hours ago"]
+    expect asha.bounding_box(css(".active")).height < 30.0  // It fits on one line.
+    for box in asha.bounding_boxes(css(".active, .room > header .button")) {
+      expect 0.0 <= box.x and box.x + box.width <= F64(width)
+    }
+
+    expect asha.is_visible("Private messages with {name}")
+    expect asha.is_visible("Back to the list") == (width == 390)
+
+    for selector in ["html", ".room", ".room > header", ".room hgroup", ".active", ".log"] {
+      expect not asha.overflows_horizontally(css(selector))
+    }
   })
 }
 

@@ -5,8 +5,8 @@ import server/scenarios { kill, start, wait }
 import ./account
 import ./conversations { Voice }
 import ./helpers {
-  Someone, Trio, add_to, close_on, concern_of, end_pairing, hand_over, id_of, invited, pair_up,
-  paired, play, put_on_hold, raise_on, say, signed_in, thread_of, transcript, whisper,
+  Someone, Trio, add_to, also_paired, close_on, concern_of, end_pairing, hand_over, id_of, invited,
+  pair_up, paired, play, put_on_hold, raise_on, say, signed_in, thread_of, transcript, whisper,
 }
 import ./inbox
 import ./reviews
@@ -302,7 +302,7 @@ fn take_step(edit model: List<ModelPair>, edit hour: Int, step: Step) {
 fn compare_with_model(steps: [Step]) {
   play(() => {
     (first, halima) = (paired(), invited("Halima", :chaperone))
-    second = pair_up(invited("Neema", :student), first.mentor, first.chaperone)
+    second = also_paired(first, "Neema")
     var model = [first, second].map(trio => ModelPair { trio, relief: halima }), hour = 0
 
     // Both begin with a backlog that she has seen, so that few steps are needed to reach a limit.

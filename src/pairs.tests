@@ -4,12 +4,12 @@ import server/scenarios { anonymous, becomes_true, checkpoint, wait }
 import ./account
 import ./conversations
 import ./helpers {
-  Someone, assignment, catch_up, end_pairing, ending_call, hand_over, id_of, invited, invited_at,
-  mailed_code, on_screen, open_conversation, pair_up, paired, play, raise_on, review, say, say_many,
-  signed_in, thread_of, threads_of, transcript, whisper,
+  Someone, also_paired, assignment, catch_up, end_pairing, ending_call, hand_over, id_of, invited,
+  invited_at, mailed_code, on_screen, open_conversation, pair_up, paired, play, review, say,
+  say_many, signed_in, thread_of, threads_of, transcript, whisper,
 }
 import ./inbox
-import ./people { Name }
+import ./people
 import ./private_messages
 import ./reset
 import ./reviews
@@ -61,66 +61,6 @@ test "two students with one name are told apart by their addresses, which only a
     }
   })
 }
-
-test "the table of pairs shows the address beside a name that two people share, and no other"
-    with scenarios, test_tabs {
-  play(() => {
-    (asha, admin) = (paired(), signed_in("admin"))
-    for login in ["n1", "n2"] {
-      _ = pair_up(invited_at(login, "Neema John", :student), asha.mentor, asha.chaperone)
-    }
-
-    // A withdrawn invitation leaves no namesake behind.
-    admin.send(Server.people.invite("Asha", "mistyped@example.com", :student))
-    everyone = admin.send(Server.people.list())
-    for it in everyone.filter(it => it.status is :invited) {
-      admin.send(Server.people.withdraw(it.id))
-    }
-
-    office = admin.open_tab("/pairs")
-    expect office.texts(css("tbody tr")).sorted() == [
-      "Asha Mary Grace 0 of 6 Caught up Not yet",
-      "Neema John (n1@example.com) Mary Grace 0 of 6 Caught up Not yet",
-      "Neema John (n2@example.com) Mary Grace 0 of 6 Caught up Not yet",
-    ]
-
-    (_, _) = (invited_at("m2", " MARY", :student), invited_at("g2", "Grace", :coordinator))
-    office.reload()
-    expect office.texts(css("tbody tr")).min()
-      == "Asha Mary (mary@example.com) Grace (grace@example.com) 0 of 6 Caught up Not yet"
-  })
-}
-
-test "namesakes are told apart though one has a no-break space, or a zero-width one"
-    with scenarios, test_tabs {
-  set_time_limit(2m)
-  names: List<Name> = ["Neema Juma", "Neema\u{a0}Juma", "Neema\u{200b} Juma"]
-  present: List<Int> = each([0, 1, 2], [0, 1], [0, 2], [1, 2])
-  play(() => {
-    other = pair_up(
-      invited_at("other", "Neema Jumaa", :student),
-      invited("Mary", :mentor),
-      invited("Grace", :chaperone),
-    )
-
-    trios = present.map(i => {
-      pair_up(invited_at("n{i}", names[i], :student), other.mentor, other.chaperone)
-    })
-
-    _ = raise_on(trios[1])
-    admin = signed_in("admin")
-    office = admin.open_tab("/pairs")
-    expect office.texts(css("tbody tr > :first-child")).map(address_in).sorted()
-      == [Text("")] + present.map(i => "n{i}@example.com)")
-    office.visit("/concerns/{trios[1].id}/1")
-    expect address_in(office.texts(css(".seats dd"))[0]) == "n{present[1]}@example.com)"
-
-    saved = admin.send(Server.people.list()).map(it => it.name)
-    expect present.all(i => saved.has(names[i]))
-  })
-}
-
-fn address_in(label: Text) -> Text { Text(label.cut('(').1 else "") }
 
 // Types someone's address in a field, and picks the one person whom that leaves.
 fn choose(tab: BrowserTab, field: Str, email: Str) {
@@ -324,7 +264,7 @@ test "the same two aren't paired again until the mentor's earlier messages are a
     }
 
     _ = pair_up(trio.student, invited("Ann", :mentor), trio.chaperone)
-    _ = pair_up(invited("Neema", :student), trio.mentor, trio.chaperone)
+    _ = also_paired(trio, "Neema")
 
     hand_over(trio, halima.id)
     tab = office.open_tab("/pairs")

@@ -2,8 +2,9 @@ import test_tabs { BrowserTab, TabStorageArea, css }
 import server/scenarios { becomes_true, wait }
 import ../share/roles { Role }
 import ./helpers {
-  Stage, Trio, end_pairing, hand_over, has_stored, invited, longest_text, open_conversation,
-  pair_up, paired, paired_at, play, say, say_many, thread_of, threads_of, whisper,
+  Stage, Trio, also_paired, end_pairing, hand_over, has_stored, invited, longest_text,
+  open_conversation, pair_up, paired, paired_at, play, say, say_many, thread_of, threads_of,
+  whisper,
 }
 
 with scenarios
@@ -139,11 +140,7 @@ test "a mentor's open page is sent nothing when a private message is saved" with
     trio = paired_at(stage)
 
     // An ended conversation can't be opened, so Mary is then in another with the same chaperone.
-    shown = if stage is :ended {
-      pair_up(invited("Neema", :student), trio.mentor, trio.chaperone)
-    } else {
-      copy trio
-    }
+    shown = if stage is :ended { also_paired(trio, "Neema") } else { copy trio }
 
     mary = open_conversation(trio.mentor, shown)
     wait(3s)

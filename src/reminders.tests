@@ -1,7 +1,7 @@
 import server/scenarios { Checkpoint, PeerResponse, checkpoint, kill, set_peer, start, wait }
 import ./helpers {
-  Fund, Trio, add_to, catch_up, close_on, end_pairing, fund, hand_over, invited, pair_up, paired,
-  paired_at, play, put_on_hold, raise_on, say, say_many, signed_in, whisper,
+  Fund, Trio, add_to, also_paired, catch_up, close_on, end_pairing, fund, hand_over, invited,
+  pair_up, paired, paired_at, play, put_on_hold, raise_on, say, say_many, signed_in, whisper,
 }
 import ./people
 import ./private_messages
@@ -29,8 +29,8 @@ fn alerts_since(since: Checkpoint) -> Int {
 test "a chaperone is mailed each morning while a conversation has stopped or is close to it" {
   play(() => {
     full = paired()
-    close_by = pair_up(invited("Neema", :student), full.mentor, full.chaperone)
-    easy = pair_up(invited("Zawadi", :student), full.mentor, full.chaperone)
+    close_by = also_paired(full, "Neema")
+    easy = also_paired(full, "Zawadi")
     say_many(full.mentor, full, 6)
     say_many(full.mentor, close_by, 4)
     say_many(full.mentor, easy, 3)
@@ -136,7 +136,7 @@ test "an unread private message brings a mail each morning, even after a handove
 test "a paused conversation and two students' private messages make one morning mail" {
   play(() => {
     first = paired_at(:paused_at_six)
-    second = pair_up(invited("Neema", :student), first.mentor, first.chaperone)
+    second = also_paired(first, "Neema")
     for trio in [first, second] { whisper(trio.student, trio.chaperone, "Hello?") }
     wait(1h)
     since = checkpoint()
@@ -225,7 +225,7 @@ test "whatever kept it from her, and for however long, a chaperone is mailed onc
 test "mails about private messages don't pile up while the relay is down" {
   play(() => {
     first = paired()
-    second = pair_up(invited("Neema", :student), first.mentor, first.chaperone)
+    second = also_paired(first, "Neema")
     set_peer("smtp", :down)
     for trio in [first, second] { whisper(trio.student, trio.chaperone, "Hello?") }
     wait(1h)

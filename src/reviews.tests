@@ -3,7 +3,7 @@ import test_tabs { BrowserTab, css }
 import server/scenarios { becomes_true, wait }
 import ./conversations
 import ./helpers {
-  Trio, catch_up, invited, on_screen, open_conversation, pair_up, paired, play, review, say,
+  Trio, also_paired, catch_up, invited, on_screen, open_conversation, paired, play, review, say,
   say_many, transcript,
 }
 
@@ -55,7 +55,7 @@ test "a review doesn't cover what came after her screen was drawn, even if it's 
 test "a review can't skip a message, or name one that she wasn't sent" {
   play(() => {
     trio = paired()
-    other = pair_up(invited("Neema", :student), trio.mentor, trio.chaperone)
+    other = also_paired(trio, "Neema")
     say_many(trio.mentor, trio, 3)
     say_many(trio.mentor, other, 3)
     seen = on_screen(trio)
@@ -177,7 +177,7 @@ test "a page that begins past her place offers no review" with test_tabs {
     grace.click("Later messages")
     expect log_of(grace) == ["51", "52"] and grace.count(css("button.review")) == 0
     grace.click("Go to where you left off, to carry on reviewing")
-    expect is_in_view(grace, css(".text", text: "1"))
+    expect is_partly_in_view(grace, css(".text", text: "1"))
   })
 }
 
@@ -199,7 +199,7 @@ test "her browser is sent the receipts of the page that it shows, and no others"
   })
 }
 
-fn is_in_view(tab: BrowserTab, target: Str) -> Bool {
+fn is_partly_in_view(tab: BrowserTab, target: Str) -> Bool {
   tab.bounding_box(target).overlaps(tab.bounding_box(css(".log")))
 }
 
@@ -213,8 +213,8 @@ test "her log opens at her place, and stays there when more arrive" with test_ta
     grace.reload()
     say(trio.mentor, trio, "The newest")
     expect becomes_true(3s, () => log_of(grace).last() == "The newest")
-    expect is_in_view(grace, css(".text", text: "16"))
-    expect not is_in_view(grace, "Mark 26 reviewed, up to here")
+    expect is_partly_in_view(grace, css(".text", text: "16"))
+    expect not is_partly_in_view(grace, "Mark 26 reviewed, up to here")
     expect not grace.overflows_horizontally(css(".log"))
   })
 }

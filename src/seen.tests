@@ -37,7 +37,7 @@ fn unread(reader: Someone) -> Int {
   reader.client.send(Server.private_messages.list()).sum(thread => thread.unread)
 }
 
-fn is_in_view(tab: BrowserTab, text: Str) -> Bool {
+fn is_wholly_in_view(tab: BrowserTab, text: Str) -> Bool {
   (box, log) = (tab.bounding_box(css(".text", text: text.trim())), tab.bounding_box(css(".log")))
   log.y <= box.y and box.y + box.height <= log.y + log.height
 }
@@ -62,7 +62,8 @@ test "a thread opens at its first unread message, and a long one is unread until
     whisper(asha, grace, "He asked me to meet him alone")
     whisper(asha, grace, about_fees)
     phone = open_on_phone(grace, asha)
-    expect is_in_view(phone, "He asked me to meet him alone") and not is_in_view(phone, about_fees)
+    expect is_wholly_in_view(phone, "He asked me to meet him alone")
+      and not is_wholly_in_view(phone, about_fees)
     expect phone.is_visible(out_of_view)
     phone.click("Back to the list")
     expect phone.texts(css(".threads .line")) == ["Asha 1 new"]
@@ -91,17 +92,17 @@ test "a message that arrives while she has scrolled up moves nothing, and waits 
     whisper_numbers(writer, reader, 1, count)
     reader.client.send(Server.private_messages.mark_read(writer.id, count))
     (phone, writers) = (open_on_phone(reader, writer), open_on_phone(writer, reader))
-    expect is_in_view(phone, "{count}") and not phone.is_visible(out_of_view)
+    expect is_wholly_in_view(phone, "{count}") and not phone.is_visible(out_of_view)
     phone.scroll_by(css(".log"), 0.0, -9_000.0)
     first = phone.bounding_box(css(".text", text: "1"))
 
     whisper(writer, reader, "Please call me")
     wait(5s)
     expect writers.is_visible("Not seen yet") and phone.is_visible(out_of_view)
-    expect is_in_view(phone, "1") and phone.bounding_box(css(".text", text: "1")) == first
+    expect is_wholly_in_view(phone, "1") and phone.bounding_box(css(".text", text: "1")) == first
 
     phone.click("Go to it")
-    expect is_in_view(phone, "Please call me") and not phone.is_visible(out_of_view)
+    expect is_wholly_in_view(phone, "Please call me") and not phone.is_visible(out_of_view)
     expect becomes_true(3s, () => writers.is_visible("Seen"))
   })
 }
@@ -113,12 +114,14 @@ test "replying without scrolling leaves unread what was never in view, and all t
     whisper_numbers(asha, grace, 1, 40)
     phone = open_on_phone(grace, asha)
     left = unread(grace)
-    expect 30 < left < 40 and is_in_view(phone, "1") and is_in_view(phone, "{40 - left}")
+    expect 30 < left < 40
+      and is_wholly_in_view(phone, "1")
+      and is_wholly_in_view(phone, "{40 - left}")
 
     phone.type("Write privately to Asha", "I'm here")
     phone.click("Send")
     wait(1s)
-    expect is_in_view(phone, "40") and is_in_view(phone, "I'm here")
+    expect is_wholly_in_view(phone, "40") and is_wholly_in_view(phone, "I'm here")
     expect unread(grace) == left and thread_of(asha, grace).seen_through == 40 - left
     expect phone.is_visible(out_of_view)
 
@@ -130,7 +133,7 @@ test "replying without scrolling leaves unread what was never in view, and all t
     phone.click("Send")
     whisper(asha, grace, "Asante")
     wait(2s)
-    expect is_in_view(phone, "Asante") and unread(grace) == 0
+    expect is_wholly_in_view(phone, "Asante") and unread(grace) == 0
   })
 }
 
@@ -142,12 +145,12 @@ test "with over a page unread it opens at the first, and her reply doesn't skip 
     grace.client.send(Server.private_messages.mark_read(asha.id, 5))
     phone = open_on_phone(grace, asha)
     left = unread(grace)
-    expect is_in_view(phone, "6") and 55 < left < 65
+    expect is_wholly_in_view(phone, "6") and 55 < left < 65
 
     phone.type("Write privately to Asha", "I'm here")
     phone.click("Send")
     wait(1s)
-    expect is_in_view(phone, "I'm here") and unread(grace) == left
+    expect is_wholly_in_view(phone, "I'm here") and unread(grace) == left
 
     // Each press shows the next that she hasn't had, on whichever page that is.
     for _ in 0..12 {
@@ -155,7 +158,7 @@ test "with over a page unread it opens at the first, and her reply doesn't skip 
       next = 71 - unread(grace)
       phone.click("Go to it")
       wait(1s)
-      expect is_in_view(phone, "{next}")
+      expect is_wholly_in_view(phone, "{next}")
     }
 
     expect unread(grace) == 0 and not phone.is_visible(out_of_view)

@@ -5,8 +5,8 @@ import test_tabs { BrowserTab, css }
 import server/scenarios { move_clock, wait }
 import ./conversations { MessageText }
 import ./helpers {
-  Trio, catch_up, hand_over, has_stored, invited, pair_up, paired, play, say, say_many, thread_of,
-  transcript, whisper,
+  Trio, also_paired, catch_up, hand_over, has_stored, invited, pair_up, paired, play, say, say_many,
+  thread_of, transcript, whisper,
 }
 import ./private_messages
 
@@ -57,7 +57,7 @@ test "of fifty that are sent at once, none is saved within the minute, and one a
   kind = each(Kind.conversation, :private)
   play(() => {
     trio = kind.used_up()
-    other = pair_up(invited("Neema", :student), trio.mentor, trio.chaperone)
+    other = also_paired(trio, "Neema")
     wait(1m)
     kind.send(trio, "Flood")
     wait(59s)
