@@ -64,6 +64,20 @@ test "a draft stays with its conversation through a link or a closed tab, but no
   })
 }
 
+test "a draft that she has discarded doesn't come back" {
+  play(() => {
+    trio = paired()
+    asha = open_conversation(trio.student, trio)
+    asha.type("Write to Mary", "draft two")
+    asha.reload()
+    expect_only_in_field(asha, "draft two")
+    asha.click("Discard")
+    expect asha.value("Write to Mary") == ""
+    asha.reload()
+    expect asha.value("Write to Mary") == "" and not asha.screen().contains("draft two")
+  })
+}
+
 test "a message whose answer a reload cuts off isn't left in the field to be sent again" {
   play(() => {
     trio = paired()

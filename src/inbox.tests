@@ -1,7 +1,9 @@
 import test_tabs { css }
 import server/scenarios { becomes_true, wait }
 import ./conversations
-import ./helpers { also_paired, busy_week, invited, paired, play, say, say_many }
+import ./helpers {
+  also_paired, busy_week, invited, paired, paired_at, play, raise_on, say, say_many,
+}
 
 with scenarios, test_tabs
 
@@ -21,6 +23,16 @@ test "a chaperone sees the conversations that are closest to stopping first" {
     grace.click("Read Stale and Mary")
     grace.click("Mark 1 reviewed, up to here")
     expect grace.texts(css(".conversations b"))[..4] == ["Full", "Aging", "Four", "Chatty"]
+  })
+}
+
+test "a paused conversation that's on hold says so, and still counts among her paused ones" {
+  play(() => {
+    trio = paired_at(:paused_at_six)
+    _ = raise_on(trio, with_hold: true)
+    grace = trio.chaperone.client.open_tab("/")
+    expect grace.texts(css(".conversations a > div")) == ["Asha 6 to read with Mary 6 of 6 On hold"]
+    expect grace.texts(css(".stats dd")) == ["1", "6", "0 of 1"]
   })
 }
 

@@ -215,6 +215,37 @@ test "the old chaperone loses the conversation, and private messages aren't pass
   })
 }
 
+test "after a handover, both can read their old thread, and are told why they can't write in it"
+    with scenarios, test_tabs {
+  play(() => {
+    (trio, joyce, halima) =
+      (paired(), invited("Joyce", :coordinator), invited("Halima", :chaperone))
+    (asha, grace) = (trio.student, trio.chaperone)
+    expect hand_over(trio, grace.id, by: joyce) fails e
+      and e.message == "Grace is already the chaperone."
+    whisper(asha, grace, "Hello")
+    hand_over(trio, halima.id, by: joyce)
+    expect threads_of(grace) == ["Asha 1"]
+
+    for (reader, other, notice) in [
+      (
+        asha,
+        grace,
+        "Grace is no longer your chaperone. Your new one can't see these messages, so tell her anything that she should know.",
+      ),
+      (grace, asha, "You're no longer Asha's chaperone. Her new one can't see these messages."),
+    ] {
+      (tab, link) = (reader.client.open_tab("/"), ".threads a[href='/private/{other.id}']")
+      expect tab.texts(css("{link} .preview")) == ["From before the chaperone changed"]
+      tab.click(css(link))
+      expect tab.texts(css(".text")) == ["Hello"] and tab.count(css("textarea")) == 0
+      expect tab.texts(css(".alert")) == [notice]
+    }
+
+    expect becomes_true(3s, () => threads_of(grace) == ["Asha 0"])
+  })
+}
+
 test "ending a pairing shuts the mentor out, and the student can still write"
     with scenarios, test_tabs {
   play(() => {
@@ -244,6 +275,26 @@ test "ending a pairing shuts the mentor out, and the student can still write"
     expect signed_in("admin").send(Server.pairs.candidates()).mentors[0].conversations == 0
     catch_up(trio)
     expect pair_up(trio.student, trio.mentor, trio.chaperone).id != trio.id
+  })
+}
+
+test "after an ending the other two write to each other, and a disabled student's chaperone is told"
+    with scenarios, test_tabs {
+  play(() => {
+    (trio, joyce) = (paired(), invited("Joyce", :coordinator))
+    end_pairing(trio, by: joyce)
+    for (reader, label) in [(trio.student, "Write to Grace"), (trio.chaperone, "Write to Asha")] {
+      tab = open_conversation(reader, trio)
+      expect tab.texts(css(".alert"))
+        == ["This pairing has ended, so Mary can't read or write here."]
+      expect tab.name_of(css("textarea")) == label
+    }
+
+    joyce.client.send(Server.people.set_disabled(trio.student.id, true))
+    grace = trio.chaperone.client.open_tab("/private/{trio.student.id}")
+    expect grace.texts(css(".alert"))
+      == ["Asha can't sign in at the moment, so won't see what you write for now."]
+    expect not grace.screen().contains("116")
   })
 }
 

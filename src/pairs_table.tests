@@ -2,8 +2,8 @@
 import test_tabs { BrowserTab, css }
 import server/scenarios { wait }
 import ./helpers {
-  also_paired, busy_week, catch_up, end_pairing, invited, invited_at, pair_up, paired, paired_at,
-  play, raise_on, say_many, signed_in,
+  Someone, also_paired, busy_week, catch_up, end_pairing, hand_over, id_of, invited, invited_at,
+  pair_up, paired, paired_at, play, raise_on, say_many, signed_in,
 }
 import ./people { Name }
 
@@ -99,6 +99,23 @@ test "an ended conversation keeps its place in both lists until the mentor's mes
   })
 }
 
+test "at five messages, everyone but the student is shown that one is left" {
+  play(() => {
+    (trio, joyce) = (paired(), invited("Joyce", :coordinator))
+    say_many(trio.mentor, trio, 5)
+    for who in [trio.chaperone, trio.mentor] {
+      expect who.client.open_tab("/").texts(css(".conversations .line")).last()
+        == "5 of 6 One message left"
+    }
+
+    expect joyce.client.open_tab("/pairs").texts(css("tbody tr"))
+      == ["Asha Mary Grace 5 of 6 One message left Not yet"]
+    hers = trio.student.client.open_tab("/").screen()
+    expect hers.contains("Mary") and not hers.contains("5 of 6")
+    expect not hers.contains("One message left")
+  })
+}
+
 // ## A chaperone who can't sign in
 
 test "a coordinator sees that messages are waiting in an ended conversation whose chaperone is disabled" {
@@ -150,6 +167,51 @@ test "whatever a pair's status, disabling its chaperone only adds a flag, and no
     flag = " Chaperone is disabled"
     expect not before.is_empty() and after.map(row => row.replace(flag, "")) == before
     expect after.all(row => row.contains(flag))
+  })
+}
+
+// Returns the id of a chaperone who has been invited, and hasn't joined.
+fn invite_halima(coordinator: Someone) -> Text {
+  coordinator.client.send(Server.people.invite("Halima", "halima@example.com", :chaperone))
+  id_of(coordinator.client, "Halima")
+}
+
+test "a chaperone who hasn't joined is flagged, but only a disabled one's pair needs another" {
+  set_time_limit(2m)
+  play(() => {
+    (trio, joyce) = (paired_at(:paused_at_six), invited("Joyce", :coordinator))
+    halima_id = invite_halima(joyce)
+    hand_over(trio, halima_id, by: joyce)
+
+    // A filter only offers what some row has.
+    other = pair_up(invited("Neema", :student), trio.mentor, trio.chaperone)
+    joyce.client.send(Server.people.set_disabled(other.chaperone.id, true))
+    neema: Text = "Neema Mary Grace 0 of 6 Chaperone is disabled Caught up Not yet"
+
+    office = joyce.client.open_tab("/pairs")
+    expect filtered(office, "Paused")
+      == ["Asha Mary Halima 6 of 6 Chaperone hasn't joined Paused: six waiting Not yet"]
+    expect filtered(office, "Needs a chaperone") == [neema]
+
+    joyce.client.send(Server.people.set_disabled(halima_id, true))
+    asha: Text = "Asha Mary Halima 6 of 6 Chaperone is disabled Paused: six waiting Not yet"
+    expect filtered(office, "Paused") == [asha]
+    expect filtered(office, "Needs a chaperone") == [asha, neema]
+  })
+}
+
+test "a hold comes after the flag of a chaperone who hasn't joined, and before a disabled one's" {
+  play(() => {
+    (trio, joyce) = (paired_at(:paused_at_six), invited("Joyce", :coordinator))
+    _ = raise_on(trio, with_hold: true)
+    halima_id = invite_halima(joyce)
+    hand_over(trio, halima_id, by: joyce)
+    office = joyce.client.open_tab("/pairs")
+    expect office.texts(css("tbody .badge")) == ["Chaperone hasn't joined", "On hold"]
+
+    joyce.client.send(Server.people.set_disabled(halima_id, true))
+    office.reload()
+    expect office.texts(css("tbody .badge")) == ["On hold", "Chaperone is disabled"]
   })
 }
 

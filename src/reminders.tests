@@ -338,6 +338,52 @@ test "a coordinator gets one morning mail while a concern is open, which says bo
   })
 }
 
+// The address and the subject of each mail.
+fn subjects_since(since: Checkpoint) -> List<Text> {
+  since.outgoing_calls("MAIL").map(call => "{call.header("To")}: {call.header("Subject")}").sorted()
+}
+
+test "each mail has its own subject, and a coordinator's morning mail can have every part" {
+  play(() => {
+    joyce = invited("Joyce", :coordinator)
+    asha = pair_up(invited("Asha", :student), invited("Mary", :mentor), joyce)
+    (neema, zawadi) = (also_paired(asha, "Neema"), also_paired(asha, "Zawadi"))
+    for (trio, count) in [(asha, 6), (neema, 4), (zawadi, 4)] { say_many(trio.mentor, trio, count) }
+    end_pairing(zawadi)
+
+    confided = checkpoint()
+    whisper(asha.student, joyce, "Hello?")
+    wait(1m)
+    expect subjects_since(confided) == ["joyce@example.com: You have a new message"]
+
+    concerned = checkpoint()
+    _ = raise_on(asha)
+    wait(18h + 50m)
+    expect subjects_since(concerned) == [
+      "admin@example.com: A concern needs your attention",
+      "joyce@example.com: A concern needs your attention",
+    ]
+
+    morning = checkpoint()
+    wait(20m)
+    expect subjects_since(morning) == [
+      "admin@example.com: A concern is waiting for you",
+      "joyce@example.com: Your conversations are waiting for you",
+    ]
+    expect morning.outgoing_calls("MAIL joyce@example.com")[0].body.lines() == [
+      "A concern is open, and is waiting for a coordinator's decision.",
+      "",
+      "A message is waiting for you. Please read it soon.",
+      "",
+      "Paused until you catch up: 1",
+      "Close to pausing: 1",
+      "Ended, with messages to review: 1",
+      "",
+      "https://app.example",
+    ]
+  })
+}
+
 test "a hold makes no difference to a chaperone's morning mail" {
   play(() => {
     Fund { asha, mary, .. } = fund()

@@ -279,6 +279,27 @@ test "a second message goes from a hidden tab, and a third leaves no trace if sh
   })
 }
 
+test "a chaperone's private message waits too, and holds up nothing else" with test_tabs {
+  set_time_limit(3m)
+  play(() => {
+    trio = paired()
+    (asha, grace) = (trio.student, trio.chaperone)
+    for _ in 0..2_000 { whisper(grace, asha, "Flood") }
+    say(grace, trio, "Karibuni")
+    whisper(asha, grace, "Is that you?")
+
+    tab = grace.client.open_tab("/private/{asha.id}")
+    tab.type("Write privately to Asha", "One more")
+    tab.click("Send")
+    expect tab.screen().contains("so this one has to wait")
+    expect Kind.private.received(trio) == ["Is that you?"]
+    for pause in [1m, 3m] {
+      wait(pause)
+      expect Kind.private.received(trio) == ["Is that you?", "One more"] and is_done(tab)
+    }
+  })
+}
+
 test "a slowed mentor is still stopped at six" {
   set_time_limit(3m)
   play(() => {
