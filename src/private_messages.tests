@@ -190,6 +190,21 @@ test "a private draft isn't stored on the phone, though one to her mentor is" wi
   })
 }
 
+test "an unsent private message is back in its field after a link and Back, though more has arrived"
+    with test_tabs {
+  play(() => {
+    trio = paired()
+    asha = trio.student.client.open_tab("/private/{trio.chaperone.id}")
+    asha.type("Write privately to Grace", "She asked for my number")
+    whisper(trio.chaperone, trio.student, "Habari?")
+    expect becomes_true(3s, () => asha.is_visible("Habari?"))
+    asha.click("Sambamba")
+    asha.back()
+    expect asha.value("Write privately to Grace") == "She asked for my number"
+    expect not has_stored(asha, "my number")
+  })
+}
+
 test "whoever has the phone next can't go back to a private thread or its draft" with test_tabs {
   play(() => {
     trio = paired()

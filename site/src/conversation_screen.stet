@@ -7,7 +7,8 @@ import widgets/relative_time { RelativeTime }
 import ../../src/concerns
 import ../../src/conversations { Entry, Transcript }
 import ../../src/reviews
-import ./chat { BackLink, Bubble, Composer, DayHeading }
+import ./chat { BackLink, Bubble, DayHeading }
+import ./composers { ConversationComposer }
 import ./inbox_layout { InboxLayout }
 import ./pace_views { HoldNotice, PaceBar, PauseNotice }
 
@@ -54,10 +55,10 @@ view ConversationScreen(id: Text, start: Int? = none) at "/conversations/{id}" i
       if @chat.is_ended {
         <p class="alert">"This pairing has ended, so {@chat.mentor} can't read or write here."</p>
       }
-      <Composer
-        to={:conversation(id)}
+      <ConversationComposer
+        id={id}
         label={"Write to {audience(@chat)}"}
-        is_held={@chat.my_voice is :mentor and @chat.standing.pause is not none}
+        is_paused={@chat.my_voice is :mentor and @chat.standing.pause is not none}
         on.sent={
           @sent_count += 1
           if start is not none { router.replace("/conversations/{id}") }

@@ -12,8 +12,13 @@ pub data Kept { text: MessageText, is_waiting: Bool }
 
 pub var kept = Map<Destination, Kept>()
 
-pub fn send(to: Destination, text: MessageText) {
-  if await try_send(to, text) is some(wait) { send_later(to, text, wait) }
+pub fn is_waiting(to: Destination) -> Bool { @kept.get(to)?.is_waiting == true }
+
+// Returns true if it has gone, and false if it's waiting for its turn.
+pub fn send(to: Destination, text: MessageText) -> Bool {
+  wait = await try_send(to, text) else return true
+  send_later(to, text, wait)
+  false
 }
 
 // Returns how long to wait, if it's too soon.

@@ -3,7 +3,8 @@
 import icons { Icon }
 import router
 import ../../src/private_messages { PrivateTranscript }
-import ./chat { BackLink, Composer }
+import ./chat { BackLink }
+import ./composers { PrivateComposer }
 import ./inbox_layout { InboxLayout }
 import ./outbox
 import ./private_log { PrivateLog }
@@ -30,10 +31,10 @@ view PrivateScreen(other_id: Text, start: Int? = none) at "/private/{other_id}" 
       <Notice thread={@thread} is_awaited={@is_awaited}/>
       // A message that was waiting when the chaperone changed stays on show, to be copied.
       if @thread.is_open or outbox.kept.has(:private(other_id)) {
-        <Composer
-          to={:private(other_id)}
-          is_held={not @thread.is_open}
+        <PrivateComposer
+          other_id={other_id}
           label="Write privately to {@thread.name}"
+          is_open={@thread.is_open}
           on.sent={
             @sent_count += 1
             if start is not none { router.replace("/private/{other_id}") }
