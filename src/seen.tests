@@ -165,6 +165,26 @@ test "with over a page unread it opens at the first, and her reply doesn't skip 
   })
 }
 
+test "once she has replied, the latest page opens at its foot though earlier ones are unread" {
+  set_time_limit(2m)
+  play(() => {
+    (asha, grace) = two_people()
+    whisper_numbers(asha, grace, 1, 70)
+    phone = open_on_phone(grace, asha)
+    phone.type("Write privately to Asha", "I'm here")
+    phone.click("Send")
+    wait(1s)
+    phone.click("Go to it")
+    wait(1s)
+    left = unread(grace)
+
+    phone.back()
+    wait(1s)
+    expect is_wholly_in_view(phone, "I'm here") and unread(grace) == left
+    expect phone.is_visible(out_of_view)
+  })
+}
+
 test "the button takes her through the longest message, and turning her phone skips none of it" {
   set_time_limit(2m)
   play(() => {
