@@ -112,7 +112,7 @@ Beside the proofs, src/main.tests compares the whole server with a plain model, 
 - src/access.stet says who may do what. The private tables can only be reached through src/private_threads.stet, and src/secrecy.stet has the proofs about them, and about who can tell of a concern. The claims about a call are at the top of its export.
 - The other files in src/ export what the screens in site/src/ call, and send the mail. Their .tests files play each feature as several people, through the real page and server.
 - A chaperone's last activity isn't saved, but comes from an index of the messages, in `State.last_active`.
-- site/src/private_log.stet measures what's in view in a private thread, and marks it as read. site/src/shown.stet keeps the tally.
+- site/src/seen.stet marks a private message as read, by the tally in shown.stet and the pixels that log_geometry.stet measures. private_log.stet says where the log opens and when it moves, and private_entries.stet draws it.
 - site/src/outbox.stet sends each message, and keeps one that's slowed until its turn.
 - The page uses Stet's look, data table, dialogs, menus, toasts, combobox and drafts. It leaves extra/panes, since the list needs no resizing and a phone shows one side at a time. It leaves tabs too, since a private thread is safer on a screen of its own than one tab away from the mentor.
 

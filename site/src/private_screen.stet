@@ -6,6 +6,7 @@ import ../../src/private_messages { PrivateTranscript }
 import ./chat { BackLink }
 import ./composers { PrivateComposer }
 import ./inbox_layout { InboxLayout }
+import ./log_geometry
 import ./outbox
 import ./private_log { PrivateLog }
 import ./shown { Shown }
@@ -13,8 +14,17 @@ import ./shown { Shown }
 view PrivateScreen(other_id: Text, start: Int? = none) at "/private/{other_id}" in InboxLayout {
   live thread = await Server.private_messages.open(other_id, start)
   live is_awaited = await Server.private_messages.is_awaiting_chaperone(other_id)
-  var sent_count = 0
+  var has_replied = false
   var shown = Shown()
+
+  action go_to_reply() {
+    restart if running
+
+    @has_replied = true
+    if start is not none { router.replace("/private/{other_id}") }
+    await next_draw()
+    log_geometry.scroll_to_foot()
+  }
 
   // There's no title, so that the browser's history doesn't say who was written to.
   <article class="room private">
@@ -24,7 +34,7 @@ view PrivateScreen(other_id: Text, start: Int? = none) at "/private/{other_id}" 
       other_id={other_id}
       start={start}
       latest={@thread}
-      sent_count={@sent_count}
+      has_replied={@has_replied}
       shown={edit @shown}
     />
     <footer>
@@ -35,10 +45,7 @@ view PrivateScreen(other_id: Text, start: Int? = none) at "/private/{other_id}" 
           other_id={other_id}
           label="Write privately to {@thread.name}"
           is_open={@thread.is_open}
-          on.sent={
-            @sent_count += 1
-            if start is not none { router.replace("/private/{other_id}") }
-          }
+          on.sent={go_to_reply()}
         />
       }
     </footer>
