@@ -10,7 +10,8 @@ import ../../src/reviews
 import ./chat { BackLink, Bubble, DayHeading }
 import ./composers { ConversationComposer }
 import ./inbox_layout { InboxLayout }
-import ./pace_views { HoldNotice, PaceBar, PauseNotice }
+import ./pace_views { PaceBar, StopNotice }
+import ./status { Status }
 
 view ConversationScreen(id: Text, start: Int? = none) at "/conversations/{id}" in InboxLayout {
   live chat = await Server.conversations.open(id, start)
@@ -47,8 +48,7 @@ view ConversationScreen(id: Text, start: Int? = none) at "/conversations/{id}" i
       </div>
     }
     <footer>
-      <HoldNotice chat={@chat}/>
-      <PauseNotice chat={@chat}/>
+      <StopNotice chat={@chat}/>
       if @chat.my_voice is :chaperone and @chat.progress.unreviewed > 0 and not shows_place(@chat) {
         <a href="/conversations/{id}">"Go to where you left off, to carry on reviewing"</a>
       }
@@ -58,7 +58,7 @@ view ConversationScreen(id: Text, start: Int? = none) at "/conversations/{id}" i
       <ConversationComposer
         id={id}
         label={"Write to {audience(@chat)}"}
-        is_paused={@chat.my_voice is :mentor and @chat.standing.pause is not none}
+        is_paused={@chat.my_voice is :mentor and Status.of_chat(@chat) is :paused(_)}
         on.sent={
           @sent_count += 1
           if start is not none { router.replace("/conversations/{id}") }

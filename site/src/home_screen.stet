@@ -6,6 +6,7 @@ import ../../src/inbox { Summary }
 import ../../src/private_messages
 import ./inbox_layout { InboxLayout }
 import ./layout { has_inbox }
+import ./status { Status }
 
 view HomeScreen() at "/" in InboxLayout {
   live me = await Server.account.me()
@@ -58,7 +59,7 @@ view MentorGuide() {
 }
 
 view ChaperoneGuide(summaries: [Summary]) {
-  live paused = summaries.count(it => it.standing.pause is not none and not it.is_ended)
+  live paused = summaries.count(it => Status.apart_from_hold(it) is :paused(_))
 
   <dl class="stats">
     <div><dt>"Paused"</dt><dd class.danger={@paused > 0}>"{@paused}"</dd></div>

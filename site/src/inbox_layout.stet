@@ -9,7 +9,8 @@ import ../../src/account
 import ../../src/inbox { Preview, Summary }
 import ../../src/private_messages { ThreadSummary }
 import ./layout { Shell }
-import ./pace_views { Meter, OnHoldBadge, Outlook }
+import ./pace_views { Meter, StatusLabel }
+import ./status { Status }
 
 pub view InboxLayout(children: view()) in Shell {
   live me = await Server.account.me()
@@ -48,6 +49,7 @@ pub view InboxLayout(children: view()) in Shell {
 view ConversationRow(summary: Summary, role: Role) {
   live is_open = router.segments().get(1) == summary.id
   live name = if role is :student { summary.mentor } else { summary.student }
+  live status = Status.of_summary(summary)
 
   <li>
     <a href="/conversations/{summary.id}" aria-current={if @is_open { "page" }}>
@@ -66,13 +68,8 @@ view ConversationRow(summary: Summary, role: Role) {
         } else {
           <Latest name={@name} latest={summary.latest} unread={summary.unread}/>
         }
-        if role.may_chaperone() and summary.is_on_hold {
-          <p class="line"><Meter standing={summary.standing}/><OnHoldBadge/></p>
-        } else if role is not :student and summary.standing.waiting > 0 {
-          <p class="line">
-            <Meter standing={summary.standing}/>
-            <Outlook standing={summary.standing} is_ended={summary.is_ended}/>
-          </p>
+        if role is not :student and (@status is :on_hold or summary.standing.waiting > 0) {
+          <p class="line"><Meter standing={summary.standing}/><StatusLabel status={@status}/></p>
         }
       </div>
     </a>

@@ -5,6 +5,7 @@ import widgets/relative_time { RelativeTime }
 import ../../share/limits { max_unreviewed }
 import ../../src/conversations { Transcript }
 import ../../src/pace { Pause, Standing }
+import ./status { Status }
 
 // A dot for each message that the mentor may have unreviewed, filled for each that they do.
 pub view Meter(standing: Standing) {
@@ -20,23 +21,18 @@ pub view Meter(standing: Standing) {
   </span>
 }
 
-pub view OnHoldBadge() { <span class="badge danger">"On hold"</span> }
-
 // Says in a few words whether a conversation has stopped, or when it will.
-pub view Outlook(standing: Standing, is_ended: Bool) {
-  if is_ended {
-    <span class="badge warning">"Ended: {standing.waiting} waiting"</span>
-  } else if standing.pause is some(pause) {
-    <span class="badge danger">
-      match pause {
-        :too_many => "Paused: six waiting"
-        :too_old => "Paused: waited a week"
-      }
-    </span>
-  } else if standing.waiting == max_unreviewed - 1 {
-    <span class="badge warning">"One message left"</span>
-  } else if standing.deadline is some(deadline) {
-    <span class="outlook">"Pauses " <RelativeTime at={deadline}/></span>
+pub view StatusLabel(status: Status) {
+  match status {
+    :on_hold => <span class="badge danger">"On hold"</span>
+    :ended(0) => <span class="badge">"Ended"</span>
+    :ended(waiting) => <span class="badge warning">"Ended: {waiting} waiting"</span>
+    :paused(:too_many) => <span class="badge danger">"Paused: six waiting"</span>
+    :paused(:too_old) => <span class="badge danger">"Paused: waited a week"</span>
+    :one_message_left => <span class="badge warning">"One message left"</span>
+    :pauses_at(deadline) => <span class="outlook">"Pauses " <RelativeTime at={deadline}/></span>
+    :to_read(count) => "{count} from the student to read"
+    :caught_up => "Caught up"
   }
 }
 
@@ -54,27 +50,16 @@ pub view PaceBar(chat: Transcript) {
 }
 
 // Says why the mentor can't send, and what that means for the reader.
-pub view PauseNotice(chat: Transcript) {
-  if chat.is_ended or chat.is_on_hold { return }
-
-  pause = chat.standing.pause else return
-
-  <div class="alert warning pause" role="status">
-    <Icon name={icons.circle_pause}/>
-    <p>
-      match chat.my_voice {
-        :mentor => "{reason(pause)} You can send again when {chat.chaperone} catches up."
-        :chaperone | :office => "{chat.mentor} can't send until you catch up."
-        :student => "{chat.mentor} can reply when your chaperone catches up. It isn't your fault, and you can still write."
-      }
-    </p>
-  </div>
+pub view StopNotice(chat: Transcript) {
+  match Status.of_chat(chat) {
+    :on_hold => <HoldNotice chat={chat}/>
+    :paused(pause) => <PauseNotice chat={chat} pause={pause}/>
+    else => {}
+  }
 }
 
 // This is the same in each of the mentor's conversations, whichever of them caused it.
-pub view HoldNotice(chat: Transcript) {
-  if not chat.is_on_hold { return }
-
+view HoldNotice(chat: Transcript) {
   <div class="alert warning pause" role="status">
     <Icon name={icons.hand}/>
     <p>
@@ -82,6 +67,19 @@ pub view HoldNotice(chat: Transcript) {
         "{chat.mentor} can't read or write for now. You've done nothing wrong. You can still write, and {chat.mentor} may read it later."
       } else {
         "{chat.mentor} is on hold, so can't read or write for now, but may later read what's written here."
+      }
+    </p>
+  </div>
+}
+
+view PauseNotice(chat: Transcript, pause: Pause) {
+  <div class="alert warning pause" role="status">
+    <Icon name={icons.circle_pause}/>
+    <p>
+      match chat.my_voice {
+        :mentor => "{reason(pause)} You can send again when {chat.chaperone} catches up."
+        :chaperone | :office => "{chat.mentor} can't send until you catch up."
+        :student => "{chat.mentor} can reply when your chaperone catches up. It isn't your fault, and you can still write."
       }
     </p>
   </div>

@@ -10,7 +10,8 @@ import ../../src/pairs { Pair }
 import ../../src/people
 import ./layout { Shell }
 import ./namesakes { Accounts, told_apart }
-import ./pace_views { Meter, OnHoldBadge, Outlook }
+import ./pace_views { Meter }
+import ./pair_badges { Filter, StatusCell, filters_of }
 import ./pairs_forms { HandOverDialog, PairDialog }
 
 // What the table sorts, searches and filters by.
@@ -20,29 +21,13 @@ data Row {
   mentor: Text,
   chaperone: Text,
   waiting: Int,
-  status: List<Status>,
+  status: List<Filter>,
   last_review: Moment?,
 }
 
 Row is fields.Fields
 
-type Status = on_hold | needs_a_chaperone | paused | waiting | caught_up | ended
-
-// Any pair may need a chaperone too, and either filter has to find it. The worse comes first.
-fn statuses_of(pair: Pair) -> List<Status> {
-  own = own_status(pair)
-  if not pair.is_chaperone_disabled { return [own] }
-  [own, Status.needs_a_chaperone].sorted_by(status => Int(status))
-}
-
-fn own_status(pair: Pair) -> Status {
-  if pair.is_on_hold { return :on_hold }
-  if pair.assignment.is_ended { return :ended }
-  if pair.standing.pause is not none { return :paused }
-  if pair.unreviewed > 0 { :waiting } else { :caught_up }
-}
-
-fn Row.of(pair: Pair) -> Row {
+fn Row.of(pair: Pair, accounts: Accounts) -> Row {
   Pair { id, student, mentor, chaperone, standing, last_review, .. } = pair
   Row {
     id,
@@ -50,7 +35,7 @@ fn Row.of(pair: Pair) -> Row {
     mentor,
     chaperone,
     waiting: standing.waiting,
-    status: statuses_of(pair),
+    status: filters_of(pair, accounts),
     last_review,
   }
 }
@@ -79,7 +64,8 @@ view PairsScreen() at "/pairs" in Shell {
     data_table.column("last_review", "Last review"),
     data_table.actions_column("Actions"),
   ]
-  live table = data_table.table(@all_pairs.map(Row.of), row => row.id, @columns)
+  live table =
+    data_table.table(@all_pairs.map(pair => Row.of(pair, @accounts)), row => row.id, @columns)
   var is_pairing = false
   var handing_over_id: Text? = none
 
@@ -104,12 +90,7 @@ view PairsScreen() at "/pairs" in Shell {
         pair = @all_pairs.first_where(it => it.id == row.id) else return
         match field {
           "waiting" => <Meter standing={pair.standing}/>
-          "status" => <span class="badges">
-            if @accounts.get(pair.assignment.chaperone_id)?.status == :invited {
-              <span class="badge danger">"Chaperone hasn't joined"</span>
-            }
-            for status in row.status { <StatusCell pair={pair} status={status}/> }
-          </span>
+          "status" => <StatusCell pair={pair} accounts={@accounts}/>
           "actions" => <PairActions pair={pair} on.hand_over={@handing_over_id = pair.id}/>
           "last_review" => if row.last_review is some(at) {
             <RelativeTime at={at} is_past={true}/>
@@ -133,20 +114,6 @@ view PairsScreen() at "/pairs" in Shell {
       />
     }
   </main>
-}
-
-view StatusCell(pair: Pair, status: Status) {
-  match status {
-    :on_hold => <OnHoldBadge/>
-    :needs_a_chaperone => <span class="badge danger">"Chaperone is disabled"</span>
-    :paused | :waiting | :ended if pair.standing.waiting > 0 => <Outlook
-      standing={pair.standing}
-      is_ended={pair.assignment.is_ended}
-    />
-    :paused | :waiting => "{pair.unreviewed} from the student to read"
-    :caught_up => "Caught up"
-    :ended => <span class="badge">"Ended"</span>
-  }
 }
 
 view PairActions(pair: Pair, on.hand_over) {
