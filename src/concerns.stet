@@ -3,6 +3,7 @@ import calls { Seen }
 import server/backend { Staff, Tx, User }
 import ../share/limits { max_notes }
 import ./access { is_chaperone, is_coordinator, may_raise, sees_concerns }
+import ./people { Who }
 import ./reminders
 import ./state { Closing, Concern, ConcernKey, Hold, Note, State, Voice }
 
@@ -123,9 +124,6 @@ fn check_attached(db: State, id: Text, attached: [Int]) {
 }
 
 // ## Reading
-
-// The id lets a coordinator's page add the address of someone who has a namesake.
-pub data Who { id: Text, name: Text }
 
 fn who(db: State, id: Text) -> Who { Who { id, name: db.name_of(id) } }
 

@@ -245,6 +245,25 @@ test "the table of pairs shows the address beside a name that two people share, 
   })
 }
 
+test "the questions before a handover and an ending tell namesakes apart too" {
+  play(() => {
+    _ = paired()
+    for name in ["Asha", "Mary", "Grace"] {
+      _ = invited_at("{name.lower_ascii()}2", name, :student)
+    }
+
+    (asha, mary) = ("Asha (asha@example.com)", "Mary (mary@example.com)")
+    office = signed_in("admin").open_tab("/pairs")
+    office.click("Actions for {asha} and {mary}")
+    (choice, words) = each(
+      ("Change the chaperone…", "Grace (grace@example.com) chaperones {asha} and {mary} now."),
+      ("End the pairing…", "End the pairing of {asha} and {mary}?"),
+    )
+    office.click(choice)
+    expect office.has_text(css("dialog[open]"), words)
+  })
+}
+
 test "namesakes are told apart though one has a no-break space, or a zero-width one" {
   set_time_limit(2m)
   names: List<Name> = ["Neema Juma", "Neema\u{a0}Juma", "Neema\u{200b} Juma"]

@@ -29,6 +29,9 @@ pub fn add_first_coordinator() {
   )
 }
 
+// The id lets a coordinator's page add the address of someone who has a namesake.
+pub data Who { id: Text, name: Text }
+
 pub type Status = active | invited | disabled
 
 pub data Account {

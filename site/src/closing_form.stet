@@ -3,7 +3,7 @@ import calls
 import widgets/dialog { AlertDialog }
 import widgets/toasts
 import ../../src/concerns { Deciding, Details }
-import ./concern_views { NoteItem, name_of }
+import ./concern_views { NoteItem }
 import ./namesakes { Accounts }
 
 // It stays open if the closing is refused, even by another's, so that she keeps what she wrote.
@@ -15,11 +15,11 @@ pub view ClosingDialog(details: Details, deciding: Deciding, accounts: Accounts,
     <h2>"Close this concern"</h2>
     if details.outcome is some(outcome) {
       <p class="alert warning" role="status">
-        "{name_of(accounts, outcome.stamp.by)} has already closed this concern."
+        "{accounts.name_of(outcome.stamp.by)} has already closed this concern."
       </p>
     } else {
       <p class="alert" class.warning={deciding.basis.ends_hold} role="status">
-        {effect(deciding, name_of(accounts, details.summary.mentor))}
+        {effect(deciding, accounts.name_of(details.summary.mentor))}
       </p>
     }
     // The dialog covers the concern, so a note that arrives now wouldn't otherwise be on her

@@ -5,7 +5,7 @@ import ../../share/limits { max_notes }
 import ../../src/concerns { Details, Summary }
 import ../../src/people
 import ./closing_form { ClosingDialog }
-import ./concern_views { Byline, ConcernBadge, NoteItem, name_of }
+import ./concern_views { Byline, ConcernBadge, NoteItem }
 import ./layout { Shell }
 import ./namesakes { Accounts }
 import ./note_form { NoteForm, hold_warning }
@@ -18,17 +18,14 @@ view ConcernScreen(id: Text, number: Int) at "/concerns/{id}/{number}" in Shell 
   if @details.deciding is not none {
     <WithAddresses details={@details}/>
   } else {
-    <Concern details={@details} accounts={Accounts()}/>
+    <Concern details={@details} accounts={Accounts.of([])}/>
   }
 }
 
 view WithAddresses(details: Details) {
   live everyone = Server.people.list()
 
-  <Concern
-    details={details}
-    accounts={Map.of(@everyone else [], account => (account.id, account))}
-  />
+  <Concern details={details} accounts={Accounts.of(@everyone else [])}/>
 }
 
 view Concern(details: Details, accounts: Accounts) {
@@ -38,7 +35,7 @@ view Concern(details: Details, accounts: Accounts) {
 
   <main class="flow concern">
     <header>
-      <h1>"Concern about {name_of(accounts, @concern.mentor)}"</h1>
+      <h1>"Concern about {accounts.name_of(@concern.mentor)}"</h1>
       <ConcernBadge concern={@concern}/>
     </header>
     if details.is_chaperone {
@@ -53,7 +50,7 @@ view Concern(details: Details, accounts: Accounts) {
         <Byline stamp={hold} accounts={accounts} did="turned on the hold"/>
       </div>
     } else if @may_add {
-      <HoldButton concern={@concern} mentor={name_of(accounts, @concern.mentor)}/>
+      <HoldButton concern={@concern} mentor={accounts.name_of(@concern.mentor)}/>
     }
     <ol class="notes">
       for note in details.notes {
@@ -86,9 +83,9 @@ view Concern(details: Details, accounts: Accounts) {
 
 view People(concern: Summary, accounts: Accounts) {
   <dl class="seats">
-    <div><dt>"Student"</dt><dd>{name_of(accounts, concern.student)}</dd></div>
-    <div><dt>"Mentor"</dt><dd>{name_of(accounts, concern.mentor)}</dd></div>
-    <div><dt>"Chaperone"</dt><dd>{name_of(accounts, concern.chaperone)}</dd></div>
+    <div><dt>"Student"</dt><dd>{accounts.name_of(concern.student)}</dd></div>
+    <div><dt>"Mentor"</dt><dd>{accounts.name_of(concern.mentor)}</dd></div>
+    <div><dt>"Chaperone"</dt><dd>{accounts.name_of(concern.chaperone)}</dd></div>
   </dl>
 }
 

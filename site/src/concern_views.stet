@@ -1,9 +1,7 @@
 // The parts that a concern is drawn from.
 import locale
-import ../../src/concerns { NoteEntry, Quote, Stamp, Summary, Who }
-import ./namesakes { Accounts, told_apart }
-
-pub fn name_of(accounts: Accounts, who: Who) -> Text { told_apart(accounts, who.id, who.name) }
+import ../../src/concerns { NoteEntry, Quote, Stamp, Summary }
+import ./namesakes { Accounts }
 
 pub view ConcernBadge(concern: Summary) {
   if concern.closed_at is not none {
@@ -17,7 +15,7 @@ pub view ConcernBadge(concern: Summary) {
 
 pub view Byline(stamp: Stamp, accounts: Accounts, did: Str = "") {
   <p class="byline">
-    <b>{name_of(accounts, stamp.by)}</b>
+    <b>{accounts.name_of(stamp.by)}</b>
     if not did.is_empty() { " {did}" }
     " · "
     <time>{locale.date_time(stamp.at)}</time>

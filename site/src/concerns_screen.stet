@@ -4,7 +4,7 @@ import locale
 import extra/data_table
 import ../../src/concerns { Summary }
 import ../../src/people
-import ./concern_views { ConcernBadge, name_of }
+import ./concern_views { ConcernBadge }
 import ./layout { Shell }
 import ./namesakes { Accounts }
 
@@ -23,9 +23,9 @@ Row is fields.Fields
 fn Row.of(concern: Summary, accounts: Accounts) -> Row {
   Row {
     path: path_of(concern),
-    mentor: name_of(accounts, concern.mentor),
-    student: name_of(accounts, concern.student),
-    chaperone: name_of(accounts, concern.chaperone),
+    mentor: accounts.name_of(concern.mentor),
+    student: accounts.name_of(concern.student),
+    chaperone: accounts.name_of(concern.chaperone),
     raised_at: concern.raised_at,
     closed_at: concern.closed_at,
   }
@@ -36,7 +36,7 @@ fn path_of(concern: Summary) -> Text { "{concern.id}/{concern.number}" }
 view ConcernsScreen() at "/concerns" in Shell {
   live listed = await Server.concerns.list()
   live everyone = await Server.people.list()
-  live accounts = Map.of(@everyone, account => (account.id, account))
+  live accounts = Accounts.of(@everyone)
   live columns = [
     data_table.column("mentor", "Mentor", cell_class: "wrap"),
     data_table.column("student", "Student", cell_class: "wrap", searchable: false),

@@ -4,10 +4,10 @@ import ./namesakes { Accounts }
 import ./pace_views { StatusLabel }
 import ./status { Status }
 
-type Badge = own(Status) | chaperone_disabled | chaperone_not_joined
+pub type Badge = own(Status) | chaperone_disabled | chaperone_not_joined
 
 // Every pair shows its own status, beside any trouble with its chaperone.
-fn badges_of(pair: Pair, accounts: Accounts) -> List<Badge> {
+pub fn badges_of(pair: Pair, accounts: Accounts) -> List<Badge> {
   own = Badge.own(Status.of_pair(pair))
   if pair.is_chaperone_disabled {
     return if own is :own(:on_hold) {
@@ -21,9 +21,9 @@ fn badges_of(pair: Pair, accounts: Accounts) -> List<Badge> {
   if is_invited { [:chaperone_not_joined, own] } else { [own] }
 }
 
-pub view StatusCell(pair: Pair, accounts: Accounts) {
+pub view Badges(badges: [Badge]) {
   <span class="badges">
-    for i, badge in badges_of(pair, accounts) key i {
+    for i, badge in badges key i {
       match badge {
         :own(status) => <StatusLabel status={status}/>
         :chaperone_disabled => <span class="badge danger">"Chaperone is disabled"</span>

@@ -5,7 +5,7 @@ import widgets/combobox { Option, SearchableSelect }
 import widgets/dialog { Dialog }
 import widgets/toasts
 import ../../src/pairs { Candidate, Candidates, Pair }
-import ./namesakes { Accounts }
+import ./namesakes { Accounts, Seats }
 
 pub view PairDialog(candidates: Candidates, accounts: Accounts, on.close) {
   <Dialog aria-label="New pair" on.close={on.close()}>
@@ -41,12 +41,13 @@ pub view PairDialog(candidates: Candidates, accounts: Accounts, on.close) {
 
 pub view HandOverDialog(pair: Pair, chaperones: [Candidate], accounts: Accounts, on.close) {
   live decision = calls.deciding_on(pair.assignment)
+  live seats = Seats.of(pair)
   live others = chaperones.filter(person => person.id != pair.assignment.chaperone_id)
 
   <Dialog aria-label="Change the chaperone" on.close={on.close()}>
     <h2>"Change the chaperone"</h2>
     <p>
-      "{pair.chaperone} chaperones {pair.student} and {pair.mentor} now. They'll both be told of the change. The new chaperone reads the whole conversation and its concerns, but no earlier private messages."
+      "{accounts.name_of(@seats.chaperone)} chaperones {accounts.name_of(@seats.student)} and {accounts.name_of(@seats.mentor)} now. They'll both be told of the change. The new chaperone reads the whole conversation and its concerns, but no earlier private messages."
     </p>
     <form
       on.submit={

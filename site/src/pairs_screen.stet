@@ -6,12 +6,12 @@ import extra/data_table { DataTable }
 import widgets/dialog
 import widgets/menus
 import widgets/relative_time { RelativeTime }
-import ../../src/pairs { Pair }
+import ../../src/pairs { Assignment, Pair }
 import ../../src/people
 import ./layout { Shell }
-import ./namesakes { Accounts, told_apart }
+import ./namesakes { Accounts, Seats }
 import ./pace_views { Meter }
-import ./pair_badges { Filter, StatusCell, filters_of }
+import ./pair_badges { Badges, Filter, badges_of, filters_of }
 import ./pairs_forms { HandOverDialog, PairDialog }
 
 // What the table sorts, searches and filters by.
@@ -28,24 +28,15 @@ data Row {
 Row is fields.Fields
 
 fn Row.of(pair: Pair, accounts: Accounts) -> Row {
-  Pair { id, student, mentor, chaperone, standing, last_review, .. } = pair
+  Seats { student, mentor, chaperone } = Seats.of(pair)
   Row {
-    id,
-    student,
-    mentor,
-    chaperone,
-    waiting: standing.waiting,
+    id: pair.id,
+    student: accounts.name_of(student),
+    mentor: accounts.name_of(mentor),
+    chaperone: accounts.name_of(chaperone),
+    waiting: pair.standing.waiting,
     status: filters_of(pair, accounts),
-    last_review,
-  }
-}
-
-fn with_addresses(pair: Pair, accounts: Accounts) -> Pair {
-  Pair {
-    ..pair,
-    student: told_apart(accounts, pair.student_id, pair.student),
-    mentor: told_apart(accounts, pair.mentor_id, pair.mentor),
-    chaperone: told_apart(accounts, pair.assignment.chaperone_id, pair.chaperone),
+    last_review: pair.last_review,
   }
 }
 
@@ -53,8 +44,7 @@ view PairsScreen() at "/pairs" in Shell {
   live listed = await Server.pairs.list()
   live candidates = await Server.pairs.candidates()
   live everyone = await Server.people.list()
-  live accounts = Map.of(@everyone, account => (account.id, account))
-  live all_pairs = @listed.map(pair => with_addresses(pair, @accounts))
+  live accounts = Accounts.of(@everyone)
   live columns = [
     data_table.column("student", "Student", cell_class: "wrap"),
     data_table.column("mentor", "Mentor", cell_class: "wrap"),
@@ -65,7 +55,7 @@ view PairsScreen() at "/pairs" in Shell {
     data_table.actions_column("Actions"),
   ]
   live table =
-    data_table.table(@all_pairs.map(pair => Row.of(pair, @accounts)), row => row.id, @columns)
+    data_table.table(@listed.map(pair => Row.of(pair, @accounts)), row => row.id, @columns)
   var is_pairing = false
   var handing_over_id: Text? = none
 
@@ -87,11 +77,16 @@ view PairsScreen() at "/pairs" in Shell {
       empty="Nobody is paired yet. Invite a student and a mentor under People, and then pair them here."
     >
       view cell(row, field) {
-        pair = @all_pairs.first_where(it => it.id == row.id) else return
+        pair = @listed.first_where(it => it.id == row.id) else return
         match field {
           "waiting" => <Meter standing={pair.standing}/>
-          "status" => <StatusCell pair={pair} accounts={@accounts}/>
-          "actions" => <PairActions pair={pair} on.hand_over={@handing_over_id = pair.id}/>
+          "status" => <Badges badges={badges_of(pair, @accounts)}/>
+          "actions" => <PairActions
+            assignment={pair.assignment}
+            student={row.student}
+            mentor={row.mentor}
+            on.hand_over={@handing_over_id = pair.id}
+          />
           "last_review" => if row.last_review is some(at) {
             <RelativeTime at={at} is_past={true}/>
           } else {
@@ -104,7 +99,7 @@ view PairsScreen() at "/pairs" in Shell {
     if @is_pairing {
       <PairDialog candidates={@candidates} accounts={@accounts} on.close={@is_pairing = false}/>
     }
-    if @all_pairs.first_where(pair => pair.id == @handing_over_id) is some(pair) {
+    if @listed.first_where(pair => pair.id == @handing_over_id) is some(pair) {
       <HandOverDialog
         key={pair.id}
         pair={pair}
@@ -116,23 +111,23 @@ view PairsScreen() at "/pairs" in Shell {
   </main>
 }
 
-view PairActions(pair: Pair, on.hand_over) {
-  live decision = calls.deciding_on(pair.assignment)
+view PairActions(assignment: Assignment, student: Text, mentor: Text, on.hand_over) {
+  live decision = calls.deciding_on(assignment)
 
   action end() {
     skip if running
 
-    question = "End the pairing of {pair.student} and {pair.mentor}?"
-    detail = "{pair.mentor} will no longer be able to read or write in it. {pair.student} keeps it, and can still write to her chaperone. This can't be undone."
+    question = "End the pairing of {student} and {mentor}?"
+    detail = "{mentor} will no longer be able to read or write in it. {student} keeps it, and can still write to her chaperone. This can't be undone."
     if await dialog.confirm(question, detail: detail, accept: "End it", is_destructive: true) {
       await Server.pairs.end(@decision.seen)
     }
   }
 
-  <menus.Menu class="ghost icon small" aria-label="Actions for {pair.student} and {pair.mentor}">
+  <menus.Menu class="ghost icon small" aria-label="Actions for {student} and {mentor}">
     view label() { <Icon name={icons.ellipsis}/> }
     <menus.MenuItem on.click={on.hand_over()}>"Change the chaperone…"</menus.MenuItem>
-    if not pair.assignment.is_ended {
+    if not assignment.is_ended {
       <menus.MenuItem on.click={end()}>"End the pairing…"</menus.MenuItem>
     }
   </menus.Menu>
