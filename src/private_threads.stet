@@ -136,32 +136,7 @@ fn State.wait_to_send_privately(self, person_id: Text, now: Moment) -> Duration?
       or not @has_just_sent_privately(person_id, now))
   claim if result is some(wait) { 0s < wait <= 60s }
 
-  if @private_messages.count_by(it => it.written, writers_day(person_id, now)) < daily_allowance {
-    return none
-  }
-
-  recent = @sent_privately_between(now - slowed_gap, now)
-  last = try recent.last_where(key => {
-    @private_messages.get(key) is some(message)
-      and message.author_id == person_id
-      and now - message.sent_at < slowed_gap
-  })
-
-  slowed_gap - (now - try @private_messages.get(last)?.sent_at)
-}
-
-fn State.sent_privately_between(self, from: Moment, to: Moment) -> List<PrivateKey> {
-  claim every key in result {
-    @private_messages.row(key) is some(message) and from <= message.sent_at <= to
-  }
-
-  claim every key: PrivateKey {
-    if @private_messages.row(key) is some(message) and from <= message.sent_at <= to {
-      result.has(key)
-    }
-  }
-
-  @private_messages.all_by(it => it.sent).from(from).through(to).keys()
+  wait_for_turn(@private_messages, it => it.written, it => it.sent, person_id, now)
 }
 
 pub fn State.thread_size(self, thread: Thread) -> Int {

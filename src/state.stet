@@ -3,6 +3,7 @@
 part concern_records
 part private_threads
 part rules
+part turns
 
 import time
 import server/backend { User }
@@ -249,37 +250,13 @@ pub spec fn State.has_just_sent(self, person_id: Text, now: Moment) -> Bool {
   }
 }
 
-// How long someone has to wait before their next message, or none if it can go now. If the clock
-// has been set back, a message that seems to be from the future holds nobody up.
+// How long someone has to wait before their next message, or none if it can go now.
 pub fn State.wait_to_send(self, person_id: Text, now: Moment) -> Duration? {
   claim (result is none)
     == (@sent_today(person_id, now) < 2_000 or not @has_just_sent(person_id, now))
   claim if result is some(wait) { 0s < wait <= 60s }
 
-  if @messages.count_by(it => it.written, writers_day(person_id, now)) < daily_allowance {
-    return none
-  }
-
-  recent = @sent_between(now - slowed_gap, now)
-  last = try recent.last_where(key => {
-    @messages.get(key) is some(message)
-      and message.author_id == person_id
-      and now - message.sent_at < slowed_gap
-  })
-
-  slowed_gap - (now - try @messages.get(last)?.sent_at)
-}
-
-fn State.sent_between(self, from: Moment, to: Moment) -> List<MessageKey> {
-  claim every key in result {
-    @messages.row(key) is some(message) and from <= message.sent_at <= to
-  }
-
-  claim every key: MessageKey {
-    if @messages.row(key) is some(message) and from <= message.sent_at <= to { result.has(key) }
-  }
-
-  @messages.all_by(it => it.sent).from(from).through(to).keys()
+  wait_for_turn(@messages, it => it.written, it => it.sent, person_id, now)
 }
 
 pub fn State.unreviewed_count(self, conversation_id: Text) -> Int {
