@@ -20,28 +20,19 @@ pub data ThreadSummary {
 // Gives those with something unread first, and then the most recent.
 export query list(user: User, db: State) -> List<ThreadSummary> {
   db.threads(user)
-    .map(thread => summary(db, user, thread))
+    .map(thread => summary(db, thread))
     .sorted_by(it => (it.unread > 0, it.is_open, it.latest_at else Moment.epoch()))
     .reversed()
 }
 
-fn summary(db: State, user: User, thread: Thread) -> ThreadSummary {
+fn summary(db: State, thread: Thread) -> ThreadSummary {
   ThreadSummary {
     other_id: thread.other_id(),
     name: db.name_of(thread.other_id()),
     is_open: thread.is_open,
-    unread: unread_numbers(db, user, thread).size,
+    unread: db.unread_numbers(thread).size,
     latest_at: db.private_message(thread, db.thread_size(thread))?.sent_at,
   }
-}
-
-fn unread_numbers(db: State, user: User, thread: Thread) -> List<Int> {
-  var numbers = List<Int>()
-  for number in db.read_counts(thread).0 + 1..=db.thread_size(thread) {
-    if db.private_message(thread, number)?.author_id != user.id { numbers.push(number) }
-  }
-
-  numbers
 }
 
 pub data PrivateEntry { key number: Int, is_mine: Bool, text: Text, sent_at: Moment }
@@ -80,7 +71,7 @@ export query open(user: User, db: State, other_id: Text, start: Int?) -> Private
     entries.push(PrivateEntry { number, is_mine: author_id == user.id, text, sent_at })
   }
 
-  unread = unread_numbers(db, user, thread)
+  unread = db.unread_numbers(thread)
   PrivateTranscript {
     name: db.name_of(other_id),
     is_student: thread.is_student,
@@ -90,7 +81,7 @@ export query open(user: User, db: State, other_id: Text, start: Int?) -> Private
     span,
     first_unread: unread.first(),
     last_unread: unread.last(),
-    seen_through: db.read_counts(thread).1,
+    seen_through: db.read_counts(thread).theirs,
   }
 }
 
@@ -139,19 +130,11 @@ export mutation send(user: User, edit db: State, edit tx: Tx, other_id: Text, te
 
   if db.wait_in_thread(thread, tx.now) is some(wait) { fail slowing.refusal(wait) }
 
-  if thread.is_student and has_other_read_all(db, user, thread) {
+  if thread.is_student and db.has_other_read_all(thread) {
     reminders.alert_chaperone(edit tx, other_id)
   }
 
   db.add_private_message(thread, PrivateMessage { author_id: user.id, text, sent_at: tx.now })
-}
-
-fn has_other_read_all(db: State, user: User, thread: Thread) -> Bool {
-  for number in db.read_counts(thread).1 + 1..=db.thread_size(thread) {
-    if db.private_message(thread, number)?.author_id == user.id { return false }
-  }
-
-  true
 }
 
 // A call that changes nothing is rolled back, for the same reason as in `conversations.mark_read`.

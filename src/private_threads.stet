@@ -53,6 +53,10 @@ pub fn Thread.other_id(self) -> Text {
   if @is_student { @chaperone_id } else { @student_id }
 }
 
+fn Thread.own_id(self) -> Text {
+  if @is_student { @student_id } else { @chaperone_id }
+}
+
 fn Thread.key(self) -> ThreadKey { (@student_id, @chaperone_id) }
 
 // The thread between the user and someone else, if they have one or may begin one.
@@ -126,8 +130,7 @@ pub spec fn State.has_just_sent_privately(self, person_id: Text, now: Moment) ->
 
 // The same as `wait_to_send`, for the user's private messages.
 pub fn State.wait_in_thread(self, thread: Thread, now: Moment) -> Duration? {
-  own_id = if thread.is_student { thread.student_id } else { thread.chaperone_id }
-  @wait_to_send_privately(own_id, now)
+  @wait_to_send_privately(thread.own_id(), now)
 }
 
 fn State.wait_to_send_privately(self, person_id: Text, now: Moment) -> Duration? {
@@ -147,14 +150,51 @@ pub fn State.private_message(self, thread: Thread, number: Int) -> PrivateMessag
   @private_messages.get((thread.student_id, thread.chaperone_id, number))
 }
 
-// How many messages the user has been shown, and how many the other person has.
-pub fn State.read_counts(self, thread: Thread) -> (Int, Int) {
+// How many of a thread's messages the user has been shown, and how many the other person has.
+pub data ReadCounts { mine: Int, theirs: Int }
+
+pub fn State.read_counts(self, thread: Thread) -> ReadCounts {
   marks = @read_marks.get(thread.key()) else ReadMarks {}
   if thread.is_student {
-    (marks.student, marks.chaperone)
+    ReadCounts { mine: marks.student, theirs: marks.chaperone }
   } else {
-    (marks.chaperone, marks.student)
+    ReadCounts { mine: marks.chaperone, theirs: marks.student }
   }
+}
+
+// The numbers of the other person's messages that the user has yet to read.
+pub fn State.unread_numbers(self, thread: Thread) -> List<Int> {
+  @written_after(thread.key(), thread.other_id(), @read_counts(thread).mine)
+}
+
+pub fn State.has_other_read_all(self, thread: Thread) -> Bool {
+  @written_after(thread.key(), thread.own_id(), @read_counts(thread).theirs, at_most: 1).is_empty()
+}
+
+// The numbers of one writer's messages that are past the reader's mark, from the earliest.
+fn State.written_after(
+  self,
+  key: ThreadKey,
+  writer_id: Text,
+  mark: Int,
+  at_most: Int? = none,
+) -> List<Int> {
+  claim result.is_empty() == every number in mark + 1..=@private_messages.count_under(key) {
+    @private_messages.row((key.0, key.1, number))?.author_id != writer_id
+  }
+
+  var numbers = List<Int>()
+  for number in mark + 1..=@private_messages.count_under(key) {
+    invariant numbers.is_empty() == every earlier in mark + 1..number {
+      @private_messages.row((key.0, key.1, earlier))?.author_id != writer_id
+    }
+
+    if @private_messages.get((key.0, key.1, number))?.author_id != writer_id { continue }
+    numbers.push(number)
+    if numbers.size == at_most { break }
+  }
+
+  numbers
 }
 
 // Whether a student has written to her further on than she has read, in any thread of hers.
@@ -175,20 +215,8 @@ pub fn State.is_private_message_waiting(self, chaperone_id: Text) -> Bool {
   @read_marks.all_with_key(it => it.person, chaperone_id).keys().any(key => {
     key.1 == chaperone_id
       and @read_marks.get(key) is some(marks)
-      and @student_wrote_after(key, marks.chaperone)
+      and not @written_after(key, key.0, marks.chaperone, at_most: 1).is_empty()
   })
-}
-
-fn State.student_wrote_after(self, key: ThreadKey, mark: Int) -> Bool {
-  for number in mark + 1..=@private_messages.count_under(key) {
-    invariant every earlier in mark + 1..number {
-      @private_messages.row((key.0, key.1, earlier))?.author_id != key.0
-    }
-
-    if @private_messages.get((key.0, key.1, number))?.author_id == key.0 { return true }
-  }
-
-  false
 }
 
 // Whether that message is in the thread between these two, whichever of them is the student.
