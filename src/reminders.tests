@@ -8,6 +8,10 @@ import ./private_messages
 
 with scenarios
 
+// A mail that an earlier release left waiting is only found under its queue's name.
+expect [MorningMails.name, PrivateAlerts.name, ConcernAlerts.name]
+  == ["digests", "private_alerts", "concern_alerts"]
+
 // The address and the text of each mail.
 fn mail_since(since: Checkpoint) -> List<Text> {
   since.outgoing_calls("MAIL").map(
@@ -25,7 +29,7 @@ fn alerts_since(since: Checkpoint) -> Int {
   since.outgoing_calls("MAIL").count(call => call.text.contains("You have a new message"))
 }
 
-// Scenes start at noon in Tanzania, so the next digest is 19 hours away.
+// Scenes start at noon in Tanzania, so the next morning mail is 19 hours away.
 test "a chaperone is mailed each morning while a conversation has stopped or is close to it" {
   play(() => {
     full = paired()
