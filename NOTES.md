@@ -51,7 +51,7 @@ People and pairs:
 - A name has up to 60 characters, and only a coordinator changes one.
 - Two people may have the same name. So wherever a coordinator chooses someone, each is shown with their email address, and she can search by either. In Pairs and in concerns, she sees the address beside any name that two accounts share, whatever their roles. That comparison ignores capitals and zero-width characters, and takes any run of spaces as one.
 - A new chaperone takes over whatever is unreviewed, and the conversation's concerns, open and closed. The conversation announces her, and the old one loses it and its concerns. She and the student can still read their private thread, but neither can add to it.
-- Ending a pairing can't be undone. The student keeps the conversation and its chaperone, and can still write in it. While any of the mentor's messages in it is unreviewed, the lists say how many, the morning mail counts it on a line of its own, and nothing calls it paused.
+- Ending a pairing can't be undone. The student keeps the conversation and its chaperone, and can still write in it. While any of the mentor's messages in it is unreviewed, the lists say that it has ended and how many are waiting, the morning mail counts it on a line of its own, and nothing calls it paused.
 - A chaperone who hasn't joined may be given a student, and one who is disabled keeps her conversations. Either way, Pairs flags it beside the pair's own status, and the student's private thread warns her and gives 116.
 - The Status filter in Pairs finds a pair by its own status, and also by "Needs a chaperone" if its chaperone is disabled.
 
